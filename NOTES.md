@@ -1,0 +1,15 @@
+# Notes
+
+## Open questions
+- **Should comments, strings and keywords count?** SPEC.md names no language, so they're scanned
+  like any other text. A caller who knows the language can blank them out first.
+- **How alike is "sound alike"?** It's decided by spelling and by the supplied lists alone. Nothing
+  guesses at pronunciation, so `right` and `write` only sound alike if a list says so.
+
+## Rules that must always hold
+1. An identifier's pieces rejoin to its exact spelling.
+2. The fast scanner finds the same identifiers and word breaks as a plain one.
+3. If two identifiers sound alike, I'm never handed one of them without being offered the other.
+4. A suggested phrase leads back to its own identifier: alone, or in a choice that it warned me of.
+5. A choice is numbered from 1, has each match once, and puts those nearest my cursor first.
+6. I'm never given an identifier that isn't in my project, or that has nothing to do with what I said.
