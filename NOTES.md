@@ -13,3 +13,9 @@
 4. A suggested phrase leads back to its own identifier: alone, or in a choice that it warned me of.
 5. A choice is numbered from 1, has each match once, and puts those nearest my cursor first.
 6. I'm never given an identifier that isn't in my project, or that has nothing to do with what I said.
+
+## Other rules
+- A run of letters, digits and underscores that begins with 0 to 9 is a number, not an identifier.
+- Letters of any script count. A combining mark belongs to the letter before it, and a run of
+  letters that have no case is one word.
+- `$`, `-`, other punctuation and invalid UTF-8 separate identifiers.

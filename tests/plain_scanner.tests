@@ -1,17 +1,40 @@
 // A slow scanner that reads one character at a time. It shares no code with the real one.
 
+import unicode
+
 pub data Found { start: Int, pieces: List<Text> }
 
-type Kind = capital | small | digit | underscore | other
+type Kind = capital | small | caseless | digit | underscore | other
+
+// A character, with its marks if it's a letter. `start` counts bytes.
+data Symbol { start: Int, text: Text, kind: Kind }
 
 fn kind_of(c: Char) -> Kind {
-  match c {
-    'A'..='Z' => :capital
-    'a'..='z' => :small
-    '0'..='9' => :digit
-    '_' => :underscore
+  if c is '0'..='9' { return :digit }
+  if c is '_' { return :underscore }
+  match unicode.category(c).label {
+    "Lu" | "Lt" => :capital
+    "Ll" => :small
+    "Lm" | "Lo" | "Nl" | "Nd" => :caseless
     else => :other
   }
+}
+
+fn symbols_of(source: [u8]) -> List<Symbol> {
+  var symbols = List<Symbol>(), at = 0
+  while at < source.size {
+    (c, size) = source.decode_char(at) else (Char('?'), 1)
+    follows_letter = symbols.last() is some(last) and last.kind is :capital | :small | :caseless
+    if follows_letter and unicode.category(c).label is "Mn" | "Mc" {
+      symbols[symbols.size - 1].text.push_char(c)
+    } else {
+      symbols.push(Symbol { start: at, text: "{c}", kind: kind_of(c) })
+    }
+
+    at += size
+  }
+
+  symbols
 }
 
 table starts_piece(before: Kind, here: Kind, next: Kind) -> Bool {
@@ -19,39 +42,33 @@ table starts_piece(before: Kind, here: Kind, next: Kind) -> Bool {
   :capital    | :capital    | _      => false
   :capital    | :small      | _      => false
   :small      | :small      | _      => false
+  :caseless   | :caseless   | _      => false
   :digit      | :digit      | _      => false
   :underscore | :underscore | _      => false
   :other      | :other      | _      => false
   _           | _           | _      => true
 }
 
-pub fn split(text: Str) -> List<Text> {
-  chars = text.char_list()
-  kinds = chars.map(kind_of) + [Kind.other]
+fn pieces_of(symbols: [Symbol]) -> List<Text> {
+  kinds = symbols.map(symbol => symbol.kind) + [Kind.other]
   var pieces = List<Text>()
-  for i, c in chars {
+  for i, symbol in symbols {
     if i == 0 or starts_piece(kinds[i - 1], kinds[i], kinds[i + 1]) { pieces.push("") }
-    pieces[pieces.size - 1].push_char(c)
+    pieces[pieces.size - 1].add(symbol.text)
   }
 
   pieces
 }
 
+pub fn split(text: Str) -> List<Text> { pieces_of(symbols_of(text)) }
+
 pub fn identifiers(source: [u8]) -> List<Found> {
-  var found = List<Found>(), run = "", at = 0
-  while at <= source.size {
-    (c, size) = source.decode_char(at) else (Char(' '), 1)
-    if kind_of(c) is :other {
-      if run != "" and not run[0].is_digit() {
-        found.push(Found { start: at - run.size, pieces: split(run) })
-      }
-
-      run.clear()
-    } else {
-      run.push_char(c)
+  symbols = symbols_of(source)
+  var found = List<Found>()
+  for run in symbols.split_where(symbol => symbol.kind is :other) {
+    if run.first() is some(first) and first.kind is not :digit {
+      found.push(Found { start: first.start, pieces: pieces_of(run) })
     }
-
-    at += size
   }
 
   found

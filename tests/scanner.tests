@@ -30,6 +30,32 @@ test split {
   ""                   => []
 }
 
+test split {
+  "maxGröße"        => ["max", "Größe"]
+  "HTTPÉtat"        => ["HTTP", "État"]
+  "HTTPE\u{301}tat" => ["HTTP", "E\u{301}tat"]
+  "имяФайла"        => ["имя", "Файла"]
+  "HTTP请求Id"      => ["HTTP", "请求", "Id"]
+}
+
+test "punctuation, symbols and invalid bytes separate identifiers" {
+  expect spellings("“größe”—café\u{a0}x ⚠\u{fe0f} y") == ["größe", "café", "x", "y"]
+  expect spellings(concat(["a", [0xff], "b", [0xc3], "c", [0xe8, 0xaf]])) == ["a", "b", "c"]
+}
+
+test "characters of several bytes match the plain scanner wherever a block cuts them" {
+  alphabet: [Str] = ["A", "a", "É", "é", "𐐀", "𐐨", "请", "\u{301}", "—"]
+  fill = each("A", "1")
+  first = each(alphabet)
+  for margin in 57..=64 {
+    for second in alphabet {
+      for third in alphabet {
+        expect_same_as_plain("{fill.repeat(margin)}{first}{second}{third}")
+      }
+    }
+  }
+}
+
 test "numbers aren't identifiers" {
   expect spellings("x1 = 0xFF + 10px * _9(1_000, y)") == ["x1", "_9", "y"]
 }
@@ -63,12 +89,17 @@ test "every short text matches the plain scanner on each side of a block's edge"
   }
 }
 
-table Letter | spelling: Str {
-  capital    | "Q"
-  small      | "q"
-  digit      | "7"
-  underscore | "_"
-  space      | " "
+table Letter   | spelling: Str {
+  capital      | "Q"
+  small        | "q"
+  digit        | "7"
+  underscore   | "_"
+  space        | " "
+  wide_capital | "Ж"
+  wide_small   | "ж"
+  caseless     | "请"
+  mark         | "\u{301}"
+  dash         | "—"
 }
 
 data Run { letter: Letter, is_long: Bool, size: u8 }
