@@ -19,3 +19,6 @@
 - Letters of any script count. A combining mark belongs to the letter before it, and a run of
   letters that have no case is one word.
 - `$`, `-`, other punctuation and invalid UTF-8 separate identifiers.
+- Numbers are said in English: up to 99 by name, and otherwise a digit at a time.
+- An identifier that's all underscores is said as "underscore".
+- An abbreviation's expansion isn't expanded again.

@@ -2,11 +2,15 @@
 
 pub module
 
+import ./core/lexicon
 import ./core/scanner
 
 pub type Scan = scanner.Scan
 pub type Span = scanner.Span
 pub type Identifiers = scanner.Identifiers
+
+pub type Lexicon = lexicon.Lexicon
+pub type BlankEntry = lexicon.BlankEntry
 
 // Cuts an identifier into words, numbers and runs of underscores, which rejoin to its spelling.
 pub fn split(identifier: Str) -> List<Str> { scanner.split(identifier) }

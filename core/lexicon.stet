@@ -1,0 +1,151 @@
+// Knows how written words are said, and how heard words may be written.
+
+import graph { UnionFind }
+import ./words { words_of }
+
+pub type Lexicon {
+  // For each listed sound-alike, the one word that stands for its whole group.
+  sounds: Map<Text, Text>,
+  // For each sound key, the words that can be written for it.
+  spellings: Map<Text, List<Text>> = Map(),
+  // For each abbreviation, the words of its first expansion.
+  readings: Map<Text, List<Text>> = Map(),
+  // The pieces of each abbreviation that has several, such as i18n, by the first of them.
+  compounds: Map<Text, List<List<Text>>> = Map(),
+  // No entry of the lists takes more words than this to say, even a letter at a time.
+  pub readonly longest_entry: Size = 1,
+}
+
+// An entry of a list has no letters or digits, so it can't be said or be part of an identifier.
+pub data BlankEntry { entry: Text }
+
+BlankEntry is Shown {
+  fn text(self) -> Text { "the entry \"{@entry}\" has no letters or digits" }
+}
+
+// Each abbreviation is a pair such as ("buf", "buffer"). One that has several meanings can be
+// listed several times, and suggestions use the first. Each list of sound-alikes is a group such as
+// ["right", "write"], and groups that share a word are merged. Numbers needn't be listed.
+pub fn Lexicon.new(abbreviations: [(Text, Text)] = [], sound_alikes: [List<Text>] = []) -> Lexicon
+    fails BlankEntry {
+  numbers = List.filled_by(100, n => ("{n}", number_name(n)))
+  groups = sound_alikes.list() + numbers.map(((digits, name)) => [digits, name].list())
+  var lexicon = Lexicon { sounds: merged_sounds(groups) }
+  for word, sound in copy lexicon.sounds {
+    lexicon.spellings.get_or_insert(sound, []).push(word)
+    lexicon.longest_entry = max(lexicon.longest_entry, word.size)
+  }
+
+  for (short, expansion) in abbreviations.list() + numbers {
+    lexicon.add_abbreviation(entry_words(short), entry_words(expansion))
+  }
+
+  lexicon
+}
+
+fn entry_words(entry: Str) -> List<Text> {
+  words = words_of(entry)
+  if words.is_empty() { fail BlankEntry { entry } }
+  words
+}
+
+fn merged_sounds(groups: [List<Text>]) -> Map<Text, Text> {
+  var words = Map<Text, Bool>(), sets = UnionFind.new()
+  for group in groups {
+    members = group.map(entry => words.position_or_insert(entry_words(entry).join(""), true))
+    for member in members { _ = sets.union(members[0], member) }
+  }
+
+  var sounds = Map<Text, Text>()
+  for i in 0..words.size { sounds[words.key_at(i)] = words.key_at(sets.find(i)) }
+  sounds
+}
+
+fn Lexicon.add_abbreviation(edit self, pieces: [Text], expansion: [Text]) {
+  short = pieces.join("")
+  if not @readings.has(short) { @readings[short] = expansion.list() }
+  if pieces.size > 1 {
+    @compounds.get_or_insert(pieces[0], []).push_unique(pieces.list())
+  }
+
+  for key in @sound_keys(expansion) { @spellings.get_or_insert(key, []).push_unique(short) }
+  @longest_entry = max(@longest_entry, expansion.join("").size)
+}
+
+const small_numbers: [Str] = [
+  "zero", "one", "two", "three", "four", "five", "six", "seven", "eight", "nine", "ten", "eleven",
+  "twelve", "thirteen", "fourteen", "fifteen", "sixteen", "seventeen", "eighteen", "nineteen",
+]
+
+const tens: [Str] = ["twenty", "thirty", "forty", "fifty", "sixty", "seventy", "eighty", "ninety"]
+
+fn number_name(n: Int) -> Text {
+  require 0 <= n < 100
+
+  if n < 20 { return small_numbers[n] }
+  if n % 10 == 0 { tens[n / 10 - 2] } else { "{tens[n / 10 - 2]} {small_numbers[n % 10]}" }
+}
+
+fn Lexicon.sound_of(self, word: Str) -> Str { @sounds.get(word) else word }
+
+// Two runs of words sound alike if they share a key. One key is for runs that sound alike word by
+// word, and the other is for those that have the same letters, as "file name" and "filename" do.
+pub fn Lexicon.sound_keys(self, words: [Text]) -> [Text; 2] {
+  [words.map(word => @sound_of(word)).join(" "), copy @sound_of(words.join(""))]
+}
+
+// Returns each single word that could have been written for a run of heard words.
+pub fn Lexicon.spellings_of(self, heard: [Text]) -> List<Text> {
+  var found = List<Text>()
+  if heard is [word] { found.push(word) }
+  for key in @sound_keys(heard) {
+    if @spellings.get(key) is some(spellings) {
+      for spelling in spellings { found.push_unique(spelling) }
+    }
+  }
+
+  found
+}
+
+// Returns an identifier's words. There's always at least one.
+pub fn Lexicon.words_in(self, identifier: Str) -> List<Text> {
+  pieces = words_of(identifier)
+  if pieces.is_empty() { return ["underscore"] }
+
+  var words = List<Text>(), at = 0
+  while at < pieces.size {
+    end = at + @first_word_size(pieces[at..])
+    words.push(pieces[at..end].join(""))
+    at = end
+  }
+
+  words
+}
+
+// Counts the pieces of the longest abbreviation that `pieces` begin with, or else returns 1.
+fn Lexicon.first_word_size(self, pieces: [Text]) -> Int {
+  var size = 1
+  if @compounds.get(pieces[0]) is some(compounds) {
+    for compound in compounds {
+      if pieces.starts_with(compound) { size = max(size, compound.size) }
+    }
+  }
+
+  size
+}
+
+// Returns the words to say for some written ones.
+pub fn Lexicon.spoken(self, written: [Text]) -> List<Text> {
+  var spoken = List<Text>()
+  for word in written {
+    if @readings.get(word) is some(reading) {
+      spoken.extend(reading)
+    } else if word[0].is_digit() {
+      for digit in word.bytes { spoken.push(number_name(digit - '0')) }
+    } else {
+      spoken.push(word)
+    }
+  }
+
+  spoken
+}

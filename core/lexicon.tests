@@ -1,0 +1,54 @@
+fn sample() -> Lexicon {
+  Lexicon(
+    [
+      ("buf", "buffer"),
+      ("res", "result"),
+      ("RES", "Response"),
+      ("eof", "end of file"),
+      ("db", "database"),
+      ("wr", "write"),
+      ("i18n", "internationalization"),
+    ],
+    [["right", "write"], ["rite", "Write"], ["two", "to", "too"], ["their", "they're"]],
+  )
+}
+
+fn said(identifier: Str) -> Text { sample().spoken(sample().words_in(identifier)).join(" ") }
+fn written(phrase: Str) -> List<Text> { sample().spellings_of(words_of(phrase)).sorted() }
+
+test said {
+  "parseHTTPHeader_v2" => "parse http header v two"
+  "readBuf_EOF"        => "read buffer end of file"
+  "res"                => "result"
+  "loadI18nTable"      => "load internationalization table"
+  "i18"                => "i eighteen"
+  "x86_64"             => "x eighty six sixty four"
+  "sha256"             => "sha two five six"
+  "agent07"            => "agent zero seven"
+  "__"                 => "underscore"
+  "CAFE\u{301}"        => "café"
+}
+
+test written {
+  "parse"       => ["parse"]
+  "buffer"      => ["buf", "buffer"]
+  "response"    => ["res", "response"]
+  "end of file" => ["eof"]
+  "data base"   => ["db"]
+  "rite"        => ["right", "rite", "wr", "write"]
+  "too"         => ["2", "to", "too", "two"]
+  "twenty to"   => ["22"]
+  "64"          => ["64", "sixtyfour"]
+  "they're"     => ["their", "theyre"]
+  "end of"      => []
+}
+
+test "an entry with nothing to say is refused" {
+  expect Lexicon([("&", "and")], []) fails BlankEntry { entry: "&" }
+  expect Lexicon([("buf", " ")], []) fails BlankEntry { entry: " " }
+  expect Lexicon([], [["a", ""]]) fails BlankEntry { entry: "" }
+}
+
+test "a group can be empty, or have one word" {
+  expect Lexicon([], [[], ["solo"]]).spellings_of(["solo"]) == ["solo"]
+}

@@ -1,0 +1,20 @@
+// Turns identifiers, phrases and list entries into words of one standard form.
+
+import unicode
+import ./characters { kind_of }
+import ./scanner
+
+// Returns the words and numbers of `text` in lower case, without underscores or punctuation.
+pub fn words_of(text: Str) -> List<Text> {
+  scanner.split(text).filter_map(piece => if is_word(piece) { folded(piece) } else { none })
+}
+
+fn is_word(piece: Str) -> Bool {
+  (first, _) = piece.bytes.decode_char(0) else panic("a piece is empty")
+  kind_of(first) is not :underscore | :other
+}
+
+// An accented letter can be written as one character or as two, and both sound the same.
+fn folded(word: Str) -> Text {
+  if word.bytes.is_ascii() { word.lower_ascii() } else { unicode.nfc(unicode.fold_simple(word)) }
+}
