@@ -3,6 +3,7 @@
 pub module
 
 import ./core/lexicon
+import ./core/project
 import ./core/scanner
 
 pub type Scan = scanner.Scan
@@ -11,6 +12,9 @@ pub type Identifiers = scanner.Identifiers
 
 pub type Lexicon = lexicon.Lexicon
 pub type BlankEntry = lexicon.BlankEntry
+
+pub type Project = project.Project
+pub type Cursor = project.Cursor
 
 // Cuts an identifier into words, numbers and runs of underscores, which rejoin to its spelling.
 pub fn split(identifier: Str) -> List<Str> { scanner.split(identifier) }

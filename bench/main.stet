@@ -1,7 +1,7 @@
 // Times the package on every file below the folders that it's given.
 
 import io
-import speakable { Scan }
+import speakable { Project, Scan }
 
 fn read_folders() -> List<List<u8>> {
   var files = List<List<u8>>()
@@ -27,5 +27,11 @@ fn main() {
   time(() => {
     count = files.sum(file => Scan(file).identifiers().count())
     "scanned, and found {count.with_commas()} uses of identifiers"
+  })
+
+  var project = Project()
+  time(() => {
+    for file in files { project.add(file) }
+    "scanned into a project of {project.size().with_commas()} different identifiers"
   })
 }
