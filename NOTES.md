@@ -22,3 +22,5 @@
 - Numbers are said in English: up to 99 by name, and otherwise a digit at a time.
 - An identifier that's all underscores is said as "underscore".
 - An abbreviation's expansion isn't expanded again.
+- In a choice, identifiers that the cursor's file doesn't use come last. Ties go to the one that's
+  used most, and then by spelling. With no cursor, or one in an unknown file, they all tie.

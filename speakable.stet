@@ -2,6 +2,7 @@
 
 pub module
 
+import ./core/answer
 import ./core/lexicon
 import ./core/project
 import ./core/scanner
@@ -15,6 +16,9 @@ pub type BlankEntry = lexicon.BlankEntry
 
 pub type Project = project.Project
 pub type Cursor = project.Cursor
+
+pub type Answer = answer.Answer
+pub type Option = answer.Option
 
 // Cuts an identifier into words, numbers and runs of underscores, which rejoin to its spelling.
 pub fn split(identifier: Str) -> List<Str> { scanner.split(identifier) }
