@@ -6,6 +6,7 @@ import ./core/answer
 import ./core/lexicon
 import ./core/project
 import ./core/scanner
+import ./core/vocabulary
 
 pub type Scan = scanner.Scan
 pub type Span = scanner.Span
@@ -17,6 +18,7 @@ pub type BlankEntry = lexicon.BlankEntry
 pub type Project = project.Project
 pub type Cursor = project.Cursor
 
+pub type Vocabulary = vocabulary.Vocabulary
 pub type Answer = answer.Answer
 pub type Option = answer.Option
 

@@ -1,0 +1,46 @@
+import speakable { Cursor, Option }
+import ./samples { offered, vocabulary_of }
+
+fn heard(source: Str, phrase: Str) -> List<Text> { offered(vocabulary_of([source]).hear(phrase)) }
+
+test heard {
+  "parseHTTPHeader_v2", "parse http header v two"    => ["parseHTTPHeader_v2"]
+  "parseHTTPHeader_v2", "Parse H.T.T.P. header, V2." => ["parseHTTPHeader_v2"]
+  "strlen strcat", "string length"                   => ["strlen"]
+  "writeline", "right line"                          => ["writeline"]
+  "at_eof", "at end of file"                         => ["at_eof"]
+  "dbName", "database name"                          => ["dbName"]
+  "userIDs", "user ids"                              => ["userIDs"]
+  "sha256", "sha two fifty-six"                      => ["sha256"]
+  "str2int", "string to int"                         => ["str2int"]
+  "x_to_y", "x 2 y"                                  => ["x_to_y"]
+  "maxGröße", "MAX GRÖẞE"                            => ["maxGröße"]
+  "_", "underscore"                                  => ["_"]
+  "res", "response"                                  => ["res"]
+  "result", "response"                               => []
+  "parse", "pars"                                    => []
+  "parse", "parse it"                                => []
+  "parse", " ... "                                   => []
+  "", "parse"                                        => []
+}
+
+test "a single match is returned by itself" {
+  expect vocabulary_of(["read_buf(x)"]).hear("read buffer") == :one("read_buf")
+}
+
+test "a choice puts the identifier nearest to the cursor first" {
+  vocabulary = vocabulary_of(["right_index + 1; write_index", "RightIndex"])
+  expect vocabulary.hear("right index", Cursor { file: 0, offset: 16 }) == :choice([
+    Option { number: 1, identifier: "write_index", distance: 1 },
+    Option { number: 2, identifier: "right_index", distance: 5 },
+    Option { number: 3, identifier: "RightIndex", distance: none },
+  ])
+
+  expect offered(vocabulary.hear("write index", Cursor { file: 1, offset: 0 }))
+    == ["RightIndex", "right_index", "write_index"]
+}
+
+test "a phrase with 2^200 spellings is still heard" {
+  name = "right_write_".repeat(100)
+  expect heard(name, "write ".repeat(200)) == [name]
+}
