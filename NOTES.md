@@ -24,3 +24,4 @@
 - An abbreviation's expansion isn't expanded again.
 - In a choice, identifiers that the cursor's file doesn't use come last. Ties go to the one that's
   used most, and then by spelling. With no cursor, or one in an unknown file, they all tie.
+- Sounding alike carries over: if A sounds like B and B like C, all three are offered together.

@@ -1,6 +1,7 @@
 // Finds the identifiers that a heard phrase stands for.
 
 import ./answer { Answer, Match }
+import ./groups { Group, Grouping, Groups }
 import ./index { Index, Terms }
 import ./lexicon { Lexicon }
 import ./phrase { Phrase }
@@ -9,18 +10,27 @@ import ./project { Cursor, Id, Project }
 pub type Vocabulary {
   pub readonly project: Project,
   lexicon: Lexicon,
+  groups: Groups,
   // Each identifier's words, joined together.
   wholes: Index,
 }
 
 pub fn Vocabulary.new(take project: Project, take lexicon: Lexicon) -> Vocabulary {
-  var wholes = Terms()
+  var wholes = Terms(), grouping = Grouping()
   for id in 0..project.size() {
     words = lexicon.words_in(project.spelling(id))
     wholes.add(words.join(""), id)
+
+    // Someone may say an abbreviation as it's written, or as what it stands for.
+    for key in lexicon.sound_keys(words) { grouping.add(key, id) }
+    spoken = lexicon.spoken(words)
+    if spoken != words {
+      for key in lexicon.sound_keys(spoken) { grouping.add(key, id) }
+    }
   }
 
-  Vocabulary { project, lexicon, wholes: Index(wholes) }
+  groups = Groups(grouping, project.size())
+  Vocabulary { project, lexicon, groups, wholes: Index(wholes) }
 }
 
 // Returns the identifier that a phrase stands for, or a numbered choice with the nearest first.
@@ -32,12 +42,15 @@ pub fn Vocabulary.hear(self, phrase: Str, cursor: Cursor? = none) -> Answer {
   }))
 }
 
-fn Vocabulary.matches(self, text: Str) -> List<Id> {
+fn Vocabulary.matches(self, phrase: Str) -> List<Id> { @groups.members_of(@groups_for(phrase)) }
+
+fn Vocabulary.groups_for(self, text: Str) -> List<Group> {
   phrase = Phrase(text, @lexicon)
-  var found = List<Id>()
+  var found = Set<Group>()
   for hit in @wholes.hits(phrase, 0) {
-    if hit.end == phrase.size() { found.extend(@wholes.owners_of(hit.term)) }
+    if hit.end < phrase.size() { continue }
+    for id in @wholes.owners_of(hit.term) { found.add(@groups.group_of(id)) }
   }
 
-  found
+  found.keys()
 }

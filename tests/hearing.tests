@@ -44,3 +44,32 @@ test "a phrase with 2^200 spellings is still heard" {
   name = "right_write_".repeat(100)
   expect heard(name, "write ".repeat(200)) == [name]
 }
+
+test "identifiers that sound alike are offered together, whichever is said" {
+  (a, b) = each(
+    ("fileName", "file_name"),
+    ("filename", "FILE_NAME"),
+    ("_name", "name"),
+    ("_", "__"),
+    ("rightSide", "writeSide"),
+    ("bufSize", "bufferSize"),
+    ("bufSize", "buffSize"),
+    ("buf_size", "buffersize"),
+    ("x2y", "xToY"),
+    ("x64", "xSixtyFour"),
+    ("a_lot", "allot"),
+    ("dbFile", "database_file"),
+    ("i18n", "Internationalization"),
+    ("caf\u{e9}", "cafe\u{301}"),
+  )
+
+  for phrase in [a, b] {
+    said = if phrase.trim_chars("_") == "" { "underscore" } else { phrase }
+    expect heard("{a} unrelated {b}", said).sorted() == [a, b].sorted().map(name => copy name)
+  }
+}
+
+test "two meanings of an abbreviation don't sound alike" {
+  expect heard("result response", "result") == ["result"]
+  expect heard("res response", "response") == ["res", "response"]
+}
