@@ -25,3 +25,5 @@
 - In a choice, identifiers that the cursor's file doesn't use come last. Ties go to the one that's
   used most, and then by spelling. With no cursor, or one in an unknown file, they all tie.
 - Sounding alike carries over: if A sounds like B and B like C, all three are offered together.
+- In a phrase that leaves words out, one heard word can stand for at most two of the identifier's.
+  In one that says them all, it can stand for any number.

@@ -4,6 +4,7 @@ import ./answer { Answer, Match }
 import ./groups { Group, Grouping, Groups }
 import ./index { Index, Terms }
 import ./lexicon { Lexicon }
+import ./parts { Parts, PartsBuilder }
 import ./phrase { Phrase }
 import ./project { Cursor, Id, Project }
 
@@ -13,13 +14,15 @@ pub type Vocabulary {
   groups: Groups,
   // Each identifier's words, joined together.
   wholes: Index,
+  parts: Parts,
 }
 
 pub fn Vocabulary.new(take project: Project, take lexicon: Lexicon) -> Vocabulary {
-  var wholes = Terms(), grouping = Grouping()
+  var wholes = Terms(), parts = PartsBuilder(), grouping = Grouping()
   for id in 0..project.size() {
     words = lexicon.words_in(project.spelling(id))
     wholes.add(words.join(""), id)
+    parts.add(words)
 
     // Someone may say an abbreviation as it's written, or as what it stands for.
     for key in lexicon.sound_keys(words) { grouping.add(key, id) }
@@ -30,7 +33,7 @@ pub fn Vocabulary.new(take project: Project, take lexicon: Lexicon) -> Vocabular
   }
 
   groups = Groups(grouping, project.size())
-  Vocabulary { project, lexicon, groups, wholes: Index(wholes) }
+  Vocabulary { project, lexicon, groups, wholes: Index(wholes), parts: Parts(parts) }
 }
 
 // Returns the identifier that a phrase stands for, or a numbered choice with the nearest first.
@@ -50,6 +53,14 @@ fn Vocabulary.groups_for(self, text: Str) -> List<Group> {
   for hit in @wholes.hits(phrase, 0) {
     if hit.end < phrase.size() { continue }
     for id in @wholes.owners_of(hit.term) { found.add(@groups.group_of(id)) }
+  }
+
+  // Saying all of an identifier wins, or nothing could pick out `parse` from `parse_header`.
+  if found.is_empty() {
+    @parts.search(phrase, id => {
+      found.add(@groups.group_of(id))
+      true
+    })
   }
 
   found.keys()

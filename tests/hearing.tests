@@ -73,3 +73,23 @@ test "two meanings of an abbreviation don't sound alike" {
   expect heard("result response", "result") == ["result"]
   expect heard("res response", "response") == ["res", "response"]
 }
+
+const headers = "parseHTTPHeader_v2 parseBody writeHeader parse"
+
+test heard {
+  headers, "parse header"                 => ["parseHTTPHeader_v2"]
+  headers, "h t t p"                      => ["parseHTTPHeader_v2"]
+  headers, "header too"                   => ["parseHTTPHeader_v2"]
+  headers, "header"                       => ["parseHTTPHeader_v2", "writeHeader"]
+  headers, "right"                        => ["writeHeader"]
+  headers, "parse"                        => ["parse"]
+  headers, "header parse"                 => []
+  headers, "header header"                => []
+  headers, "head"                         => []
+  "get_file_name_fast", "filename"        => ["get_file_name_fast"]
+  "get_filename_fast", "file name fast"   => ["get_filename_fast"]
+  "safe_strlen", "string length"          => ["safe_strlen"]
+  "file_short_name", "filename"           => []
+  "loadI18nTable", "internationalization" => ["loadI18nTable"]
+  "file_name filename", "name"            => ["file_name", "filename"]
+}

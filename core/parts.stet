@@ -1,0 +1,77 @@
+// Finds the identifiers that a phrase says some of the words of, in order.
+
+import ./index { Hit, Index, Term, Terms }
+import ./phrase { Phrase }
+import ./project { Id }
+
+// `with_next` is the word joined to the one after it, since a recognizer may write "filename" for
+// someone who said "file name".
+data Word { term: Term, with_next: Term? }
+
+pub type PartsBuilder { terms: Terms = Terms(), words: List<List<Word>> = [] }
+
+pub fn PartsBuilder.new() -> PartsBuilder { PartsBuilder {} }
+
+// Adds the next identifier.
+pub fn PartsBuilder.add(edit self, words: [Text]) {
+  id = @words.size
+  var added = List<Word>()
+  for i, word in words {
+    with_next = words.get(i + 1).map(next => @terms.add(word + next, id))
+    added.push(Word { term: @terms.add(word, id), with_next })
+  }
+
+  @words.push(added)
+}
+
+pub type Parts { index: Index, words: List<List<Word>> }
+
+pub fn Parts.new(take builder: PartsBuilder) -> Parts {
+  PartsBuilder { terms, words } = take builder
+  Parts { index: Index(terms), words }
+}
+
+// Passes `visit` each identifier that matches, maybe more than once, until it returns false.
+pub fn Parts.search(self, phrase: Phrase, visit: fn(Id) -> Bool) {
+  var hits = List<Hit>()
+  for start in 0..phrase.size() { hits.append(@index.hits(phrase, start)) }
+
+  // A match has to account for every heard word, so only the rarest one's owners are tried.
+  var owner_counts = List.filled(phrase.size(), 0)
+  for hit in hits {
+    for at in hit.start..hit.end { owner_counts[at] += @index.owners_of(hit.term).size }
+  }
+
+  rarest = owner_counts.find_min_by(count => count) else return
+  var used = List.filled(phrase.size() + 1, 0)
+  for hit in hits {
+    if not (hit.start <= rarest < hit.end) { continue }
+    for id in @index.owners_of(hit.term) {
+      if has_chain(@words[id], hits, edit used) and not visit(id) { return }
+    }
+  }
+}
+
+// Whether some chain of hits covers the whole phrase and appears in `words` in order. The hits are
+// sorted by their starts. `used` is scratch space, with an item for each position in the phrase.
+fn has_chain(words: [Word], hits: [Hit], edit used: [Int]) -> Bool {
+  // used[n] is the fewest of `words` that have the first n heard words among them.
+  unreached = words.size + 1
+  used.fill(unreached)
+  used[0] = 0
+  for hit in hits {
+    for i in used[hit.start]..words.size {
+      if words[i].term == hit.term {
+        used[hit.end] = min(used[hit.end], i + 1)
+        break
+      }
+
+      if words[i].with_next == hit.term {
+        used[hit.end] = min(used[hit.end], i + 2)
+        break
+      }
+    }
+  }
+
+  used[used.size - 1] != unreached
+}
