@@ -21,6 +21,7 @@ pub type Cursor = project.Cursor
 pub type Vocabulary = vocabulary.Vocabulary
 pub type Answer = answer.Answer
 pub type Option = answer.Option
+pub type Suggestion = vocabulary.Suggestion
 
 // Cuts an identifier into words, numbers and runs of underscores, which rejoin to its spelling.
 pub fn split(identifier: Str) -> List<Str> { scanner.split(identifier) }

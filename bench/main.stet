@@ -1,7 +1,7 @@
 // Times the package on every file below the folders that it's given.
 
 import io
-import speakable { Project, Scan }
+import speakable { Lexicon, Project, Scan, Vocabulary }
 
 fn read_folders() -> List<List<u8>> {
   var files = List<List<u8>>()
@@ -14,24 +14,32 @@ fn read_folders() -> List<List<u8>> {
   files
 }
 
-// Runs some work, and prints what it says that it did and how long it took.
-fn time(work: fn() -> Text) {
+// Prints how long a step took, and starts timing the next.
+fn lap(edit start: MonotonicTime, step: Str) {
+  Console.print("{(Clock.monotonic() - start).float_seconds().to_fixed(3).pad_start(8)} s  {step}")
   start = Clock.monotonic()
-  summary = work()
-  Console.print("{(Clock.monotonic() - start).float_seconds().to_fixed(3)} s  {summary}")
 }
 
 fn main() {
   files = read_folders()
   Console.print("{files.size} files, {files.sum(file => file.size).with_commas()} bytes")
-  time(() => {
-    count = files.sum(file => Scan(file).identifiers().count())
-    "scanned, and found {count.with_commas()} uses of identifiers"
-  })
+
+  var start = Clock.monotonic()
+  use_count = files.sum(file => Scan(file).identifiers().count())
+  lap(edit start, "scanned, and found {use_count.with_commas()} uses of identifiers")
 
   var project = Project()
-  time(() => {
-    for file in files { project.add(file) }
-    "scanned into a project of {project.size().with_commas()} different identifiers"
-  })
+  for file in files { project.add(file) }
+  lap(edit start, "scanned into a project of {project.size().with_commas()} identifiers")
+
+  vocabulary = Vocabulary(project, Lexicon())
+  lap(edit start, "built the vocabulary")
+
+  identifiers = vocabulary.project.identifiers()
+  phrases = identifiers.map(name => (vocabulary.suggest(name) else panic("it's listed")).phrase)
+  word_count = phrases.sum(phrase => phrase.words().count())
+  lap(edit start, "suggested a phrase for each, with {word_count.with_commas()} words in all")
+
+  choice_count = phrases.count(phrase => vocabulary.hear(phrase) is :choice(_))
+  lap(edit start, "heard each phrase, of which {choice_count.with_commas()} led to a choice")
 }

@@ -149,3 +149,11 @@ pub fn Lexicon.spoken(self, written: [Text]) -> List<Text> {
 
   spoken
 }
+
+const consonants = ascii_set("bcdfghjklmnpqrstvwxz")
+
+// Whether a word is a number, or would have to be spelled out.
+pub fn Lexicon.is_awkward(self, word: Str) -> Bool {
+  if word.bytes.all(byte => byte.is_digit()) { return true }
+  not @readings.has(word) and (word.size == 1 or word.bytes.skip(0, consonants) == word.size)
+}

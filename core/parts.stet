@@ -31,6 +31,11 @@ pub fn Parts.new(take builder: PartsBuilder) -> Parts {
   Parts { index: Index(terms), words }
 }
 
+// Counts the identifiers that have word number `i` of identifier `id`.
+pub fn Parts.owner_count(self, id: Id, i: Size) -> Size {
+  @index.owners_of(@words[id][i].term).size
+}
+
 // Passes `visit` each identifier that matches, maybe more than once, until it returns false.
 pub fn Parts.search(self, phrase: Phrase, visit: fn(Id) -> Bool) {
   var hits = List<Hit>()

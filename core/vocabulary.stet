@@ -1,5 +1,7 @@
 // Finds the identifiers that a heard phrase stands for.
 
+part suggesting
+
 import ./answer { Answer, Match }
 import ./groups { Group, Grouping, Groups }
 import ./index { Index, Terms }
@@ -47,7 +49,8 @@ pub fn Vocabulary.hear(self, phrase: Str, cursor: Cursor? = none) -> Answer {
 
 fn Vocabulary.matches(self, phrase: Str) -> List<Id> { @groups.members_of(@groups_for(phrase)) }
 
-fn Vocabulary.groups_for(self, text: Str) -> List<Group> {
+// Returns the groups that a phrase matches. It may stop looking once it has found `enough`.
+fn Vocabulary.groups_for(self, text: Str, enough: Int = Int.max_value()) -> List<Group> {
   phrase = Phrase(text, @lexicon)
   var found = Set<Group>()
   for hit in @wholes.hits(phrase, 0) {
@@ -59,7 +62,7 @@ fn Vocabulary.groups_for(self, text: Str) -> List<Group> {
   if found.is_empty() {
     @parts.search(phrase, id => {
       found.add(@groups.group_of(id))
-      true
+      found.size < enough
     })
   }
 

@@ -4,7 +4,7 @@
 import random { Rng }
 import speakable { Cursor }
 import ./plain_listener
-import ./samples { offered, vocabulary_of }
+import ./samples { expect_all_lead_back, offered, vocabulary_of }
 
 const written_words: List<Text> = [
   "file", "name", "filename", "right", "write", "buf", "buffer", "res", "result", "response", "db",
@@ -59,5 +59,25 @@ test "a phrase gets the plain listener's identifiers, nearest first" (seed: Int)
       expect option.distance
         == plain_listener.distance(files[cursor.file], option.identifier, cursor.offset)
     }
+  }
+}
+
+test "a suggestion leads back, with all that sounds alike, and is no worse than saying it all" (
+  seed: Int,
+) {
+  var rng = random.new(seed)
+  (identifiers, files) = any_project(edit rng)
+  vocabulary = vocabulary_of(files)
+  expect_all_lead_back(vocabulary)
+  for identifier in identifiers {
+    phrase = (try vocabulary.suggest(identifier)).phrase
+    options = offered(vocabulary.hear(phrase))
+    for other in identifiers {
+      if plain_listener.sound_alike(identifier, other) { expect options.has(other) }
+    }
+
+    in_full = plain_listener.spoken(plain_listener.words_in(identifier))
+    expect phrase.words().count() <= in_full.size
+    expect options.size <= offered(vocabulary.hear(in_full.join(" "))).size
   }
 }

@@ -61,7 +61,7 @@ table reading(word: Str) -> Str? {
   else  => none
 }
 
-fn spoken(words: [Text]) -> List<Text> {
+pub fn spoken(words: [Text]) -> List<Text> {
   words.flat_map(word => (reading(word) else word).words().map(part => copy part))
 }
 

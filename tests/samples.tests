@@ -35,3 +35,15 @@ pub fn offered(answer: Answer) -> List<Text> {
     :choice(options) => options.map(option => option.identifier)
   }
 }
+
+pub fn expect_all_lead_back(vocabulary: Vocabulary) {
+  for identifier in vocabulary.project.identifiers() {
+    suggestion = vocabulary.suggest(identifier) else panic("an identifier has no phrase")
+    answer = vocabulary.hear(suggestion.phrase)
+    if suggestion.needs_choice {
+      expect answer is :choice(_) and offered(answer).has(copy identifier)
+    } else {
+      expect answer == :one(identifier)
+    }
+  }
+}

@@ -1,0 +1,57 @@
+// Finds a short phrase for an identifier, by trying phrases on the vocabulary itself.
+
+part of vocabulary
+
+pub data Suggestion {
+  phrase: Text,
+  // No phrase was found for this identifier alone, so the speaker will have to pick a number too.
+  needs_choice: Bool,
+}
+
+// A phrase is shortened from at most this many of an identifier's words, since trying to drop each
+// one takes quadratic time. Only a run of encoded data is likely to have more.
+const most_words_tried = 32
+
+// Returns a short phrase that leads back to an identifier, or none if it isn't in the project.
+pub fn Vocabulary.suggest(self, identifier: Str) -> Suggestion? {
+  id = try @project.find(identifier)
+  phrase = @short_phrase(id)
+  matches = @matches(phrase)
+  if not matches.has(id) {
+    panic("a suggested phrase doesn't lead back to its identifier")
+  }
+
+  Suggestion { phrase, needs_choice: matches.size > 1 }
+}
+
+// Drops one word after another, worst first, if the rest still pick out the identifier's group.
+// The best word always stays, so that parse_v2 isn't called just "two".
+fn Vocabulary.short_phrase(self, id: Id) -> Text {
+  words = @lexicon.words_in(@project.spelling(id))
+  var kept = List<Size>.filled_by(words.size, i => i)
+  kept.sort_by(i => (@lexicon.is_awkward(words[i]), @parts.owner_count(id, i)))
+  kept.truncate(most_words_tried)
+
+  var best = @lexicon.spoken(words).join(" ")
+  if kept.size < words.size {
+    shorter = @phrase_of(words, kept)
+    if not @picks_out(shorter, id) { return best }
+    best = shorter
+  }
+
+  for rank in reverse 1..kept.size {
+    dropped = kept.remove(rank)
+    shorter = @phrase_of(words, kept)
+    if @picks_out(shorter, id) { best = shorter } else { kept.insert(rank, dropped) }
+  }
+
+  best
+}
+
+fn Vocabulary.phrase_of(self, words: [Text], kept: [Size]) -> Text {
+  @lexicon.spoken(kept.sorted().map(i => copy words[i])).join(" ")
+}
+
+fn Vocabulary.picks_out(self, phrase: Str, id: Id) -> Bool {
+  @groups_for(phrase, enough: 2) == [@groups.group_of(id)]
+}

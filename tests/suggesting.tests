@@ -1,0 +1,72 @@
+import ./samples { expect_all_lead_back, vocabulary_of }
+
+// Returns the phrase for the first identifier in `source`, with a # if a number has to follow it.
+fn suggested(source: Str) -> Text? {
+  vocabulary = vocabulary_of([source])
+  expect_all_lead_back(vocabulary)
+  suggestion = try vocabulary.suggest(source.cut(' ').0)
+  if suggestion.needs_choice { "{suggestion.phrase} #" } else { suggestion.phrase }
+}
+
+test suggested {
+  "parseHTTPHeader_v2 parseBody writeHeader" => "parse header"
+  "parseHTTPHeader_v2 parseBody"             => "header"
+  "parseHTTPHeader_v2 parseHTTPHeader_v1"    => "parse two"
+  "parse parse_header"                       => "parse"
+  "parse_header parse header"                => "parse header"
+  "read_buf read_line"                       => "buffer"
+  "get_i18n_table get_table"                 => "internationalization"
+  "right_margin_size write_margin_size left_margin" => "right #"
+  "fileName file_name file_size user_name"   => "file name #"
+  "response res"                             => "response #"
+  "i j"                                      => "i"
+  "_ x"                                      => "underscore"
+  "404 x"                                    => none
+}
+
+test "an identifier that isn't in the project has no phrase" {
+  expect vocabulary_of(["parse_header"]).suggest("parseHeader") is none
+}
+
+test "a long run of data gets a short phrase if it has a rare word" {
+  blob = "a_b_".repeat(500)
+  expect suggested("{blob}marker_{blob} {blob}") == "marker"
+}
+
+test "long identifiers that only differ in length are said in full" {
+  expect suggested("{"a_".repeat(500)} {"a_".repeat(501)}") == "a ".repeat(500).trim()
+}
+
+test "phrases lead back in any text" (files: List<Text>) {
+  expect_all_lead_back(vocabulary_of(files))
+}
+
+test "phrases lead back for letters whose case or form is unusual" {
+  letters: [Str] = [
+    "A",
+    "a",
+    "İ",
+    "ı",
+    "ẞ",
+    "ς",
+    "ǅ",
+    "ℂ",
+    "K",
+    "Ꭰ",
+    "ꭰ",
+    "Ⅷ",
+    "ᾼ",
+    "\u{345}",
+    "\u{30c}",
+    "J",
+    "ᄀ",
+    "ᅡ",
+    "ʹ",
+    "٣",
+    "1",
+  ]
+
+  first = each(letters)
+  source = letters.flat_map(second => letters.map(third => "_{first}{second}{third}")).join(" ")
+  expect_all_lead_back(vocabulary_of([source]))
+}
