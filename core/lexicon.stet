@@ -1,6 +1,7 @@
 // Knows how written words are said, and how heard words may be written.
 
 import graph { UnionFind }
+import ./index { Index, Prefix }
 import ./words { words_of }
 
 pub type Lexicon {
@@ -8,12 +9,12 @@ pub type Lexicon {
   sounds: Map<Text, Text>,
   // For each sound key, the words that can be written for it.
   spellings: Map<Text, List<Text>> = Map(),
+  // The position in `spellings` of each sound key and each listed sound-alike.
+  entries: Index<Size> = Index(Map<Text, Size>()),
   // For each abbreviation, the words of its first expansion.
   readings: Map<Text, List<Text>> = Map(),
   // The pieces of each abbreviation that has several, such as i18n, by the first of them.
   compounds: Map<Text, List<List<Text>>> = Map(),
-  // No entry of the lists takes more words than this to say, even a letter at a time.
-  pub readonly longest_entry: Size = 1,
 }
 
 // An entry of a list has no letters or digits, so it can't be said or be part of an identifier.
@@ -31,16 +32,20 @@ pub fn Lexicon.new(abbreviations: [(Text, Text)] = [], sound_alikes: [List<Text>
   numbers = List.filled_by(100, n => ("{n}", number_name(n)))
   groups = sound_alikes.list() + numbers.map(((digits, name)) => [digits, name].list())
   var lexicon = Lexicon { sounds: merged_sounds(groups) }
-  for word, sound in copy lexicon.sounds {
-    lexicon.spellings.get_or_insert(sound, []).push(word)
-    lexicon.longest_entry = max(lexicon.longest_entry, word.size)
-  }
+  for word, sound in copy lexicon.sounds { lexicon.spellings.get_or_insert(sound, []).push(word) }
 
   for (short, expansion) in abbreviations.list() + numbers {
     lexicon.add_abbreviation(entry_words(short), entry_words(expansion))
   }
 
+  lexicon.entries = lexicon.indexed_entries()
   lexicon
+}
+
+fn Lexicon.indexed_entries(self) -> Index<Size> {
+  Index(Map.of(@spellings.keys() + @sounds.keys(), key => {
+    (copy key, Size(@spellings.position(@sound_of(key)) else panic("a sound has no spellings")))
+  }))
 }
 
 fn entry_words(entry: Str) -> List<Text> {
@@ -69,7 +74,6 @@ fn Lexicon.add_abbreviation(edit self, pieces: [Text], expansion: [Text]) {
   }
 
   for key in @sound_keys(expansion) { @spellings.get_or_insert(key, []).push_unique(short) }
-  @longest_entry = max(@longest_entry, expansion.join("").size)
 }
 
 const small_numbers: [Str] = [
@@ -90,25 +94,44 @@ fn Lexicon.sound_of(self, word: Str) -> Str { @sounds.get(word) else word }
 
 // Two runs of words sound alike if they share a key. One key is for runs that sound alike word by
 // word, and the other is for those that have the same letters, as "file name" and "filename" do.
-pub fn Lexicon.sound_keys(self, words: [Text]) -> [Text; 2] {
+internal fn Lexicon.sound_keys(self, words: [Text]) -> [Text; 2] {
   [words.map(word => @sound_of(word)).join(" "), copy @sound_of(words.join(""))]
 }
 
-// Returns each single word that could have been written for a run of heard words.
-pub fn Lexicon.spellings_of(self, heard: [Text]) -> List<Text> {
-  var found = List<Text>()
-  if heard is [word] { found.push(word) }
-  for key in @sound_keys(heard) {
-    if @spellings.get(key) is some(spellings) {
-      for spelling in spellings { found.push_unique(spelling) }
+// A single word that can be written for some heard ones.
+pub data Spelling { text: Text, word_count: Size }
+
+// Returns the spellings of each run of words that `heard` begins with. It builds both of the run's
+// sound keys a word at a time, and stops once no entry begins with either.
+internal fn Lexicon.spellings_of(self, heard: [Text]) -> List<Spelling> {
+  require heard.size > 0
+
+  var found: List<Spelling> = [Spelling { text: heard[0], word_count: 1 }]
+  var sounds: Prefix? = @entries.empty_prefix(), letters: Prefix? = @entries.empty_prefix()
+  for i, word in heard {
+    if i > 0 { sounds = @narrow(sounds, " ") }
+    sounds = @narrow(sounds, @sound_of(word))
+    letters = @narrow(letters, word)
+    if sounds is none and letters is none { break }
+
+    for key in [sounds, letters] {
+      for text in @spellings_at(key) { found.push_unique(Spelling { text, word_count: i + 1 }) }
     }
   }
 
   found
 }
 
+fn Lexicon.narrow(self, key: Prefix?, more: Str) -> Prefix? { @entries.narrow(try key, more) }
+
+fn Lexicon.spellings_at(self, key: Prefix?) -> [Text] {
+  prefix = key else return []
+  term = @entries.exact(prefix) else return []
+  @spellings.value_at(@entries.value(term))
+}
+
 // Returns an identifier's words. There's always at least one.
-pub fn Lexicon.words_in(self, identifier: Str) -> List<Text> {
+internal fn Lexicon.words_in(self, identifier: Str) -> List<Text> {
   pieces = words_of(identifier)
   if pieces.is_empty() { return ["underscore"] }
 
@@ -135,7 +158,7 @@ fn Lexicon.first_word_size(self, pieces: [Text]) -> Int {
 }
 
 // Returns the words to say for some written ones.
-pub fn Lexicon.spoken(self, written: [Text]) -> List<Text> {
+internal fn Lexicon.spoken(self, written: [Text]) -> List<Text> {
   var spoken = List<Text>()
   for word in written {
     if @readings.get(word) is some(reading) {
@@ -153,7 +176,7 @@ pub fn Lexicon.spoken(self, written: [Text]) -> List<Text> {
 const consonants = ascii_set("bcdfghjklmnpqrstvwxz")
 
 // Whether a word is a number, or would have to be spelled out.
-pub fn Lexicon.is_awkward(self, word: Str) -> Bool {
+internal fn Lexicon.is_awkward(self, word: Str) -> Bool {
   if word.bytes.all(byte => byte.is_digit()) { return true }
   not @readings.has(word) and (word.size == 1 or word.bytes.skip(0, consonants) == word.size)
 }

@@ -14,7 +14,13 @@ fn sample() -> Lexicon {
 }
 
 fn said(identifier: Str) -> Text { sample().spoken(sample().words_in(identifier)).join(" ") }
-fn written(phrase: Str) -> List<Text> { sample().spellings_of(words_of(phrase)).sorted() }
+
+// Returns the words that can be written for the whole phrase.
+fn written(phrase: Str) -> List<Text> {
+  heard = words_of(phrase)
+  found = sample().spellings_of(heard).filter(spelling => spelling.word_count == heard.size)
+  found.map(spelling => spelling.text).sorted()
+}
 
 test said {
   "parseHTTPHeader_v2" => "parse http header v two"
@@ -50,5 +56,5 @@ test "an entry with nothing to say is refused" {
 }
 
 test "a group can be empty, or have one word" {
-  expect Lexicon([], [[], ["solo"]]).spellings_of(["solo"]) == ["solo"]
+  expect Lexicon([], [[], ["solo"]]).spellings_of(["solo"]).map(found => found.text) == ["solo"]
 }

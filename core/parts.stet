@@ -1,60 +1,79 @@
 // Finds the identifiers that a phrase says some of the words of, in order.
 
-import ./index { Hit, Index, Term, Terms }
-import ./phrase { Phrase }
+import ./index { Index, Term }
+import ./phrase { Hit, Phrase }
 import ./project { Id }
 
 // `with_next` is the word joined to the one after it, since a recognizer may write "filename" for
 // someone who said "file name".
 data Word { term: Term, with_next: Term? }
 
-pub type PartsBuilder { terms: Terms = Terms(), words: List<List<Word>> = [] }
+// `owners` has the identifiers that each term is a part of.
+pub type PartsBuilder { owners: Map<Text, List<Id>> = Map(), words: List<List<Word>> = [] }
 
 pub fn PartsBuilder.new() -> PartsBuilder { PartsBuilder {} }
 
 // Adds the next identifier.
 pub fn PartsBuilder.add(edit self, words: [Text]) {
-  id = @words.size
   var added = List<Word>()
   for i, word in words {
-    with_next = words.get(i + 1).map(next => @terms.add(word + next, id))
-    added.push(Word { term: @terms.add(word, id), with_next })
+    with_next = words.get(i + 1).map(next => @add_term(word + next))
+    added.push(Word { term: @add_term(word), with_next })
   }
 
   @words.push(added)
 }
 
-pub type Parts { index: Index, words: List<List<Word>> }
+fn PartsBuilder.add_term(edit self, text: Str) -> Term {
+  id = @words.size
+  term = @owners.position_or_insert(text, [])
+  edit owners = @owners.value_at(term)
+  if owners.last() != id { owners.push(id) }
+  term
+}
+
+pub type Parts { owners: Index<List<Id>>, words: List<List<Word>> }
 
 pub fn Parts.new(take builder: PartsBuilder) -> Parts {
-  PartsBuilder { terms, words } = take builder
-  Parts { index: Index(terms), words }
+  PartsBuilder { owners, words } = take builder
+  Parts { owners: Index(owners), words }
 }
 
 // Counts the identifiers that have word number `i` of identifier `id`.
-pub fn Parts.owner_count(self, id: Id, i: Size) -> Size {
-  @index.owners_of(@words[id][i].term).size
-}
+pub fn Parts.owner_count(self, id: Id, i: Size) -> Size { @owners.value(@words[id][i].term).size }
 
 // Passes `visit` each identifier that matches, maybe more than once, until it returns false.
 pub fn Parts.search(self, phrase: Phrase, visit: fn(Id) -> Bool) {
-  var hits = List<Hit>()
-  for start in 0..phrase.size() { hits.append(@index.hits(phrase, start)) }
+  hits = @hits(phrase)
 
   // A match has to account for every heard word, so only the rarest one's owners are tried.
   var owner_counts = List.filled(phrase.size(), 0)
   for hit in hits {
-    for at in hit.start..hit.end { owner_counts[at] += @index.owners_of(hit.term).size }
+    for at in hit.start..hit.end { owner_counts[at] += @owners.value(hit.term).size }
   }
 
   rarest = owner_counts.find_min_by(count => count) else return
   var used = List.filled(phrase.size() + 1, 0)
   for hit in hits {
     if not (hit.start <= rarest < hit.end) { continue }
-    for id in @index.owners_of(hit.term) {
+    for id in @owners.value(hit.term) {
       if has_chain(@words[id], hits, edit used) and not visit(id) { return }
     }
   }
+}
+
+// Returns the hits that a chain from the phrase's first word can reach, sorted by their starts.
+fn Parts.hits(self, phrase: Phrase) -> List<Hit> {
+  var hits = List<Hit>(), is_reached = List.filled_by(phrase.size() + 1, at => at == 0)
+  for start in 0..phrase.size() {
+    if not is_reached[start] { continue }
+    for hit in phrase.hits(@owners, start) {
+      is_reached[hit.end] = true
+      hits.push(hit)
+    }
+  }
+
+  hits
 }
 
 // Whether some chain of hits covers the whole phrase and appears in `words` in order. The hits are

@@ -4,7 +4,7 @@ part suggesting
 
 import ./answer { Answer, Match }
 import ./groups { Group, Grouping, Groups }
-import ./index { Index, Terms }
+import ./index { Index }
 import ./lexicon { Lexicon }
 import ./parts { Parts, PartsBuilder }
 import ./phrase { Phrase }
@@ -14,16 +14,16 @@ pub type Vocabulary {
   pub readonly project: Project,
   lexicon: Lexicon,
   groups: Groups,
-  // Each identifier's words, joined together.
-  wholes: Index,
+  // The identifiers, by their words joined together.
+  wholes: Index<List<Id>>,
   parts: Parts,
 }
 
 pub fn Vocabulary.new(take project: Project, take lexicon: Lexicon) -> Vocabulary {
-  var wholes = Terms(), parts = PartsBuilder(), grouping = Grouping()
+  var wholes = Map<Text, List<Id>>(), parts = PartsBuilder(), grouping = Grouping()
   for id in 0..project.size() {
     words = lexicon.words_in(project.spelling(id))
-    wholes.add(words.join(""), id)
+    wholes.get_or_insert(words.join(""), []).push(id)
     parts.add(words)
 
     // Someone may say an abbreviation as it's written, or as what it stands for.
@@ -53,9 +53,9 @@ fn Vocabulary.matches(self, phrase: Str) -> List<Id> { @groups.members_of(@group
 fn Vocabulary.groups_for(self, text: Str, enough: Int = Int.max_value()) -> List<Group> {
   phrase = Phrase(text, @lexicon)
   var found = Set<Group>()
-  for hit in @wholes.hits(phrase, 0) {
+  for hit in phrase.hits(@wholes, 0) {
     if hit.end < phrase.size() { continue }
-    for id in @wholes.owners_of(hit.term) { found.add(@groups.group_of(id)) }
+    for id in @wholes.value(hit.term) { found.add(@groups.group_of(id)) }
   }
 
   // Saying all of an identifier wins, or nothing could pick out `parse` from `parse_header`.

@@ -1,3 +1,4 @@
+import speakable { Lexicon, Project, Vocabulary }
 import ./samples { expect_all_lead_back, vocabulary_of }
 
 // Returns the phrase for the first identifier in `source`, with a # if a number has to follow it.
@@ -39,6 +40,33 @@ test "long identifiers that only differ in length are said in full" {
 
 test "phrases lead back in any text" (files: List<Text>) {
   expect_all_lead_back(vocabulary_of(files))
+}
+
+type Entry = Text where it.size <= 40
+type Pairs = List<(Entry, Entry)> where it.size <= 8
+type Group = List<Entry> where it.size <= 8
+type Groups = List<Group> where it.size <= 8
+
+test "phrases lead back with any lists" (
+  source: Entry,
+  abbreviations: Pairs,
+  sound_alikes: Groups,
+) {
+  // The x keeps an entry from being blank.
+  pairs = abbreviations.map(((short, expansion)) => ("{short}x", "x{expansion}"))
+  groups = sound_alikes.map(group => group.map(word => "{word}x"))
+  var project = Project()
+  project.add(source)
+  for (short, expansion) in pairs { project.add("{short} {expansion} {short}_{source}") }
+  for group in groups { project.add("{group.join(" ")} {group.join("_")}") }
+  expect_all_lead_back(Vocabulary(project, Lexicon(pairs, groups)))
+}
+
+test "a long entry in a list doesn't slow down a long phrase" {
+  digits = "5".repeat(3353)
+  var project = Project()
+  project.add("x_{digits} x_{digits}_y y")
+  expect_all_lead_back(Vocabulary(project, Lexicon([], [["{digits}x", "a".repeat(1601)]])))
 }
 
 test "phrases lead back for letters whose case or form is unusual" {
