@@ -32,11 +32,29 @@ fn PartsBuilder.add_term(edit self, text: Str) -> Term {
   term
 }
 
-pub type Parts { owners: Index<List<Id>>, words: List<List<Word>> }
+pub type Parts {
+  owners: Index<List<Id>>,
+  words: List<List<Word>>,
+  // The `bit_of` each of an identifier's terms. It rules out most identifiers without reading them.
+  signatures: List<u64>,
+}
+
+fn bit_of(term: Term) -> u64 { u64(1) << (term % 64) }
+
+fn signature_of(words: [Word]) -> u64 {
+  var signature: u64 = 0
+  for word in words {
+    signature |= bit_of(word.term)
+    if word.with_next is some(term) { signature |= bit_of(term) }
+  }
+
+  signature
+}
 
 pub fn Parts.new(take builder: PartsBuilder) -> Parts {
   PartsBuilder { owners, words } = take builder
-  Parts { owners: Index(owners), words }
+  signatures = words.map(signature_of)
+  Parts { owners: Index(owners), words, signatures }
 }
 
 // Counts the identifiers that have word number `i` of identifier `id`.
@@ -47,9 +65,12 @@ pub fn Parts.search(self, phrase: Phrase, visit: fn(Id) -> Bool) {
   hits = @hits(phrase)
 
   // A match has to account for every heard word, so only the rarest one's owners are tried.
-  var owner_counts = List.filled(phrase.size(), 0)
+  var owner_counts = List.filled(phrase.size(), 0), needed = List.filled(phrase.size(), u64(0))
   for hit in hits {
-    for at in hit.start..hit.end { owner_counts[at] += @owners.value(hit.term).size }
+    for at in hit.start..hit.end {
+      owner_counts[at] += @owners.value(hit.term).size
+      needed[at] |= bit_of(hit.term)
+    }
   }
 
   rarest = owner_counts.find_min_by(count => count) else return
@@ -57,6 +78,7 @@ pub fn Parts.search(self, phrase: Phrase, visit: fn(Id) -> Bool) {
   for hit in hits {
     if not (hit.start <= rarest < hit.end) { continue }
     for id in @owners.value(hit.term) {
+      if needed.any(bits => (@signatures[id] & bits) == 0) { continue }
       if has_chain(@words[id], hits, edit used) and not visit(id) { return }
     }
   }
