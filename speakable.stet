@@ -24,4 +24,8 @@ pub type Option = answer.Option
 pub type Suggestion = vocabulary.Suggestion
 
 // Cuts an identifier into words, numbers and runs of underscores, which rejoin to its spelling.
-pub fn split(identifier: Str) -> List<Str> { scanner.split(identifier) }
+pub fn split(identifier: Str) -> List<Str> {
+  claim result.join("") == identifier
+
+  scanner.split(identifier)
+}

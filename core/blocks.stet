@@ -140,9 +140,24 @@ inline fn Kinds.named(self) -> u64 { @upper | @lower | @caseless | @digit | @und
 // Returns the bytes that come just after those of `mask`, or after the previous block's last.
 inline fn after(mask: u64, previous: u64) -> u64 { (mask <<% 1) | (previous >> 63) }
 
+spec fn follows(mask: u64, previous: u64, k: Int) -> Bool {
+  if k == 0 { has_bit(previous, 63) } else { has_bit(mask, k - 1) }
+}
+
 // Returns the bytes that are in an identifier. That leaves out the runs that begin with a digit,
 // such as 0xFF and 10px. `in_identifier` says whether the previous block ended in one.
 inline fn identifier_bytes(kinds: Kinds, previous: Kinds, in_identifier: Bool) -> u64 {
+  // A byte is in an identifier if it continues one, or starts a run and isn't a digit.
+  claim every k in 0..64 {
+    has_bit(result, k)
+      == (has_bit(kinds.named(), k)
+        and if follows(kinds.named(), previous.named(), k) {
+          if k == 0 { in_identifier } else { has_bit(result, k - 1) }
+        } else {
+          not has_bit(kinds.digit, k)
+        })
+  } by bits
+
   run_starts = kinds.named() & ~after(kinds.named(), previous.named())
   continued_number = if in_identifier { 0 } else { kinds.named() & (previous.named() >> 63) }
 

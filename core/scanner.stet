@@ -19,6 +19,7 @@ pub fn Scan.identifiers(self) -> Identifiers {
 // Returns the text of a span, which mustn't hold invalid UTF-8. An identifier's never does.
 pub fn Scan.spelling(self, span: Span) -> Str {
   require span.start <= span.end <= @source.size
+  claim result.bytes == @source[span.start..span.end]
 
   @source[span.start..span.end].utf8() else panic("the span isn't valid UTF-8")
 }
@@ -26,9 +27,14 @@ pub fn Scan.spelling(self, span: Span) -> Str {
 // Cuts a span at its word breaks.
 pub fn Scan.pieces(self, span: Span) -> List<Str> {
   require span.start <= span.end <= @source.size
+  claim result.join("").bytes == @source[span.start..span.end]
+  claim every piece in result { piece.size > 0 }
 
   var pieces = List<Str>(), start = span.start
   while start < span.end {
+    invariant span.start <= start <= span.end
+    invariant pieces.join("").bytes == @source[span.start..start]
+
     end = @next_break(start, span.end)
     pieces.push(@spelling(Span { start, end }))
     start = end
@@ -40,6 +46,7 @@ pub fn Scan.pieces(self, span: Span) -> List<Str> {
 // Returns the first break after `start`, or `limit` if there's none before that.
 fn Scan.next_break(self, start: Size, limit: Size) -> Size {
   require start < limit
+  claim start < result <= limit
 
   var at = start + 1
   while at < limit {
@@ -54,6 +61,8 @@ fn Scan.next_break(self, start: Size, limit: Size) -> Size {
 // Cuts an identifier into words, numbers and runs of underscores. In other text, each run of
 // other characters is a piece too.
 pub fn split(identifier: Str) -> List<Str> {
+  claim result.join("") == identifier
+
   scan = Scan(identifier)
   scan.pieces(Span { start: 0, end: identifier.size })
 }
