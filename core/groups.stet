@@ -17,19 +17,49 @@ pub fn Grouping.add(edit self, key: Str, id: Id) {
 }
 
 pub type Groups { labels: List<Group>, members: List<List<Id>> }
+  claim @members.size == @labels.size
+  claim every id, group in @labels { group < @members.size and @members[group].has(id) }
+  claim every group, ids in @members {
+    every id in ids { id < @labels.size and @labels[id] == group }
+  }
 
 // `count` is the number of identifiers.
 pub fn Groups.new(take grouping: Grouping, count: Size) -> Groups {
   labels = List<Group>.filled_by(count, id => grouping.sets.find(id))
   var members = List.filled(count, List<Id>())
-  for id, group in labels { members[group].push(id) }
+  for id, group in labels {
+    invariant members.size == count
+    invariant every done in 0..id { labels[done] < count and members[labels[done]].has(done) }
+    invariant every label, ids in members {
+      every each in ids { each < count and labels[each] == label }
+    }
+
+    members[group].push(id)
+  }
+
   Groups { labels, members }
 }
 
 pub fn Groups.group_of(self, id: Id) -> Group { @labels[id] }
 
+// Whether `ids` has all or none of each group.
+pub spec fn Groups.are_whole(self, ids: [Id]) -> Bool {
+  every id in ids {
+    id < @labels.size and every other, group in @labels {
+      if group == @labels[id] { ids.has(other) }
+    }
+  }
+}
+
 pub fn Groups.members_of(self, groups: [Group]) -> List<Id> {
+  claim @are_whole(result)
+
   var ids = List<Id>()
-  for group in groups { ids.extend(@members[group]) }
+  for group in groups {
+    invariant @are_whole(ids)
+
+    ids.extend(@members[group])
+  }
+
   ids
 }

@@ -147,6 +147,9 @@ internal fn Lexicon.words_in(self, identifier: Str) -> List<Text> {
 
 // Counts the pieces of the longest abbreviation that `pieces` begin with, or else returns 1.
 fn Lexicon.first_word_size(self, pieces: [Text]) -> Int {
+  require pieces.size > 0
+  claim 1 <= result <= pieces.size
+
   var size = 1
   if @compounds.get(pieces[0]) is some(compounds) {
     for compound in compounds {

@@ -40,6 +40,11 @@ pub fn Vocabulary.new(take project: Project, take lexicon: Lexicon) -> Vocabular
 
 // Returns the identifier that a phrase stands for, or a numbered choice with the nearest first.
 pub fn Vocabulary.hear(self, phrase: Str, cursor: Cursor? = none) -> Answer {
+  spec ids = @matches(phrase)
+
+  claim every id in ids { result.offers(@project.spelling(id)) }
+  claim (result is :choice(_)) == (ids.size > 1)
+
   answer.of(@matches(phrase).map(id => Match {
     identifier: @project.spelling(id),
     distance: if cursor is some(at) { @project.distance(id, at) } else { none },
@@ -47,7 +52,11 @@ pub fn Vocabulary.hear(self, phrase: Str, cursor: Cursor? = none) -> Answer {
   }))
 }
 
-fn Vocabulary.matches(self, phrase: Str) -> List<Id> { @groups.members_of(@groups_for(phrase)) }
+fn Vocabulary.matches(self, phrase: Str) -> List<Id> {
+  claim @groups.are_whole(result)
+
+  @groups.members_of(@groups_for(phrase))
+}
 
 // Returns the groups that a phrase matches. It may stop looking once it has found `enough`.
 fn Vocabulary.groups_for(self, text: Str, enough: Int = Int.max_value()) -> List<Group> {
