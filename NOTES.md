@@ -27,5 +27,6 @@
 - Sounding alike carries over: if A sounds like B and B like C, all three are offered together.
 - In a phrase that leaves words out, one heard word can stand for at most two of the identifier's.
   In one that says them all, it can stand for any number.
-- A suggestion keeps the identifier's rarest easy word. It drops numbers and spelled-out words first,
-  and then common ones. It's short, but not always the shortest.
+- A suggestion keeps the identifier's rarest easy word. It drops numbers first, then spelled-out
+  words, and then common ones. It's short, but not always the shortest.
+- An identifier of more than 32 words is said in full, unless its best 32 pick it out.

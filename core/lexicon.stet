@@ -178,8 +178,12 @@ internal fn Lexicon.spoken(self, written: [Text]) -> List<Text> {
 
 const consonants = ascii_set("bcdfghjklmnpqrstvwxz")
 
-// Whether a word is a number, or would have to be spelled out.
-internal fn Lexicon.is_awkward(self, word: Str) -> Bool {
-  if word.bytes.all(byte => byte.is_digit()) { return true }
-  not @readings.has(word) and (word.size == 1 or word.bytes.skip(0, consonants) == word.size)
+// How well a word would do in a phrase, best first. A number is worst, since by itself it sounds
+// like a pick from a choice.
+pub type Ease = easy | spelled_out | number
+
+internal fn Lexicon.ease_of(self, word: Str) -> Ease {
+  if word.bytes.all(byte => byte.is_digit()) { return :number }
+  if @readings.has(word) { return :easy }
+  if word.size == 1 or word.bytes.skip(0, consonants) == word.size { :spelled_out } else { :easy }
 }

@@ -35,7 +35,7 @@ pub fn Vocabulary.suggest(self, identifier: Str) -> Suggestion? {
 fn Vocabulary.short_phrase(self, id: Id) -> Text {
   words = @lexicon.words_in(@project.spelling(id))
   var kept = List<Size>.filled_by(words.size, i => i)
-  kept.sort_by(i => (@lexicon.is_awkward(words[i]), @parts.owner_count(id, i)))
+  kept.sort_by(i => (Int(@lexicon.ease_of(words[i])), @parts.owner_count(id, i)))
   kept.truncate(most_words_tried)
 
   var best = @lexicon.spoken(words).join(" ")

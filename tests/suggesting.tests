@@ -20,6 +20,7 @@ test suggested {
   "right_margin_size write_margin_size left_margin" => "right #"
   "fileName file_name file_size user_name"   => "file name #"
   "response res"                             => "response #"
+  "x41 x42"                                  => "x forty one"
   "i j"                                      => "i"
   "_ x"                                      => "underscore"
   "404 x"                                    => none
