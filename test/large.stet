@@ -1,0 +1,72 @@
+// Runs a large project, an enormous identifier and every Unicode character through the built
+// package.
+
+import random
+import speakable { Cursor, Lexicon, Project, Scan, Vocabulary }
+
+const syllables: [Str] = ["ba", "ke", "di", "mo", "lu", "ra", "se", "ti", "no", "pu", "ga", "ve"]
+
+fn check(holds: Bool, rule: Str) {
+  if not holds { panic("failed: {rule}") }
+}
+
+fn check_leads_back(project: Project) {
+  vocabulary = Vocabulary(project, Lexicon([("ba", "banana")], [["ke", "di"]]))
+  for identifier in vocabulary.project.identifiers() {
+    suggestion = vocabulary.suggest(identifier) else panic("an identifier has no phrase")
+    leads_back = match vocabulary.hear(suggestion.phrase, Cursor { file: 0, offset: 1000 }) {
+      :nothing => false
+      :one(heard) => heard == identifier and not suggestion.needs_choice
+      :choice(options) => suggestion.needs_choice and options.any(it => it.identifier == identifier)
+    }
+
+    check(leads_back, "{suggestion.phrase} leads back to {identifier}")
+  }
+}
+
+// About 40 MB in 1,000 files, with 50,000 identifiers.
+fn check_large_project() {
+  var rng = random.new(1), names = Set<Text>()
+  while names.size < 50_000 {
+    words = List.filled_by(1 + rng.below(4), _ => {
+      List.filled_by(1 + rng.below(3), _ => syllables[rng.below(syllables.size)]).join("")
+    })
+
+    names.add(words.join("_"))
+  }
+
+  listed = names.keys()
+  var project = Project()
+  for _ in 0..1000 {
+    file = List.filled_by(2500, _ => listed[rng.below(listed.size)][..]).join(" + 0x1F, ")
+    check(Scan(file).identifiers().count() == 2500, "each use is found")
+    project.add(file)
+  }
+
+  check(project.size() == names.size, "each identifier is kept once")
+  check_leads_back(project)
+}
+
+fn check_enormous_identifier() {
+  name = "fooBar_7".repeat(125_000)
+  check(speakable.split(name).size == 500_000, "a megabyte splits into all of its pieces")
+
+  var project = Project()
+  project.add("{name} {name}x")
+  check_leads_back(project)
+}
+
+fn check_every_character() {
+  var project = Project()
+  for code in 0..=0x10ffff {
+    if Char.of(u32(code)) is some(c) { project.add("{c} Q{c}q") }
+  }
+
+  check_leads_back(project)
+}
+
+fn main() {
+  check_large_project()
+  check_enormous_identifier()
+  check_every_character()
+}
