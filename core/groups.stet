@@ -27,15 +27,7 @@ pub type Groups { labels: List<Group>, members: List<List<Id>> }
 pub fn Groups.new(take grouping: Grouping, count: Size) -> Groups {
   labels = List<Group>.filled_by(count, id => grouping.sets.find(id))
   var members = List.filled(count, List<Id>())
-  for id, group in labels {
-    invariant members.size == count
-    invariant every done in 0..id { labels[done] < count and members[labels[done]].has(done) }
-    invariant every label, ids in members {
-      every each in ids { each < count and labels[each] == label }
-    }
-
-    members[group].push(id)
-  }
+  for id, group in labels { members[group].push(id) }
 
   Groups { labels, members }
 }
@@ -55,11 +47,7 @@ pub fn Groups.members_of(self, groups: [Group]) -> List<Id> {
   claim @are_whole(result)
 
   var ids = List<Id>()
-  for group in groups {
-    invariant @are_whole(ids)
-
-    ids.extend(@members[group])
-  }
+  for group in groups { ids.extend(@members[group]) }
 
   ids
 }

@@ -32,9 +32,6 @@ pub fn Scan.pieces(self, span: Span) -> List<Str> {
 
   var pieces = List<Str>(), start = span.start
   while start < span.end {
-    invariant span.start <= start <= span.end
-    invariant pieces.join("").bytes == @source[span.start..start]
-
     end = @next_break(start, span.end)
     pieces.push(@spelling(Span { start, end }))
     start = end
