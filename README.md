@@ -48,7 +48,7 @@ fn main() {
 - Identifiers that sound alike always come as a choice, even for a phrase that only matches one of
   them. They sound alike if they have the same letters (`fileName`, `filename`), differ by
   sound-alikes (`rightIndex`, `writeIndex`), or do either once abbreviations are read out (`buf`,
-  `buffer`).
+  `buffer`). An abbreviation with several meanings is read out as its first, and heard as any.
 
 NOTES.md has the finer rules.
 
@@ -87,8 +87,8 @@ That a suggested phrase leads back to its identifier is checked on every call: `
 phrase, and would panic rather than return one that doesn't.
 
 ## What's tested
-- The scanner's identifiers and splits match a plain version's, on every short text around a block's
-  edge and on random bytes.
+- The scanner's identifiers and splits match a plain version's, on short mixes of each kind of
+  character around a block's edge, and on random bytes.
 - Hearing matches a plain version that tries every spelling, on random projects.
 - Every identifier gets a phrase that leads back, in those projects, with random lists, for every
   Unicode character, and in a project of 50,000 identifiers.
