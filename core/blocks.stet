@@ -1,7 +1,6 @@
 // Finds identifiers and word breaks 64 bytes at a time. Each mask has a bit for every byte of a
 // block, and the first byte has the lowest.
 
-import hint
 import masks
 import ./characters { Kind, is_mark, kind_of }
 
@@ -78,8 +77,6 @@ inline fn ascii_kinds(window: [u8]) -> Kinds {
 // Fills in the masks a character at a time, for a block that isn't all ASCII. `before` is the kind
 // of the byte before the block, if that's in a letter.
 fn decoded_kinds(source: [u8], at: Size, before: Kind) -> Kinds {
-  hint.no_inline()
-
   var kinds = Kinds {}, kind = before, next = first_boundary(source, at)
   for k in 0..min(block_size, source.size - at) {
     bit = u64(1) << k
