@@ -1,45 +1,139 @@
-// Times the package on every file below the folders that it's given.
+// Times a voice tool's work on every file below the folders that it's given. The times go to
+// standard error. Standard output has counts and a digest of the answers, for comparing builds.
 
 import io
-import speakable { Lexicon, Project, Scan, Vocabulary }
+import random { Rng }
+import speakable { Answer, Cursor, Lexicon, Project, Vocabulary }
+import ./lists
 
-fn read_folders() -> List<List<u8>> {
-  var files = List<List<u8>>()
+const phrase_count = 400_000
+const most_words = 5
+
+const common_words: [Str] = [
+  "get", "set", "type", "value", "name", "size", "index", "buffer", "length", "string", "count",
+  "data", "file", "error", "result", "read", "write", "list", "node", "context", "pointer", "flags",
+  "key", "next", "end", "create", "free", "state", "mask", "number", "function", "register",
+]
+
+fn report(time: Duration, step: LogLine) { Log.line("{step}: {time.ms()} ms") }
+
+// Returns the project, and the size of each file. Reading the files isn't timed.
+fn add_files() -> (Project, List<Size>) {
+  var project = Project(), sizes = List<Size>(), time = 0s
   for folder in Env.args() {
     for entry in io.walk("{folder}", _ => true) {
-      if entry.stat.kind is :file { files.push(io.read(entry.path)) }
+      if entry.stat.kind is not :file { continue }
+      source = io.read(entry.path)
+      start = Clock.monotonic()
+      project.add(source)
+      time += Clock.monotonic() - start
+      sizes.push(source.size)
     }
   }
 
-  files
+  report(time, "add")
+  (project, sizes)
 }
 
-// Prints how long a step took, and starts timing the next.
-fn lap(edit start: MonotonicTime, step: Str) {
-  Console.print("{(Clock.monotonic() - start).float_seconds().to_fixed(3).pad_start(8)} s  {step}")
-  start = Clock.monotonic()
+// Lines of text in one buffer, so that the benchmark's own memory stays small.
+type Lines { text: Text = "", ends: List<u32> = [0] }
+
+fn Lines.push(edit self, line: Str) {
+  @text.add(line)
+  @ends.push(u32(@text.size))
+}
+
+fn Lines.at(self, i: Int) -> Str { @text[Int(@ends[i])..Int(@ends[i + 1])] }
+
+fn words_of(identifier: Str) -> List<Text> {
+  speakable.split(identifier).filter(piece => piece[0] != '_').map(word => word.lower_ascii())
+}
+
+// Of ten phrases, four are suggestions, two say all of an identifier, two leave some of its words
+// out, one is a common word and one matches nothing.
+fn any_phrase(edit rng: Rng, kind: Int, identifiers: [Str], suggested: Lines) -> Text {
+  loop {
+    id = rng.below(identifiers.size)
+    var words = words_of(identifiers[id])
+    match kind {
+      0..=3 => words = suggested.at(id).words().map(word => copy word)
+      4 | 5 => {}
+      6 | 7 => if words.size > 1 {
+        kept = 1 + rng.below(min(words.size - 1, most_words))
+        while words.size > kept { words.remove(rng.below(words.size)) }
+      }
+      8 => words = [common_words[rng.below(common_words.size)]]
+      else => {
+        words.truncate(most_words - 1)
+        words.insert(rng.below(words.size + 1), "marmalade")
+      }
+    }
+
+    if 1 <= words.size <= most_words { return words.join(" ") }
+  }
+}
+
+fn mix(digest: u64, n: u64) -> u64 { (digest.rotate_left(5) ^ n) *% 0x9e37_79b9_7f4a_7c15 }
+
+fn mix_text(digest: u64, text: Str) -> u64 {
+  ends = text.bytes.load_le64_padded() ^ (text.bytes.last_items(8).load_le64_padded() *% 3)
+  mix(digest, ends +% u64(text.size))
+}
+
+data Tally { ones: Int = 0, choices: Int = 0, options: Int = 0, digest: u64 = 0 }
+
+fn Tally.add(edit self, answer: Answer) {
+  match answer {
+    :nothing => @digest = mix(@digest, 1)
+    :one(identifier) => {
+      @ones += 1
+      @digest = mix_text(@digest, identifier)
+    }
+    :choice(options) => {
+      @choices += 1
+      @options += options.size
+      for option in options {
+        @digest = mix_text(@digest +% u64.wrap(option.distance else -1), option.identifier)
+      }
+    }
+  }
 }
 
 fn main() {
-  files = read_folders()
-  Console.print("{files.size} files, {files.sum(file => file.size).with_commas()} bytes")
+  (project, sizes) = add_files()
+  Console.print("{sizes.size} files, {sizes.sum()} bytes, {project.size()} identifiers")
+  if project.size() == 0 { return }
 
   var start = Clock.monotonic()
-  use_count = files.sum(file => Scan(file).identifiers().count())
-  lap(edit start, "scanned, and found {use_count.with_commas()} uses of identifiers")
+  vocabulary = Vocabulary(project, Lexicon(lists.abbreviations(), lists.sound_alikes()))
+  report(Clock.monotonic() - start, "build")
 
-  var project = Project()
-  for file in files { project.add(file) }
-  lap(edit start, "scanned into a project of {project.size().with_commas()} identifiers")
-
-  vocabulary = Vocabulary(project, Lexicon())
-  lap(edit start, "built the vocabulary")
-
+  start = Clock.monotonic()
   identifiers = vocabulary.project.identifiers()
-  phrases = identifiers.map(name => (vocabulary.suggest(name) else panic("it's listed")).phrase)
-  word_count = phrases.sum(phrase => phrase.words().count())
-  lap(edit start, "suggested a phrase for each, with {word_count.with_commas()} words in all")
+  var suggested = Lines {}, choice_count = 0, digest: u64 = 0
+  for identifier in identifiers {
+    suggestion = vocabulary.suggest(identifier) else panic("it came from the project")
+    suggested.push(suggestion.phrase)
+    choice_count += Int(suggestion.needs_choice)
+    digest = mix_text(digest +% u64(Int(suggestion.needs_choice)), suggestion.phrase)
+  }
 
-  choice_count = phrases.count(phrase => vocabulary.hear(phrase) is :choice(_))
-  lap(edit start, "heard each phrase, of which {choice_count.with_commas()} led to a choice")
+  report(Clock.monotonic() - start, "suggest")
+  Console.print("suggested {suggested.text.size} bytes, {choice_count} choices, {digest.hex(16)}")
+
+  var rng = random.new(1), phrases = Lines {}
+  for i in 0..phrase_count {
+    phrases.push(any_phrase(edit rng, i % 10, identifiers, suggested))
+  }
+
+  start = Clock.monotonic()
+  var tally = Tally {}
+  for i in 0..phrase_count {
+    file = rng.below(sizes.size)
+    tally.add(vocabulary.hear(phrases.at(i), Cursor { file, offset: rng.below(sizes[file] + 1) }))
+  }
+
+  report(Clock.monotonic() - start, "hear")
+  Console.print("heard {tally.ones} alone, {tally.options} in {tally.choices} choices")
+  Console.print(tally.digest.hex(16))
 }
