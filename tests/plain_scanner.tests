@@ -73,3 +73,10 @@ pub fn identifiers(source: [u8]) -> List<Found> {
 
   found
 }
+
+// Returns the words and numbers of any text, in one case and form.
+pub fn words(text: Str) -> List<Text> {
+  split(text)
+    .filter(piece => kind_of(piece.char_list()[0]) is not :underscore | :other)
+    .map(word => unicode.nfc(unicode.fold_simple(word)))
+}

@@ -1,0 +1,245 @@
+// A slow vocabulary with no indexes, which tries each phrase on every identifier. It takes any
+// lists, gives whole answers and suggestions, and shares no code with the real one.
+
+import speakable { Answer, Cursor, Option, Suggestion }
+import ./plain_scanner
+
+type Words = List<Text>
+
+pub type PlainVocabulary {
+  abbreviations: List<(Words, Words)>,
+  sounds: Map<Text, Text> = Map(),
+  spellings: Map<Text, Words> = Map(),
+  // The file and offset of each use of each identifier.
+  uses: Map<Text, List<(Int, Int)>> = Map(),
+  words: List<Words> = [],
+  groups: List<Int> = [],
+}
+
+const names = """
+  zero one two three four five six seven eight nine ten eleven twelve thirteen fourteen fifteen
+  sixteen seventeen eighteen nineteen twenty thirty forty fifty sixty seventy eighty ninety
+  """.words()
+  .map(name => copy name)
+
+fn number_name(n: Int) -> Words {
+  if n < 20 { return [names[n]] }
+  if n % 10 == 0 { [names[18 + n / 10]] } else { [names[18 + n / 10], names[n % 10]] }
+}
+
+pub fn PlainVocabulary.new(
+  files: [Text],
+  abbreviations: [(Text, Text)],
+  sound_alikes: [List<Text>],
+) -> PlainVocabulary {
+  var plain = PlainVocabulary {
+    abbreviations: abbreviations.map(((short, long)) => {
+      (plain_scanner.words(short), plain_scanner.words(long))
+    }),
+  }
+
+  for n in 0..100 {
+    plain.abbreviations.push((["{n}"], number_name(n)))
+    plain.add_sound_alikes(["{n}", number_name(n).join("")])
+  }
+
+  for group in sound_alikes {
+    plain.add_sound_alikes(group.map(entry => plain_scanner.words(entry).join("")))
+  }
+
+  for word, sound in copy plain.sounds { plain.spellings.get_or_insert(sound, []).push(word) }
+  for (short, long) in copy plain.abbreviations {
+    for key in plain.keys(long) { plain.spellings.get_or_insert(key, []).push(short.join("")) }
+  }
+
+  for number, file in files {
+    for found in plain_scanner.identifiers(file) {
+      plain.uses.get_or_insert(found.pieces.join(""), []).push((number, found.start))
+    }
+  }
+
+  plain.words = plain.uses.keys().map(identifier => plain.words_in(identifier))
+  plain.groups = plain.find_groups()
+  plain
+}
+
+fn PlainVocabulary.add_sound_alikes(edit self, group: [Text]) {
+  for word in group {
+    merged = copy @sounds.get_or_insert(word, word)
+    if merged == @sound(group[0]) { continue }
+    for other in @sounds.keys() {
+      if @sounds[other] == merged { @sounds[other] = @sound(group[0]) }
+    }
+  }
+}
+
+fn PlainVocabulary.sound(self, word: Str) -> Text { @sounds.get(word) else word }
+
+fn PlainVocabulary.keys(self, words: [Text]) -> List<Text> {
+  [words.map(word => @sound(word)).join(" "), @sound(words.join(""))]
+}
+
+fn PlainVocabulary.words_in(self, identifier: Str) -> Words {
+  pieces = plain_scanner.words(identifier)
+  if pieces.is_empty() { return ["underscore"] }
+
+  var words = Words(), at = 0
+  while at < pieces.size {
+    var size = 1
+    for (short, _) in @abbreviations {
+      if pieces[at..].starts_with(short) { size = max(size, short.size) }
+    }
+
+    words.push(pieces[at..at + size].join(""))
+    at += size
+  }
+
+  words
+}
+
+fn PlainVocabulary.reading(self, word: Str) -> Words? {
+  @abbreviations.first_where(((short, _)) => short.join("") == word).map(((_, long)) => copy long)
+}
+
+fn PlainVocabulary.spoken(self, words: [Text]) -> Words {
+  words.flat_map(word => {
+    if @reading(word) is some(reading) { return reading }
+    if word[0].is_digit() { word.bytes.flat_map(digit => number_name(digit - '0')) } else { [word] }
+  })
+}
+
+fn PlainVocabulary.find_groups(self) -> List<Int> {
+  var groups = List.filled_by(@words.size, id => id), owners = Map<Text, Int>()
+  for id, words in @words {
+    for key in @keys(words) + @keys(@spoken(words)) {
+      (kept, merged) = (groups[owners.get_or_insert(key, id)], groups[id])
+      for edit group in groups {
+        if group == merged { group = kept }
+      }
+    }
+  }
+
+  groups
+}
+
+// For each heard word, each word that can be written for a run from there, and where the run ends.
+type Writings = List<List<(Text, Int)>>
+
+fn PlainVocabulary.writings(self, heard: [Text]) -> Writings {
+  List.filled_by(heard.size, start => {
+    var found: List<(Text, Int)> = [(copy heard[start], start + 1)]
+    for end in start + 1..=heard.size {
+      for key in @keys(heard[start..end]) {
+        if @spellings.get(key) is some(words) {
+          for word in words { found.push_unique((copy word, end)) }
+        }
+      }
+    }
+
+    found
+  })
+}
+
+// Returns the end of each run of heard words from `start` that can be written as `text`.
+fn ends_of(writings: Writings, start: Int, text: Str) -> List<Int> {
+  if text.is_empty() { return [start] }
+
+  var ends = List<Int>()
+  if start == writings.size { return ends }
+  for (word, end) in writings[start] {
+    if text.strip_prefix(word) is some(rest) {
+      for last in ends_of(writings, end, rest) { ends.push_unique(last) }
+    }
+  }
+
+  ends
+}
+
+fn says_some(writings: Writings, words: [Text]) -> Bool {
+  // said[n] has each number of heard words that the first n of `words` can account for.
+  var said = List<List<Int>>.filled(words.size + 1, [0])
+  for at in 0..words.size {
+    for start in copy said[at] {
+      said[at + 1].push_unique(start)
+      for next in at + 1..=min(at + 2, words.size) {
+        for end in ends_of(writings, start, words[at..next].join("")) {
+          said[next].push_unique(end)
+        }
+      }
+    }
+  }
+
+  writings.size > 0 and said[words.size].has(writings.size)
+}
+
+fn PlainVocabulary.matches(self, phrase: Str) -> List<Int> {
+  writings = @writings(plain_scanner.words(phrase))
+  ids = List.filled_by(@words.size, id => id)
+  var found = ids.filter(id => ends_of(writings, 0, @words[id].join("")).has(writings.size))
+  if found.is_empty() { found = ids.filter(id => says_some(writings, @words[id])) }
+  ids.filter(id => found.any(other => @groups[other] == @groups[id]))
+}
+
+fn PlainVocabulary.distance(self, id: Int, cursor: Cursor) -> Size? {
+  size = @uses.key_at(id).size
+  @uses.value_at(id)
+    .filter(((file, _)) => file == cursor.file)
+    .map(((_, start)) => Size(max(max(start - cursor.offset, cursor.offset - start - size), 0)))
+    .min()
+}
+
+pub fn PlainVocabulary.identifiers(self) -> List<Text> { @uses.keys() }
+
+pub fn PlainVocabulary.hear(self, phrase: Str, cursor: Cursor?) -> Answer {
+  var found =
+    @matches(phrase).map(id => (id, if cursor is some(at) { @distance(id, at) } else { none }))
+  found.sort_by(((id, distance)) => {
+    (distance else Int.max_value(), -@uses.value_at(id).size, @uses.key_at(id)[..])
+  })
+
+  match found.size {
+    0 => :nothing
+    1 => :one(@uses.key_at(found[0].0))
+    else => :choice(List.filled_by(found.size, i => {
+      Option { number: i + 1, identifier: @uses.key_at(found[i].0), distance: found[i].1 }
+    }))
+  }
+}
+
+// Lower is better.
+fn PlainVocabulary.difficulty(self, word: Str) -> (Int, Int) {
+  owner_count = @words.count(words => {
+    words.has(copy word)
+      or List.filled_by(words.size - 1, i => words[i] + words[i + 1]).has(copy word)
+  })
+
+  if word.bytes.all(byte => byte.is_digit()) { return (2, owner_count) }
+  is_spelled = word.size == 1 or word.bytes.all(byte => "bcdfghjklmnpqrstvwxz".has(byte))
+  (Int(is_spelled and @reading(word) is none), owner_count)
+}
+
+fn PlainVocabulary.phrase(self, id: Int, kept: [Int]) -> Text {
+  @spoken(kept.sorted().map(i => copy @words[id][i])).join(" ")
+}
+
+fn PlainVocabulary.picks_out(self, id: Int, kept: [Int]) -> Bool {
+  found = @matches(@phrase(id, kept))
+  found.has(id) and found.all(other => @groups[other] == @groups[id])
+}
+
+pub fn PlainVocabulary.suggest(self, identifier: Str) -> Suggestion? {
+  id = try @uses.position(identifier)
+  ranked = List.filled_by(@words[id].size, i => i).sorted_by(i => @difficulty(@words[id][i]))
+  var kept = ranked.first_items(32).list()
+  if kept.size < ranked.size and not @picks_out(id, kept) {
+    kept = ranked
+  } else {
+    for dropped in reverse ranked[1..kept.size] {
+      fewer = kept.filter(i => i != dropped)
+      if @picks_out(id, fewer) { kept = fewer }
+    }
+  }
+
+  phrase = @phrase(id, kept)
+  Suggestion { needs_choice: @matches(phrase).size > 1, phrase }
+}

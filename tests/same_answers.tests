@@ -1,0 +1,129 @@
+// Compares every answer and suggestion with the plain vocabulary's, on real and generated projects.
+
+import random { Rng }
+import speakable { Cursor, Lexicon, Project, Vocabulary }
+import ./plain_scanner
+import ./plain_vocabulary { PlainVocabulary }
+import ./samples
+
+type Pair { fast: Vocabulary, plain: PlainVocabulary }
+
+fn Pair.new(files: [Text], abbreviations: [(Text, Text)], sound_alikes: [List<Text>]) -> Pair {
+  var project = Project()
+  for file in files { project.add(file) }
+  Pair {
+    fast: Vocabulary(project, Lexicon(abbreviations, sound_alikes)),
+    plain: PlainVocabulary(files, abbreviations, sound_alikes),
+  }
+}
+
+fn Pair.expect_hears_same(self, phrase: Str, edit rng: Rng) {
+  cursor: Cursor? = if rng.below(5) == 0 {
+    none
+  } else {
+    Cursor { file: rng.below(4), offset: rng.below(400) }
+  }
+
+  expect (phrase, @fast.hear(phrase, cursor)) == (phrase, @plain.hear(phrase, cursor))
+}
+
+// Says each identifier as suggested, as written, and with some words left out.
+fn Pair.expect_same(self, edit rng: Rng) {
+  identifiers = @plain.identifiers()
+  expect @fast.project.identifiers().map(name => copy name) == identifiers
+  for identifier in identifiers {
+    suggestion = @fast.suggest(identifier) else panic("an identifier has no phrase")
+    expect (identifier, @plain.suggest(identifier) == suggestion) == (identifier, true)
+    @expect_hears_same(suggestion.phrase, edit rng)
+    @expect_hears_same(identifier, edit rng)
+    some_words = plain_scanner.words(identifier).filter(_ => rng.below(2) == 0)
+    @expect_hears_same(some_words.join(" "), edit rng)
+  }
+}
+
+const sample_c: [u8] = embed "../demo/sample.c"
+
+const header = `
+  /* Reads a packet's header into buf, and writes the right length to *len. */
+  #define V4L2_DV_BT_DMT_800X600P120_RB 0x1F
+  #define V4L2_DV_BT_DMT_800X600P60 0x20
+  typedef unsigned long __u64, u64, uint64_t, u_int64_t;
+  static inline int nvvm_wmma_m32n8k16_load_a_f16_row(const char *__restrict fileName, size_t len);
+  static inline int nvvm_wmma_m32n8k16_load_c_f16_row(const char *filename, size_t length);
+  extern void glUniform1d(GLint location), glUniform2d(GLint location), glUniform2dv(GLint *res);
+  int BN_native2bn(BIGNUM *result), str2int(char *str), strToInt(char *string), at_eof(DB *db);
+  struct XMLHttpRequest { int xmlDumpElementDecl, get_i18n_table, DataBaseName, db_name, _; };
+  static const char *digests[] = { "da39a3ee5e6b4b0d3255bfef", "da39a3ee5e6b4b0d3256bfef" };
+  `
+
+test "real C gets the plain vocabulary's answers" {
+  var rng = random.new(1)
+  Pair([header, sample_c.utf8_lossy()], samples.abbreviations, samples.sound_alikes)
+    .expect_same(edit rng)
+}
+
+// These overlap, so that there are many ways to join and cut them.
+const pieces: [Str] = [
+  "a",
+  "b",
+  "ab",
+  "ba",
+  "abab",
+  "x",
+  "to",
+  "two",
+  "twenty",
+  "2",
+  "22",
+  "0",
+  "207",
+  "file",
+  "name",
+  "filename",
+  "abababababab",
+  "é",
+  "e\u{301}",
+  "ꭰ",
+  "请",
+  "underscore",
+]
+
+fn any_text(edit rng: Rng, words: [Str], most: Int, joints: [Str]) -> Text {
+  var text = ""
+  for _ in 0..=rng.below(most) {
+    word = words[rng.below(words.size)]
+    text.add(if rng.below(4) == 0 { word.upper_ascii() } else { copy word })
+    text.add(joints[rng.below(joints.size)])
+  }
+
+  text
+}
+
+test "generated projects and lists get the plain vocabulary's answers" (seed: Int) {
+  var rng = random.new(seed)
+  words = List.filled_by(2 + rng.below(8), _ => pieces[rng.below(pieces.size)])
+  names = List.filled_by(1 + rng.below(15), _ => "_" + any_text(edit rng, words, 5, ["_", "_", ""]))
+  files = List.filled_by(3, _ => any_text(edit rng, names.map(name => name[..]), 12, [" ", " + "]))
+  abbreviations = List.filled_by(rng.below(5), _ => {
+    (any_text(edit rng, words, 2, ["", " "]), any_text(edit rng, words, 3, [" "]))
+  })
+
+  sound_alikes = List.filled_by(rng.below(3), _ => {
+    List.filled_by(rng.below(4), _ => any_text(edit rng, words, 2, [" "]))
+  })
+
+  pair = Pair(files, abbreviations, sound_alikes)
+  pair.expect_same(edit rng)
+  for _ in 0..20 {
+    pair.expect_hears_same(any_text(edit rng, words, 4, [" ", " ", ""]), edit rng)
+  }
+}
+
+test "identifiers of around 32 words get the plain vocabulary's answers" {
+  var rng = random.new(each(0..3))
+  names = List.filled_by(3, _ => {
+    List.filled_by(31 + rng.below(4), _ => pieces[rng.below(6)]).join("_")
+  })
+
+  Pair([names.join(" "), names[0] + "_a"], [], []).expect_same(edit rng)
+}
