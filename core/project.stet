@@ -1,6 +1,9 @@
 // Collects the identifiers of a project's files, and where each one is used.
 
-import ./scanner { Scan }
+import parallel
+import ./names { Names, Query }
+import ./scanner { Scan, Span }
+import ./uses { FileUses, FoundUses, use_of }
 
 // A place between two bytes of a file. `file` is the number that `Project.add` returned.
 pub data Cursor { file: Size, offset: Size }
@@ -8,58 +11,118 @@ pub data Cursor { file: Size, offset: Size }
 // An identifier's number, in order of first use.
 pub type Id = Size
 
-// The files are laid end to end, so one position stands for a file and an offset in it.
 pub type Project {
-  // Where each use of each identifier starts, in order.
-  uses: Map<Text, List<Size>> = Map(),
-  // Where each file starts, and then where the last one ends.
-  bounds: List<Size> = [0],
+  names: Names = Names(),
+  files: List<FileUses> = [],
+  // The files after those. They wait until there's enough work in them for several cores.
+  waiting: List<FoundUses> = [],
+  waiting_uses: Size = 0,
 }
+
+const most_waiting_uses = 200_000
 
 pub fn Project.new() -> Project { Project {} }
 
 // Scans a file, and returns its number. They count from 0. The source itself isn't kept.
 pub fn Project.add(edit self, source: [u8]) -> ignorable Size {
-  file = @bounds.size - 1
-  start = @bounds[file]
-  scan = Scan(source)
-  for span in scan.identifiers() {
-    @uses.get_or_insert(scan.spelling(span), []).push(start + span.start)
+  var found = FoundUses { parts: [], offset_bits: source.size.bit_width() }, start: Size = 0
+  while start < source.size {
+    // Most uses are of known identifiers, and any core can look those up.
+    cuts = cuts_from(source, start)
+    var parts = parallel.filled_by(cuts.size - 1, k => {
+      scan_part(@names, source, Span { start: cuts[k], end: cuts[k + 1] }, found.offset_bits)
+    })
+
+    for edit part in parts {
+      @names.add_all(source, edit part.unknown)
+      for i, query in part.unknown {
+        part.uses[part.positions[i]] = use_of(query.number, query.start, found.offset_bits)
+      }
+
+      @waiting_uses += part.uses.size
+      found.parts.push(part.uses.take())
+    }
+
+    start = cuts[cuts.size - 1]
   }
 
-  @bounds.push(start + source.size)
-  file
+  @waiting.push(found)
+  if @waiting_uses > most_waiting_uses { @index_files() }
+  @files.size + @waiting.size - 1
+}
+
+const separators = ascii_set_where(c => c is not 'a'..='z' | 'A'..='Z' | '0'..='9' | '_')
+
+// A source is scanned in rounds, so that the identifiers that one adds are known in the next. A
+// round is cut into parts whose queries fit in the nearest cache, unless it's too short to share.
+const round_size = 256 * 1024
+const part_size = 8 * 1024
+const least_shared_size = 3 * 1024
+
+// Returns the bounds of the next round's parts. No identifier or number crosses one.
+fn cuts_from(source: [u8], start: Size) -> List<Size> {
+  size = min(source.size - start, round_size)
+  count = if size < least_shared_size { 1 } else { size.ceil_div(part_size).round_up(4) }
+  var cuts: List<Size> = [start]
+  for k in 1..=count {
+    at = max(start + size * k / count, cuts[k - 1])
+    cuts.push(at + source[at..].find_in_or_end(separators))
+  }
+
+  cuts
+}
+
+// The uses at `positions` are of `unknown` identifiers, and have yet to be filled in.
+data Part { uses: List<u64>, positions: List<Size>, unknown: List<Query> }
+
+simd fn scan_part(names: Names, source: [u8], part: Span, offset_bits: Int) -> Part {
+  scan = Scan(source[part.start..part.end])
+  var queries = List<Query>()
+  queries.reserve(scan.identifier_count())
+  for span in scan.identifiers() {
+    queries.push(names.query(source, part.start + span.start, part.start + span.end))
+  }
+
+  positions = names.find_all(source, edit queries)
+  Part {
+    uses: queries.map(query => use_of(query.number, query.start, offset_bits)),
+    unknown: positions.map(i => queries[i]),
+    positions,
+  }
+}
+
+// Indexes the files that are waiting. `use_counts` and `distance` need that to be done first.
+internal fn Project.index_files(edit self) {
+  @files.append(parallel.map(@waiting, found => FileUses(found)))
+  @waiting.clear()
+  @waiting_uses = 0
 }
 
 // The number of different identifiers.
-pub fn Project.size(self) -> Size { @uses.size }
+pub fn Project.size(self) -> Size { @names.size() }
 
 // Returns each identifier once, in order of first use.
 pub fn Project.identifiers(self) -> List<Str> { List.filled_by(@size(), id => @spelling(id)) }
 
-internal fn Project.find(self, identifier: Str) -> Id? { @uses.position(identifier) }
-internal fn Project.spelling(self, id: Id) -> Str { @uses.key_at(id) }
-internal fn Project.use_count(self, id: Id) -> Size { @uses.value_at(id).size }
+internal fn Project.find(self, identifier: Str) -> Id? { @names.find(identifier) }
+internal fn Project.spelling(self, id: Id) -> Str { @names.at(id) }
+
+// Returns how many times each identifier is used.
+internal fn Project.use_counts(self) -> List<Size> {
+  require @waiting.is_empty()
+
+  var counts = List<Size>.filled(@size(), 0)
+  for file in @files {
+    file.each_count((id, count) => { counts[id] += count })
+  }
+
+  counts
+}
 
 // Returns the number of bytes between the cursor and the identifier's nearest use in the cursor's
 // file, which is 0 if they touch. Returns none if that file doesn't use it.
 internal fn Project.distance(self, id: Id, cursor: Cursor) -> Size? {
-  file_start = try @bounds.get(cursor.file)
-  file_end = try @bounds.get(cursor.file + 1)
-  starts = @uses.value_at(id)
-  first_after = starts.partition_point(at => at < file_end and at - file_start <= cursor.offset)
+  require @waiting.is_empty()
 
-  var nearest: Size? = none
-  for at in starts[max(first_after - 1, 0)..min(first_after + 1, starts.size)] {
-    if file_start <= at < file_end {
-      distance = gap(cursor.offset, at - file_start, @spelling(id).size)
-      nearest = min(distance, nearest else distance)
-    }
-  }
-
-  nearest
-}
-
-fn gap(offset: Size, start: Size, size: Size) -> Size {
-  if offset < start { start - offset } else { max(offset - start - size, 0) }
+  (try @files.get(cursor.file)).distance(id, @spelling(id).size, cursor.offset)
 }

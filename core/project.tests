@@ -1,13 +1,14 @@
 fn project_of(files: [Text]) -> Project {
   var project = Project()
   for number, file in files { expect project.add(file) == number }
+  project.index_files()
   project
 }
 
 test "each identifier is kept once, however many files use it" {
   project = project_of(["b = a + b", "", "c(a, B)"])
   expect project.identifiers() == ["b", "a", "c", "B"]
-  expect project.use_count(try project.find("a")) == 2
+  expect project.use_counts() == [2, 2, 1, 1]
   expect project.find("d") is none
 }
 
@@ -35,4 +36,25 @@ test distance_to_name {
 
 test "a cursor can be anywhere" (file: Size, offset: Size) {
   expect (distance_to_name(file, offset) is not none) == (file is 0 | 1 | 4)
+}
+
+test "a file that's scanned in parts and rounds has the uses that one scan finds" {
+  size = each(least_shared_size, 5 * part_size, round_size + 100)
+  var source = ""
+  while source.size < size {
+    n = source.size
+    source.add("name{n % 701} 1{"x".repeat(n % 50)}+{"é".repeat(n % 23)}—v{n % 9}\u{301}")
+    if n % 97 == 0 { source.add("long".repeat(part_size / 2)) }
+  }
+
+  project = project_of(["name3", source])
+  var plain = Map<Text, Int>.of_pairs([("name3", 1)])
+  for span in Scan(source).identifiers() {
+    name = source[span.start..span.end]
+    plain.increment(name)
+    expect project.distance(try project.find(name), Cursor { file: 1, offset: span.end }) == 0
+  }
+
+  expect project.identifiers().map(name => copy name) == plain.keys()
+  expect project.use_counts().map(count => Int(count)) == plain.values()
 }

@@ -16,6 +16,10 @@ pub fn Scan.identifiers(self) -> Identifiers {
   Identifiers { blocks: @blocks, index: 0, edges: @blocks[0].edges }
 }
 
+internal fn Scan.identifier_count(self) -> Size {
+  @blocks.sum(block => block.edges.count_ones()) / 2
+}
+
 // Returns the text of a span, which mustn't hold invalid UTF-8. An identifier's never does.
 pub fn Scan.spelling(self, span: Span) -> Str {
   require span.start <= span.end <= @source.size

@@ -17,6 +17,7 @@ pub type Vocabulary {
   // The identifiers, by their words joined together.
   wholes: Index<List<Id>>,
   parts: Parts,
+  use_counts: List<Size>,
 }
 
 pub fn Vocabulary.new(take project: Project, take lexicon: Lexicon) -> Vocabulary {
@@ -35,7 +36,9 @@ pub fn Vocabulary.new(take project: Project, take lexicon: Lexicon) -> Vocabular
   }
 
   groups = Groups(grouping, project.size())
-  Vocabulary { project, lexicon, groups, wholes: Index(wholes), parts: Parts(parts) }
+  project.index_files()
+  use_counts = project.use_counts()
+  Vocabulary { project, lexicon, use_counts, groups, wholes: Index(wholes), parts: Parts(parts) }
 }
 
 // Returns the identifier that a phrase stands for, or a numbered choice with the nearest first.
@@ -48,7 +51,7 @@ pub fn Vocabulary.hear(self, phrase: Str, cursor: Cursor? = none) -> Answer {
   answer.of(@matches(phrase).map(id => Match {
     identifier: @project.spelling(id),
     distance: if cursor is some(at) { @project.distance(id, at) } else { none },
-    use_count: @project.use_count(id),
+    use_count: @use_counts[id],
   }))
 }
 

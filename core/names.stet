@@ -1,0 +1,184 @@
+// A table that numbers texts from 0, in the order that they're first added.
+
+import arrays
+import masks
+
+// This many bytes of two names are compared at once.
+const window = 32
+const padding = " ".repeat(window + 1)
+
+// How many items ahead a loop starts loading the slot that it'll need.
+const lookahead = 16
+
+pub type Names {
+  // Each name and a space after it, and then more, so that a window can be read at any name.
+  text: Text = padding,
+  // Where each name starts, and then where the next one will.
+  starts: List<Size> = [0],
+  // A hash table that's at most half full. A slot is 0 if it's empty. Otherwise it has one more
+  // than a name's number, and some of the name's hash in the bits that this leaves free.
+  slots: List<u32> = List.filled(16, 0),
+}
+
+pub fn Names.new() -> Names { Names {} }
+
+pub inline fn Names.size(self) -> Size { @starts.size - 1 }
+
+pub inline fn Names.at(self, number: Size) -> Str {
+  @text[@starts[number]..@starts[number + 1] - 1]
+}
+
+pub fn Names.find(self, name: [u8]) -> Size? { @find_hashed(name, hash_of(name, 0, name.size)) }
+
+fn Names.find_hashed(self, name: [u8], hash: u64) -> Size? {
+  mask = u32.wrap(@slots.size - 1)
+  var at = first_slot(hash, @slots.size)
+  while @slots[at] != 0 {
+    number = Size(@slots[at] & mask) - 1
+    if (@slots[at] ^ u32.wrap(hash)) <= mask and @at(number).bytes == name { return number }
+    at = (at + 1) & (@slots.size - 1)
+  }
+
+  none
+}
+
+// A name to look up, which is `source[start..end]` of some source. A search sets `number`.
+pub data Query { start: Size, end: Size, hash: u64, number: Size }
+
+// Starts loading the slot that the query will need.
+pub inline fn Names.query(self, source: [u8], start: Size, end: Size) -> Query {
+  hash = hash_of(source, start, end)
+  @prefetch(hash)
+  Query { start, end, hash, number: 0 }
+}
+
+// Sets each query's number, and returns the positions of those that aren't in the table. A lookup
+// is a chain of three reads that may all miss the cache. So each read is done for every query
+// before the next, in loops with few branches, and the misses overlap.
+pub simd fn Names.find_all(self, source: [u8], edit queries: [Query]) -> List<Size> {
+  if @size() == 0 { return List.filled_by(queries.size, i => i) }
+
+  (slots, starts, text) = (@slots[..], @starts[..], @text.bytes)
+  mask = u32.wrap(slots.size - 1)
+  for edit query in queries {
+    var at = first_slot(query.hash, slots.size)
+    while (slots[at] ^ u32.wrap(query.hash)) > mask and slots[at] != 0 {
+      at = (at + 1) & (slots.size - 1)
+    }
+
+    query.number = max(Int(slots[at] & mask) - 1, 0)
+    starts.prefetch(query.number)
+  }
+
+  for query in queries { text.prefetch(starts[query.number]) }
+
+  var missing = List<Size>()
+  for i in 0..queries.size {
+    Query { start, end, hash, number } = queries[i]
+    from = starts[number]
+    if starts[number + 1] - 1 - from == end - start and start + window <= source.size {
+      (ours, theirs) = (text[from..from + window], source[start..start + window])
+      if masks.bitmask_x32(k => ours[k] != theirs[k]).trailing_zeros() >= end - start { continue }
+    }
+
+    queries[i].number = @find_hashed(source[start..end], hash) else {
+      missing.push(i)
+      continue
+    }
+  }
+
+  missing
+}
+
+// Returns a name's number, and adds it if it's new.
+pub fn Names.add(edit self, name: Str) -> ignorable Size {
+  hash = hash_of(name, 0, name.size)
+  @find_hashed(name, hash) else @add_new(name, hash)
+}
+
+// Sets each query's number, and adds the names that are new. Those have to be UTF-8.
+pub fn Names.add_all(edit self, source: [u8], edit queries: [Query]) {
+  for query in queries.first_items(lookahead) { @prefetch(query.hash) }
+  for i in 0..queries.size {
+    if queries.get(i + lookahead) is some(later) { @prefetch(later.hash) }
+    Query { start, end, hash, .. } = queries[i]
+    queries[i].number = @find_hashed(source[start..end], hash)
+      else @add_new(source[start..end].utf8() else panic("a name isn't UTF-8"), hash)
+  }
+}
+
+fn Names.add_new(edit self, name: Str, hash: u64) -> Size {
+  number = @size()
+  @text.truncate(@starts[number])
+  @text.add(name)
+  @text.add(padding)
+  @starts.push(@starts[number] + name.size + 1)
+  if 2 * @size() > @slots.size { @grow() } else { @fill_slot(number, hash) }
+  number
+}
+
+fn Names.grow(edit self) {
+  @slots = List.filled(2 * @slots.size, 0)
+  var hashes = [u64(0); lookahead]
+  for number in 0..@size() + lookahead {
+    if number >= lookahead { @fill_slot(number - lookahead, hashes[number % lookahead]) }
+    if number < @size() {
+      hashes[number % lookahead] = @query(@text, @starts[number], @starts[number + 1] - 1).hash
+    }
+  }
+}
+
+inline fn Names.fill_slot(edit self, number: Size, hash: u64) {
+  var at = first_slot(hash, @slots.size)
+  while @slots[at] != 0 { at = (at + 1) & (@slots.size - 1) }
+  @slots[at] = (u32.wrap(hash) & ~u32.wrap(@slots.size - 1)) | u32(number + 1)
+}
+
+inline fn Names.prefetch(self, hash: u64) { @slots.prefetch(first_slot(hash, @slots.size)) }
+
+inline fn first_slot(hash: u64, slot_count: Size) -> Int {
+  Int.wrap(hash.mul_high(u64(slot_count)))
+}
+
+// For each size up to 16, the bits of two u64s that a text of that size fills.
+const head_masks: [u64; 34] = arrays.filled_by(i => low_bytes(i / 2 - 8 * (i % 2)))
+
+fn low_bytes(count: Int) -> u64 {
+  if count >= 8 { u64.max_value() } else { (u64(1) << (8 * max(count, 0))) - 1 }
+}
+
+// Hashes `source[start..end]`. Most names need no loop, and no branch on their size.
+inline fn hash_of(source: [u8], start: Size, end: Size) -> u64 {
+  require start <= end <= source.size
+
+  size = end - start
+  if size > 16 { return long_hash(source[start..end]) }
+  if start + 16 > source.size {
+    return mix(
+      source[start..end].load_le64_padded(),
+      source[min(start + 8, end)..end].load_le64_padded(),
+    )
+  }
+
+  mix(
+    source.load_le64(start) & head_masks[2 * size],
+    source.load_le64(start + 8) & head_masks[2 * size + 1],
+  )
+}
+
+inline fn long_hash(name: [u8]) -> u64 {
+  require name.size > 16
+
+  var hash = u64(name.size), at = 0
+  while at + 16 < name.size {
+    hash = mix(name.load_le64(at), name.load_le64(at + 8) ^ hash)
+    at += 16
+  }
+
+  mix(name.load_le64(name.size - 16), name.load_le64(name.size - 8) ^ hash)
+}
+
+inline fn mix(a: u64, b: u64) -> u64 {
+  (x, y) = (a ^ 0x9e37_79b9_7f4a_7c15, b ^ 0xc2b2_ae3d_27d4_eb4f)
+  (x *% y) ^ x.mul_high(y)
+}

@@ -1,0 +1,63 @@
+// Keeps where each identifier is used in one file.
+
+import sorted/numbers
+import ./packed { Packed }
+
+// A file's uses as they were found. `offset_bits` is enough for any offset in it.
+pub data FoundUses { parts: List<List<u64>>, offset_bits: Int }
+
+// Puts a use in one number, so that uses sort by identifier and then by offset.
+pub inline fn use_of(id: Size, offset: Size, offset_bits: Int) -> u64 {
+  (u64(id) << offset_bits) | u64(offset)
+}
+
+pub type FileUses {
+  // The numbers of the identifiers that the file uses, in order.
+  ids: Packed,
+  // Where each one's uses begin in `offsets`, and then where the last one's end.
+  firsts: Packed,
+  offsets: Packed,
+}
+
+pub fn FileUses.new(found: FoundUses) -> FileUses {
+  bits = found.offset_bits
+  var uses = found.parts.flatten()
+  numbers.sort_u64s(edit uses)
+
+  var firsts = List<Size>.filled(uses.size + 1, 0), count = 0, previous = u64.max_value()
+  for i, use in uses {
+    firsts[count] = i
+    count += Int((use >> bits) != previous)
+    previous = use >> bits
+  }
+
+  firsts[count] = uses.size
+  offset_mask = (u64(1) << bits) - 1
+  FileUses {
+    ids: Packed(count, Size((uses.last() else 0) >> bits), i => Size(uses[firsts[i]] >> bits)),
+    firsts: Packed(count + 1, uses.size, i => firsts[i]),
+    offsets: Packed(uses.size, Size(offset_mask), i => Size(uses[i] & offset_mask)),
+  }
+}
+
+// Passes `visit` each identifier that the file uses, and how many times it does.
+pub inline fn FileUses.each_count(self, visit: fn(Size, Size)) {
+  for i in 0..@ids.size { visit(@ids.at(i), @firsts.at(i + 1) - @firsts.at(i)) }
+}
+
+// Returns the number of bytes between `offset` and the nearest use of an identifier of `size`
+// bytes, which is 0 if they touch. Returns none if the file doesn't use it.
+pub fn FileUses.distance(self, id: Size, size: Size, offset: Size) -> Size? {
+  if @ids.size == 0 { return none }
+  i = @ids.last_up_to(0, @ids.size, id)
+  if @ids.at(i) != id { return none }
+
+  end = @firsts.at(i + 1)
+  before = @offsets.last_up_to(@firsts.at(i), end, offset)
+  after = min(before + 1, end - 1)
+  min(gap(offset, @offsets.at(before), size), gap(offset, @offsets.at(after), size))
+}
+
+fn gap(offset: Size, start: Size, size: Size) -> Size {
+  if offset < start { start - offset } else { max(offset - start - size, 0) }
+}
