@@ -8,21 +8,20 @@ pub data Option {
   distance: Size?,  // Bytes from the cursor to its nearest use, if the cursor's file has one.
 }
 
-pub data Match { identifier: Text, distance: Size?, use_count: Size }
+pub data Match { identifier: Str, distance: Size? }
 
-pub fn of(take matches: List<Match>) -> Answer {
-  spec all = old matches
-
-  claim (result is :nothing) == (all.size == 0) and (result is :one(_)) == (all.size == 1)
-  claim if result is :one(identifier) { identifier == all[0].identifier }
-  claim if result is :choice(options) {
-    options.size == all.size
+// Matches that are equally far from the cursor keep their order.
+pub fn of(matches: [Match]) -> Answer {
+  claim (result is :nothing) == (matches.size == 0) and (result is :one(_)) == (matches.size == 1)
+  claim if result is :one(identifier) { identifier == matches[0].identifier }
+  tested claim if result is :choice(options) {
+    options.size == matches.size
       and (every i, option in options { option.number == i + 1 })
-      and (every found in all {
+      and (every found in matches {
         any option in options { shows(option, found) }
       })
       and (every option in options {
-        any found in all { shows(option, found) }
+        any found in matches { shows(option, found) }
       })
       and every i in 1..options.size { is_no_further(options[i - 1].distance, options[i].distance) }
   }
@@ -30,13 +29,20 @@ pub fn of(take matches: List<Match>) -> Answer {
   if matches.is_empty() { return :nothing }
   if matches is [only] { return :one(only.identifier) }
 
-  matches.sort_by(found => {
-    (found.distance is none, found.distance else 0, -found.use_count, found.identifier[..])
-  })
+  // A long choice has few identifiers in the cursor's file, so only those are sorted.
+  var near = matches.filter(found => found.distance is not none), options = List<Option>()
+  near.sort_by(found => found.distance else 0)
+  options.reserve_exact(matches.size)
+  for found in near { options.push(option_for(found, options.size + 1)) }
+  for found in matches {
+    if found.distance is none { options.push(option_for(found, options.size + 1)) }
+  }
 
-  :choice(List.filled_by(matches.size, i => {
-    Option { number: i + 1, identifier: matches[i].identifier, distance: matches[i].distance }
-  }))
+  :choice(options)
+}
+
+inline fn option_for(found: Match, number: Int) -> Option {
+  Option { number, identifier: found.identifier, distance: found.distance }
 }
 
 pub spec fn Answer.offers(self, identifier: Str) -> Bool {

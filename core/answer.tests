@@ -1,15 +1,15 @@
 expect of([]) == :nothing
-expect of([Match { identifier: "a", distance: none, use_count: 1 }]) == :one("a")
+expect of([Match { identifier: "a", distance: none }]) == :one("a")
 
-test "a choice goes by distance, then by number of uses, then by spelling" {
+test "a choice goes by distance, and otherwise keeps its order" {
   answer = of([
-    Match { identifier: "rare_b", distance: none, use_count: 1 },
-    Match { identifier: "rare_a", distance: none, use_count: 1 },
-    Match { identifier: "usual", distance: none, use_count: 50 },
-    Match { identifier: "far", distance: 900, use_count: 7 },
-    Match { identifier: "tied_b", distance: 4, use_count: 2 },
-    Match { identifier: "tied_a", distance: 4, use_count: 1 },
-    Match { identifier: "here", distance: 0, use_count: 1 },
+    Match { identifier: "usual", distance: none },
+    Match { identifier: "far", distance: 900 },
+    Match { identifier: "tied_b", distance: 4 },
+    Match { identifier: "here", distance: 0 },
+    Match { identifier: "rare_a", distance: none },
+    Match { identifier: "rare_b", distance: none },
+    Match { identifier: "tied_a", distance: 4 },
   ])
 
   :choice(options) = answer else panic("expected a choice")

@@ -2,19 +2,16 @@
 
 import arrays
 import masks
+import ./texts { Texts }
 
 // This many bytes of two names are compared at once.
 const window = 32
-const padding = " ".repeat(window + 1)
 
 // How many items ahead a loop starts loading the slot that it'll need.
 const lookahead = 16
 
 pub type Names {
-  // Each name and a space after it, and then more, so that a window can be read at any name.
-  text: Text = padding,
-  // Where each name starts, and then where the next one will.
-  starts: List<Size> = [0],
+  pub readonly texts: Texts = Texts(),
   // A hash table that's at most half full. A slot is 0 if it's empty. Otherwise it has one more
   // than a name's number, and some of the name's hash in the bits that this leaves free.
   slots: List<u32> = List.filled(16, 0),
@@ -22,11 +19,8 @@ pub type Names {
 
 pub fn Names.new() -> Names { Names {} }
 
-pub inline fn Names.size(self) -> Size { @starts.size - 1 }
-
-pub inline fn Names.at(self, number: Size) -> Str {
-  @text[@starts[number]..@starts[number + 1] - 1]
-}
+pub inline fn Names.size(self) -> Size { @texts.size() }
+pub inline fn Names.at(self, number: Size) -> Str { @texts.at(number) }
 
 pub fn Names.find(self, name: [u8]) -> Size? { @find_hashed(name, hash_of(name, 0, name.size)) }
 
@@ -35,7 +29,7 @@ fn Names.find_hashed(self, name: [u8], hash: u64) -> Size? {
   var at = first_slot(hash, @slots.size)
   while @slots[at] != 0 {
     number = Size(@slots[at] & mask) - 1
-    if (@slots[at] ^ u32.wrap(hash)) <= mask and @at(number).bytes == name { return number }
+    if (@slots[at] ^ u32.wrap(hash)) <= mask and @texts.bytes_at(number) == name { return number }
     at = (at + 1) & (@slots.size - 1)
   }
 
@@ -58,7 +52,7 @@ pub inline fn Names.query(self, source: [u8], start: Size, end: Size) -> Query {
 pub simd fn Names.find_all(self, source: [u8], edit queries: [Query]) -> List<Size> {
   if @size() == 0 { return List.filled_by(queries.size, i => i) }
 
-  (slots, starts, text) = (@slots[..], @starts[..], @text.bytes)
+  (slots, starts, text) = (@slots[..], @texts.starts[..], @texts.joined.bytes)
   mask = u32.wrap(slots.size - 1)
   for edit query in queries {
     var at = first_slot(query.hash, slots.size)
@@ -76,7 +70,9 @@ pub simd fn Names.find_all(self, source: [u8], edit queries: [Query]) -> List<Si
   for i in 0..queries.size {
     Query { start, end, hash, number } = queries[i]
     from = starts[number]
-    if starts[number + 1] - 1 - from == end - start and start + window <= source.size {
+    if starts[number + 1] - 1 - from == end - start
+        and start + window <= source.size
+        and from + window <= text.size {
       (ours, theirs) = (text[from..from + window], source[start..start + window])
       if masks.bitmask_x32(k => ours[k] != theirs[k]).trailing_zeros() >= end - start { continue }
     }
@@ -109,10 +105,7 @@ pub fn Names.add_all(edit self, source: [u8], edit queries: [Query]) {
 
 fn Names.add_new(edit self, name: Str, hash: u64) -> Size {
   number = @size()
-  @text.truncate(@starts[number])
-  @text.add(name)
-  @text.add(padding)
-  @starts.push(@starts[number] + name.size + 1)
+  @texts.push(name)
   if 2 * @size() > @slots.size { @grow() } else { @fill_slot(number, hash) }
   number
 }
@@ -123,7 +116,8 @@ fn Names.grow(edit self) {
   for number in 0..@size() + lookahead {
     if number >= lookahead { @fill_slot(number - lookahead, hashes[number % lookahead]) }
     if number < @size() {
-      hashes[number % lookahead] = @query(@text, @starts[number], @starts[number + 1] - 1).hash
+      (start, end) = (@texts.starts[number], @texts.starts[number + 1] - 1)
+      hashes[number % lookahead] = @query(@texts.joined, start, end).hash
     }
   }
 }

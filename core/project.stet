@@ -3,6 +3,7 @@
 import parallel
 import ./names { Names, Query }
 import ./scanner { Scan, Span }
+import ./texts { Texts }
 import ./uses { FileUses, FoundUses, use_of }
 
 // A place between two bytes of a file. `file` is the number that `Project.add` returned.
@@ -48,7 +49,7 @@ pub fn Project.add(edit self, source: [u8]) -> ignorable Size {
 
   @waiting.push(found)
   if @waiting_uses > most_waiting_uses { @index_files() }
-  @files.size + @waiting.size - 1
+  @file_count() - 1
 }
 
 const separators = ascii_set_where(c => c is not 'a'..='z' | 'A'..='Z' | '0'..='9' | '_')
@@ -91,7 +92,7 @@ simd fn scan_part(names: Names, source: [u8], part: Span, offset_bits: Int) -> P
   }
 }
 
-// Indexes the files that are waiting. `use_counts` and `distance` need that to be done first.
+// Indexes the files that are waiting. `each_count` and `distance` need that to be done first.
 internal fn Project.index_files(edit self) {
   @files.append(parallel.map(@waiting, found => FileUses(found)))
   @waiting.clear()
@@ -105,18 +106,13 @@ pub fn Project.size(self) -> Size { @names.size() }
 pub fn Project.identifiers(self) -> List<Str> { List.filled_by(@size(), id => @spelling(id)) }
 
 internal fn Project.find(self, identifier: Str) -> Id? { @names.find(identifier) }
-internal fn Project.spelling(self, id: Id) -> Str { @names.at(id) }
+internal inline fn Project.spelling(self, id: Id) -> Str { @names.at(id) }
+internal inline fn Project.spellings(self) -> read Texts { @names.texts }
+internal inline fn Project.file_count(self) -> Size { @files.size + @waiting.size }
 
-// Returns how many times each identifier is used.
-internal fn Project.use_counts(self) -> List<Size> {
-  require @waiting.is_empty()
-
-  var counts = List<Size>.filled(@size(), 0)
-  for file in @files {
-    file.each_count((id, count) => { counts[id] += count })
-  }
-
-  counts
+// Passes `visit` each identifier that a file uses, and how many times it does.
+internal inline fn Project.each_count(self, file: Size, visit: fn(Id, Size)) {
+  @files[file].each_count(visit)
 }
 
 // Returns the number of bytes between the cursor and the identifier's nearest use in the cursor's

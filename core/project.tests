@@ -5,6 +5,15 @@ fn project_of(files: [Text]) -> Project {
   project
 }
 
+fn Project.use_counts(self) -> List<Int> {
+  var counts = List.filled(@size(), 0)
+  for file in 0..@file_count() {
+    @each_count(file, (id, count) => { counts[id] += count })
+  }
+
+  counts
+}
+
 test "each identifier is kept once, however many files use it" {
   project = project_of(["b = a + b", "", "c(a, B)"])
   expect project.identifiers() == ["b", "a", "c", "B"]
@@ -56,5 +65,5 @@ test "a file that's scanned in parts and rounds has the uses that one scan finds
   }
 
   expect project.identifiers().map(name => copy name) == plain.keys()
-  expect project.use_counts().map(count => Int(count)) == plain.values()
+  expect project.use_counts() == plain.values()
 }

@@ -2,13 +2,14 @@
 
 part suggesting
 
-import ./answer { Answer, Match }
+import ./answer { Answer }
 import ./groups { Group, Grouping, Groups }
 import ./index { Index }
 import ./lexicon { Lexicon }
 import ./parts { Parts, PartsBuilder }
 import ./phrase { Phrase }
 import ./project { Cursor, Id, Project }
+import ./usage { Usage }
 
 pub type Vocabulary {
   pub readonly project: Project,
@@ -17,7 +18,7 @@ pub type Vocabulary {
   // The identifiers, by their words joined together.
   wholes: Index<List<Id>>,
   parts: Parts,
-  use_counts: List<Size>,
+  usage: Usage,
 }
 
 pub fn Vocabulary.new(take project: Project, take lexicon: Lexicon) -> Vocabulary {
@@ -37,22 +38,18 @@ pub fn Vocabulary.new(take project: Project, take lexicon: Lexicon) -> Vocabular
 
   groups = Groups(grouping, project.size())
   project.index_files()
-  use_counts = project.use_counts()
-  Vocabulary { project, lexicon, use_counts, groups, wholes: Index(wholes), parts: Parts(parts) }
+  usage = Usage(project)
+  Vocabulary { project, lexicon, usage, groups, wholes: Index(wholes), parts: Parts(parts) }
 }
 
 // Returns the identifier that a phrase stands for, or a numbered choice with the nearest first.
 pub fn Vocabulary.hear(self, phrase: Str, cursor: Cursor? = none) -> Answer {
   spec ids = @matches(phrase)
 
-  claim every id in ids { result.offers(@project.spelling(id)) }
-  claim (result is :choice(_)) == (ids.size > 1)
+  tested claim every id in ids { result.offers(@project.spelling(id)) }
+  tested claim (result is :choice(_)) == (ids.size > 1)
 
-  answer.of(@matches(phrase).map(id => Match {
-    identifier: @project.spelling(id),
-    distance: if cursor is some(at) { @project.distance(id, at) } else { none },
-    use_count: @use_counts[id],
-  }))
+  answer.of(@usage.describe(@project, @matches(phrase), cursor))
 }
 
 fn Vocabulary.matches(self, phrase: Str) -> List<Id> {

@@ -1,0 +1,63 @@
+// A list of texts in one buffer.
+
+import sorted/numbers
+
+pub type Texts {
+  // Each text, and a space after it.
+  pub readonly joined: Text = "",
+  // Where each text starts, and then where the next one will.
+  pub readonly starts: List<Size> = [0],
+}
+
+pub fn Texts.new() -> Texts { Texts {} }
+
+pub inline fn Texts.size(self) -> Size { @starts.size - 1 }
+pub inline fn Texts.at(self, i: Size) -> Str { @joined[@starts[i]..@starts[i + 1] - 1] }
+
+pub inline fn Texts.bytes_at(self, i: Size) -> [u8] {
+  @joined.bytes[@starts[i]..@starts[i + 1] - 1]
+}
+
+// Adds to the start of the text that the next `push` will finish.
+pub inline fn Texts.begin_with(edit self, part: Str) { @joined.add(part) }
+
+pub inline fn Texts.push(edit self, text: Str) {
+  @joined.add(text)
+  @joined.push(' ')
+  @starts.push(@joined.size)
+}
+
+// The items in `low..high` agree in their first `depth` bytes.
+data Tie { low: Size, high: Size, depth: Size }
+
+// Returns the texts' positions, in order of their bytes. Equal texts keep their order. None may
+// have a zero byte.
+pub fn Texts.sorted_positions(self) -> List<u64> {
+  // An item has a position in its low bits, and the text's next few bytes above those.
+  step = (64 - @size().bit_width()) / 8
+  low_bits = u64.max_value() >> (4 * step) >> (4 * step)
+  var items = List.filled_by(@size(), i => u64(i))
+  var ties: List<Tie> = [Tie { low: 0, high: @size(), depth: 0 }]
+  while ties.pop() is some(Tie { low, high, depth }) {
+    edit tied = items[low..high]
+    for edit item in tied {
+      text = @bytes_at(Size(item & low_bits))
+      item = (text[depth..].load_le64_padded().swap_bytes() & ~low_bits) | (item & low_bits)
+    }
+
+    numbers.sort_u64s(edit tied)
+    var first = 0
+    for i in 1..=tied.size {
+      if i < tied.size and (tied[i] ^ tied[first]) <= low_bits { continue }
+      goes_on = ((tied[first] >> (64 - 8 * step)) & 0xff) != 0
+      if i - first > 1 and goes_on {
+        ties.push(Tie { low: low + first, high: low + i, depth: depth + step })
+      }
+
+      first = i
+    }
+  }
+
+  for edit item in items { item &= low_bits }
+  items
+}

@@ -1,0 +1,57 @@
+// Sums up how much each identifier is used and where, which is what a choice is ordered by.
+
+import sorted/numbers
+import ./answer { Match }
+import ./project { Cursor, Id, Project }
+
+data Summary {
+  // Its place among all identifiers, by most uses and then by spelling.
+  rank: u32,
+  // The files are shared out in order among 32 bits, and a bit is set if one of its files has a
+  // use. Most identifiers belong to a few neighboring files, so this saves searching the cursor's.
+  regions: u32,
+}
+
+pub type Usage { summaries: List<Summary>, files_per_region: Size }
+
+pub fn Usage.new(project: Project) -> Usage {
+  files_per_region = project.file_count() / 32 + 1
+  var summaries = List.filled(project.size(), Summary { rank: 0, regions: 0 })
+  var counts = List<Size>.filled(project.size(), 0)
+  for file in 0..project.file_count() {
+    region = u32(1) << (file / files_per_region)
+    project.each_count(file, (id, count) => {
+      counts[id] += count
+      summaries[id].regions |= region
+    })
+  }
+
+  var order = project.spellings().sorted_positions()
+  order.sort_by_int(id => -counts[Int(id)])
+  for rank, id in order { summaries[Int(id)].rank = u32(rank) }
+  Usage { summaries, files_per_region }
+}
+
+// Returns the spelling and distance of each of `ids`, by most uses and then by spelling.
+pub fn Usage.describe(self, project: Project, ids: [Id], cursor: Cursor?) -> List<Match> {
+  from project
+
+  for id in ids {
+    @summaries.prefetch(id)
+    project.spellings().starts.prefetch(id)
+  }
+
+  var order = ids.map(id => (u64(@summaries[id].rank) << 32) | u64(id))
+  numbers.sort_u64s(edit order)
+  order.map(item => {
+    id = Id(item & 0xffff_ffff)
+    Match { identifier: project.spelling(id), distance: @distance(project, id, cursor) }
+  })
+}
+
+inline fn Usage.distance(self, project: Project, id: Id, cursor: Cursor?) -> Size? {
+  at = try cursor
+  if at.file >= project.file_count() { return none }
+  if ((@summaries[id].regions >> (at.file / @files_per_region)) & 1) == 0 { return none }
+  project.distance(id, at)
+}

@@ -1,0 +1,22 @@
+fn described(files: [Text], cursor: Cursor?) -> List<(Text, Size?)> {
+  var project = Project()
+  for file in files { project.add(file) }
+  project.index_files()
+  Usage(project)
+    .describe(project, List<Id>.filled_by(project.size(), id => id), cursor)
+    .map(found => (copy found.identifier, found.distance))
+}
+
+test "identifiers go by number of uses, and then by spelling" {
+  expect described(["rare_b rare_a usual", "twice usual twice usual"], none).map(found => found.0)
+    == ["usual", "twice", "rare_a", "rare_b"]
+}
+
+test "a distance is found in each of many files" {
+  count = each(31, 32, 33, 64, 100)
+  files = List.filled_by(count, file => "  name{file.zero_pad(3)}")
+  for file in 0..=count {
+    expect described(files, Cursor { file, offset: 0 }).map(found => found.1)
+      == List<Size?>.filled_by(count, id => if id == file { 2 } else { none })
+  }
+}
