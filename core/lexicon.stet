@@ -1,21 +1,37 @@
 // Knows how written words are said, and how heard words may be written.
 
 import graph { UnionFind }
-import ./index { Index, Prefix }
+import ./names { Names }
+import ./texts { Texts }
+import ./trie { Trie }
 import ./words { words_of }
 
+// A word's number. The lexicon numbers the words of its lists, and a project's others come after.
+pub type Word = u32
+
 pub type Lexicon {
-  // For each listed sound-alike, the one word that stands for its whole group.
-  sounds: Map<Text, Text>,
-  // For each sound key, the words that can be written for it.
-  spellings: Map<Text, List<Text>> = Map(),
-  // The position in `spellings` of each sound key and each listed sound-alike.
-  entries: Index<Size> = Index(Map<Text, Size>()),
-  // For each abbreviation, the words of its first expansion.
-  readings: Map<Text, List<Text>> = Map(),
-  // The pieces of each abbreviation that has several, such as i18n, by the first of them.
-  compounds: Map<Text, List<List<Text>>> = Map(),
+  // Every word and sound key that the lists have. Any other word only sounds like itself.
+  internal readonly names: Names,
+  entries: List<Entry>,
+  // Leads to the number of each name that has spellings.
+  internal readonly keys: Trie,
+  digit_names: List<Word>,
+  internal readonly underscore: Word,
 }
+
+data Entry {
+  // The one word that stands for its whole group of sound-alikes.
+  sound: Word,
+  has_sound_alikes: Bool = false,
+  // The words that can be written for it, if it's a sound key.
+  spellings: List<Word> = [],
+  // The words of its first expansion, if it's an abbreviation.
+  reading: List<Word> = [],
+  // The abbreviations of several pieces, such as i18n, that begin with it.
+  compounds: List<Compound> = [],
+}
+
+data Compound { word: Word, pieces: List<Word> }
 
 // An entry of a list has no letters or digits, so it can't be said or be part of an identifier.
 pub data BlankEntry { entry: Text }
@@ -31,21 +47,17 @@ pub fn Lexicon.new(abbreviations: [(Text, Text)] = [], sound_alikes: [List<Text>
     fails BlankEntry {
   numbers = List.filled_by(100, n => ("{n}", number_name(n)))
   groups = sound_alikes.list() + numbers.map(((digits, name)) => [digits, name].list())
-  var lexicon = Lexicon { sounds: merged_sounds(groups) }
-  for word, sound in copy lexicon.sounds { lexicon.spellings.get_or_insert(sound, []).push(word) }
-
+  var lists = Lists {}
+  lists.add_sound_alikes(groups)
   for (short, expansion) in abbreviations.list() + numbers {
-    lexicon.add_abbreviation(entry_words(short), entry_words(expansion))
+    lists.add_abbreviation(entry_words(short), entry_words(expansion))
   }
 
-  lexicon.entries = lexicon.indexed_entries()
-  lexicon
-}
-
-fn Lexicon.indexed_entries(self) -> Index<Size> {
-  Index(Map.of(@spellings.keys() + @sounds.keys(), key => {
-    (copy key, Size(@spellings.position(@sound_of(key)) else panic("a sound has no spellings")))
-  }))
+  digit_names = List.filled_by(10, digit => lists.add(number_name(digit)))
+  underscore = lists.add("underscore")
+  keys = lists.keys()
+  Lists { names, entries } = take lists
+  Lexicon { names, entries, keys, digit_names, underscore }
 }
 
 fn entry_words(entry: Str) -> List<Text> {
@@ -54,26 +66,56 @@ fn entry_words(entry: Str) -> List<Text> {
   words
 }
 
-fn merged_sounds(groups: [List<Text>]) -> Map<Text, Text> {
-  var words = Map<Text, Bool>(), sets = UnionFind.new()
+// A lexicon that's being built.
+type Lists { names: Names = Names(), entries: List<Entry> = [] }
+
+fn Lists.add(edit self, name: Str) -> Word {
+  word = Word(@names.add(name))
+  if word == @entries.size { @entries.push(Entry { sound: word }) }
+  word
+}
+
+fn Lists.add_sound_alikes(edit self, groups: [List<Text>]) {
+  var sets = UnionFind.new()
   for group in groups {
-    members = group.map(entry => words.position_or_insert(entry_words(entry).join(""), true))
+    members = group.map(entry => @add(entry_words(entry).join("")))
     for member in members { _ = sets.union(members[0], member) }
   }
 
-  var sounds = Map<Text, Text>()
-  for i in 0..words.size { sounds[words.key_at(i)] = words.key_at(sets.find(i)) }
-  sounds
+  for word in 0..@entries.size {
+    sound = sets.find(word)
+    @entries[word].sound = Word(sound)
+    @entries[word].has_sound_alikes = true
+    @entries[sound].spellings.push(Word(word))
+  }
 }
 
-fn Lexicon.add_abbreviation(edit self, pieces: [Text], expansion: [Text]) {
-  short = pieces.join("")
-  if not @readings.has(short) { @readings[short] = expansion.list() }
-  if pieces.size > 1 {
-    @compounds.get_or_insert(pieces[0], []).push_unique(pieces.list())
+// Two runs of words sound alike if they share a key. One key is for runs that sound alike word by
+// word, and the other is for those that have the same letters, as "file name" and "filename" do.
+fn Lists.add_abbreviation(edit self, pieces: [Text], expansion: [Text]) {
+  short = @add(pieces.join(""))
+  reading = expansion.map(word => @add(word))
+  by_sounds = reading.map(word => copy @names.at(@entries[word].sound)).join(" ")
+  for key in [@add(by_sounds), @add(expansion.join(""))] {
+    @entries[@entries[key].sound].spellings.push_unique(short)
   }
 
-  for key in @sound_keys(expansion) { @spellings.get_or_insert(key, []).push_unique(short) }
+  if @entries[short].reading.is_empty() { @entries[short].reading = reading }
+  if pieces.size > 1 {
+    compound = Compound { word: short, pieces: pieces.map(piece => @add(piece)) }
+    @entries[compound.pieces[0]].compounds.push_unique(compound)
+  }
+}
+
+fn Lists.keys(self) -> Trie {
+  var keys = Texts(), words = List<u64>()
+  for word, entry in @entries {
+    if @entries[entry.sound].spellings.is_empty() { continue }
+    keys.push(@names.at(word))
+    words.push(u64(word))
+  }
+
+  Trie(keys, u64(@entries.size), i => words[i])
 }
 
 const small_numbers: [Str] = [
@@ -90,12 +132,42 @@ fn number_name(n: Int) -> Text {
   if n % 10 == 0 { tens[n / 10 - 2] } else { "{tens[n / 10 - 2]} {small_numbers[n % 10]}" }
 }
 
-fn Lexicon.sound_of(self, word: Str) -> Str { @sounds.get(word) else word }
+internal inline fn Lexicon.sound_of(self, word: Word) -> Word {
+  if @entries.get(word) is some(entry) { entry.sound } else { word }
+}
 
-// Two runs of words sound alike if they share a key. One key is for runs that sound alike word by
-// word, and the other is for those that have the same letters, as "file name" and "filename" do.
-internal fn Lexicon.sound_keys(self, words: [Text]) -> [Text; 2] {
-  [words.map(word => @sound_of(word)).join(" "), copy @sound_of(words.join(""))]
+internal inline fn Lexicon.has_sound_alikes(self, word: Word) -> Bool {
+  @entries.get(word) is some(entry) and entry.has_sound_alikes
+}
+
+// Returns the words that the lists say can be written for a word or a key.
+internal inline fn Lexicon.spellings_of(self, word: Word) -> [Word] {
+  if @entries.get(word) is some(entry) { @entries[entry.sound].spellings } else { [] }
+}
+
+// Returns the words that an abbreviation is read out as. Any other word has none.
+internal inline fn Lexicon.reading_of(self, word: Word) -> [Word] {
+  if @entries.get(word) is some(entry) { entry.reading } else { [] }
+}
+
+internal inline fn Lexicon.digit_name(self, digit: u8) -> Word { @digit_names[digit - '0'] }
+
+// Returns the longest abbreviation that `pieces` begin with, or else the first of them, and how
+// many of them it takes.
+internal inline fn Lexicon.first_word(self, pieces: [Word]) -> (Word, Int) {
+  require pieces.size > 0
+  claim 1 <= result.1 <= pieces.size
+
+  var word = pieces[0], size = 1
+  if @entries.get(word) is some(entry) {
+    for compound in entry.compounds {
+      if compound.pieces.size > size and pieces.starts_with(compound.pieces) {
+        (word, size) = (compound.word, compound.pieces.size)
+      }
+    }
+  }
+
+  (word, size)
 }
 
 // A single word that can be written for some heard ones.
@@ -103,87 +175,33 @@ pub data Spelling { text: Text, word_count: Size }
 
 // Returns the spellings of each run of words that `heard` begins with. It builds both of the run's
 // sound keys a word at a time, and stops once no entry begins with either.
-internal fn Lexicon.spellings_of(self, heard: [Text]) -> List<Spelling> {
+internal fn Lexicon.spellings_at(self, heard: [Text]) -> List<Spelling> {
   require heard.size > 0
 
   var found: List<Spelling> = [Spelling { text: heard[0], word_count: 1 }]
-  var sounds: Prefix? = @entries.empty_prefix(), letters: Prefix? = @entries.empty_prefix()
+  var sounds = @keys.root, letters = @keys.root
   for i, word in heard {
-    if i > 0 { sounds = @narrow(sounds, " ") }
-    sounds = @narrow(sounds, @sound_of(word))
-    letters = @narrow(letters, word)
-    if sounds is none and letters is none { break }
+    if i > 0 { sounds = @keys.follow(sounds, " ") }
+    sounds = @keys.follow(sounds, @sound_text(word))
+    letters = @keys.follow(letters, word)
+    if sounds == trie.dead_end and letters == trie.dead_end { break }
 
-    for key in [sounds, letters] {
-      for text in @spellings_at(key) { found.push_unique(Spelling { text, word_count: i + 1 }) }
+    for prefix in [sounds, letters] {
+      @keys.each_value(prefix, key => {
+        for spelling in @spellings_of(Word(key)) {
+          found.push_unique(Spelling { text: @names.at(spelling), word_count: i + 1 })
+        }
+      })
     }
   }
 
   found
 }
 
-fn Lexicon.narrow(self, key: Prefix?, more: Str) -> Prefix? { @entries.narrow(try key, more) }
-
-fn Lexicon.spellings_at(self, key: Prefix?) -> [Text] {
-  prefix = key else return []
-  term = @entries.exact(prefix) else return []
-  @spellings.value_at(@entries.value(term))
+fn Lexicon.sound_text(self, word: Str) -> Str {
+  if @names.find(word) is some(number) { @names.at(@sound_of(Word(number))) } else { word }
 }
 
-// Returns an identifier's words. There's always at least one.
-internal fn Lexicon.words_in(self, identifier: Str) -> List<Text> {
-  pieces = words_of(identifier)
-  if pieces.is_empty() { return ["underscore"] }
-
-  var words = List<Text>(), at = 0
-  while at < pieces.size {
-    end = at + @first_word_size(pieces[at..])
-    words.push(pieces[at..end].join(""))
-    at = end
-  }
-
-  words
-}
-
-// Counts the pieces of the longest abbreviation that `pieces` begin with, or else returns 1.
-fn Lexicon.first_word_size(self, pieces: [Text]) -> Int {
-  require pieces.size > 0
-  claim 1 <= result <= pieces.size
-
-  var size = 1
-  if @compounds.get(pieces[0]) is some(compounds) {
-    for compound in compounds {
-      if pieces.starts_with(compound) { size = max(size, compound.size) }
-    }
-  }
-
-  size
-}
-
-// Returns the words to say for some written ones.
-internal fn Lexicon.spoken(self, written: [Text]) -> List<Text> {
-  var spoken = List<Text>()
-  for word in written {
-    if @readings.get(word) is some(reading) {
-      spoken.extend(reading)
-    } else if word[0].is_digit() {
-      for digit in word.bytes { spoken.push(number_name(digit - '0')) }
-    } else {
-      spoken.push(word)
-    }
-  }
-
-  spoken
-}
-
-const consonants = ascii_set("bcdfghjklmnpqrstvwxz")
-
-// How well a word would do in a phrase, best first. A number is worst, since by itself it sounds
-// like a pick from a choice.
-pub type Ease = easy | spelled_out | number
-
-internal fn Lexicon.ease_of(self, word: Str) -> Ease {
-  if word.bytes.all(byte => byte.is_digit()) { return :number }
-  if @readings.has(word) { return :easy }
-  if word.size == 1 or word.bytes.skip(0, consonants) == word.size { :spelled_out } else { :easy }
+internal fn Lexicon.sound_keys(self, words: [Text]) -> [Text; 2] {
+  [words.map(word => @sound_text(word)).join(" "), copy @sound_text(words.join(""))]
 }

@@ -1,3 +1,5 @@
+import ./wording { Wording }
+
 fn sample() -> Lexicon {
   Lexicon(
     [
@@ -13,12 +15,17 @@ fn sample() -> Lexicon {
   )
 }
 
-fn said(identifier: Str) -> Text { sample().spoken(sample().words_in(identifier)).join(" ") }
+fn said(identifier: Str) -> Text {
+  var identifiers = Texts()
+  identifiers.push(identifier)
+  wording = Wording(identifiers, sample())
+  wording.phrase(wording.words_in(0))
+}
 
 // Returns the words that can be written for the whole phrase.
 fn written(phrase: Str) -> List<Text> {
   heard = words_of(phrase)
-  found = sample().spellings_of(heard).filter(spelling => spelling.word_count == heard.size)
+  found = sample().spellings_at(heard).filter(spelling => spelling.word_count == heard.size)
   found.map(spelling => spelling.text).sorted()
 }
 
@@ -56,5 +63,5 @@ test "an entry with nothing to say is refused" {
 }
 
 test "a group can be empty, or have one word" {
-  expect Lexicon([], [[], ["solo"]]).spellings_of(["solo"]).map(found => found.text) == ["solo"]
+  expect Lexicon([], [[], ["solo"]]).spellings_at(["solo"]).map(found => found.text) == ["solo"]
 }

@@ -87,9 +87,12 @@ pub simd fn Names.find_all(self, source: [u8], edit queries: [Query]) -> List<Si
 }
 
 // Returns a name's number, and adds it if it's new.
-pub fn Names.add(edit self, name: Str) -> ignorable Size {
-  hash = hash_of(name, 0, name.size)
-  @find_hashed(name, hash) else @add_new(name, hash)
+pub fn Names.add(edit self, name: Str) -> ignorable Size { @add_span(name, 0, name.size) }
+
+// Adds `source[start..end]`. That's quicker than adding a slice, since it can read past the end.
+pub inline fn Names.add_span(edit self, source: Str, start: Size, end: Size) -> Size {
+  hash = hash_of(source, start, end)
+  @find_hashed(source.bytes[start..end], hash) else @add_new(source[start..end], hash)
 }
 
 // Sets each query's number, and adds the names that are new. Those have to be UTF-8.

@@ -10,7 +10,7 @@ pub type Phrase { spellings: List<List<Spelling>> }
 
 pub fn Phrase.new(text: Str, lexicon: Lexicon) -> Phrase {
   heard = words_of(text)
-  Phrase { spellings: List.filled_by(heard.size, start => lexicon.spellings_of(heard[start..])) }
+  Phrase { spellings: List.filled_by(heard.size, start => lexicon.spellings_at(heard[start..])) }
 }
 
 // The number of heard words.

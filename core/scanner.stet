@@ -45,7 +45,7 @@ pub fn Scan.pieces(self, span: Span) -> List<Str> {
 }
 
 // Returns the first break after `start`, or `limit` if there's none before that.
-fn Scan.next_break(self, start: Size, limit: Size) -> Size {
+internal inline fn Scan.next_break(self, start: Size, limit: Size) -> Size {
   require start < limit
   claim start < result <= limit
 

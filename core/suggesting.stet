@@ -33,12 +33,12 @@ pub fn Vocabulary.suggest(self, identifier: Str) -> Suggestion? {
 // Drops one word after another, worst first, if the rest still pick out the identifier's group.
 // The best word always stays, so that parse_v2 isn't called just "two".
 fn Vocabulary.short_phrase(self, id: Id) -> Text {
-  words = @lexicon.words_in(@project.spelling(id))
+  words = @wording.words_in(id)
   var kept = List<Size>.filled_by(words.size, i => i)
-  kept.sort_by(i => (Int(@lexicon.ease_of(words[i])), @parts.owner_count(id, i)))
+  kept.sort_by(i => (Int(@wording.ease_of(words[i])), @parts.owner_count(id, i)))
   kept.truncate(most_words_tried)
 
-  var best = @lexicon.spoken(words).join(" ")
+  var best = @wording.phrase(words)
   if kept.size < words.size {
     shorter = @phrase_of(words, kept)
     if not @picks_out(shorter, id) { return best }
@@ -54,8 +54,8 @@ fn Vocabulary.short_phrase(self, id: Id) -> Text {
   best
 }
 
-fn Vocabulary.phrase_of(self, words: [Text], kept: [Size]) -> Text {
-  @lexicon.spoken(kept.sorted().map(i => copy words[i])).join(" ")
+fn Vocabulary.phrase_of(self, words: [Word], kept: [Size]) -> Text {
+  @wording.phrase(kept.sorted().map(i => words[i]))
 }
 
 fn Vocabulary.picks_out(self, phrase: Str, id: Id) -> Bool {

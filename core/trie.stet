@@ -45,7 +45,10 @@ pub inline fn Trie.follow_head(self, prefix: Prefix, head: u64) -> Prefix {
     if node[0] >= 0x20 { return dead_end }
     (count, byte) = (Int(node[1]), u8.wrap(rest))
     var child = masks.bitmask_x32(k => node[2 + k] == byte).trailing_zeros()
-    if child == window and count > window { child = bytes[at + 2..at + 2 + count].find_or_end(byte) }
+    if child == window and count > window {
+      child = bytes[at + 2..at + 2 + count].find_or_end(byte)
+    }
+
     if child >= count { return dead_end }
 
     size = Int(node[0] & 0xf)

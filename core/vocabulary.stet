@@ -5,15 +5,16 @@ part suggesting
 import ./answer { Answer }
 import ./groups { Group, Grouping, Groups }
 import ./index { Index }
-import ./lexicon { Lexicon }
+import ./lexicon { Lexicon, Word }
 import ./parts { Parts, PartsBuilder }
 import ./phrase { Phrase }
 import ./project { Cursor, Id, Project }
 import ./usage { Usage }
+import ./wording { Wording }
 
 pub type Vocabulary {
   pub readonly project: Project,
-  lexicon: Lexicon,
+  wording: Wording,
   groups: Groups,
   // The identifiers, by their words joined together.
   wholes: Index<List<Id>>,
@@ -23,23 +24,24 @@ pub type Vocabulary {
 
 pub fn Vocabulary.new(take project: Project, take lexicon: Lexicon) -> Vocabulary {
   var wholes = Map<Text, List<Id>>(), parts = PartsBuilder(), grouping = Grouping()
+  wording = Wording(project.spellings(), lexicon)
   for id in 0..project.size() {
-    words = lexicon.words_in(project.spelling(id))
+    words = wording.words_in(id).map(word => copy wording.names.at(word))
     wholes.get_or_insert(words.join(""), []).push(id)
     parts.add(words)
 
     // Someone may say an abbreviation as it's written, or as what it stands for.
-    for key in lexicon.sound_keys(words) { grouping.add(key, id) }
-    spoken = lexicon.spoken(words)
+    for key in wording.lexicon.sound_keys(words) { grouping.add(key, id) }
+    spoken = wording.phrase(wording.words_in(id)).words().map(word => copy word)
     if spoken != words {
-      for key in lexicon.sound_keys(spoken) { grouping.add(key, id) }
+      for key in wording.lexicon.sound_keys(spoken) { grouping.add(key, id) }
     }
   }
 
   groups = Groups(grouping, project.size())
   project.index_files()
   usage = Usage(project)
-  Vocabulary { project, lexicon, usage, groups, wholes: Index(wholes), parts: Parts(parts) }
+  Vocabulary { project, wording, usage, groups, wholes: Index(wholes), parts: Parts(parts) }
 }
 
 // Returns the identifier that a phrase stands for, or a numbered choice with the nearest first.
@@ -60,7 +62,7 @@ fn Vocabulary.matches(self, phrase: Str) -> List<Id> {
 
 // Returns the groups that a phrase matches. It may stop looking once it has found `enough`.
 fn Vocabulary.groups_for(self, text: Str, enough: Int = Int.max_value()) -> List<Group> {
-  phrase = Phrase(text, @lexicon)
+  phrase = Phrase(text, @wording.lexicon)
   var found = Set<Group>()
   for hit in phrase.hits(@wholes, 0) {
     if hit.end < phrase.size() { continue }
