@@ -3,51 +3,85 @@
 import graph { UnionFind }
 import ./project { Id }
 
-// A group is known by its first identifier.
+// An identifier that sounds like no other is a group by itself, and is known by its own number. The
+// other groups are numbered after those.
 pub type Group = Size
 
-// Gathers the identifiers' sound keys. Those that share a key end up in one group.
-pub type Grouping { first_owners: Map<Text, Id> = Map(), sets: UnionFind = UnionFind.new() }
-
-pub fn Grouping.new() -> Grouping { Grouping {} }
-
-pub fn Grouping.add(edit self, key: Str, id: Id) {
-  first = @first_owners.get_or_insert(key, id)
-  if first != id { _ = @sets.union(first, id) }
-}
-
-pub type Groups { labels: List<Group>, members: List<List<Id>> }
-  claim @members.size == @labels.size
-  claim every id, group in @labels { group < @members.size and @members[group].has(id) }
-  claim every group, ids in @members {
-    every id in ids { id < @labels.size and @labels[id] == group }
+// Most identifiers are alone, and have the label 0. Any other label is a position in `members`.
+pub type Groups { labels: List<u32>, members: List<List<Id>> }
+  claim @members.size > 0 and @members[0].is_empty()
+  claim every id, label in @labels {
+    label == 0 or (label < @members.size and @members[label].has(id))
+  }
+  claim every label, ids in @members {
+    every id in ids { id < @labels.size and @labels[id] == label }
   }
 
 // `count` is the number of identifiers.
-pub fn Groups.new(take grouping: Grouping, count: Size) -> Groups {
-  labels = List<Group>.filled_by(count, id => grouping.sets.find(id))
-  var members = List.filled(count, List<Id>())
-  for id, group in labels { members[group].push(id) }
+pub fn Groups.new(take sets: UnionFind, count: Size) -> Groups {
+  (labels, label_count) = labels_for(edit sets, count)
+  var members = List.filled(label_count + 1, List<Id>())
+  for id, label in labels {
+    if label != 0 { members[label].push(id) }
+  }
 
   Groups { labels, members }
 }
 
-pub fn Groups.group_of(self, id: Id) -> Group { @labels[id] }
+// Numbers from 1 the sets that have several identifiers, and returns how many there are.
+fn labels_for(edit sets: UnionFind, count: Size) -> (List<u32>, Size) {
+  var labels = List<u32>.filled(count, 0), label_count: Size = 0
+
+  // For each set, one more than its first identifier, once that's been seen.
+  var firsts = List<u32>.filled(count, 0)
+  for id in 0..count {
+    set = sets.find(id)
+    if set >= firsts.size { firsts.grow_to(set + 1, 0) }
+    if firsts[set] == 0 {
+      firsts[set] = u32(id + 1)
+      continue
+    }
+
+    first = firsts[set] - 1
+    if labels[first] == 0 {
+      label_count += 1
+      labels[first] = u32(label_count)
+    }
+
+    labels[id] = labels[first]
+  }
+
+  (labels, label_count)
+}
+
+pub inline fn Groups.group_of(self, id: Id) -> Group {
+  if @labels[id] == 0 { id } else { @labels.size + @labels[id] }
+}
 
 // Whether `ids` has all or none of each group.
 pub spec fn Groups.are_whole(self, ids: [Id]) -> Bool {
   every id in ids {
-    id < @labels.size and every other, group in @labels {
-      if group == @labels[id] { ids.has(other) }
+    id < @labels.size and every other, label in @labels {
+      if label != 0 and label == @labels[id] { ids.has(other) }
     }
   }
 }
 
+// Each group has to be one that `group_of` returned.
 pub fn Groups.members_of(self, groups: [Group]) -> List<Id> {
   claim @are_whole(result)
 
   var ids = List<Id>()
-  for group in groups { ids.extend(@members[group]) }
+  ids.reserve(groups.size)
+  for group in groups {
+    if group >= @labels.size {
+      ids.extend(@members[group - @labels.size])
+    } else if @labels[group] == 0 {
+      ids.push(group)
+    } else {
+      panic("an identifier that has sound-alikes isn't a group")
+    }
+  }
 
   ids
 }

@@ -201,7 +201,3 @@ internal fn Lexicon.spellings_at(self, heard: [Text]) -> List<Spelling> {
 fn Lexicon.sound_text(self, word: Str) -> Str {
   if @names.find(word) is some(number) { @names.at(@sound_of(Word(number))) } else { word }
 }
-
-internal fn Lexicon.sound_keys(self, words: [Text]) -> [Text; 2] {
-  [words.map(word => @sound_text(word)).join(" "), copy @sound_text(words.join(""))]
-}

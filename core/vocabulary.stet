@@ -3,12 +3,13 @@
 part suggesting
 
 import ./answer { Answer }
-import ./groups { Group, Grouping, Groups }
+import ./groups { Group, Groups }
 import ./index { Index }
 import ./lexicon { Lexicon, Word }
 import ./parts { Parts, PartsBuilder }
 import ./phrase { Phrase }
 import ./project { Cursor, Id, Project }
+import ./sounds
 import ./usage { Usage }
 import ./wording { Wording }
 
@@ -23,22 +24,15 @@ pub type Vocabulary {
 }
 
 pub fn Vocabulary.new(take project: Project, take lexicon: Lexicon) -> Vocabulary {
-  var wholes = Map<Text, List<Id>>(), parts = PartsBuilder(), grouping = Grouping()
+  var wholes = Map<Text, List<Id>>(), parts = PartsBuilder()
   wording = Wording(project.spellings(), lexicon)
   for id in 0..project.size() {
     words = wording.words_in(id).map(word => copy wording.names.at(word))
     wholes.get_or_insert(words.join(""), []).push(id)
     parts.add(words)
-
-    // Someone may say an abbreviation as it's written, or as what it stands for.
-    for key in wording.lexicon.sound_keys(words) { grouping.add(key, id) }
-    spoken = wording.phrase(wording.words_in(id)).words().map(word => copy word)
-    if spoken != words {
-      for key in wording.lexicon.sound_keys(spoken) { grouping.add(key, id) }
-    }
   }
 
-  groups = Groups(grouping, project.size())
+  groups = Groups(sounds.alike(wording), project.size())
   project.index_files()
   usage = Usage(project)
   Vocabulary { project, wording, usage, groups, wholes: Index(wholes), parts: Parts(parts) }
