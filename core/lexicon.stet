@@ -169,35 +169,3 @@ internal inline fn Lexicon.first_word(self, pieces: [Word]) -> (Word, Int) {
 
   (word, size)
 }
-
-// A single word that can be written for some heard ones.
-pub data Spelling { text: Text, word_count: Size }
-
-// Returns the spellings of each run of words that `heard` begins with. It builds both of the run's
-// sound keys a word at a time, and stops once no entry begins with either.
-internal fn Lexicon.spellings_at(self, heard: [Text]) -> List<Spelling> {
-  require heard.size > 0
-
-  var found: List<Spelling> = [Spelling { text: heard[0], word_count: 1 }]
-  var sounds = @keys.root, letters = @keys.root
-  for i, word in heard {
-    if i > 0 { sounds = @keys.follow(sounds, " ") }
-    sounds = @keys.follow(sounds, @sound_text(word))
-    letters = @keys.follow(letters, word)
-    if sounds == trie.dead_end and letters == trie.dead_end { break }
-
-    for prefix in [sounds, letters] {
-      @keys.each_value(prefix, key => {
-        for spelling in @spellings_of(Word(key)) {
-          found.push_unique(Spelling { text: @names.at(spelling), word_count: i + 1 })
-        }
-      })
-    }
-  }
-
-  found
-}
-
-fn Lexicon.sound_text(self, word: Str) -> Str {
-  if @names.find(word) is some(number) { @names.at(@sound_of(Word(number))) } else { word }
-}

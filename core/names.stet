@@ -36,6 +36,23 @@ fn Names.find_hashed(self, name: [u8], hash: u64) -> Size? {
   none
 }
 
+// Returns the number that a name almost surely has if it's in the table, without reading any names.
+// If that's none, it isn't there.
+pub inline fn Names.guess(self, name: [u8]) -> Size? {
+  slot = likely_slot(@slots, hash_of(name, 0, name.size))
+  if slot == 0 { none } else { Size(slot & u32.wrap(@slots.size - 1)) - 1 }
+}
+
+// Returns the first slot on a hash's path that's empty, or agrees with it.
+inline fn likely_slot(slots: [u32], hash: u64) -> u32 {
+  var at = first_slot(hash, slots.size)
+  while (slots[at] ^ u32.wrap(hash)) > u32.wrap(slots.size - 1) and slots[at] != 0 {
+    at = (at + 1) & (slots.size - 1)
+  }
+
+  slots[at]
+}
+
 // A name to look up, which is `source[start..end]` of some source. A search sets `number`.
 pub data Query { start: Size, end: Size, hash: u64, number: Size }
 
@@ -55,12 +72,7 @@ pub simd fn Names.find_all(self, source: [u8], edit queries: [Query]) -> List<Si
   (slots, starts, text) = (@slots[..], @texts.starts[..], @texts.joined.bytes)
   mask = u32.wrap(slots.size - 1)
   for edit query in queries {
-    var at = first_slot(query.hash, slots.size)
-    while (slots[at] ^ u32.wrap(query.hash)) > mask and slots[at] != 0 {
-      at = (at + 1) & (slots.size - 1)
-    }
-
-    query.number = max(Int(slots[at] & mask) - 1, 0)
+    query.number = max(Int(likely_slot(slots, query.hash) & mask) - 1, 0)
     starts.prefetch(query.number)
   }
 

@@ -1,123 +1,288 @@
 // Finds the identifiers that a phrase says some of the words of, in order.
 
-import ./index { Index, Term }
-import ./phrase { Hit, Phrase }
+import masks
+import ./dictionary { Dictionary, Term }
+import ./lexicon { Word }
+import ./owners { Owners, Side, lane_count }
+import ./phrase { Phrase }
 import ./project { Id }
+import ./wording { Wording }
 
-// `with_next` is the word joined to the one after it, since a recognizer may write "filename" for
-// someone who said "file name".
-data Word { term: Term, with_next: Term? }
+// The heard words from `start` up to `end` can be written as `term`.
+data Hit { term: Term, start: Size, end: Size }
 
-// `owners` has the identifiers that each term is a part of.
-pub type PartsBuilder { owners: Map<Text, List<Id>> = Map(), words: List<List<Word>> = [] }
-
-pub fn PartsBuilder.new() -> PartsBuilder { PartsBuilder {} }
-
-// Adds the next identifier.
-pub fn PartsBuilder.add(edit self, words: [Text]) {
-  var added = List<Word>()
-  for i, word in words {
-    with_next = words.get(i + 1).map(next => @add_term(word + next))
-    added.push(Word { term: @add_term(word), with_next })
-  }
-
-  @words.push(added)
+// What a search knows of a place before, between or after the heard words.
+data Place {
+  first_hit: Size = 0,
+  is_reached: Bool = false,  // A chain of hits leads here from the first place.
+  leads_on: Bool = false,  // A chain leads from here to the last.
+  owner_change: Int = 0,  // How many more owners the next heard word's hits have than the last's.
+  needed: u64 = 0,  // The bits that every chain to here asks of an owner.
+  lanes: u16 = 0,  // The owners in a block whose sketches allow some chain to here.
+  used: Int = 0,  // The fewest of an identifier's words that have some chain to here.
 }
 
-fn PartsBuilder.add_term(edit self, text: Str) -> Term {
-  id = @words.size
-  term = @owners.position_or_insert(text, [])
-  edit owners = @owners.value_at(term)
-  if owners.last() != id { owners.push(id) }
-  term
+// A chain can go from `start` to `end` in an owner that has these bits.
+data Test { bits: u64, start: Size, end: Size }
+
+// The memory for a search, which can be used again. The hits are sorted by their starts.
+pub type Search {
+  hits: List<Hit> = [],
+  places: List<Place> = [],
+  tests: List<Test> = [],
+  candidates: List<Id> = [],
 }
 
-pub type Parts {
-  owners: Index<List<Id>>,
-  words: List<List<Word>>,
-  // The `bit_of` each of an identifier's terms. It rules out most identifiers without reading them.
-  signatures: List<u64>,
-}
-
-fn bit_of(term: Term) -> u64 { u64(1) << (term % 64) }
-
-fn signature_of(words: [Word]) -> u64 {
-  var signature: u64 = 0
-  for word in words {
-    signature |= bit_of(word.term)
-    if word.with_next is some(term) { signature |= bit_of(term) }
-  }
-
-  signature
-}
-
-pub fn Parts.new(take builder: PartsBuilder) -> Parts {
-  PartsBuilder { owners, words } = take builder
-  signatures = words.map(signature_of)
-  Parts { owners: Index(owners), words, signatures }
-}
-
-// Counts the identifiers that have word number `i` of identifier `id`.
-pub fn Parts.owner_count(self, id: Id, i: Size) -> Size { @owners.value(@words[id][i].term).size }
+pub fn Search.new() -> Search { Search {} }
 
 // Passes `visit` each identifier that matches, maybe more than once, until it returns false.
-pub fn Parts.search(self, phrase: Phrase, visit: fn(Id) -> Bool) {
-  hits = @hits(phrase)
+pub inline fn Search.run(
+  edit self,
+  dictionary: Dictionary,
+  owners: Owners,
+  edit phrase: Phrase,
+  visit: fn(Id) -> Bool,
+) {
+  if not @find_hits(dictionary, owners, edit phrase) { return }
 
   // A match has to account for every heard word, so only the rarest one's owners are tried.
-  var owner_counts = List.filled(phrase.size(), 0), needed = List.filled(phrase.size(), u64(0))
-  for hit in hits {
-    for at in hit.start..hit.end {
-      owner_counts[at] += @owners.value(hit.term).size
-      needed[at] |= bit_of(hit.term)
-    }
-  }
-
-  rarest = owner_counts.find_min_by(count => count) else return
-  var used = List.filled(phrase.size() + 1, 0)
-  for hit in hits {
-    if not (hit.start <= rarest < hit.end) { continue }
-    for id in @owners.value(hit.term) {
-      if needed.any(bits => (@signatures[id] & bits) == 0) { continue }
-      if has_chain(@words[id], hits, edit used) and not visit(id) { return }
+  rarest = @rarest_place(owners)
+  for k in 0..@hits.size {
+    hit = @hits[k]
+    if hit.start <= rarest < hit.end and not @try_owners(dictionary.wording, owners, hit, visit) {
+      return
     }
   }
 }
 
-// Returns the hits that a chain from the phrase's first word can reach, sorted by their starts.
-fn Parts.hits(self, phrase: Phrase) -> List<Hit> {
-  var hits = List<Hit>(), is_reached = List.filled_by(phrase.size() + 1, at => at == 0)
-  for start in 0..phrase.size() {
-    if not is_reached[start] { continue }
-    for hit in phrase.hits(@owners, start) {
-      is_reached[hit.end] = true
-      hits.push(hit)
+// Counts the identifiers that have a word, or two neighbors that are written the same.
+pub simd fn owner_count(dictionary: Dictionary, owners: Owners, word: Word) -> Int {
+  var search = Search {}, count = owners.count(word)
+  if count == 0 { return 0 }
+
+  dictionary.each_term(dictionary.forms[word].in_terms, term => {
+    if term.second is not none { search.hits.push(Hit { term, start: 0, end: 1 }) }
+  })
+
+  if search.hits.is_empty() { return count }
+
+  var others = List<Id>()
+  search.places.grow_to(2, Place {})
+  for hit in copy search.hits {
+    _ = search.try_owners(dictionary.wording, owners, hit, id => {
+      if not dictionary.wording.words_in(id).has(word) { others.push(id) }
+      true
+    })
+  }
+
+  others.sort()
+  others.dedup()
+  count + others.size
+}
+
+// Finds the hits that are part of some chain through the whole phrase, and says if there are any.
+simd fn Search.find_hits(
+  edit self,
+  dictionary: Dictionary,
+  owners: Owners,
+  edit phrase: Phrase,
+) -> Bool {
+  size = phrase.size()
+  @hits.clear()
+  @hits.reserve(16)
+  @places.clear()
+  @places.grow_to(size + 1, Place {})
+  @places[0].is_reached = true
+  for start in 0..size {
+    @places[start].first_hit = @hits.size
+    if not @places[start].is_reached { continue }
+    phrase.walk(dictionary, dictionary.terms, form => form.in_terms, start, (end, prefix) => {
+      dictionary.each_term(prefix, term => {
+        @places[end].is_reached = true
+        @hits.push(Hit { term, start, end })
+        owners.firsts.prefetch(term.first)
+      })
+    })
+  }
+
+  if size == 0 or not @places[size].is_reached { return false }
+
+  // A hit that isn't needed is marked by an end of 0.
+  @places[size].first_hit = @hits.size
+  @places[size].leads_on = true
+  for k in reverse 0..@hits.size {
+    hit = @hits[k]
+    if @places[hit.end].leads_on and not @is_said_apart(hit) {
+      @places[hit.start].leads_on = true
+    } else {
+      @hits[k].end = 0
     }
   }
 
-  hits
+  @hits.retain(hit => hit.end > 0)
+  true
 }
 
-// Whether some chain of hits covers the whole phrase and appears in `words` in order. The hits are
-// sorted by their starts. `used` is scratch space, with an item for each position in the phrase.
-fn has_chain(words: [Word], hits: [Hit], edit used: [Int]) -> Bool {
-  // used[n] is the fewest of `words` that have the first n heard words among them.
+// Whether a hit is two words that each have a hit of their own, which together allow all it does.
+inline fn Search.is_said_apart(self, hit: Hit) -> Bool {
+  second = hit.term.second else return false
+  @hits_from(hit.start).any(left => {
+    left.term == Term { first: hit.term.first, second: none }
+      and left.end < hit.end
+      and @hits_from(left.end)
+        .has(Hit { term: Term { first: second, second: none }, start: left.end, end: hit.end })
+  })
+}
+
+inline fn Search.hits_from(self, start: Size) -> [Hit] {
+  @hits[@places[start].first_hit..@places[start + 1].first_hit]
+}
+
+// Returns the place before the heard word whose hits have the fewest owners.
+inline fn Search.rarest_place(edit self, owners: Owners) -> Size {
+  for hit in @hits {
+    var count = owners.count(hit.term.first)
+    if hit.term.second is some(second) { count = min(count, owners.count(second)) }
+    @places[hit.start].owner_change += count
+    @places[hit.end].owner_change -= count
+  }
+
+  var rarest: Size = 0, fewest = Int.max_value(), count = 0
+  for at in 0..@places.size - 1 {
+    count += @places[at].owner_change
+    if count < fewest { (rarest, fewest) = (at, count) }
+  }
+
+  rarest
+}
+
+// Candidates are checked in batches, so that their cache misses overlap. The first are small, since
+// a caller may only want a match or two.
+const largest_batch = 64
+
+// Passes `visit` the matches among the owners of `anchor`. Returns false if it asked to stop.
+inline fn Search.try_owners(
+  edit self,
+  wording: Wording,
+  owners: Owners,
+  anchor: Hit,
+  visit: fn(Id) -> Bool,
+) -> Bool {
+  var word = anchor.term.first, own_bits: u64 = 0
+  if anchor.term.second is some(second) {
+    if owners.count(second) < owners.count(word) {
+      (word, own_bits) = (second, owners.bits_of(word, :before))
+    } else {
+      own_bits = owners.bits_of(second, :after)
+    }
+  }
+
+  var at = owners.firsts[word], batch = 1
+  end = owners.firsts[word + 1]
+  for ahead in at..min(end + lane_count, at + 64) by 8 { owners.items.prefetch(ahead) }
+  is_certain = anchor.term.second is none and anchor.end - anchor.start == @places.size - 1
+  needed = @plan_tests(owners, anchor, own_bits)
+  while at < end {
+    at = @gather(wording, owners, at, end, needed, batch)
+    for k in 0..@candidates.size {
+      id = @candidates[k]
+      if (is_certain or @has_chain(wording.words_in(id))) and not visit(id) { return false }
+    }
+
+    batch = min(4 * batch, largest_batch)
+  }
+
+  true
+}
+
+// Returns the bits that every chain through `anchor` asks of an owner. If that's all that they ask,
+// it leaves no tests, and otherwise one for each hit in those chains.
+fn Search.plan_tests(edit self, owners: Owners, anchor: Hit, own_bits: u64) -> u64 {
+  @tests.clear()
+  @tests.reserve(@hits.size)
+  for edit place in @places { place.needed = u64.max_value() }
+  @places[0].needed = 0
+
+  var all_bits: u64 = 0
+  for hit in @hits {
+    var bits = own_bits
+    if hit.end <= anchor.start or hit.start >= anchor.end {
+      side: Side = if hit.end <= anchor.start { :before } else { :after }
+      bits = owners.bits_of(hit.term.first, side)
+      if hit.term.second is some(second) { bits |= owners.bits_of(second, side) }
+    } else if hit != anchor {
+      continue
+    }
+
+    @tests.push(Test { bits, start: hit.start, end: hit.end })
+    @places[hit.end].needed &= @places[hit.start].needed | bits
+    all_bits |= bits
+  }
+
+  needed = @places[@places.size - 1].needed
+  if needed == all_bits { @tests.clear() }
+  needed
+}
+
+// Sets the candidates to the owners from `start` on whose sketches pass. It stops at `end`, or when
+// it has `enough`, and returns where it did.
+simd fn Search.gather(
+  edit self,
+  wording: Wording,
+  owners: Owners,
+  start: Size,
+  end: Size,
+  needed: u64,
+  enough: Int,
+) -> Size {
+  @candidates.clear()
+  @candidates.reserve(lane_count)
+  var at = start
+  while at < end {
+    block = owners.items[at..at + lane_count]
+    var lanes = masks.bitmask_x16(k => (block[k] & needed) == needed)
+    if end - at < lane_count { lanes &= (u16(1) << (end - at)) - 1 }
+    at += lane_count
+    if lanes == 0 { continue }
+
+    if not @tests.is_empty() {
+      for edit place in @places { place.lanes = 0 }
+      @places[0].lanes = lanes
+      for test in @tests {
+        passed = masks.bitmask_x16(k => (block[k] & test.bits) == test.bits)
+        @places[test.end].lanes |= @places[test.start].lanes & passed
+      }
+
+      lanes = @places[@places.size - 1].lanes
+    }
+
+    while lanes != 0 {
+      @candidates.push(owners.id_of(block[lanes.trailing_zeros()]))
+      lanes &= lanes - 1
+    }
+
+    if @candidates.size >= enough { break }
+  }
+
+  for id in @candidates { wording.words_in(id).prefetch(0) }
+  at
+}
+
+// Whether some chain of hits covers the whole phrase and appears in `words` in order.
+fn Search.has_chain(edit self, words: [Word]) -> Bool {
   unreached = words.size + 1
-  used.fill(unreached)
-  used[0] = 0
-  for hit in hits {
-    for i in used[hit.start]..words.size {
-      if words[i].term == hit.term {
-        used[hit.end] = min(used[hit.end], i + 1)
-        break
-      }
+  for edit place in @places { place.used = unreached }
+  @places[0].used = 0
+  for hit in @hits {
+    for i in @places[hit.start].used..words.size {
+      if words[i] != hit.term.first { continue }
+      if hit.term.second is some(second) and words.get(i + 1) != second { continue }
 
-      if words[i].with_next == hit.term {
-        used[hit.end] = min(used[hit.end], i + 2)
-        break
-      }
+      used = if hit.term.second is none { i + 1 } else { i + 2 }
+      @places[hit.end].used = min(@places[hit.end].used, used)
+      break
     }
   }
 
-  used[used.size - 1] != unreached
+  @places[@places.size - 1].used != unreached
 }

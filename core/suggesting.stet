@@ -33,12 +33,12 @@ pub fn Vocabulary.suggest(self, identifier: Str) -> Suggestion? {
 // Drops one word after another, worst first, if the rest still pick out the identifier's group.
 // The best word always stays, so that parse_v2 isn't called just "two".
 fn Vocabulary.short_phrase(self, id: Id) -> Text {
-  words = @wording.words_in(id)
+  words = @dictionary.wording.words_in(id)
   var kept = List<Size>.filled_by(words.size, i => i)
-  kept.sort_by(i => (Int(@wording.ease_of(words[i])), @parts.owner_count(id, i)))
+  kept.sort_by(i => (Int(@dictionary.wording.ease_of(words[i])), @owner_counts[words[i]]))
   kept.truncate(most_words_tried)
 
-  var best = @wording.phrase(words)
+  var best = @dictionary.wording.phrase(words)
   if kept.size < words.size {
     shorter = @phrase_of(words, kept)
     if not @picks_out(shorter, id) { return best }
@@ -55,9 +55,16 @@ fn Vocabulary.short_phrase(self, id: Id) -> Text {
 }
 
 fn Vocabulary.phrase_of(self, words: [Word], kept: [Size]) -> Text {
-  @wording.phrase(kept.sorted().map(i => words[i]))
+  @dictionary.wording.phrase(kept.sorted().map(i => words[i]))
 }
 
-fn Vocabulary.picks_out(self, phrase: Str, id: Id) -> Bool {
-  @groups_for(phrase, enough: 2) == [@groups.group_of(id)]
+simd fn Vocabulary.picks_out(self, text: Str, id: Id) -> Bool {
+  var phrase = Phrase(), search = Search(), is_alone = false
+  phrase.set_text(@dictionary, text)
+  @each_match(edit phrase, edit search, found => {
+    is_alone = @groups.group_of(found) == @groups.group_of(id)
+    is_alone
+  })
+
+  is_alone
 }

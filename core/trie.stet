@@ -74,16 +74,28 @@ pub inline fn Trie.goes_on(self, prefix: Prefix) -> Bool {
 
 // Passes `visit` the value of each key that's all of the prefix, in the order that they were given.
 pub inline fn Trie.each_value(self, prefix: Prefix, visit: fn(u64)) {
-  marker = @bytes[prefix]
-  if (marker & 0xf0) != has_values { return }
-
-  var at = prefix + 2 + Int(@bytes[prefix + 1]) * (1 + Int(marker & 0xf))
+  var at = @values_at(prefix) else return
   loop {
     stored = @bytes.load_le64(at) & byte_masks[@value_size]
     visit(stored >> 1)
     if (stored & 1) == 0 { return }
     at += @value_size
   }
+}
+
+pub inline fn Trie.first_value(self, prefix: Prefix) -> u64? {
+  (@bytes.load_le64(try @values_at(prefix)) & byte_masks[@value_size]) >> 1
+}
+
+inline fn Trie.values_at(self, prefix: Prefix) -> Int? {
+  marker = @bytes[prefix]
+  if (marker & 0xf0) != has_values { return none }
+  prefix + 2 + Int(@bytes[prefix + 1]) * (1 + Int(marker & 0xf))
+}
+
+// Starts loading a prefix's node, and the last of its subtree.
+pub inline fn Trie.prefetch(self, prefix: Prefix) {
+  for line in 0..4 { @bytes.prefetch(prefix + 64 - 64 * line) }
 }
 
 // Makes key `i` lead to `value_of(i)`, which is no more than `largest`. A key can be given several

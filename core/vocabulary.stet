@@ -2,11 +2,13 @@
 
 part suggesting
 
+import parallel
 import ./answer { Answer }
+import ./dictionary { Dictionary }
 import ./groups { Group, Groups }
-import ./index { Index }
 import ./lexicon { Lexicon, Word }
-import ./parts { Parts, PartsBuilder }
+import ./owners { Owners }
+import ./parts { Search }
 import ./phrase { Phrase }
 import ./project { Cursor, Id, Project }
 import ./sounds
@@ -15,27 +17,26 @@ import ./wording { Wording }
 
 pub type Vocabulary {
   pub readonly project: Project,
-  wording: Wording,
+  dictionary: Dictionary,
+  owners: Owners,
+  // How many identifiers have each word, which is what makes it rare or common.
+  owner_counts: List<u32>,
   groups: Groups,
-  // The identifiers, by their words joined together.
-  wholes: Index<List<Id>>,
-  parts: Parts,
   usage: Usage,
 }
 
 pub fn Vocabulary.new(take project: Project, take lexicon: Lexicon) -> Vocabulary {
-  var wholes = Map<Text, List<Id>>(), parts = PartsBuilder()
-  wording = Wording(project.spellings(), lexicon)
-  for id in 0..project.size() {
-    words = wording.words_in(id).map(word => copy wording.names.at(word))
-    wholes.get_or_insert(words.join(""), []).push(id)
-    parts.add(words)
-  }
-
-  groups = Groups(sounds.alike(wording), project.size())
   project.index_files()
   usage = Usage(project)
-  Vocabulary { project, wording, usage, groups, wholes: Index(wholes), parts: Parts(parts) }
+  wording = Wording(project.spellings(), lexicon)
+  groups = Groups(sounds.alike(wording), project.size())
+  owners = Owners(wording)
+  dictionary = Dictionary(wording)
+  owner_counts = parallel.filled_by(dictionary.forms.size, word => {
+    u32(parts.owner_count(dictionary, owners, Word(word)))
+  })
+
+  Vocabulary { project, dictionary, owners, owner_counts, groups, usage }
 }
 
 // Returns the identifier that a phrase stands for, or a numbered choice with the nearest first.
@@ -48,28 +49,45 @@ pub fn Vocabulary.hear(self, phrase: Str, cursor: Cursor? = none) -> Answer {
   answer.of(@usage.describe(@project, @matches(phrase), cursor))
 }
 
-fn Vocabulary.matches(self, phrase: Str) -> List<Id> {
+simd fn Vocabulary.matches(self, text: Str) -> List<Id> {
   claim @groups.are_whole(result)
 
-  @groups.members_of(@groups_for(phrase))
+  var phrase = Phrase(), search = Search(), found = List<Group>()
+  phrase.set_text(@dictionary, text)
+  @each_match(edit phrase, edit search, id => {
+    found.push(id)
+    true
+  })
+
+  for edit item in found { item = @groups.group_of(item) }
+  if found.size > 1 {
+    found.sort()
+    found.dedup()
+  }
+
+  @groups.members_of(found)
 }
 
-// Returns the groups that a phrase matches. It may stop looking once it has found `enough`.
-fn Vocabulary.groups_for(self, text: Str, enough: Int = Int.max_value()) -> List<Group> {
-  phrase = Phrase(text, @wording.lexicon)
-  var found = Set<Group>()
-  for hit in phrase.hits(@wholes, 0) {
-    if hit.end < phrase.size() { continue }
-    for id in @wholes.value(hit.term) { found.add(@groups.group_of(id)) }
-  }
+// Passes `visit` the identifiers that a phrase matches, maybe more than once, until it returns
+// false. It may leave out those that sound like one that it has passed.
+inline fn Vocabulary.each_match(
+  self,
+  edit phrase: Phrase,
+  edit search: Search,
+  visit: fn(Id) -> Bool,
+) {
+  size = phrase.size()
+  if size == 0 { return }
+
+  var is_said_in_full = false, goes_on = true
+  phrase.prefetch(@dictionary)
+  phrase.walk(@dictionary, @dictionary.wholes, form => form.in_wholes, 0, (end, prefix) => {
+    if end == size and @dictionary.wholes.first_value(prefix) is some(id) {
+      is_said_in_full = true
+      goes_on = goes_on and visit(Id(id))
+    }
+  })
 
   // Saying all of an identifier wins, or nothing could pick out `parse` from `parse_header`.
-  if found.is_empty() {
-    @parts.search(phrase, id => {
-      found.add(@groups.group_of(id))
-      found.size < enough
-    })
-  }
-
-  found.keys()
+  if not is_said_in_full { search.run(@dictionary, @owners, edit phrase, visit) }
 }
