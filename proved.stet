@@ -11,7 +11,7 @@ pub fn suggest_then_hear(
   identifier: Str,
   cursor: Cursor?,
 ) -> ProofOnly<Bool> {
-  claim result
+  tested claim result
 
   suggestion = vocabulary.suggest(identifier) else return proof_only(true)
   heard = vocabulary.hear(suggestion.phrase, cursor)

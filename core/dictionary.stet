@@ -13,7 +13,7 @@ pub data Term { first: Word, second: Word? }
 
 // All that a search needs of a word, so that it takes one trip to memory.
 pub data Form {
-  word: Word,
+  is_ascii: Bool,
   // The first 16 bytes, as the tries take them.
   head: [u64; 2],
   // Where the word leads from the root of each trie.
@@ -102,7 +102,7 @@ pub fn Dictionary.form_for(self, word: Word, text: Str) -> Form {
   letters = keys.follow(keys.root, text)
   sounds = if sound == word { letters } else { keys.follow(keys.root, @wording.names.at(sound)) }
   Form {
-    word,
+    is_ascii: text.bytes.is_ascii(),
     head: long_head_of(text),
     in_wholes: @wholes.follow(@wholes.root, text),
     in_terms: @terms.follow(@terms.root, text),

@@ -19,7 +19,7 @@ fn said(identifier: Str) -> Text {
   var identifiers = Texts()
   identifiers.push(identifier)
   wording = Wording(identifiers, sample())
-  wording.phrase(wording.words_in(0))
+  wording.phrase(wording.words_in(0), wording.words_in(0).map(_ => true))
 }
 
 test said {

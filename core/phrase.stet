@@ -65,6 +65,23 @@ pub fn Phrase.set_text(edit self, dictionary: Dictionary, text: Str) {
   @spell(dictionary)
 }
 
+// Sets it to what would be heard of `wording.phrase(written, is_kept)`.
+pub fn Phrase.set_spoken(edit self, dictionary: Dictionary, written: [Word], is_kept: [Bool]) {
+  @clear()
+  for i, word in written {
+    if is_kept[i] {
+      dictionary.wording.speak(word, spoken => @heard.push(spoken))
+    }
+  }
+
+  // Folding can change the case or kind of other letters, and so how their words are split again.
+  if @heard.all(word => dictionary.forms[word].is_ascii) {
+    @spell(dictionary)
+  } else {
+    @set_text(dictionary, dictionary.wording.phrase(written, is_kept))
+  }
+}
+
 inline fn Phrase.clear(edit self) {
   @heard.clear()
   @unknown.clear()

@@ -15,56 +15,92 @@ const most_words_tried = 32
 // Returns a short phrase that leads back to an identifier, or none if it isn't in the project.
 pub fn Vocabulary.suggest(self, identifier: Str) -> Suggestion? {
   claim (result is none) == (@project.find(identifier) is none)
-  claim if result is some(suggestion) and @project.find(identifier) is some(found) {
+  tested claim if result is some(suggestion) and @project.find(identifier) is some(found) {
     @matches(suggestion.phrase).has(found)
       and suggestion.needs_choice == (@matches(suggestion.phrase).size > 1)
   }
 
   id = try @project.find(identifier)
-  phrase = @short_phrase(id)
-  matches = @matches(phrase)
-  if not matches.has(id) {
+  words = @dictionary.wording.words_in(id)
+  var trial = Trial(), is_kept = List.filled(words.size, true)
+  outcome = @shorten(id, edit is_kept, edit trial)
+  if outcome is :lost {
     panic("a suggested phrase doesn't lead back to its identifier")
   }
 
-  Suggestion { phrase, needs_choice: matches.size > 1 }
+  phrase = @dictionary.wording.phrase(words, is_kept)
+  Suggestion { phrase, needs_choice: outcome is :in_choice }
 }
+
+// What hearing a phrase does for the identifier that it's meant for.
+type Outcome = alone | in_choice | lost
+
+// The memory for trying phrases, which can be used again.
+type Trial { phrase: Phrase, search: Search, ranked: List<Size> }
+
+fn Trial.new() -> Trial { Trial { phrase: Phrase(), search: Search(), ranked: [] } }
 
 // Drops one word after another, worst first, if the rest still pick out the identifier's group.
-// The best word always stays, so that parse_v2 isn't called just "two".
-fn Vocabulary.short_phrase(self, id: Id) -> Text {
-  words = @dictionary.wording.words_in(id)
-  var kept = List<Size>.filled_by(words.size, i => i)
-  kept.sort_by(i => (Int(@dictionary.wording.ease_of(words[i])), @owner_counts[words[i]]))
-  kept.truncate(most_words_tried)
+// The best word always stays, so that parse_v2 isn't called just "two". `is_kept` has an item for
+// each word, and they start out true.
+fn Vocabulary.shorten(self, id: Id, edit is_kept: [Bool], edit trial: Trial) -> Outcome {
+  wording = @dictionary.wording
+  words = wording.words_in(id)
+  trial.ranked.clear()
+  for i in 0..words.size { trial.ranked.push(i) }
+  trial.ranked.sort_by(i => (Int(wording.ease_of(words[i])) << 32) + @owner_counts[words[i]])
 
-  var best = @dictionary.wording.phrase(words)
-  if kept.size < words.size {
-    shorter = @phrase_of(words, kept)
-    if not @picks_out(shorter, id) { return best }
-    best = shorter
+  var is_shorter = words.size > most_words_tried
+  if is_shorter {
+    for i in trial.ranked[most_words_tried..] { is_kept[i] = false }
+    if not @picks_out(id, is_kept, edit trial) {
+      is_kept.fill(true)
+      return @outcome_in_full(id, is_kept, edit trial)
+    }
   }
 
-  for rank in reverse 1..kept.size {
-    dropped = kept.remove(rank)
-    shorter = @phrase_of(words, kept)
-    if @picks_out(shorter, id) { best = shorter } else { kept.insert(rank, dropped) }
+  for rank in reverse 1..min(words.size, most_words_tried) {
+    i = trial.ranked[rank]
+    is_kept[i] = false
+    if @picks_out(id, is_kept, edit trial) { is_shorter = true } else { is_kept[i] = true }
   }
 
-  best
+  if not is_shorter { return @outcome_in_full(id, is_kept, edit trial) }
+  if @groups.group_of(id) == id { :alone } else { :in_choice }
 }
 
-fn Vocabulary.phrase_of(self, words: [Word], kept: [Size]) -> Text {
-  @dictionary.wording.phrase(kept.sorted().map(i => words[i]))
+fn Vocabulary.picks_out(self, id: Id, is_kept: [Bool], edit trial: Trial) -> Bool {
+  @try_phrase(id, is_kept, stops_at_other: true, edit trial) == Found { own: true, other: false }
 }
 
-simd fn Vocabulary.picks_out(self, text: Str, id: Id) -> Bool {
-  var phrase = Phrase(), search = Search(), is_alone = false
-  phrase.set_text(@dictionary, text)
-  @each_match(edit phrase, edit search, found => {
-    is_alone = @groups.group_of(found) == @groups.group_of(id)
-    is_alone
+fn Vocabulary.outcome_in_full(self, id: Id, is_kept: [Bool], edit trial: Trial) -> Outcome {
+  found = @try_phrase(id, is_kept, stops_at_other: false, edit trial)
+  if not found.own { return :lost }
+  if @groups.group_of(id) == id and not found.other { :alone } else { :in_choice }
+}
+
+// Whether a phrase matched its identifier's own group, and whether it matched another.
+data Found { own: Bool, other: Bool }
+
+simd fn Vocabulary.try_phrase(
+  self,
+  id: Id,
+  is_kept: [Bool],
+  stops_at_other: Bool,
+  edit trial: Trial,
+) -> Found {
+  trial.phrase.set_spoken(@dictionary, @dictionary.wording.words_in(id), is_kept)
+  group = @groups.group_of(id)
+  var found = Found { own: false, other: false }
+  @each_match(edit trial.phrase, edit trial.search, matched => {
+    if matched == id or (group != id and @groups.group_of(matched) == group) {
+      found.own = true
+    } else {
+      found.other = true
+    }
+
+    not (found.other and stops_at_other)
   })
 
-  is_alone
+  found
 }

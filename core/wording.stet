@@ -128,10 +128,12 @@ pub inline fn Wording.speak(self, word: Word, say: fn(Word)) {
   }
 }
 
-// Returns what to say for some written words.
-pub fn Wording.phrase(self, written: [Word]) -> Text {
+// Returns what to say for those of some written words that are kept.
+pub fn Wording.phrase(self, written: [Word], is_kept: [Bool]) -> Text {
   var phrase = ""
-  for word in written {
+  phrase.reserve(32)
+  for i, word in written {
+    if not is_kept[i] { continue }
     @speak(word, spoken => {
       if not phrase.is_empty() { phrase.push(' ') }
       phrase.add(@names.at(spoken))
