@@ -34,10 +34,18 @@ pub type Dictionary {
   pub readonly forms: List<Form> = [],
 }
 
-pub fn Dictionary.new(take wording: Wording) -> Dictionary {
+// The slow part of a dictionary. It only reads the wording, so other work can go on beside it.
+pub type Tries { wholes: Trie, terms: Trie, term_shift: Int }
+
+pub fn Tries.new(wording: Wording) -> Tries {
   term_shift = wording.names.size().bit_width()
   (wholes, terms) =
     parallel.both_complete(() => wholes_of(wording), () => terms_of(wording, term_shift))
+  Tries { wholes, terms, term_shift }
+}
+
+pub fn Dictionary.new(take wording: Wording, take tries: Tries) -> Dictionary {
+  Tries { wholes, terms, term_shift } = take tries
   var dictionary = Dictionary { wording, wholes, terms, term_shift }
   dictionary.forms = parallel.filled_by(dictionary.wording.names.size(), word => {
     dictionary.form_for(Word(word), dictionary.wording.names.at(word))

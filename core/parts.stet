@@ -31,6 +31,8 @@ pub type Search {
   places: List<Place> = [],
   tests: List<Test> = [],
   candidates: List<Id> = [],
+  // Roughly how much work it has done, counted in blocks of owners and hits tried on candidates.
+  pub readonly effort: Int = 0,
 }
 
 pub fn Search.new() -> Search { Search {} }
@@ -264,6 +266,7 @@ simd fn Search.gather(
     if @candidates.size >= enough { break }
   }
 
+  @effort += (at - start) / lane_count + @candidates.size * @hits.size
   for id in @candidates { wording.words_in(id).prefetch(0) }
   at
 }

@@ -21,6 +21,8 @@ pub type Phrase {
   // Where each heard word's spellings begin, and then where the last one's end.
   firsts: List<Size> = [],
   steps: List<Step> = [],
+  // Roughly how much work it has done, counted in lookups.
+  pub readonly effort: Int = 0,
 }
 
 pub fn Phrase.new() -> Phrase {
@@ -164,6 +166,7 @@ simd fn Phrase.spell(edit self, dictionary: Dictionary) {
   }
 
   @firsts.push(@spellings.size)
+  @effort += @spellings.size
 }
 
 // Passes `visit` the end of each run of heard words from `start`, with each prefix in `trie` that
@@ -191,6 +194,7 @@ pub inline fn Phrase.walk(
     visit(step.end, step.prefix)
     if step.end == @size() { continue }
 
+    @effort += @firsts[step.end + 1] - @firsts[step.end]
     for k in @firsts[step.end]..@firsts[step.end + 1] {
       Spelling { word, end } = @spellings[k]
       prefix = @follow(dictionary, trie, step.prefix, word)

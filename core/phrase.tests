@@ -1,10 +1,12 @@
+import ./dictionary { Tries }
 import ./lexicon { Lexicon }
 import ./texts { Texts }
 import ./wording { Wording }
 
 // Returns the words that can be written for all of a phrase.
 fn written_for(text: Str, take lexicon: Lexicon) -> List<Text> {
-  dictionary = Dictionary(Wording(Texts(), lexicon))
+  wording = Wording(Texts(), lexicon)
+  dictionary = Dictionary(wording, Tries(wording))
   var phrase = Phrase()
   phrase.set_text(dictionary, text)
   phrase.spellings[..phrase.firsts[1]]

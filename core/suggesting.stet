@@ -21,19 +21,28 @@ pub fn Vocabulary.suggest(self, identifier: Str) -> Suggestion? {
   }
 
   id = try @project.find(identifier)
-  words = @dictionary.wording.words_in(id)
-  var trial = Trial(), is_kept = List.filled(words.size, true)
+  wording = @dictionary.wording
+  if @prepared.outcomes[id] is not :unknown {
+    is_kept = @prepared.is_kept[wording.first_of(id)..wording.first_of(id + 1)]
+    return @suggestion(id, is_kept, @prepared.outcomes[id])
+  }
+
+  var trial = Trial(), is_kept = List.filled(wording.words_in(id).size, true)
   outcome = @shorten(id, edit is_kept, edit trial)
+  @suggestion(id, is_kept, outcome)
+}
+
+inline fn Vocabulary.suggestion(self, id: Id, is_kept: [Bool], outcome: Outcome) -> Suggestion {
   if outcome is :lost {
     panic("a suggested phrase doesn't lead back to its identifier")
   }
 
-  phrase = @dictionary.wording.phrase(words, is_kept)
+  phrase = @dictionary.wording.phrase(@dictionary.wording.words_in(id), is_kept)
   Suggestion { phrase, needs_choice: outcome is :in_choice }
 }
 
 // What hearing a phrase does for the identifier that it's meant for.
-type Outcome = alone | in_choice | lost
+type Outcome = alone | in_choice | lost | unknown
 
 // The memory for trying phrases, which can be used again.
 type Trial { phrase: Phrase, search: Search, ranked: List<Size> }

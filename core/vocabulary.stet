@@ -1,10 +1,10 @@
 // Finds the identifiers that a heard phrase stands for.
 
-part suggesting
+part preparing, suggesting
 
 import parallel
 import ./answer { Answer }
-import ./dictionary { Dictionary }
+import ./dictionary { Dictionary, Tries }
 import ./groups { Group, Groups }
 import ./lexicon { Lexicon, Word }
 import ./owners { Owners }
@@ -23,20 +23,28 @@ pub type Vocabulary {
   owner_counts: List<u32>,
   groups: Groups,
   usage: Usage,
+  prepared: Prepared = Prepared {},
 }
 
 pub fn Vocabulary.new(take project: Project, take lexicon: Lexicon) -> Vocabulary {
   project.index_files()
-  usage = Usage(project)
   wording = Wording(project.spellings(), lexicon)
-  groups = Groups(sounds.alike(wording), project.size())
-  owners = Owners(wording)
-  dictionary = Dictionary(wording)
+  ((usage, groups), (owners, tries)) = parallel.both_complete(
+    () => parallel.both_complete(
+      () => Usage(project),
+      () => Groups(sounds.alike(wording), project.size()),
+    ),
+    () => parallel.both_complete(() => Owners(wording), () => Tries(wording)),
+  )
+
+  dictionary = Dictionary(wording, tries)
   owner_counts = parallel.filled_by(dictionary.forms.size, word => {
     u32(parts.owner_count(dictionary, owners, Word(word)))
   })
 
-  Vocabulary { project, dictionary, owners, owner_counts, groups, usage }
+  var vocabulary = Vocabulary { project, dictionary, owners, owner_counts, groups, usage }
+  vocabulary.prepared = vocabulary.prepare()
+  vocabulary
 }
 
 // Returns the identifier that a phrase stands for, or a numbered choice with the nearest first.
