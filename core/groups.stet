@@ -5,7 +5,7 @@ import ./project { Id }
 
 // An identifier that sounds like no other is a group by itself, and is known by its own number. The
 // other groups are numbered after those.
-pub type Group = Size
+pub type Group = Int
 
 // Most identifiers are alone, and have the label 0. Any other label is a position in `members`.
 pub type Groups { labels: List<u32>, members: List<List<Id>> }
@@ -57,6 +57,8 @@ fn labels_for(edit sets: UnionFind, count: Size) -> (List<u32>, Size) {
 pub inline fn Groups.group_of(self, id: Id) -> Group {
   if @labels[id] == 0 { id } else { @labels.size + @labels[id] }
 }
+
+pub inline fn Groups.prefetch(self, id: Id) { @labels.prefetch(id) }
 
 // Whether `ids` has all or none of each group.
 pub spec fn Groups.are_whole(self, ids: [Id]) -> Bool {

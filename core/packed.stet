@@ -45,3 +45,8 @@ pub inline fn Packed.last_up_to(self, low: Size, high: Size, limit: Int) -> Size
 
   first
 }
+
+// Starts loading what a search will read, which in a short list is all of it.
+pub inline fn Packed.prefetch(self) {
+  for part in 1..16 { @bytes.prefetch(@bytes.size * part / 16) }
+}

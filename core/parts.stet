@@ -43,6 +43,7 @@ pub inline fn Search.run(
   dictionary: Dictionary,
   owners: Owners,
   edit phrase: Phrase,
+  wants_all: Bool,
   visit: fn(Id) -> Bool,
 ) {
   if not @find_hits(dictionary, owners, edit phrase) { return }
@@ -51,7 +52,8 @@ pub inline fn Search.run(
   rarest = @rarest_place(owners)
   for k in 0..@hits.size {
     hit = @hits[k]
-    if hit.start <= rarest < hit.end and not @try_owners(dictionary.wording, owners, hit, visit) {
+    if hit.start <= rarest < hit.end
+        and not @try_owners(dictionary.wording, owners, hit, wants_all, visit) {
       return
     }
   }
@@ -71,7 +73,7 @@ pub simd fn owner_count(dictionary: Dictionary, owners: Owners, word: Word) -> I
   var others = List<Id>()
   search.places.grow_to(2, Place {})
   for hit in copy search.hits {
-    _ = search.try_owners(dictionary.wording, owners, hit, id => {
+    _ = search.try_owners(dictionary.wording, owners, hit, wants_all: true, id => {
       if not dictionary.wording.words_in(id).has(word) { others.push(id) }
       true
     })
@@ -158,8 +160,8 @@ inline fn Search.rarest_place(edit self, owners: Owners) -> Size {
   rarest
 }
 
-// Candidates are checked in batches, so that their cache misses overlap. The first are small, since
-// a caller may only want a match or two.
+// Candidates are checked in batches, so that their cache misses overlap. The first are small,
+// unless the caller wants all of the matches.
 const largest_batch = 64
 
 // Passes `visit` the matches among the owners of `anchor`. Returns false if it asked to stop.
@@ -168,6 +170,7 @@ inline fn Search.try_owners(
   wording: Wording,
   owners: Owners,
   anchor: Hit,
+  wants_all: Bool,
   visit: fn(Id) -> Bool,
 ) -> Bool {
   var word = anchor.term.first, own_bits: u64 = 0
@@ -179,7 +182,7 @@ inline fn Search.try_owners(
     }
   }
 
-  var at = owners.firsts[word], batch = 1
+  var at = owners.firsts[word], batch = if wants_all { largest_batch } else { 1 }
   end = owners.firsts[word + 1]
   for ahead in at..min(end + lane_count, at + 64) by 8 { owners.items.prefetch(ahead) }
   is_certain = anchor.term.second is none and anchor.end - anchor.start == @places.size - 1
@@ -241,23 +244,18 @@ simd fn Search.gather(
   @candidates.reserve(lane_count)
   var at = start
   while at < end {
+    if at + 64 < end {
+      owners.items.prefetch(at + 64)
+      owners.items.prefetch(at + 72)
+    }
+
     block = owners.items[at..at + lane_count]
     var lanes = masks.bitmask_x16(k => (block[k] & needed) == needed)
     if end - at < lane_count { lanes &= (u16(1) << (end - at)) - 1 }
     at += lane_count
     if lanes == 0 { continue }
 
-    if not @tests.is_empty() {
-      for edit place in @places { place.lanes = 0 }
-      @places[0].lanes = lanes
-      for test in @tests {
-        passed = masks.bitmask_x16(k => (block[k] & test.bits) == test.bits)
-        @places[test.end].lanes |= @places[test.start].lanes & passed
-      }
-
-      lanes = @places[@places.size - 1].lanes
-    }
-
+    if not @tests.is_empty() { lanes = passing_lanes(block, lanes, @tests, edit @places) }
     while lanes != 0 {
       @candidates.push(owners.id_of(block[lanes.trailing_zeros()]))
       lanes &= lanes - 1
@@ -271,18 +269,39 @@ simd fn Search.gather(
   at
 }
 
+// Returns those of `lanes` in which some chain of tests passes. It leaves each place's lanes at 0.
+inline fn passing_lanes(block: [u64], lanes: u16, tests: [Test], edit places: [Place]) -> u16 {
+  require block.size == lane_count
+
+  var furthest: Size = 0
+  places[0].lanes = lanes
+  for test in tests {
+    if test.start > furthest { break }
+    passed = places[test.start].lanes & masks.bitmask_x16(k => (block[k] & test.bits) == test.bits)
+    places[test.end].lanes |= passed
+    furthest = max(furthest, test.end * Int(passed != 0))
+  }
+
+  passing = places[places.size - 1].lanes
+  for edit place in places[..=furthest] { place.lanes = 0 }
+  passing
+}
+
 // Whether some chain of hits covers the whole phrase and appears in `words` in order.
 fn Search.has_chain(edit self, words: [Word]) -> Bool {
   unreached = words.size + 1
   for edit place in @places { place.used = unreached }
   @places[0].used = 0
+  var furthest: Size = 0
   for hit in @hits {
+    if hit.start > furthest { return false }
     for i in @places[hit.start].used..words.size {
       if words[i] != hit.term.first { continue }
       if hit.term.second is some(second) and words.get(i + 1) != second { continue }
 
       used = if hit.term.second is none { i + 1 } else { i + 2 }
       @places[hit.end].used = min(@places[hit.end].used, used)
+      furthest = max(furthest, hit.end)
       break
     }
   }

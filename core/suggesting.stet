@@ -101,7 +101,7 @@ simd fn Vocabulary.try_phrase(
   trial.phrase.set_spoken(@dictionary, @dictionary.wording.words_in(id), is_kept)
   group = @groups.group_of(id)
   var found = Found { own: false, other: false }
-  @each_match(edit trial.phrase, edit trial.search, matched => {
+  @each_match(edit trial.phrase, edit trial.search, wants_all: not stops_at_other, matched => {
     if matched == id or (group != id and @groups.group_of(matched) == group) {
       found.own = true
     } else {

@@ -54,6 +54,7 @@ pub inline fn Trie.follow_head(self, prefix: Prefix, head: u64) -> Prefix {
     size = Int(node[0] & 0xf)
     at -= Int(bytes.load_le64(at + 2 + count + child * size) & byte_masks[size])
     rest >>= 8
+    @prefetch(at)
   }
 }
 

@@ -32,26 +32,39 @@ pub fn Usage.new(project: Project) -> Usage {
   Usage { summaries, files_per_region }
 }
 
-// Returns the spelling and distance of each of `ids`, by most uses and then by spelling.
+// Starts loading what `describe` will read first of an identifier.
+pub inline fn Usage.prefetch(self, project: Project, id: Id) {
+  @summaries.prefetch(id)
+  project.spellings().starts.prefetch(id)
+}
+
+// Returns the spelling and distance of each of `ids`, by most uses and then by spelling. Each loop
+// starts loading what the next one reads.
 pub fn Usage.describe(self, project: Project, ids: [Id], cursor: Cursor?) -> List<Match> {
   from project
 
-  for id in ids {
-    @summaries.prefetch(id)
-    project.spellings().starts.prefetch(id)
+  var region: u32 = 0
+  if cursor is some(at) and at.file < project.file_count() {
+    region = u32(1) << (at.file / @files_per_region)
+    project.prefetch_uses(at.file)
   }
 
-  var order = ids.map(id => (u64(@summaries[id].rank) << 32) | u64(id))
+  for id in ids { @prefetch(project, id) }
+  spellings = project.spellings()
+  var order = ids.map(id => {
+    spellings.joined.bytes.prefetch(spellings.starts[id])
+    spellings.joined.bytes.prefetch(spellings.starts[id + 1])
+    (u64(@summaries[id].rank) << 32) | u64(id)
+  })
+
   numbers.sort_u64s(edit order)
   order.map(item => {
     id = Id(item & 0xffff_ffff)
-    Match { identifier: project.spelling(id), distance: @distance(project, id, cursor) }
-  })
-}
+    var distance: Size? = none
+    if (@summaries[id].regions & region) != 0 and cursor is some(at) {
+      distance = project.distance(id, at)
+    }
 
-inline fn Usage.distance(self, project: Project, id: Id, cursor: Cursor?) -> Size? {
-  at = try cursor
-  if at.file >= project.file_count() { return none }
-  if ((@summaries[id].regions >> (at.file / @files_per_region)) & 1) == 0 { return none }
-  project.distance(id, at)
+    Match { identifier: project.spelling(id), distance }
+  })
 }

@@ -58,6 +58,11 @@ pub fn FileUses.distance(self, id: Size, size: Size, offset: Size) -> Size? {
   min(gap(offset, @offsets.at(before), size), gap(offset, @offsets.at(after), size))
 }
 
+pub inline fn FileUses.prefetch(self) {
+  @ids.prefetch()
+  @firsts.prefetch()
+}
+
 fn gap(offset: Size, start: Size, size: Size) -> Size {
   if offset < start { start - offset } else { max(offset - start - size, 0) }
 }

@@ -3,9 +3,10 @@
 part preparing, suggesting
 
 import parallel
+import sorted/numbers
 import ./answer { Answer }
 import ./dictionary { Dictionary, Tries }
-import ./groups { Group, Groups }
+import ./groups { Groups }
 import ./lexicon { Lexicon, Word }
 import ./owners { Owners }
 import ./parts { Search }
@@ -54,22 +55,29 @@ pub fn Vocabulary.hear(self, phrase: Str, cursor: Cursor? = none) -> Answer {
   tested claim every id in ids { result.offers(@project.spelling(id)) }
   tested claim (result is :choice(_)) == (ids.size > 1)
 
-  answer.of(@usage.describe(@project, @matches(phrase), cursor))
+  if cursor is some(at) { @project.prefetch_file(at.file) }
+  match @matches(phrase) {
+    [] => :nothing
+    [only] => :one(@project.spelling(only))
+    several => answer.of(@usage.describe(@project, several, cursor))
+  }
 }
 
 simd fn Vocabulary.matches(self, text: Str) -> List<Id> {
   claim @groups.are_whole(result)
 
-  var phrase = Phrase(), search = Search(), found = List<Group>()
+  var phrase = Phrase(), search = Search(), found = List<Int>()
   phrase.set_text(@dictionary, text)
-  @each_match(edit phrase, edit search, id => {
+  @each_match(edit phrase, edit search, wants_all: true, id => {
+    @groups.prefetch(id)
+    @usage.prefetch(@project, id)
     found.push(id)
     true
   })
 
   for edit item in found { item = @groups.group_of(item) }
   if found.size > 1 {
-    found.sort()
+    numbers.sort_ints(edit found)
     found.dedup()
   }
 
@@ -82,6 +90,7 @@ inline fn Vocabulary.each_match(
   self,
   edit phrase: Phrase,
   edit search: Search,
+  wants_all: Bool,
   visit: fn(Id) -> Bool,
 ) {
   size = phrase.size()
@@ -97,5 +106,7 @@ inline fn Vocabulary.each_match(
   })
 
   // Saying all of an identifier wins, or nothing could pick out `parse` from `parse_header`.
-  if not is_said_in_full { search.run(@dictionary, @owners, edit phrase, visit) }
+  if not is_said_in_full {
+    search.run(@dictionary, @owners, edit phrase, wants_all, visit)
+  }
 }
