@@ -19,6 +19,13 @@ pub type Names {
 
 pub fn Names.new() -> Names { Names {} }
 
+// Numbers texts by their positions. One that's repeated is found at its first.
+pub fn Names.of(take texts: Texts) -> Names {
+  var names = Names { texts }
+  names.rebuild(has_repeats: true)
+  names
+}
+
 pub inline fn Names.size(self) -> Size { @texts.size() }
 pub inline fn Names.at(self, number: Size) -> Str { @texts.at(number) }
 
@@ -121,18 +128,26 @@ pub fn Names.add_all(edit self, source: [u8], edit queries: [Query]) {
 fn Names.add_new(edit self, name: Str, hash: u64) -> Size {
   number = @size()
   @texts.push(name)
-  if 2 * @size() > @slots.size { @grow() } else { @fill_slot(number, hash) }
+  if 2 * @size() > @slots.size { @rebuild(has_repeats: false) } else { @fill_slot(number, hash) }
   number
 }
 
-fn Names.grow(edit self) {
-  @slots = List.filled(2 * @slots.size, 0)
+// Makes a table for all of the texts. If `has_repeats`, it leaves out each that's already in it.
+fn Names.rebuild(edit self, has_repeats: Bool) {
+  @slots = []
+  @slots = List.filled(max(2 << @size().bit_width(), 16), 0)
   var hashes = [u64(0); lookahead]
-  for number in 0..@size() + lookahead {
-    if number >= lookahead { @fill_slot(number - lookahead, hashes[number % lookahead]) }
-    if number < @size() {
-      (start, end) = (@texts.starts[number], @texts.starts[number + 1] - 1)
-      hashes[number % lookahead] = @query(@texts.joined, start, end).hash
+  for later in 0..@size() + lookahead {
+    if later >= lookahead {
+      (number, hash) = (later - lookahead, hashes[later % lookahead])
+      if not has_repeats or @find_hashed(@texts.bytes_at(number), hash) is none {
+        @fill_slot(number, hash)
+      }
+    }
+
+    if later < @size() {
+      (start, end) = (@texts.starts[later], @texts.starts[later + 1] - 1)
+      hashes[later % lookahead] = @query(@texts.joined, start, end).hash
     }
   }
 }

@@ -43,3 +43,11 @@ test "a batch of queries gets the numbers that single ones do" (
   names.add_all(source, edit queries)
   for i, name in wanted { expect names.at(queries[i].number) == name }
 }
+
+test "a table of given texts finds the first of each" (keys: List<List<Run>>) {
+  plain = (keys + keys).map(text_of)
+  var texts = Texts()
+  for text in plain { texts.push(text) }
+  names = Names.of(texts)
+  for text in plain { expect names.find(text) == plain.find(text) }
+}

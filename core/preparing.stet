@@ -1,10 +1,11 @@
 // Works out suggestions while the vocabulary is built, when every core can help. A voice tool goes
-// on to ask for all of them, one at a time.
+// on to ask for all of them, one at a time, and they're what its user says most.
 
 part of vocabulary
 
-// An identifier whose outcome is `:unknown` is left until it's asked for.
-type Prepared { outcomes: List<Outcome> = [], is_kept: List<Bool> = [] }
+// Both have an item for each identifier. One whose outcome is `:unknown` is left until it's asked
+// for.
+type Prepared { phrases: Names = Names(), outcomes: List<Outcome> = [] }
 
 // In a project of nearly identical names, suggesting them all takes quadratic time, and building
 // mustn't. So it has a budget, about three times what large C projects need, and it doesn't start
@@ -14,15 +15,9 @@ const longest_prepared = 256
 const batch_size = 256
 
 fn Vocabulary.prepare(self) -> Prepared {
-  wording = @dictionary.wording
-  count = wording.size()
+  count = @project.size()
   var batches = List.filled_by(count.ceil_div(batch_size), k => {
-    (low, high) = (k * batch_size, min((k + 1) * batch_size, count))
-    Batch {
-      low,
-      outcomes: List.filled(high - low, :unknown),
-      is_kept: List.filled(wording.first_of(high) - wording.first_of(low), true),
-    }
+    Batch { low: k * batch_size, high: min((k + 1) * batch_size, count) }
   })
 
   // Hard names come together, so a second round gives their batches what the others didn't need.
@@ -33,35 +28,61 @@ fn Vocabulary.prepare(self) -> Prepared {
     batches.parallel_each((_, edit batch) => @prepare_batch(edit batch, batch.effort + share))
   }
 
-  Prepared {
-    outcomes: batches.flat_map(batch => batch.outcomes),
-    is_kept: batches.flat_map(batch => batch.is_kept),
+  var phrases = Texts(), outcomes = List<Outcome>()
+  phrases.reserve(count, batches.sum(batch => batch.phrases.joined.size))
+  outcomes.reserve_exact(count)
+  for edit batch in batches {
+    while not batch.is_done() { batch.skip() }
+    phrases.append(batch.phrases)
+    outcomes.extend(batch.outcomes)
   }
+
+  Prepared { phrases: Names.of(phrases), outcomes }
 }
 
-// The identifiers from `low` on, of which it has got through `tried`.
+// The suggestions so far for the identifiers in `low..high`.
 type Batch {
   low: Id,
-  outcomes: List<Outcome>,
-  is_kept: List<Bool>,
-  tried: Size = 0,
+  high: Id,
+  phrases: Texts = Texts(),
+  outcomes: List<Outcome> = [],
   effort: Int = 0,
 }
 
-fn Batch.is_done(self) -> Bool { @tried == @outcomes.size }
+fn Batch.is_done(self) -> Bool { @low + @outcomes.size == @high }
+
+fn Batch.skip(edit self) {
+  @phrases.push("")
+  @outcomes.push(:unknown)
+}
 
 fn Vocabulary.prepare_batch(self, edit batch: Batch, most_effort: Int) {
-  wording = @dictionary.wording
-  (base, earlier_effort) = (wording.first_of(batch.low), batch.effort)
+  earlier_effort = batch.effort
   var trial = Trial()
   while not batch.is_done() and batch.effort < most_effort {
-    id = batch.low + batch.tried
-    if @project.spelling(id).size <= longest_prepared {
-      edit is_kept = batch.is_kept[wording.first_of(id) - base..wording.first_of(id + 1) - base]
-      batch.outcomes[batch.tried] = @shorten(id, edit is_kept, edit trial)
+    id = batch.low + batch.outcomes.size
+    if @project.spelling(id).size > longest_prepared {
+      batch.skip()
+      continue
     }
 
-    batch.tried += 1
+    batch.outcomes.push(@shorten(id, edit trial))
+    batch.phrases.push(@shortened_phrase(id, trial))
     batch.effort = earlier_effort + trial.phrase.effort + trial.search.effort
   }
+}
+
+// Returns the group that a phrase matches, if it's a suggestion that's known to match no other.
+inline fn Vocabulary.prepared_group(self, phrase: Str) -> Group? {
+  id = try @prepared.phrases.guess(phrase)
+  @prepared.outcomes.prefetch(id)
+  @groups.prefetch(id)
+  @prepared.phrases.texts.starts.prefetch(id)
+  @project.spellings().joined.bytes.prefetch(@project.spellings().starts[id])
+  if @prepared.phrases.texts.bytes_at(id) != phrase.bytes
+      or @prepared.outcomes[id] is not :picks_out {
+    return none
+  }
+
+  @groups.group_of(id)
 }

@@ -123,6 +123,8 @@ internal fn Project.distance(self, id: Id, cursor: Cursor) -> Size? {
   (try @files.get(cursor.file)).distance(id, @spelling(id).size, cursor.offset)
 }
 
+internal inline fn Project.prefetch_spelling(self, id: Id) { @names.texts.starts.prefetch(id) }
+
 // Starts loading what `distance` reads first, and then what it reads next.
 internal inline fn Project.prefetch_file(self, file: Size) { @files.prefetch(file) }
 internal inline fn Project.prefetch_uses(self, file: Size) { @files[file].prefetch() }

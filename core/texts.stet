@@ -27,6 +27,17 @@ pub inline fn Texts.push(edit self, text: Str) {
   @starts.push(@joined.size)
 }
 
+pub fn Texts.append(edit self, more: Texts) {
+  for start in more.starts[1..] { @starts.push(@joined.size + start) }
+  @joined.add(more.joined)
+}
+
+// Makes room for `count` more texts, with `size` bytes in all.
+pub fn Texts.reserve(edit self, count: Size, size: Size) {
+  @joined.reserve(size + count)
+  @starts.reserve_exact(count)
+}
+
 // The items in `low..high` agree in their first `depth` bytes.
 data Tie { low: Size, high: Size, depth: Size }
 

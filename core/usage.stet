@@ -35,7 +35,7 @@ pub fn Usage.new(project: Project) -> Usage {
 // Starts loading what `describe` will read first of an identifier.
 pub inline fn Usage.prefetch(self, project: Project, id: Id) {
   @summaries.prefetch(id)
-  project.spellings().starts.prefetch(id)
+  project.prefetch_spelling(id)
 }
 
 // Returns the spelling and distance of each of `ids`, by most uses and then by spelling. Each loop

@@ -6,13 +6,15 @@ import parallel
 import sorted/numbers
 import ./answer { Answer }
 import ./dictionary { Dictionary, Tries }
-import ./groups { Groups }
+import ./groups { Group, Groups }
 import ./lexicon { Lexicon, Word }
+import ./names { Names }
 import ./owners { Owners }
 import ./parts { Search }
 import ./phrase { Phrase }
 import ./project { Cursor, Id, Project }
 import ./sounds
+import ./texts { Texts }
 import ./usage { Usage }
 import ./wording { Wording }
 
@@ -65,6 +67,8 @@ pub fn Vocabulary.hear(self, phrase: Str, cursor: Cursor? = none) -> Answer {
 
 simd fn Vocabulary.matches(self, text: Str) -> List<Id> {
   claim @groups.are_whole(result)
+
+  if @prepared_group(text) is some(group) { return @groups.members_of([group]) }
 
   var phrase = Phrase(), search = Search(), found = List<Int>()
   phrase.set_text(@dictionary, text)

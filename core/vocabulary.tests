@@ -8,7 +8,9 @@ fn expect_same_as_on_demand(vocabulary: Vocabulary) {
   var on_demand = copy vocabulary
   on_demand.prepared.outcomes.fill(:unknown)
   for identifier in vocabulary.project.identifiers() {
-    expect vocabulary.suggest(identifier) == on_demand.suggest(identifier)
+    suggestion = vocabulary.suggest(identifier) else panic("an identifier has no phrase")
+    expect on_demand.suggest(identifier) == suggestion
+    expect on_demand.hear(suggestion.phrase) == vocabulary.hear(suggestion.phrase)
   }
 }
 

@@ -114,9 +114,6 @@ pub inline fn Wording.words_in(self, id: Id) -> [Word] {
   @words[@firsts.at(id)..@firsts.at(id + 1)]
 }
 
-// Counts the words of the identifiers before `id`.
-pub inline fn Wording.first_of(self, id: Id) -> Size { @firsts.at(id) }
-
 pub inline fn Wording.ease_of(self, word: Word) -> Ease { @eases[word] }
 
 // Passes `say` the words to say for a written one.
