@@ -6,7 +6,7 @@ import ./lexicon { Word }
 import ./owners { Owners, Side, lane_count }
 import ./phrase { Phrase }
 import ./project { Id }
-import ./wording { Wording }
+import ./wording { Wording, window_size }
 
 // The heard words from `start` up to `end` can be written as `term`.
 data Hit { term: Term, start: Size, end: Size }
@@ -19,6 +19,7 @@ data Place {
   owner_change: Int = 0,  // How many more owners the next heard word's hits have than the last's.
   needed: u64 = 0,  // The bits that every chain to here asks of an owner.
   lanes: u16 = 0,  // The owners in a block whose sketches allow some chain to here.
+  free: u32 = 0,  // A bit for each of an identifier's words that's after some chain to here.
   used: Int = 0,  // The fewest of an identifier's words that have some chain to here.
 }
 
@@ -191,7 +192,7 @@ inline fn Search.try_owners(
     at = @gather(wording, owners, at, end, needed, batch)
     for k in 0..@candidates.size {
       id = @candidates[k]
-      if (is_certain or @has_chain(wording.words_in(id))) and not visit(id) { return false }
+      if (is_certain or @has_chain(wording, id)) and not visit(id) { return false }
     }
 
     batch = min(4 * batch, largest_batch)
@@ -287,8 +288,32 @@ inline fn passing_lanes(block: [u64], lanes: u16, tests: [Test], edit places: [P
   passing
 }
 
-// Whether some chain of hits covers the whole phrase and appears in `words` in order.
-fn Search.has_chain(edit self, words: [Word]) -> Bool {
+// Whether some chain of hits covers the whole phrase and appears in an identifier's words in order.
+inline fn Search.has_chain(edit self, wording: Wording, id: Id) -> Bool {
+  words = wording.words_in(id)
+  if words.size > window_size { return @has_long_chain(words) }
+
+  // All of the words are compared at once, so nothing branches on them.
+  window = wording.window_at(id)
+  own = (u32(1) << words.size) - 1
+  edit places = @places[..]
+  for edit place in places { place.free = 0 }
+  places[0].free = u32.max_value()
+  for hit in @hits {
+    var found = places[hit.start].free & u32(masks.bitmask_x16(k => window[k] == hit.term.first))
+    if hit.term.second is some(second) {
+      found = (found <<% 1) & u32(masks.bitmask_x16(k => window[k] == second))
+    }
+
+    // Negating the lowest bit sets it and all above it.
+    after = (found & own) <<% 1
+    places[hit.end].free |= 0 -% (after & (0 -% after))
+  }
+
+  places[places.size - 1].free != 0
+}
+
+fn Search.has_long_chain(edit self, words: [Word]) -> Bool {
   unreached = words.size + 1
   for edit place in @places { place.used = unreached }
   @places[0].used = 0

@@ -25,19 +25,20 @@ pub type Vocabulary {
   // How many identifiers have each word, which is what makes it rare or common.
   owner_counts: List<u32>,
   groups: Groups,
-  usage: Usage,
+  // These two are filled in last, since preparing searches the rest.
+  usage: Usage = Usage(Project()),
   prepared: Prepared = Prepared {},
 }
 
 pub fn Vocabulary.new(take project: Project, take lexicon: Lexicon) -> Vocabulary {
   project.index_files()
   wording = Wording(project.spellings(), lexicon)
-  ((usage, groups), (owners, tries)) = parallel.both_complete(
+  (tries, (owners, groups)) = parallel.both_complete(
+    () => Tries(wording),
     () => parallel.both_complete(
-      () => Usage(project),
+      () => Owners(wording),
       () => Groups(sounds.alike(wording), project.size()),
     ),
-    () => parallel.both_complete(() => Owners(wording), () => Tries(wording)),
   )
 
   dictionary = Dictionary(wording, tries)
@@ -45,8 +46,11 @@ pub fn Vocabulary.new(take project: Project, take lexicon: Lexicon) -> Vocabular
     u32(parts.owner_count(dictionary, owners, Word(word)))
   })
 
-  var vocabulary = Vocabulary { project, dictionary, owners, owner_counts, groups, usage }
-  vocabulary.prepared = vocabulary.prepare()
+  var vocabulary = Vocabulary { project, dictionary, owners, owner_counts, groups }
+  (usage, prepared) =
+    parallel.both_complete(() => Usage(vocabulary.project), () => vocabulary.prepare())
+  vocabulary.usage = usage
+  vocabulary.prepared = prepared
   vocabulary
 }
 

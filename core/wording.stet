@@ -18,11 +18,13 @@ pub type Wording {
   // The lexicon's words, and then the project's others.
   pub readonly names: Names,
   eases: List<Ease>,
-  // The words of each identifier in turn.
+  // The words of each identifier in turn, and then a window to spare.
   words: List<Word>,
   // Where each identifier's words begin, and then where the last one's end.
   firsts: Packed,
 }
+
+pub const window_size = 16
 
 // Each core numbers the words of a batch of identifiers, and the numberings are then merged.
 const most_batches = 8
@@ -35,7 +37,7 @@ pub fn Wording.new(identifiers: Texts, take lexicon: Lexicon) -> Wording {
   })
 
   var names = copy lexicon.names, words = List<Word>(), bases = List<Size>()
-  words.reserve_exact(batches.sum(batch => batch.words.size))
+  words.reserve_exact(batches.sum(batch => batch.words.size) + window_size)
   for batch in batches {
     bases.push(words.size)
     numbers = List.filled_by(batch.names.size(), word => Word(names.add(batch.names.at(word))))
@@ -51,6 +53,7 @@ pub fn Wording.new(identifiers: Texts, take lexicon: Lexicon) -> Wording {
     }
   })
 
+  words.grow_by(window_size, 0)
   eases = List.filled_by(names.size(), word => {
     ease_of(names.at(word), is_abbreviation: not lexicon.reading_of(Word(word)).is_empty())
   })
@@ -112,6 +115,11 @@ pub inline fn Wording.size(self) -> Size { @firsts.size - 1 }
 
 pub inline fn Wording.words_in(self, id: Id) -> [Word] {
   @words[@firsts.at(id)..@firsts.at(id + 1)]
+}
+
+// Returns the `window_size` words from an identifier's first, of which the last may be others'.
+pub inline fn Wording.window_at(self, id: Id) -> [Word] {
+  @words[@firsts.at(id)..@firsts.at(id) + window_size]
 }
 
 pub inline fn Wording.ease_of(self, word: Word) -> Ease { @eases[word] }

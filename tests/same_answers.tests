@@ -119,10 +119,11 @@ test "generated projects and lists get the plain vocabulary's answers" (seed: In
   }
 }
 
-test "identifiers of around 32 words get the plain vocabulary's answers" {
+test "identifiers of around 16 or 32 words get the plain vocabulary's answers" {
   var rng = random.new(each(0..3))
+  fewest = each(15, 31)
   names = List.filled_by(3, _ => {
-    List.filled_by(31 + rng.below(4), _ => pieces[rng.below(6)]).join("_")
+    List.filled_by(fewest + rng.below(4), _ => pieces[rng.below(6)]).join("_")
   })
 
   Pair([names.join(" "), names[0] + "_a"], [], []).expect_same(edit rng)
