@@ -56,6 +56,7 @@ pub fn Dictionary.new(take wording: Wording, take tries: Tries) -> Dictionary {
 
 fn wholes_of(wording: Wording) -> Trie {
   var keys = Texts()
+  keys.reserve(wording.size(), 0)
   for id in 0..wording.size() {
     for word in wording.words_in(id) { keys.begin_with(wording.names.at(word)) }
     keys.push("")
@@ -67,6 +68,7 @@ fn wholes_of(wording: Wording) -> Trie {
 // A term's value has its first word above `shift` bits. Below is one more than its second, or 0.
 fn terms_of(wording: Wording, shift: Int) -> Trie {
   var values = List<u64>(), is_used = List.filled(wording.names.size(), false)
+  values.reserve_exact(wording.word_count() - wording.size() + is_used.size)
   for id in 0..wording.size() {
     words = wording.words_in(id)
     for word in words { is_used[word] = true }
@@ -84,6 +86,7 @@ fn terms_of(wording: Wording, shift: Int) -> Trie {
   values.shrink_to_fit()
 
   var keys = Texts()
+  keys.reserve(values.size, 0)
   for value in values {
     term = term_of(value, shift)
     keys.begin_with(wording.names.at(term.first))

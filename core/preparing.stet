@@ -70,6 +70,8 @@ fn Vocabulary.prepare_batch(self, edit batch: Batch, most_effort: Int) {
     batch.phrases.push(@shortened_phrase(id, trial))
     batch.effort = earlier_effort + trial.phrase.effort + trial.search.effort
   }
+
+  batch.phrases.shrink_to_fit()
 }
 
 // Returns the group that a phrase matches, if it's a suggestion that's known to match no other.

@@ -38,6 +38,11 @@ pub fn Texts.reserve(edit self, count: Size, size: Size) {
   @starts.reserve_exact(count)
 }
 
+pub fn Texts.shrink_to_fit(edit self) {
+  @joined.shrink_to_fit()
+  @starts.shrink_to_fit()
+}
+
 // The items in `low..high` agree in their first `depth` bytes.
 data Tie { low: Size, high: Size, depth: Size }
 

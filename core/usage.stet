@@ -17,7 +17,7 @@ pub type Usage { summaries: List<Summary>, files_per_region: Size }
 pub fn Usage.new(project: Project) -> Usage {
   files_per_region = project.file_count() / 32 + 1
   var summaries = List.filled(project.size(), Summary { rank: 0, regions: 0 })
-  var counts = List<Size>.filled(project.size(), 0)
+  var counts = List.filled(project.size(), 0)
   for file in 0..project.file_count() {
     region = u32(1) << (file / files_per_region)
     project.each_count(file, (id, count) => {
@@ -26,9 +26,15 @@ pub fn Usage.new(project: Project) -> Usage {
     })
   }
 
-  var order = project.spellings().sorted_positions()
-  order.sort_by_int(id => -counts[Int(id)])
-  for rank, id in order { summaries[Int(id)].rank = u32(rank) }
+  // Each count is turned into a key that sorts by most uses, and then by place in `order`.
+  order = project.spellings().sorted_positions()
+  (most, bits) = (counts.max() else 0, order.size.bit_width())
+  for place, id in order { counts[Int(id)] = ((most - counts[Int(id)]) << bits) | place }
+  numbers.sort_ints(edit counts)
+  for rank, key in counts {
+    summaries[Int(order[key & ((1 << bits) - 1)])].rank = u32(rank)
+  }
+
   Usage { summaries, files_per_region }
 }
 

@@ -113,6 +113,9 @@ fn ease_of(word: Str, is_abbreviation: Bool) -> Ease {
 // The number of identifiers.
 pub inline fn Wording.size(self) -> Size { @firsts.size - 1 }
 
+// The number of words in all of them.
+pub inline fn Wording.word_count(self) -> Size { @firsts.at(@size()) }
+
 pub inline fn Wording.words_in(self, id: Id) -> [Word] {
   @words[@firsts.at(id)..@firsts.at(id + 1)]
 }
