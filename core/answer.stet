@@ -31,7 +31,7 @@ pub fn of(matches: [Match]) -> Answer {
 
   // A long choice has few identifiers in the cursor's file, so only those are sorted.
   var near = matches.filter(found => found.distance is not none), options = List<Option>()
-  near.sort_by(found => found.distance else 0)
+  near.sort_by_int(found => found.distance else 0)
   options.reserve_exact(matches.size)
   for found in near { options.push(option_for(found, options.size + 1)) }
   for found in matches {

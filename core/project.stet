@@ -116,11 +116,12 @@ internal inline fn Project.each_count(self, file: Size, visit: fn(Id, Size)) {
 }
 
 // Returns the number of bytes between the cursor and the identifier's nearest use in the cursor's
-// file, which is 0 if they touch. Returns none if that file doesn't use it.
-internal fn Project.distance(self, id: Id, cursor: Cursor) -> Size? {
+// file, which is 0 if they touch. Returns none if that file doesn't use it. `place` is as in
+// `FileUses.distance`.
+internal fn Project.distance(self, id: Id, cursor: Cursor, edit place: Size) -> Size? {
   require @waiting.is_empty()
 
-  (try @files.get(cursor.file)).distance(id, @spelling(id).size, cursor.offset)
+  (try @files.get(cursor.file)).distance(id, @spelling(id).size, cursor.offset, edit place)
 }
 
 internal inline fn Project.prefetch_spelling(self, id: Id) { @names.texts.starts.prefetch(id) }

@@ -27,7 +27,8 @@ test "identifiers in neighboring files aren't joined" {
 
 fn distance_to_name(file: Size, offset: Size) -> Size? {
   project = project_of(["name", "  name      name  ", "", "other", "name"])
-  project.distance(0, Cursor { file, offset })
+  var place: Size = 0
+  project.distance(0, Cursor { file, offset }, edit place)
 }
 
 test distance_to_name {
@@ -57,11 +58,15 @@ test "a file that's scanned in parts and rounds has the uses that one scan finds
   }
 
   project = project_of(["name3", source])
-  var plain = Map<Text, Int>.of_pairs([("name3", 1)])
+  var plain = Map<Text, Int>.of_pairs([("name3", 1)]), place: Size = 0
   for span in Scan(source).identifiers() {
     name = source[span.start..span.end]
     plain.increment(name)
-    expect project.distance(try project.find(name), Cursor { file: 1, offset: span.end }) == 0
+    expect project.distance(
+      try project.find(name),
+      Cursor { file: 1, offset: span.end },
+      edit place,
+    ) == 0
   }
 
   expect project.identifiers().map(name => copy name) == plain.keys()

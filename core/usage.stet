@@ -57,20 +57,22 @@ pub fn Usage.describe(self, project: Project, ids: [Id], cursor: Cursor?) -> Lis
 
   for id in ids { @prefetch(project, id) }
   spellings = project.spellings()
-  var order = ids.map(id => {
-    spellings.joined.bytes.prefetch(spellings.starts[id])
-    spellings.joined.bytes.prefetch(spellings.starts[id + 1])
-    (u64(@summaries[id].rank) << 32) | u64(id)
+  var order = List.filled_by(ids.size, i => {
+    spellings.joined.bytes.prefetch(spellings.starts[ids[i]])
+    spellings.joined.bytes.prefetch(spellings.starts[ids[i] + 1])
+    (u64(@summaries[ids[i]].rank) << 32) | u64(i)
+  })
+
+  // The identifiers are mostly in order, so each search can go on from the last.
+  var place: Size = 0
+  distances = ids.map(id => {
+    if (@summaries[id].regions & region) == 0 { return none }
+    project.distance(id, try cursor, edit place)
   })
 
   numbers.sort_u64s(edit order)
   order.map(item => {
-    id = Id(item & 0xffff_ffff)
-    var distance: Size? = none
-    if (@summaries[id].regions & region) != 0 and cursor is some(at) {
-      distance = project.distance(id, at)
-    }
-
-    Match { identifier: project.spelling(id), distance }
+    i = Int(item & 0xffff_ffff)
+    Match { identifier: project.spelling(ids[i]), distance: distances[i] }
   })
 }

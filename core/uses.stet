@@ -46,14 +46,18 @@ pub inline fn FileUses.each_count(self, visit: fn(Size, Size)) {
 }
 
 // Returns the number of bytes between `offset` and the nearest use of an identifier of `size`
-// bytes, which is 0 if they touch. Returns none if the file doesn't use it.
-pub fn FileUses.distance(self, id: Size, size: Size, offset: Size) -> Size? {
+// bytes, which is 0 if they touch. Returns none if the file doesn't use it. `place` starts at
+// 0, and remembers where a search ended, which shortens the next if it's for a higher number.
+pub fn FileUses.distance(self, id: Size, size: Size, offset: Size, edit place: Size) -> Size? {
   if @ids.size == 0 { return none }
-  i = @ids.last_up_to(0, @ids.size, id)
-  if @ids.at(i) != id { return none }
+  if @ids.at(place) > id { place = 0 }
 
-  end = @firsts.at(i + 1)
-  before = @offsets.last_up_to(@firsts.at(i), end, offset)
+  // The numbers all differ, so it can't be more places on than it's higher.
+  place = @ids.last_up_to(place, min(place + max(id - @ids.at(place), 0) + 1, @ids.size), id)
+  if @ids.at(place) != id { return none }
+
+  end = @firsts.at(place + 1)
+  before = @offsets.last_up_to(@firsts.at(place), end, offset)
   after = min(before + 1, end - 1)
   min(gap(offset, @offsets.at(before), size), gap(offset, @offsets.at(after), size))
 }
