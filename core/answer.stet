@@ -14,7 +14,7 @@ pub data Match { identifier: Str, distance: Size? }
 pub fn of(matches: [Match]) -> Answer {
   claim (result is :nothing) == (matches.size == 0) and (result is :one(_)) == (matches.size == 1)
   claim if result is :one(identifier) { identifier == matches[0].identifier }
-  tested claim if result is :choice(options) {
+  claim if result is :choice(options) {
     options.size == matches.size
       and (every i, option in options { option.number == i + 1 })
       and (every found in matches {
@@ -29,20 +29,23 @@ pub fn of(matches: [Match]) -> Answer {
   if matches.is_empty() { return :nothing }
   if matches is [only] { return :one(only.identifier) }
 
-  // A long choice has few identifiers in the cursor's file, so only those are sorted.
-  var near = matches.filter(found => found.distance is not none), options = List<Option>()
-  near.sort_by_int(found => found.distance else 0)
-  options.reserve_exact(matches.size)
-  for found in near { options.push(option_for(found, options.size + 1)) }
-  for found in matches {
-    if found.distance is none { options.push(option_for(found, options.size + 1)) }
-  }
-
-  :choice(options)
+  ordered = nearest_first(matches)
+  :choice(List.filled_by(ordered.size, i => {
+    Option { number: i + 1, identifier: ordered[i].identifier, distance: ordered[i].distance }
+  }))
 }
 
-inline fn option_for(found: Match, number: Int) -> Option {
-  Option { number, identifier: found.identifier, distance: found.distance }
+// A long choice has few identifiers in the cursor's file, so only those are sorted.
+fn nearest_first(matches: [Match]) -> List<Match> {
+  claim result.size == matches.size
+  claim every found in matches { result.has(found) }
+  claim every found in result { matches.has(found) }
+  claim every i in 1..result.size { is_no_further(result[i - 1].distance, result[i].distance) }
+
+  var ordered = matches.filter(found => found.distance is not none)
+  ordered.sort_by_int(found => found.distance else 0)
+  ordered.append(matches.filter(found => found.distance is none))
+  ordered
 }
 
 pub spec fn Answer.offers(self, identifier: Str) -> Bool {

@@ -48,6 +48,10 @@ pub inline fn Usage.prefetch(self, project: Project, id: Id) {
 // starts loading what the next one reads.
 pub fn Usage.describe(self, project: Project, ids: [Id], cursor: Cursor?) -> List<Match> {
   from project
+  claim result.size == ids.size
+  claim every id in ids {
+    any found in result { found.identifier == project.spelling(id) }
+  }
 
   var region: u32 = 0
   if cursor is some(at) and at.file < project.file_count() {
@@ -60,7 +64,7 @@ pub fn Usage.describe(self, project: Project, ids: [Id], cursor: Cursor?) -> Lis
   var order = List.filled_by(ids.size, i => {
     spellings.joined.bytes.prefetch(spellings.starts[ids[i]])
     spellings.joined.bytes.prefetch(spellings.starts[ids[i] + 1])
-    (u64(@summaries[ids[i]].rank) << 32) | u64(i)
+    u64(@summaries[ids[i]].rank) * (1 << 32) + u64(u32(i))
   })
 
   // The identifiers are mostly in order, so each search can go on from the last.
@@ -72,7 +76,7 @@ pub fn Usage.describe(self, project: Project, ids: [Id], cursor: Cursor?) -> Lis
 
   numbers.sort_u64s(edit order)
   order.map(item => {
-    i = Int(item & 0xffff_ffff)
+    i = Int(item % (1 << 32))
     Match { identifier: project.spelling(ids[i]), distance: distances[i] }
   })
 }

@@ -58,8 +58,8 @@ pub fn Vocabulary.new(take project: Project, take lexicon: Lexicon) -> Vocabular
 pub fn Vocabulary.hear(self, phrase: Str, cursor: Cursor? = none) -> Answer {
   spec ids = @matches(phrase)
 
-  tested claim every id in ids { result.offers(@project.spelling(id)) }
-  tested claim (result is :choice(_)) == (ids.size > 1)
+  claim every id in ids { result.offers(@project.spelling(id)) }
+  claim (result is :choice(_)) == (ids.size > 1)
 
   if cursor is some(at) { @project.prefetch_file(at.file) }
   match @matches(phrase) {
