@@ -1,6 +1,5 @@
 // A table that numbers texts from 0, in the order that they're first added.
 
-import arrays
 import masks
 import ./texts { Texts }
 
@@ -32,7 +31,7 @@ pub inline fn Names.at(self, number: Size) -> Str { @texts.at(number) }
 pub fn Names.find(self, name: [u8]) -> Size? { @find_hashed(name, hash_of(name, 0, name.size)) }
 
 fn Names.find_hashed(self, name: [u8], hash: u64) -> Size? {
-  mask = u32.wrap(@slots.size - 1)
+  mask = number_mask(@slots)
   var at = first_slot(hash, @slots.size)
   while @slots[at] != 0 {
     number = Size(@slots[at] & mask) - 1
@@ -47,13 +46,13 @@ fn Names.find_hashed(self, name: [u8], hash: u64) -> Size? {
 // If that's none, it isn't there.
 pub inline fn Names.guess(self, name: [u8]) -> Size? {
   slot = likely_slot(@slots, hash_of(name, 0, name.size))
-  if slot == 0 { none } else { Size(slot & u32.wrap(@slots.size - 1)) - 1 }
+  if slot == 0 { none } else { Size(slot & number_mask(@slots)) - 1 }
 }
 
 // Returns the first slot on a hash's path that's empty, or agrees with it.
 inline fn likely_slot(slots: [u32], hash: u64) -> u32 {
   var at = first_slot(hash, slots.size)
-  while (slots[at] ^ u32.wrap(hash)) > u32.wrap(slots.size - 1) and slots[at] != 0 {
+  while (slots[at] ^ u32.wrap(hash)) > number_mask(slots) and slots[at] != 0 {
     at = (at + 1) & (slots.size - 1)
   }
 
@@ -77,8 +76,9 @@ pub simd fn Names.find_all(self, source: [u8], edit queries: [Query]) -> List<Si
   if @size() == 0 { return List.filled_by(queries.size, i => i) }
 
   (slots, starts, text) = (@slots[..], @texts.starts[..], @texts.joined.bytes)
-  mask = u32.wrap(slots.size - 1)
+  mask = number_mask(slots)
   for edit query in queries {
+    // An empty slot gives 0, which the last loop will find to be another name.
     query.number = max(Int(likely_slot(slots, query.hash) & mask) - 1, 0)
     starts.prefetch(query.number)
   }
@@ -134,7 +134,7 @@ fn Names.add_new(edit self, name: Str, hash: u64) -> Size {
 
 // Makes a table for all of the texts. If `has_repeats`, it leaves out each that's already in it.
 fn Names.rebuild(edit self, has_repeats: Bool) {
-  @slots = []
+  @slots = []  // The old table is freed first.
   @slots = List.filled(max(2 << @size().bit_width(), 16), 0)
   var hashes = [u64(0); lookahead]
   for later in 0..@size() + lookahead {
@@ -155,17 +155,18 @@ fn Names.rebuild(edit self, has_repeats: Bool) {
 inline fn Names.fill_slot(edit self, number: Size, hash: u64) {
   var at = first_slot(hash, @slots.size)
   while @slots[at] != 0 { at = (at + 1) & (@slots.size - 1) }
-  @slots[at] = (u32.wrap(hash) & ~u32.wrap(@slots.size - 1)) | u32(number + 1)
+  @slots[at] = (u32.wrap(hash) & ~number_mask(@slots)) | u32(number + 1)
 }
 
 inline fn Names.prefetch(self, hash: u64) { @slots.prefetch(first_slot(hash, @slots.size)) }
 
-inline fn first_slot(hash: u64, slot_count: Size) -> Int {
-  Int.wrap(hash.mul_high(u64(slot_count)))
-}
+// The bits of a slot that hold a number. In a table of 2^32 slots or more, that's all of them.
+inline fn number_mask(slots: [u32]) -> u32 { u32.wrap(slots.size - 1) }
+
+inline fn first_slot(hash: u64, slot_count: Size) -> Int { Int(hash.mul_high(u64(slot_count))) }
 
 // For each size up to 16, the bits of two u64s that a text of that size fills.
-const head_masks: [u64; 34] = arrays.filled_by(i => low_bytes(i / 2 - 8 * (i % 2)))
+const head_masks: [u64] = List.filled_by(34, i => low_bytes(i / 2 - 8 * (i % 2)))
 
 fn low_bytes(count: Int) -> u64 {
   if count >= 8 { u64.max_value() } else { (u64(1) << (8 * max(count, 0))) - 1 }

@@ -9,6 +9,8 @@ pub type Side = before | after
 // This many owners are tested at once, so the list has that many to spare.
 pub const lane_count = 16
 
+type IdBits = Int where 0 <= it <= 57
+
 pub type Owners {
   // Each word's owners in turn. An item has an identifier's number in its low bits. The others are
   // a Bloom filter of the words that come before and after this one there, so a search can rule out
@@ -16,7 +18,7 @@ pub type Owners {
   pub readonly items: List<u64>,
   // Where each word's items begin, and then where the last one's end.
   pub readonly firsts: List<Size>,
-  id_bits: Int,
+  id_bits: IdBits,
 }
 
 pub fn Owners.new(wording: Wording) -> Owners {
@@ -69,8 +71,8 @@ pub inline fn Owners.bits_of(self, word: Word, side: Side) -> u64 {
   hash = (product ^ (product >> 29)) *% 0xbf58_476d_1ce4_e5b9
   var bits: u64 = 0
   for k in 0..3 {
-    place = (((hash >> (16 + 16 * k)) & 0xffff) *% u64.wrap(64 - @id_bits)) >> 16
-    bits |= (u64(1) << 63) >> Int(place & 63)
+    place = (((hash >> (16 + 16 * k)) & 0xffff) * u64(64 - @id_bits)) >> 16
+    bits |= (u64(1) << 63) >> Int(place)
   }
 
   bits

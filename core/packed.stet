@@ -11,7 +11,7 @@ pub inline fn Packed.new(size: Size, largest: Size, number_at: fn(Size) -> Size)
   width = Width(largest.bit_width())
   var bytes = List<u8>.filled(size * width / 8 + 8, 0), at = 0, waiting: u64 = 0, used = 0
   for i in 0..size {
-    waiting |= u64(number_at(i)) <<% used
+    waiting |= u64(number_at(i)) << used
     bytes.store_le64(at, waiting)
 
     // The last byte that was reached isn't full, so it's stored again with the next number.

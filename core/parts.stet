@@ -133,7 +133,7 @@ inline fn Search.is_said_apart(self, hit: Hit) -> Bool {
   second = hit.term.second else return false
   @hits_from(hit.start).any(left => {
     left.term == Term { first: hit.term.first, second: none }
-      and left.end < hit.end
+      and hit.start < left.end < hit.end
       and @hits_from(left.end)
         .has(Hit { term: Term { first: second, second: none }, start: left.end, end: hit.end })
   })
@@ -165,6 +165,10 @@ inline fn Search.rarest_place(edit self, owners: Owners) -> Size {
 // unless the caller wants all of the matches.
 const largest_batch = 64
 
+// How far ahead a word's owners are loaded, and how many fill a cache line.
+const lookahead = 64
+const items_per_line = 8
+
 // Passes `visit` the matches among the owners of `anchor`. Returns false if it asked to stop.
 inline fn Search.try_owners(
   edit self,
@@ -185,7 +189,11 @@ inline fn Search.try_owners(
 
   var at = owners.firsts[word], batch = if wants_all { largest_batch } else { 1 }
   end = owners.firsts[word + 1]
-  for ahead in at..min(end + lane_count, at + 64) by 8 { owners.items.prefetch(ahead) }
+  for item in at..min(end + lane_count, at + lookahead) by items_per_line {
+    owners.items.prefetch(item)
+  }
+
+  // If the anchor is one word for the whole phrase, all of its owners match.
   is_certain = anchor.term.second is none and anchor.end - anchor.start == @places.size - 1
   needed = @plan_tests(owners, anchor, own_bits)
   while at < end {
@@ -245,9 +253,9 @@ simd fn Search.gather(
   @candidates.reserve(lane_count)
   var at = start
   while at < end {
-    if at + 64 < end {
-      owners.items.prefetch(at + 64)
-      owners.items.prefetch(at + 72)
+    if at + lookahead < end {
+      owners.items.prefetch(at + lookahead)
+      owners.items.prefetch(at + lookahead + items_per_line)
     }
 
     block = owners.items[at..at + lane_count]
@@ -302,11 +310,11 @@ inline fn Search.has_chain(edit self, wording: Wording, id: Id) -> Bool {
   for hit in @hits {
     var found = places[hit.start].free & u32(masks.bitmask_x16(k => window[k] == hit.term.first))
     if hit.term.second is some(second) {
-      found = (found <<% 1) & u32(masks.bitmask_x16(k => window[k] == second))
+      found = (found << 1) & u32(masks.bitmask_x16(k => window[k] == second))
     }
 
     // Negating the lowest bit sets it and all above it.
-    after = (found & own) <<% 1
+    after = (found & own) << 1
     places[hit.end].free |= 0 -% (after & (0 -% after))
   }
 

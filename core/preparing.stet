@@ -77,6 +77,8 @@ fn Vocabulary.prepare_batch(self, edit batch: Batch, most_effort: Int) {
 // Returns the group that a phrase matches, if it's a suggestion that's known to match no other.
 inline fn Vocabulary.prepared_group(self, phrase: Str) -> Group? {
   id = try @prepared.phrases.guess(phrase)
+
+  // All that the answer needs is loaded while the guess is checked.
   @prepared.outcomes.prefetch(id)
   @groups.prefetch(id)
   @prepared.phrases.texts.starts.prefetch(id)

@@ -7,7 +7,6 @@
 // - the number of children, then the byte that leads to each, then how far back each begins
 // - the values of the keys that end here, each with a low bit that says if another follows
 
-import arrays
 import masks
 import ./texts { Texts }
 
@@ -23,8 +22,8 @@ const has_values = 0x10
 const window = 32
 
 // For each size up to 8, the bits of a u64 that a number of that many bytes fills.
-const byte_masks: [u64; 16] =
-  arrays.filled_by(size => u64.max_value() >> (64 - 8 * size.clamp(1, 8)))
+const byte_masks: [u64] =
+  List.filled_by(9, size => ~(u64.max_value() <<% (4 * size) <<% (4 * size)))
 
 pub type Trie { bytes: List<u8>, value_size: Size, pub readonly root: Prefix }
 
@@ -37,7 +36,7 @@ pub inline fn Trie.follow_head(self, prefix: Prefix, head: u64) -> Prefix {
   var at = prefix, rest = head
   loop {
     shared = (bytes.load_le64(at) ^ rest).trailing_zeros() >> 3
-    rest = rest >> (4 * shared) >> (4 * shared)
+    rest = rest >> (4 * shared) >> (4 * shared)  // In halves, since it may be all 64 bits.
     at += shared
     if rest == 0 { return at }
 

@@ -74,7 +74,7 @@ simd fn Vocabulary.matches(self, text: Str) -> List<Id> {
 
   if @prepared_group(text) is some(group) { return @groups.members_of([group]) }
 
-  var phrase = Phrase(), search = Search(), found = List<Int>()
+  var phrase = Phrase(), search = Search(), found = List<Group>()
   phrase.set_text(@dictionary, text)
   @each_match(edit phrase, edit search, wants_all: true, id => {
     @groups.prefetch(id)
