@@ -1,5 +1,5 @@
-// Runs a large project, an enormous identifier and every Unicode character through the built
-// package.
+// Runs a large project, nearly identical names, an enormous identifier and every Unicode character
+// through the built package.
 
 import random
 import speakable { Cursor, Lexicon, Project, Scan, Vocabulary }
@@ -47,6 +47,19 @@ fn check_large_project() {
   check_leads_back(project)
 }
 
+// Suggesting all of these would take minutes, and building the vocabulary mustn't try to.
+fn check_nearly_identical_names() {
+  var project = Project()
+  for n in 0..1 << 16 {
+    project.add(List.filled_by(16, k => if ((n >> k) & 1) == 0 { "on" } else { "off" }).join("_"))
+  }
+
+  vocabulary = Vocabulary(project, Lexicon())
+  last = vocabulary.project.identifiers()[(1 << 16) - 1]
+  suggestion = vocabulary.suggest(last) else panic("an identifier has no phrase")
+  check(vocabulary.hear(suggestion.phrase) == :one(last), "one that wasn't prepared leads back")
+}
+
 fn check_enormous_identifier() {
   name = "fooBar_7".repeat(125_000)
   check(speakable.split(name).size == 500_000, "a megabyte splits into all of its pieces")
@@ -67,6 +80,7 @@ fn check_every_character() {
 
 fn main() {
   check_large_project()
+  check_nearly_identical_names()
   check_enormous_identifier()
   check_every_character()
 }

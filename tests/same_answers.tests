@@ -2,6 +2,7 @@
 
 import random { Rng }
 import speakable { Cursor, Lexicon, Project, Vocabulary }
+import ../bench/lists
 import ./plain_scanner
 import ./plain_vocabulary { PlainVocabulary }
 import ./samples
@@ -59,6 +60,12 @@ const header = `
 test "real C gets the plain vocabulary's answers" {
   var rng = random.new(1)
   Pair([header, sample_c.utf8_lossy()], samples.abbreviations, samples.sound_alikes)
+    .expect_same(edit rng)
+}
+
+test "real C gets the plain vocabulary's answers with long lists" {
+  var rng = random.new(2)
+  Pair([header, sample_c.utf8_lossy()], lists.abbreviations(), lists.sound_alikes())
     .expect_same(edit rng)
 }
 
@@ -127,4 +134,16 @@ test "identifiers of around 16 or 32 words get the plain vocabulary's answers" {
   })
 
   Pair([names.join(" "), names[0] + "_a"], [], []).expect_same(edit rng)
+}
+
+test "words with many blocks of owners get the plain vocabulary's answers" {
+  var rng = random.new(each(0..3))
+  words: [Str] = ["a", "b", "ab", "to", "2", "twenty", "22"]
+  names = List.filled_by(150, n => "q{n % 50}_" + any_text(edit rng, words, 6, ["_"]))
+  pair = Pair([names.join(" "), names[..20].join(" ")], [("b", "to a")], [["two", "to"]])
+  for _ in 0..25 {
+    pair.expect_hears_same(any_text(edit rng, words, 4, [" "]), edit rng)
+  }
+
+  for name in names[..3] { expect pair.fast.suggest(name) == pair.plain.suggest(name) }
 }
