@@ -64,15 +64,22 @@ NOTES.md has the finer rules.
 
 ## Speed
 The scanner makes masks of capitals, lowercase letters, digits and underscores for 64 bytes at a
-time, and only decodes the blocks that aren't ASCII. These times are from bench/main.stet, which
-takes folders of source, on one core of a Xeon with AVX-512.
+time, and only decodes the blocks that aren't ASCII. Adding files and building use every core, and
+the answers don't depend on how many there are. Building also works out nearly all of the
+suggestions, so asking for one, or hearing one, is a lookup.
 
-| C and C++ headers | Identifiers | Scan alone | Project and vocabulary | A suggestion | A phrase heard |
-|-|-:|-:|-:|-:|-:|
-| 12 MB | 26,000 | 8 ms | 0.12 s | 5 µs | 2 µs |
-| 114 MB | 391,000 | 80 ms | 1.8 s | 25 µs | 8 µs |
+These times are from bench/main.stet, which takes folders of source. It ran on a shared Xeon with
+AVX-512, where they vary by half. The project is 7,900 C and C++ headers (114 MB, with 391,000
+identifiers), and each list has about 200 entries.
 
-The last two are averages. Among many similar hex strings, one suggestion has taken 0.3 s.
+| Cores | Adding the files | Building | Every suggestion | Hearing 400,000 phrases | Peak memory |
+|-:|-:|-:|-:|-:|-:|
+| 4 | 0.23 s | 0.5 s | 0.04 s | 0.65 s | 143 MB |
+| 1 | 0.57 s | 2.6 s | 0.09 s | 0.7 s | 139 MB |
+
+A project of one line takes 0.2 ms to build. Building has a budget, so it leaves very long
+identifiers, and large sets of nearly identical ones, until their suggestions are asked for. In a
+table of random hex strings, those take 0.1 to 0.2 ms each.
 
 ## What's proved
 The proofs cover calls that return. That no call panics is only tested.
@@ -83,12 +90,15 @@ The proofs cover calls that return. That no call panics is only tested.
   Finding the matches and measuring the distances are only tested.
 - Given a block's masks, the scanner leaves out exactly the runs that begin with a digit.
 
-That a suggested phrase leads back to its identifier is checked on every call: `suggest` tries the
-phrase, and would panic rather than return one that doesn't.
+That a suggested phrase leads back to its identifier isn't proved. Each one's words are tried when
+it's worked out, and `suggest` would panic rather than return one that failed. That `hear` then
+gives the same result for its text is only tested.
 
 ## What's tested
 - The scanner's identifiers and splits match a plain version's, on short mixes of each kind of
   character around a block's edge, and on random bytes.
 - Hearing matches a plain version that tries every spelling, on random projects.
+- Whole answers, with their order and distances, and the exact suggestions match a plain vocabulary
+  that has no indexes, on real C and on random projects and lists.
 - Every identifier gets a phrase that leads back, in those projects, with random lists, for every
   Unicode character, and in a project of 50,000 identifiers.

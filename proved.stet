@@ -4,8 +4,8 @@ import ./core/project { Cursor }
 import ./core/vocabulary { Vocabulary }
 
 // Hearing a suggested phrase offers its identifier wherever the cursor is, and gives a choice just
-// when the suggestion said that it would. This holds because `suggest` tries its own phrase, and
-// would panic if that failed.
+// when the suggestion said that it would. It's only tested, since it rests on a tested claim of
+// `suggest`.
 pub fn suggest_then_hear(
   vocabulary: Vocabulary,
   identifier: Str,

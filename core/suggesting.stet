@@ -15,6 +15,8 @@ const most_words_tried = 32
 // Returns a short phrase that leads back to an identifier, or none if it isn't in the project.
 pub fn Vocabulary.suggest(self, identifier: Str) -> Suggestion? {
   claim (result is none) == (@project.find(identifier) is none)
+
+  // The phrase was tried as word numbers. A proof has to show that its text is heard the same way.
   tested claim if result is some(suggestion) and @project.find(identifier) is some(found) {
     @matches(suggestion.phrase).has(found)
       and suggestion.needs_choice == (@matches(suggestion.phrase).size > 1)
