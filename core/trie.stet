@@ -58,6 +58,8 @@ pub inline fn Trie.follow_head(self, prefix: Prefix, head: u64) -> Prefix {
 }
 
 pub simd fn Trie.follow(self, prefix: Prefix, text: [u8]) -> Prefix {
+  require text.all(byte => byte >= 0x20)
+
   var reached = prefix, at = 0
   while at < text.size and reached != dead_end {
     reached = @follow_head(reached, head_of(text[at..]))
