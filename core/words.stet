@@ -14,7 +14,10 @@ fn is_word(piece: Str) -> Bool {
   kind_of(first) is not :underscore | :other
 }
 
-// An accented letter can be written as one character or as two, and both sound the same.
+// An accented letter can be written as one character or as two, and both sound the same. It's taken
+// apart first, since some letters fold differently in one piece, and a word has to stay the same
+// when it's heard and folded again.
 fn folded(word: Str) -> Text {
-  if word.bytes.is_ascii() { word.lower_ascii() } else { unicode.nfc(unicode.fold_simple(word)) }
+  if word.bytes.is_ascii() { return word.lower_ascii() }
+  unicode.nfc(unicode.fold_simple(unicode.nfd(word)))
 }

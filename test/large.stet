@@ -3,6 +3,7 @@
 
 import random
 import speakable { Cursor, Lexicon, Project, Scan, Vocabulary }
+import unicode
 
 const syllables: [Str] = ["ba", "ke", "di", "mo", "lu", "ra", "se", "ti", "no", "pu", "ga", "ve"]
 
@@ -78,9 +79,32 @@ fn check_every_character() {
   check_leads_back(project)
 }
 
+// Each letter that can be taken apart is written both ways, and with each common mark after it.
+fn check_every_accent() {
+  var project = Project(), letters = List<Text>()
+  for code in 0..=0x10ffff {
+    letter = "{Char.of(u32(code)) else continue}"
+    if unicode.nfd(letter) == letter or Scan(letter).identifiers().count() == 0 { continue }
+    letters.push(letter)
+    project.add("{letter} {unicode.nfd(letter)}")
+    if code >= 0x3000 { continue }
+    for mark in 0x300..0x370 { project.add("{letter}{Char.of(u32(mark)) else continue}") }
+  }
+
+  vocabulary = Vocabulary(project, Lexicon())
+  for letter in letters {
+    is_offered = vocabulary.hear(letter) is :choice(options)
+      and options.any(option => option.identifier == unicode.nfd(letter))
+    check(is_offered, "{letter} sounds like its parts")
+  }
+
+  check_leads_back(project)
+}
+
 fn main() {
   check_large_project()
   check_nearly_identical_names()
   check_enormous_identifier()
   check_every_character()
+  check_every_accent()
 }

@@ -61,6 +61,8 @@ test "identifiers that sound alike are offered together, whichever is said" {
     ("dbFile", "database_file"),
     ("i18n", "Internationalization"),
     ("caf\u{e9}", "cafe\u{301}"),
+    ("\u{130}l", "I\u{307}l"),
+    ("\u{1fb3}", "\u{3b1}\u{345}"),
   )
 
   for phrase in [a, b] {

@@ -99,3 +99,7 @@ test "phrases lead back for letters whose case or form is unusual" {
   source = letters.flat_map(second => letters.map(third => "_{first}{second}{third}")).join(" ")
   expect_all_lead_back(vocabulary_of([source]))
 }
+
+test "a phrase leads back when another mark comes between a letter and its own" {
+  expect_all_lead_back(vocabulary_of(["\u{1fb3}\u{304}"]))
+}
