@@ -55,11 +55,12 @@ pub fn Dictionary.new(take wording: Wording, take tries: Tries) -> Dictionary {
 }
 
 fn wholes_of(wording: Wording) -> Trie {
-  var keys = Texts()
+  var keys = Texts(), key = ""
   keys.reserve(wording.size(), 0)
   for id in 0..wording.size() {
-    for word in wording.words_in(id) { keys.begin_with(wording.names.at(word)) }
-    keys.push("")
+    key.clear()
+    for word in wording.words_in(id) { key.add(wording.names.at(word)) }
+    keys.push(key)
   }
 
   Trie(keys, u64(wording.size()), id => u64(id))
@@ -85,12 +86,14 @@ fn terms_of(wording: Wording, shift: Int) -> Trie {
   values.dedup()
   values.shrink_to_fit()
 
-  var keys = Texts()
+  var keys = Texts(), key = ""
   keys.reserve(values.size, 0)
   for value in values {
     term = term_of(value, shift)
-    keys.begin_with(wording.names.at(term.first))
-    keys.push(if term.second is some(second) { wording.names.at(second) } else { "" })
+    key.clear()
+    key.add(wording.names.at(term.first))
+    if term.second is some(second) { key.add(wording.names.at(second)) }
+    keys.push(key)
   }
 
   Trie(keys, values.last() else 0, i => values[i])

@@ -19,6 +19,7 @@ pub type Project {
   waiting: List<FoundUses> = [],
   waiting_uses: Size = 0,
 }
+  claim @names.are_distinct()
 
 const most_waiting_uses = 200_000
 
@@ -77,6 +78,8 @@ fn cuts_from(source: [u8], start: Size) -> List<Size> {
 data Part { uses: List<u64>, positions: List<Size>, unknown: List<Query> }
 
 simd fn scan_part(names: Names, source: [u8], part: Span, offset_bits: Int) -> Part {
+  claim every query in result.unknown { query.is_in(source) }
+
   scan = Scan(source[part.start..part.end])
   var queries = List<Query>()
   queries.reserve(scan.identifier_count())
@@ -103,10 +106,26 @@ internal fn Project.index_files(edit self) {
 pub fn Project.size(self) -> Size { @names.size() }
 
 // Returns each identifier once, in order of first use.
-pub fn Project.identifiers(self) -> List<Str> { List.filled_by(@size(), id => @spelling(id)) }
+pub fn Project.identifiers(self) -> List<Str> {
+  claim result.size == @size() and every id, name in result { name == @spellings().text(id) }
+  claim result.all_distinct(name => name)
 
-internal fn Project.find(self, identifier: Str) -> Id? { @names.find(identifier) }
-internal inline fn Project.spelling(self, id: Id) -> Str { @names.at(id) }
+  List.filled_by(@size(), id => @spelling(id))
+}
+
+internal fn Project.find(self, identifier: Str) -> Id? {
+  claim if result is some(id) { id < @size() and @spellings().text(id) == identifier }
+  claim (result is none) == every id in 0..@size() { @spellings().text(id) != identifier }
+
+  @names.find(identifier)
+}
+
+internal inline fn Project.spelling(self, id: Id) -> Str {
+  require id < @size()
+
+  @names.at(id)
+}
+
 internal inline fn Project.spellings(self) -> read Texts { @names.texts }
 internal inline fn Project.file_count(self) -> Size { @files.size + @waiting.size }
 

@@ -7,29 +7,57 @@ pub type Texts {
   pub readonly joined: Text = "",
   // Where each text starts, and then where the next one will.
   pub readonly starts: List<Size> = [0],
-}
+} where starts.size > 0
+  claim @starts[0] == 0 and @starts[@starts.size - 1] == @joined.size
+  claim every i in 1..@starts.size {
+    @starts[i - 1] < @starts[i] <= @joined.size and @joined[@starts[i] - 1] == ' '
+  }
 
 pub fn Texts.new() -> Texts { Texts {} }
 
 pub inline fn Texts.size(self) -> Size { @starts.size - 1 }
-pub inline fn Texts.at(self, i: Size) -> Str { @joined[@starts[i]..@starts[i + 1] - 1] }
+
+pub spec fn Texts.text(self, i: Int) -> [u8] {
+  opaque
+
+  if 0 <= i < @size() { @joined.bytes[@starts[i]..@starts[i + 1] - 1] } else { [] }
+}
+
+// Whether the first texts are those of `earlier`.
+pub spec fn Texts.extends(self, earlier: Texts) -> Bool {
+  @size() >= earlier.size() and every i in 0..earlier.size() { @text(i) == earlier.text(i) }
+}
+
+pub inline fn Texts.at(self, i: Size) -> Str {
+  require i < @size()
+  claim result == @text(i)
+
+  @joined[@starts[i]..@starts[i + 1] - 1]
+}
 
 pub inline fn Texts.bytes_at(self, i: Size) -> [u8] {
+  require i < @size()
+  claim result == @text(i)
+
   @joined.bytes[@starts[i]..@starts[i + 1] - 1]
 }
 
-// Adds to the start of the text that the next `push` will finish.
-pub inline fn Texts.begin_with(edit self, part: Str) { @joined.add(part) }
-
 pub inline fn Texts.push(edit self, text: Str) {
+  claim @size() == (old self).size() + 1 and @extends(old self)
+  claim @text(@size() - 1) == text
+
   @joined.add(text)
   @joined.push(' ')
   @starts.push(@joined.size)
 }
 
 pub fn Texts.append(edit self, more: Texts) {
-  for start in more.starts[1..] { @starts.push(@joined.size + start) }
+  claim @size() == (old self).size() + more.size() and @extends(old self)
+  claim every i in 0..more.size() { @text((old self).size() + i) == more.text(i) }
+
+  base = @joined.size
   @joined.add(more.joined)
+  for start in more.starts[1..] { @starts.push(base + start) }
 }
 
 // Makes room for `count` more texts, with `size` bytes in all.
