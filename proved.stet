@@ -4,13 +4,24 @@ import ./core/project { Cursor }
 import ./core/vocabulary { Vocabulary }
 
 // Hearing a suggested phrase offers its identifier wherever the cursor is, and gives a choice just
-// when the suggestion said that it would. It's only tested, since it rests on a tested claim of
-// `suggest`.
+// when the suggestion said that it would.
 pub fn suggest_then_hear(vocabulary: Vocabulary, identifier: Str, cursor: Cursor?) -> Bool {
-  tested claim result
+  claim result
 
   suggestion = vocabulary.suggest(identifier) else return true
-  match vocabulary.hear(suggestion.phrase, cursor) {
+  answer = vocabulary.hear(suggestion.phrase, cursor)
+  spec offered = answer.offered()
+  prove answer.offers(identifier)
+  prove if not suggestion.needs_choice {
+    every each in offered { each == identifier }
+  }
+
+  prove if answer is :choice(_) { offered[0] != offered[1] }
+  prove if suggestion.needs_choice {
+    any each in offered { each != identifier }
+  }
+
+  match answer {
     :nothing => false
     :one(only) => only == identifier and not suggestion.needs_choice
     :choice(options) =>

@@ -1,6 +1,7 @@
 // Puts identifiers that sound alike in groups, which are only ever offered whole.
 
 import graph { UnionFind }
+import sorted/numbers
 import ./project { Id }
 
 // An identifier that sounds like no other is a group by itself, and is known by its own number. The
@@ -16,27 +17,69 @@ pub type Groups { labels: List<u32>, members: List<List<Id>> }
   claim every label, ids in @members {
     every id in ids { id < @labels.size and @labels[id] == label }
   }
+  claim every ids in @members { is_increasing(ids) }
+  claim are_shared(@labels)
+
+spec fn is_increasing(numbers: [Int]) -> Bool {
+  every i in 0..numbers.size, j in 0..i { numbers[j] < numbers[i] }
+}
+
+// Whether each label but 0 belongs to several identifiers.
+spec fn are_shared(labels: [u32]) -> Bool {
+  every id, label in labels {
+    label == 0 or any other in 0..labels.size { other != id and labels[other] == label }
+  }
+}
 
 // `count` is the number of identifiers.
 pub fn Groups.new(take sets: UnionFind, count: Size) -> Groups {
+  claim result.size() == count
+  claim every a in 0..count, b in 0..count {
+    (result.group_of(a) == result.group_of(b)) == are_joined(sets, a, b)
+  }
+
   (labels, label_count) = labels_for(edit sets, count)
   var members = List.filled(label_count + 1, List<Id>())
   for id, label in labels {
+    invariant every ids in members {
+      is_increasing(ids) and every each in ids { each < id }
+    }
+
     if label != 0 { members[label].push(id) }
   }
 
   Groups { labels, members }
 }
 
+pub spec fn are_joined(sets: UnionFind, a: Int, b: Int) -> Bool {
+  sets.smallest_in_set(a) == sets.smallest_in_set(b)
+}
+
 // Numbers from 1 the sets that have several identifiers, and returns how many there are.
 fn labels_for(edit sets: UnionFind, count: Size) -> (List<u32>, Size) {
+  claim result.0.size == count and result.1 <= count and are_shared(result.0)
+  claim every label in result.0 { label <= result.1 }
+  claim are_labeled(old sets, result.0, count)
+
   var labels = List<u32>.filled(count, 0), label_count: Size = 0
 
-  // For each set, one more than its first identifier, once that's been seen.
+  // For each set, one more than its first identifier, once that's been seen. A set is known by its
+  // smallest number.
   var firsts = List<u32>.filled(count, 0)
   for id in 0..count {
+    invariant every k: Int { sets.smallest_in_set(k) == (old sets).smallest_in_set(k) }
+    invariant label_count <= id and every label in labels { label <= label_count }
+    invariant every later in id..count { labels[later] == 0 }
+    invariant are_shared(labels) and are_labeled(old sets, labels, id)
+    invariant every set, first in firsts {
+      first <= id and (first == 0 or (old sets).smallest_in_set(first - 1) == set)
+    }
+
+    invariant every seen in 0..id {
+      firsts.get((old sets).smallest_in_set(seen)) is some(first) and first != 0
+    }
+
     set = sets.find(id)
-    if set >= firsts.size { firsts.grow_to(set + 1, 0) }
     if firsts[set] == 0 {
       firsts[set] = u32(id + 1)
       continue
@@ -54,35 +97,67 @@ fn labels_for(edit sets: UnionFind, count: Size) -> (List<u32>, Size) {
   (labels, label_count)
 }
 
+// Whether two of the first `count` identifiers share a label just if they're in one set.
+spec fn are_labeled(sets: UnionFind, labels: [u32], count: Int) -> Bool {
+  count <= labels.size and every a in 0..count, b in 0..count {
+    a == b or (labels[a] != 0 and labels[a] == labels[b]) == are_joined(sets, a, b)
+  }
+}
+
+// The number of identifiers.
+pub inline fn Groups.size(self) -> Size { @labels.size }
+
 pub inline fn Groups.group_of(self, id: Id) -> Group {
+  require id < @size()
+
   if @labels[id] == 0 { id } else { @labels.size + @labels[id] }
+}
+
+pub inline fn Groups.is_alone(self, id: Id) -> Bool {
+  require id < @size()
+  claim result == every other in 0..@size() { other == id or @group_of(other) != @group_of(id) }
+
+  @labels[id] == 0
 }
 
 pub inline fn Groups.prefetch(self, id: Id) { @labels.prefetch(id) }
 
-// Whether `ids` has all or none of each group.
-pub spec fn Groups.are_whole(self, ids: [Id]) -> Bool {
-  every id in ids {
-    id < @labels.size and every other, label in @labels {
-      if label != 0 and label == @labels[id] { ids.has(other) }
-    }
+// Whether each of `groups` is some identifier's, and they're in order with none twice.
+pub spec fn Groups.are_listed_once(self, groups: [Group]) -> Bool {
+  is_increasing(groups) and every group in groups {
+    any id in 0..@size() { @group_of(id) == group }
   }
 }
 
-// Each group has to be one that `group_of` returned.
+pub inline fn Groups.groups_of(self, ids: [Id]) -> List<Group> {
+  claim @are_listed_once(result)
+
+  var groups = ids.map(id => @group_of(id))
+  if groups.size > 1 {
+    numbers.sort_ints(edit groups)
+    groups.dedup()
+  }
+
+  groups
+}
+
+// Whether `ids` has each member of `groups` once, and nothing else.
+pub spec fn Groups.are_members(self, ids: [Id], groups: [Group]) -> Bool {
+  ids.all_distinct(id => id)
+    and (every id in ids { 0 <= id < @size() })
+    and every id in 0..@size() { ids.has(id) == groups.has(@group_of(id)) }
+}
+
 pub fn Groups.members_of(self, groups: [Group]) -> List<Id> {
-  claim @are_whole(result)
+  proved require @are_listed_once(groups)
+  claim @are_members(result, groups)
 
   var ids = List<Id>()
   ids.reserve(groups.size)
-  for group in groups {
-    if group >= @labels.size {
-      ids.extend(@members[group - @labels.size])
-    } else if @labels[group] == 0 {
-      ids.push(group)
-    } else {
-      panic("an identifier that has sound-alikes isn't a group")
-    }
+  for at, group in groups {
+    invariant @are_members(ids, groups[..at])
+
+    if group >= @labels.size { ids.extend(@members[group - @labels.size]) } else { ids.push(group) }
   }
 
   ids

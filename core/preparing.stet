@@ -3,9 +3,21 @@
 
 part of vocabulary
 
-// Both have an item for each identifier. One whose outcome is `:unknown` is left until it's asked
-// for.
-type Prepared { phrases: Names = Names(), outcomes: List<Outcome> = [] }
+// Both have an item for each identifier. One that has no outcome is left until it's asked for.
+type Prepared { phrases: Names, outcomes: List<Outcome?> }
+
+spec fn Prepared.agrees_with(self, index: Index) -> Bool {
+  @outcomes.size == index.size() and are_searched(index, 0, @phrases.texts, @outcomes)
+}
+
+// Whether each outcome is what a search for its phrase finds. The first is for identifier `low`.
+spec fn are_searched(index: Index, low: Int, phrases: Texts, outcomes: [Outcome?]) -> Bool {
+  0 <= low <= index.size() - outcomes.size
+    and phrases.size() == outcomes.size
+    and every i, known in outcomes {
+      if known is some(outcome) { index.has_outcome(low + i, phrases.at(i), outcome) }
+    }
+}
 
 // In a project of nearly identical names, suggesting them all takes quadratic time, and building
 // mustn't. So it has a budget, about three times what large C projects need, and it doesn't start
@@ -14,8 +26,11 @@ const effort_per_identifier = 500
 const longest_prepared = 256
 const batch_size = 256
 
-fn Vocabulary.prepare(self) -> Prepared {
-  count = @project.size()
+fn Prepared.new(index: Index, project: Project) -> Prepared {
+  proved require index.size() == project.size()
+  claim result.agrees_with(index)
+
+  count = index.size()
   var batches = List.filled_by(count.ceil_div(batch_size), k => {
     Batch { low: k * batch_size, high: min((k + 1) * batch_size, count) }
   })
@@ -23,18 +38,33 @@ fn Vocabulary.prepare(self) -> Prepared {
   // Hard names come together, so a second round gives their batches what the others didn't need.
   budget = effort_per_identifier * count
   for _ in 0..2 {
+    invariant batches.size == count.ceil_div(batch_size)
+    invariant every k, batch in batches { batch.is_in_place(k, index) }
+
     share = (budget - batches.sum(batch => batch.effort))
       / max(batches.count(batch => not batch.is_done()), 1)
-    batches.parallel_each((_, edit batch) => @prepare_batch(edit batch, batch.effort + share))
+    batches.parallel_each((_, edit batch) => {
+      invariant every k, each in batches { each.is_in_place(k, index) }
+
+      batch.prepare(index, project, batch.effort + share)
+    })
   }
 
-  var phrases = Texts(), outcomes = List<Outcome>()
+  var phrases = Texts(), outcomes = List<Outcome?>()
   phrases.reserve(count, batches.sum(batch => batch.phrases.joined.size))
   outcomes.reserve_exact(count)
-  for edit batch in batches {
-    while not batch.is_done() { batch.skip() }
+  for k, batch in batches {
+    invariant outcomes.size == min(k * batch_size, count)
+    invariant are_searched(index, 0, phrases, outcomes)
+
     phrases.append(batch.phrases)
     outcomes.extend(batch.outcomes)
+    while outcomes.size < batch.high {
+      invariant outcomes.size <= batch.high and are_searched(index, 0, phrases, outcomes)
+
+      phrases.push("")
+      outcomes.push(none)
+    }
   }
 
   Prepared { phrases: Names.of(phrases), outcomes }
@@ -45,48 +75,61 @@ type Batch {
   low: Id,
   high: Id,
   phrases: Texts = Texts(),
-  outcomes: List<Outcome> = [],
+  outcomes: List<Outcome?> = [],
   effort: Int = 0,
 }
 
-fn Batch.is_done(self) -> Bool { @low + @outcomes.size == @high }
+fn Batch.is_done(self) -> Bool { @low + @outcomes.size >= @high }
 
-fn Batch.skip(edit self) {
-  @phrases.push("")
-  @outcomes.push(:unknown)
+spec fn Batch.is_right(self, index: Index) -> Bool {
+  @low + @outcomes.size <= @high <= index.size() and are_searched(index, @low, @phrases, @outcomes)
 }
 
-fn Vocabulary.prepare_batch(self, edit batch: Batch, most_effort: Int) {
-  earlier_effort = batch.effort
+spec fn Batch.is_in_place(self, k: Int, index: Index) -> Bool {
+  @low == k * batch_size and @high == min((k + 1) * batch_size, index.size()) and @is_right(index)
+}
+
+fn Batch.prepare(edit self, index: Index, project: Project, most_effort: Int) {
+  claim @low == old @low and @high == old @high
+  claim if (old self).is_right(index) { @is_right(index) }
+
+  earlier_effort = @effort
   var trial = Trial()
-  while not batch.is_done() and batch.effort < most_effort {
-    id = batch.low + batch.outcomes.size
-    if @project.spelling(id).size > longest_prepared {
-      batch.skip()
+  while not @is_done() and @effort < most_effort {
+    invariant if (old self).is_right(index) { @is_right(index) }
+    decreases @high - @outcomes.size
+
+    id = @low + @outcomes.size
+    if project.spelling(id).size > longest_prepared {
+      @phrases.push("")
+      @outcomes.push(none)
       continue
     }
 
-    batch.outcomes.push(@shorten(id, edit trial))
-    batch.phrases.push(@shortened_phrase(id, trial))
-    batch.effort = earlier_effort + trial.phrase.effort + trial.search.effort
+    phrase = index.shorten(id, edit trial)
+    @phrases.push(phrase)
+    @outcomes.push(index.outcome_of(id, phrase))
+    @effort = earlier_effort + trial.effort()
   }
 
-  batch.phrases.shrink_to_fit()
+  @phrases.shrink_to_fit()
 }
 
-// Returns the group that a phrase matches, if it's a suggestion that's known to match no other.
-inline fn Vocabulary.prepared_group(self, phrase: Str) -> Group? {
-  id = try @prepared.phrases.guess(phrase)
+// Returns an identifier whose suggestion is this phrase, if it's known to match no other group.
+inline fn Prepared.picked_out_by(self, phrase: Str, index: Index, project: Project) -> Id? {
+  proved require @agrees_with(index) and index.size() == project.size()
+  claim if result is some(id) { index.has_outcome(id, phrase, :picks_out) }
+
+  id = try @phrases.guess(phrase)
 
   // All that the answer needs is loaded while the guess is checked.
-  @prepared.outcomes.prefetch(id)
-  @groups.prefetch(id)
-  @prepared.phrases.texts.starts.prefetch(id)
-  @project.spellings().joined.bytes.prefetch(@project.spellings().starts[id])
-  if @prepared.phrases.texts.bytes_at(id) != phrase.bytes
-      or @prepared.outcomes[id] is not :picks_out {
-    return none
+  @outcomes.prefetch(id)
+  index.groups.prefetch(id)
+  @phrases.texts.starts.prefetch(id)
+  project.spellings().joined.bytes.prefetch(project.spellings().starts[id])
+  if @phrases.texts.bytes_at(id) == phrase.bytes and @outcomes[id] == :picks_out {
+    id
+  } else {
+    none
   }
-
-  @groups.group_of(id)
 }

@@ -1,7 +1,7 @@
 // Sums up how much each identifier is used and where, which is what a choice is ordered by.
 
 import sorted/numbers
-import ./answer { Match }
+import ./answer { Match, identifiers_of }
 import ./project { Cursor, Id, Project }
 
 data Summary {
@@ -38,20 +38,11 @@ pub fn Usage.new(project: Project) -> Usage {
   Usage { summaries, files_per_region }
 }
 
-// Starts loading what `describe` will read first of an identifier.
-pub inline fn Usage.prefetch(self, project: Project, id: Id) {
-  @summaries.prefetch(id)
-  project.prefetch_spelling(id)
-}
-
 // Returns the spelling and distance of each of `ids`, by most uses and then by spelling. Each loop
 // starts loading what the next one reads.
 pub fn Usage.describe(self, project: Project, ids: [Id], cursor: Cursor?) -> List<Match> {
   from project
-  claim result.size == ids.size
-  claim every id in ids {
-    any found in result { found.identifier == project.spelling(id) }
-  }
+  claim is_permutation(identifiers_of(result), ids.map(id => project.spellings().text(id)))
 
   var region: u32 = 0
   if cursor is some(at) and at.file < project.file_count() {
@@ -59,7 +50,11 @@ pub fn Usage.describe(self, project: Project, ids: [Id], cursor: Cursor?) -> Lis
     project.prefetch_uses(at.file)
   }
 
-  for id in ids { @prefetch(project, id) }
+  for id in ids {
+    @summaries.prefetch(id)
+    project.prefetch_spelling(id)
+  }
+
   spellings = project.spellings()
   var order = List.filled_by(ids.size, i => {
     spellings.joined.bytes.prefetch(spellings.starts[ids[i]])
@@ -74,9 +69,19 @@ pub fn Usage.describe(self, project: Project, ids: [Id], cursor: Cursor?) -> Lis
     project.distance(id, try cursor, edit place)
   })
 
+  spec unsorted = order
   numbers.sort_u64s(edit order)
-  order.map(item => {
+  matches = order.map(item => {
     i = Int(item % (1 << 32))
     Match { identifier: project.spelling(ids[i]), distance: distances[i] }
   })
+
+  proof permutation_map(order, unsorted, item => text_for(item, project, ids))
+  prove identifiers_of(matches) == order.map(item => text_for(item, project, ids))
+  prove unsorted.map(item => text_for(item, project, ids)) == ids.map(id => spellings.text(id))
+  matches
+}
+
+spec fn text_for(item: u64, project: Project, ids: [Id]) -> [u8] {
+  project.spellings().text(ids.get(Int(item % (1 << 32))) else 0)
 }

@@ -1,65 +1,55 @@
-// Finds the identifiers that a heard phrase stands for.
+// Turns a heard phrase into an answer, and suggests a phrase for each identifier.
 
-part preparing, suggesting
+part preparing
 
 import parallel
-import sorted/numbers
 import ./answer { Answer }
-import ./dictionary { Dictionary, Tries }
-import ./groups { Group, Groups }
-import ./lexicon { Lexicon, Word }
+import ./index { Index, Outcome, Trial }
+import ./lexicon { Lexicon }
 import ./names { Names }
-import ./owners { Owners }
-import ./parts { Search }
-import ./phrase { Phrase }
 import ./project { Cursor, Id, Project }
-import ./sounds
 import ./texts { Texts }
 import ./usage { Usage }
 import ./wording { Wording }
 
 pub type Vocabulary {
   pub readonly project: Project,
-  dictionary: Dictionary,
-  owners: Owners,
-  // How many identifiers have each word, which is what makes it rare or common.
-  owner_counts: List<u32>,
-  groups: Groups,
-  // These two are filled in last, since preparing searches the rest.
-  usage: Usage = Usage(Project()),
-  prepared: Prepared = Prepared {},
+  internal readonly index: Index,
+  usage: Usage,
+  prepared: Prepared,
 }
+  claim @index.size() == @project.size()
+  // Each outcome that was prepared is what a search would find.
+  claim @prepared.agrees_with(@index)
 
 pub fn Vocabulary.new(take project: Project, take lexicon: Lexicon) -> Vocabulary {
+  claim identical(result.project.spellings(), project.spellings())
+
   project.index_files()
-  wording = Wording(project.spellings(), lexicon)
-  (tries, (owners, groups)) = parallel.both_complete(
-    () => Tries(wording),
-    () => parallel.both_complete(
-      () => Owners(wording),
-      () => Groups(sounds.alike(wording), project.size()),
-    ),
-  )
+  index = Index(Wording(project.spellings(), lexicon))
+  (usage, prepared) = parallel.both_complete(() => Usage(project), () => Prepared(index, project))
+  Vocabulary { project, index, usage, prepared }
+}
 
-  dictionary = Dictionary(wording, tries)
-  owner_counts = parallel.filled_by(dictionary.forms.size, word => {
-    u32(parts.owner_count(dictionary, owners, Word(word)))
-  })
-
-  var vocabulary = Vocabulary { project, dictionary, owners, owner_counts, groups }
-  (usage, prepared) =
-    parallel.both_complete(() => Usage(vocabulary.project), () => vocabulary.prepare())
-  vocabulary.usage = usage
-  vocabulary.prepared = prepared
-  vocabulary
+// Whether a search for a phrase finds an identifier, or one that sounds like it.
+internal spec fn Vocabulary.is_match(self, phrase: Str, id: Int) -> Bool {
+  0 <= id < @project.size() and @index.search(phrase).has(@index.groups.group_of(id))
 }
 
 // Returns the identifier that a phrase stands for, or a numbered choice with the nearest first.
 pub fn Vocabulary.hear(self, phrase: Str, cursor: Cursor? = none) -> Answer {
-  spec ids = @matches(phrase)
+  // It offers every match, and nothing else.
+  claim every id in 0..@project.size() {
+    result.offers(@project.spellings().text(id)) == @is_match(phrase, id)
+  }
 
-  claim every id in ids { result.offers(@project.spelling(id)) }
-  claim (result is :choice(_)) == (ids.size > 1)
+  // All that it offers is in the project.
+  claim every identifier in result.offered() {
+    any id in 0..@project.size() { identifier == @project.spellings().text(id) }
+  }
+
+  // A choice has several options, numbered from 1 with the nearest first, and none twice.
+  claim result.is_in_order() and result.offered().all_distinct(identifier => identifier)
 
   if cursor is some(at) { @project.prefetch_file(at.file) }
   match @matches(phrase) {
@@ -69,52 +59,46 @@ pub fn Vocabulary.hear(self, phrase: Str, cursor: Cursor? = none) -> Answer {
   }
 }
 
-simd fn Vocabulary.matches(self, text: Str) -> List<Id> {
-  claim @groups.are_whole(result)
+simd fn Vocabulary.matches(self, phrase: Str) -> List<Id> {
+  // It makes no difference whether the phrase was prepared.
+  claim @index.search(phrase) returns _ and @index.groups.are_members(result, @index.search(phrase))
 
-  if @prepared_group(text) is some(group) { return @groups.members_of([group]) }
-
-  var phrase = Phrase(), search = Search(), found = List<Group>()
-  phrase.set_text(@dictionary, text)
-  @each_match(edit phrase, edit search, wants_all: true, id => {
-    @groups.prefetch(id)
-    @usage.prefetch(@project, id)
-    found.push(id)
-    true
-  })
-
-  for edit item in found { item = @groups.group_of(item) }
-  if found.size > 1 {
-    numbers.sort_ints(edit found)
-    found.dedup()
+  if @prepared.picked_out_by(phrase, @index, @project) is some(id) {
+    return @index.groups.members_of([@index.groups.group_of(id)])
   }
 
-  @groups.members_of(found)
+  @index.groups.members_of(@index.search(phrase))
 }
 
-// Passes `visit` the identifiers that a phrase matches, maybe more than once, until it returns
-// false. It may leave out those that sound like one that it has passed.
-inline fn Vocabulary.each_match(
-  self,
-  edit phrase: Phrase,
-  edit search: Search,
-  wants_all: Bool,
-  visit: fn(Id) -> Bool,
-) {
-  size = phrase.size()
-  if size == 0 { return }
+pub data Suggestion {
+  phrase: Text,
+  // No phrase was found for this identifier alone, so the speaker will have to pick a number too.
+  needs_choice: Bool,
+}
 
-  var is_said_in_full = false, goes_on = true
-  phrase.prefetch(@dictionary)
-  phrase.walk(@dictionary, @dictionary.wholes, form => form.in_wholes, 0, (end, prefix) => {
-    if end == size and @dictionary.wholes.first_value(prefix) is some(id) {
-      is_said_in_full = true
-      goes_on = goes_on and visit(Id(id))
-    }
-  })
-
-  // Saying all of an identifier wins, or nothing could pick out `parse` from `parse_header`.
-  if not is_said_in_full {
-    search.run(@dictionary, @owners, edit phrase, wants_all, visit)
+// Returns a short phrase that leads back to an identifier, or none if it isn't in the project.
+pub fn Vocabulary.suggest(self, identifier: Str) -> Suggestion? {
+  claim (result is none) == (@project.find(identifier) is none)
+  claim if result is some(suggestion) and @project.find(identifier) is some(id) {
+    @is_match(suggestion.phrase, id)
+      and suggestion.needs_choice
+        == any other in 0..@project.size() { other != id and @is_match(suggestion.phrase, other) }
   }
+
+  id = try @project.find(identifier)
+  if @prepared.outcomes[id] is some(outcome) {
+    return @suggestion(id, @prepared.phrases.at(id), outcome)
+  }
+
+  var trial = Trial()
+  phrase = @index.shorten(id, edit trial)
+  @suggestion(id, phrase, @index.outcome_of(id, phrase))
+}
+
+inline fn Vocabulary.suggestion(self, id: Id, take phrase: Text, outcome: Outcome) -> Suggestion {
+  if outcome is :lost {
+    panic("a suggested phrase doesn't lead back to its identifier")
+  }
+
+  Suggestion { phrase, needs_choice: outcome is :among_others or not @index.groups.is_alone(id) }
 }

@@ -31,6 +31,8 @@ const most_batches = 8
 const least_batch_size = 4096
 
 pub fn Wording.new(identifiers: Texts, take lexicon: Lexicon) -> Wording {
+  claim result.size() == identifiers.size()
+
   size = max(identifiers.size().ceil_div(most_batches), least_batch_size)
   batches = parallel.filled_by(identifiers.size().ceil_div(size), k => {
     Batch(identifiers, k * size, min((k + 1) * size, identifiers.size()), lexicon)

@@ -1,0 +1,118 @@
+// Searches for the identifiers that a heard phrase stands for.
+
+part shortening
+
+import parallel
+import ./dictionary { Dictionary, Tries }
+import ./groups { Group, Groups }
+import ./lexicon { Word }
+import ./owners { Owners }
+import ./parts { Search }
+import ./phrase { Phrase }
+import ./project { Id }
+import ./sounds
+import ./wording { Wording }
+
+pub type Index {
+  pub readonly dictionary: Dictionary,
+  owners: Owners,
+  // How many identifiers have each word, which is what makes it rare or common.
+  owner_counts: List<u32>,
+  pub readonly groups: Groups,
+}
+  claim @groups.size() == @dictionary.wording.size()
+
+pub fn Index.new(take wording: Wording) -> Index {
+  claim identical(result.dictionary.wording, wording)
+
+  (tries, (owners, groups)) = parallel.both_complete(
+    () => Tries(wording),
+    () => parallel.both_complete(
+      () => Owners(wording),
+      () => Groups(sounds.alike(wording), wording.size()),
+    ),
+  )
+
+  dictionary = Dictionary(wording, tries)
+  owner_counts = parallel.filled_by(dictionary.forms.size, word => {
+    u32(parts.owner_count(dictionary, owners, Word(word)))
+  })
+
+  Index { dictionary, owners, owner_counts, groups }
+}
+
+// The number of identifiers.
+pub inline fn Index.size(self) -> Size { @groups.size() }
+
+// Returns the groups that a phrase matches. This is what the claims mean by a match, so it mustn't
+// depend on anything that was prepared, or on an earlier search's memory.
+pub simd fn Index.search(self, text: Str) -> List<Group> {
+  claim @groups.are_listed_once(result)
+
+  var phrase = Phrase(), search = Search(), found = List<Id>()
+  phrase.set_text(@dictionary, text)
+  @each_match(edit phrase, edit search, wants_all: true, id => {
+    @groups.prefetch(id)
+    found.push(id)
+    true
+  })
+
+  @groups.groups_of(found)
+}
+
+// What a phrase matches: just its identifier's group, that and others, or not that one.
+pub type Outcome = picks_out | among_others | lost
+
+pub spec fn Index.has_outcome(self, id: Int, text: Str, outcome: Outcome) -> Bool {
+  opaque
+
+  0 <= id < @size()
+    and @search(text) returns _
+    and (outcome is :lost) == not @search(text).has(@groups.group_of(id))
+    and (outcome is :picks_out) == (@search(text) == [@groups.group_of(id)])
+    and if outcome is :among_others {
+      any other in 0..@size() {
+        @groups.group_of(other) != @groups.group_of(id)
+          and @search(text).has(@groups.group_of(other))
+      }
+    }
+}
+
+pub fn Index.outcome_of(self, id: Id, text: Str) -> Outcome {
+  require id < @size()
+  claim @has_outcome(id, text, result)
+
+  groups = @search(text)
+  if not groups.has(@groups.group_of(id)) { return :lost }
+  if groups.size == 1 { return :picks_out }
+
+  prove groups[0] != groups[1]
+  :among_others
+}
+
+// Passes `visit` the identifiers that a phrase matches, maybe more than once, until it returns
+// false. It may leave out those that sound like one that it has passed.
+inline fn Index.each_match(
+  self,
+  edit phrase: Phrase,
+  edit search: Search,
+  wants_all: Bool,
+  visit: fn(Id) -> Bool,
+) {
+  size = phrase.size()
+  if size == 0 { return }
+
+  var is_said_in_full = false, goes_on = true
+  phrase.prefetch(@dictionary)
+  phrase.walk(@dictionary, @dictionary.wholes, form => form.in_wholes, 0, (end, prefix) => {
+    if end == size and @dictionary.wholes.first_value(prefix) is some(id) {
+      is_said_in_full = true
+      goes_on = goes_on and visit(Id(id))
+    }
+  })
+
+  // Saying all of an identifier wins, or nothing could pick out `parse` from `parse_header`.
+  if not is_said_in_full {
+    search.run(@dictionary, @owners, edit phrase, wants_all, visit)
+  }
+}

@@ -1,0 +1,57 @@
+// Finds a short phrase for an identifier, by trying phrases on the index itself.
+
+part of index
+
+// A phrase is shortened from at most this many of an identifier's words, since trying to drop each
+// one takes quadratic time. Only a run of encoded data is likely to have more.
+const most_words_tried = 32
+
+// The memory for trying phrases, which can be used again.
+pub type Trial { phrase: Phrase, search: Search, ranked: List<Size> = [], is_kept: List<Bool> = [] }
+
+pub fn Trial.new() -> Trial { Trial { phrase: Phrase(), search: Search() } }
+
+// Roughly how much work has been done in this memory.
+pub fn Trial.effort(self) -> Int { @phrase.effort + @search.effort }
+
+// Drops one word after another, worst first, if the rest still pick out the identifier's group.
+// The best word always stays, so that parse_v2 isn't called just "two". It tries phrases as word
+// numbers, so it's for `outcome_of` to say how the text that it returns is heard.
+pub fn Index.shorten(self, id: Id, edit trial: Trial) -> Text {
+  wording = @dictionary.wording
+  words = wording.words_in(id)
+  trial.is_kept.clear()
+  trial.is_kept.grow_to(words.size, true)
+  trial.ranked.clear()
+  for i in 0..words.size { trial.ranked.push(i) }
+  trial.ranked.sort_by(i => (Int(wording.ease_of(words[i])) << 32) + @owner_counts[words[i]])
+
+  if words.size > most_words_tried {
+    for i in trial.ranked[most_words_tried..] { trial.is_kept[i] = false }
+    if not @picks_out(id, edit trial) {
+      trial.is_kept.fill(true)
+      return wording.phrase(words, trial.is_kept)
+    }
+  }
+
+  for rank in reverse 1..min(words.size, most_words_tried) {
+    i = trial.ranked[rank]
+    trial.is_kept[i] = false
+    if not @picks_out(id, edit trial) { trial.is_kept[i] = true }
+  }
+
+  wording.phrase(words, trial.is_kept)
+}
+
+// Whether the words that are kept match the identifier's group, and no other.
+simd fn Index.picks_out(self, id: Id, edit trial: Trial) -> Bool {
+  trial.phrase.set_spoken(@dictionary, @dictionary.wording.words_in(id), trial.is_kept)
+  group = @groups.group_of(id)
+  var is_only_own = false
+  @each_match(edit trial.phrase, edit trial.search, wants_all: false, matched => {
+    is_only_own = matched == id or (group != id and @groups.group_of(matched) == group)
+    is_only_own
+  })
+
+  is_only_own
+}
