@@ -4,6 +4,7 @@ pub module
 
 import ./core/answer
 import ./core/lexicon
+import ./core/plain_scan
 import ./core/project
 import ./core/scanner
 import ./core/vocabulary
@@ -26,6 +27,7 @@ pub type Suggestion = vocabulary.Suggestion
 // Cuts an identifier into words, numbers and runs of underscores, which rejoin to its spelling.
 pub fn split(identifier: Str) -> List<Str> {
   claim result.join("") == identifier
+  claim result.map(piece => piece.bytes) == plain_scan.pieces(identifier, 0, identifier.size)
 
   scanner.split(identifier)
 }
