@@ -34,6 +34,7 @@ pub spec fn starts_piece(source: [u8], at: Int) -> Bool {
 // Where each identifier from `at` on starts and ends.
 pub spec fn identifiers(source: [u8], at: Int) -> [(Int, Int)] {
   decreases source.size - at
+  claim every (start, end) in result { at <= start < end <= source.size }
 
   if at >= source.size { return [] }
   if not is_in_identifier(source, at) { return identifiers(source, at + 1) }
@@ -43,7 +44,7 @@ pub spec fn identifiers(source: [u8], at: Int) -> [(Int, Int)] {
 
 pub spec fn identifier_end(source: [u8], at: Int) -> Int {
   decreases source.size - at
-  claim result >= at
+  claim at <= result <= max(at, source.size)
 
   if at < source.size and is_in_identifier(source, at) {
     identifier_end(source, at + 1)

@@ -1,10 +1,12 @@
 // Collects the identifiers of a project's files, and where each one is used.
 
+must only panic explicitly
+
 import parallel
 import ./names { Names, Query }
 import ./scanner { Scan, Span }
 import ./texts { Texts }
-import ./uses { FileUses, FoundUses, use_of }
+import ./uses { FileUses, FoundUses, OffsetBits, use_of }
 
 // A place between two bytes of a file. `file` is the number that `Project.add` returned.
 pub data Cursor { file: Size, offset: Size }
@@ -20,6 +22,8 @@ pub type Project {
   waiting_uses: Size = 0,
 }
   claim @names.are_distinct()
+  claim every file in @files { file.are_below(@names.size()) }
+  claim every found in @waiting { found.are_below(@names.size()) }
 
 const most_waiting_uses = 200_000
 
@@ -29,20 +33,24 @@ pub fn Project.new() -> Project { Project {} }
 pub fn Project.add(edit self, source: [u8]) -> ignorable Size {
   var found = FoundUses { parts: [], offset_bits: source.size.bit_width() }, start: Size = 0
   while start < source.size {
+    invariant found.offset_bits == source.size.bit_width() and found.are_below(@names.size())
+    invariant @names.are_distinct() and @names.size() >= (old @names).size()
+    decreases source.size - start
+
     // Most uses are of known identifiers, and any core can look those up.
     cuts = cuts_from(source, start)
     var parts = parallel.filled_by(cuts.size - 1, k => {
       scan_part(@names, source, Span { start: cuts[k], end: cuts[k + 1] }, found.offset_bits)
     })
 
-    for edit part in parts {
-      @names.add_all(source, edit part.unknown)
-      for i, query in part.unknown {
-        part.uses[part.positions[i]] = use_of(query.number, query.start, found.offset_bits)
-      }
+    spec known = @names.size()
+    for part in take parts {
+      invariant found.offset_bits == source.size.bit_width() and found.are_below(@names.size())
+      invariant @names.are_distinct() and @names.size() >= known
 
-      @waiting_uses += part.uses.size
-      found.parts.push(part.uses.take())
+      uses = finish_part(edit @names, source, part, found.offset_bits)
+      @waiting_uses = min(@waiting_uses + uses.size, most_waiting_uses + 1)
+      found.parts.push(uses)
     }
 
     start = cuts[cuts.size - 1]
@@ -63,6 +71,10 @@ const least_shared_size = 3 * 1024
 
 // Returns the bounds of the next round's parts. No identifier or number crosses one.
 fn cuts_from(source: [u8], start: Size) -> List<Size> {
+  require start < source.size
+  claim result.size > 1 and result[result.size - 1] > start
+  claim every k in 1..result.size { result[k - 1] <= result[k] <= source.size }
+
   size = min(source.size - start, round_size)
   count = if size < least_shared_size { 1 } else { size.ceil_div(part_size).round_up(4) }
   var cuts: List<Size> = [start]
@@ -77,8 +89,42 @@ fn cuts_from(source: [u8], start: Size) -> List<Size> {
 // The uses at `positions` are of `unknown` identifiers, and have yet to be filled in.
 data Part { uses: List<u64>, positions: List<Size>, unknown: List<Query> }
 
-simd fn scan_part(names: Names, source: [u8], part: Span, offset_bits: Int) -> Part {
-  claim every query in result.unknown { query.is_in(source) }
+spec fn Part.is_from(self, source: [u8], known: Int, offset_bits: OffsetBits) -> Bool {
+  @unknown.size == @positions.size
+    and (every query in @unknown { query.is_in(source) })
+    and (every i in @positions { i < @uses.size })
+    and every i, use in @uses { use >> offset_bits < known or @positions.has(i) }
+}
+
+// Adds a part's unknown identifiers, and returns all of its uses.
+fn finish_part(
+  edit names: Names,
+  source: [u8],
+  take part: Part,
+  offset_bits: OffsetBits,
+) -> List<u64> {
+  proved require part.is_from(source, names.size(), offset_bits) and source.size >> offset_bits == 0
+  claim every use in result { use >> offset_bits < names.size() }
+  claim names.size() >= (old names).size()
+    and if (old names).are_distinct() { names.are_distinct() }
+
+  names.add_all(source, edit part.unknown)
+  for i, query in part.unknown {
+    invariant every k, use in part.uses {
+      use >> offset_bits < names.size()
+        or any j in i..part.positions.size { part.positions[j] == k }
+    }
+
+    part.uses[part.positions[i]] = use_of(query.number, query.start, offset_bits)
+  }
+
+  take part.uses
+}
+
+simd fn scan_part(names: Names, source: [u8], part: Span, offset_bits: OffsetBits) -> Part {
+  require part.start <= part.end <= source.size
+  proved require source.size >> offset_bits == 0
+  claim result.is_from(source, names.size(), offset_bits)
 
   scan = Scan(source[part.start..part.end])
   var queries = List<Query>()
@@ -97,10 +143,15 @@ simd fn scan_part(names: Names, source: [u8], part: Span, offset_bits: Int) -> P
 
 // Indexes the files that are waiting. `each_count` and `distance` need that to be done first.
 internal fn Project.index_files(edit self) {
-  @files.append(parallel.map(@waiting, found => FileUses(found)))
+  claim @is_indexed() and identical(@spellings(), (old self).spellings())
+
+  id_count = @size()
+  @files.append(parallel.map(@waiting, found => FileUses(found, id_count)))
   @waiting.clear()
   @waiting_uses = 0
 }
+
+internal inline fn Project.is_indexed(self) -> Bool { @waiting.is_empty() }
 
 // The number of different identifiers.
 pub fn Project.size(self) -> Size { @names.size() }
@@ -131,6 +182,9 @@ internal inline fn Project.file_count(self) -> Size { @files.size + @waiting.siz
 
 // Passes `visit` each identifier that a file uses, and how many times it does.
 internal inline fn Project.each_count(self, file: Size, visit: fn(Id, Size)) {
+  require @is_indexed() and file < @file_count()
+
+  prove @files[file].are_below(@size())
   @files[file].each_count(visit)
 }
 
@@ -138,7 +192,7 @@ internal inline fn Project.each_count(self, file: Size, visit: fn(Id, Size)) {
 // file, which is 0 if they touch. Returns none if that file doesn't use it. `place` is as in
 // `FileUses.distance`.
 internal fn Project.distance(self, id: Id, cursor: Cursor, edit place: Size) -> Size? {
-  require @waiting.is_empty()
+  require @is_indexed() and id < @size()
 
   (try @files.get(cursor.file)).distance(id, @spelling(id).size, cursor.offset, edit place)
 }
@@ -147,4 +201,9 @@ internal inline fn Project.prefetch_spelling(self, id: Id) { @names.texts.starts
 
 // Starts loading what `distance` reads first, and then what it reads next.
 internal inline fn Project.prefetch_file(self, file: Size) { @files.prefetch(file) }
-internal inline fn Project.prefetch_uses(self, file: Size) { @files[file].prefetch() }
+
+internal inline fn Project.prefetch_uses(self, file: Size) {
+  require @is_indexed() and file < @file_count()
+
+  @files[file].prefetch()
+}

@@ -2,6 +2,7 @@
 
 must only panic explicitly
 
+import ./limits { too_large }
 import ./texts { Texts }
 
 // A slot is 0 if it's empty. Otherwise it has one more than a number, and some of the number's hash
@@ -18,7 +19,7 @@ pub type Slots { items: List<u32>, pub readonly limit: Size = 0 }
 pub fn Slots.new(limit: Size) -> Slots {
   claim result.limit == 0 and result.has_room_for(limit)
 
-  if limit >= 1 << 31 { panic("a table can't number 2^31 names") }
+  if limit >= 1 << 31 { too_large() }
   Slots { items: List.filled(max(2 << limit.bit_width(), 16), 0) }
 }
 

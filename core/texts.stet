@@ -1,5 +1,7 @@
 // A list of texts in one buffer.
 
+must only panic explicitly
+
 import sorted/numbers
 
 pub type Texts {
@@ -71,37 +73,60 @@ pub fn Texts.shrink_to_fit(edit self) {
   @starts.shrink_to_fit()
 }
 
-// The items in `low..high` agree in their first `depth` bytes.
-data Tie { low: Size, high: Size, depth: Size }
+// The items in `low..high` agree in the bytes that have been read so far.
+data Tie { low: Size, high: Size } where low <= high
 
 // Returns the texts' positions, in order of their bytes. Equal texts keep their order. None may
 // have a zero byte.
 pub fn Texts.sorted_positions(self) -> List<u64> {
+  claim result.size == @size() and every position in result { position < @size() }
+
   // An item has a position in its low bits, and the text's next few bytes above those.
   step = (64 - @size().bit_width()) / 8
   low_bits = u64.max_value() >> (4 * step) >> (4 * step)
+  prove 1 <= step <= 8 and @size() <= low_bits + 1
+  prove every i in 0..@size() { u64(i) & low_bits == u64(i) }
   var items = List.filled_by(@size(), i => u64(i))
-  var ties: List<Tie> = [Tie { low: 0, high: @size(), depth: 0 }]
-  while ties.pop() is some(Tie { low, high, depth }) {
-    edit tied = items[low..high]
-    for edit item in tied {
-      text = @bytes_at(Size(item & low_bits))
-      item = (text[depth..].load_le64_padded().swap_bytes() & ~low_bits) | (item & low_bits)
-    }
+  var ties: List<Tie> = [Tie { low: 0, high: @size() }]
+  for depth in 0..=@joined.size by step {
+    invariant items.size == @size() and every item in items { item & low_bits < @size() }
+    invariant every tie in ties { tie.high <= items.size }
 
-    numbers.sort_u64s(edit tied)
-    var first = 0
-    for i in 1..=tied.size {
-      if i < tied.size and (tied[i] ^ tied[first]) <= low_bits { continue }
-      goes_on = ((tied[first] >> (64 - 8 * step)) & 0xff) != 0
-      if i - first > 1 and goes_on {
-        ties.push(Tie { low: low + first, high: low + i, depth: depth + step })
+    if ties.is_empty() { break }
+    for tie in ties.take() {
+      invariant items.size == @size() and every item in items { item & low_bits < @size() }
+      invariant every later in ties { later.high <= items.size }
+
+      edit tied = items[tie.low..tie.high]
+      @sort_by_head(edit tied, depth, low_bits)
+      var first = 0
+      for i in 1..=tied.size {
+        invariant every later in ties { later.high <= @size() }
+
+        if i < tied.size and (tied[i] ^ tied[first]) <= low_bits { continue }
+        goes_on = ((tied[first] >> (64 - 8 * step)) & 0xff) != 0
+        if i - first > 1 and goes_on { ties.push(Tie { low: tie.low + first, high: tie.low + i }) }
+        first = i
       }
-
-      first = i
     }
   }
 
-  for edit item in items { item &= low_bits }
-  items
+  items.map(item => item & low_bits)
+}
+
+// Puts each text's bytes from `depth` on above the `low_bits` of its item, and sorts the items.
+inline fn Texts.sort_by_head(self, edit items: [u64], depth: Size, low_bits: u64) {
+  proved require every item in items { item & low_bits < @size() }
+  claim every item in items { item & low_bits < @size() }
+
+  for edit item in items {
+    invariant every each in items { each & low_bits < @size() }
+
+    text = @bytes_at(Size(item & low_bits))
+    head = text[min(depth, text.size)..].load_le64_padded().swap_bytes()
+    prove ((head & ~low_bits) | (item & low_bits)) & low_bits == item & low_bits by bits
+    item = (head & ~low_bits) | (item & low_bits)
+  }
+
+  numbers.sort_u64s(edit items)
 }

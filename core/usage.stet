@@ -1,7 +1,10 @@
 // Sums up how much each identifier is used and where, which is what a choice is ordered by.
 
+must only panic explicitly
+
 import sorted/numbers
 import ./answer { Match, identifiers_of }
+import ./limits { too_large }
 import ./project { Cursor, Id, Project }
 
 data Summary {
@@ -14,14 +17,23 @@ data Summary {
 
 pub type Usage { summaries: List<Summary>, files_per_region: Size }
 
+pub spec fn Usage.is_for(self, project: Project) -> Bool {
+  project.is_indexed()
+    and @summaries.size == project.size()
+    and @files_per_region == project.file_count() / 32 + 1
+}
+
 pub fn Usage.new(project: Project) -> Usage {
+  require project.is_indexed()
+  claim result.is_for(project)
+
   files_per_region = project.file_count() / 32 + 1
   var summaries = List.filled(project.size(), Summary { rank: 0, regions: 0 })
-  var counts = List.filled(project.size(), 0)
+  var counts = List<Size>.filled(project.size(), 0)
   for file in 0..project.file_count() {
     region = u32(1) << (file / files_per_region)
     project.each_count(file, (id, count) => {
-      counts[id] += count
+      counts[id] = Size.of(counts[id] + count) else too_large()
       summaries[id].regions |= region
     })
   }
@@ -29,9 +41,13 @@ pub fn Usage.new(project: Project) -> Usage {
   // Each count is turned into a key that sorts by most uses, and then by place in `order`.
   order = project.spellings().sorted_positions()
   (most, bits) = (counts.max() else 0, order.size.bit_width())
-  for place, id in order { counts[Int(id)] = ((most - counts[Int(id)]) << bits) | place }
-  numbers.sort_ints(edit counts)
-  for rank, key in counts {
+  if most > Int.max_value() >> bits { too_large() }
+  var keys =
+    List.filled_by(order.size, place => ((most - counts[Int(order[place])]) << bits) | place)
+  prove every key in keys { 0 <= key & ((1 << bits) - 1) < order.size }
+  numbers.sort_ints(edit keys)
+  prove every key in keys { 0 <= key & ((1 << bits) - 1) < order.size }
+  for rank, key in keys {
     summaries[Int(order[key & ((1 << bits) - 1)])].rank = u32(rank)
   }
 
@@ -42,8 +58,11 @@ pub fn Usage.new(project: Project) -> Usage {
 // starts loading what the next one reads.
 pub fn Usage.describe(self, project: Project, ids: [Id], cursor: Cursor?) -> List<Match> {
   from project
+  proved require @is_for(project) and ids.all_distinct(id => id)
+  proved require every id in ids { id < project.size() }
   claim is_permutation(identifiers_of(result), ids.map(id => project.spellings().text(id)))
 
+  proof pigeonhole_in_range(ids, id => id, 0, project.size())
   var region: u32 = 0
   if cursor is some(at) and at.file < project.file_count() {
     region = u32(1) << (at.file / @files_per_region)

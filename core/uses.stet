@@ -1,13 +1,26 @@
 // Keeps where each identifier is used in one file.
 
+must only panic explicitly
+
 import sorted/numbers
+import ./limits { too_large }
 import ./packed { Packed }
 
+pub type OffsetBits = Int where 0 <= it <= 56
+
 // A file's uses as they were found. `offset_bits` is enough for any offset in it.
-pub data FoundUses { parts: List<List<u64>>, offset_bits: Int }
+pub data FoundUses { parts: List<List<u64>>, offset_bits: OffsetBits }
+
+pub spec fn FoundUses.are_below(self, id_count: Int) -> Bool {
+  every part in @parts, use in part { use >> @offset_bits < id_count }
+}
 
 // Puts a use in one number, so that uses sort by identifier and then by offset.
-pub inline fn use_of(id: Size, offset: Size, offset_bits: Int) -> u64 {
+pub inline fn use_of(id: Size, offset: Size, offset_bits: OffsetBits) -> u64 {
+  proved require offset >> offset_bits == 0
+  claim result >> offset_bits == id
+
+  if u64(id) > u64.max_value() >> offset_bits { too_large() }
   (u64(id) << offset_bits) | u64(offset)
 }
 
@@ -18,25 +31,41 @@ pub type FileUses {
   firsts: Packed,
   offsets: Packed,
 }
+  claim @firsts.size == @ids.size + 1
+  claim every i in 0..@ids.size { @firsts.numbers[i] < @firsts.numbers[i + 1] <= @offsets.size }
 
-pub fn FileUses.new(found: FoundUses) -> FileUses {
+pub spec fn FileUses.are_below(self, id_count: Int) -> Bool {
+  every id in @ids.numbers { id < id_count }
+}
+
+// `id_count` is the number of identifiers in the project.
+pub fn FileUses.new(found: FoundUses, id_count: Size) -> FileUses {
+  proved require found.are_below(id_count)
+  claim result.are_below(id_count)
+
   bits = found.offset_bits
   var uses = found.parts.flatten()
+  prove every use in uses { use >> bits < id_count }
   numbers.sort_u64s(edit uses)
+  prove every use in uses { use >> bits < id_count }
 
-  var firsts = List<Size>.filled(uses.size + 1, 0), count = 0, previous = u64.max_value()
+  var firsts = List<Size>.filled(uses.size + 1, 0), count: Size = 0, previous = u64.max_value()
   for i, use in uses {
+    invariant count <= i and every k in 0..count { firsts[k] < i }
+    invariant every k in 1..count { firsts[k - 1] < firsts[k] }
+
     firsts[count] = i
     count += Int((use >> bits) != previous)
     previous = use >> bits
   }
 
   firsts[count] = uses.size
+  firsts.truncate(count + 1)
   offset_mask = (u64(1) << bits) - 1
   FileUses {
-    ids: Packed(count, Size((uses.last() else 0) >> bits), i => Size(uses[firsts[i]] >> bits)),
-    firsts: Packed(count + 1, uses.size, i => firsts[i]),
-    offsets: Packed(uses.size, Size(offset_mask), i => Size(uses[i] & offset_mask)),
+    ids: Packed(List.filled_by(count, i => Size(uses[firsts[i]] >> bits)), id_count),
+    firsts: Packed(firsts, uses.size),
+    offsets: Packed(uses.map(use => Size(use & offset_mask)), Size(offset_mask)),
   }
 }
 
@@ -50,7 +79,7 @@ pub inline fn FileUses.each_count(self, visit: fn(Size, Size)) {
 // 0, and remembers where a search ended, which shortens the next if it's for a higher number.
 pub fn FileUses.distance(self, id: Size, size: Size, offset: Size, edit place: Size) -> Size? {
   if @ids.size == 0 { return none }
-  if @ids.at(place) > id { place = 0 }
+  if place >= @ids.size or @ids.at(place) > id { place = 0 }
 
   // The numbers all differ, so it can't be more places on than it's higher.
   place = @ids.last_up_to(place, min(place + max(id - @ids.at(place), 0) + 1, @ids.size), id)

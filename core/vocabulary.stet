@@ -18,7 +18,7 @@ pub type Vocabulary {
   usage: Usage,
   prepared: Prepared,
 }
-  claim @index.size() == @project.size()
+  claim @index.size() == @project.size() and @usage.is_for(@project)
   // Each outcome that was prepared is what a search would find.
   claim @prepared.agrees_with(@index)
 

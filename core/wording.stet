@@ -47,13 +47,16 @@ pub fn Wording.new(identifiers: Texts, take lexicon: Lexicon) -> Wording {
     for edit word in words.last_items(batch.words.size) { word = numbers[word] }
   }
 
-  firsts = Packed(identifiers.size() + 1, words.size, id => {
-    if id == identifiers.size() {
-      words.size
-    } else {
-      bases[id / size] + batches[id / size].firsts[id % size]
-    }
-  })
+  firsts = Packed(
+    List.filled_by(identifiers.size() + 1, id => {
+      if id == identifiers.size() {
+        words.size
+      } else {
+        bases[id / size] + batches[id / size].firsts[id % size]
+      }
+    }),
+    words.size,
+  )
 
   words.grow_by(window_size, 0)
   eases = List.filled_by(names.size(), word => {
