@@ -5,7 +5,7 @@ part shortening
 import parallel
 import ./dictionary { Dictionary, Tries }
 import ./groups { Group, Groups }
-import ./lexicon { Word }
+import ./lexicon { Word, are_below }
 import ./owners { Owners }
 import ./parts { Search }
 import ./phrase { Phrase }

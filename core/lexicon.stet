@@ -1,5 +1,7 @@
 // Knows how written words are said, and how heard words may be written.
 
+must only panic explicitly
+
 import graph { UnionFind }
 import ./names { Names }
 import ./texts { Texts }
@@ -17,6 +19,35 @@ pub type Lexicon {
   internal readonly keys: Trie,
   digit_names: List<Word>,
   internal readonly underscore: Word,
+}
+  claim are_entries_of(@entries, @names) and have_sounds(@entries)
+  claim @digit_names.size == 10 and are_below(@digit_names + [@underscore], @names.size())
+
+internal spec fn are_below(words: [Word], count: Int) -> Bool {
+  every word in words { word < count }
+}
+
+// Whether each name has an entry, and the entries mention no other words.
+spec fn are_entries_of(entries: [Entry], names: Names) -> Bool {
+  entries.size == names.size() and every entry in entries { entry.is_below(entries.size) }
+}
+
+spec fn Entry.is_below(self, count: Int) -> Bool {
+  @sound < count
+    and are_below(@spellings, count)
+    and are_below(@reading, count)
+    and every compound in @compounds { compound.word < count }
+}
+
+// Whether a word that has no sound-alikes stands for itself, and for no other word.
+spec fn have_sounds(entries: [Entry]) -> Bool {
+  every word, entry in entries {
+    if entry.has_sound_alikes {
+      entries.get(entry.sound) is some(sound) and sound.has_sound_alikes
+    } else {
+      entry.sound == word
+    }
+  }
 }
 
 data Entry {
@@ -53,7 +84,8 @@ pub fn Lexicon.new(abbreviations: [(Text, Text)] = [], sound_alikes: [List<Text>
     lists.add_abbreviation(entry_words(short), entry_words(expansion))
   }
 
-  digit_names = List.filled_by(10, digit => lists.add(number_name(digit)))
+  var digit_names = List<Word>()
+  for digit in 0..10 { digit_names.push(lists.add(number_name(digit))) }
   underscore = lists.add("underscore")
   keys = lists.keys()
   Lists { names, entries } = take lists
@@ -68,21 +100,36 @@ fn entry_words(entry: Str) -> List<Text> {
 
 // A lexicon that's being built.
 type Lists { names: Names = Names(), entries: List<Entry> = [] }
+  claim are_entries_of(@entries, @names) and have_sounds(@entries)
 
 fn Lists.add(edit self, name: Str) -> Word {
+  claim result < @entries.size and @entries.size >= old @entries.size
+
   word = Word(@names.add(name))
   if word == @entries.size { @entries.push(Entry { sound: word }) }
   word
 }
 
+fn Lists.add_all(edit self, names: [Text]) -> List<Word> {
+  claim result.size == names.size and are_below(result, @entries.size)
+  claim @entries.size >= old @entries.size
+
+  var words = List<Word>()
+  for name in names { words.push(@add(name)) }
+  words
+}
+
 fn Lists.add_sound_alikes(edit self, groups: [List<Text>]) {
   var sets = UnionFind.new()
   for group in groups {
-    members = group.map(entry => @add(entry_words(entry).join("")))
+    members = @add_all(group.map(entry => entry_words(entry).join("")))
     for member in members { _ = sets.union(members[0], member) }
   }
 
   for word in 0..@entries.size {
+    invariant are_entries_of(@entries, @names) and have_sounds(@entries)
+    invariant every earlier in 0..word { @entries[earlier].has_sound_alikes }
+
     sound = sets.find(word)
     @entries[word].sound = Word(sound)
     @entries[word].has_sound_alikes = true
@@ -94,7 +141,7 @@ fn Lists.add_sound_alikes(edit self, groups: [List<Text>]) {
 // word, and the other is for those that have the same letters, as "file name" and "filename" do.
 fn Lists.add_abbreviation(edit self, pieces: [Text], expansion: [Text]) {
   short = @add(pieces.join(""))
-  reading = expansion.map(word => @add(word))
+  reading = @add_all(expansion)
   by_sounds = reading.map(word => copy @names.at(@entries[word].sound)).join(" ")
   for key in [@add(by_sounds), @add(expansion.join(""))] {
     @entries[@entries[key].sound].spellings.push_unique(short)
@@ -102,7 +149,7 @@ fn Lists.add_abbreviation(edit self, pieces: [Text], expansion: [Text]) {
 
   if @entries[short].reading.is_empty() { @entries[short].reading = reading }
   if pieces.size > 1 {
-    compound = Compound { word: short, pieces: pieces.map(piece => @add(piece)) }
+    compound = Compound { word: short, pieces: @add_all(pieces) }
     @entries[compound.pieces[0]].compounds.push_unique(compound)
   }
 }
@@ -133,30 +180,45 @@ fn number_name(n: Int) -> Text {
 }
 
 internal inline fn Lexicon.sound_of(self, word: Word) -> Word {
+  claim result == word or (result < @names.size() and @has_sound_alikes(word))
+  claim @has_sound_alikes(result) == @has_sound_alikes(word)
+
   if @entries.get(word) is some(entry) { entry.sound } else { word }
 }
 
 internal inline fn Lexicon.has_sound_alikes(self, word: Word) -> Bool {
+  claim if result { word < @names.size() }
+
   @entries.get(word) is some(entry) and entry.has_sound_alikes
 }
 
 // Returns the words that the lists say can be written for a word or a key.
 internal inline fn Lexicon.spellings_of(self, word: Word) -> [Word] {
+  claim are_below(result, @names.size())
+
   if @entries.get(word) is some(entry) { @entries[entry.sound].spellings } else { [] }
 }
 
 // Returns the words that an abbreviation is read out as. Any other word has none.
 internal inline fn Lexicon.reading_of(self, word: Word) -> [Word] {
+  claim are_below(result, @names.size())
+
   if @entries.get(word) is some(entry) { entry.reading } else { [] }
 }
 
-internal inline fn Lexicon.digit_name(self, digit: u8) -> Word { @digit_names[digit - '0'] }
+internal inline fn Lexicon.digit_name(self, digit: u8) -> Word {
+  require '0' <= digit <= '9'
+  claim result < @names.size()
+
+  @digit_names[digit - '0']
+}
 
 // Returns the longest abbreviation that `pieces` begin with, or else the first of them, and how
 // many of them it takes.
 internal inline fn Lexicon.first_word(self, pieces: [Word]) -> (Word, Int) {
   require pieces.size > 0
   claim 1 <= result.1 <= pieces.size
+  claim result.0 == pieces[0] or result.0 < @names.size()
 
   var word = pieces[0], size = 1
   if @entries.get(word) is some(entry) {

@@ -19,7 +19,9 @@ fn said(identifier: Str) -> Text {
   var identifiers = Texts()
   identifiers.push(identifier)
   wording = Wording(identifiers, sample())
-  wording.phrase(wording.words_in(0), wording.words_in(0).map(_ => true))
+  var spoken = List<Word>()
+  for word in wording.words_in(0) { wording.speak(word, edit spoken) }
+  wording.phrase(spoken)
 }
 
 test said {

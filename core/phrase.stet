@@ -1,7 +1,7 @@
 // Lists the ways in which a heard phrase could be written, and looks them up.
 
 import ./dictionary { Dictionary, Form }
-import ./lexicon { Word }
+import ./lexicon { Word, are_below }
 import ./trie { Prefix, Trie, dead_end }
 import ./words { words_of }
 
@@ -67,20 +67,18 @@ pub fn Phrase.set_text(edit self, dictionary: Dictionary, text: Str) {
   @spell(dictionary)
 }
 
-// Sets it to what would be heard of `wording.phrase(written, is_kept)`.
-pub fn Phrase.set_spoken(edit self, dictionary: Dictionary, written: [Word], is_kept: [Bool]) {
+// Sets it to what would be heard of `wording.phrase(spoken)`.
+pub fn Phrase.set_spoken(edit self, dictionary: Dictionary, spoken: [Word]) {
+  proved require are_below(spoken, dictionary.wording.names.size())
+
   @clear()
-  for i, word in written {
-    if is_kept[i] {
-      dictionary.wording.speak(word, spoken => @heard.push(spoken))
-    }
-  }
+  for word in spoken { @heard.push(word) }
 
   // Folding can change the case or kind of other letters, and so how their words are split again.
   if @heard.all(word => dictionary.forms[word].is_ascii) {
     @spell(dictionary)
   } else {
-    @set_text(dictionary, dictionary.wording.phrase(written, is_kept))
+    @set_text(dictionary, dictionary.wording.phrase(spoken))
   }
 }
 

@@ -7,7 +7,13 @@ part of index
 const most_words_tried = 32
 
 // The memory for trying phrases, which can be used again.
-pub type Trial { phrase: Phrase, search: Search, ranked: List<Size> = [], is_kept: List<Bool> = [] }
+pub type Trial {
+  phrase: Phrase,
+  search: Search,
+  ranked: List<Size> = [],
+  is_kept: List<Bool> = [],
+  spoken: List<Word> = [],
+}
 
 pub fn Trial.new() -> Trial { Trial { phrase: Phrase(), search: Search() } }
 
@@ -30,7 +36,7 @@ pub fn Index.shorten(self, id: Id, edit trial: Trial) -> Text {
     for i in trial.ranked[most_words_tried..] { trial.is_kept[i] = false }
     if not @picks_out(id, edit trial) {
       trial.is_kept.fill(true)
-      return wording.phrase(words, trial.is_kept)
+      return @kept_phrase(id, edit trial)
     }
   }
 
@@ -40,12 +46,28 @@ pub fn Index.shorten(self, id: Id, edit trial: Trial) -> Text {
     if not @picks_out(id, edit trial) { trial.is_kept[i] = true }
   }
 
-  wording.phrase(words, trial.is_kept)
+  @kept_phrase(id, edit trial)
+}
+
+fn Index.kept_phrase(self, id: Id, edit trial: Trial) -> Text {
+  @speak_kept(id, trial.is_kept, edit trial.spoken)
+  @dictionary.wording.phrase(trial.spoken)
+}
+
+// Sets `spoken` to what's said for those of an identifier's words that are kept.
+inline fn Index.speak_kept(self, id: Id, is_kept: [Bool], edit spoken: List<Word>) {
+  claim are_below(spoken, @dictionary.wording.names.size())
+
+  spoken.clear()
+  for i, word in @dictionary.wording.words_in(id) {
+    if is_kept[i] { @dictionary.wording.speak(word, edit spoken) }
+  }
 }
 
 // Whether the words that are kept match the identifier's group, and no other.
 simd fn Index.picks_out(self, id: Id, edit trial: Trial) -> Bool {
-  trial.phrase.set_spoken(@dictionary, @dictionary.wording.words_in(id), trial.is_kept)
+  @speak_kept(id, trial.is_kept, edit trial.spoken)
+  trial.phrase.set_spoken(@dictionary, trial.spoken)
   group = @groups.group_of(id)
   var is_only_own = false
   @each_match(edit trial.phrase, edit trial.search, wants_all: false, matched => {

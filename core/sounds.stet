@@ -58,7 +58,7 @@ fn hashed_keys(wording: Wording, key_bits: u64) -> List<u64> {
   for owner in 0..wording.size() {
     written = wording.words_in(owner)
     spoken.clear()
-    for word in written { wording.speak(word, said => spoken.push(said)) }
+    for word in written { wording.speak(word, edit spoken) }
     for is_spoken in [false, true] {
       if is_spoken and spoken[..] == written { break }
 
@@ -135,7 +135,9 @@ fn write_key(wording: Wording, key: Key, edit text: Text) {
 
   for word in wording.words_in(key.owner) {
     if key.is_spoken {
-      wording.speak(word, said => write_word(wording, key, said, edit text))
+      var spoken = List<Word>()
+      wording.speak(word, edit spoken)
+      for said in spoken { write_word(wording, key, said, edit text) }
     } else {
       write_word(wording, key, word, edit text)
     }

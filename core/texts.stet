@@ -14,6 +14,7 @@ pub type Texts {
   claim every i in 1..@starts.size {
     @starts[i - 1] < @starts[i] <= @joined.size and @joined[@starts[i] - 1] == ' '
   }
+  claim every i in 0..@starts.size, j in 0..i { @starts[j] < @starts[i] }
 
 pub fn Texts.new() -> Texts { Texts {} }
 

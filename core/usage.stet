@@ -33,6 +33,8 @@ pub fn Usage.new(project: Project) -> Usage {
   for file in 0..project.file_count() {
     region = u32(1) << (file / files_per_region)
     project.each_count(file, (id, count) => {
+      invariant counts.size == project.size() and summaries.size == project.size()
+
       counts[id] = Size.of(counts[id] + count) else too_large()
       summaries[id].regions |= region
     })

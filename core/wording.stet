@@ -1,7 +1,10 @@
 // Cuts each of a project's identifiers into numbered words, and says them.
 
+must only panic explicitly
+
 import parallel
-import ./lexicon { Lexicon, Word }
+import ./lexicon { Lexicon, Word, are_below }
+import ./limits { too_large }
 import ./names { Names }
 import ./packed { Packed }
 import ./project { Id }
@@ -23,6 +26,17 @@ pub type Wording {
   // Where each identifier's words begin, and then where the last one's end.
   firsts: Packed,
 }
+  claim @names.size() >= @lexicon.names.size() and are_below(@words, @names.size())
+  claim 0 < @firsts.size <= (1 << 31) + 1 and are_firsts(@firsts.numbers, @words.size - window_size)
+  claim @eases.size == @names.size() and every word, ease in @eases {
+    if ease is :number { @names.texts.text(word).all(byte => byte.is_digit()) }
+  }
+
+// Whether each identifier has at least one word, and none is past `end`.
+spec fn are_firsts(firsts: [Size], end: Int) -> Bool {
+  (every first in firsts { first <= end })
+    and every i in 1..firsts.size { firsts[i - 1] < firsts[i] }
+}
 
 pub const window_size = 16
 
@@ -31,6 +45,7 @@ const most_batches = 8
 const least_batch_size = 4096
 
 pub fn Wording.new(identifiers: Texts, take lexicon: Lexicon) -> Wording {
+  proved require identifiers.size() <= 1 << 31
   claim result.size() == identifiers.size()
 
   size = max(identifiers.size().ceil_div(most_batches), least_batch_size)
@@ -38,43 +53,59 @@ pub fn Wording.new(identifiers: Texts, take lexicon: Lexicon) -> Wording {
     Batch(identifiers, k * size, min((k + 1) * size, identifiers.size()), lexicon)
   })
 
-  var names = copy lexicon.names, words = List<Word>(), bases = List<Size>()
-  words.reserve_exact(batches.sum(batch => batch.words.size) + window_size)
-  for batch in batches {
-    bases.push(words.size)
-    numbers = List.filled_by(batch.names.size(), word => Word(names.add(batch.names.at(word))))
-    words.extend(batch.words)
-    for edit word in words.last_items(batch.words.size) { word = numbers[word] }
+  var names = copy lexicon.names, words = List<Word>(), firsts: List<Size> = [0]
+  words.reserve_exact(
+    (Size.of(batches.sum(batch => i128(batch.words.size)) + window_size) else too_large())
+  )
+  firsts.reserve_exact(identifiers.size())
+  for k, batch in batches {
+    invariant names.size() >= lexicon.names.size() and are_below(words, names.size())
+    invariant firsts.size == min(k * size, identifiers.size()) + 1
+    invariant are_firsts(firsts, words.size) and firsts[firsts.size - 1] == words.size
+
+    numbers = numbers_in(edit names, batch.names)
+    base = words.size
+    for word in batch.words { words.push(numbers[word]) }
+    for end in batch.ends { firsts.push(base + end) }
   }
 
-  firsts = Packed(
-    List.filled_by(identifiers.size() + 1, id => {
-      if id == identifiers.size() {
-        words.size
-      } else {
-        bases[id / size] + batches[id / size].firsts[id % size]
-      }
-    }),
-    words.size,
-  )
-
+  packed_firsts = Packed(firsts, words.size)
   words.grow_by(window_size, 0)
   eases = List.filled_by(names.size(), word => {
     ease_of(names.at(word), is_abbreviation: not lexicon.reading_of(Word(word)).is_empty())
   })
 
-  Wording { lexicon, names, eases, words, firsts }
+  Wording { lexicon, names, eases, words, firsts: packed_firsts }
 }
 
-type Batch { names: Names, words: List<Word> = [], firsts: List<Size> = [] }
+// Adds `more` to `names`, and returns the number that each has there.
+fn numbers_in(edit names: Names, more: Names) -> List<Word> {
+  claim names.size() >= (old names).size()
+  claim result.size == more.size() and are_below(result, names.size())
+
+  var numbers = List<Word>()
+  numbers.reserve_exact(more.size())
+  for word in 0..more.size() { numbers.push(Word(names.add(more.at(word)))) }
+  numbers
+}
+
+// `ends` has where each identifier's words end.
+type Batch { names: Names, words: List<Word> = [], ends: List<Size> = [] }
+  claim are_below(@words, @names.size())
+  claim are_firsts([0] + @ends, @words.size) and (@ends.last() else 0) == @words.size
 
 fn Batch.new(identifiers: Texts, low: Id, high: Id, lexicon: Lexicon) -> Batch {
+  require low <= high <= identifiers.size()
+  claim result.ends.size == high - low
+
   var batch = Batch { names: lexicon.names }, pieces = List<Word>()
   base = identifiers.starts[low]
   text = identifiers.joined[base..identifiers.starts[high]]
   scan = Scan(text)
   lowered = text.lower_ascii()
   for id in low..high {
+    invariant batch.ends.size == id - low and batch.names.size() >= lexicon.names.size()
+
     pieces.clear()
     var at: Size = identifiers.starts[id] - base
     end = identifiers.starts[id + 1] - 1 - base
@@ -85,7 +116,7 @@ fn Batch.new(identifiers: Texts, low: Id, high: Id, lexicon: Lexicon) -> Batch {
         at = next
       }
     } else {
-      for word in words_of(text[at..end]) { pieces.push(Word(batch.names.add(word))) }
+      for word in words_of(identifiers.at(id)) { pieces.push(Word(batch.names.add(word))) }
     }
 
     batch.add(pieces, lexicon)
@@ -96,7 +127,9 @@ fn Batch.new(identifiers: Texts, low: Id, high: Id, lexicon: Lexicon) -> Batch {
 
 // Adds the next identifier. It always gets at least one word.
 inline fn Batch.add(edit self, pieces: [Word], lexicon: Lexicon) {
-  @firsts.push(@words.size)
+  proved require are_below(pieces, @names.size()) and @names.size() >= lexicon.names.size()
+  claim @ends.size == old @ends.size + 1 and identical(@names, old @names)
+
   if pieces.is_empty() { @words.push(lexicon.underscore) }
 
   var at = 0
@@ -105,11 +138,15 @@ inline fn Batch.add(edit self, pieces: [Word], lexicon: Lexicon) {
     @words.push(word)
     at += size
   }
+
+  @ends.push(@words.size)
 }
 
 const consonants = ascii_set("bcdfghjklmnpqrstvwxz")
 
 fn ease_of(word: Str, is_abbreviation: Bool) -> Ease {
+  claim if result is :number { word.bytes.all(byte => byte.is_digit()) }
+
   if word.bytes.all(byte => byte.is_digit()) { return :number }
   if is_abbreviation { return :easy }
   if word.size == 1 or word.bytes.skip(0, consonants) == word.size { :spelled_out } else { :easy }
@@ -121,39 +158,72 @@ pub inline fn Wording.size(self) -> Size { @firsts.size - 1 }
 // The number of words in all of them.
 pub inline fn Wording.word_count(self) -> Size { @firsts.at(@size()) }
 
+pub spec fn Wording.written(self, id: Int) -> [Word] {
+  opaque
+
+  claim if 0 <= id < @size() { 0 < result.size <= 1 << 48 }
+  claim are_below(result, @names.size())
+
+  if 0 <= id < @size() { @words[@firsts.numbers[id]..@firsts.numbers[id + 1]] } else { [] }
+}
+
 pub inline fn Wording.words_in(self, id: Id) -> [Word] {
+  require id < @size()
+  claim result == @written(id)
+
   @words[@firsts.at(id)..@firsts.at(id + 1)]
 }
 
 // Returns the `window_size` words from an identifier's first, of which the last may be others'.
 pub inline fn Wording.window_at(self, id: Id) -> [Word] {
+  require id < @size()
+  claim result.size == window_size
+
   @words[@firsts.at(id)..@firsts.at(id) + window_size]
 }
 
-pub inline fn Wording.ease_of(self, word: Word) -> Ease { @eases[word] }
+pub inline fn Wording.ease_of(self, word: Word) -> Ease {
+  require word < @names.size()
 
-// Passes `say` the words to say for a written one.
-pub inline fn Wording.speak(self, word: Word, say: fn(Word)) {
+  @eases[word]
+}
+
+// The words to say for a written one: an abbreviation's reading, a number's digits or the word.
+pub spec fn Wording.said_for(self, word: Word) -> [Word] {
+  opaque
+
+  claim if word < @names.size() { are_below(result, @names.size()) }
+
+  if not @lexicon.reading_of(word).is_empty() { return @lexicon.reading_of(word) }
+  if @eases.get(word) != :number { return [word] }
+  @names.texts.text(word)
+    .map(digit => if digit.is_digit() { @lexicon.digit_name(digit) } else { word })
+}
+
+// Adds the words to say for a written one.
+pub inline fn Wording.speak(self, word: Word, edit spoken: List<Word>) {
+  require word < @names.size()
+  claim spoken == old spoken + @said_for(word)
+
   reading = @lexicon.reading_of(word)
   if not reading.is_empty() {
-    for spoken in reading { say(spoken) }
+    for said in reading { spoken.push(said) }
   } else if @eases[word] is :number {
-    for digit in @names.texts.bytes_at(word) { say(@lexicon.digit_name(digit)) }
+    for digit in @names.texts.bytes_at(word) { spoken.push(@lexicon.digit_name(digit)) }
   } else {
-    say(word)
+    spoken.push(word)
   }
 }
 
-// Returns what to say for those of some written words that are kept.
-pub fn Wording.phrase(self, written: [Word], is_kept: [Bool]) -> Text {
+// Returns the text of some spoken words.
+pub fn Wording.phrase(self, spoken: [Word]) -> Text {
+  proved require are_below(spoken, @names.size())
+
   var phrase = ""
   phrase.reserve(32)
-  for i, word in written {
-    if not is_kept[i] { continue }
-    @speak(word, spoken => {
-      if not phrase.is_empty() { phrase.push(' ') }
-      phrase.add(@names.at(spoken))
-    })
+  for word in spoken {
+    if not phrase.is_empty() { phrase.push(' ') }
+    phrase.add(@names.at(word))
   }
 
   phrase
