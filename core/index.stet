@@ -9,6 +9,7 @@ import ./lexicon { Word, are_below }
 import ./owners { Owners }
 import ./parts { Search }
 import ./phrase { Phrase }
+import ./plain_sounds
 import ./project { Id }
 import ./sounds
 import ./wording { Wording }
@@ -21,6 +22,12 @@ pub type Index {
   pub readonly groups: Groups,
 }
   claim @groups.size() == @dictionary.wording.size()
+  // Identifiers that sound alike are in one group.
+  claim every a in 0..@groups.size(), b in 0..@groups.size() {
+    if plain_sounds.are_alike(@dictionary.wording, a, b) {
+      @groups.group_of(a) == @groups.group_of(b)
+    }
+  }
 
 pub fn Index.new(take wording: Wording) -> Index {
   claim identical(result.dictionary.wording, wording)

@@ -7,6 +7,7 @@ import ./answer { Answer }
 import ./index { Index, Outcome, Trial }
 import ./lexicon { Lexicon }
 import ./names { Names }
+import ./plain_sounds
 import ./project { Cursor, Id, Project }
 import ./texts { Texts }
 import ./usage { Usage }
@@ -24,6 +25,7 @@ pub type Vocabulary {
 
 pub fn Vocabulary.new(take project: Project, take lexicon: Lexicon) -> Vocabulary {
   claim identical(result.project.spellings(), project.spellings())
+  claim identical(result.index.dictionary.wording, Wording(project.spellings(), lexicon))
 
   project.index_files()
   index = Index(Wording(project.spellings(), lexicon))
@@ -36,11 +38,22 @@ internal spec fn Vocabulary.is_match(self, phrase: Str, id: Int) -> Bool {
   0 <= id < @project.size() and @index.search(phrase).has(@index.groups.group_of(id))
 }
 
+internal spec fn Vocabulary.sound_alike(self, a: Int, b: Int) -> Bool {
+  plain_sounds.are_alike(@index.dictionary.wording, a, b)
+}
+
 // Returns the identifier that a phrase stands for, or a numbered choice with the nearest first.
 pub fn Vocabulary.hear(self, phrase: Str, cursor: Cursor? = none) -> Answer {
   // It offers every match, and nothing else.
   claim every id in 0..@project.size() {
     result.offers(@project.spellings().text(id)) == @is_match(phrase, id)
+  }
+
+  // It never offers one of two identifiers that sound alike without the other.
+  claim every a in 0..@project.size(), b in 0..@project.size() {
+    if @sound_alike(a, b) and result.offers(@project.spellings().text(a)) {
+      result.offers(@project.spellings().text(b))
+    }
   }
 
   // All that it offers is in the project.

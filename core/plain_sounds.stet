@@ -1,0 +1,41 @@
+// Says plainly when two identifiers sound alike, given their words. None of this is compiled.
+
+import ./lexicon { Word }
+import ./wording { Wording }
+
+// Someone may say either identifier as it's written, or with its abbreviations read out.
+pub spec fn are_alike(wording: Wording, a: Int, b: Int) -> Bool {
+  opaque
+
+  are_said_alike(wording, wording.written(a), wording.written(b))
+    or are_said_alike(wording, wording.written(a), spoken(wording, b))
+    or are_said_alike(wording, spoken(wording, a), wording.written(b))
+    or are_said_alike(wording, spoken(wording, a), spoken(wording, b))
+}
+
+// They have the same letters, or sound alike word by word, or a list says that they do as a whole.
+pub spec fn are_said_alike(wording: Wording, a: [Word], b: [Word]) -> Bool {
+  opaque
+
+  letters(wording, a) == letters(wording, b)
+    or sounds(wording, a) == sounds(wording, b)
+    or any x: Word, y: Word { are_listed_as(wording, a, b, x, y) }
+}
+
+pub spec fn are_listed_as(wording: Wording, a: [Word], b: [Word], x: Word, y: Word) -> Bool {
+  letters(wording, a) == wording.names.texts.text(x)
+    and letters(wording, b) == wording.names.texts.text(y)
+    and wording.lexicon.sound_of(x) == wording.lexicon.sound_of(y)
+}
+
+pub spec fn spoken(wording: Wording, id: Int) -> [Word] {
+  wording.written(id).flat_map(word => wording.said_for(word))
+}
+
+pub spec fn letters(wording: Wording, words: [Word]) -> [u8] {
+  words.flat_map(word => wording.names.texts.text(word))
+}
+
+pub spec fn sounds(wording: Wording, words: [Word]) -> [Word] {
+  words.map(word => wording.lexicon.sound_of(word))
+}
