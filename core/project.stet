@@ -141,7 +141,7 @@ simd fn scan_part(names: Names, source: [u8], part: Span, offset_bits: OffsetBit
   }
 }
 
-// Indexes the files that are waiting. `each_count` and `distance` need that to be done first.
+// Indexes the files that are waiting. `uses_in` and `distance` need that to be done first.
 internal fn Project.index_files(edit self) {
   claim @is_indexed() and identical(@spellings(), (old self).spellings())
 
@@ -180,12 +180,11 @@ internal inline fn Project.spelling(self, id: Id) -> Str {
 internal inline fn Project.spellings(self) -> read Texts { @names.texts }
 internal inline fn Project.file_count(self) -> Size { @files.size + @waiting.size }
 
-// Passes `visit` each identifier that a file uses, and how many times it does.
-internal inline fn Project.each_count(self, file: Size, visit: fn(Id, Size)) {
+internal inline fn Project.uses_in(self, file: Size) -> read FileUses {
   require @is_indexed() and file < @file_count()
+  claim result.are_below(@size())
 
-  prove @files[file].are_below(@size())
-  @files[file].each_count(visit)
+  @files[file]
 }
 
 // Returns the number of bytes between the cursor and the identifier's nearest use in the cursor's
@@ -199,11 +198,5 @@ internal fn Project.distance(self, id: Id, cursor: Cursor, edit place: Size) -> 
 
 internal inline fn Project.prefetch_spelling(self, id: Id) { @names.texts.starts.prefetch(id) }
 
-// Starts loading what `distance` reads first, and then what it reads next.
+// Starts loading what `uses_in` reads.
 internal inline fn Project.prefetch_file(self, file: Size) { @files.prefetch(file) }
-
-internal inline fn Project.prefetch_uses(self, file: Size) {
-  require @is_indexed() and file < @file_count()
-
-  @files[file].prefetch()
-}

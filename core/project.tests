@@ -8,7 +8,10 @@ fn project_of(files: [Text]) -> Project {
 fn Project.use_counts(self) -> List<Int> {
   var counts = List.filled(@size(), 0)
   for file in 0..@file_count() {
-    @each_count(file, (id, count) => { counts[id] += count })
+    for i in 0..@uses_in(file).size() {
+      (id, count) = @uses_in(file).count_at(i)
+      counts[id] += count
+    }
   }
 
   counts

@@ -32,12 +32,12 @@ pub fn Usage.new(project: Project) -> Usage {
   var counts = List<Size>.filled(project.size(), 0)
   for file in 0..project.file_count() {
     region = u32(1) << (file / files_per_region)
-    project.each_count(file, (id, count) => {
-      invariant counts.size == project.size() and summaries.size == project.size()
-
-      counts[id] = Size.of(counts[id] + count) else too_large()
+    uses = project.uses_in(file)
+    for i in 0..uses.size() {
+      (id, count) = uses.count_at(i)
       summaries[id].regions |= region
-    })
+      counts[id] = Size.of(counts[id] + count) else too_large()
+    }
   }
 
   // Each count is turned into a key that sorts by most uses, and then by place in `order`.
@@ -68,7 +68,7 @@ pub fn Usage.describe(self, project: Project, ids: [Id], cursor: Cursor?) -> Lis
   var region: u32 = 0
   if cursor is some(at) and at.file < project.file_count() {
     region = u32(1) << (at.file / @files_per_region)
-    project.prefetch_uses(at.file)
+    project.uses_in(at.file).prefetch()
   }
 
   for id in ids {

@@ -69,9 +69,15 @@ pub fn FileUses.new(found: FoundUses, id_count: Size) -> FileUses {
   }
 }
 
-// Passes `visit` each identifier that the file uses, and how many times it does.
-pub inline fn FileUses.each_count(self, visit: fn(Size, Size)) {
-  for i in 0..@ids.size { visit(@ids.at(i), @firsts.at(i + 1) - @firsts.at(i)) }
+// The number of different identifiers that the file uses.
+pub inline fn FileUses.size(self) -> Size { @ids.size }
+
+// Returns one of those identifiers, and how many times the file uses it.
+pub inline fn FileUses.count_at(self, i: Size) -> (Size, Size) {
+  require i < @size()
+  claim result.0 == @ids.numbers[i]
+
+  (@ids.at(i), @firsts.at(i + 1) - @firsts.at(i))
 }
 
 // Returns the number of bytes between `offset` and the nearest use of an identifier of `size`
