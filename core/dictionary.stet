@@ -63,7 +63,7 @@ fn wholes_of(wording: Wording) -> Trie {
     keys.push(key)
   }
 
-  Trie(keys, u64(wording.size()), id => u64(id))
+  Trie(keys, List.filled_by(wording.size(), id => u64(id)))
 }
 
 // A term's value has its first word above `shift` bits. Below is one more than its second, or 0.
@@ -96,7 +96,7 @@ fn terms_of(wording: Wording, shift: Int) -> Trie {
     keys.push(key)
   }
 
-  Trie(keys, values.last() else 0, i => values[i])
+  Trie(keys, values)
 }
 
 inline fn term_of(value: u64, shift: Int) -> Term {

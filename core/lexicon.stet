@@ -21,6 +21,7 @@ pub type Lexicon {
   internal readonly underscore: Word,
 }
   claim are_entries_of(@entries, @names) and have_sounds(@entries)
+  claim every word in @keys.values() { word < @names.size() }
   claim @digit_names.size == 10 and are_below(@digit_names + [@underscore], @names.size())
 
 internal spec fn are_below(words: [Word], count: Int) -> Bool {
@@ -155,6 +156,8 @@ fn Lists.add_abbreviation(edit self, pieces: [Text], expansion: [Text]) {
 }
 
 fn Lists.keys(self) -> Trie {
+  claim every word in result.values() { word < @names.size() }
+
   var keys = Texts(), words = List<u64>()
   for word, entry in @entries {
     if @entries[entry.sound].spellings.is_empty() { continue }
@@ -162,7 +165,7 @@ fn Lists.keys(self) -> Trie {
     words.push(u64(word))
   }
 
-  Trie(keys, u64(@entries.size), i => words[i])
+  Trie(keys, words)
 }
 
 const small_numbers: [Str] = [

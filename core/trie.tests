@@ -10,10 +10,10 @@ fn text_of(runs: [Run]) -> Text {
 fn trie_of(keys: [Text], scale: u64 = 1) -> Trie {
   var texts = Texts()
   for key in keys { texts.push(key) }
-  Trie(texts, u64(keys.size) * scale, i => u64(i) * scale)
+  Trie(texts, List.filled_by(keys.size, i => u64(i) * scale))
 }
 
-fn Trie.values(self, prefix: Prefix) -> List<u64> {
+fn Trie.values_of(self, prefix: Prefix) -> List<u64> {
   var values = List<u64>()
   @each_value(prefix, value => values.push(value))
   values
@@ -29,7 +29,7 @@ test "following finds what a search of every key does" (keys: List<List<Run>>, s
     prefix = trie.follow(prefix, text_of([step]))
     expect (prefix != dead_end) == texts.any(text => text.starts_with(wanted))
     expect trie.goes_on(prefix) == texts.any(text => text.starts_with(wanted) and text != wanted)
-    expect trie.values(prefix)
+    expect trie.values_of(prefix)
       == List.filled_by(texts.size, k => u64(k)).filter(k => texts[Int(k)] == wanted)
   }
 }
@@ -39,7 +39,7 @@ test "a node can have many children, far behind it, and values of any size" {
   keys = List.filled_by(95, k => "x{Char(u8(0x20 + k))}{"y".repeat(k * k / 4)}")
   trie = trie_of(keys, scale)
   for k, key in keys {
-    expect trie.values(trie.follow(trie.root, key)) == [u64(k) * scale]
+    expect trie.values_of(trie.follow(trie.root, key)) == [u64(k) * scale]
   }
 
   expect trie.follow(trie.root, "xé") == dead_end
