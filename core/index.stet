@@ -111,12 +111,13 @@ inline fn Index.each_match(
 
   var is_said_in_full = false, goes_on = true
   phrase.prefetch(@dictionary)
-  phrase.walk(@dictionary, @dictionary.wholes, form => form.in_wholes, 0, (end, prefix) => {
-    if end == size and @dictionary.wholes.first_value(prefix) is some(id) {
+  phrase.walk(@dictionary, :wholes, 0)
+  for step in phrase.steps {
+    if step.end == size and @dictionary.tries.wholes.first_value(step.prefix) is some(id) {
       is_said_in_full = true
       goes_on = goes_on and visit(Id(id))
     }
-  })
+  }
 
   // Saying all of an identifier wins, or nothing could pick out `parse` from `parse_header`.
   if not is_said_in_full {

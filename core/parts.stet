@@ -47,6 +47,8 @@ pub inline fn Search.run(
   wants_all: Bool,
   visit: fn(Id) -> Bool,
 ) {
+  proved require phrase.is_set(dictionary)
+
   if not @find_hits(dictionary, owners, edit phrase) { return }
 
   // A match has to account for every heard word, so only the rarest one's owners are tried.
@@ -92,6 +94,8 @@ simd fn Search.find_hits(
   owners: Owners,
   edit phrase: Phrase,
 ) -> Bool {
+  proved require phrase.is_set(dictionary)
+
   size = phrase.size()
   @hits.clear()
   @hits.reserve(16)
@@ -99,15 +103,18 @@ simd fn Search.find_hits(
   @places.grow_to(size + 1, Place {})
   @places[0].is_reached = true
   for start in 0..size {
+    invariant phrase.is_set(dictionary) and phrase.size() == size
+
     @places[start].first_hit = @hits.size
     if not @places[start].is_reached { continue }
-    phrase.walk(dictionary, dictionary.terms, form => form.in_terms, start, (end, prefix) => {
-      dictionary.each_term(prefix, term => {
-        @places[end].is_reached = true
-        @hits.push(Hit { term, start, end })
+    phrase.walk(dictionary, :terms, start)
+    for step in phrase.steps {
+      dictionary.each_term(step.prefix, term => {
+        @places[step.end].is_reached = true
+        @hits.push(Hit { term, start, end: step.end })
         owners.firsts.prefetch(term.first)
       })
-    })
+    }
   }
 
   if size == 0 or not @places[size].is_reached { return false }

@@ -1,7 +1,10 @@
 // Lists the ways in which a heard phrase could be written, and looks them up.
 
-import ./dictionary { Dictionary, Form }
+must only panic explicitly
+
+import ./dictionary { Dictionary, Form, Lookup, form_for }
 import ./lexicon { Word, are_below }
+import ./limits { too_large }
 import ./trie { Prefix, Trie, dead_end }
 import ./words { words_of }
 
@@ -9,7 +12,7 @@ import ./words { words_of }
 data Spelling { word: Word, end: Size }
 
 // The heard words up to `end` can be written as a text that leads to `prefix`.
-data Step { end: Size, prefix: Prefix }
+pub data Step { end: Size, prefix: Prefix }
 
 // Any chain of spellings from the first heard word to the last is a way to write the phrase. There
 // can be too many chains to list. A phrase can be set again, which reuses its memory.
@@ -20,9 +23,37 @@ pub type Phrase {
   spellings: List<Spelling> = [],
   // Where each heard word's spellings begin, and then where the last one's end.
   firsts: List<Size> = [],
-  steps: List<Step> = [],
+  // What the last walk found, in order of their ends.
+  pub readonly steps: List<Step> = [],
   // Roughly how much work it has done, counted in lookups.
   pub readonly effort: Int = 0,
+}
+
+// Whether a word is the dictionary's, or one of the phrase's own.
+spec fn Phrase.knows(self, dictionary: Dictionary, word: Word) -> Bool {
+  word < dictionary.forms.size + @unknown.size
+}
+
+spec fn Phrase.has_words_of(self, dictionary: Dictionary) -> Bool {
+  (every word in @heard { @knows(dictionary, word) })
+    and every (form, text) in @unknown { form.fits(text, dictionary.wording, dictionary.tries) }
+}
+
+// Whether the first `count` heard words have their spellings.
+spec fn Phrase.has_spellings(self, dictionary: Dictionary, count: Int) -> Bool {
+  @firsts.size == count + 1
+    and (every first in @firsts { first <= @spellings.size })
+    and (every spelling in @spellings {
+      @knows(dictionary, spelling.word) and spelling.end <= @size()
+    })
+    and every start in 0..count, k in @firsts[start]..@firsts[start + 1] {
+      start < @spellings[k].end
+    }
+}
+
+// Whether it has been set with this dictionary.
+pub spec fn Phrase.is_set(self, dictionary: Dictionary) -> Bool {
+  @has_words_of(dictionary) and @has_spellings(dictionary, @size())
 }
 
 pub fn Phrase.new() -> Phrase {
@@ -41,11 +72,16 @@ const small_letters = ascii_set_where(c => c is 'a'..='z')
 const digits = ascii_set_where(c => c is '0'..='9')
 
 pub fn Phrase.set_text(edit self, dictionary: Dictionary, text: Str) {
+  claim @is_set(dictionary)
+
   @clear()
 
   // A recognizer seldom writes anything but these, and they don't need the scanner.
   var at = 0
   while at < text.size {
+    invariant @has_words_of(dictionary)
+    decreases text.size - at
+
     start = at
     match text[at] {
       'a'..='z' => at = text.bytes.skip(at, small_letters)
@@ -70,6 +106,7 @@ pub fn Phrase.set_text(edit self, dictionary: Dictionary, text: Str) {
 // Sets it to what would be heard of `wording.phrase(spoken)`.
 pub fn Phrase.set_spoken(edit self, dictionary: Dictionary, spoken: [Word]) {
   proved require are_below(spoken, dictionary.wording.names.size())
+  claim @is_set(dictionary)
 
   @clear()
   for word in spoken { @heard.push(word) }
@@ -88,16 +125,22 @@ inline fn Phrase.clear(edit self) {
 }
 
 inline fn Phrase.add(edit self, dictionary: Dictionary, text: Str) {
+  proved require @has_words_of(dictionary)
+  claim @has_words_of(dictionary)
+
   if dictionary.find(text) is some(word) {
     @heard.push(word)
   } else {
-    word = Word(dictionary.forms.size + @unknown.size)
+    word = Word.of(dictionary.forms.size + @unknown.size) else too_large()
     @heard.push(word)
-    @unknown.push((dictionary.form_for(word, text), copy text))
+    @unknown.push((form_for(dictionary.wording, dictionary.tries, word, text), copy text))
   }
 }
 
 inline fn Phrase.form(self, dictionary: Dictionary, word: Word) -> read Form {
+  proved require @has_words_of(dictionary) and @knows(dictionary, word)
+  claim result.fits(@text(dictionary, word), dictionary.wording, dictionary.tries)
+
   if word < dictionary.forms.size {
     dictionary.forms[word]
   } else {
@@ -106,6 +149,8 @@ inline fn Phrase.form(self, dictionary: Dictionary, word: Word) -> read Form {
 }
 
 fn Phrase.text(self, dictionary: Dictionary, word: Word) -> Str {
+  proved require @knows(dictionary, word)
+
   known = dictionary.forms.size
   if word < known { dictionary.wording.names.at(word) } else { @unknown[word - known].1 }
 }
@@ -117,6 +162,9 @@ inline fn Phrase.follow(
   prefix: Prefix,
   word: Word,
 ) -> Prefix {
+  proved require @has_words_of(dictionary) and @knows(dictionary, word) and trie.has(prefix)
+  claim trie.has(result)
+
   head = @form(dictionary, word).head
   reached = trie.follow_head(prefix, head[0])
   if head[1] == 0 or reached == dead_end { return reached }
@@ -125,84 +173,124 @@ inline fn Phrase.follow(
 }
 
 simd fn Phrase.spell(edit self, dictionary: Dictionary) {
-  lexicon = dictionary.wording.lexicon
+  proved require @has_words_of(dictionary)
+  claim @is_set(dictionary)
+
   @spellings.clear()
   @firsts.clear()
+  @firsts.push(0)
   for start in 0..@size() {
-    first = @spellings.size
-    @firsts.push(first)
-    word = @heard[start]
-    @spellings.push(Spelling { word, end: start + 1 })
-    for other in lexicon.spellings_of(word) {
-      if other != word { @spellings.push(Spelling { word: other, end: start + 1 }) }
-    }
+    invariant @has_spellings(dictionary, start) and @firsts[start] == @spellings.size
 
-    // Both sound keys of a longer run are built a word at a time, until no entry begins with
-    // either.
-    var sounds = @form(dictionary, word).by_sounds, letters = @form(dictionary, word).by_letters
-    for at in start + 1..@size() {
-      if sounds == dead_end and letters == dead_end { break }
-      if sounds != dead_end {
-        sounds = @follow(dictionary, lexicon.keys, sounds, lexicon.sound_of(@heard[at]))
-      }
-
-      if letters != dead_end {
-        letters = @follow(dictionary, lexicon.keys, letters, @heard[at])
-      }
-
-      for prefix in [sounds, letters] {
-        lexicon.keys.each_value(prefix, key => {
-          for other in lexicon.spellings_of(Word(key)) {
-            spelling = Spelling { word: other, end: at + 1 }
-            if not @spellings[first..].has(spelling) { @spellings.push(spelling) }
-          }
-        })
-      }
-
-      if sounds != dead_end { sounds = lexicon.keys.follow_head(sounds, u64(' ')) }
-    }
+    @spell_from(dictionary, start)
+    @firsts.push(@spellings.size)
   }
 
-  @firsts.push(@spellings.size)
-  @effort += @spellings.size
+  @effort = @effort.saturating_add(@spellings.size)
 }
 
-// Passes `visit` the end of each run of heard words from `start`, with each prefix in `trie` that
-// it can be written as. `from_root` says where a word leads in that trie. A chain of spellings is
-// dropped as soon as no key begins with it, and chains that come to the same text are merged.
-pub inline fn Phrase.walk(
-  edit self,
-  dictionary: Dictionary,
-  trie: Trie,
-  from_root: fn(Form) -> Prefix,
-  start: Size,
-  visit: fn(Size, Prefix),
-) {
+// Whether `spellings` has those of `earlier`, and then only ones for runs that begin at `start`.
+spec fn Phrase.adds_from(self, earlier: [Spelling], dictionary: Dictionary, start: Int) -> Bool {
+  earlier.is_prefix_of(@spellings) and every k in earlier.size..@spellings.size {
+    @spellings[k].word < dictionary.forms.size + @unknown.size
+      and start < @spellings[k].end <= @size()
+  }
+}
+
+// Adds the spellings of each run of heard words that begins at `start`.
+inline fn Phrase.spell_from(edit self, dictionary: Dictionary, start: Size) {
+  proved require @has_words_of(dictionary) and start < @size()
+  claim @adds_from(old @spellings, dictionary, start)
+
+  lexicon = dictionary.wording.lexicon
+  first = @spellings.size
+  word = @heard[start]
+  @spellings.push(Spelling { word, end: start + 1 })
+  for other in lexicon.spellings_of(word) {
+    if other != word { @spellings.push(Spelling { word: other, end: start + 1 }) }
+  }
+
+  // Both sound keys of a longer run are built a word at a time, until no entry begins with either.
+  var sounds = @form(dictionary, word).by_sounds, letters = @form(dictionary, word).by_letters
+  for at in start + 1..@size() {
+    invariant @adds_from(old @spellings, dictionary, start)
+    invariant lexicon.keys.has(sounds) and lexicon.keys.has(letters)
+
+    if sounds == dead_end and letters == dead_end { break }
+    if sounds != dead_end {
+      sounds = @follow(dictionary, lexicon.keys, sounds, lexicon.sound_of(@heard[at]))
+    }
+
+    if letters != dead_end {
+      letters = @follow(dictionary, lexicon.keys, letters, @heard[at])
+    }
+
+    for prefix in [sounds, letters] {
+      invariant @adds_from(old @spellings, dictionary, start)
+
+      // A name is only a key once.
+      key = lexicon.keys.first_value(prefix) else continue
+      for other in lexicon.spellings_of(Word(key)) {
+        spelling = Spelling { word: other, end: at + 1 }
+        if not @spellings[first..].has(spelling) { @spellings.push(spelling) }
+      }
+    }
+
+    if sounds != dead_end { sounds = lexicon.keys.follow_head(sounds, u64(' ')) }
+  }
+}
+
+// Whether each step ends after `start`, and has one of the trie's prefixes.
+pub spec fn Phrase.has_steps(self, trie: Trie, start: Int) -> Bool {
+  every step in @steps { start < step.end <= @size() and trie.has(step.prefix) }
+}
+
+// Sets the steps to the end of each run of heard words from `start`, with each prefix in a trie
+// that it can be written as. A chain of spellings is dropped as soon as no key begins with it, and
+// chains that come to the same text are merged.
+pub inline fn Phrase.walk(edit self, dictionary: Dictionary, lookup: Lookup, start: Size) {
+  proved require @is_set(dictionary) and start < @size()
+  claim @is_set(dictionary) and @size() == (old self).size()
+  claim @has_steps(dictionary.tries.trie(lookup), start)
+
+  trie = dictionary.tries.trie(lookup)
   @steps.clear()
   for k in @firsts[start]..@firsts[start + 1] {
+    invariant @has_steps(trie, start)
+
     Spelling { word, end } = @spellings[k]
-    prefix = from_root(@form(dictionary, word))
+    prefix = @form(dictionary, word).prefix_in(lookup)
     if prefix != dead_end { @steps.push(Step { end, prefix }) }
   }
 
-  var next = 0
-  while next < @steps.size {
-    step = @steps[next]
-    next += 1
-    visit(step.end, step.prefix)
-    if step.end == @size() { continue }
+  // Going on from the steps that end at `at` only adds later ones.
+  var next: Size = 0
+  for at in start + 1..@size() {
+    invariant @has_steps(trie, start) and next <= @steps.size
 
-    @effort += @firsts[step.end + 1] - @firsts[step.end]
-    for k in @firsts[step.end]..@firsts[step.end + 1] {
-      Spelling { word, end } = @spellings[k]
-      prefix = @follow(dictionary, trie, step.prefix, word)
-      if prefix != dead_end { add_step(edit @steps, Step { end, prefix }) }
+    if next == @steps.size { break }
+    first = next
+    while next < @steps.size and @steps[next].end == at { next += 1 }
+    for i in first..next {
+      invariant @has_steps(trie, start) and next <= @steps.size
+
+      @effort = @effort.saturating_add(@firsts[at + 1] - @firsts[at])
+      for k in @firsts[at]..@firsts[at + 1] {
+        invariant @has_steps(trie, start) and next <= @steps.size
+
+        Spelling { word, end } = @spellings[k]
+        prefix = @follow(dictionary, trie, @steps[i].prefix, word)
+        if prefix != dead_end { add_step(edit @steps, Step { end, prefix }) }
+      }
     }
   }
 }
 
 // Keeps the steps in order of their ends, with none twice.
 inline fn add_step(edit steps: List<Step>, step: Step) {
+  claim steps.size >= old steps.size
+  claim every each in steps { each == step or (old steps).has(each) }
+
   var at = steps.size
   while at > 0 and steps[at - 1].end >= step.end {
     if steps[at - 1] == step { return }
@@ -214,9 +302,11 @@ inline fn add_step(edit steps: List<Step>, step: Step) {
 
 // Starts loading what the walks will read first, so that the cache misses overlap.
 pub inline fn Phrase.prefetch(self, dictionary: Dictionary) {
+  proved require @is_set(dictionary) and @size() > 0
+
   for k, spelling in @spellings {
     form = @form(dictionary, spelling.word)
-    if k < @firsts[1] { dictionary.wholes.prefetch(form.in_wholes) }
-    dictionary.terms.prefetch(form.in_terms)
+    if k < @firsts[1] { dictionary.tries.wholes.prefetch(form.in_wholes) }
+    dictionary.tries.terms.prefetch(form.in_terms)
   }
 }
