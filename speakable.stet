@@ -2,6 +2,10 @@
 
 pub module
 
+// Callers pass any bytes, phrases, lists and cursors. These two lines cover all of core/.
+must only panic explicitly
+must terminate
+
 import ./core/answer
 import ./core/lexicon
 import ./core/plain_scan

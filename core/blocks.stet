@@ -1,8 +1,6 @@
 // Finds identifiers and word breaks 64 bytes at a time. Each mask has a bit for every byte of a
 // block, and the first byte has the lowest.
 
-must only panic explicitly
-
 import masks
 import ./characters { Kind, is_mark, kind_of }
 import ./plain_scan

@@ -1,7 +1,5 @@
 // Looks up texts in a project's identifiers, and knows in advance where each word leads.
 
-must only panic explicitly
-
 import parallel
 import sorted/numbers
 import ./lexicon { Word }
@@ -182,6 +180,8 @@ inline fn term_of(value: u64, shift: TermShift) -> Term {
 
 // Passes `visit` each term that's all of a prefix in `terms`.
 pub inline fn Dictionary.each_term(self, prefix: Prefix, visit: fn(Term)) {
+  proved require @tries.terms.has(prefix)
+
   @tries.terms.each_value(prefix, value => visit(term_of(value, @tries.term_shift)))
 }
 

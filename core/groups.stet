@@ -33,6 +33,7 @@ spec fn are_shared(labels: [u32]) -> Bool {
 
 // `count` is the number of identifiers.
 pub fn Groups.new(take sets: UnionFind, count: Size) -> Groups {
+  proved require count <= 1 << 31
   claim result.size() == count
   claim every a in 0..count, b in 0..count {
     (result.group_of(a) == result.group_of(b)) == are_joined(sets, a, b)
@@ -57,6 +58,7 @@ pub spec fn are_joined(sets: UnionFind, a: Int, b: Int) -> Bool {
 
 // Numbers from 1 the sets that have several identifiers, and returns how many there are.
 fn labels_for(edit sets: UnionFind, count: Size) -> (List<u32>, Size) {
+  proved require count <= 1 << 31
   claim result.0.size == count and result.1 <= count and are_shared(result.0)
   claim every label in result.0 { label <= result.1 }
   claim are_labeled(old sets, result.0, count)
@@ -120,6 +122,14 @@ pub inline fn Groups.is_alone(self, id: Id) -> Bool {
   @labels[id] == 0
 }
 
+// Whether `other` is in the same group as `id`. It isn't looked up if `id` is alone.
+pub inline fn Groups.are_together(self, id: Id, other: Id) -> Bool {
+  require id < @size()
+  claim result == (other < @size() and @group_of(other) == @group_of(id))
+
+  other == id or (@labels[id] != 0 and @labels.get(other) == @labels[id])
+}
+
 pub inline fn Groups.prefetch(self, id: Id) { @labels.prefetch(id) }
 
 // Whether each of `groups` is some identifier's, and they're in order with none twice.
@@ -130,6 +140,7 @@ pub spec fn Groups.are_listed_once(self, groups: [Group]) -> Bool {
 }
 
 pub inline fn Groups.groups_of(self, ids: [Id]) -> List<Group> {
+  proved require every id in ids { id < @size() }
   claim @are_listed_once(result)
 
   var groups = ids.map(id => @group_of(id))

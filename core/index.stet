@@ -6,6 +6,7 @@ import parallel
 import ./dictionary { Dictionary, Tries }
 import ./groups { Group, Groups }
 import ./lexicon { Word, are_below }
+import ./limits { too_large }
 import ./owners { Owners }
 import ./parts { Search }
 import ./phrase { Phrase }
@@ -22,6 +23,7 @@ pub type Index {
   pub readonly groups: Groups,
 }
   claim @groups.size() == @dictionary.wording.size()
+  claim @owners.are_for(@dictionary.wording) and @owner_counts.size == @dictionary.forms.size
   // Identifiers that sound alike are in one group.
   claim every a in 0..@groups.size(), b in 0..@groups.size() {
     if plain_sounds.are_alike(@dictionary.wording, a, b) {
@@ -42,7 +44,7 @@ pub fn Index.new(take wording: Wording) -> Index {
 
   dictionary = Dictionary(wording, tries)
   owner_counts = parallel.filled_by(dictionary.forms.size, word => {
-    u32(parts.owner_count(dictionary, owners, Word(word)))
+    u32.of(parts.owner_count(dictionary, owners, Word(word))) else too_large()
   })
 
   Index { dictionary, owners, owner_counts, groups }
@@ -59,6 +61,8 @@ pub simd fn Index.search(self, text: Str) -> List<Group> {
   var phrase = Phrase(), search = Search(), found = List<Id>()
   phrase.set_text(@dictionary, text)
   @each_match(edit phrase, edit search, wants_all: true, id => {
+    invariant every each in found { each < @size() }
+
     @groups.prefetch(id)
     found.push(id)
     true
@@ -106,6 +110,8 @@ inline fn Index.each_match(
   wants_all: Bool,
   visit: fn(Id) -> Bool,
 ) {
+  proved require phrase.is_set(@dictionary)
+
   size = phrase.size()
   if size == 0 { return }
 

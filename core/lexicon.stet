@@ -1,7 +1,5 @@
 // Knows how written words are said, and how heard words may be written.
 
-must only panic explicitly
-
 import graph { UnionFind }
 import ./names { Names }
 import ./texts { Texts }

@@ -1,7 +1,5 @@
 // A table that numbers texts from 0, in the order that they're first added.
 
-must only panic explicitly
-
 import masks
 import ./slots { Slots }
 import ./texts { Texts }

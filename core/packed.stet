@@ -1,7 +1,5 @@
 // A list of numbers that all take the same number of bits.
 
-must only panic explicitly
-
 import lemmas
 
 // The widest that a number can be, and still be read with one load from any bit of a byte.

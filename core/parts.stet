@@ -20,7 +20,7 @@ data Place {
   needed: u64 = 0,  // The bits that every chain to here asks of an owner.
   lanes: u16 = 0,  // The owners in a block whose sketches allow some chain to here.
   free: u32 = 0,  // A bit for each of an identifier's words that's after some chain to here.
-  used: Int = 0,  // The fewest of an identifier's words that have some chain to here.
+  used: Size = 0,  // The fewest of an identifier's words that have some chain to here.
 }
 
 // A chain can go from `start` to `end` in an owner that has these bits.
@@ -36,6 +36,19 @@ pub type Search {
   pub readonly effort: Int = 0,
 }
 
+spec fn Hit.is_within(self, place_count: Int, wording: Wording) -> Bool {
+  @start < @end < place_count and @term.is_below(wording.names.size())
+}
+
+// Whether there's a place on each side of some heard word, and every hit is between two places.
+spec fn Search.has_hits(self, wording: Wording) -> Bool {
+  @places.size > 1 and every hit in @hits { hit.is_within(@places.size, wording) }
+}
+
+spec fn are_within(tests: [Test], place_count: Int) -> Bool {
+  every test in tests { test.start < place_count and test.end < place_count }
+}
+
 pub fn Search.new() -> Search { Search {} }
 
 // Passes `visit` each identifier that matches, maybe more than once, until it returns false.
@@ -47,13 +60,15 @@ pub inline fn Search.run(
   wants_all: Bool,
   visit: fn(Id) -> Bool,
 ) {
-  proved require phrase.is_set(dictionary)
+  proved require phrase.is_set(dictionary) and owners.are_for(dictionary.wording)
 
   if not @find_hits(dictionary, owners, edit phrase) { return }
 
   // A match has to account for every heard word, so only the rarest one's owners are tried.
-  rarest = @rarest_place(owners)
+  rarest = @rarest_place(dictionary.wording, owners)
   for k in 0..@hits.size {
+    invariant @has_hits(dictionary.wording)
+
     hit = @hits[k]
     if hit.start <= rarest < hit.end
         and not @try_owners(dictionary.wording, owners, hit, wants_all, visit) {
@@ -64,10 +79,14 @@ pub inline fn Search.run(
 
 // Counts the identifiers that have a word, or two neighbors that are written the same.
 pub simd fn owner_count(dictionary: Dictionary, owners: Owners, word: Word) -> Int {
+  proved require owners.are_for(dictionary.wording) and word < dictionary.forms.size
+
   var search = Search {}, count = owners.count(word)
   if count == 0 { return 0 }
 
   dictionary.each_term(dictionary.forms[word].in_terms, term => {
+    invariant every hit in search.hits { hit.is_within(2, dictionary.wording) }
+
     if term.second is not none { search.hits.push(Hit { term, start: 0, end: 1 }) }
   })
 
@@ -76,6 +95,8 @@ pub simd fn owner_count(dictionary: Dictionary, owners: Owners, word: Word) -> I
   var others = List<Id>()
   search.places.grow_to(2, Place {})
   for hit in copy search.hits {
+    invariant search.has_hits(dictionary.wording) and search.places.size == 2
+
     _ = search.try_owners(dictionary.wording, owners, hit, wants_all: true, id => {
       if not dictionary.wording.words_in(id).has(word) { others.push(id) }
       true
@@ -95,6 +116,7 @@ simd fn Search.find_hits(
   edit phrase: Phrase,
 ) -> Bool {
   proved require phrase.is_set(dictionary)
+  claim if result { @has_hits(dictionary.wording) }
 
   size = phrase.size()
   @hits.clear()
@@ -103,17 +125,27 @@ simd fn Search.find_hits(
   @places.grow_to(size + 1, Place {})
   @places[0].is_reached = true
   for start in 0..size {
-    invariant phrase.is_set(dictionary) and phrase.size() == size
+    invariant phrase.is_set(dictionary) and phrase.size() == size and @places.size == size + 1
+    invariant every hit in @hits { hit.is_within(size + 1, dictionary.wording) }
+    invariant @has_firsts(start)
 
     @places[start].first_hit = @hits.size
     if not @places[start].is_reached { continue }
     phrase.walk(dictionary, :terms, start)
     for step in phrase.steps {
+      invariant @places.size == size + 1 and @has_firsts(start + 1)
+      invariant every hit in @hits { hit.is_within(size + 1, dictionary.wording) }
+
+      earlier = @hits.size
       dictionary.each_term(step.prefix, term => {
-        @places[step.end].is_reached = true
+        invariant @places.size == size + 1 and @has_firsts(start + 1)
+        invariant every hit in @hits { hit.is_within(size + 1, dictionary.wording) }
+
         @hits.push(Hit { term, start, end: step.end })
         owners.firsts.prefetch(term.first)
       })
+
+      if @hits.size > earlier { @places[step.end].is_reached = true }
     }
   }
 
@@ -123,6 +155,11 @@ simd fn Search.find_hits(
   @places[size].first_hit = @hits.size
   @places[size].leads_on = true
   for k in reverse 0..@hits.size {
+    invariant @places.size == size + 1 and @has_firsts(size + 1)
+    invariant every i, hit in @hits {
+      hit.is_within(size + 1, dictionary.wording) or (i >= k and hit.end == 0)
+    }
+
     hit = @hits[k]
     if @places[hit.end].leads_on and not @is_said_apart(hit) {
       @places[hit.start].leads_on = true
@@ -135,8 +172,18 @@ simd fn Search.find_hits(
   true
 }
 
+// Whether the first `count` places say where their hits begin.
+spec fn Search.has_firsts(self, count: Int) -> Bool {
+  count <= @places.size and every i in 0..count {
+    @places[i].first_hit <= @hits.size
+      and (i == 0 or @places[i - 1].first_hit <= @places[i].first_hit)
+  }
+}
+
 // Whether a hit is two words that each have a hit of their own, which together allow all it does.
 inline fn Search.is_said_apart(self, hit: Hit) -> Bool {
+  proved require @has_firsts(@places.size) and hit.start < hit.end < @places.size
+
   second = hit.term.second else return false
   @hits_from(hit.start).any(left => {
     left.term == Term { first: hit.term.first, second: none }
@@ -150,18 +197,22 @@ inline fn Search.hits_from(self, start: Size) -> [Hit] {
   @hits[@places[start].first_hit..@places[start + 1].first_hit]
 }
 
-// Returns the place before the heard word whose hits have the fewest owners.
-inline fn Search.rarest_place(edit self, owners: Owners) -> Size {
+// Returns the place before the heard word whose hits have the fewest owners. Any place would give
+// the same matches, so it does no harm if a count saturates.
+inline fn Search.rarest_place(edit self, wording: Wording, owners: Owners) -> Size {
+  proved require @has_hits(wording) and owners.are_for(wording)
+  claim @has_hits(wording)
+
   for hit in @hits {
     var count = owners.count(hit.term.first)
     if hit.term.second is some(second) { count = min(count, owners.count(second)) }
-    @places[hit.start].owner_change += count
-    @places[hit.end].owner_change -= count
+    @places[hit.start].owner_change = @places[hit.start].owner_change.saturating_add(count)
+    @places[hit.end].owner_change = @places[hit.end].owner_change.saturating_sub(count)
   }
 
   var rarest: Size = 0, fewest = Int.max_value(), count = 0
   for at in 0..@places.size - 1 {
-    count += @places[at].owner_change
+    count = count.saturating_add(@places[at].owner_change)
     if count < fewest { (rarest, fewest) = (at, count) }
   }
 
@@ -185,6 +236,11 @@ inline fn Search.try_owners(
   wants_all: Bool,
   visit: fn(Id) -> Bool,
 ) -> Bool {
+  proved require @has_hits(wording)
+    and owners.are_for(wording)
+    and anchor.is_within(@places.size, wording)
+  claim @hits == old @hits and @places.size == old @places.size
+
   var word = anchor.term.first, own_bits: u64 = 0
   if anchor.term.second is some(second) {
     if owners.count(second) < owners.count(word) {
@@ -204,6 +260,11 @@ inline fn Search.try_owners(
   is_certain = anchor.term.second is none and anchor.end - anchor.start == @places.size - 1
   needed = @plan_tests(owners, anchor, own_bits)
   while at < end {
+    invariant @has_hits(wording)
+      and are_within(@tests, @places.size)
+      and 1 <= batch <= largest_batch
+    decreases end - at
+
     at = @gather(wording, owners, at, end, needed, batch)
     for k in 0..@candidates.size {
       id = @candidates[k]
@@ -219,6 +280,9 @@ inline fn Search.try_owners(
 // Returns the bits that every chain through `anchor` asks of an owner. If that's all that they ask,
 // it leaves no tests, and otherwise one for each hit in those chains.
 fn Search.plan_tests(edit self, owners: Owners, anchor: Hit, own_bits: u64) -> u64 {
+  proved require @places.size > 0 and every hit in @hits { hit.start < hit.end < @places.size }
+  claim are_within(@tests, @places.size)
+
   @tests.clear()
   @tests.reserve(@hits.size)
   for edit place in @places { place.needed = u64.max_value() }
@@ -256,10 +320,17 @@ simd fn Search.gather(
   needed: u64,
   enough: Int,
 ) -> Size {
+  proved require owners.are_for(wording) and start < end and owners.firsts.has(end)
+  proved require @places.size > 0 and are_within(@tests, @places.size) and enough <= largest_batch
+  claim result > start and every id in @candidates { id < wording.size() }
+
   @candidates.clear()
   @candidates.reserve(lane_count)
   var at = start
   while at < end {
+    invariant start <= at < end + lane_count and @candidates.size <= largest_batch
+    invariant every id in @candidates { id < wording.size() }
+
     if at + lookahead < end {
       owners.items.prefetch(at + lookahead)
       owners.items.prefetch(at + lookahead + items_per_line)
@@ -273,6 +344,9 @@ simd fn Search.gather(
 
     if not @tests.is_empty() { lanes = passing_lanes(block, lanes, @tests, edit @places) }
     while lanes != 0 {
+      invariant @candidates.size + lanes.count_ones() <= largest_batch + lane_count
+      invariant every id in @candidates { id < wording.size() }
+
       @candidates.push(owners.id_of(block[lanes.trailing_zeros()]))
       lanes &= lanes - 1
     }
@@ -280,7 +354,7 @@ simd fn Search.gather(
     if @candidates.size >= enough { break }
   }
 
-  @effort += (at - start) / lane_count + @candidates.size * @hits.size
+  @effort = @effort.saturating_add((at - start) / lane_count + @candidates.size * @hits.size)
   for id in @candidates { wording.words_in(id).prefetch(0) }
   at
 }
@@ -288,6 +362,7 @@ simd fn Search.gather(
 // Returns those of `lanes` in which some chain of tests passes. It leaves each place's lanes at 0.
 inline fn passing_lanes(block: [u64], lanes: u16, tests: [Test], edit places: [Place]) -> u16 {
   require block.size == lane_count
+  proved require places.size > 0 and are_within(tests, places.size)
 
   var furthest: Size = 0
   places[0].lanes = lanes
@@ -305,6 +380,8 @@ inline fn passing_lanes(block: [u64], lanes: u16, tests: [Test], edit places: [P
 
 // Whether some chain of hits covers the whole phrase and appears in an identifier's words in order.
 inline fn Search.has_chain(edit self, wording: Wording, id: Id) -> Bool {
+  proved require @has_hits(wording) and id < wording.size()
+
   words = wording.words_in(id)
   if words.size > window_size { return @has_long_chain(words) }
 
@@ -329,6 +406,8 @@ inline fn Search.has_chain(edit self, wording: Wording, id: Id) -> Bool {
 }
 
 fn Search.has_long_chain(edit self, words: [Word]) -> Bool {
+  proved require @places.size > 0 and every hit in @hits { hit.start < hit.end < @places.size }
+
   unreached = words.size + 1
   for edit place in @places { place.used = unreached }
   @places[0].used = 0

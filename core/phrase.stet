@@ -1,7 +1,5 @@
 // Lists the ways in which a heard phrase could be written, and looks them up.
 
-must only panic explicitly
-
 import ./dictionary { Dictionary, Form, Lookup, form_for }
 import ./lexicon { Word, are_below }
 import ./limits { too_large }

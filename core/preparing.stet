@@ -36,22 +36,22 @@ fn Prepared.new(index: Index, project: Project) -> Prepared {
   })
 
   // Hard names come together, so a second round gives their batches what the others didn't need.
-  budget = effort_per_identifier * count
   for _ in 0..2 {
     invariant batches.size == count.ceil_div(batch_size)
     invariant every k, batch in batches { batch.is_in_place(k, index) }
 
-    share = (budget - batches.sum(batch => batch.effort))
-      / max(batches.count(batch => not batch.is_done()), 1)
+    var left = effort_per_identifier * count
+    for batch in batches { left = left.saturating_sub(batch.effort) }
+    share = left / max(batches.count(batch => not batch.is_done()), 1)
     batches.parallel_each((_, edit batch) => {
       invariant every k, each in batches { each.is_in_place(k, index) }
 
-      batch.prepare(index, project, batch.effort + share)
+      batch.prepare(index, project, batch.effort.saturating_add(share))
     })
   }
 
   var phrases = Texts(), outcomes = List<Outcome?>()
-  phrases.reserve(count, batches.sum(batch => batch.phrases.joined.size))
+  phrases.reserve(count, total_size(batches.map(batch => batch.phrases.joined.size)))
   outcomes.reserve_exact(count)
   for k, batch in batches {
     invariant outcomes.size == min(k * batch_size, count)
@@ -90,13 +90,13 @@ spec fn Batch.is_in_place(self, k: Int, index: Index) -> Bool {
 }
 
 fn Batch.prepare(edit self, index: Index, project: Project, most_effort: Int) {
-  claim @low == old @low and @high == old @high
-  claim if (old self).is_right(index) { @is_right(index) }
+  proved require @is_right(index) and index.size() == project.size()
+  claim @low == old @low and @high == old @high and @is_right(index)
 
   earlier_effort = @effort
   var trial = Trial()
   while not @is_done() and @effort < most_effort {
-    invariant if (old self).is_right(index) { @is_right(index) }
+    invariant @is_right(index)
     decreases @high - @outcomes.size
 
     id = @low + @outcomes.size
@@ -109,7 +109,7 @@ fn Batch.prepare(edit self, index: Index, project: Project, most_effort: Int) {
     phrase = index.shorten(id, edit trial)
     @phrases.push(phrase)
     @outcomes.push(index.outcome_of(id, phrase))
-    @effort = earlier_effort + trial.effort()
+    @effort = earlier_effort.saturating_add(trial.effort())
   }
 
   @phrases.shrink_to_fit()

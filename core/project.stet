@@ -1,7 +1,5 @@
 // Collects the identifiers of a project's files, and where each one is used.
 
-must only panic explicitly
-
 import parallel
 import ./names { Names, Query }
 import ./scanner { Scan, Span }

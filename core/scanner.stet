@@ -1,7 +1,5 @@
 // Reads identifiers and their pieces out of the masks that blocks.stet makes.
 
-must only panic explicitly
-
 import masks
 import ./blocks { Block, block_size, is_edge }
 import ./plain_scan

@@ -18,12 +18,14 @@ pub type Trial {
 pub fn Trial.new() -> Trial { Trial { phrase: Phrase(), search: Search() } }
 
 // Roughly how much work has been done in this memory.
-pub fn Trial.effort(self) -> Int { @phrase.effort + @search.effort }
+pub fn Trial.effort(self) -> Int { @phrase.effort.saturating_add(@search.effort) }
 
 // Drops one word after another, worst first, if the rest still pick out the identifier's group.
 // The best word always stays, so that parse_v2 isn't called just "two". It tries phrases as word
 // numbers, so it's for `outcome_of` to say how the text that it returns is heard.
 pub fn Index.shorten(self, id: Id, edit trial: Trial) -> Text {
+  require id < @size()
+
   wording = @dictionary.wording
   words = wording.words_in(id)
   trial.is_kept.clear()
@@ -32,6 +34,7 @@ pub fn Index.shorten(self, id: Id, edit trial: Trial) -> Text {
   for i in 0..words.size { trial.ranked.push(i) }
   trial.ranked.sort_by(i => (Int(wording.ease_of(words[i])) << 32) + @owner_counts[words[i]])
 
+  prove every i in trial.ranked { i < words.size }
   if words.size > most_words_tried {
     for i in trial.ranked[most_words_tried..] { trial.is_kept[i] = false }
     if not @picks_out(id, edit trial) {
@@ -50,12 +53,15 @@ pub fn Index.shorten(self, id: Id, edit trial: Trial) -> Text {
 }
 
 fn Index.kept_phrase(self, id: Id, edit trial: Trial) -> Text {
+  proved require id < @size() and trial.is_kept.size == @dictionary.wording.written(id).size
+
   @speak_kept(id, trial.is_kept, edit trial.spoken)
   @dictionary.wording.phrase(trial.spoken)
 }
 
 // Sets `spoken` to what's said for those of an identifier's words that are kept.
 inline fn Index.speak_kept(self, id: Id, is_kept: [Bool], edit spoken: List<Word>) {
+  proved require id < @size() and is_kept.size == @dictionary.wording.written(id).size
   claim are_below(spoken, @dictionary.wording.names.size())
 
   spoken.clear()
@@ -66,12 +72,13 @@ inline fn Index.speak_kept(self, id: Id, is_kept: [Bool], edit spoken: List<Word
 
 // Whether the words that are kept match the identifier's group, and no other.
 simd fn Index.picks_out(self, id: Id, edit trial: Trial) -> Bool {
+  proved require id < @size() and trial.is_kept.size == @dictionary.wording.written(id).size
+
   @speak_kept(id, trial.is_kept, edit trial.spoken)
   trial.phrase.set_spoken(@dictionary, trial.spoken)
-  group = @groups.group_of(id)
   var is_only_own = false
   @each_match(edit trial.phrase, edit trial.search, wants_all: false, matched => {
-    is_only_own = matched == id or (group != id and @groups.group_of(matched) == group)
+    is_only_own = @groups.are_together(id, matched)
     is_only_own
   })
 

@@ -1,7 +1,5 @@
 // A hash table that leads from hashes to numbers. Its user keeps the texts that were hashed.
 
-must only panic explicitly
-
 import ./limits { too_large }
 import ./texts { Texts }
 

@@ -7,8 +7,6 @@
 // Most keys belong to one identifier. So they're sorted by a hash that's made from their words',
 // and only those that tie are written out and compared.
 
-must only panic explicitly
-
 part sounds_proof
 
 import graph { UnionFind }

@@ -1,7 +1,5 @@
 // A list of texts in one buffer.
 
-must only panic explicitly
-
 import sorted/numbers
 
 pub type Texts {

@@ -7,8 +7,6 @@
 // - the number of children, then the byte that leads to each, then how far back each begins
 // - the values of the keys that end here, each with a low bit that says if another follows
 
-must only panic explicitly
-
 part trie_proof
 
 import masks

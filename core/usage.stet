@@ -1,7 +1,5 @@
 // Sums up how much each identifier is used and where, which is what a choice is ordered by.
 
-must only panic explicitly
-
 import sorted/numbers
 import ./answer { Match, identifiers_of }
 import ./limits { too_large }

@@ -1,7 +1,5 @@
 // Keeps where each identifier is used in one file.
 
-must only panic explicitly
-
 import sorted/numbers
 import ./limits { too_large }
 import ./packed { Packed }

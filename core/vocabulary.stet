@@ -6,6 +6,7 @@ import parallel
 import ./answer { Answer }
 import ./index { Index, Outcome, Trial }
 import ./lexicon { Lexicon }
+import ./limits { total_size }
 import ./names { Names }
 import ./plain_sounds
 import ./project { Cursor, Id, Project }

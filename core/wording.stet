@@ -1,10 +1,8 @@
 // Cuts each of a project's identifiers into numbered words, and says them.
 
-must only panic explicitly
-
 import parallel
 import ./lexicon { Lexicon, Word, are_below }
-import ./limits { too_large }
+import ./limits { total_size }
 import ./names { Names }
 import ./packed { Packed }
 import ./project { Id }
@@ -54,9 +52,7 @@ pub fn Wording.new(identifiers: Texts, take lexicon: Lexicon) -> Wording {
   })
 
   var names = copy lexicon.names, words = List<Word>(), firsts: List<Size> = [0]
-  words.reserve_exact(
-    (Size.of(batches.sum(batch => i128(batch.words.size)) + window_size) else too_large())
-  )
+  words.reserve_exact(total_size(batches.map(batch => batch.words.size)) + window_size)
   firsts.reserve_exact(identifiers.size())
   for k, batch in batches {
     invariant names.size() >= lexicon.names.size() and are_below(words, names.size())
