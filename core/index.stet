@@ -54,21 +54,42 @@ pub fn Index.new(take wording: Wording) -> Index {
 pub inline fn Index.size(self) -> Size { @groups.size() }
 
 // Returns the groups that a phrase matches. This is what the claims mean by a match, so it mustn't
-// depend on anything that was prepared, or on an earlier search's memory.
-pub simd fn Index.search(self, text: Str) -> List<Group> {
+// depend on anything that was prepared.
+pub fn Index.search(self, text: Str) -> List<Group> {
   claim @groups.are_listed_once(result)
 
-  var phrase = Phrase(), search = Search(), found = List<Id>()
-  phrase.set_text(@dictionary, text)
-  @each_match(edit phrase, edit search, wants_all: true, id => {
-    invariant every each in found { each < @size() }
+  var memory = Memory()
+  @search_in(edit memory, text)
+}
+
+// What a search works in.
+type Memory { phrase: Phrase, search: Search, found: List<Id> = [] }
+
+fn Memory.new() -> Memory { Memory { phrase: Phrase(), search: Search() } }
+
+// Forgets the last search, but keeps the room that it took.
+inline fn Memory.reset(edit self) {
+  claim identical(self, Memory())
+
+  @phrase.reset()
+  @search.reset()
+  @found.clear()
+}
+
+simd fn Index.search_in(self, edit memory: Memory, text: Str) -> List<Group> {
+  proved require memory.found.is_empty()
+  claim @groups.are_listed_once(result)
+
+  memory.phrase.set_text(@dictionary, text)
+  @each_match(edit memory.phrase, edit memory.search, wants_all: true, id => {
+    invariant every each in memory.found { each < @size() }
 
     @groups.prefetch(id)
-    found.push(id)
+    memory.found.push(id)
     true
   })
 
-  @groups.groups_of(found)
+  @groups.groups_of(memory.found)
 }
 
 // What a phrase matches: just its identifier's group, that and others, or not that one.
@@ -89,11 +110,13 @@ pub spec fn Index.has_outcome(self, id: Int, text: Str, outcome: Outcome) -> Boo
     }
 }
 
-pub fn Index.outcome_of(self, id: Id, text: Str) -> Outcome {
+pub fn Index.outcome_of(self, id: Id, text: Str, edit trial: Trial) -> Outcome {
   require id < @size()
   claim @has_outcome(id, text, result)
 
-  groups = @search(text)
+  trial.memory.reset()
+  groups = @search_in(edit trial.memory, text)
+  prove @search(text) returns _ and groups == @search(text)
   if not groups.has(@groups.group_of(id)) { return :lost }
   if groups.size == 1 { return :picks_out }
 

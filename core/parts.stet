@@ -51,6 +51,17 @@ spec fn are_within(tests: [Test], place_count: Int) -> Bool {
 
 pub fn Search.new() -> Search { Search {} }
 
+// Makes it as it was when it was new.
+pub inline fn Search.reset(edit self) {
+  claim identical(self, Search())
+
+  @hits.clear()
+  @places.clear()
+  @tests.clear()
+  @candidates.clear()
+  @effort = 0
+}
+
 // Passes `visit` each identifier that matches, maybe more than once, until it returns false.
 pub inline fn Search.run(
   edit self,

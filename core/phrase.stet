@@ -63,6 +63,17 @@ pub fn Phrase.new() -> Phrase {
   phrase
 }
 
+// Makes it as it was when it was new.
+pub inline fn Phrase.reset(edit self) {
+  claim identical(self, Phrase())
+
+  @clear()
+  @spellings.clear()
+  @firsts.clear()
+  @steps.clear()
+  @effort = 0
+}
+
 // The number of heard words.
 pub inline fn Phrase.size(self) -> Size { @heard.size }
 

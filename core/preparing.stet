@@ -93,7 +93,6 @@ fn Batch.prepare(edit self, index: Index, project: Project, most_effort: Int) {
   proved require @is_right(index) and index.size() == project.size()
   claim @low == old @low and @high == old @high and @is_right(index)
 
-  earlier_effort = @effort
   var trial = Trial()
   while not @is_done() and @effort < most_effort {
     invariant @is_right(index)
@@ -107,9 +106,9 @@ fn Batch.prepare(edit self, index: Index, project: Project, most_effort: Int) {
     }
 
     phrase = index.shorten(id, edit trial)
+    @effort = @effort.saturating_add(trial.effort())
     @phrases.push(phrase)
-    @outcomes.push(index.outcome_of(id, phrase))
-    @effort = earlier_effort.saturating_add(trial.effort())
+    @outcomes.push(index.outcome_of(id, phrase, edit trial))
   }
 
   @phrases.shrink_to_fit()

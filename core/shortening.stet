@@ -8,17 +8,16 @@ const most_words_tried = 32
 
 // The memory for trying phrases, which can be used again.
 pub type Trial {
-  phrase: Phrase,
-  search: Search,
+  memory: Memory,
   ranked: List<Size> = [],
   is_kept: List<Bool> = [],
   spoken: List<Word> = [],
 }
 
-pub fn Trial.new() -> Trial { Trial { phrase: Phrase(), search: Search() } }
+pub fn Trial.new() -> Trial { Trial { memory: Memory() } }
 
-// Roughly how much work has been done in this memory.
-pub fn Trial.effort(self) -> Int { @phrase.effort.saturating_add(@search.effort) }
+// Roughly how much work has been done since the last `outcome_of` began.
+pub fn Trial.effort(self) -> Int { @memory.phrase.effort.saturating_add(@memory.search.effort) }
 
 // Drops one word after another, worst first, if the rest still pick out the identifier's group.
 // The best word always stays, so that parse_v2 isn't called just "two". It tries phrases as word
@@ -75,9 +74,9 @@ simd fn Index.picks_out(self, id: Id, edit trial: Trial) -> Bool {
   proved require id < @size() and trial.is_kept.size == @dictionary.wording.written(id).size
 
   @speak_kept(id, trial.is_kept, edit trial.spoken)
-  trial.phrase.set_spoken(@dictionary, trial.spoken)
+  trial.memory.phrase.set_spoken(@dictionary, trial.spoken)
   var is_only_own = false
-  @each_match(edit trial.phrase, edit trial.search, wants_all: false, matched => {
+  @each_match(edit trial.memory.phrase, edit trial.memory.search, wants_all: false, matched => {
     is_only_own = @groups.are_together(id, matched)
     is_only_own
   })

@@ -72,8 +72,13 @@ pub fn Texts.shrink_to_fit(edit self) {
   @starts.shrink_to_fit()
 }
 
-// The items in `low..high` agree in the bytes that have been read so far.
-data Tie { low: Size, high: Size } where low <= high
+// The items in `low..high` agree in their first `depth` bytes.
+data Tie { low: Size, high: Size, depth: Size } where low <= high
+
+// No more than this many bytes are left to compare, if no text is longer than `longest`.
+spec fn bytes_left(ties: [Tie], longest: Int) -> Int {
+  ties.sum(tie => (tie.high - tie.low) * max(longest + 1 - tie.depth, 0))
+}
 
 // Returns the texts' positions, in order of their bytes. Equal texts keep their order. None may
 // have a zero byte.
@@ -86,27 +91,32 @@ pub fn Texts.sorted_positions(self) -> List<u64> {
   prove 1 <= step <= 8 and @size() <= low_bits + 1
   prove every i in 0..@size() { u64(i) & low_bits == u64(i) }
   var items = List.filled_by(@size(), i => u64(i))
-  var ties: List<Tie> = [Tie { low: 0, high: @size() }]
-  for depth in 0..=@joined.size by step {
+  var ties: List<Tie> = [Tie { low: 0, high: @size(), depth: 0 }]
+  while ties.pop() is some(Tie { low, high, depth }) {
     invariant items.size == @size() and every item in items { item & low_bits < @size() }
-    invariant every tie in ties { tie.high <= items.size }
+    invariant every tie in ties { tie.high <= items.size and tie.depth <= @joined.size }
+    decreases (bytes_left(ties, @joined.size), ties.size)
 
-    if ties.is_empty() { break }
-    for tie in ties.take() {
-      invariant items.size == @size() and every item in items { item & low_bits < @size() }
-      invariant every later in ties { later.high <= items.size }
+    edit tied = items[low..high]
+    @sort_by_head(edit tied, depth, low_bits)
+    if depth + step > @joined.size { continue }
 
-      edit tied = items[tie.low..tie.high]
-      @sort_by_head(edit tied, depth, low_bits)
-      var first = 0
-      for i in 1..=tied.size {
-        invariant every later in ties { later.high <= @size() }
+    spec others = bytes_left(ties, @joined.size)
+    spec each_left = @joined.size + 1 - depth - step
+    spec tie_count = ties.size
+    var first = 0
+    for i in 1..tied.size + 1 {
+      invariant every tie in ties { tie.high <= @size() and tie.depth <= @joined.size }
+      invariant 0 <= first < i and bytes_left(ties, @joined.size) <= others + first * each_left
+      invariant if tied.size == 0 { ties.size == tie_count }
 
-        if i < tied.size and (tied[i] ^ tied[first]) <= low_bits { continue }
-        goes_on = ((tied[first] >> (64 - 8 * step)) & 0xff) != 0
-        if i - first > 1 and goes_on { ties.push(Tie { low: tie.low + first, high: tie.low + i }) }
-        first = i
+      if i < tied.size and (tied[i] ^ tied[first]) <= low_bits { continue }
+      goes_on = ((tied[first] >> (64 - 8 * step)) & 0xff) != 0
+      if i - first > 1 and goes_on {
+        ties.push(Tie { low: low + first, high: low + i, depth: depth + step })
       }
+
+      first = i
     }
   }
 

@@ -106,7 +106,7 @@ pub fn Vocabulary.suggest(self, identifier: Str) -> Suggestion? {
 
   var trial = Trial()
   phrase = @index.shorten(id, edit trial)
-  @suggestion(id, phrase, @index.outcome_of(id, phrase))
+  @suggestion(id, phrase, @index.outcome_of(id, phrase, edit trial))
 }
 
 inline fn Vocabulary.suggestion(self, id: Id, take phrase: Text, outcome: Outcome) -> Suggestion {
