@@ -32,6 +32,7 @@ pub type Suggestion = vocabulary.Suggestion
 pub fn split(identifier: Str) -> List<Str> {
   claim result.join("") == identifier
   claim result.map(piece => piece.bytes) == plain_scan.pieces(identifier, 0, identifier.size)
+  claim never panics
 
   scanner.split(identifier)
 }

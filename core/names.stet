@@ -82,7 +82,9 @@ pub inline fn Names.guess(self, name: [u8]) -> Size? {
 pub data Query { start: Size, end: Size, hash: u64, number: Size }
 
 pub spec fn Query.is_in(self, source: [u8]) -> Bool {
-  @start <= @end <= source.size and @hash == plain_hash(source[@start..@end])
+  @start <= @end <= source.size
+    and is_utf8(source[@start..@end])
+    and @hash == plain_hash(source[@start..@end])
 }
 
 // Whether a query has its name's number.
@@ -93,6 +95,7 @@ pub spec fn Names.answers(self, query: Query, source: [u8]) -> Bool {
 // Starts loading the slot that the query will need.
 pub inline fn Names.query(self, source: [u8], start: Size, end: Size) -> Query {
   require start <= end <= source.size
+  proved require is_utf8(source[start..end])
   claim result.start == start and result.end == end and result.is_in(source)
 
   hash = hash_of(source, start, end)
@@ -164,13 +167,14 @@ pub spec fn Names.has_added(self, name: [u8], number: Int, earlier: Names) -> Bo
 // Adds `source[start..end]`. That's quicker than adding a slice, since it can read past the end.
 pub inline fn Names.add_span(edit self, source: Str, start: Size, end: Size) -> Size {
   require start <= end <= source.size
+  proved require is_utf8(source.bytes[start..end])
   claim @has_added(source.bytes[start..end], result, old self)
 
   hash = hash_of(source, start, end)
   @find_hashed(source.bytes[start..end], hash) else @add_new(source.bytes[start..end], hash)
 }
 
-// Sets each query's number, and adds the names that are new. Those have to be UTF-8.
+// Sets each query's number, and adds the names that are new.
 pub fn Names.add_all(edit self, source: [u8], edit queries: [Query]) {
   proved require every query in queries { query.is_in(source) }
   claim if (old self).are_distinct() { @are_distinct() }
@@ -189,11 +193,11 @@ pub fn Names.add_all(edit self, source: [u8], edit queries: [Query]) {
 }
 
 fn Names.add_new(edit self, name: [u8], hash: u64) -> Size {
-  proved require hash == plain_hash(name) and @is_found_as(name, none)
+  proved require is_utf8(name) and hash == plain_hash(name) and @is_found_as(name, none)
   claim @has_added(name, result, old self)
 
   number = @size()
-  @texts.push(name.utf8() else panic("a name isn't UTF-8"))
+  @texts.push(name.utf8() else never)
   if @slots.has_room_for(number + 1) {
     @slots.add(hash, number)
   } else {

@@ -1,6 +1,8 @@
 // Says plainly, a byte at a time, where a source's identifiers and word breaks are. The scanner is
 // proved to agree. None of this is compiled, and it uses none of the scanner's code.
 
+part plain_scan_proof
+
 import unicode
 import ./characters { Kind }
 
@@ -130,65 +132,4 @@ pub spec fn own_kind(c: Char) -> Kind {
     :modifier_letter | :other_letter | :letter_number | :decimal_number => :caseless
     else => :other
   }
-}
-
-// Only a character of one byte is ASCII, or is read as a space.
-pub proof fn ascii_is_one_byte(source: [u8], at: Int) {
-  require 0 <= at < source.size <= 1 << 48
-  claim if source[at] < 0x80 { Int(char_at(source, at)) == Int(source[at]) }
-  claim if size_at(source, at) > 1 { Int(char_at(source, at)) >= 0x80 }
-}
-
-// A byte is in the character that starts before it, and only a continuation byte doesn't start one.
-pub proof fn is_in_its_char(source: [u8], at: Int) {
-  require at >= 0
-  decreases at
-
-  spec start = char_start(source, at)
-  claim 0 <= start <= at < start + size_at(source, start)
-  claim if start < at { is_continuation_byte(source, at) }
-  claim every each in start..at { char_start(source, each) == start }
-
-  if at > 0 { is_in_its_char(source, at - 1) }
-}
-
-// A valid character is found wherever the reading began, since it can't start inside another.
-pub proof fn valid_char_is_read(source: [u8], start: Int, at: Int) {
-  require 0 <= start < at < start + size_at(source, start)
-  decreases at
-  claim char_start(source, at) == start
-
-  if at == start + 1 {
-    is_in_its_char(source, start)
-  } else {
-    valid_char_is_read(source, start, at - 1)
-  }
-}
-
-// No digit or underscore has several bytes.
-pub proof fn kind_inside_char(source: [u8], at: Int) {
-  require 0 <= at < source.size <= 1 << 48 and char_start(source, at) < at
-  decreases at
-  claim kind_at(source, at - 1) is not :digit | :underscore
-
-  is_in_its_char(source, at)
-  if char_start(source, at) == at - 1 {
-    ascii_is_one_byte(source, at - 1)
-  } else {
-    kind_inside_char(source, at - 1)
-  }
-}
-
-pub proof fn ascii_kind(source: [u8], at: Int) {
-  require 0 <= at and source.size <= 1 << 48
-
-  spec byte = source.get(at) else 0
-  claim if byte < 0x80 {
-    kind_at(source, at) == own_kind(Char(byte))
-      and is_lower_from(source, at) == ('a' <= byte <= 'z')
-      and is_before_lower(source, at) == is_lower_from(source, at + 1)
-  }
-
-  is_in_its_char(source, at)
-  if at < source.size { ascii_is_one_byte(source, at) }
 }

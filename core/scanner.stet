@@ -14,6 +14,7 @@ pub type Scan { pub readonly source: [u8], blocks: List<Block> }
 
 pub fn Scan.new(source: [u8]) -> Scan {
   claim result.source == source
+  claim never panics
 
   Scan { source, blocks: blocks.of(source) }
 }
@@ -21,6 +22,9 @@ pub fn Scan.new(source: [u8]) -> Scan {
 // Returns where each identifier is, in order.
 pub fn Scan.identifiers(self) -> Identifiers {
   claim result.remaining() == plain_scan.identifiers(@source, 0)
+  claim every (start, end) in result.remaining() { is_utf8(@source[start..end]) } by {
+    plain_scan.identifiers_are_utf8(@source, 0)
+  }
 
   Identifiers {
     edges: Edges { source: @source, blocks: @blocks, index: 0, ahead: @blocks[0].edges },
@@ -46,14 +50,30 @@ pub fn Scan.pieces(self, span: Span) -> List<Str> {
   claim every piece in result { piece.size > 0 }
   claim result.map(piece => piece.bytes) == plain_scan.pieces(@source, span.start, span.end)
 
-  var pieces = List<Str>(), start = span.start
-  while start < span.end {
-    invariant pieces.map(piece => piece.bytes) + plain_scan.pieces(@source, start, span.end)
-      == plain_scan.pieces(@source, span.start, span.end)
+  @cut(@spelling(span), span.start)
+}
 
-    end = @next_break(start, span.end)
-    pieces.push(@spelling(Span { start, end }))
-    start = end
+// Cuts `text`, which is the source from `base` on, at its word breaks.
+inline fn Scan.cut(self, text: Str, base: Size) -> List<Str> {
+  from text
+  spec end = base + text.size
+  proved require end <= @source.size and text == @source[base..end]
+  claim result.join("") == text and every piece in result { piece.size > 0 }
+  claim result.map(piece => piece.bytes) == plain_scan.pieces(@source, base, end)
+
+  var pieces = List<Str>(), at: Size = 0
+  while at < text.size {
+    invariant pieces.map(piece => piece.bytes) + plain_scan.pieces(@source, base + at, end)
+      == plain_scan.pieces(@source, base, end)
+    invariant at <= text.size and not is_continuation_byte(text, at)
+
+    next = @next_break(base + at, base + text.size) - base
+    proof if next < text.size {
+      plain_scan.break_is_between_chars(@source, base, base + next, end)
+    }
+
+    pieces.push(text[at..next])
+    at = next
   }
 
   pieces
@@ -64,6 +84,7 @@ internal inline fn Scan.next_break(self, start: Size, limit: Size) -> Size {
   require start < limit <= @source.size
   claim start < result <= limit
   claim result == plain_scan.piece_end(@source, start + 1, limit)
+  claim result == limit or plain_scan.starts_piece(@source, result)
 
   var at = start + 1
   while at < limit {
@@ -100,11 +121,10 @@ proof fn piece_ends_at(source: [u8], at: Int, end: Int, limit: Int) {
 // Cuts an identifier into words, numbers and runs of underscores. In other text, each run of
 // other characters is a piece too.
 pub fn split(identifier: Str) -> List<Str> {
-  claim result.join("") == identifier
+  claim result.join("") == identifier and every piece in result { piece.size > 0 }
   claim result.map(piece => piece.bytes) == plain_scan.pieces(identifier, 0, identifier.size)
 
-  scan = Scan(identifier)
-  scan.pieces(Span { start: 0, end: identifier.size })
+  Scan(identifier).cut(identifier, 0)
 }
 
 pub type Identifiers { edges: Edges }
@@ -133,7 +153,7 @@ pub Identifiers is Iterator {
     proof skips_to(source, from, start)
     end = @edges.next() else {
       proof runs_to(source, start + 1, source.size + 1)
-      panic("an identifier has no end")
+      never
     }
 
     proof runs_to(source, start + 1, end)

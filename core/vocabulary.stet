@@ -6,11 +6,12 @@ import parallel
 import ./answer { Answer }
 import ./index { Index, Outcome, Trial }
 import ./lexicon { Lexicon }
-import ./limits { total_size }
+import ./limits { too_large, total_size }
 import ./names { Names }
 import ./plain_sounds
 import ./project { Cursor, Id, Project }
 import ./texts { Texts }
+import ./trie { check_printable }
 import ./usage { Usage }
 import ./wording { Wording }
 
@@ -64,6 +65,7 @@ pub fn Vocabulary.hear(self, phrase: Str, cursor: Cursor? = none) -> Answer {
 
   // A choice has several options, numbered from 1 with the nearest first, and none twice.
   claim result.is_in_order() and result.offered().all_distinct(identifier => identifier)
+  claim never panics except [too_large, check_printable]
 
   if cursor is some(at) { @project.prefetch_file(at.file) }
   match @matches(phrase) {

@@ -10,7 +10,9 @@ pub fn words_of(text: Str) -> List<Text> {
 }
 
 fn is_word(piece: Str) -> Bool {
-  (first, _) = piece.bytes.decode_char(0) else panic("a piece is empty")
+  require piece.size > 0
+
+  (first, _) = piece.bytes.decode_char(0) else never
   kind_of(first) is not :underscore | :other
 }
 
