@@ -142,6 +142,7 @@ pub spec fn Groups.are_listed_once(self, groups: [Group]) -> Bool {
 pub inline fn Groups.groups_of(self, ids: [Id]) -> List<Group> {
   proved require every id in ids { id < @size() }
   claim @are_listed_once(result)
+  claim every group: Group { result.has(group) == ids.any(id => @group_of(id) == group) }
 
   var groups = ids.map(id => @group_of(id))
   if groups.size > 1 {

@@ -1,6 +1,7 @@
 // Knows how written words are said, and how heard words may be written.
 
 import graph { UnionFind }
+import ./groups { are_joined }
 import ./names { Names }
 import ./texts { Texts }
 import ./trie { Trie }
@@ -18,7 +19,7 @@ pub type Lexicon {
   digit_names: List<Word>,
   internal readonly underscore: Word,
 }
-  claim are_entries_of(@entries, @names) and have_sounds(@entries)
+  claim are_entries_of(@entries, @names) and have_sounds(@entries) and @names.are_distinct()
   claim every word in @keys.values() { word < @names.size() }
   claim @digit_names.size == 10 and are_below(@digit_names + [@underscore], @names.size())
 
@@ -75,21 +76,65 @@ BlankEntry is Shown {
 // ["right", "write"], and groups that share a word are merged. Numbers needn't be listed.
 pub fn Lexicon.new(abbreviations: [(Text, Text)] = [], sound_alikes: [List<Text>] = []) -> Lexicon
     fails BlankEntry {
+  // The entries of a group all have one sound.
+  claim if succeeds {
+    every group in sound_alikes, a in group, b in group {
+      result.has_same_sound(name_of(a), name_of(b))
+    }
+  }
+
   numbers = List.filled_by(100, n => ("{n}", number_name(n)))
   groups = sound_alikes.list() + numbers.map(((digits, name)) => [digits, name].list())
   var lists = Lists {}
   lists.add_sound_alikes(groups)
+  spec with_sounds = lists
   for (short, expansion) in abbreviations.list() + numbers {
+    invariant lists.extends(with_sounds)
+
     lists.add_abbreviation(entry_words(short), entry_words(expansion))
   }
 
   var digit_names = List<Word>()
-  for digit in 0..10 { digit_names.push(lists.add(number_name(digit))) }
+  for digit in 0..10 {
+    invariant lists.extends(with_sounds)
+
+    digit_names.push(lists.add(number_name(digit)))
+  }
+
   underscore = lists.add("underscore")
   keys = lists.keys()
+  prove every i, group in sound_alikes { groups[i] == group }
+  prove every i, group in sound_alikes, a in group, b in group {
+    have_same_sound(lists.names, lists.entries, name_of(a), name_of(b))
+  } by {
+    prove groups[i] == group
+    prove name_of(a) returns _ and name_of(b) returns _
+    prove have_same_sound(with_sounds.names, with_sounds.entries, name_of(a), name_of(b))
+    sound_is_kept(with_sounds, lists, name_of(a), name_of(b))
+  }
+
   Lists { names, entries } = take lists
   Lexicon { names, entries, keys, digit_names, underscore }
 }
+
+internal spec fn Lexicon.has_same_sound(self, a: [u8], b: [u8]) -> Bool {
+  have_same_sound(@names, @entries, a, b)
+}
+
+spec fn have_same_sound(names: Names, entries: [Entry], a: [u8], b: [u8]) -> Bool {
+  any x, ours in entries {
+    names.texts.text(x) == a
+      and any y, theirs in entries { names.texts.text(y) == b and ours.sound == theirs.sound }
+  }
+}
+
+proof fn sound_is_kept(earlier: Lists, later: Lists, a: [u8], b: [u8]) {
+  require later.extends(earlier) and have_same_sound(earlier.names, earlier.entries, a, b)
+  claim have_same_sound(later.names, later.entries, a, b)
+}
+
+// A sound-alike of several words is kept as one.
+fn name_of(entry: Str) -> Text { words_of(entry).join("") }
 
 fn entry_words(entry: Str) -> List<Text> {
   words = words_of(entry)
@@ -99,10 +144,17 @@ fn entry_words(entry: Str) -> List<Text> {
 
 // A lexicon that's being built.
 type Lists { names: Names = Names(), entries: List<Entry> = [] }
-  claim are_entries_of(@entries, @names) and have_sounds(@entries)
+  claim are_entries_of(@entries, @names) and have_sounds(@entries) and @names.are_distinct()
+
+// Whether every word of `earlier` still has its number and its sound.
+spec fn Lists.extends(self, earlier: Lists) -> Bool {
+  @names.texts.extends(earlier.names.texts)
+    and @entries.size >= earlier.entries.size
+    and every word, entry in earlier.entries { @entries[word].sound == entry.sound }
+}
 
 fn Lists.add(edit self, name: Str) -> Word {
-  claim result < @entries.size and @entries.size >= old @entries.size
+  claim result < @entries.size and @names.texts.text(result) == name and @extends(old self)
 
   word = Word(@names.add(name))
   if word == @entries.size { @entries.push(Entry { sound: word }) }
@@ -111,7 +163,8 @@ fn Lists.add(edit self, name: Str) -> Word {
 
 fn Lists.add_all(edit self, names: [Text]) -> List<Word> {
   claim result.size == names.size and are_below(result, @entries.size)
-  claim @entries.size >= old @entries.size
+  claim every i, word in result { @names.texts.text(word) == names[i] }
+  claim @extends(old self)
 
   var words = List<Word>()
   for name in names { words.push(@add(name)) }
@@ -119,15 +172,41 @@ fn Lists.add_all(edit self, names: [Text]) -> List<Word> {
 }
 
 fn Lists.add_sound_alikes(edit self, groups: [List<Text>]) {
-  var sets = UnionFind.new()
-  for group in groups {
-    members = @add_all(group.map(entry => entry_words(entry).join("")))
-    for member in members { _ = sets.union(members[0], member) }
+  claim if succeeds {
+    every group in groups, a in group, b in group {
+      name_of(a) returns _ and have_same_sound(@names, @entries, name_of(a), name_of(b))
+    }
   }
 
+  var sets = UnionFind.new()
+  for at, group in groups {
+    invariant every done in groups[..at], a in done, b in done {
+      name_of(a) returns _ and are_joined_names(@names, sets, name_of(a), name_of(b))
+    }
+
+    names = group.map(entry => name_of(entry))
+    if names.find("") is some(blank) { fail BlankEntry { entry: group[blank] } }
+    members = @add_all(names)
+    spec before = sets
+    for i, member in members {
+      invariant every x: Int, y: Int {
+        if are_joined(before, x, y) { are_joined(sets, x, y) }
+      }
+
+      invariant every j in 0..i { are_joined(sets, members[0], members[j]) }
+
+      _ = sets.union(members[0], member)
+    }
+  }
+
+  spec joined = sets
   for word in 0..@entries.size {
     invariant are_entries_of(@entries, @names) and have_sounds(@entries)
-    invariant every earlier in 0..word { @entries[earlier].has_sound_alikes }
+    invariant every k: Int { sets.smallest_in_set(k) == joined.smallest_in_set(k) }
+    invariant every earlier in 0..word {
+      @entries[earlier].has_sound_alikes
+        and @entries[earlier].sound == joined.smallest_in_set(earlier)
+    }
 
     sound = sets.find(word)
     @entries[word].sound = Word(sound)
@@ -136,9 +215,17 @@ fn Lists.add_sound_alikes(edit self, groups: [List<Text>]) {
   }
 }
 
+spec fn are_joined_names(names: Names, sets: UnionFind, a: [u8], b: [u8]) -> Bool {
+  any x in 0..names.size(), y in 0..names.size() {
+    names.texts.text(x) == a and names.texts.text(y) == b and are_joined(sets, x, y)
+  }
+}
+
 // Two runs of words sound alike if they share a key. One key is for runs that sound alike word by
 // word, and the other is for those that have the same letters, as "file name" and "filename" do.
 fn Lists.add_abbreviation(edit self, pieces: [Text], expansion: [Text]) {
+  claim @extends(old self)
+
   short = @add(pieces.join(""))
   reading = @add_all(expansion)
   by_sounds = reading.map(word => copy @names.at(@entries[word].sound)).join(" ")

@@ -24,7 +24,9 @@ pub type Wording {
   // Where each identifier's words begin, and then where the last one's end.
   firsts: Packed,
 }
-  claim @names.size() >= @lexicon.names.size() and are_below(@words, @names.size())
+  // A word has one number, which is the lexicon's if that has the word.
+  claim @names.are_distinct() and @names.texts.extends(@lexicon.names.texts)
+  claim are_below(@words, @names.size())
   claim 0 < @firsts.size <= (1 << 31) + 1 and are_firsts(@firsts.numbers, @words.size - window_size)
   claim @eases.size == @names.size() and every word, ease in @eases {
     if ease is :number { @names.texts.text(word).all(byte => byte.is_digit()) }
@@ -44,7 +46,7 @@ const least_batch_size = 4096
 
 pub fn Wording.new(identifiers: Texts, take lexicon: Lexicon) -> Wording {
   proved require identifiers.size() <= 1 << 31
-  claim result.size() == identifiers.size()
+  claim result.size() == identifiers.size() and identical(result.lexicon, lexicon)
 
   size = max(identifiers.size().ceil_div(most_batches), least_batch_size)
   batches = parallel.filled_by(identifiers.size().ceil_div(size), k => {
@@ -55,7 +57,8 @@ pub fn Wording.new(identifiers: Texts, take lexicon: Lexicon) -> Wording {
   words.reserve_exact(total_size(batches.map(batch => batch.words.size)) + window_size)
   firsts.reserve_exact(identifiers.size())
   for k, batch in batches {
-    invariant names.size() >= lexicon.names.size() and are_below(words, names.size())
+    invariant names.are_distinct() and names.texts.extends(lexicon.names.texts)
+    invariant are_below(words, names.size())
     invariant firsts.size == min(k * size, identifiers.size()) + 1
     invariant are_firsts(firsts, words.size) and firsts[firsts.size - 1] == words.size
 
@@ -76,7 +79,9 @@ pub fn Wording.new(identifiers: Texts, take lexicon: Lexicon) -> Wording {
 
 // Adds `more` to `names`, and returns the number that each has there.
 fn numbers_in(edit names: Names, more: Names) -> List<Word> {
-  claim names.size() >= (old names).size()
+  claim names.texts.extends(old names.texts)
+    and if (old names).are_distinct() { names.are_distinct() }
+  claim every word, number in result { names.texts.text(number) == more.texts.text(word) }
   claim result.size == more.size() and are_below(result, names.size())
 
   var numbers = List<Word>()
