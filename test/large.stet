@@ -70,6 +70,21 @@ fn check_enormous_identifier() {
   check_leads_back(project)
 }
 
+// Nothing but separators, bytes that aren't UTF-8, and a phrase far longer than anyone could say.
+fn check_junk() {
+  var rng = random.new(2), project = Project()
+  project.add(List.filled_by(4_000_000, _ => u8(rng.below(256))))
+  project.add(List<u8>.filled(1_000_000, 0xff))
+  project.add("e" + "\u{301}".repeat(200_000))
+  vocabulary = Vocabulary(project, Lexicon())
+  for word in ["a ", "twenty two ", "\u{e9}\u{0}", "unheard "] {
+    answer = vocabulary.hear(word.repeat(200_000), Cursor { file: 1 << 56, offset: 1 << 56 })
+    check(answer is :nothing, "a very long phrase matches nothing")
+  }
+
+  check_leads_back(project)
+}
+
 fn check_every_character() {
   var project = Project()
   for code in 0..=0x10ffff {
@@ -105,6 +120,7 @@ fn main() {
   check_large_project()
   check_nearly_identical_names()
   check_enormous_identifier()
+  check_junk()
   check_every_character()
   check_every_accent()
 }

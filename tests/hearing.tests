@@ -1,3 +1,4 @@
+import parallel
 import speakable { Cursor, Option }
 import ./samples { offered, vocabulary_of }
 
@@ -69,6 +70,14 @@ test "identifiers that sound alike are offered together, whichever is said" {
     said = if phrase.trim_chars("_") == "" { "underscore" } else { phrase }
     expect heard("{a} unrelated {b}", said).sorted() == [a, b].sorted().map(name => copy name)
   }
+}
+
+test "several cores can share a vocabulary" {
+  names = List.filled_by(200, n => "get_{"ab".repeat(1 + n % 5)}_item{n / 5}")
+  vocabulary = vocabulary_of([names.join(" ")])
+  phrases = names + names.map(name => copy name[4..]) + names.map(name => copy name[..6])
+  expect parallel.map(phrases, phrase => vocabulary.hear(phrase))
+    == phrases.map(phrase => vocabulary.hear(phrase))
 }
 
 test "two meanings of an abbreviation don't sound alike" {

@@ -126,6 +126,74 @@ test "generated projects and lists get the plain vocabulary's answers" (seed: In
   }
 }
 
+// Letters that fold, compose or split in odd ways, and characters that can't be in a word.
+const odd_pieces: [Str] = [
+  "a",
+  "I",
+  "İ",
+  "ı",
+  "ẞ",
+  "ς",
+  "ǅ",
+  "K",
+  "ꭰ",
+  "Ⅷ",
+  "ᾳ",
+  "ᾼ",
+  "ι",
+  "ᄀ",
+  "ᅡ",
+  "가",
+  "请",
+  "٣",
+  "7",
+  "20",
+  "\u{345}",
+  "\u{304}",
+  "\u{307}",
+  "\u{323}",
+  "\u{344}",
+  "\u{0}",
+  "\u{1}",
+  "\u{10}",
+  "\n",
+  "_",
+  "'",
+]
+
+test "odd letters and control characters get the plain vocabulary's answers" (seed: Int) {
+  var rng = random.new(seed)
+  letters = List.filled_by(2 + rng.below(6), _ => odd_pieces[rng.below(odd_pieces.size)])
+  words = List.filled_by(6, _ => any_text(edit rng, letters, 4, [""]))
+  parts = words.map(word => word[..])
+  entries = parts.filter(word => not plain_scanner.words(word).is_empty())
+  if entries.is_empty() { return }
+
+  abbreviations = List.filled_by(rng.below(4), _ => {
+    (any_text(edit rng, entries, 2, ["", " "]), any_text(edit rng, entries, 3, [" "]))
+  })
+
+  sound_alikes = List.filled_by(rng.below(3), _ => {
+    List.filled_by(rng.below(4), _ => any_text(edit rng, entries, 2, [" "]))
+  })
+
+  pair = Pair([any_text(edit rng, parts, 30, [" ", " _", "_", ""])], abbreviations, sound_alikes)
+  pair.expect_same(edit rng)
+  for _ in 0..10 {
+    pair.expect_hears_same(any_text(edit rng, parts, 3, [" ", ""]), edit rng)
+  }
+}
+
+// The plain vocabulary takes cubic time, so long phrases are left to test/large.stet.
+type Phrase = Text where it.size <= 80
+
+test "any phrase and cursor get the plain vocabulary's answer" (phrase: Phrase, cursor: Cursor?) {
+  pair = Pair([header], samples.abbreviations, samples.sound_alikes)
+  for said in [copy phrase, "name {phrase}", "{phrase}\u{0}length"] {
+    expect pair.fast.hear(said, cursor) == pair.plain.hear(said, cursor)
+  }
+}
+
 test "identifiers of around 16 or 32 words get the plain vocabulary's answers" {
   var rng = random.new(each(0..3))
   fewest = each(15, 31)
