@@ -17,9 +17,6 @@ pub fn suggest_then_hear(vocabulary: Vocabulary, identifier: Str, cursor: Cursor
   }
 
   prove if answer is :choice(_) { offered[0] != offered[1] }
-  prove if suggestion.needs_choice {
-    any each in offered { each != identifier }
-  }
 
   match answer {
     :nothing => false

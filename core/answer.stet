@@ -49,11 +49,6 @@ fn nearest_first(matches: [Match]) -> List<Match> {
   claim is_permutation(result, matches)
   claim every i in 1..result.size { is_no_further(result[i - 1].distance, result[i].distance) }
 
-  proof permutation_partition(
-    matches,
-    found => found.distance is not none,
-    found => found.distance is none,
-  )
   var ordered = matches.filter(found => found.distance is not none)
   ordered.sort_by_int(found => found.distance else 0)
   ordered.append(matches.filter(found => found.distance is none))

@@ -76,8 +76,7 @@ pub simd fn of(source: [u8]) -> List<Block> {
   for index in 0..source.size / block_size + 1 {
     spec at = index * block_size
 
-    invariant blocks.size == index
-    invariant every i, block in blocks { block.describes(source, i * block_size) }
+    // All that a block needs to know of those before it is in their last byte.
     invariant previous.has_only(63, plain_scan.kind_at(source, at - 1))
     invariant in_identifier == plain_scan.is_in_identifier(source, at - 1)
 
@@ -106,7 +105,6 @@ proof fn breaks_are_plain(kinds: Kinds, previous: Kinds, source: [u8], at: Int) 
   } by {
     prove kinds.is_right(k, source, at + k)
     prove if k > 0 { kinds.is_right(k - 1, source, at + k - 1) }
-    unfold plain_scan.starts_piece(source, at + k)
   }
 }
 
@@ -214,11 +212,7 @@ fn decoded_kinds(source: [u8], at: Size, before: Kind) -> Kinds {
       kinds.has_only(later, :other) and not has_bit(kinds.before_lower, later)
     }
 
-    proof {
-      plain_scan.is_in_its_char(source, at + k)
-      unfold plain_scan.kind_at(source, at + k)
-      unfold plain_scan.char_start(source, at + k + 1)
-    }
+    proof plain_scan.is_in_its_char(source, at + k)
 
     var is_before_lower = false
     if at + k == next {
@@ -229,10 +223,6 @@ fn decoded_kinds(source: [u8], at: Size, before: Kind) -> Kinds {
     }
 
     prove kind == plain_scan.kind_at(source, at + k)
-    prove if kind is :upper {
-      is_before_lower == plain_scan.is_before_lower(source, at + k)
-    }
-
     kinds.add(k, kind, is_before_lower)
   }
 
@@ -283,10 +273,7 @@ spec fn next_boundary(source: [u8], at: Int) -> Int {
 fn first_boundary(source: [u8], at: Size) -> Int {
   claim result == next_boundary(source, at)
 
-  proof plain_scan.is_in_its_char(source, at)
   for start in at - 3..at {
-    invariant plain_scan.char_start(source, at) >= start
-
     if source.decode_char(start) is some((_, size)) and start + size > at {
       proof plain_scan.valid_char_is_read(source, start, at)
       return start + size

@@ -166,9 +166,7 @@ pub fn Groups.members_of(self, groups: [Group]) -> List<Id> {
 
   var ids = List<Id>()
   ids.reserve(groups.size)
-  for at, group in groups {
-    invariant @are_members(ids, groups[..at])
-
+  for group in groups {
     if group >= @labels.size { ids.extend(@members[group - @labels.size]) } else { ids.push(group) }
   }
 

@@ -89,8 +89,6 @@ pub fn Lexicon.new(abbreviations: [(Text, Text)] = [], sound_alikes: [List<Text>
   lists.add_sound_alikes(groups)
   spec with_sounds = lists
   for (short, expansion) in abbreviations.list() + numbers {
-    invariant lists.extends(with_sounds)
-
     lists.add_abbreviation(entry_words(short), entry_words(expansion))
   }
 
@@ -103,13 +101,10 @@ pub fn Lexicon.new(abbreviations: [(Text, Text)] = [], sound_alikes: [List<Text>
 
   underscore = lists.add("underscore")
   keys = lists.keys()
-  prove every i, group in sound_alikes { groups[i] == group }
   prove every i, group in sound_alikes, a in group, b in group {
     have_same_sound(lists.names, lists.entries, name_of(a), name_of(b))
   } by {
     prove groups[i] == group
-    prove name_of(a) returns _ and name_of(b) returns _
-    prove have_same_sound(with_sounds.names, with_sounds.entries, name_of(a), name_of(b))
     sound_is_kept(with_sounds, lists, name_of(a), name_of(b))
   }
 

@@ -272,8 +272,8 @@ inline fn hash_of(source: [u8], start: Size, end: Size) -> u64 {
 
   proof masked_load(source, start, min(size, 8))
   proof masked_load(source, start + 8, max(size - 8, 0))
-  prove head_masks[2 * size] == low_bytes(min(size, 8)) by { cases size }
-  prove head_masks[2 * size + 1] == low_bytes(max(size - 8, 0)) by { cases size }
+  prove head_masks[2 * size] == low_bytes(min(size, 8))
+  prove head_masks[2 * size + 1] == low_bytes(max(size - 8, 0))
   mix(
     source.load_le64(start) & head_masks[2 * size],
     source.load_le64(start + 8) & head_masks[2 * size + 1],
@@ -282,9 +282,7 @@ inline fn hash_of(source: [u8], start: Size, end: Size) -> u64 {
 
 proof fn masked_load(source: [u8], at: Size, size: Int) {
   require at + 8 <= source.size and 0 <= size <= 8
-  claim (source.load_le64(at) & low_bytes(size)) == source[at..at + size].load_le64_padded() by {
-    cases size
-  }
+  claim (source.load_le64(at) & low_bytes(size)) == source[at..at + size].load_le64_padded()
 }
 
 inline fn long_hash(name: [u8]) -> u64 {

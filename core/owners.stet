@@ -53,14 +53,6 @@ proof fn items_fit(wording: Wording, word: Int, count: Int) {
   require 0 <= word < wording.names.size() and 0 <= count <= wording.size()
   claim first_of(wording, word) + owners_of(wording, word, count)
     <= first_of(wording, wording.names.size())
-
-  prove every later in count..wording.size() + 1 {
-    owners_of(wording, word, count) <= owners_of(wording, word, later)
-  }
-
-  prove every later in word + 1..wording.names.size() + 1 {
-    first_of(wording, word + 1) <= first_of(wording, later)
-  }
 }
 
 // Returns where each word's items begin, one place late, and then where the last one's end.
@@ -72,13 +64,9 @@ fn firsts_in(wording: Wording) -> List<Size> {
   var latest = List<Size>.filled(wording.names.size(), 0)
   for id in 0..wording.size() {
     invariant firsts[0] == 0 and firsts[1] == 0
-    invariant every each, seen in latest {
-      seen <= id and firsts[each + 2] == owners_of(wording, each, id)
-    }
 
     words = wording.words_in(id)
     for i, word in words {
-      invariant firsts[0] == 0 and firsts[1] == 0
       invariant every each, seen in latest {
         seen <= id + 1
           and (seen == id + 1) == words[..i].any(other => other == each)
@@ -115,9 +103,6 @@ pub fn Owners.new(wording: Wording) -> Owners {
   var latest = List<Size>.filled(wording.names.size(), 0)
   for id in 0..wording.size() {
     invariant firsts[0] == 0 and every item in items { item & id_mask(id_bits) <= id }
-    invariant every item in items {
-      item & id_mask(id_bits) < wording.size() or wording.size() == 0
-    }
 
     invariant every each, seen in latest {
       seen <= id and firsts[each + 1] == first_of(wording, each) + owners_of(wording, each, id)
@@ -151,10 +136,6 @@ pub fn Owners.new(wording: Wording) -> Owners {
       items[at] = item_of(items[at] | befores | afters[i], id, id_bits)
       befores |= bits_of(word, :before, id_bits)
     }
-  }
-
-  prove every word in 0..wording.names.size() { firsts[word + 1] <= count } by {
-    items_fit(wording, word, wording.size())
   }
 
   Owners { items, firsts, id_bits }

@@ -29,10 +29,7 @@ spec fn bit_at(bytes: [u8], bit: Int) -> Bool {
 
 proof fn load_has_bits(bytes: [u8], at: Int) {
   require 0 <= at <= bytes.size - 8
-  claim every k in 0..64 { has_bit(bytes.load_le64(at), k) == bit_at(bytes, 8 * at + k) } by {
-    loaded_word_has_bytes(bytes, at)
-    cases k
-  }
+  claim every k in 0..64 { has_bit(bytes.load_le64(at), k) == bit_at(bytes, 8 * at + k) }
 }
 
 pub fn Packed.new(numbers: [Size], largest: Size) -> Packed {
@@ -43,12 +40,8 @@ pub fn Packed.new(numbers: [Size], largest: Size) -> Packed {
   var bytes = List<u8>.filled(numbers.size * width / 8 + 8, 0), bit: Size = 0, waiting: u64 = 0
   for i, number in numbers {
     invariant bit == i * width and bytes.size == numbers.size * width / 8 + 8
-    invariant is_waiting(bytes, bit, waiting)
-    invariant every j in 0..i { is_stored(bytes, j * width, width, numbers[j]) }
 
     spec before = bytes
-    proof mul_monotonic(i + 1, numbers.size, width)
-    prove u64(number) >> width == 0
     waiting = put(edit bytes, bit, waiting, number, width)
     prove every j in 0..i { is_stored(bytes, j * width, width, numbers[j]) } by {
       mul_monotonic(j + 1, i, width)
@@ -77,18 +70,11 @@ inline fn put(edit bytes: [u8], bit: Size, waiting: u64, number: Size, width: Wi
   claim every earlier in 0..bit { bit_at(bytes, earlier) == bit_at(old bytes, earlier) }
 
   word = waiting | (u64(number) <<% (bit & 7))
-  prove every k in 0..64 {
-    has_bit(word, k)
-      == if k < bit % 8 { has_bit(waiting, k) } else { has_bit(u64(number), k - bit % 8) }
-  }
-
   bytes.store_le64(bit >> 3, word)
   proof load_has_bits(bytes, bit >> 3)
   prove every k in width..64 { not has_bit(u64(number), k) }
   whole = ((bit & 7) + width) >> 3
-  rest = word >> (4 * whole) >> (4 * whole)
-  prove every k in 0..64 { has_bit(rest, k) == has_bit(word, k + 8 * whole) }
-  rest
+  word >> (4 * whole) >> (4 * whole)
 }
 
 pub inline fn Packed.at(self, i: Int) -> Size {

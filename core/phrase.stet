@@ -88,7 +88,6 @@ pub fn Phrase.set_text(edit self, dictionary: Dictionary, text: Str) {
   // A recognizer seldom writes anything but these, and they don't need the scanner.
   var at = 0
   while at < text.size {
-    invariant @has_words_of(dictionary)
     decreases text.size - at
 
     start = at
@@ -265,8 +264,6 @@ pub inline fn Phrase.walk(edit self, dictionary: Dictionary, lookup: Lookup, sta
   trie = dictionary.tries.trie(lookup)
   @steps.clear()
   for k in @firsts[start]..@firsts[start + 1] {
-    invariant @has_steps(trie, start)
-
     Spelling { word, end } = @spellings[k]
     prefix = @form(dictionary, word).prefix_in(lookup)
     if prefix != dead_end { @steps.push(Step { end, prefix }) }
@@ -285,8 +282,6 @@ pub inline fn Phrase.walk(edit self, dictionary: Dictionary, lookup: Lookup, sta
 
       @effort = @effort.saturating_add(@firsts[at + 1] - @firsts[at])
       for k in @firsts[at]..@firsts[at + 1] {
-        invariant @has_steps(trie, start) and next <= @steps.size
-
         Spelling { word, end } = @spellings[k]
         prefix = @follow(dictionary, trie, @steps[i].prefix, word)
         if prefix != dead_end { add_step(edit @steps, Step { end, prefix }) }

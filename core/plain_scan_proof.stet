@@ -28,11 +28,7 @@ pub proof fn valid_char_is_read(source: [u8], start: Int, at: Int) {
   decreases at
   claim char_start(source, at) == start
 
-  if at == start + 1 {
-    is_in_its_char(source, start)
-  } else {
-    valid_char_is_read(source, start, at - 1)
-  }
+  if at > start + 1 { valid_char_is_read(source, start, at - 1) }
 }
 
 // No digit or underscore has several bytes.
@@ -41,12 +37,7 @@ pub proof fn kind_inside_char(source: [u8], at: Int) {
   decreases at
   claim kind_at(source, at - 1) is not :digit | :underscore
 
-  is_in_its_char(source, at)
-  if char_start(source, at) == at - 1 {
-    ascii_is_one_byte(source, at - 1)
-  } else {
-    kind_inside_char(source, at - 1)
-  }
+  if char_start(source, at) < at - 1 { kind_inside_char(source, at - 1) }
 }
 
 pub proof fn ascii_kind(source: [u8], at: Int) {
@@ -58,9 +49,6 @@ pub proof fn ascii_kind(source: [u8], at: Int) {
       and is_lower_from(source, at) == ('a' <= byte <= 'z')
       and is_before_lower(source, at) == is_lower_from(source, at + 1)
   }
-
-  is_in_its_char(source, at)
-  if at < source.size { ascii_is_one_byte(source, at) }
 }
 
 // A break in valid text is never inside a character.
@@ -72,15 +60,7 @@ pub proof fn break_is_between_chars(source: [u8], start: Int, at: Int, end: Int)
 
   utf8_rest(source[start..end])
   next = start + utf8_width(source[start])
-  prove utf8_whole(source, start)
-  if at >= next {
-    prove source[start..end][next - start..] == source[next..end]
-    break_is_between_chars(source, next, at, end)
-  } else if at > start {
-    valid_char_is_read(source, start, at)
-    unfold starts_piece(source, at)
-    unfold kind_at(source, at)
-  }
+  if at >= next { break_is_between_chars(source, next, at, end) }
 }
 
 pub proof fn identifiers_are_utf8(source: [u8], at: Int) {
@@ -95,22 +75,8 @@ pub proof fn identifiers_are_utf8(source: [u8], at: Int) {
   }
 
   end = identifier_end(source, at + 1)
-  is_in_its_char(source, at)
-  edge_starts_char(source, at)
   rest_is_utf8(source, at)
-  prove not is_in_identifier(source, end)
   identifiers_are_utf8(source, end + 1)
-}
-
-proof fn edge_starts_char(source: [u8], at: Int) {
-  require 0 <= at < source.size
-  claim if char_start(source, at) < at {
-    is_in_identifier(source, at) == is_in_identifier(source, at - 1)
-  }
-
-  unfold kind_at(source, at)
-  unfold is_in_identifier(source, at)
-  unfold is_in_identifier(source, at - 1)
 }
 
 // An identifier is valid from any of its characters on, since an invalid byte would have ended it.
@@ -120,27 +86,11 @@ proof fn rest_is_utf8(source: [u8], at: Int) {
   claim is_utf8(source[at..identifier_end(source, at)])
 
   if at == source.size or not is_in_identifier(source, at) { return }
-  unfold is_in_identifier(source, at)
-  unfold kind_at(source, at)
-  unfold char_at(source, at)
   prove utf8_whole(source, at)
   next = at + size_at(source, at)
-  prove every inside in at + 1..next { char_start(source, inside) == at } by {
-    valid_char_is_read(source, at, inside)
-  }
+  prove every inside in at + 1..next { char_start(source, inside) == at }
 
-  prove every inside in at..next { is_in_identifier(source, inside) } by {
-    edge_starts_char(source, inside)
-  }
-
-  prove every inside in at..next + 1 {
-    identifier_end(source, inside) == identifier_end(source, at)
-  }
-
-  unfold char_start(source, next)
   rest_is_utf8(source, next)
   end = identifier_end(source, at)
-  prove is_utf8(source[at..next])
   utf8_join(source[at..next], source[next..end])
-  prove source[at..next] + source[next..end] == source[at..end]
 }

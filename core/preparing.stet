@@ -37,15 +37,10 @@ fn Prepared.new(index: Index, project: Project) -> Prepared {
 
   // Hard names come together, so a second round gives their batches what the others didn't need.
   for _ in 0..2 {
-    invariant batches.size == count.ceil_div(batch_size)
-    invariant every k, batch in batches { batch.is_in_place(k, index) }
-
     var left = effort_per_identifier * count
     for batch in batches { left = left.saturating_sub(batch.effort) }
     share = left / max(batches.count(batch => not batch.is_done()), 1)
     batches.parallel_each((_, edit batch) => {
-      invariant every k, each in batches { each.is_in_place(k, index) }
-
       batch.prepare(index, project, batch.effort.saturating_add(share))
     })
   }
@@ -60,8 +55,6 @@ fn Prepared.new(index: Index, project: Project) -> Prepared {
     phrases.append(batch.phrases)
     outcomes.extend(batch.outcomes)
     while outcomes.size < batch.high {
-      invariant outcomes.size <= batch.high and are_searched(index, 0, phrases, outcomes)
-
       phrases.push("")
       outcomes.push(none)
     }
@@ -85,17 +78,12 @@ spec fn Batch.is_right(self, index: Index) -> Bool {
   @low + @outcomes.size <= @high <= index.size() and are_searched(index, @low, @phrases, @outcomes)
 }
 
-spec fn Batch.is_in_place(self, k: Int, index: Index) -> Bool {
-  @low == k * batch_size and @high == min((k + 1) * batch_size, index.size()) and @is_right(index)
-}
-
 fn Batch.prepare(edit self, index: Index, project: Project, most_effort: Int) {
   proved require @is_right(index) and index.size() == project.size()
   claim @low == old @low and @high == old @high and @is_right(index)
 
   var trial = Trial()
   while not @is_done() and @effort < most_effort {
-    invariant @is_right(index)
     decreases @high - @outcomes.size
 
     id = @low + @outcomes.size

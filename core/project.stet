@@ -32,20 +32,15 @@ pub fn Project.add(edit self, source: [u8]) -> ignorable Size {
   var found = FoundUses { parts: [], offset_bits: source.size.bit_width() }, start: Size = 0
   while start < source.size {
     invariant found.offset_bits == source.size.bit_width() and found.are_below(@names.size())
-    invariant @names.are_distinct() and @names.size() >= (old @names).size()
     decreases source.size - start
 
     // Most uses are of known identifiers, and any core can look those up.
     cuts = cuts_from(source, start)
-    var parts = parallel.filled_by(cuts.size - 1, k => {
+    parts = parallel.filled_by(cuts.size - 1, k => {
       scan_part(@names, source, Span { start: cuts[k], end: cuts[k + 1] }, found.offset_bits)
     })
 
-    spec known = @names.size()
     for part in take parts {
-      invariant found.offset_bits == source.size.bit_width() and found.are_below(@names.size())
-      invariant @names.are_distinct() and @names.size() >= known
-
       uses = finish_part(edit @names, source, part, found.offset_bits)
       @waiting_uses = min(@waiting_uses + uses.size, most_waiting_uses + 1)
       found.parts.push(uses)

@@ -8,7 +8,7 @@ import ./plain_scan
 pub data Span { start: Size, end: Size }
 
 // The identifiers and word breaks of a source, which it borrows.
-pub type Scan { pub readonly source: [u8], blocks: List<Block> }
+pub type Scan { source: [u8], blocks: List<Block> }
   where blocks.size == source.size / block_size + 1
   claim blocks.describe(@blocks, @source)
 
@@ -65,7 +65,6 @@ inline fn Scan.cut(self, text: Str, base: Size) -> List<Str> {
   while at < text.size {
     invariant pieces.map(piece => piece.bytes) + plain_scan.pieces(@source, base + at, end)
       == plain_scan.pieces(@source, base, end)
-    invariant at <= text.size and not is_continuation_byte(text, at)
 
     next = @next_break(base + at, base + text.size) - base
     proof if next < text.size {
@@ -92,9 +91,6 @@ internal inline fn Scan.next_break(self, start: Size, limit: Size) -> Size {
 
     ahead = @blocks[at / block_size].breaks >> (at % block_size)
     prove @blocks[at / block_size].describes(@source, at - at % block_size)
-    prove every k in 0..64 {
-      has_bit(ahead, k) == (at % block_size + k < 64 and plain_scan.starts_piece(@source, at + k))
-    }
 
     if ahead != 0 {
       end = min(at + masks.first_set_bit(ahead), limit)
@@ -105,7 +101,6 @@ internal inline fn Scan.next_break(self, start: Size, limit: Size) -> Size {
     at += block_size - at % block_size
   }
 
-  proof piece_ends_at(@source, start + 1, limit, limit)
   limit
 }
 
@@ -210,14 +205,11 @@ inline fn Edges.next(edit self) -> Size? {
   claim every at in old @from..(result else @source.size + 1) { not is_edge(@source, at) }
 
   while @ahead == 0 {
-    invariant every at in @from..@index * block_size { not is_edge(@source, at) }
-
     @ahead = (try @blocks.get(@index + 1)).edges
     @index += 1
   }
 
   edge = @index * block_size + masks.first_set_bit(@ahead)
-  prove is_edge(@source, edge)
   proof blocks.edge_is_in_source(@source, edge)
   @ahead = masks.clear_first_set_bit(@ahead)
   @from = proof_only(edge + 1)

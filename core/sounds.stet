@@ -47,8 +47,6 @@ pub fn alike(wording: Wording) -> UnionFind {
 
   var sets = join_equal_keys(wording, items, key_bits)
   for word in 0..wording.lexicon.names.size() {
-    invariant joins_keys(sets, wording) and joins_listed(sets, wording, word)
-
     _ = sets.union(wording.size() + word, wording.size() + wording.lexicon.sound_of(Word(word)))
   }
 
@@ -65,9 +63,7 @@ fn letters_of(word: [u8]) -> Letters {
   claim result == Letters { hash: hash_of_letters(word), scale: scale_of(word.size) }
 
   var hash: u64 = 0, scale: u64 = 1
-  for i, byte in word {
-    invariant hash == hash_of_letters(word[..i]) and scale == scale_of(i)
-
+  for byte in word {
     (hash, scale) = ((hash +% u64(byte)) *% multiplier, scale *% multiplier)
   }
 
@@ -92,8 +88,6 @@ fn hashed_keys(wording: Wording, key_bits: u64) -> List<u64> {
   prove are_letters_of(letters, wording)
   var items = List<u64>(), spoken = List<Word>()
   for owner in 0..wording.size() {
-    invariant are_keys(items, wording, key_bits) and has_keys(items, wording, key_bits, 4 * owner)
-
     written = wording.words_in(owner)
     add_keys(edit items, wording, letters, key_bits, owner, is_spoken: false, written)
     speak_all(wording, owner, edit spoken)
@@ -122,7 +116,6 @@ inline fn speak_all(wording: Wording, id: Size, edit spoken: List<Word>) {
   written = wording.words_in(id)
   for i, word in written {
     invariant spoken == written[..i].flat_map(each => wording.said_for(each))
-    invariant are_below(spoken, wording.names.size())
 
     wording.speak(word, edit spoken)
   }
@@ -154,7 +147,6 @@ inline fn add_keys(
 
     spec done = plain_sounds.letters(wording, words[..i])
     proof hash_of_joined(done, wording.names.texts.text(word))
-    prove plain_sounds.letters(wording, words[..i + 1]) == done + wording.names.texts.text(word)
     prove plain_sounds.sounds(wording, words[..i + 1])[..i]
       == plain_sounds.sounds(wording, words[..i])
     by_letters = by_letters *% letters[word].scale +% letters[word].hash

@@ -56,7 +56,6 @@ proof fn hash_of_joined(a: [u8], b: [u8]) {
   if b.last() is some(byte) {
     rest = b[..b.size - 1]
     hash_of_joined(a, rest)
-    prove (a + b)[..a.size + b.size - 1] == a + rest
     multiplies_out(hash_of_letters(a), scale_of(rest.size), hash_of_letters(rest), u64(byte))
   }
 }
@@ -121,15 +120,7 @@ proof fn same_hash_same_run(items: [u64], key_bits: u64, i: Int, j: Int) {
   decreases j
   claim first_of_run(items, key_bits, i) == first_of_run(items, key_bits, j)
 
-  if i < j {
-    between_has_same_hash(items[i], items[j - 1], items[j], key_bits)
-    same_hash_same_run(items, key_bits, i, j - 1)
-  }
-}
-
-proof fn between_has_same_hash(a: u64, b: u64, c: u64, key_bits: u64) {
-  require (key_bits & (key_bits +% 1)) == 0 and a <= b <= c and (a ^ c) <= key_bits
-  claim (a ^ b) <= key_bits and (c ^ b) <= key_bits by bits
+  if i < j { same_hash_same_run(items, key_bits, i, j - 1) }
 }
 
 proof fn same_hash_carries_over(a: u64, b: u64, c: u64, key_bits: u64) {
@@ -224,10 +215,14 @@ proof fn joins_all_alike(sets: UnionFind, wording: Wording, a: Int, b: Int) {
   written_b = Key { owner: b, is_spoken: false, is_by_sounds: false }
   spoken_a = Key { ..written_a, is_spoken: plain_sounds.spoken(wording, a) != wording.written(a) }
   spoken_b = Key { ..written_b, is_spoken: plain_sounds.spoken(wording, b) != wording.written(b) }
-  joins_said_alike(sets, wording, written_a, written_b)
-  joins_said_alike(sets, wording, written_a, spoken_b)
-  joins_said_alike(sets, wording, spoken_a, written_b)
-  joins_said_alike(sets, wording, spoken_a, spoken_b)
+
+  // Each of the two may be said in either way.
+  proof {
+    joins_said_alike(sets, wording, written_a, written_b)
+    joins_said_alike(sets, wording, written_a, spoken_b)
+    joins_said_alike(sets, wording, spoken_a, written_b)
+    joins_said_alike(sets, wording, spoken_a, spoken_b)
+  }
 }
 
 proof fn joins_said_alike(sets: UnionFind, wording: Wording, a: Key, b: Key) {
@@ -281,5 +276,4 @@ proof fn joins_listed_word(sets: UnionFind, wording: Wording, key: Key, word: Wo
 
   listed = Key { owner: wording.size() + word, is_spoken: false, is_by_sounds: false }
   prove listed.is_needed(wording) and listed.text(wording) == key.text(wording)
-  prove listed.hash(wording) == key.hash(wording)
 }

@@ -89,7 +89,6 @@ pub fn Texts.sorted_positions(self) -> List<u64> {
   step = (64 - @size().bit_width()) / 8
   low_bits = u64.max_value() >> (4 * step) >> (4 * step)
   prove 1 <= step <= 8 and @size() <= low_bits + 1
-  prove every i in 0..@size() { u64(i) & low_bits == u64(i) }
   var items = List.filled_by(@size(), i => u64(i))
   var ties: List<Tie> = [Tie { low: 0, high: @size(), depth: 0 }]
   while ties.pop() is some(Tie { low, high, depth }) {
@@ -103,12 +102,9 @@ pub fn Texts.sorted_positions(self) -> List<u64> {
 
     spec others = bytes_left(ties, @joined.size)
     spec each_left = @joined.size + 1 - depth - step
-    spec tie_count = ties.size
     var first = 0
     for i in 1..tied.size + 1 {
-      invariant every tie in ties { tie.high <= @size() and tie.depth <= @joined.size }
       invariant 0 <= first < i and bytes_left(ties, @joined.size) <= others + first * each_left
-      invariant if tied.size == 0 { ties.size == tie_count }
 
       if i < tied.size and (tied[i] ^ tied[first]) <= low_bits { continue }
       goes_on = ((tied[first] >> (64 - 8 * step)) & 0xff) != 0

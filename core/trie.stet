@@ -158,7 +158,6 @@ inline fn Trie.values_at(self, prefix: Prefix) -> Int? {
   proved require @has(prefix)
   claim if result is some(at) { @layout.are_values(at) }
 
-  proof unfold @layout.is_prefix(prefix)
   marker = @bytes[prefix]
   if (marker & 0xf0) != has_values { return none }
   prefix + 2 + Int(@bytes[prefix + 1]) * (1 + Int(marker & 0xf))
@@ -168,11 +167,7 @@ inline fn Trie.number_at(self, at: Int, size: Int) -> u64 {
   proved require 1 <= size <= 8 and 0 <= at <= @layout.bytes.size - size
   claim result == number_at(@layout.bytes, at, size)
 
-  proof {
-    masked_load(@bytes, at, size)
-    number_is_kept(@bytes, @layout.bytes, at, size)
-  }
-
+  proof masked_load(@bytes, at, size)
   @bytes.load_le64(at) & byte_masks[size]
 }
 
@@ -190,8 +185,6 @@ pub fn Trie.new(keys: Texts, values: [u64]) -> Trie {
   order = keys.sorted_positions()
   var writer = Writer(values), previous: [u8] = []
   for i, position in order {
-    invariant writer.nodes.given == values and writer.depth() == previous.size
-
     if order.get(i + 16) is some(later) { keys.starts.prefetch(Int(later)) }
     if order.get(i + 8) is some(later) {
       keys.joined.bytes.prefetch(keys.starts[Int(later)])
@@ -210,7 +203,7 @@ pub fn Trie.new(keys: Texts, values: [u64]) -> Trie {
 }
 
 inline fn size_of(number: u64) -> NumberSize {
-  claim number <= byte_masks[result] by { cases result }
+  claim number <= byte_masks[result]
 
   (number | 1).bit_width().ceil_div(8)
 }
@@ -266,7 +259,6 @@ inline fn Writer.close_below(edit self, depth: Size, key: [u8]) {
   claim @depth() == depth and @nodes.given == old @nodes.given
 
   while @depth() > depth {
-    invariant depth <= @depth() <= key.size and @nodes.given == old @nodes.given
     decreases @depth()
 
     node = @path[@path.size - 1]
@@ -364,9 +356,6 @@ fn Nodes.write(edit self, shared: [u8], children: [Child], values: [u64]) -> Pre
   spec with_offsets = @bytes
   for k, value in values {
     invariant with_offsets.is_prefix_of(@bytes) and @bytes.size == values_at + k * @value_size
-    invariant every j in 0..k {
-      number_at(@bytes, values_at + j * @value_size, @value_size) == stored_for(values, j)
-    }
 
     spec before = @bytes
     push_number(edit @bytes, 2 * value + u64(Int(k + 1 < values.size)), @value_size)
@@ -378,7 +367,6 @@ fn Nodes.write(edit self, shared: [u8], children: [Child], values: [u64]) -> Pre
   proof {
     numbers_are_kept(with_offsets, @bytes, offsets_at, offset_size, children.size)
     if values.size > 0 { stored_values_are_values(layout, values_at, values, 0) }
-    prove layout.extends((old self).layout())
     prove layout.offset_size(marker_at) == offset_size
       and layout.child_count(marker_at) == children.size
     prove layout.values_at(marker_at) == values_at
@@ -403,10 +391,5 @@ inline fn push_number(edit bytes: List<u8>, number: u64, size: NumberSize) {
 
   at = bytes.size
   bytes.put_le64(number)
-  spec whole = bytes
-  prove bytes.load_le64(at) == number
-  proof masked_load(bytes, at, size)
-  prove (number & byte_masks[size]) == number by { cases size }
   bytes.truncate(at + size)
-  proof number_is_kept(whole, bytes, at, size)
 }

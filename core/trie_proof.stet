@@ -50,31 +50,16 @@ spec fn number_at(bytes: [u8], at: Int, size: Int) -> u64 {
   if 0 <= at <= at + size <= bytes.size { u64.wrap(little_endian(bytes[at..at + size])) } else { 0 }
 }
 
-proof fn number_is_kept(bytes: [u8], other: [u8], at: Int, size: Int) {
-  require 0 <= at <= at + size <= min(bytes.size, other.size)
-  require every i in at..at + size { bytes[i] == other[i] }
-  claim number_at(other, at, size) == number_at(bytes, at, size)
-
-  prove bytes[at..at + size] == other[at..at + size]
-}
-
 proof fn numbers_are_kept(bytes: [u8], longer: [u8], at: Int, size: Int, count: Int) {
   require bytes.is_prefix_of(longer) and at >= 0 and size > 0 and at + count * size <= bytes.size
   claim every k in 0..count {
     number_at(longer, at + k * size, size) == number_at(bytes, at + k * size, size)
-  } by {
-    mul_monotonic(k + 1, count, size)
-    number_is_kept(bytes, longer, at + k * size, size)
   }
 }
 
 proof fn masked_load(bytes: [u8], at: Size, size: Int) {
   require at + 8 <= bytes.size <= 1 << 48 and 1 <= size <= 8
   claim (bytes.load_le64(at) & byte_masks[size]) == number_at(bytes, at, size)
-
-  prove (bytes.load_le64(at) & byte_masks[size]) == bytes[at..at + size].load_le64_padded() by {
-    cases size
-  }
 }
 
 spec fn Layout.extends(self, earlier: Layout) -> Bool {
@@ -88,15 +73,7 @@ proof fn prefix_is_kept(earlier: Layout, later: Layout, at: Int) {
   require later.extends(earlier) and earlier.is_prefix(at)
   claim later.is_prefix(at)
 
-  unfold earlier.is_prefix(at)
   if earlier.bytes[at] < 0x20 {
-    (count, size) = (earlier.child_count(at), earlier.offset_size(at))
-    prove later.child_count(at) == count and later.offset_size(at) == size
-    prove every k in 0..count { later.offset(at, k) == earlier.offset(at, k) } by {
-      mul_monotonic(k + 1, count, size)
-      number_is_kept(earlier.bytes, later.bytes, at + 2 + count + k * size, size)
-    }
-
     if earlier.bytes[at] >= has_values { values_are_kept(earlier, later, earlier.values_at(at)) }
   }
 }
@@ -106,7 +83,6 @@ proof fn values_are_kept(earlier: Layout, later: Layout, at: Int) {
   decreases earlier.bytes.size - at
   claim later.are_values(at)
 
-  number_is_kept(earlier.bytes, later.bytes, at, earlier.value_size)
   if earlier.are_values(at + earlier.value_size) {
     values_are_kept(earlier, later, at + earlier.value_size)
   }
@@ -129,7 +105,6 @@ proof fn stored_values_are_values(layout: Layout, at: Int, values: [u64], k: Int
   decreases values.size - k
   claim layout.are_values(at + k * layout.value_size)
 
-  mul_monotonic(k + 1, values.size, layout.value_size)
   if k + 1 < values.size { stored_values_are_values(layout, at, values, k + 1) }
 }
 
@@ -143,10 +118,7 @@ proof fn passes_shared_bytes(layout: Layout, at: Int, head: u64, count: Int) {
   decreases count
   claim layout.has(at + count)
 
-  if count > 0 {
-    passes_shared_bytes(layout, at, head, count - 1)
-    unfold layout.is_prefix(at + count - 1)
-  }
+  if count > 0 { passes_shared_bytes(layout, at, head, count - 1) }
 }
 
 proof fn rest_is_head(head: u64, count: Int) {

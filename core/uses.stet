@@ -45,7 +45,6 @@ pub fn FileUses.new(found: FoundUses, id_count: Size) -> FileUses {
   var uses = found.parts.flatten()
   prove every use in uses { use >> bits < id_count }
   numbers.sort_u64s(edit uses)
-  prove every use in uses { use >> bits < id_count }
 
   var firsts = List<Size>.filled(uses.size + 1, 0), count: Size = 0, previous = u64.max_value()
   for i, use in uses {

@@ -68,11 +68,22 @@ pub fn Vocabulary.hear(self, phrase: Str, cursor: Cursor? = none) -> Answer {
   claim never panics except [too_large, check_printable]
 
   if cursor is some(at) { @project.prefetch_file(at.file) }
-  match @matches(phrase) {
+  ids = @matches(phrase)
+  heard: Answer = match ids {
     [] => :nothing
     [only] => :one(@project.spelling(only))
     several => answer.of(@usage.describe(@project, several, cursor))
   }
+
+  // The answer spells out the matches, and no two identifiers are spelled the same.
+  proof {
+    prove is_permutation(heard.offered(), ids.map(id => @project.spellings().text(id)))
+    prove every id in 0..@project.size() {
+      heard.offers(@project.spellings().text(id)) == ids.has(id)
+    }
+  }
+
+  heard
 }
 
 simd fn Vocabulary.matches(self, phrase: Str) -> List<Id> {

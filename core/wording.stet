@@ -65,7 +65,13 @@ pub fn Wording.new(identifiers: Texts, take lexicon: Lexicon) -> Wording {
     numbers = numbers_in(edit names, batch.names)
     base = words.size
     for word in batch.words { words.push(numbers[word]) }
-    for end in batch.ends { firsts.push(base + end) }
+    for i, end in batch.ends {
+      // This keeps the proof quick.
+      invariant are_firsts(firsts, words.size)
+        and firsts[firsts.size - 1] == base + ([0] + batch.ends)[i]
+
+      firsts.push(base + end)
+    }
   }
 
   packed_firsts = Packed(firsts, words.size)
@@ -105,8 +111,6 @@ fn Batch.new(identifiers: Texts, low: Id, high: Id, lexicon: Lexicon) -> Batch {
   scan = Scan(text)
   lowered = text.lower_ascii()
   for id in low..high {
-    invariant batch.ends.size == id - low and batch.names.size() >= lexicon.names.size()
-
     pieces.clear()
     var at: Size = identifiers.starts[id] - base
     end = identifiers.starts[id + 1] - 1 - base
