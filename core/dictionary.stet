@@ -90,7 +90,7 @@ pub inline fn Tries.trie(self, lookup: Lookup) -> read Trie {
   }
 }
 
-pub fn Dictionary.new(take wording: Wording, take tries: Tries) -> Dictionary {
+internal fn Dictionary.new(take wording: Wording, take tries: Tries) -> Dictionary {
   proved require tries.are_for(wording)
   claim identical(result.wording, wording)
 
@@ -179,7 +179,7 @@ inline fn term_of(value: u64, shift: TermShift) -> Term {
 }
 
 // Passes `visit` each term that's all of a prefix in `terms`.
-pub inline fn Dictionary.each_term(self, prefix: Prefix, visit: fn(Term)) {
+internal inline fn Dictionary.each_term(self, prefix: Prefix, visit: fn(Term)) {
   proved require @tries.terms.has(prefix)
 
   @tries.terms.each_value(prefix, value => visit(term_of(value, @tries.term_shift)))

@@ -32,7 +32,7 @@ spec fn are_shared(labels: [u32]) -> Bool {
 }
 
 // `count` is the number of identifiers.
-pub fn Groups.new(take sets: UnionFind, count: Size) -> Groups {
+internal fn Groups.new(take sets: UnionFind, count: Size) -> Groups {
   proved require count <= 1 << 31
   claim result.size() == count
   claim every a in 0..count, b in 0..count {
@@ -139,7 +139,7 @@ pub spec fn Groups.are_listed_once(self, groups: [Group]) -> Bool {
   }
 }
 
-pub inline fn Groups.groups_of(self, ids: [Id]) -> List<Group> {
+internal inline fn Groups.groups_of(self, ids: [Id]) -> List<Group> {
   proved require every id in ids { id < @size() }
   claim @are_listed_once(result)
   claim every group: Group { result.has(group) == ids.any(id => @group_of(id) == group) }
@@ -160,7 +160,7 @@ pub spec fn Groups.are_members(self, ids: [Id], groups: [Group]) -> Bool {
     and every id in 0..@size() { ids.has(id) == groups.has(@group_of(id)) }
 }
 
-pub fn Groups.members_of(self, groups: [Group]) -> List<Id> {
+internal fn Groups.members_of(self, groups: [Group]) -> List<Id> {
   proved require @are_listed_once(groups)
   claim @are_members(result, groups)
 

@@ -93,7 +93,7 @@ pub spec fn Names.answers(self, query: Query, source: [u8]) -> Bool {
 }
 
 // Starts loading the slot that the query will need.
-pub inline fn Names.query(self, source: [u8], start: Size, end: Size) -> Query {
+internal inline fn Names.query(self, source: [u8], start: Size, end: Size) -> Query {
   require start <= end <= source.size
   proved require is_utf8(source[start..end])
   claim result.start == start and result.end == end and result.is_in(source)
@@ -106,7 +106,7 @@ pub inline fn Names.query(self, source: [u8], start: Size, end: Size) -> Query {
 // Sets each query's number, and returns the positions of those that aren't in the table. A lookup
 // is a chain of three reads that may all miss the cache. So each read is done for every query
 // before the next, in loops with few branches, and the misses overlap.
-pub simd fn Names.find_all(self, source: [u8], edit queries: [Query]) -> List<Size> {
+internal simd fn Names.find_all(self, source: [u8], edit queries: [Query]) -> List<Size> {
   proved require every query in queries { query.is_in(source) }
   claim every i, query in queries { query == Query { ..(old queries)[i], number: query.number } }
   claim every i in result { i < queries.size }
@@ -165,7 +165,7 @@ pub spec fn Names.has_added(self, name: [u8], number: Int, earlier: Names) -> Bo
 }
 
 // Adds `source[start..end]`. That's quicker than adding a slice, since it can read past the end.
-pub inline fn Names.add_span(edit self, source: Str, start: Size, end: Size) -> Size {
+internal inline fn Names.add_span(edit self, source: Str, start: Size, end: Size) -> Size {
   require start <= end <= source.size
   proved require is_utf8(source.bytes[start..end])
   claim @has_added(source.bytes[start..end], result, old self)
@@ -175,7 +175,7 @@ pub inline fn Names.add_span(edit self, source: Str, start: Size, end: Size) -> 
 }
 
 // Sets each query's number, and adds the names that are new.
-pub fn Names.add_all(edit self, source: [u8], edit queries: [Query]) {
+internal fn Names.add_all(edit self, source: [u8], edit queries: [Query]) {
   proved require every query in queries { query.is_in(source) }
   claim if (old self).are_distinct() { @are_distinct() }
   claim @texts.extends(old @texts)

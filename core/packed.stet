@@ -32,7 +32,7 @@ proof fn load_has_bits(bytes: [u8], at: Int) {
   claim every k in 0..64 { has_bit(bytes.load_le64(at), k) == bit_at(bytes, 8 * at + k) }
 }
 
-pub fn Packed.new(numbers: [Size], largest: Size) -> Packed {
+internal fn Packed.new(numbers: [Size], largest: Size) -> Packed {
   proved require every number in numbers { number <= largest }
   claim result.numbers == numbers
 

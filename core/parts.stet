@@ -63,7 +63,7 @@ pub inline fn Search.reset(edit self) {
 }
 
 // Passes `visit` each identifier that matches, maybe more than once, until it returns false.
-pub inline fn Search.run(
+internal inline fn Search.run(
   edit self,
   dictionary: Dictionary,
   owners: Owners,
@@ -89,7 +89,7 @@ pub inline fn Search.run(
 }
 
 // Counts the identifiers that have a word, or two neighbors that are written the same.
-pub simd fn owner_count(dictionary: Dictionary, owners: Owners, word: Word) -> Int {
+internal simd fn owner_count(dictionary: Dictionary, owners: Owners, word: Word) -> Int {
   proved require owners.are_for(dictionary.wording) and word < dictionary.forms.size
 
   var search = Search {}, count = owners.count(word)

@@ -112,7 +112,7 @@ pub fn Phrase.set_text(edit self, dictionary: Dictionary, text: Str) {
 }
 
 // Sets it to what would be heard of `wording.phrase(spoken)`.
-pub fn Phrase.set_spoken(edit self, dictionary: Dictionary, spoken: [Word]) {
+internal fn Phrase.set_spoken(edit self, dictionary: Dictionary, spoken: [Word]) {
   proved require are_below(spoken, dictionary.wording.names.size())
   claim @is_set(dictionary)
 
@@ -256,7 +256,7 @@ pub spec fn Phrase.has_steps(self, trie: Trie, start: Int) -> Bool {
 // Sets the steps to the end of each run of heard words from `start`, with each prefix in a trie
 // that it can be written as. A chain of spellings is dropped as soon as no key begins with it, and
 // chains that come to the same text are merged.
-pub inline fn Phrase.walk(edit self, dictionary: Dictionary, lookup: Lookup, start: Size) {
+internal inline fn Phrase.walk(edit self, dictionary: Dictionary, lookup: Lookup, start: Size) {
   proved require @is_set(dictionary) and start < @size()
   claim @is_set(dictionary) and @size() == (old self).size()
   claim @has_steps(dictionary.tries.trie(lookup), start)
@@ -305,7 +305,7 @@ inline fn add_step(edit steps: List<Step>, step: Step) {
 }
 
 // Starts loading what the walks will read first, so that the cache misses overlap.
-pub inline fn Phrase.prefetch(self, dictionary: Dictionary) {
+internal inline fn Phrase.prefetch(self, dictionary: Dictionary) {
   proved require @is_set(dictionary) and @size() > 0
 
   for k, spelling in @spellings {

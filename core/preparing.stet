@@ -27,7 +27,7 @@ const longest_prepared = 256
 const batch_size = 256
 
 fn Prepared.new(index: Index, project: Project) -> Prepared {
-  proved require index.size() == project.size()
+  require index.size() == project.size()
   claim result.agrees_with(index)
 
   count = index.size()

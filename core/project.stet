@@ -4,7 +4,7 @@ import parallel
 import ./names { Names, Query }
 import ./scanner { Scan, Span }
 import ./texts { Texts }
-import ./uses { FileUses, FoundUses, OffsetBits, use_of }
+import ./uses { FileUses, FoundUses, OffsetBits, are_uses_below, use_of }
 
 // A place between two bytes of a file. `file` is the number that `Project.add` returned.
 pub data Cursor { file: Size, offset: Size }
@@ -21,7 +21,7 @@ pub type Project {
 }
   claim @names.are_distinct()
   claim every file in @files { file.are_below(@names.size()) }
-  claim every found in @waiting { found.are_below(@names.size()) }
+  claim every found in @waiting { found.id_count <= @names.size() }
 
 const most_waiting_uses = 200_000
 
@@ -29,27 +29,28 @@ pub fn Project.new() -> Project { Project {} }
 
 // Scans a file, and returns its number. They count from 0. The source itself isn't kept.
 pub fn Project.add(edit self, source: [u8]) -> ignorable Size {
-  var found = FoundUses { parts: [], offset_bits: source.size.bit_width() }, start: Size = 0
+  offset_bits: OffsetBits = source.size.bit_width()
+  var found = List<List<u64>>(), start: Size = 0
   while start < source.size {
-    invariant found.offset_bits == source.size.bit_width() and found.are_below(@names.size())
+    invariant are_uses_below(found, offset_bits, @names.size())
     decreases source.size - start
 
     // Most uses are of known identifiers, and any core can look those up.
     cuts = cuts_from(source, start)
     parts = parallel.filled_by(cuts.size - 1, k => {
-      scan_part(@names, source, Span { start: cuts[k], end: cuts[k + 1] }, found.offset_bits)
+      scan_part(@names, source, Span { start: cuts[k], end: cuts[k + 1] }, offset_bits)
     })
 
     for part in take parts {
-      uses = finish_part(edit @names, source, part, found.offset_bits)
+      uses = finish_part(edit @names, source, part, offset_bits)
       @waiting_uses = min(@waiting_uses + uses.size, most_waiting_uses + 1)
-      found.parts.push(uses)
+      found.push(uses)
     }
 
     start = cuts[cuts.size - 1]
   }
 
-  @waiting.push(found)
+  @waiting.push(FoundUses(found, offset_bits, @size()))
   if @waiting_uses > most_waiting_uses { @index_files() }
   @file_count() - 1
 }
@@ -138,8 +139,7 @@ simd fn scan_part(names: Names, source: [u8], part: Span, offset_bits: OffsetBit
 internal fn Project.index_files(edit self) {
   claim @is_indexed() and identical(@spellings(), (old self).spellings())
 
-  id_count = @size()
-  @files.append(parallel.map(@waiting, found => FileUses(found, id_count)))
+  @files.append(parallel.map(@waiting, found => FileUses(found)))
   @waiting.clear()
   @waiting_uses = 0
 }

@@ -79,7 +79,7 @@ pub inline fn Slots.add(edit self, hash: u64, number: Size) {
 }
 
 // Returns one of a hash's numbers whose text is `name`.
-pub inline fn Slots.find(self, hash: u64, texts: Texts, name: [u8]) -> Size? {
+internal inline fn Slots.find(self, hash: u64, texts: Texts, name: [u8]) -> Size? {
   proved require @limit <= texts.size()
   claim if result is some(number) { number < @limit and texts.text(number) == name }
   claim if result is none {

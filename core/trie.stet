@@ -67,7 +67,7 @@ pub inline fn head_of(text: [u8]) -> u64 {
 }
 
 // Adds a text of up to 8 bytes to a prefix.
-pub inline fn Trie.follow_head(self, prefix: Prefix, head: u64) -> Prefix {
+internal inline fn Trie.follow_head(self, prefix: Prefix, head: u64) -> Prefix {
   proved require @has(prefix) and is_head(head)
   claim @has(result)
 
@@ -111,7 +111,7 @@ pub inline fn Trie.follow_head(self, prefix: Prefix, head: u64) -> Prefix {
 }
 
 // Like a key, the text mustn't have a byte below 0x20.
-pub simd fn Trie.follow(self, prefix: Prefix, text: [u8]) -> Prefix {
+internal simd fn Trie.follow(self, prefix: Prefix, text: [u8]) -> Prefix {
   proved require @has(prefix) and text.all(byte => byte >= 0x20)
   claim @has(result)
 
@@ -125,14 +125,14 @@ pub simd fn Trie.follow(self, prefix: Prefix, text: [u8]) -> Prefix {
 }
 
 // Whether some key is longer than the prefix.
-pub inline fn Trie.goes_on(self, prefix: Prefix) -> Bool {
+internal inline fn Trie.goes_on(self, prefix: Prefix) -> Bool {
   proved require @has(prefix)
 
   @bytes[prefix] >= 0x20 or @bytes[prefix + 1] > 0
 }
 
 // Passes `visit` the value of each key that's all of the prefix, in the order that they were given.
-pub inline fn Trie.each_value(self, prefix: Prefix, visit: fn(u64)) {
+internal inline fn Trie.each_value(self, prefix: Prefix, visit: fn(u64)) {
   proved require @has(prefix)
 
   var at = @values_at(prefix) else return
@@ -147,7 +147,7 @@ pub inline fn Trie.each_value(self, prefix: Prefix, visit: fn(u64)) {
   }
 }
 
-pub inline fn Trie.first_value(self, prefix: Prefix) -> u64? {
+internal inline fn Trie.first_value(self, prefix: Prefix) -> u64? {
   proved require @has(prefix)
   claim if result is some(value) { @values().has(value) }
 
@@ -178,7 +178,7 @@ pub inline fn Trie.prefetch(self, prefix: Prefix) {
 
 // Makes each key lead to the value at its position. A key can be given several times, and mustn't
 // have a byte below 0x20.
-pub fn Trie.new(keys: Texts, values: [u64]) -> Trie {
+internal fn Trie.new(keys: Texts, values: [u64]) -> Trie {
   proved require values.size == keys.size() and every value in values { value < 1 << 63 }
   claim result.values() == values
 

@@ -56,7 +56,7 @@ pub fn Usage.new(project: Project) -> Usage {
 
 // Returns the spelling and distance of each of `ids`, by most uses and then by spelling. Each loop
 // starts loading what the next one reads.
-pub fn Usage.describe(self, project: Project, ids: [Id], cursor: Cursor?) -> List<Match> {
+internal fn Usage.describe(self, project: Project, ids: [Id], cursor: Cursor?) -> List<Match> {
   from project
   proved require @is_for(project) and ids.all_distinct(id => id)
   proved require every id in ids { id < project.size() }

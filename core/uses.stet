@@ -6,15 +6,28 @@ import ./packed { Packed }
 
 pub type OffsetBits = Int where 0 <= it <= 56
 
-// A file's uses as they were found. `offset_bits` is enough for any offset in it.
-pub data FoundUses { parts: List<List<u64>>, offset_bits: OffsetBits }
+// A file's uses as they were found. `offset_bits` is enough for any offset in it, and `id_count` is
+// the number of identifiers that the project had by its end.
+pub type FoundUses { parts: List<List<u64>>, offset_bits: OffsetBits, pub readonly id_count: Size }
+  claim are_uses_below(@parts, @offset_bits, @id_count)
 
-pub spec fn FoundUses.are_below(self, id_count: Int) -> Bool {
-  every part in @parts, use in part { use >> @offset_bits < id_count }
+pub spec fn are_uses_below(parts: [List<u64>], offset_bits: OffsetBits, id_count: Int) -> Bool {
+  every part in parts, use in part { use >> offset_bits < id_count }
+}
+
+internal fn FoundUses.new(
+  take parts: List<List<u64>>,
+  offset_bits: OffsetBits,
+  id_count: Size,
+) -> FoundUses {
+  proved require are_uses_below(parts, offset_bits, id_count)
+  claim result.id_count == id_count
+
+  FoundUses { parts, offset_bits, id_count }
 }
 
 // Puts a use in one number, so that uses sort by identifier and then by offset.
-pub inline fn use_of(id: Size, offset: Size, offset_bits: OffsetBits) -> u64 {
+internal inline fn use_of(id: Size, offset: Size, offset_bits: OffsetBits) -> u64 {
   proved require offset >> offset_bits == 0
   claim result >> offset_bits == id
 
@@ -36,12 +49,10 @@ pub spec fn FileUses.are_below(self, id_count: Int) -> Bool {
   every id in @ids.numbers { id < id_count }
 }
 
-// `id_count` is the number of identifiers in the project.
-pub fn FileUses.new(found: FoundUses, id_count: Size) -> FileUses {
-  proved require found.are_below(id_count)
-  claim result.are_below(id_count)
+pub fn FileUses.new(found: FoundUses) -> FileUses {
+  claim result.are_below(found.id_count)
 
-  bits = found.offset_bits
+  (bits, id_count) = (found.offset_bits, found.id_count)
   var uses = found.parts.flatten()
   prove every use in uses { use >> bits < id_count }
   numbers.sort_u64s(edit uses)

@@ -44,7 +44,7 @@ pub const window_size = 16
 const most_batches = 8
 const least_batch_size = 4096
 
-pub fn Wording.new(identifiers: Texts, take lexicon: Lexicon) -> Wording {
+internal fn Wording.new(identifiers: Texts, take lexicon: Lexicon) -> Wording {
   proved require identifiers.size() <= 1 << 31
   claim result.size() == identifiers.size() and identical(result.lexicon, lexicon)
 
@@ -221,7 +221,7 @@ pub inline fn Wording.speak(self, word: Word, edit spoken: List<Word>) {
 }
 
 // Returns the text of some spoken words.
-pub fn Wording.phrase(self, spoken: [Word]) -> Text {
+internal fn Wording.phrase(self, spoken: [Word]) -> Text {
   proved require are_below(spoken, @names.size())
 
   var phrase = ""
