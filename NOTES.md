@@ -13,11 +13,15 @@
 4. A suggested phrase leads back to its own identifier: alone, or in a choice that it warned me of.
 5. A choice is numbered from 1, has each match once, and puts those nearest my cursor first.
 6. I'm never given an identifier that isn't in my project, or that has nothing to do with what I said.
+7. No source, phrase, list or cursor makes a call panic or run forever, short of about 2^31 names,
+   uses or words.
 
 ## Other rules
 - A run of letters, digits and underscores that begins with 0 to 9 is a number, not an identifier.
 - Letters of any script count. A combining mark belongs to the letter before it, and a run of
   letters that have no case is one word.
+- An accented letter sounds the same as one character or as several. So `İ` is an `i` with a dot
+  above, and doesn't sound like a plain `i`.
 - `$`, `-`, other punctuation and invalid UTF-8 separate identifiers.
 - Numbers are said in English: up to 99 by name, and otherwise a digit at a time.
 - An identifier that's all underscores is said as "underscore".

@@ -66,7 +66,7 @@ NOTES.md has the finer rules.
 The scanner makes masks of capitals, lowercase letters, digits and underscores for 64 bytes at a
 time, and only decodes the blocks that aren't ASCII. Adding files and building use every core, and
 the answers don't depend on how many there are. Building also works out nearly all of the
-suggestions, so asking for one, or hearing one, is a lookup.
+suggestions, and searches for each once, so asking for one, or hearing one, is a lookup.
 
 These times are from bench/main.stet, which takes folders of source. It ran on a shared Xeon with
 AVX-512, where they vary by half. The project is 7,900 C and C++ headers (114 MB, with 391,000
@@ -74,31 +74,72 @@ identifiers), and each list has about 200 entries.
 
 | Cores | Adding the files | Building | Every suggestion | Hearing 400,000 phrases | Peak memory |
 |-:|-:|-:|-:|-:|-:|
-| 4 | 0.23 s | 0.5 s | 0.04 s | 0.65 s | 143 MB |
-| 1 | 0.57 s | 2.6 s | 0.09 s | 0.7 s | 139 MB |
+| 4 | 0.2 s | 0.45 s | 0.07 s | 0.7 s | 143 MB |
+| 1 | 0.3 s | 1.7 s | 0.07 s | 0.7 s | 141 MB |
 
 A project of one line takes 0.2 ms to build. Building has a budget, so it leaves very long
 identifiers, and large sets of nearly identical ones, until their suggestions are asked for. In a
 table of random hex strings, those take 0.1 to 0.2 ms each.
 
 ## What's proved
-The proofs cover calls that return. That no call panics is only tested.
-- An identifier's pieces rejoin to its exact spelling.
-- A group of sound-alike identifiers is offered whole, as a choice, or not at all. Putting the right
-  identifiers in a group is only tested.
-- A choice is numbered from 1, has just the matches, and is in order of distance from the cursor.
-  Finding the matches and measuring the distances are only tested.
-- Given a block's masks, the scanner leaves out exactly the runs that begin with a digit.
+`stet prove --list-claims` lists the claims. Those about results cover the calls that return. They
+all rest on the libraries that come with Stet, such as its Unicode tables.
 
-That a suggested phrase leads back to its identifier isn't proved. Each one's words are tried when
-it's worked out, and `suggest` would panic rather than return one that failed. That `hear` then
-gives the same result for its text is only tested.
+**Splitting**
+- An identifier's pieces rejoin to its exact spelling.
+- For any bytes, `Scan` and `split` find the same identifiers and pieces as a plain version that
+  goes a byte at a time (core/plain_scan.stet). `project.add` scans a large file in parts, and that
+  it then keeps just those identifiers is only tested.
+
+**Hearing.** Here a *match* is an identifier that the search (`Index.search`) finds for a phrase, or
+one in the same group of sound-alikes. That the search finds the right ones is only tested.
+- `hear` offers every match and nothing else. Each comes once, and is one of the project's
+  identifiers.
+- A phrase that's answered from the table of suggestions gets what the search would have given.
+- A choice has at least two options, is numbered from 1, and is in order of the distances that it
+  shows. Measuring those, and the order of ties, are only tested.
+- If two identifiers sound alike, `hear` offers both or neither. core/plain_sounds.stet says when
+  they do, given their words, and the entries of a listed group are proved to get one sound. Turning
+  an identifier or an entry into words, and reading the abbreviations, are only tested. So is that
+  identifiers which don't sound alike are kept apart.
+
+**Suggesting**
+- `suggest` returns none just for an identifier that isn't in the project.
+- Hearing a phrase that it returns offers that identifier, wherever the cursor is, and gives a choice
+  just when `needs_choice` is true. The search agrees, whether or not the phrase is in the table.
+  This holds because each phrase is checked by a search, during the build or in the call, and
+  `suggest` panics if that misses the identifier. That it never misses is only tested.
+
+**Bad input**
+- Every loop in the package ends. That sets no limit on how long a call takes.
+- No index, sum, shift or conversion in the package can fail, whatever the bytes, phrases, lists and
+  cursors are.
+- `split` and `Scan(source)` never panic, and `hear` can only do so for the first two reasons below.
+
+`stet add` still counts one guard and seven loops, since it doesn't run the proofs.
+`stet prove deps` does.
+
+## What's checked at run time
+These are the package's only panics.
+
+| It panics if | In |
+|-|-|
+| A project, a list or a phrase has about 2^31 different names, uses or words | `Lexicon`, `add`, `Vocabulary`, `hear`, `suggest` |
+| A word has a control character, which would be a bug here | `Lexicon`, `Vocabulary`, `hear`, `suggest` |
+| An index's keys weren't sorted, which would be a bug here | `Lexicon`, `Vocabulary` |
+| A phrase doesn't lead back, which would be a bug here | `suggest` |
+| You made a span that's out of range, or isn't valid UTF-8 | `spelling`, `pieces` |
 
 ## What's tested
-- The scanner's identifiers and splits match a plain version's, on short mixes of each kind of
+- The scanner's identifiers and splits match a second plain version's, on short mixes of each kind of
   character around a block's edge, and on random bytes.
+- A file that's scanned in parts has the identifiers and uses that one scan finds.
 - Hearing matches a plain version that tries every spelling, on random projects.
 - Whole answers, with their order and distances, and the exact suggestions match a plain vocabulary
-  that has no indexes, on real C and on random projects and lists.
+  that has no indexes. That's on real C, and on random projects, lists, phrases and cursors, some
+  with odd letters and control characters.
 - Every identifier gets a phrase that leads back, in those projects, with random lists, for every
-  Unicode character, and in a project of 50,000 identifiers.
+  Unicode character, for accented letters with a further mark, and in a project of 50,000
+  identifiers.
+- An accented letter sounds the same as one character or as several.
+- Megabytes of junk, and phrases of 200,000 words, get an answer.
