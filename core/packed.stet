@@ -1,7 +1,5 @@
 // A list of numbers that all take the same number of bits.
 
-import lemmas
-
 // The widest that a number can be, and still be read with one load from any bit of a byte.
 type Width = Int where 0 <= it <= 57
 
@@ -30,6 +28,10 @@ spec fn bit_at(bytes: [u8], bit: Int) -> Bool {
 proof fn load_has_bits(bytes: [u8], at: Int) {
   require 0 <= at <= bytes.size - 8
   claim every k in 0..64 { has_bit(bytes.load_le64(at), k) == bit_at(bytes, 8 * at + k) }
+}
+
+proof fn same_bits(a: u64, b: u64) {
+  claim if every k in 0..64 { has_bit(a, k) == has_bit(b, k) } { a == b } by bits
 }
 
 internal fn Packed.new(numbers: [Size], largest: Size) -> Packed {
@@ -95,7 +97,7 @@ pub inline fn Packed.at(self, i: Int) -> Size {
   }
 
   prove every k in @width..64 { not has_bit(u64(@numbers[i]), k) }
-  proof lemmas.same_bits_are_equal(number, u64(@numbers[i]))
+  proof same_bits(number, u64(@numbers[i]))
   Size(number)
 }
 
