@@ -189,7 +189,7 @@ type Phrase = Text where it.size <= 80
 
 test "any phrase and cursor get the plain vocabulary's answer" (phrase: Phrase, cursor: Cursor?) {
   pair = Pair([header], samples.abbreviations, samples.sound_alikes)
-  for said in [copy phrase, "name {phrase}", "{phrase}\u{0}length"] {
+  for said in ["{phrase}", "name {phrase}", "{phrase}\u{0}length"] {
     expect pair.fast.hear(said, cursor) == pair.plain.hear(said, cursor)
   }
 }
