@@ -116,8 +116,8 @@ one in the same group of sound-alikes. That the search finds the right ones is o
   cursors are.
 - `split` and `Scan(source)` never panic, and `hear` can only do so for the first two reasons below.
 
-`stet add` still counts one guard and seven loops, since it doesn't run the proofs.
-`stet prove deps` does.
+`stet add` doesn't run the proofs, and still counts one guard and seven loops. `stet prove` leaves
+none, and an importer can repeat that with `stet prove deps`.
 
 ## What's checked at run time
 These are the package's only panics.
@@ -143,3 +143,4 @@ These are the package's only panics.
   identifiers.
 - An accented letter sounds the same as one character or as several.
 - Megabytes of junk, and phrases of 200,000 words, get an answer.
+- slow/importer.sh, which is run by hand, adds the package to a new program and runs the example.

@@ -1,6 +1,7 @@
 #!/bin/sh
 # Adds the package to a new program, and proves and runs the README's example there. An importer's
 # `stet prove` can fail where the package's own passes, since it covers the package's code anew.
+# Run it from the top of the project.
 set -eu
 
 package=$PWD
