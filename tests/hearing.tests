@@ -64,6 +64,7 @@ test "identifiers that sound alike are offered together, whichever is said" {
     ("caf\u{e9}", "cafe\u{301}"),
     ("\u{130}l", "I\u{307}l"),
     ("\u{1fb3}", "\u{3b1}\u{345}"),
+    ("maxGröße", "MAX_GRÖSSE"),
   )
 
   for phrase in [a, b] {
