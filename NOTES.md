@@ -22,6 +22,7 @@
   letters that have no case is one word.
 - An accented letter sounds the same as one character or as several. So `İ` is an `i` with a dot
   above, and doesn't sound like a plain `i`.
+- `ß` sounds like `ss`, and a suggestion spells it that way. Likewise, `ﬁ` is `fi`.
 - `$`, `-`, other punctuation and invalid UTF-8 separate identifiers.
 - Numbers are said in English: up to 99 by name, and otherwise a digit at a time.
 - An identifier that's all underscores is said as "underscore".

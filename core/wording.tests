@@ -5,6 +5,6 @@ test "identifiers in different batches share their words' numbers" {
   expect wording.size() == identifiers.size()
   for n in 0..wording.size() {
     expect wording.words_in(n).map(word => wording.names.at(word)).join(" ")
-      == "get item {n} größe {n % 200}"
+      == "get item {n} grösse {n % 200}"
   }
 }

@@ -21,5 +21,5 @@ fn is_word(piece: Str) -> Bool {
 // when it's heard and folded again.
 fn folded(word: Str) -> Text {
   if word.bytes.is_ascii() { return word.lower_ascii() }
-  unicode.nfc(unicode.fold_simple(unicode.nfd(word)))
+  unicode.nfc(unicode.fold_full(unicode.nfd(word)))
 }

@@ -78,5 +78,5 @@ pub fn identifiers(source: [u8]) -> List<Found> {
 pub fn words(text: Str) -> List<Text> {
   split(text)
     .filter(piece => kind_of(piece.char_list()[0]) is not :underscore | :other)
-    .map(word => unicode.nfc(unicode.fold_simple(unicode.nfd(word))))
+    .map(word => unicode.nfc(unicode.fold_full(unicode.nfd(word))))
 }
