@@ -105,3 +105,12 @@ test heard {
   "loadI18nTable", "internationalization" => ["loadI18nTable"]
   "file_name filename", "name"            => ["file_name", "filename"]
 }
+
+test heard {
+  "error404 get_error44", "error forty four" => ["get_error44"]
+  "get_error404", "forty four"               => []
+  "r21 r201", "r twenty one"                 => ["r21"]
+  "r20_1 r20_1_low", "r twenty one"          => ["r20_1"]
+  "r201 r20_1", "r twenty one"               => ["r201", "r20_1"]
+  "r201", "r 20 1"                           => ["r201"]
+}
