@@ -4,7 +4,7 @@
 import speakable { Answer, Cursor, Option, Suggestion }
 import ./plain_scanner
 
-type Words = List<Text>
+pub type Words = List<Text>
 
 pub type PlainVocabulary {
   abbreviations: List<(Words, Words)>,
@@ -22,7 +22,7 @@ const names = """
   """.words()
   .map(name => copy name)
 
-fn number_name(n: Int) -> Words {
+pub fn number_name(n: Int) -> Words {
   if n < 20 { return [names[n]] }
   if n % 10 == 0 { [names[18 + n / 10]] } else { [names[18 + n / 10], names[n % 10]] }
 }
