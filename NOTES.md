@@ -24,7 +24,8 @@
   above, and doesn't sound like a plain `i`.
 - `ß` sounds like `ss`, and a suggestion spells it that way. Likewise, `ﬁ` is `fi`.
 - `$`, `-`, other punctuation and invalid UTF-8 separate identifiers.
-- Numbers are said in English: up to 99 by name, and otherwise a digit at a time.
+- Numbers are said in English: up to 99 by name, and otherwise a digit at a time. "Forty four"
+  can be `44` or `40_4`, but not `404`.
 - An identifier that's all underscores is said as "underscore".
 - An abbreviation's expansion isn't expanded again.
 - In a choice, identifiers that the cursor's file doesn't use come last. Ties go to the one that's

@@ -15,9 +15,25 @@ pub spec fn Term.is_below(self, count: Int) -> Bool {
   @first < count and if @second is some(second) { second < count }
 }
 
+pub fn Term.words(self) -> List<Word> {
+  if @second is some(second) { [@first, second] } else { [@first] }
+}
+
+// A ten is 20, 30 and so on up to 90, and a unit is 1 to 9. Both are written in digits.
+pub type Numeral = ten | unit | other
+
+fn numeral_of(text: [u8]) -> Numeral {
+  match text {
+    ['2'..='9', '0'] => :ten
+    ['1'..='9'] => :unit
+    else => :other
+  }
+}
+
 // All that a search needs of a word, so that it takes one trip to memory.
 pub data Form {
   is_ascii: Bool,
+  numeral: Numeral,
   // The first 16 bytes, as the tries take them.
   head: [u64; 2],
   // Where the word leads from the root of each trie.
@@ -201,6 +217,7 @@ pub fn form_for(wording: Wording, tries: Tries, word: Word, text: Str) -> Form {
 
   Form {
     is_ascii: text.bytes.is_ascii(),
+    numeral: numeral_of(text),
     head: long_head_of(text),
     in_wholes: tries.wholes.follow(tries.wholes.root, text),
     in_terms: tries.terms.follow(tries.terms.root, text),

@@ -13,6 +13,7 @@ import ./phrase { Phrase }
 import ./plain_sounds
 import ./project { Id }
 import ./sounds
+import ./trie { Prefix }
 import ./wording { Wording }
 
 pub type Index {
@@ -142,9 +143,9 @@ inline fn Index.each_match(
   phrase.prefetch(@dictionary)
   phrase.walk(@dictionary, :wholes, 0)
   for step in phrase.steps {
-    if step.end == size and @dictionary.tries.wholes.first_value(step.prefix) is some(id) {
+    if step.end == size and @whole_at(step.prefix, phrase) is some(id) {
       is_said_in_full = true
-      goes_on = goes_on and visit(Id(id))
+      goes_on = goes_on and visit(id)
     }
   }
 
@@ -152,4 +153,21 @@ inline fn Index.each_match(
   if not is_said_in_full {
     search.run(@dictionary, @owners, edit phrase, wants_all, visit)
   }
+}
+
+// Returns an identifier that's all of a prefix in `wholes`, if the phrase can be written as one.
+inline fn Index.whole_at(self, prefix: Prefix, phrase: Phrase) -> Id? {
+  proved require phrase.is_set(@dictionary) and phrase.size() > 0
+  proved require @dictionary.tries.wholes.has(prefix)
+  claim if result is some(id) { id < @size() }
+
+  wholes = @dictionary.tries.wholes
+  if not phrase.has_breaks { return Id(try wholes.first_value(prefix)) }
+
+  for id in wholes.values_of(prefix) {
+    words = @dictionary.wording.words_in(Id(id))
+    if phrase.can_write(@dictionary, 0, phrase.size(), words) { return Id(id) }
+  }
+
+  none
 }

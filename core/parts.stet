@@ -156,6 +156,7 @@ simd fn Search.find_hits(
         owners.firsts.prefetch(term.first)
       })
 
+      if phrase.has_breaks { keep_writable(edit @hits, earlier, dictionary, phrase) }
       if @hits.size > earlier { @places[step.end].is_reached = true }
     }
   }
@@ -181,6 +182,18 @@ simd fn Search.find_hits(
 
   @hits.retain(hit => hit.end > 0)
   true
+}
+
+// Drops the hits from `first` on whose words don't end where the phrase needs them to.
+fn keep_writable(edit hits: List<Hit>, first: Size, dictionary: Dictionary, phrase: Phrase) {
+  proved require phrase.is_set(dictionary) and first <= hits.size
+  proved require every hit in hits { hit.is_within(phrase.size() + 1, dictionary.wording) }
+  claim hits.size >= first
+  claim every hit in hits { hit.is_within(phrase.size() + 1, dictionary.wording) }
+
+  for hit in hits.split_off(first) {
+    if phrase.can_write(dictionary, hit.start, hit.end, hit.term.words()) { hits.push(hit) }
+  }
 }
 
 // Whether the first `count` places say where their hits begin.

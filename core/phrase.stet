@@ -21,6 +21,8 @@ pub type Phrase {
   spellings: List<Spelling> = [],
   // Where each heard word's spellings begin, and then where the last one's end.
   firsts: List<Size> = [],
+  // Whether some spelling has to end a word. If so, what a walk finds needs `can_write` too.
+  pub readonly has_breaks: Bool = false,
   // What the last walk found, in order of their ends.
   pub readonly steps: List<Step> = [],
   // Roughly how much work it has done, counted in lookups.
@@ -70,6 +72,7 @@ pub inline fn Phrase.reset(edit self) {
   @clear()
   @spellings.clear()
   @firsts.clear()
+  @has_breaks = false
   @steps.clear()
   @effort = 0
 }
@@ -194,7 +197,75 @@ simd fn Phrase.spell(edit self, dictionary: Dictionary) {
     @firsts.push(@spellings.size)
   }
 
+  @has_breaks = false
+  for start in 0..@size() {
+    for k in @firsts[start]..@firsts[start + 1] {
+      @has_breaks |= @must_end_word(dictionary, start, @spellings[k])
+    }
+  }
+
   @effort = @effort.saturating_add(@spellings.size)
+}
+
+// "Forty four" can be written as 44, or as the two words of 40_4, but not as 404. So a ten that's
+// heard by name before a unit has to end one of an identifier's words.
+inline fn Phrase.must_end_word(
+  self,
+  dictionary: Dictionary,
+  start: Size,
+  spelling: Spelling,
+) -> Bool {
+  proved require @is_set(dictionary) and start < @size() and @spellings.has(spelling)
+
+  Spelling { word, end } = spelling
+  if word == @heard[start] or end == @size() or @form(dictionary, word).numeral is not :ten {
+    return false
+  }
+
+  for k in @firsts[end]..@firsts[end + 1] {
+    if @form(dictionary, @spellings[k].word).numeral is :unit { return true }
+  }
+
+  false
+}
+
+// Whether the heard words from `start` up to `end` can be written as `words`. A trie only has their
+// letters, so a walk can't tell where each of them ends.
+internal fn Phrase.can_write(
+  self,
+  dictionary: Dictionary,
+  start: Size,
+  end: Size,
+  words: [Word],
+) -> Bool {
+  proved require @is_set(dictionary) and start < end <= @size()
+  proved require are_below(words, dictionary.wording.names.size())
+
+  var letters = "", breaks = Set<Int>()
+  for word in words {
+    letters.add(dictionary.wording.names.at(word))
+    breaks.add(letters.size)
+  }
+
+  // For each place from `start` on, how many of the letters a chain to there can have written.
+  var written = List.filled(end - start + 1, List<Size>())
+  written[0].push(0)
+  for at in start..end {
+    for done in replace(edit written[at - start], []) {
+      for k in @firsts[at]..@firsts[at + 1] {
+        spelling = @spellings[k]
+        text = @text(dictionary, spelling.word)
+        next = done + text.size
+        if spelling.end <= end
+            and letters.bytes.slice(done, next) == text.bytes
+            and (breaks.has(next) or not @must_end_word(dictionary, at, spelling)) {
+          written[spelling.end - start].push_unique(next)
+        }
+      }
+    }
+  }
+
+  written[end - start].has(letters.size)
 }
 
 // Whether `spellings` has those of `earlier`, and then only ones for runs that begin at `start`.

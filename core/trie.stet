@@ -147,6 +147,20 @@ internal inline fn Trie.each_value(self, prefix: Prefix, visit: fn(u64)) {
   }
 }
 
+internal fn Trie.values_of(self, prefix: Prefix) -> List<u64> {
+  proved require @has(prefix)
+  claim every value in result { @values().has(value) }
+
+  var values = List<u64>()
+  @each_value(prefix, value => {
+    invariant every each in values { @values().has(each) }
+
+    values.push(value)
+  })
+
+  values
+}
+
 internal inline fn Trie.first_value(self, prefix: Prefix) -> u64? {
   proved require @has(prefix)
   claim if result is some(value) { @values().has(value) }

@@ -13,12 +13,6 @@ fn trie_of(keys: [Text], scale: u64 = 1) -> Trie {
   Trie(texts, List.filled_by(keys.size, i => u64(i) * scale))
 }
 
-fn Trie.values_of(self, prefix: Prefix) -> List<u64> {
-  var values = List<u64>()
-  @each_value(prefix, value => values.push(value))
-  values
-}
-
 test "following finds what a search of every key does" (keys: List<List<Run>>, steps: List<Run>) {
   texts = keys.map(text_of) + keys.map(key => text_of(steps.first_items(key.size)))
   trie = trie_of(texts)

@@ -122,16 +122,19 @@ fn PlainVocabulary.find_groups(self) -> List<Int> {
   groups
 }
 
-// For each heard word, each word that can be written for a run from there, and where the run ends.
-type Writings = List<List<(Text, Int)>>
+// A word that can be written for a run of heard ones, and where the run ends.
+data Writing { word: Text, end: Int, is_as_heard: Bool }
+
+// For each heard word, the writings of the runs from there.
+type Writings = List<List<Writing>>
 
 fn PlainVocabulary.writings(self, heard: [Text]) -> Writings {
   List.filled_by(heard.size, start => {
-    var found: List<(Text, Int)> = [(copy heard[start], start + 1)]
+    var found: List<Writing> = [Writing { word: heard[start], end: start + 1, is_as_heard: true }]
     for end in start + 1..=heard.size {
       for key in @keys(heard[start..end]) {
-        if @spellings.get(key) is some(words) {
-          for word in words { found.push_unique((copy word, end)) }
+        for word in @spellings.get(key) else continue {
+          found.push_unique(Writing { word, end, is_as_heard: word == heard[start] })
         }
       }
     }
@@ -140,16 +143,26 @@ fn PlainVocabulary.writings(self, heard: [Text]) -> Writings {
   })
 }
 
-// Returns the end of each run of heard words from `start` that can be written as `text`.
-fn ends_of(writings: Writings, start: Int, text: Str) -> List<Int> {
-  if text.is_empty() { return [start] }
+const tens: List<Text> = List.filled_by(8, n => "{n + 2}0")
+const units: List<Text> = List.filled_by(9, n => "{n + 1}")
+
+// Returns the end of each run of heard words from `start` that can be written as `words`, apart
+// from their first `done` bytes.
+fn ends_of(writings: Writings, start: Int, words: [Text], done: Int = 0) -> List<Int> {
+  text = words.join("")
+  if done == text.size { return [start] }
 
   var ends = List<Int>()
   if start == writings.size { return ends }
-  for (word, end) in writings[start] {
-    if text.strip_prefix(word) is some(rest) {
-      for last in ends_of(writings, end, rest) { ends.push_unique(last) }
+  for Writing { word, end, is_as_heard } in writings[start] {
+    if not text.bytes[done..].starts_with(word) { continue }
+    is_before_unit = writings.get(end) is some(next) and next.any(it => units.has(it.word))
+    if tens.has(word) and not is_as_heard and is_before_unit {
+      word_ends = List.filled_by(words.size, i => Int(words[..=i].join("").size))
+      if not word_ends.has(done + word.size) { continue }
     }
+
+    for last in ends_of(writings, end, words, done + word.size) { ends.push_unique(last) }
   }
 
   ends
@@ -162,9 +175,7 @@ fn says_some(writings: Writings, words: [Text]) -> Bool {
     for start in copy said[at] {
       said[at + 1].push_unique(start)
       for next in at + 1..=min(at + 2, words.size) {
-        for end in ends_of(writings, start, words[at..next].join("")) {
-          said[next].push_unique(end)
-        }
+        for end in ends_of(writings, start, words[at..next]) { said[next].push_unique(end) }
       }
     }
   }
@@ -175,7 +186,7 @@ fn says_some(writings: Writings, words: [Text]) -> Bool {
 fn PlainVocabulary.matches(self, phrase: Str) -> List<Int> {
   writings = @writings(plain_scanner.words(phrase))
   ids = List.filled_by(@words.size, id => id)
-  var found = ids.filter(id => ends_of(writings, 0, @words[id].join("")).has(writings.size))
+  var found = ids.filter(id => ends_of(writings, 0, @words[id]).has(writings.size))
   if found.is_empty() { found = ids.filter(id => says_some(writings, @words[id])) }
   ids.filter(id => found.any(other => @groups[other] == @groups[id]))
 }

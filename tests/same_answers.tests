@@ -83,6 +83,8 @@ const pieces: [Str] = [
   "2",
   "22",
   "0",
+  "20",
+  "202",
   "207",
   "file",
   "name",
