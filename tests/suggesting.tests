@@ -39,6 +39,10 @@ test "long identifiers that only differ in length are said in full" {
   expect suggested("{"a_".repeat(500)} {"a_".repeat(501)}") == "a ".repeat(500).trim()
 }
 
+test "a long run of digits gets its phrase quickly" {
+  expect suggested("a{"0".repeat(100_000)}b a_b x0") == "a {"zero ".repeat(100_000)}b"
+}
+
 test "phrases lead back in any text" (files: List<Text>) {
   expect_all_lead_back(vocabulary_of(files))
 }
