@@ -1,0 +1,23 @@
+import ./lexicon { Lexicon }
+import ./texts { Texts }
+
+// Returns the work of suggesting a name that repeats `run`, among short ones that share its words.
+fn effort_for(before: Str, run: Str, after: Str, count: Int) -> Int {
+  var identifiers = Texts(), trial = Trial()
+  for middle in [run.repeat(count), copy run, copy "_"] {
+    identifiers.push(before + middle + after)
+  }
+
+  index = Index(Wording(identifiers, Lexicon([("eof", "end of file")], [["two", "to"]])))
+  phrase = index.shorten(0, edit trial)
+  shortening = trial.effort()
+  expect index.outcome_of(0, phrase, edit trial) is not :lost
+  shortening + trial.effort()
+}
+
+test "the work of a suggestion grows no faster than its identifier" {
+  before = each("_", "a", "a_0_")
+  run = each("0", "20", "207", "a", "a_", "aB", "a0", "0_", "eof_", "to_", "é_")
+  after = each("", "b", "_0", "_a_b")
+  expect effort_for(before, run, after, 800) <= 5 * effort_for(before, run, after, 200)
+}
