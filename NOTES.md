@@ -35,4 +35,5 @@
   In one that says them all, it can stand for any number.
 - A suggestion keeps the identifier's rarest easy word. It drops numbers first, then spelled-out
   words, and then common ones. It's short, but not always the shortest.
-- An identifier of more than 32 words is said in full, unless its best 32 pick it out.
+- An identifier of more than 32 words is said in full, unless its best 32 pick it out. A number of
+  more than 32 digits is only said if the whole identifier is.

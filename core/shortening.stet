@@ -6,6 +6,16 @@ part of index
 // one takes quadratic time. Only a run of encoded data is likely to have more.
 const most_words_tried = 32
 
+// Nor is it shortened from a longer number than this. That's said a digit at a time, and searching
+// for it as part of an identifier takes quadratic time too.
+const most_digits_tried = 32
+
+inline fn is_long_number(wording: Wording, word: Word) -> Bool {
+  require word < wording.names.size()
+
+  wording.ease_of(word) is :number and wording.names.at(word).size > most_digits_tried
+}
+
 // The memory for trying phrases, which can be used again.
 pub type Trial {
   memory: Memory,
@@ -28,21 +38,24 @@ pub fn Index.shorten(self, id: Id, edit trial: Trial) -> Text {
   wording = @dictionary.wording
   words = wording.words_in(id)
   trial.is_kept.clear()
-  trial.is_kept.grow_to(words.size, true)
+  trial.is_kept.grow_to(words.size, false)
   trial.ranked.clear()
-  for i in 0..words.size { trial.ranked.push(i) }
-  trial.ranked.sort_by(i => (Int(wording.ease_of(words[i])) << 32) + @owner_counts[words[i]])
-
-  prove every i in trial.ranked { i < words.size }
-  if words.size > most_words_tried {
-    for i in trial.ranked[most_words_tried..] { trial.is_kept[i] = false }
-    if not @picks_out(id, edit trial) {
-      trial.is_kept.fill(true)
-      return @kept_phrase(id, edit trial)
-    }
+  for i, word in words {
+    if not is_long_number(wording, word) { trial.ranked.push(i) }
   }
 
-  for rank in reverse 1..min(words.size, most_words_tried) {
+  trial.ranked.sort_by(i => (Int(wording.ease_of(words[i])) << 32) + @owner_counts[words[i]])
+  trial.ranked.truncate(most_words_tried)
+
+  prove every i in trial.ranked { i < words.size }
+  for i in trial.ranked { trial.is_kept[i] = true }
+  if trial.ranked.is_empty()
+      or (trial.ranked.size < words.size and not @picks_out(id, edit trial)) {
+    trial.is_kept.fill(true)
+    return @kept_phrase(id, edit trial)
+  }
+
+  for rank in reverse 1..trial.ranked.size {
     i = trial.ranked[rank]
     trial.is_kept[i] = false
     if not @picks_out(id, edit trial) { trial.is_kept[i] = true }

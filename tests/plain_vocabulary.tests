@@ -240,10 +240,13 @@ fn PlainVocabulary.picks_out(self, id: Int, kept: [Int]) -> Bool {
 
 pub fn PlainVocabulary.suggest(self, identifier: Str) -> Suggestion? {
   id = try @uses.position(identifier)
-  ranked = List.filled_by(@words[id].size, i => i).sorted_by(i => @difficulty(@words[id][i]))
+  (words, all) = (@words[id][..], List.filled_by(@words[id].size, i => i))
+  ranked = all
+    .filter(i => words[i].size <= 32 or not words[i][0].is_digit())
+    .sorted_by(i => @difficulty(words[i]))
   var kept = ranked.first_items(32).list()
-  if kept.size < ranked.size and not @picks_out(id, kept) {
-    kept = ranked
+  if kept.size < all.size and not @picks_out(id, kept) {
+    kept = all
   } else {
     for dropped in reverse ranked[1..kept.size] {
       fewer = kept.filter(i => i != dropped)

@@ -206,6 +206,12 @@ test "identifiers of around 16 or 32 words get the plain vocabulary's answers" {
   Pair([names.join(" "), names[0] + "_a"], [], []).expect_same(edit rng)
 }
 
+test "numbers of around 32 digits get the plain vocabulary's answers" {
+  var rng = random.new(1)
+  n = "7".repeat(each(32, 33))
+  Pair(["_{n} key_{n}_low key_low rare_{n}_low x7"], [], []).expect_same(edit rng)
+}
+
 test "words with many blocks of owners get the plain vocabulary's answers" {
   var rng = random.new(each(0..3))
   words: [Str] = ["a", "b", "ab", "to", "2", "twenty", "22"]
