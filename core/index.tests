@@ -21,3 +21,15 @@ test "the work of a suggestion grows no faster than its identifier" {
   after = each("", "b", "_0", "_a_b")
   expect effort_for(before, run, after, 800) <= 5 * effort_for(before, run, after, 200)
 }
+
+test "a phrase with 2^17 spellings that are all in the project is found quickly" {
+  var identifiers = Texts()
+  for n in 0..1 << 17 {
+    identifiers.push(
+      List.filled_by(17, k => if ((n >> k) & 1) == 0 { "_2" } else { "_two" }).join("")
+    )
+  }
+
+  index = Index(Wording(identifiers, Lexicon()))
+  expect index.groups.members_of(index.search("two ".repeat(17))).size == identifiers.size()
+}
