@@ -355,24 +355,30 @@ internal inline fn Phrase.walk(edit self, dictionary: Dictionary, lookup: Lookup
       for k in @firsts[at]..@firsts[at + 1] {
         Spelling { word, end } = @spellings[k]
         prefix = @follow(dictionary, trie, @steps[i].prefix, word)
-        if prefix != dead_end { add_step(edit @steps, Step { end, prefix }) }
+        if prefix != dead_end { @steps.push(Step { end, prefix }) }
       }
     }
+
+    if @steps.size > next + 1 { merge_steps(edit @steps, next) }
   }
 }
 
-// Keeps the steps in order of their ends, with none twice.
-inline fn add_step(edit steps: List<Step>, step: Step) {
-  claim steps.size >= old steps.size
-  claim every each in steps { each == step or (old steps).has(each) }
+// Puts the steps from `first` on in order of their ends, with none twice.
+fn merge_steps(edit steps: List<Step>, first: Size) {
+  require first < steps.size
+  claim steps.size > first and every step in steps { (old steps).has(step) }
 
-  var at = steps.size
-  while at > 0 and steps[at - 1].end >= step.end {
-    if steps[at - 1] == step { return }
-    at -= 1
+  steps[first..].sort_by(step => (step.end, step.prefix))
+  var last = first
+  for i in first + 1..steps.size {
+    invariant first <= last < i and every step in steps { (old steps).has(step) }
+
+    if steps[i] == steps[last] { continue }
+    last += 1
+    steps[last] = steps[i]
   }
 
-  if at == steps.size { steps.push(step) } else { steps.insert(at, step) }
+  steps.truncate(last + 1)
 }
 
 // Starts loading what the walks will read first, so that the cache misses overlap.
