@@ -107,3 +107,11 @@ test "phrases lead back for letters whose case or form is unusual" {
 test "a phrase leads back when another mark comes between a letter and its own" {
   expect_all_lead_back(vocabulary_of(["\u{1fb3}\u{304}"]))
 }
+
+test "a vocabulary of 2^17 nearly identical names is built quickly" {
+  names = List.filled_by(1 << 17, n => {
+    List.filled_by(17, k => if ((n >> k) & 1) == 0 { "on" } else { "off" }).join("_")
+  })
+
+  expect vocabulary_of([names.join(" ")]).hear(names[99]) == :one(names[99])
+}
