@@ -31,20 +31,7 @@ fn Prepared.new(index: Index, project: Project) -> Prepared {
   claim result.agrees_with(index)
 
   count = index.size()
-  var batches = List.filled_by(count.ceil_div(batch_size), k => {
-    Batch { low: k * batch_size, high: min((k + 1) * batch_size, count) }
-  })
-
-  // Hard names come together, so a second round gives their batches what the others didn't need.
-  for _ in 0..2 {
-    var left = effort_per_identifier * count
-    for batch in batches { left = left.saturating_sub(batch.effort) }
-    share = left / max(batches.count(batch => not batch.is_done()), 1)
-    batches.parallel_each((_, edit batch) => {
-      batch.prepare(index, project, batch.effort.saturating_add(share))
-    })
-  }
-
+  batches = prepared_batches(index, project)
   var phrases = Texts(), outcomes = List<Outcome?>()
   phrases.reserve(count, total_size(batches.map(batch => batch.phrases.joined.size)))
   outcomes.reserve_exact(count)
@@ -61,6 +48,36 @@ fn Prepared.new(index: Index, project: Project) -> Prepared {
   }
 
   Prepared { phrases: Names.of(phrases), outcomes }
+}
+
+fn prepared_batches(index: Index, project: Project) -> List<Batch> {
+  require index.size() == project.size()
+  claim are_batches(result, index)
+
+  count = index.size()
+  var batches = List.filled_by(count.ceil_div(batch_size), k => {
+    Batch { low: k * batch_size, high: min((k + 1) * batch_size, count) }
+  })
+
+  // Hard names come together, so a second round gives their batches what the others didn't need.
+  for _ in 0..2 {
+    var left = effort_per_identifier * count
+    for batch in batches { left = left.saturating_sub(batch.effort) }
+    share = left / max(batches.count(batch => not batch.is_done()), 1)
+    batches.parallel_each((_, edit batch) => {
+      batch.prepare(index, project, batch.effort.saturating_add(share))
+    })
+  }
+
+  batches
+}
+
+spec fn are_batches(batches: [Batch], index: Index) -> Bool {
+  batches.size == index.size().ceil_div(batch_size) and every k, batch in batches {
+    batch.low == k * batch_size
+      and batch.high == min((k + 1) * batch_size, index.size())
+      and batch.is_right(index)
+  }
 }
 
 // The suggestions so far for the identifiers in `low..high`.
