@@ -26,6 +26,10 @@ const effort_per_identifier = 500
 const longest_prepared = 256
 const batch_size = 256
 
+// The budget is shared among this many workers. Each only stops between suggestions, and one of
+// those can take as long as reading every identifier, so a larger project mustn't have more.
+const worker_count = 32
+
 fn Prepared.new(index: Index, project: Project) -> Prepared {
   require index.size() == project.size()
   claim result.agrees_with(index)
@@ -52,32 +56,33 @@ fn Prepared.new(index: Index, project: Project) -> Prepared {
 
 fn prepared_batches(index: Index, project: Project) -> List<Batch> {
   require index.size() == project.size()
-  claim are_batches(result, index)
+  claim result.size == index.size().ceil_div(batch_size)
+  claim every k, batch in result { batch.is_number(k, index) }
 
-  count = index.size()
-  var batches = List.filled_by(count.ceil_div(batch_size), k => {
-    Batch { low: k * batch_size, high: min((k + 1) * batch_size, count) }
-  })
+  count = index.size().ceil_div(batch_size)
+  budget = effort_per_identifier * index.size() / count.clamp(1, worker_count)
+  done = parallel.filled_by(worker_count, worker => work_through(index, project, worker, budget))
+  List.filled_by(count, k => done[k % worker_count][k / worker_count])
+}
 
-  // Hard names come together, so a second round gives their batches what the others didn't need.
-  for _ in 0..2 {
-    var left = effort_per_identifier * count
-    for batch in batches { left = left.saturating_sub(batch.effort) }
-    share = left / max(batches.count(batch => not batch.is_done()), 1)
-    batches.parallel_each((_, edit batch) => {
-      batch.prepare(index, project, batch.effort.saturating_add(share))
-    })
+// Returns a worker's batches. Hard names come together, so the batches are dealt out in turn.
+fn work_through(index: Index, project: Project, worker: Int, budget: Int) -> List<Batch> {
+  require index.size() == project.size() and 0 <= worker < worker_count
+  claim (worker + result.size * worker_count) * batch_size >= index.size()
+  claim every i, batch in result { batch.is_number(worker + i * worker_count, index) }
+
+  var batches = List<Batch>(), left = budget, low = worker * batch_size
+  while low < index.size() {
+    invariant low == (worker + batches.size * worker_count) * batch_size
+
+    var batch = Batch { low, high: min(low + batch_size, index.size()) }
+    batch.prepare(index, project, left)
+    left = left.saturating_sub(batch.effort)
+    batches.push(batch)
+    low += worker_count * batch_size
   }
 
   batches
-}
-
-spec fn are_batches(batches: [Batch], index: Index) -> Bool {
-  batches.size == index.size().ceil_div(batch_size) and every k, batch in batches {
-    batch.low == k * batch_size
-      and batch.high == min((k + 1) * batch_size, index.size())
-      and batch.is_right(index)
-  }
 }
 
 // The suggestions so far for the identifiers in `low..high`.
@@ -93,6 +98,10 @@ fn Batch.is_done(self) -> Bool { @low + @outcomes.size >= @high }
 
 spec fn Batch.is_right(self, index: Index) -> Bool {
   @low + @outcomes.size <= @high <= index.size() and are_searched(index, @low, @phrases, @outcomes)
+}
+
+spec fn Batch.is_number(self, k: Int, index: Index) -> Bool {
+  @low == k * batch_size and @high == min(@low + batch_size, index.size()) and @is_right(index)
 }
 
 fn Batch.prepare(edit self, index: Index, project: Project, most_effort: Int) {
