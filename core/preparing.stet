@@ -26,6 +26,8 @@ const effort_per_identifier = 500
 const longest_prepared = 256
 const batch_size = 256
 
+type BatchSize = Int where 1 <= it <= batch_size
+
 // The budget is shared among this many workers. Each only stops between suggestions, and one of
 // those can take as long as reading every identifier, so a larger project mustn't have more.
 const worker_count = 32
@@ -35,7 +37,7 @@ fn Prepared.new(index: Index, project: Project) -> Prepared {
   claim result.agrees_with(index)
 
   count = index.size()
-  batches = prepared_batches(index, project)
+  batches = prepared_batches(index, project, batch_size)
   var phrases = Texts(), outcomes = List<Outcome?>()
   phrases.reserve(count, total_size(batches.map(batch => batch.phrases.joined.size)))
   outcomes.reserve_exact(count)
@@ -54,32 +56,39 @@ fn Prepared.new(index: Index, project: Project) -> Prepared {
   Prepared { phrases: Names.of(phrases), outcomes }
 }
 
-fn prepared_batches(index: Index, project: Project) -> List<Batch> {
+fn prepared_batches(index: Index, project: Project, size: BatchSize) -> List<Batch> {
   require index.size() == project.size()
-  claim result.size == index.size().ceil_div(batch_size)
-  claim every k, batch in result { batch.is_number(k, index) }
+  claim result.size == index.size().ceil_div(size)
+  claim every k, batch in result { batch.is_number(k, size, index) }
 
-  count = index.size().ceil_div(batch_size)
+  count = index.size().ceil_div(size)
   budget = effort_per_identifier * index.size() / count.clamp(1, worker_count)
-  done = parallel.filled_by(worker_count, worker => work_through(index, project, worker, budget))
+  done =
+    parallel.filled_by(worker_count, worker => work_through(index, project, size, worker, budget))
   List.filled_by(count, k => done[k % worker_count][k / worker_count])
 }
 
 // Returns a worker's batches. Hard names come together, so the batches are dealt out in turn.
-fn work_through(index: Index, project: Project, worker: Int, budget: Int) -> List<Batch> {
+fn work_through(
+  index: Index,
+  project: Project,
+  size: BatchSize,
+  worker: Int,
+  budget: Int,
+) -> List<Batch> {
   require index.size() == project.size() and 0 <= worker < worker_count
-  claim (worker + result.size * worker_count) * batch_size >= index.size()
-  claim every i, batch in result { batch.is_number(worker + i * worker_count, index) }
+  claim (worker + result.size * worker_count) * size >= index.size()
+  claim every i, batch in result { batch.is_number(worker + i * worker_count, size, index) }
 
-  var batches = List<Batch>(), left = budget, low = worker * batch_size
+  var batches = List<Batch>(), left = budget, low = worker * size
   while low < index.size() {
-    invariant low == (worker + batches.size * worker_count) * batch_size
+    invariant low == (worker + batches.size * worker_count) * size
 
-    var batch = Batch { low, high: min(low + batch_size, index.size()) }
+    var batch = Batch { low, high: min(low + size, index.size()) }
     batch.prepare(index, project, left)
     left = left.saturating_sub(batch.effort)
     batches.push(batch)
-    low += worker_count * batch_size
+    low += worker_count * size
   }
 
   batches
@@ -100,8 +109,8 @@ spec fn Batch.is_right(self, index: Index) -> Bool {
   @low + @outcomes.size <= @high <= index.size() and are_searched(index, @low, @phrases, @outcomes)
 }
 
-spec fn Batch.is_number(self, k: Int, index: Index) -> Bool {
-  @low == k * batch_size and @high == min(@low + batch_size, index.size()) and @is_right(index)
+spec fn Batch.is_number(self, k: Int, size: Int, index: Index) -> Bool {
+  @low == k * size and @high == min(@low + size, index.size()) and @is_right(index)
 }
 
 fn Batch.prepare(edit self, index: Index, project: Project, most_effort: Int) {

@@ -37,16 +37,15 @@ fn effort_for(count: Int, parts: (Str, Str)) -> Int {
   var project = Project()
   for n in 0..count {
     project.add(
-      List.filled_by(14, k => if ((n >> k) & 1) == 0 { parts.0 } else { parts.1 }).join("")
+      List.filled_by(10, k => if ((n >> k) & 1) == 0 { parts.0 } else { parts.1 }).join("")
     )
   }
 
   index = Index(Wording(project.spellings(), Lexicon()))
-  prepared_batches(index, project).sum(batch => batch.effort)
+  prepared_batches(index, project, size: 4).sum(batch => batch.effort)
 }
 
 test "the work of preparing grows no faster than the project" {
-  set_time_limit(120s)
   parts: (Str, Str) = each(("on_", "off_"), ("_2", "_two"), ("on_", "ON_"), ("on_", "on"))
-  expect effort_for(1 << 14, parts) <= 3 * effort_for(1 << 13, parts)
+  expect effort_for(1 << 10, parts) <= 3 * effort_for(1 << 9, parts)
 }
