@@ -73,6 +73,14 @@ test "identifiers that sound alike are offered together, whichever is said" {
   }
 }
 
+test heard {
+  "copyright copyWrite", "copyright"       => ["copyWrite", "copyright"]
+  "write_filename right_file_name", "name" => ["right_file_name", "write_filename"]
+  "a_lot_count allot_count", "lot"         => ["a_lot_count", "allot_count"]
+  "copyright_buf copyWriteBuffer", "copy"  => ["copyWriteBuffer", "copyright_buf"]
+  "res result response", "result"          => ["res", "result"]
+}
+
 test "several cores can share a vocabulary" {
   names = List.filled_by(200, n => "get_{"ab".repeat(1 + n % 5)}_item{n / 5}")
   vocabulary = vocabulary_of([names.join(" ")])
