@@ -48,7 +48,9 @@ fn main() {
 - Identifiers that sound alike always come as a choice, even for a phrase that only matches one of
   them. They sound alike if they have the same letters (`fileName`, `filename`), differ by
   sound-alikes (`rightIndex`, `writeIndex`), or do either once abbreviations are read out (`buf`,
-  `buffer`). An abbreviation with several meanings is read out as its first, and heard as any.
+  `buffer`). They also do if saying all of one finds the other (`copyWrite`, `copyright`).
+- An abbreviation with several meanings is heard as any of them. It's read out as its first, and
+  only that one makes identifiers sound alike.
 
 NOTES.md has the finer rules.
 
@@ -98,10 +100,11 @@ one in the same group of sound-alikes. That the search finds the right ones is o
 - A phrase that's answered from the table of suggestions gets what the search would have given.
 - A choice has at least two options, is numbered from 1, and is in order of the distances that it
   shows. Measuring those, and the order of ties, are only tested.
-- If two identifiers sound alike, `hear` offers both or neither. core/plain_sounds.stet says when
-  they do, given their words, and the entries of a listed group are proved to get one sound. Turning
-  an identifier or an entry into words, and reading the abbreviations, are only tested. So is that
-  identifiers which don't sound alike are kept apart.
+- If two identifiers have the same letters, or sound alike word for word, `hear` offers both or
+  neither. core/plain_sounds.stet says just when, given their words, and the entries of a listed
+  group are proved to get one sound. Turning an identifier or an entry into words, and reading the
+  abbreviations, are only tested. So is finding the pairs that are cut into words differently
+  (`copyWrite`, `copyright`), and that identifiers which don't sound alike are kept apart.
 
 **Suggesting**
 - `suggest` returns none just for an identifier that isn't in the project.

@@ -3,6 +3,7 @@
 part shortening
 
 import parallel
+import ./confusions { join_confused }
 import ./dictionary { Dictionary, Tries }
 import ./groups { Group, Groups }
 import ./lexicon { Word, are_below }
@@ -13,7 +14,6 @@ import ./phrase { Phrase }
 import ./plain_sounds
 import ./project { Id }
 import ./sounds
-import ./trie { Prefix }
 import ./wording { Wording }
 
 pub type Index {
@@ -25,7 +25,7 @@ pub type Index {
 }
   claim @groups.size() == @dictionary.wording.size()
   claim @owners.are_for(@dictionary.wording) and @owner_counts.size == @dictionary.forms.size
-  // Identifiers that sound alike are in one group.
+  // Identifiers that have the same letters, or sound alike word for word, are in one group.
   claim every a in 0..@groups.size(), b in 0..@groups.size() {
     if plain_sounds.are_alike(@dictionary.wording, a, b) {
       @groups.group_of(a) == @groups.group_of(b)
@@ -35,12 +35,9 @@ pub type Index {
 pub fn Index.new(take wording: Wording) -> Index {
   claim identical(result.dictionary.wording, wording)
 
-  (tries, (owners, groups)) = parallel.both_complete(
+  (tries, (owners, alike)) = parallel.both_complete(
     () => Tries(wording),
-    () => parallel.both_complete(
-      () => Owners(wording),
-      () => Groups(sounds.alike(wording), wording.size()),
-    ),
+    () => parallel.both_complete(() => Owners(wording), () => sounds.alike(wording)),
   )
 
   dictionary = Dictionary(wording, tries)
@@ -48,6 +45,9 @@ pub fn Index.new(take wording: Wording) -> Index {
     u32.of(parts.owner_count(dictionary, owners, Word(word))) else too_large()
   })
 
+  var sets = alike
+  join_confused(edit sets, dictionary)
+  groups = Groups(sets, dictionary.wording.size())
   Index { dictionary, owners, owner_counts, groups }
 }
 
@@ -136,14 +136,13 @@ inline fn Index.each_match(
 ) {
   proved require phrase.is_set(@dictionary)
 
-  size = phrase.size()
-  if size == 0 { return }
+  if phrase.size() == 0 { return }
 
   var is_said_in_full = false, goes_on = true
   phrase.prefetch(@dictionary)
   phrase.walk(@dictionary, :wholes, 0)
   for step in phrase.steps {
-    if step.end == size and @whole_at(step.prefix, phrase) is some(id) {
+    if phrase.whole_at(@dictionary, step) is some(id) {
       is_said_in_full = true
       goes_on = goes_on and visit(id)
     }
@@ -153,21 +152,4 @@ inline fn Index.each_match(
   if not is_said_in_full {
     search.run(@dictionary, @owners, edit phrase, wants_all, visit)
   }
-}
-
-// Returns an identifier that's all of a prefix in `wholes`, if the phrase can be written as one.
-inline fn Index.whole_at(self, prefix: Prefix, phrase: Phrase) -> Id? {
-  proved require phrase.is_set(@dictionary) and phrase.size() > 0
-  proved require @dictionary.tries.wholes.has(prefix)
-  claim if result is some(id) { id < @size() }
-
-  wholes = @dictionary.tries.wholes
-  if not phrase.has_breaks { return Id(try wholes.first_value(prefix)) }
-
-  for id in wholes.values_of(prefix) {
-    words = @dictionary.wording.words_in(Id(id))
-    if phrase.can_write(@dictionary, 0, phrase.size(), words) { return Id(id) }
-  }
-
-  none
 }

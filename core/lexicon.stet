@@ -35,6 +35,7 @@ spec fn are_entries_of(entries: [Entry], names: Names) -> Bool {
 spec fn Entry.is_below(self, count: Int) -> Bool {
   @sound < count
     and are_below(@spellings, count)
+    and are_below(@first_spellings, count)
     and are_below(@reading, count)
     and every compound in @compounds { compound.word < count }
 }
@@ -56,6 +57,8 @@ data Entry {
   has_sound_alikes: Bool = false,
   // The words that can be written for it, if it's a sound key.
   spellings: List<Word> = [],
+  // The same, without the abbreviations that only have it as a later meaning.
+  first_spellings: List<Word> = [],
   // The words of its first expansion, if it's an abbreviation.
   reading: List<Word> = [],
   // The abbreviations of several pieces, such as i18n, that begin with it.
@@ -207,6 +210,7 @@ fn Lists.add_sound_alikes(edit self, groups: [List<Text>]) {
     @entries[word].sound = Word(sound)
     @entries[word].has_sound_alikes = true
     @entries[sound].spellings.push(Word(word))
+    @entries[sound].first_spellings.push(Word(word))
   }
 }
 
@@ -224,11 +228,14 @@ fn Lists.add_abbreviation(edit self, pieces: [Text], expansion: [Text]) {
   short = @add(pieces.join(""))
   reading = @add_all(expansion)
   by_sounds = reading.map(word => copy @names.at(@entries[word].sound)).join(" ")
+  is_first = @entries[short].reading.is_empty()
   for key in [@add(by_sounds), @add(expansion.join(""))] {
-    @entries[@entries[key].sound].spellings.push_unique(short)
+    sound = @entries[key].sound
+    @entries[sound].spellings.push_unique(short)
+    if is_first { @entries[sound].first_spellings.push_unique(short) }
   }
 
-  if @entries[short].reading.is_empty() { @entries[short].reading = reading }
+  if is_first { @entries[short].reading = reading }
   if pieces.size > 1 {
     compound = Compound { word: short, pieces: @add_all(pieces) }
     @entries[compound.pieces[0]].compounds.push_unique(compound)
@@ -275,11 +282,18 @@ internal inline fn Lexicon.has_sound_alikes(self, word: Word) -> Bool {
   @entries.get(word) is some(entry) and entry.has_sound_alikes
 }
 
+// Which of an abbreviation's meanings it can be written for.
+internal type Meanings = any_meaning | first_meaning
+
 // Returns the words that the lists say can be written for a word or a key.
-internal inline fn Lexicon.spellings_of(self, word: Word) -> [Word] {
+internal inline fn Lexicon.spellings_of(self, word: Word, meanings: Meanings) -> [Word] {
   claim are_below(result, @names.size())
 
-  if @entries.get(word) is some(entry) { @entries[entry.sound].spellings } else { [] }
+  entry = @entries.get(word) else return []
+  match meanings {
+    :any_meaning => @entries[entry.sound].spellings
+    :first_meaning => @entries[entry.sound].first_spellings
+  }
 }
 
 // Returns the words that an abbreviation is read out as. Any other word has none.

@@ -1,8 +1,9 @@
 // Lists the ways in which a heard phrase could be written, and looks them up.
 
 import ./dictionary { Dictionary, Form, Lookup, form_for }
-import ./lexicon { Word, are_below }
+import ./lexicon { Meanings, Word, are_below }
 import ./limits { too_large }
+import ./project { Id }
 import ./trie { Prefix, Trie, dead_end }
 import ./words { words_of }
 
@@ -130,6 +131,38 @@ internal fn Phrase.set_spoken(edit self, dictionary: Dictionary, spoken: [Word])
   }
 }
 
+// Sets it to an identifier's words, to find those that sound like it. An abbreviation's later
+// meanings are left out, or `res` would make `result` sound like `response`.
+internal fn Phrase.set_words(edit self, dictionary: Dictionary, words: [Word]) {
+  proved require are_below(words, dictionary.wording.names.size())
+  claim @is_set(dictionary)
+
+  @clear()
+  for word in words { @heard.push(word) }
+  @spell(dictionary, :first_meaning)
+}
+
+pub inline fn Phrase.has_several_ways(self) -> Bool { 0 < @size() < @spellings.size }
+
+// Each spelling's start, end and word, and whether it has to end a word. Phrases that agree in
+// these can be written in just the same ways.
+pub type Ways = List<(Size, Size, Word, Bool)>
+
+internal fn Phrase.ways(self, dictionary: Dictionary) -> Ways {
+  proved require @is_set(dictionary)
+
+  var ways = Ways()
+  for start in 0..@size() {
+    for k in @firsts[start]..@firsts[start + 1] {
+      spelling = @spellings[k]
+      ways.push((start, spelling.end, spelling.word, @must_end_word(dictionary, start, spelling)))
+    }
+  }
+
+  ways.sort()
+  ways
+}
+
 inline fn Phrase.clear(edit self) {
   @heard.clear()
   @unknown.clear()
@@ -183,7 +216,7 @@ inline fn Phrase.follow(
   trie.follow(reached, @text(dictionary, word).bytes[8..])
 }
 
-simd fn Phrase.spell(edit self, dictionary: Dictionary) {
+simd fn Phrase.spell(edit self, dictionary: Dictionary, meanings: Meanings = :any_meaning) {
   proved require @has_words_of(dictionary)
   claim @is_set(dictionary)
 
@@ -193,7 +226,7 @@ simd fn Phrase.spell(edit self, dictionary: Dictionary) {
   for start in 0..@size() {
     invariant @has_spellings(dictionary, start) and @firsts[start] == @spellings.size
 
-    @spell_from(dictionary, start)
+    @spell_from(dictionary, start, meanings)
     @firsts.push(@spellings.size)
   }
 
@@ -277,7 +310,7 @@ spec fn Phrase.adds_from(self, earlier: [Spelling], dictionary: Dictionary, star
 }
 
 // Adds the spellings of each run of heard words that begins at `start`.
-inline fn Phrase.spell_from(edit self, dictionary: Dictionary, start: Size) {
+inline fn Phrase.spell_from(edit self, dictionary: Dictionary, start: Size, meanings: Meanings) {
   proved require @has_words_of(dictionary) and start < @size()
   claim @adds_from(old @spellings, dictionary, start)
 
@@ -285,7 +318,7 @@ inline fn Phrase.spell_from(edit self, dictionary: Dictionary, start: Size) {
   first = @spellings.size
   word = @heard[start]
   @spellings.push(Spelling { word, end: start + 1 })
-  for other in lexicon.spellings_of(word) {
+  for other in lexicon.spellings_of(word, meanings) {
     if other != word { @spellings.push(Spelling { word: other, end: start + 1 }) }
   }
 
@@ -309,7 +342,7 @@ inline fn Phrase.spell_from(edit self, dictionary: Dictionary, start: Size) {
 
       // A name is only a key once.
       key = lexicon.keys.first_value(prefix) else continue
-      for other in lexicon.spellings_of(Word(key)) {
+      for other in lexicon.spellings_of(Word(key), meanings) {
         spelling = Spelling { word: other, end: at + 1 }
         if not @spellings[first..].has(spelling) { @spellings.push(spelling) }
       }
@@ -379,6 +412,22 @@ fn merge_steps(edit steps: List<Step>, first: Size) {
   }
 
   steps.truncate(last + 1)
+}
+
+// Returns an identifier that all of the phrase can be written as, given a step in `wholes`.
+internal inline fn Phrase.whole_at(self, dictionary: Dictionary, step: Step) -> Id? {
+  proved require @is_set(dictionary) and step.end > 0 and dictionary.tries.wholes.has(step.prefix)
+  claim if result is some(id) { id < dictionary.wording.size() }
+
+  if step.end != @size() { return none }
+  wholes = dictionary.tries.wholes
+  if not @has_breaks { return Id(try wholes.first_value(step.prefix)) }
+
+  for id in wholes.values_of(step.prefix) {
+    if @can_write(dictionary, 0, @size(), dictionary.wording.words_in(Id(id))) { return Id(id) }
+  }
+
+  none
 }
 
 // Starts loading what the walks will read first, so that the cache misses overlap.

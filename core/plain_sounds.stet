@@ -1,4 +1,5 @@
-// Says plainly when two identifiers sound alike, given their words. None of this is compiled.
+// Says plainly when two identifiers sound alike, given their words. None of this is compiled. It
+// leaves out the pairs that confusions.stet finds.
 
 import ./lexicon { Word }
 import ./wording { Wording }

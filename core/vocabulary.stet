@@ -51,7 +51,7 @@ pub fn Vocabulary.hear(self, phrase: Str, cursor: Cursor? = none) -> Answer {
     result.offers(@project.spellings().text(id)) == @is_match(phrase, id)
   }
 
-  // It never offers one of two identifiers that sound alike without the other.
+  // It never offers just one of two identifiers that plain_sounds.stet says are alike.
   claim every a in 0..@project.size(), b in 0..@project.size() {
     if @sound_alike(a, b) and result.offers(@project.spellings().text(a)) {
       result.offers(@project.spellings().text(b))

@@ -16,14 +16,16 @@ table spellings(heard: Str) -> [Str] {
   else                                     => []
 }
 
-// Every string that the heard words can be written as, with nothing between them.
-fn writings(heard: [Text]) -> List<Text> {
+// Every string that the heard words can be written as, with nothing between them. The one later
+// meaning in the lists is "response" for res.
+fn writings(heard: [Text], has_later_meanings: Bool = true) -> List<Text> {
   if heard.is_empty() { return [""] }
 
-  var found = writings(heard[1..]).map(rest => heard[0] + rest)
+  var found = writings(heard[1..], has_later_meanings).map(rest => heard[0] + rest)
   for size in 1..=heard.size {
     for first in spellings(heard[..size].join(" ")) {
-      for rest in writings(heard[size..]) { found.push(first + rest) }
+      if first == "res" and heard[0] == "response" and not has_later_meanings { continue }
+      for rest in writings(heard[size..], has_later_meanings) { found.push(first + rest) }
     }
   }
 
@@ -75,7 +77,14 @@ fn same_sound(a: [Text], b: [Text]) -> Bool {
   a.size == b.size and List.filled_by(a.size, i => same_word(a[i], b[i])).all(same => same)
 }
 
+fn is_heard_as(said: [Text], other: [Text]) -> Bool {
+  [said.list(), spoken(said)].any(
+    way => writings(way, has_later_meanings: false).has(other.join(""))
+  )
+}
+
 pub fn sound_alike(a: Str, b: Str) -> Bool {
+  if is_heard_as(words_in(a), words_in(b)) or is_heard_as(words_in(b), words_in(a)) { return true }
   ways = [words_in(b), spoken(words_in(b))]
   [words_in(a), spoken(words_in(a))].any(way => ways.any(other => same_sound(way, other)))
 }

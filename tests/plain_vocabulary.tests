@@ -10,6 +10,8 @@ pub type PlainVocabulary {
   abbreviations: List<(Words, Words)>,
   sounds: Map<Text, Text> = Map(),
   spellings: Map<Text, Words> = Map(),
+  // The same, with only the first meaning of each abbreviation.
+  first_spellings: Map<Text, Words> = Map(),
   // The file and offset of each use of each identifier.
   uses: Map<Text, List<(Int, Int)>> = Map(),
   words: List<Words> = [],
@@ -26,6 +28,8 @@ pub fn number_name(n: Int) -> Words {
   if n < 20 { return [names[n]] }
   if n % 10 == 0 { [names[18 + n / 10]] } else { [names[18 + n / 10], names[n % 10]] }
 }
+
+fn is_number(word: Str) -> Bool { word.bytes.all(byte => byte.is_digit()) }
 
 pub fn PlainVocabulary.new(
   files: [Text],
@@ -48,8 +52,13 @@ pub fn PlainVocabulary.new(
   }
 
   for word, sound in copy plain.sounds { plain.spellings.get_or_insert(sound, []).push(word) }
+  plain.first_spellings = plain.spellings
   for (short, long) in copy plain.abbreviations {
-    for key in plain.keys(long) { plain.spellings.get_or_insert(key, []).push(short.join("")) }
+    word = short.join("")
+    for key in plain.keys(long) {
+      plain.spellings.get_or_insert(key, []).push(word)
+      if plain.reading(word) == long { plain.first_spellings.get_or_insert(key, []).push(word) }
+    }
   }
 
   for number, file in files {
@@ -111,8 +120,18 @@ fn PlainVocabulary.spoken(self, words: [Text]) -> Words {
 fn PlainVocabulary.find_groups(self) -> List<Int> {
   var groups = List.filled_by(@words.size, id => id), owners = Map<Text, Int>()
   for id, words in @words {
-    for key in @keys(words) + @keys(@spoken(words)) {
-      (kept, merged) = (groups[owners.get_or_insert(key, id)], groups[id])
+    var alike = List<Int>()
+    for key in @keys(words) + @keys(@spoken(words)) { alike.push(owners.get_or_insert(key, id)) }
+    as_written = words.flat_map(word => if is_number(word) { @spoken([word]) } else { [word] })
+    for way in [as_written, @spoken(words)] {
+      writings = @writings(way, @first_spellings)
+      for other, written in @words {
+        if says_all(writings, written) { alike.push(other) }
+      }
+    }
+
+    for other in alike {
+      (kept, merged) = (groups[other], groups[id])
       for edit group in groups {
         if group == merged { group = kept }
       }
@@ -128,12 +147,12 @@ data Writing { word: Text, end: Int, is_as_heard: Bool }
 // For each heard word, the writings of the runs from there.
 type Writings = List<List<Writing>>
 
-fn PlainVocabulary.writings(self, heard: [Text]) -> Writings {
+fn PlainVocabulary.writings(self, heard: [Text], spellings: Map<Text, Words>) -> Writings {
   List.filled_by(heard.size, start => {
     var found: List<Writing> = [Writing { word: heard[start], end: start + 1, is_as_heard: true }]
     for end in start + 1..=heard.size {
       for key in @keys(heard[start..end]) {
-        for word in @spellings.get(key) else continue {
+        for word in spellings.get(key) else continue {
           found.push_unique(Writing { word, end, is_as_heard: word == heard[start] })
         }
       }
@@ -168,6 +187,10 @@ fn ends_of(writings: Writings, start: Int, words: [Text], done: Int = 0) -> List
   ends
 }
 
+fn says_all(writings: Writings, words: [Text]) -> Bool {
+  ends_of(writings, 0, words).has(writings.size)
+}
+
 fn says_some(writings: Writings, words: [Text]) -> Bool {
   // said[n] has each number of heard words that the first n of `words` can account for.
   var said = List<List<Int>>.filled(words.size + 1, [0])
@@ -184,9 +207,9 @@ fn says_some(writings: Writings, words: [Text]) -> Bool {
 }
 
 fn PlainVocabulary.matches(self, phrase: Str) -> List<Int> {
-  writings = @writings(plain_scanner.words(phrase))
+  writings = @writings(plain_scanner.words(phrase), @spellings)
   ids = List.filled_by(@words.size, id => id)
-  var found = ids.filter(id => ends_of(writings, 0, @words[id]).has(writings.size))
+  var found = ids.filter(id => says_all(writings, @words[id]))
   if found.is_empty() { found = ids.filter(id => says_some(writings, @words[id])) }
   ids.filter(id => found.any(other => @groups[other] == @groups[id]))
 }
@@ -224,7 +247,7 @@ fn PlainVocabulary.difficulty(self, word: Str) -> (Int, Int) {
       or List.filled_by(words.size - 1, i => words[i] + words[i + 1]).has(copy word)
   })
 
-  if word.bytes.all(byte => byte.is_digit()) { return (2, owner_count) }
+  if is_number(word) { return (2, owner_count) }
   is_spelled = word.size == 1 or word.bytes.all(byte => "bcdfghjklmnpqrstvwxz".has(byte))
   (Int(is_spelled and @reading(word) is none), owner_count)
 }
@@ -242,7 +265,7 @@ pub fn PlainVocabulary.suggest(self, identifier: Str) -> Suggestion? {
   id = try @uses.position(identifier)
   (words, all) = (@words[id][..], List.filled_by(@words[id].size, i => i))
   ranked = all
-    .filter(i => words[i].size <= 32 or not words[i][0].is_digit())
+    .filter(i => words[i].size <= 32 or not is_number(words[i]))
     .sorted_by(i => @difficulty(words[i]))
   var kept = ranked.first_items(32).list()
   if kept.size < all.size and not @picks_out(id, kept) {
