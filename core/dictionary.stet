@@ -210,10 +210,7 @@ pub fn form_for(wording: Wording, tries: Tries, word: Word, text: Str) -> Form {
   letters = keys.follow(keys.root, text)
   var sounds = letters
   sound = wording.lexicon.sound_of(word)
-  if sound != word {
-    check_printable(wording.names.at(sound))
-    sounds = keys.follow(keys.root, wording.names.at(sound))
-  }
+  if sound != word { sounds = keys.follow(keys.root, wording.names.at(sound)) }
 
   Form {
     is_ascii: text.bytes.is_ascii(),

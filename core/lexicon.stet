@@ -79,11 +79,25 @@ BlankEntry is Shown {
 // ["right", "write"], and groups that share a word are merged. Numbers needn't be listed.
 pub fn Lexicon.new(abbreviations: [(Text, Text)] = [], sound_alikes: [List<Text>] = []) -> Lexicon
     fails BlankEntry {
+  // The lists are refused just if one of their entries has no words.
+  claim fails
+    == (abbreviations.any(((short, expansion)) => is_blank(short) or is_blank(expansion))
+      or sound_alikes.any(group => group.any(entry => is_blank(entry))))
+
   // The entries of a group all have one sound.
   claim if succeeds {
     every group in sound_alikes, a in group, b in group {
       result.has_same_sound(name_of(a), name_of(b))
     }
+  }
+
+  for group in sound_alikes {
+    for entry in group { refuse_blank(entry) }
+  }
+
+  for (short, expansion) in abbreviations {
+    refuse_blank(short)
+    refuse_blank(expansion)
   }
 
   numbers = List.filled_by(100, n => ("{n}", number_name(n)))
@@ -92,7 +106,7 @@ pub fn Lexicon.new(abbreviations: [(Text, Text)] = [], sound_alikes: [List<Text>
   lists.add_sound_alikes(groups)
   spec with_sounds = lists
   for (short, expansion) in abbreviations.list() + numbers {
-    lists.add_abbreviation(entry_words(short), entry_words(expansion))
+    lists.add_abbreviation(words_of(short), words_of(expansion))
   }
 
   var digit_names = List<Word>()
@@ -134,10 +148,10 @@ proof fn sound_is_kept(earlier: Lists, later: Lists, a: [u8], b: [u8]) {
 // A sound-alike of several words is kept as one.
 fn name_of(entry: Str) -> Text { words_of(entry).join("") }
 
-fn entry_words(entry: Str) -> List<Text> {
-  words = words_of(entry)
-  if words.is_empty() { fail BlankEntry { entry } }
-  words
+fn is_blank(entry: Str) -> Bool { words_of(entry).is_empty() }
+
+fn refuse_blank(entry: Str) {
+  if is_blank(entry) { fail BlankEntry { entry } }
 }
 
 // A lexicon that's being built.
@@ -183,7 +197,6 @@ fn Lists.add_sound_alikes(edit self, groups: [List<Text>]) {
     }
 
     names = group.map(entry => name_of(entry))
-    if names.find("") is some(blank) { fail BlankEntry { entry: group[blank] } }
     members = @add_all(names)
     spec before = sets
     for i, member in members {

@@ -29,6 +29,11 @@ pub fn Project.new() -> Project { Project {} }
 
 // Scans a file, and returns its number. They count from 0. The source itself isn't kept.
 pub fn Project.add(edit self, source: [u8]) -> ignorable Size {
+  claim result == (old self).file_count() and @file_count() == result + 1
+
+  // No earlier identifier is lost or changed.
+  claim @spellings().extends((old self).spellings())
+
   offset_bits: OffsetBits = source.size.bit_width()
   var found = List<List<u64>>(), start: Size = 0
   while start < source.size {
@@ -138,6 +143,7 @@ simd fn scan_part(names: Names, source: [u8], part: Span, offset_bits: OffsetBit
 // Indexes the files that are waiting. `uses_in` and `distance` need that to be done first.
 internal fn Project.index_files(edit self) {
   claim @is_indexed() and identical(@spellings(), (old self).spellings())
+  claim @file_count() == (old self).file_count()
 
   @files.append(parallel.map(@waiting, found => FileUses(found)))
   @waiting.clear()

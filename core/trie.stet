@@ -112,9 +112,10 @@ internal inline fn Trie.follow_head(self, prefix: Prefix, head: u64) -> Prefix {
 
 // Like a key, the text mustn't have a byte below 0x20.
 internal simd fn Trie.follow(self, prefix: Prefix, text: [u8]) -> Prefix {
-  proved require @has(prefix) and text.all(byte => byte >= 0x20)
+  proved require @has(prefix)
   claim @has(result)
 
+  check_printable(text)
   var reached = prefix, at = 0
   while at < text.size and reached != dead_end {
     reached = @follow_head(reached, head_of(text[at..]))
