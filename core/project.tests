@@ -75,3 +75,11 @@ test "a file that's scanned in parts and rounds has the uses that one scan finds
   expect project.identifiers().map(name => copy name) == plain.keys()
   expect project.use_counts() == plain.values()
 }
+
+test "a file isn't cut into parts inside an identifier, whatever that's made of" {
+  for fill in List.filled_by(128, byte => "{Char(u8(byte))}") + ["É", "请", "𐐨", "\u{301}"] {
+    source = "x{fill.repeat(least_shared_size)}y"
+    scan = Scan(source)
+    expect project_of([source]).identifiers() == scan.identifiers().map(span => scan.spelling(span))
+  }
+}

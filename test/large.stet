@@ -61,6 +61,24 @@ fn check_nearly_identical_names() {
   check(vocabulary.hear(suggestion.phrase) == :one(last), "one that wasn't prepared leads back")
 }
 
+// With this many words that begin alike, some that aren't in the project hash like one that is.
+fn check_unknown_words() {
+  var rng = random.new(3), words = Set<Text>()
+  while words.size < 600_000 {
+    words.add(
+      "internationalize" + List.filled_by(8, _ => syllables[rng.below(syllables.size)]).join("")
+    )
+  }
+
+  listed = words.keys()
+  var project = Project()
+  project.add(listed[..250_000].join(" "))
+  vocabulary = Vocabulary(project, Lexicon())
+  for word in listed[250_000..] {
+    check(vocabulary.hear(word) is :nothing, "{word} isn't taken for another word")
+  }
+}
+
 fn check_enormous_identifier() {
   name = "fooBar_7".repeat(125_000)
   check(speakable.split(name).size == 500_000, "a megabyte splits into all of its pieces")
@@ -119,6 +137,7 @@ fn check_every_accent() {
 fn main() {
   check_large_project()
   check_nearly_identical_names()
+  check_unknown_words()
   check_enormous_identifier()
   check_junk()
   check_every_character()

@@ -4,7 +4,7 @@
 import random { Rng }
 import speakable { Lexicon, Project, Vocabulary }
 import ./plain_scanner
-import ./samples { offered }
+import ./samples { offered, vocabulary_of }
 
 // Each list has the ways to write one sound.
 const sounds: List<List<Text>> = [
@@ -50,4 +50,15 @@ test "two ways to write the same speech are only offered together" (seed: Int) {
     options = offered(vocabulary.hear(phrase))
     expect (phrase, a, b, options.has(a) and options.has(b)) == (phrase, a, b, true)
   }
+}
+
+test "sound-alikes are still found among many names that can be written in the same ways" {
+  var names = List.filled_by(1 << 7, n => {
+    List.filled_by(7, k => if ((n >> k) & 1) == 0 { "right" } else { "write" }).join("_")
+  })
+
+  names += ["write".repeat(7), "copyWrite", "copyright"]
+  vocabulary = vocabulary_of([names.join(" ")])
+  expect offered(vocabulary.hear("copyright")) == ["copyWrite", "copyright"]
+  expect offered(vocabulary.hear("write".repeat(7))).size == names.size - 2
 }
