@@ -34,6 +34,7 @@ fn numeral_of(text: [u8]) -> Numeral {
 pub data Form {
   is_ascii: Bool,
   numeral: Numeral,
+  has_inner_zero: Bool,
   // The first 16 bytes, as the tries take them.
   head: [u64; 2],
   // Where the word leads from the root of each trie.
@@ -215,6 +216,7 @@ pub fn form_for(wording: Wording, tries: Tries, word: Word, text: Str) -> Form {
   Form {
     is_ascii: text.bytes.is_ascii(),
     numeral: numeral_of(text),
+    has_inner_zero: text.bytes.find_or_end('0') < text.size - 1,
     head: long_head_of(text),
     in_wholes: tries.wholes.follow(tries.wholes.root, text),
     in_terms: tries.terms.follow(tries.terms.root, text),

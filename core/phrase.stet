@@ -262,8 +262,8 @@ inline fn Phrase.must_end_word(
   false
 }
 
-// Whether the heard words from `start` up to `end` can be written as `words`. A trie only has their
-// letters, so a walk can't tell where each of them ends.
+// Whether the heard words from `start` up to `end` can be written as `words`, given that a walk has
+// found their letters. A trie has only those, so a walk can't tell where each word ends.
 internal fn Phrase.can_write(
   self,
   dictionary: Dictionary,
@@ -273,6 +273,9 @@ internal fn Phrase.can_write(
 ) -> Bool {
   proved require @is_set(dictionary) and start < end <= @size()
   proved require are_below(words, dictionary.wording.names.size())
+
+  // Most words have no room for a ten with more after it.
+  if words.all(word => not dictionary.forms[word].has_inner_zero) { return true }
 
   var letters = "", breaks = Set<Int>()
   for word in words {
