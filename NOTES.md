@@ -5,6 +5,21 @@
   like any other text. A caller who knows the language can blank them out first.
 - **How alike is "sound alike"?** It's decided by spelling and by the supplied lists alone. Nothing
   guesses at pronunciation, so `right` and `write` only sound alike if a list says so.
+- **Should a listed word be looked for inside another word?** Nothing guesses where a word could be
+  cut. So "username" doesn't find `usr_name`, and may give `get_username` instead. `checksum` sounds
+  like `check_some`, but not like `checksome`. Guessing would mend both, but "tone" would find `t1`.
+- **Should the same letters always sound alike?** They do, so `d1` ("d one") comes in a choice with
+  `done`, and `v1_23` with `v12_3`. Telling them apart would save a choice, but could miss a pair.
+- **Should an abbreviation sound like its later meanings?** If `dir` is "directory" and then
+  "direction", "directory" gives `dir` without `direction`. Counting both would put `directory` and
+  `direction` in one choice.
+- **Should a plural acronym be one word?** `parseURLs` splits as `parse`, `UR`, `Ls`, so its
+  suggestion can be "ur" unless `URLs` is listed as an abbreviation. "Urls" finds it anyway. A rule
+  for a final `s` would split `HTTPIsUp` wrongly.
+- **Should joiners be part of an identifier?** The Catalan `·` and the Persian zero-width non-joiner
+  cut one in two, though some languages allow them.
+- **Does hostile source matter?** README.md lists two kinds that take quadratic time. One needs a
+  secret seed from the caller, and the other a limit past which some sound-alikes would be missed.
 
 ## Rules that must always hold
 1. An identifier's pieces rejoin to its exact spelling.
@@ -28,6 +43,8 @@
   can be `44` or `40_4`, but not `404`.
 - An identifier that's all underscores is said as "underscore".
 - An abbreviation's expansion isn't expanded again.
+- An abbreviation of several pieces is one word. Once `utf8` is listed, "utf" doesn't find
+  `read_utf8`.
 - In a choice, identifiers that the cursor's file doesn't use come last. Ties go to the one that's
   used most, and then by spelling. With no cursor, or one in an unknown file, they all tie.
 - Sounding alike carries over: if A sounds like B and B like C, all three are offered together.

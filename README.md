@@ -43,8 +43,11 @@ fn main() {
 ## How a phrase is heard
 - Say all of an identifier's words, or some of them in order. Saying them all wins, so "parse" picks
   `parse` even if there's a `parse_header`.
-- Case, punctuation and spacing don't matter, and you can spell a word out: "h t t p".
-- The lists work inside a word too, so "string length" finds `strlen`. English numbers are built in.
+- Case and punctuation don't matter, and you can spell a word out: "h t t p".
+- Words can be run together, as in "filename" for `file_name`, unless one of them needs a list. So
+  "user name" finds `usr_name`, and "username" doesn't.
+- The lists work inside an identifier's word too, so "string length" finds `strlen`. English numbers
+  are built in.
 - Identifiers that sound alike always come as a choice, even for a phrase that only matches one of
   them. They sound alike if they have the same letters (`fileName`, `filename`), differ by
   sound-alikes (`rightIndex`, `writeIndex`), or do either once abbreviations are read out (`buf`,
@@ -76,12 +79,20 @@ identifiers), and each list has about 200 entries.
 
 | Cores | Adding the files | Building | Every suggestion | Hearing 400,000 phrases | Peak memory |
 |-:|-:|-:|-:|-:|-:|
-| 4 | 0.2 s | 0.45 s | 0.07 s | 0.7 s | 143 MB |
-| 1 | 0.3 s | 1.7 s | 0.07 s | 0.7 s | 141 MB |
+| 4 | 0.2 s | 0.55 s | 0.07 s | 0.7 s | 143 MB |
+| 1 | 0.3 s | 1.9 s | 0.07 s | 0.7 s | 141 MB |
 
-A project of one line takes 0.2 ms to build. Building has a budget, so it leaves very long
-identifiers, and large sets of nearly identical ones, until their suggestions are asked for. In a
-table of random hex strings, those take 0.1 to 0.2 ms each.
+A project of one line takes 0.2 ms to build. Building has a budget for suggestions, and leaves very
+long identifiers, and any that the budget doesn't reach, until they're asked for. Large sets of
+nearly identical names use it up. In a table of random hex strings, a suggestion then takes 0.1 to
+0.2 ms.
+
+Source that's made to be slow can still take quadratic time:
+
+| Input | What's slow |
+|-|-|
+| 60,000 names (2 MB) that were chosen to hash alike | Adding and building take 6 s |
+| 16,000 names that each have a different mix of 14 sound-alikes, and their own ending | Building takes 3 s |
 
 ## What's proved
 `stet prove --list-claims` lists the claims. Those about results cover the calls that return. They
@@ -92,6 +103,10 @@ all rest on the libraries that come with Stet, such as its Unicode tables.
 - For any bytes, `Scan` and `split` find the same identifiers and pieces as a plain version that
   goes a byte at a time (core/plain_scan.stet). `project.add` scans a large file in parts, and that
   it then keeps just those identifiers is only tested.
+
+**Adding files and lists**
+- `project.add` numbers the files in order, and never loses or changes an earlier identifier.
+- `Lexicon` fails just if an entry has no words. Finding its words is only tested.
 
 **Hearing.** Here a *match* is an identifier that the search (`Index.search`) finds for a phrase, or
 one in the same group of sound-alikes. That the search finds the right ones is only tested.
@@ -144,6 +159,10 @@ These are the package's only panics.
 - Every identifier gets a phrase that leads back, in those projects, with random lists, for every
   Unicode character, for accented letters with a further mark, and in a project of 50,000
   identifiers.
+- Two random ways to write the same speech are offered together, if one of them shows all its words.
+- Each way to say a number below 2,500 finds that number and no other.
+- The work of a suggestion grows no faster than its identifier, for long runs of each kind of word.
+  Nor does the work of preparing them grow faster than a project of nearly identical names.
 - An accented letter sounds the same as one character or as several.
 - Megabytes of junk, and phrases of 200,000 words, get an answer.
 - slow/importer.sh, which is run by hand, adds the package to a new program and runs the example.
