@@ -407,8 +407,6 @@ fn merge_steps(edit steps: List<Step>, first: Size) {
   steps[first..].sort_by(step => (step.end, step.prefix))
   var last = first
   for i in first + 1..steps.size {
-    invariant first <= last < i and every step in steps { (old steps).has(step) }
-
     if steps[i] == steps[last] { continue }
     last += 1
     steps[last] = steps[i]

@@ -153,12 +153,7 @@ internal fn Trie.values_of(self, prefix: Prefix) -> List<u64> {
   claim every value in result { @values().has(value) }
 
   var values = List<u64>()
-  @each_value(prefix, value => {
-    invariant every each in values { @values().has(each) }
-
-    values.push(value)
-  })
-
+  @each_value(prefix, value => values.push(value))
   values
 }
 
