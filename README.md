@@ -160,7 +160,7 @@ These are the package's only panics.
   Unicode character, for accented letters with a further mark, and in a project of 50,000
   identifiers.
 - Two random ways to write the same speech are offered together, if one of them shows all its words.
-- Each way to say a number below 2,500 finds that number and no other.
+- Each number below 2,500, said one or two digits at a time, finds that number and no other.
 - The work of a suggestion grows no faster than its identifier, for long runs of each kind of word.
   Nor does the work of preparing them grow faster than a project of nearly identical names.
 - An accented letter sounds the same as one character or as several.
