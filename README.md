@@ -134,7 +134,7 @@ one in the same group of sound-alikes. That the search finds the right ones is o
   cursors are.
 - `split` and `Scan(source)` never panic, and `hear` can only do so for the first two reasons below.
 
-`stet add` doesn't run the proofs, and still counts one guard and seven loops. `stet prove` leaves
+`stet add` doesn't run the proofs, and still counts 3 guards and 7 loops. `stet prove` leaves
 none, and an importer can repeat that with `stet prove deps`.
 
 ## What's checked at run time
