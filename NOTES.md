@@ -1,27 +1,11 @@
 # Notes
 
 ## Open questions
-- **Should comments, strings and keywords count?** SPEC.md names no language, so they're scanned
-  like any other text. A caller who knows the language can blank them out first.
-- **How alike is "sound alike"?** It's decided by spelling and by the supplied lists alone. Nothing
-  guesses at pronunciation, so `right` and `write` only sound alike if a list says so.
-- **Should a listed word be looked for inside another word?** Nothing guesses where a word could be
-  cut. So "username" doesn't find `usr_name`, and may give `get_username` instead. `checksum` sounds
-  like `check_some`, but not like `checksome`. Guessing would mend both, but "tone" would find `t1`.
-- **Should the same letters always sound alike?** They do, so `d1` ("d one") comes in a choice with
-  `done`, and `v1_23` with `v12_3`. Telling them apart would save a choice, but could miss a pair.
-- **Should an abbreviation sound like its later meanings?** If `dir` is "directory" and then
-  "direction", "directory" gives `dir` without `direction`. Counting both would put `directory` and
-  `direction` in one choice.
-- **Should a plural acronym be one word?** `parseURLs` splits as `parse`, `UR`, `Ls`, so its
-  suggestion can be "ur" unless `URLs` is listed as an abbreviation. "Urls" finds it anyway. A rule
-  for a final `s` would split `HTTPIsUp` wrongly.
-- **Should joiners be part of an identifier?** The Catalan `·` and the Persian zero-width non-joiner
-  cut one in two, though some languages allow them.
-- **Does hostile source matter?** README.md lists two kinds that take quadratic time. One needs a
-  secret seed from the caller, and the other a limit past which some sound-alikes would be missed.
+None.
 
 ## Rules that must always hold
+They hold for a new vocabulary, and after every change to one.
+
 1. An identifier's pieces rejoin to its exact spelling.
 2. The fast scanner finds the same identifiers and word breaks as a plain one.
 3. If two identifiers sound alike, I'm never handed one of them without being offered the other.
@@ -30,8 +14,31 @@
 6. I'm never given an identifier that isn't in my project, or that has nothing to do with what I said.
 7. No source, phrase, list or cursor makes a call panic or run forever, short of about 2^31 names,
    uses or words.
+8. However I got to my current files, I get the same answers and suggestions as from a fresh start
+   with the same lists, in which each removed file is empty.
+9. A change reports exactly the identifiers that came and went, and one that fails changes nothing.
 
 ## Other rules
+- A file's number is never given out again, even by a vocabulary that's built from a changed one's
+  project. A removed file can't be replaced or removed, and a cursor in it is in an unknown file.
+- An identifier leaves when its last use in any file goes. A change lists those that entered and
+  those that left in byte order, with no repeats.
+- After a change, the project lists just its current identifiers, each once, in no set order.
+- Memory follows the project's current size, however many names and files have come and gone.
+- Comments, strings and keywords are scanned like any other text. A caller who knows the language
+  can blank them out first.
+- Only spelling and the supplied lists make names sound alike. Nothing guesses at pronunciation, so
+  `right` and `write` only sound alike if a list says so.
+- Nothing guesses where a word could be cut. So "username" doesn't find `usr_name`, and may give
+  `get_username` instead. `checksum` sounds like `check_some`, but not like `checksome`.
+- The same letters always sound alike. So `d1` ("d one") comes in a choice with `done`, and `v1_23`
+  with `v12_3`.
+- An abbreviation doesn't sound like its later meanings. If `dir` is "directory" and then
+  "direction", "directory" gives `dir` without `direction`.
+- A plural acronym isn't one word unless it's listed. `parseURLs` splits as `parse`, `UR`, `Ls`, so
+  its suggestion can be "ur". "Urls" finds it anyway.
+- A joiner, such as the Catalan `·` or the Persian zero-width non-joiner, cuts an identifier in two.
+- Hostile source may be slow.
 - A run of letters, digits and underscores that begins with 0 to 9 is a number, not an identifier.
 - Letters of any script count. A combining mark belongs to the letter before it, and a run of
   letters that have no case is one word.
