@@ -33,7 +33,7 @@ type BatchSize = Int where 1 <= it <= batch_size
 const worker_count = 32
 
 fn Prepared.new(index: Index, project: Project) -> Prepared {
-  require index.size() == project.size()
+  require index.size() == project.id_count()
   claim result.agrees_with(index)
 
   count = index.size()
@@ -57,7 +57,7 @@ fn Prepared.new(index: Index, project: Project) -> Prepared {
 }
 
 fn prepared_batches(index: Index, project: Project, size: BatchSize) -> List<Batch> {
-  require index.size() == project.size()
+  require index.size() == project.id_count()
   claim result.size == index.size().ceil_div(size)
   claim every k, batch in result { batch.is_number(k, size, index) }
 
@@ -76,7 +76,7 @@ fn work_through(
   worker: Int,
   budget: Int,
 ) -> List<Batch> {
-  require index.size() == project.size() and 0 <= worker < worker_count
+  require index.size() == project.id_count() and 0 <= worker < worker_count
   claim (worker + result.size * worker_count) * size >= index.size()
   claim every i, batch in result { batch.is_number(worker + i * worker_count, size, index) }
 
@@ -114,7 +114,7 @@ spec fn Batch.is_number(self, k: Int, size: Int, index: Index) -> Bool {
 }
 
 fn Batch.prepare(edit self, index: Index, project: Project, most_effort: Int) {
-  proved require @is_right(index) and index.size() == project.size()
+  proved require @is_right(index) and index.size() == project.id_count()
   claim @low == old @low and @high == old @high and @is_right(index)
 
   var trial = Trial()
@@ -139,7 +139,7 @@ fn Batch.prepare(edit self, index: Index, project: Project, most_effort: Int) {
 
 // Returns an identifier whose suggestion is this phrase, if it's known to match no other group.
 inline fn Prepared.picked_out_by(self, phrase: Str, index: Index, project: Project) -> Id? {
-  proved require @agrees_with(index) and index.size() == project.size()
+  proved require @agrees_with(index) and index.size() == project.id_count()
   claim if result is some(id) { index.has_outcome(id, phrase, :picks_out) }
 
   id = try @phrases.guess(phrase)

@@ -1,6 +1,7 @@
 // Collects the identifiers of a project's files, and where each one is used.
 
 import parallel
+import ./limits { too_large }
 import ./names { Names, Query }
 import ./scanner { Scan, Span }
 import ./texts { Texts }
@@ -9,18 +10,26 @@ import ./uses { FileUses, FoundUses, OffsetBits, are_uses_below, use_of }
 // A place between two bytes of a file. `file` is the number that `Project.add` returned.
 pub data Cursor { file: Size, offset: Size }
 
-// An identifier's number, in order of first use.
+// An identifier's number, in order of first use. It stays the same until `drop_unused` is called.
 pub type Id = Size
 
 pub type Project {
   names: Names = Names(),
-  files: List<FileUses> = [],
-  // The files after those. They wait until there's enough work in them for several cores.
+  // The names whose last use has gone. They aren't the project's identifiers any more.
+  unused: Set<Id> = Set(),
+  // How many times `files` use each name.
+  use_counts: List<Size> = [],
+  files: Map<Size, FileUses> = Map(),
+  // The newest files. They wait until there's enough work in them for several cores.
   waiting: List<FoundUses> = [],
   waiting_uses: Size = 0,
+  // The number of files that have ever been added.
+  internal readonly file_count: Size = 0,
 }
-  claim @names.are_distinct()
-  claim every file in @files { file.are_below(@names.size()) }
+  claim @names.are_distinct() and every id in @unused { id < @names.size() }
+  claim @use_counts.size <= @names.size() and @waiting.size <= @file_count
+  claim if @waiting.is_empty() { @use_counts.size == @names.size() }
+  claim every number, file in @files { number < @file_count and file.are_below(@names.size()) }
   claim every found in @waiting { found.id_count <= @names.size() }
 
 const most_waiting_uses = 200_000
@@ -29,35 +38,49 @@ pub fn Project.new() -> Project { Project {} }
 
 // Scans a file, and returns its number. They count from 0. The source itself isn't kept.
 pub fn Project.add(edit self, source: [u8]) -> ignorable Size {
-  claim result == (old self).file_count() and @file_count() == result + 1
+  claim result == old @file_count and @file_count == result + 1
 
   // No earlier identifier is lost or changed.
   claim @spellings().extends((old self).spellings())
+  claim every id: Id {
+    if (old self).has(id) { @has(id) }
+  }
+
+  found = find_uses(edit @names, source)
+  @waiting_uses = min(@waiting_uses + found.size(), most_waiting_uses + 1)
+  @waiting.push(found)
+  @file_count = Size.of(@file_count + 1) else too_large()
+
+  // A file that may bring a name back can't wait.
+  if @waiting_uses > most_waiting_uses or not @unused.is_empty() { @index_files() }
+  @file_count - 1
+}
+
+// Adds a source's new identifiers to `names`, and returns all of its uses.
+fn find_uses(edit names: Names, source: [u8]) -> FoundUses {
+  claim result.id_count == names.size() and names.texts.extends(old names.texts)
+  claim if (old names).are_distinct() { names.are_distinct() }
 
   offset_bits: OffsetBits = source.size.bit_width()
   var found = List<List<u64>>(), start: Size = 0
   while start < source.size {
-    invariant are_uses_below(found, offset_bits, @names.size())
+    invariant are_uses_below(found, offset_bits, names.size())
     decreases source.size - start
 
     // Most uses are of known identifiers, and any core can look those up.
     cuts = cuts_from(source, start)
     parts = parallel.filled_by(cuts.size - 1, k => {
-      scan_part(@names, source, Span { start: cuts[k], end: cuts[k + 1] }, offset_bits)
+      scan_part(names, source, Span { start: cuts[k], end: cuts[k + 1] }, offset_bits)
     })
 
     for part in take parts {
-      uses = finish_part(edit @names, source, part, offset_bits)
-      @waiting_uses = min(@waiting_uses + uses.size, most_waiting_uses + 1)
-      found.push(uses)
+      found.push(finish_part(edit names, source, part, offset_bits))
     }
 
     start = cuts[cuts.size - 1]
   }
 
-  @waiting.push(FoundUses(found, offset_bits, @size()))
-  if @waiting_uses > most_waiting_uses { @index_files() }
-  @file_count() - 1
+  FoundUses(found, offset_bits, names.size())
 }
 
 const separators = ascii_set_where(c => c is not 'a'..='z' | 'A'..='Z' | '0'..='9' | '_')
@@ -104,7 +127,7 @@ fn finish_part(
 ) -> List<u64> {
   proved require part.is_from(source, names.size(), offset_bits) and source.size >> offset_bits == 0
   claim every use in result { use >> offset_bits < names.size() }
-  claim names.size() >= (old names).size()
+  claim names.texts.extends(old names.texts)
     and if (old names).are_distinct() { names.are_distinct() }
 
   names.add_all(source, edit part.unknown)
@@ -140,62 +163,173 @@ simd fn scan_part(names: Names, source: [u8], part: Span, offset_bits: OffsetBit
   }
 }
 
-// Indexes the files that are waiting. `uses_in` and `distance` need that to be done first.
+// Indexes the files that are waiting. That has to be done before a file is read or changed.
 internal fn Project.index_files(edit self) {
   claim @is_indexed() and identical(@spellings(), (old self).spellings())
-  claim @file_count() == (old self).file_count()
+  claim @file_count == old @file_count
+  claim every id: Id {
+    if (old self).has(id) { @has(id) }
+  }
 
-  @files.append(parallel.map(@waiting, found => FileUses(found)))
+  @use_counts.grow_to(@names.size(), 0)
+  first = @file_count - @waiting.size
+  for i, uses in take parallel.map(@waiting, found => FileUses(found)) {
+    uses.add_to(edit @use_counts)
+    @files[first + i] = uses
+  }
+
+  @unused.retain(id => @use_counts[id] == 0)
   @waiting.clear()
   @waiting_uses = 0
 }
 
 internal inline fn Project.is_indexed(self) -> Bool { @waiting.is_empty() }
 
+// The identifiers that a change brought into the project, and those that it took out.
+internal data Turnover { entered: Set<Id>, left: Set<Id> }
+
+// Whether this is `earlier` after just that turnover.
+internal spec fn Project.follows(self, earlier: Project, turnover: Turnover) -> Bool {
+  @spellings().extends(earlier.spellings())
+    and (every id: Id {
+      turnover.entered.has(id) == (@has(id) and not earlier.has(id))
+    })
+    and every id: Id { turnover.left.has(id) == (earlier.has(id) and not @has(id)) }
+}
+
+// Gives a file a new text.
+internal fn Project.replace(edit self, file: Size, source: [u8]) -> Turnover {
+  proved require @is_indexed() and @has_file(file)
+  claim @is_indexed() and @follows(old self, result) and @file_count == old @file_count
+  claim every other: Size { @has_file(other) == (old self).has_file(other) }
+
+  known = @names.size()
+  uses = FileUses(find_uses(edit @names, source))
+  @use_counts.grow_to(@names.size(), 0)
+  uses.add_to(edit @use_counts)
+  earlier = replace(edit @files[file], uses)
+  earlier.subtract_from(edit @use_counts)
+
+  var entered = @unused.filter(id => @use_counts[id] > 0), left = Set<Id>()
+  for id in known..@names.size() { entered.add(id) }
+  for i in 0..earlier.size() {
+    (id, _) = earlier.count_at(i)
+    if @use_counts[id] == 0 and not @unused.has(id) { left.add(id) }
+  }
+
+  @unused.remove_all(entered)
+  @unused.add_all(left)
+  Turnover { entered, left }
+}
+
+internal fn Project.remove(edit self, file: Size) -> Turnover {
+  proved require @is_indexed() and @has_file(file)
+  claim @is_indexed() and @follows(old self, result) and @file_count == old @file_count
+  claim every other: Size {
+    @has_file(other) == (other != file and (old self).has_file(other))
+  }
+
+  turnover = @replace(file, [])
+  @files.swap_remove(file)
+
+  // Room is given back each time that the number of files halves.
+  if @files.size.count_ones() <= 1 { @files.shrink_to_fit() }
+  turnover
+}
+
+// Forgets the unused names. The others keep their order, and are numbered again.
+internal fn Project.drop_unused(edit self) {
+  require @is_indexed()
+  claim @is_indexed() and @is_compact() and @file_count == old @file_count
+  claim every file: Size { @has_file(file) == (old self).has_file(file) }
+  claim every name: [u8] { @has_identifier(name) == (old self).has_identifier(name) }
+  claim if (old self).is_compact() { identical(self, old self) }
+
+  if @unused.is_empty() { return }
+
+  var names = Names(), use_counts = List<Size>(), new_ids = List<Id?>()
+  for id in 0..@id_count() {
+    if @has(id) {
+      new_ids.push(names.add(@spelling(id)))
+      use_counts.push(@use_counts[id])
+    } else {
+      new_ids.push(none)
+    }
+  }
+
+  for _, edit uses in @files { uses.renumber(new_ids, names.size()) }
+  (@names, @use_counts, @unused) = (names, use_counts, Set())
+}
+
+// Whether every name is in use.
+internal spec fn Project.is_compact(self) -> Bool { @unused.is_empty() }
+
 // The number of different identifiers.
-pub fn Project.size(self) -> Size { @names.size() }
+pub fn Project.size(self) -> Size { @id_count() - @unused.size }
 
-// Returns each identifier once, in order of first use.
+// The number of names, including those that are unused.
+internal inline fn Project.id_count(self) -> Size { @names.size() }
+
+internal inline fn Project.has(self, id: Id) -> Bool {
+  id < @id_count() and (@unused.is_empty() or not @unused.has(id))
+}
+
+internal spec fn Project.has_identifier(self, name: [u8]) -> Bool {
+  any id in 0..@id_count() { @has(id) and @spellings().text(id) == name }
+}
+
+// Returns each identifier once. They're in order of first use, unless a file has been replaced or
+// removed.
 pub fn Project.identifiers(self) -> List<Str> {
-  claim result.size == @size() and every id, name in result { name == @spellings().text(id) }
-  claim result.all_distinct(name => name)
+  claim result.size == @size() and result.all_distinct(name => name)
+  claim every name: [u8] { result.any(each => each == name) == @has_identifier(name) }
+  claim if @is_compact() {
+    every id, name in result { name == @spellings().text(id) }
+  }
 
-  List.filled_by(@size(), id => @spelling(id))
+  var identifiers = List<Str>()
+  identifiers.reserve_exact(@size())
+  for id in 0..@id_count() {
+    if @has(id) { identifiers.push(@spelling(id)) }
+  }
+
+  identifiers
 }
 
 internal fn Project.find(self, identifier: Str) -> Id? {
-  claim if result is some(id) { id < @size() and @spellings().text(id) == identifier }
-  claim (result is none) == every id in 0..@size() { @spellings().text(id) != identifier }
+  claim if result is some(id) { @has(id) and @spellings().text(id) == identifier }
+  claim (result is none) == not @has_identifier(identifier)
 
-  @names.find(identifier)
+  id = try @names.find(identifier)
+  if @has(id) { id } else { none }
 }
 
 internal inline fn Project.spelling(self, id: Id) -> Str {
-  require id < @size()
+  require id < @id_count()
 
   @names.at(id)
 }
 
 internal inline fn Project.spellings(self) -> read Texts { @names.texts }
-internal inline fn Project.file_count(self) -> Size { @files.size + @waiting.size }
 
-internal inline fn Project.uses_in(self, file: Size) -> read FileUses {
-  require @is_indexed() and file < @file_count()
-  claim result.are_below(@size())
+// How many times each name is used.
+internal inline fn Project.counts(self) -> [Size] {
+  require @is_indexed()
+  claim result.size == @id_count()
 
-  @files[file]
+  @use_counts
 }
 
-// Returns the number of bytes between the cursor and the identifier's nearest use in the cursor's
-// file, which is 0 if they touch. Returns none if that file doesn't use it. `place` is as in
-// `FileUses.distance`.
-internal fn Project.distance(self, id: Id, cursor: Cursor, edit place: Size) -> Size? {
-  require @is_indexed() and id < @size()
+internal inline fn Project.has_file(self, file: Size) -> Bool { @files.has(file) }
 
-  (try @files.get(cursor.file)).distance(id, @spelling(id).size, cursor.offset, edit place)
+// Returns none for a file that was never added, or has been removed.
+internal inline fn Project.uses_in(self, file: Size) -> read FileUses? {
+  require @is_indexed()
+  claim if result is some(uses) { file < @file_count and uses.are_below(@id_count()) }
+
+  @files.get(file)
 }
+
+internal inline fn Project.file_numbers(self) -> List<Size> { @files.keys() }
 
 internal inline fn Project.prefetch_spelling(self, id: Id) { @names.texts.starts.prefetch(id) }
-
-// Starts loading what `uses_in` reads.
-internal inline fn Project.prefetch_file(self, file: Size) { @files.prefetch(file) }

@@ -5,22 +5,14 @@ fn project_of(files: [Text]) -> Project {
   project
 }
 
-fn Project.use_counts(self) -> List<Int> {
-  var counts = List.filled(@size(), 0)
-  for file in 0..@file_count() {
-    for i in 0..@uses_in(file).size() {
-      (id, count) = @uses_in(file).count_at(i)
-      counts[id] += count
-    }
-  }
-
-  counts
+fn Project.distance(self, id: Id, cursor: Cursor, edit place: Size) -> Size? {
+  (try @uses_in(cursor.file)).distance(id, @spelling(id).size, cursor.offset, edit place)
 }
 
 test "each identifier is kept once, however many files use it" {
   project = project_of(["b = a + b", "", "c(a, B)"])
   expect project.identifiers() == ["b", "a", "c", "B"]
-  expect project.use_counts() == [2, 2, 1, 1]
+  expect project.use_counts == [2, 2, 1, 1]
   expect project.find("d") is none
 }
 
@@ -73,7 +65,7 @@ test "a file that's scanned in parts and rounds has the uses that one scan finds
   }
 
   expect project.identifiers().map(name => copy name) == plain.keys()
-  expect project.use_counts() == plain.values()
+  expect project.use_counts == plain.values()
 }
 
 test "a file isn't cut into parts inside an identifier, whatever that's made of" {
@@ -82,4 +74,29 @@ test "a file isn't cut into parts inside an identifier, whatever that's made of"
     scan = Scan(source)
     expect project_of([source]).identifiers() == scan.identifiers().map(span => scan.spelling(span))
   }
+}
+
+fn Project.spelled(self, turnover: Turnover) -> (List<Text>, List<Text>) {
+  (turnover.entered.map(id => copy @spelling(id)), turnover.left.map(id => copy @spelling(id)))
+}
+
+test "an identifier leaves with its last use, and can come back" {
+  var project = project_of(["a b b", "b c"])
+  expect project.spelled(project.replace(0, "c d")) == (["d"], ["a"])
+  expect project.spelled(project.remove(1)) == ([], ["b"])
+  expect project.identifiers() == ["c", "d"] and project.size() == 2 and project.find("a") is none
+  expect project.uses_in(1) is none
+
+  expect project.spelled(project.replace(0, "d a")) == (["a"], ["c"])
+  expect project.add("b") == 2
+  expect project.identifiers() == ["a", "b", "d"]
+}
+
+test "the names that are left keep their uses when the others are dropped" {
+  var project = project_of(["a b c", "d  b d", "e"]), place: Size = 0
+  _ = project.remove(0)
+  project.drop_unused()
+  expect project.identifiers() == ["b", "d", "e"] and project.use_counts == [1, 2, 1]
+  expect project.distance(0, Cursor { file: 1, offset: 0 }, edit place) == 3
+  expect project.spelled(project.remove(1)) == ([], ["b", "d"])
 }

@@ -17,28 +17,24 @@ pub type Usage { summaries: List<Summary>, files_per_region: Size }
 
 pub spec fn Usage.is_for(self, project: Project) -> Bool {
   project.is_indexed()
-    and @summaries.size == project.size()
-    and @files_per_region == project.file_count() / 32 + 1
+    and @summaries.size == project.id_count()
+    and @files_per_region == project.file_count / 32 + 1
 }
 
 pub fn Usage.new(project: Project) -> Usage {
   require project.is_indexed()
   claim result.is_for(project)
 
-  files_per_region = project.file_count() / 32 + 1
-  var summaries = List.filled(project.size(), Summary { rank: 0, regions: 0 })
-  var counts = List<Size>.filled(project.size(), 0)
-  for file in 0..project.file_count() {
+  files_per_region = project.file_count / 32 + 1
+  var summaries = List.filled(project.id_count(), Summary { rank: 0, regions: 0 })
+  for file in project.file_numbers() {
+    uses = project.uses_in(file) else never
     region = u32(1) << (file / files_per_region)
-    uses = project.uses_in(file)
-    for i in 0..uses.size() {
-      (id, count) = uses.count_at(i)
-      summaries[id].regions |= region
-      counts[id] = Size.of(counts[id] + count) else too_large()
-    }
+    for i in 0..uses.size() { summaries[uses.count_at(i).0].regions |= region }
   }
 
   // Each count is turned into a key that sorts by most uses, and then by place in `order`.
+  counts = project.counts()
   order = project.spellings().sorted_positions()
   (most, bits) = (counts.max() else 0, order.size.bit_width())
   if most > Int.max_value() >> bits { too_large() }
@@ -59,14 +55,15 @@ pub fn Usage.new(project: Project) -> Usage {
 internal fn Usage.describe(self, project: Project, ids: [Id], cursor: Cursor?) -> List<Match> {
   from project
   proved require @is_for(project) and ids.all_distinct(id => id)
-  proved require every id in ids { id < project.size() }
+  proved require every id in ids { id < project.id_count() }
   claim is_permutation(identifiers_of(result), ids.map(id => project.spellings().text(id)))
 
-  proof pigeonhole_in_range(ids, id => id, 0, project.size())
+  proof pigeonhole_in_range(ids, id => id, 0, project.id_count())
+  uses = if cursor is some(at) { project.uses_in(at.file) } else { none }
   var region: u32 = 0
-  if cursor is some(at) and at.file < project.file_count() {
+  if cursor is some(at) and uses is some(in_file) {
     region = u32(1) << (at.file / @files_per_region)
-    project.uses_in(at.file).prefetch()
+    in_file.prefetch()
   }
 
   for id in ids {
@@ -85,7 +82,7 @@ internal fn Usage.describe(self, project: Project, ids: [Id], cursor: Cursor?) -
   var place: Size = 0
   distances = ids.map(id => {
     if (@summaries[id].regions & region) == 0 { return none }
-    project.distance(id, try cursor, edit place)
+    (try uses).distance(id, project.spelling(id).size, (try cursor).offset, edit place)
   })
 
   spec unsorted = order

@@ -1,7 +1,7 @@
 // Keeps where each identifier is used in one file.
 
 import sorted/numbers
-import ./limits { too_large }
+import ./limits { too_large, total_size }
 import ./packed { Packed }
 
 pub type OffsetBits = Int where 0 <= it <= 56
@@ -25,6 +25,9 @@ internal fn FoundUses.new(
 
   FoundUses { parts, offset_bits, id_count }
 }
+
+// The number of uses.
+pub fn FoundUses.size(self) -> Size { total_size(@parts.map(part => part.size)) }
 
 // Puts a use in one number, so that uses sort by identifier and then by offset.
 internal inline fn use_of(id: Size, offset: Size, offset_bits: OffsetBits) -> u64 {
@@ -87,6 +90,39 @@ pub inline fn FileUses.count_at(self, i: Size) -> (Size, Size) {
 
   (@ids.at(i), @firsts.at(i + 1) - @firsts.at(i))
 }
+
+// Adds the file's uses of each identifier to its count.
+internal fn FileUses.add_to(self, edit counts: [Size]) {
+  proved require @are_below(counts.size)
+
+  for i in 0..@size() {
+    (id, count) = @count_at(i)
+    counts[id] = Size.of(counts[id] + count) else too_large()
+  }
+}
+
+internal fn FileUses.subtract_from(self, edit counts: [Size]) {
+  proved require @are_below(counts.size)
+
+  for i in 0..@size() {
+    (id, count) = @count_at(i)
+    counts[id] = Size.of(counts[id] - count) else miscounted()
+  }
+}
+
+// Gives each identifier its new number. They have to stay in the same order.
+internal fn FileUses.renumber(edit self, new_ids: [Size?], id_count: Size) {
+  proved require @are_below(new_ids.size)
+  proved require every new_id in new_ids {
+    if new_id is some(id) { id < id_count }
+  }
+
+  claim @are_below(id_count)
+
+  @ids = Packed(List.filled_by(@size(), i => new_ids[@ids.at(i)] else miscounted()), id_count)
+}
+
+fn miscounted() -> never { panic("a file has uses that weren't counted") }
 
 // Returns the number of bytes between `offset` and the nearest use of an identifier of `size`
 // bytes, which is 0 if they touch. Returns none if the file doesn't use it. `place` starts at

@@ -21,7 +21,7 @@ pub type Vocabulary {
   usage: Usage,
   prepared: Prepared,
 }
-  claim @index.size() == @project.size() and @usage.is_for(@project)
+  claim @index.size() == @project.id_count() and @usage.is_for(@project)
   // Each outcome that was prepared is what a search would find.
   claim @prepared.agrees_with(@index)
 
@@ -37,7 +37,7 @@ pub fn Vocabulary.new(take project: Project, take lexicon: Lexicon) -> Vocabular
 
 // Whether a search for a phrase finds an identifier, or one that sounds like it.
 internal spec fn Vocabulary.is_match(self, phrase: Str, id: Int) -> Bool {
-  0 <= id < @project.size() and @index.search(phrase).has(@index.groups.group_of(id))
+  0 <= id < @project.id_count() and @index.search(phrase).has(@index.groups.group_of(id))
 }
 
 internal spec fn Vocabulary.sound_alike(self, a: Int, b: Int) -> Bool {
@@ -47,12 +47,12 @@ internal spec fn Vocabulary.sound_alike(self, a: Int, b: Int) -> Bool {
 // Returns the identifier that a phrase stands for, or a numbered choice with the nearest first.
 pub fn Vocabulary.hear(self, phrase: Str, cursor: Cursor? = none) -> Answer {
   // It offers every match, and nothing else.
-  claim every id in 0..@project.size() {
+  claim every id in 0..@project.id_count() {
     result.offers(@project.spellings().text(id)) == @is_match(phrase, id)
   }
 
   // It never offers just one of two identifiers that plain_sounds.stet says are alike.
-  claim every a in 0..@project.size(), b in 0..@project.size() {
+  claim every a in 0..@project.id_count(), b in 0..@project.id_count() {
     if @sound_alike(a, b) and result.offers(@project.spellings().text(a)) {
       result.offers(@project.spellings().text(b))
     }
@@ -60,14 +60,13 @@ pub fn Vocabulary.hear(self, phrase: Str, cursor: Cursor? = none) -> Answer {
 
   // All that it offers is in the project.
   claim every identifier in result.offered() {
-    any id in 0..@project.size() { identifier == @project.spellings().text(id) }
+    any id in 0..@project.id_count() { identifier == @project.spellings().text(id) }
   }
 
   // A choice has several options, numbered from 1 with the nearest first, and none twice.
   claim result.is_in_order() and result.offered().all_distinct(identifier => identifier)
   claim never panics except [too_large, check_printable]
 
-  if cursor is some(at) { @project.prefetch_file(at.file) }
   ids = @matches(phrase)
   heard: Answer = match ids {
     [] => :nothing
@@ -78,7 +77,7 @@ pub fn Vocabulary.hear(self, phrase: Str, cursor: Cursor? = none) -> Answer {
   // The answer spells out the matches, and no two identifiers are spelled the same.
   proof {
     prove is_permutation(heard.offered(), ids.map(id => @project.spellings().text(id)))
-    prove every id in 0..@project.size() {
+    prove every id in 0..@project.id_count() {
       heard.offers(@project.spellings().text(id)) == ids.has(id)
     }
   }
@@ -108,8 +107,9 @@ pub fn Vocabulary.suggest(self, identifier: Str) -> Suggestion? {
   claim (result is none) == (@project.find(identifier) is none)
   claim if result is some(suggestion) and @project.find(identifier) is some(id) {
     @is_match(suggestion.phrase, id)
-      and suggestion.needs_choice
-        == any other in 0..@project.size() { other != id and @is_match(suggestion.phrase, other) }
+      and suggestion.needs_choice == any other in 0..@project.id_count() {
+        other != id and @is_match(suggestion.phrase, other)
+      }
   }
 
   id = try @project.find(identifier)
