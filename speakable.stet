@@ -27,6 +27,8 @@ pub type Vocabulary = vocabulary.Vocabulary
 pub type Answer = answer.Answer
 pub type Option = answer.Option
 pub type Suggestion = vocabulary.Suggestion
+pub type Change = vocabulary.Change
+pub type UnknownFile = vocabulary.UnknownFile
 
 // Cuts an identifier into words, numbers and runs of underscores, which rejoin to its spelling.
 pub fn split(identifier: Str) -> List<Str> {

@@ -197,6 +197,21 @@ internal spec fn Project.follows(self, earlier: Project, turnover: Turnover) -> 
     and every id: Id { turnover.left.has(id) == (earlier.has(id) and not @has(id)) }
 }
 
+// Adds a file that has no text, and returns its number.
+internal fn Project.add_empty(edit self) -> Size {
+  require @is_indexed()
+  claim result == old @file_count and @file_count == result + 1
+  claim identical(self, Project { ..old self, files: @files, file_count: @file_count })
+  claim every other: Size {
+    @has_file(other) == (other == result or (old self).has_file(other))
+  }
+
+  file = @file_count
+  @file_count = Size.of(file + 1) else too_large()
+  @files[file] = FileUses(FoundUses([], offset_bits: 0, id_count: 0))
+  file
+}
+
 // Gives a file a new text.
 internal fn Project.replace(edit self, file: Size, source: [u8]) -> Turnover {
   proved require @is_indexed() and @has_file(file)

@@ -1,6 +1,6 @@
 // Turns a heard phrase into an answer, and suggests a phrase for each identifier.
 
-part preparing
+part changing, preparing
 
 import parallel
 import ./answer { Answer }
@@ -26,10 +26,19 @@ pub type Vocabulary {
   claim @prepared.agrees_with(@index)
 
 pub fn Vocabulary.new(take project: Project, take lexicon: Lexicon) -> Vocabulary {
-  claim identical(result.project.spellings(), project.spellings())
-  claim identical(result.index.dictionary.wording, Wording(project.spellings(), lexicon))
+  claim every name: [u8] {
+    result.project.has_identifier(name) == project.has_identifier(name)
+  }
+
+  claim if project.is_compact() { identical(result.project.spellings(), project.spellings()) }
+  claim identical(result.index.dictionary.wording, Wording(result.project.spellings(), lexicon))
+  claim result.project.file_count == project.file_count
+  claim if project.is_indexed() {
+    every file: Size { result.project.has_file(file) == project.has_file(file) }
+  }
 
   project.index_files()
+  project.drop_unused()
   index = Index(Wording(project.spellings(), lexicon))
   (usage, prepared) = parallel.both_complete(() => Usage(project), () => Prepared(index, project))
   Vocabulary { project, index, usage, prepared }
