@@ -70,7 +70,7 @@ test "real C gets the plain vocabulary's answers with long lists" {
 }
 
 // These overlap, so that there are many ways to join and cut them.
-const pieces: [Str] = [
+pub const pieces: [Str] = [
   "a",
   "b",
   "ab",
@@ -97,7 +97,7 @@ const pieces: [Str] = [
   "underscore",
 ]
 
-fn any_text(edit rng: Rng, words: [Str], most: Int, joints: [Str]) -> Text {
+pub fn any_text(edit rng: Rng, words: [Str], most: Int, joints: [Str]) -> Text {
   var text = ""
   for _ in 0..=rng.below(most) {
     word = words[rng.below(words.size)]
@@ -129,7 +129,7 @@ test "generated projects and lists get the plain vocabulary's answers" (seed: In
 }
 
 // Letters that fold, compose or split in odd ways, and characters that can't be in a word.
-const odd_pieces: [Str] = [
+pub const odd_pieces: [Str] = [
   "a",
   "I",
   "İ",
