@@ -86,7 +86,12 @@ fn Vocabulary.change(edit self, file: Size, source: [u8]?) -> Change {
     left: in_byte_order(@project, turnover.left),
   }
 
-  self = Vocabulary(replace(edit @project, Project()), @index.dictionary.wording.lexicon)
+  if turnover.entered.is_empty() and turnover.left.is_empty() {
+    @usage.update(@project, file)
+  } else {
+    self = Vocabulary(replace(edit @project, Project()), @index.dictionary.wording.lexicon)
+  }
+
   change
 }
 

@@ -7,31 +7,34 @@ import ./project { Cursor, Id, Project }
 
 data Summary {
   // Its place among all identifiers, by most uses and then by spelling.
-  rank: u32,
+  rank: u32 = 0,
   // The files are shared out in order among 32 bits, and a bit is set if one of its files has a
-  // use. Most identifiers belong to a few neighboring files, so this saves searching the cursor's.
-  regions: u32,
+  // use, or has had one. Most identifiers belong to a few neighboring files, so this saves
+  // searching the cursor's.
+  regions: u32 = 0,
 }
 
-pub type Usage { summaries: List<Summary>, files_per_region: Size }
+pub type Usage {
+  summaries: List<Summary>,
+  files_per_region: Size where it > 0,
+  // A file has changed since the ranks were worked out, so they may be wrong.
+  is_stale: Bool = false,
+}
 
 pub spec fn Usage.is_for(self, project: Project) -> Bool {
-  project.is_indexed()
-    and @summaries.size == project.id_count()
-    and @files_per_region == project.file_count / 32 + 1
+  project.is_indexed() and @summaries.size == project.id_count()
 }
 
 pub fn Usage.new(project: Project) -> Usage {
   require project.is_indexed()
   claim result.is_for(project)
 
-  files_per_region = project.file_count / 32 + 1
-  var summaries = List.filled(project.id_count(), Summary { rank: 0, regions: 0 })
-  for file in project.file_numbers() {
-    uses = project.uses_in(file) else never
-    region = u32(1) << (file / files_per_region)
-    for i in 0..uses.size() { summaries[uses.count_at(i).0].regions |= region }
+  var usage = Usage {
+    summaries: List.filled(project.id_count(), Summary {}),
+    files_per_region: project.file_count / 32 + 1,
   }
+
+  for file in project.file_numbers() { usage.mark_regions(project, file) }
 
   // Each count is turned into a key that sorts by most uses, and then by place in `order`.
   counts = project.counts()
@@ -44,11 +47,33 @@ pub fn Usage.new(project: Project) -> Usage {
   numbers.sort_ints(edit keys)
   prove every key in keys { 0 <= key & ((1 << bits) - 1) < order.size }
   for rank, key in keys {
-    summaries[Int(order[key & ((1 << bits) - 1)])].rank = u32(rank)
+    usage.summaries[Int(order[key & ((1 << bits) - 1)])].rank = u32(rank)
   }
 
-  Usage { summaries, files_per_region }
+  usage
 }
+
+// Catches up with a change to one of the project's files.
+internal fn Usage.update(edit self, project: Project, file: Size) {
+  require project.is_indexed()
+  claim if old @summaries.size <= project.id_count() { @is_for(project) }
+
+  @summaries.grow_to(project.id_count(), Summary {})
+  @mark_regions(project, file)
+  @is_stale = true
+}
+
+fn Usage.mark_regions(edit self, project: Project, file: Size) {
+  proved require project.is_indexed() and @summaries.size >= project.id_count()
+  claim @summaries.size == old @summaries.size
+
+  uses = project.uses_in(file) else return
+  region = @region_of(file)
+  for i in 0..uses.size() { @summaries[uses.count_at(i).0].regions |= region }
+}
+
+// Files that are added later go round the bits again.
+inline fn Usage.region_of(self, file: Size) -> u32 { u32(1) << (file / @files_per_region % 32) }
 
 // Returns the spelling and distance of each of `ids`, by most uses and then by spelling. Each loop
 // starts loading what the next one reads.
@@ -62,7 +87,7 @@ internal fn Usage.describe(self, project: Project, ids: [Id], cursor: Cursor?) -
   uses = if cursor is some(at) { project.uses_in(at.file) } else { none }
   var region: u32 = 0
   if cursor is some(at) and uses is some(in_file) {
-    region = u32(1) << (at.file / @files_per_region)
+    region = @region_of(at.file)
     in_file.prefetch()
   }
 
@@ -87,6 +112,14 @@ internal fn Usage.describe(self, project: Project, ids: [Id], cursor: Cursor?) -
 
   spec unsorted = order
   numbers.sort_u64s(edit order)
+
+  // Old ranks still leave them nearly in order, which makes this sort quick.
+  if @is_stale {
+    order.sort_with(
+      (a, b) => comes_before(project, ids[Int(a % (1 << 32))], ids[Int(b % (1 << 32))])
+    )
+  }
+
   matches = order.map(item => {
     i = Int(item % (1 << 32))
     Match { identifier: project.spelling(ids[i]), distance: distances[i] }
@@ -96,6 +129,17 @@ internal fn Usage.describe(self, project: Project, ids: [Id], cursor: Cursor?) -
   prove identifiers_of(matches) == order.map(item => text_for(item, project, ids))
   prove unsorted.map(item => text_for(item, project, ids)) == ids.map(id => spellings.text(id))
   matches
+}
+
+inline fn comes_before(project: Project, a: Id, b: Id) -> Bool {
+  require project.is_indexed() and a < project.id_count() and b < project.id_count()
+
+  counts = project.counts()
+  if counts[a] != counts[b] {
+    counts[a] > counts[b]
+  } else {
+    project.spelling(a) < project.spelling(b)
+  }
 }
 
 spec fn text_for(item: u64, project: Project, ids: [Id]) -> [u8] {

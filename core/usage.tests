@@ -20,3 +20,17 @@ test "a distance is found in each of many files" {
       == List<Size?>.filled_by(count, id => if id == file { 2 } else { none })
   }
 }
+
+test "the order and the distances follow files that are added later, however many" {
+  var project = Project()
+  project.add("b b a")
+  project.index_files()
+  var usage = Usage(project)
+  for count in 1..70 {
+    file = project.add_empty()
+    _ = project.replace(file, "  a")
+    usage.update(project, file)
+    described = usage.describe(project, [0, 1], Cursor { file, offset: 0 })
+    expect (count, described.map(found => found.distance)) == (count, [2, none])
+  }
+}
