@@ -122,6 +122,14 @@ pub inline fn Groups.is_alone(self, id: Id) -> Bool {
   @labels[id] == 0
 }
 
+// Returns the first member of an identifier's group.
+pub inline fn Groups.first_with(self, id: Id) -> Id {
+  require id < @size()
+  claim result < @size() and @group_of(result) == @group_of(id)
+
+  if @labels[id] == 0 { id } else { @members[@labels[id]][0] }
+}
+
 // Whether `other` is in the same group as `id`. It isn't looked up if `id` is alone.
 pub inline fn Groups.are_together(self, id: Id, other: Id) -> Bool {
   require id < @size()

@@ -289,6 +289,12 @@ internal inline fn Lexicon.sound_of(self, word: Word) -> Word {
   if @entries.get(word) is some(entry) { entry.sound } else { word }
 }
 
+// The same for a text, which needn't be one of the lists' words.
+internal fn Lexicon.sound_of_text(self, text: Str) -> Str {
+  word = @names.find(text) else return text
+  @names.at(@entries[word].sound)
+}
+
 internal inline fn Lexicon.has_sound_alikes(self, word: Word) -> Bool {
   claim if result { word < @names.size() }
 

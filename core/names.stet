@@ -257,7 +257,7 @@ pub spec fn plain_hash(name: [u8]) -> u64 {
 }
 
 // Hashes `source[start..end]`. Most names need no loop, and no branch on their size.
-inline fn hash_of(source: [u8], start: Size, end: Size) -> u64 {
+pub inline fn hash_of(source: [u8], start: Size, end: Size) -> u64 {
   require start <= end <= source.size
   claim result == plain_hash(source[start..end])
 

@@ -108,7 +108,7 @@ fn hashed_keys(wording: Wording, key_bits: u64) -> List<u64> {
   items
 }
 
-inline fn speak_all(wording: Wording, id: Size, edit spoken: List<Word>) {
+pub inline fn speak_all(wording: Wording, id: Size, edit spoken: List<Word>) {
   require id < wording.size()
   claim spoken == plain_sounds.spoken(wording, id) and are_below(spoken, wording.names.size())
 

@@ -1,0 +1,26 @@
+import ./lexicon { Lexicon }
+import ./texts { Texts }
+
+fn wording_of(identifiers: [Str]) -> Wording {
+  var texts = Texts()
+  for identifier in identifiers { texts.push(identifier) }
+  Wording(texts, Lexicon([("buf", "buffer")], [["right", "write"], ["a lot", "allot"]]))
+}
+
+// Returns the first member of each group that shares a key with `outsider`.
+fn sharing(outsider: Str) -> List<Text> {
+  inside: [Str] = ["fileName", "FILE_NAME", "right_side", "buf_size", "bufferEnd", "a_lot", "x2"]
+  owners = SoundKeys(Index(wording_of(inside))).sharing_with(wording_of(["other", outsider]), 1)
+  Set.of(owners).map(id => copy inside[id])
+}
+
+test sharing {
+  "filename"   => ["fileName"]
+  "writeSide"  => ["right_side"]
+  "buffersize" => ["buf_size"]
+  "bufEnd"     => ["bufferEnd"]
+  "allot"      => ["a_lot"]
+  "xTwo"       => ["x2"]
+  "file"       => []
+  "left_side"  => []
+}
