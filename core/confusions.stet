@@ -48,7 +48,12 @@ simd fn pairs_in(dictionary: Dictionary, low: Id, high: Id) -> List<(u32, u32)> 
 
 // Someone may say an identifier's abbreviations as they're written, or read them out. Its numbers
 // are said by name either way.
-inline fn say(wording: Wording, id: Id, edit as_written: List<Word>, edit read_out: List<Word>) {
+pub inline fn say(
+  wording: Wording,
+  id: Id,
+  edit as_written: List<Word>,
+  edit read_out: List<Word>,
+) {
   require id < wording.size()
   claim are_below(as_written, wording.names.size()) and are_below(read_out, wording.names.size())
 

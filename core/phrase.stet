@@ -142,6 +142,15 @@ internal fn Phrase.set_words(edit self, dictionary: Dictionary, words: [Word]) {
   @spell(dictionary, :first_meaning)
 }
 
+// The same, for an identifier whose words the dictionary may not have.
+pub fn Phrase.set_outside_words(edit self, dictionary: Dictionary, words: [Str]) {
+  claim @is_set(dictionary)
+
+  @clear()
+  for word in words { @add(dictionary, word) }
+  @spell(dictionary, :first_meaning)
+}
+
 pub inline fn Phrase.has_several_ways(self) -> Bool { 0 < @size() < @spellings.size }
 
 // Each spelling's start, end and word, and whether it has to end a word. Phrases that agree in

@@ -73,8 +73,7 @@ fn keys_of(wording: Wording, id: Id) -> [u32; 4] {
 fn key_of(wording: Wording, words: [Word]) -> u32 {
   proved require are_below(words, wording.names.size())
 
-  var letters = ""
-  for word in words { letters.add(wording.names.at(word)) }
+  letters = wording.letters(words)
   sound = wording.lexicon.sound_of_text(letters)
   u32.wrap(hash_of(sound, 0, sound.size))
 }

@@ -220,6 +220,15 @@ pub inline fn Wording.speak(self, word: Word, edit spoken: List<Word>) {
   }
 }
 
+// Returns some words run together.
+internal fn Wording.letters(self, words: [Word]) -> Text {
+  proved require are_below(words, @names.size())
+
+  var letters = ""
+  for word in words { letters.add(@names.at(word)) }
+  letters
+}
+
 // Returns the text of some spoken words.
 internal fn Wording.phrase(self, spoken: [Word]) -> Text {
   proved require are_below(spoken, @names.size())

@@ -1,0 +1,158 @@
+// Finds the identifiers of a dictionary that confusions.stet would pair with one from outside it.
+//
+// To find those that the outsider is heard as, it's said in full. Saying all of the others would
+// take too long, so for those that are heard as the outsider, the lists are read backward.
+
+import ./confusions { say }
+import ./dictionary { Dictionary }
+import ./lexicon { Lexicon, Word, are_below }
+import ./phrase { Phrase }
+import ./project { Id }
+import ./texts { Texts }
+import ./trie { Prefix, Trie, dead_end }
+import ./wording { Wording }
+
+pub type Sayings {
+  // Leads from the letters of each way to say an identifier in full to its number.
+  said: Trie,
+  // Leads from a word of the lists to each sound key that it can be written for.
+  listed: Trie,
+}
+
+pub spec fn Sayings.are_for(self, wording: Wording) -> Bool {
+  (every id in @said.values() { id < wording.size() })
+    and every key in @listed.values() { key < wording.lexicon.names.size() }
+}
+
+pub fn Sayings.new(wording: Wording) -> Sayings {
+  claim result.are_for(wording)
+
+  Sayings { said: said_in(wording), listed: listed_in(wording.lexicon) }
+}
+
+fn said_in(wording: Wording) -> Trie {
+  claim every id in result.values() { id < wording.size() }
+
+  var keys = Texts(), ids = List<u64>(), as_written = List<Word>(), read_out = List<Word>()
+  for id in 0..wording.size() {
+    say(wording, id, edit as_written, edit read_out)
+    keys.push(wording.letters(as_written))
+    ids.push(u64(id))
+    if read_out != as_written {
+      keys.push(wording.letters(read_out))
+      ids.push(u64(id))
+    }
+  }
+
+  Trie(keys, ids)
+}
+
+fn listed_in(lexicon: Lexicon) -> Trie {
+  claim every key in result.values() { key < lexicon.names.size() }
+
+  var words = Texts(), keys = List<u64>()
+  for key in 0..lexicon.names.size() {
+    if lexicon.sound_of(Word(key)) != key { continue }
+    for word in lexicon.spellings_of(Word(key), :first_meaning) {
+      words.push(lexicon.names.at(word))
+      keys.push(u64(key))
+    }
+  }
+
+  Trie(words, keys)
+}
+
+// Returns the identifiers that one of `outside`'s is heard as, and those that are heard as it. Of
+// several that have the same letters, it may return just one. It can also return some that only
+// nearly are, since reading backward ignores where words end.
+internal fn Sayings.confused_with(
+  self,
+  dictionary: Dictionary,
+  outside: Wording,
+  id: Id,
+) -> List<Id> {
+  proved require @are_for(dictionary.wording) and id < outside.size()
+  claim every other in result { other < dictionary.wording.size() }
+
+  var others = @heard_as(outside.letters(outside.words_in(id)), dictionary.wording)
+  var phrase = Phrase(), as_written = List<Word>(), read_out = List<Word>()
+  say(outside, id, edit as_written, edit read_out)
+  for words in [as_written, read_out] {
+    phrase.set_outside_words(dictionary, words.map(word => outside.names.at(word)))
+    if not phrase.has_several_ways() { continue }
+    phrase.walk(dictionary, :wholes, 0)
+    for step in phrase.steps { others.push(phrase.whole_at(dictionary, step) else continue) }
+  }
+
+  others
+}
+
+// Returns the identifiers that can be written as `letters` when they're said in full.
+fn Sayings.heard_as(self, letters: [u8], wording: Wording) -> List<Id> {
+  proved require @are_for(wording)
+  claim every id in result { id < wording.size() }
+
+  // For each number of letters, what could have been said for them.
+  var reached = List.filled(letters.size + 1, List<Prefix>())
+  reached[0].push(@said.root)
+  for start in 0..letters.size {
+    prefixes = distinct(replace(edit reached[start], []))
+    if prefixes.is_empty() { continue }
+
+    reached[start + 1].append(follow_all(@said, prefixes, letters[start..start + 1]))
+    var word = @listed.root
+    for end in start + 1..letters.size + 1 {
+      word = @listed.follow(word, letters[end - 1..end])
+      if word == dead_end { break }
+      for key in @listed.values_of(word) {
+        reached[end].append(follow_key(@said, prefixes, wording.lexicon, Word(key)))
+      }
+    }
+  }
+
+  var ids = List<Id>()
+  for prefix in distinct(reached[letters.size]) {
+    for id in @said.values_of(prefix) { ids.push(Id(id)) }
+  }
+
+  ids
+}
+
+// Adds each way to say a sound key to each prefix.
+fn follow_key(trie: Trie, prefixes: [Prefix], lexicon: Lexicon, key: Word) -> List<Prefix> {
+  proved require are_in(prefixes, trie) and key < lexicon.names.size()
+  claim are_in(result, trie)
+
+  var reached = prefixes.list()
+  for sound in lexicon.names.at(key).split(' ') {
+    var further = follow_all(trie, reached, sound)
+    if lexicon.names.find(sound) is some(word) {
+      for alike in lexicon.spellings_of(Word(word), :first_meaning) {
+        further.append(follow_all(trie, reached, lexicon.names.at(alike)))
+      }
+    }
+
+    reached = distinct(further)
+  }
+
+  reached
+}
+
+fn follow_all(trie: Trie, prefixes: [Prefix], text: [u8]) -> List<Prefix> {
+  proved require are_in(prefixes, trie)
+  claim are_in(result, trie)
+
+  prefixes.map(prefix => trie.follow(prefix, text)).filter(prefix => prefix != dead_end)
+}
+
+spec fn are_in(prefixes: [Prefix], trie: Trie) -> Bool {
+  every prefix in prefixes { trie.has(prefix) }
+}
+
+fn distinct(take prefixes: List<Prefix>) -> List<Prefix> {
+  claim every prefix in result { prefixes.has(prefix) }
+
+  prefixes.sort()
+  prefixes.dedup()
+  prefixes
+}
