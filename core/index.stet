@@ -7,7 +7,6 @@ import ./confusions { join_confused }
 import ./dictionary { Dictionary, Tries }
 import ./groups { Group, Groups }
 import ./lexicon { Word, are_below }
-import ./limits { too_large }
 import ./owners { Owners }
 import ./parts { Search }
 import ./phrase { Phrase }
@@ -42,7 +41,7 @@ pub fn Index.new(take wording: Wording) -> Index {
 
   dictionary = Dictionary(wording, tries)
   owner_counts = parallel.filled_by(dictionary.forms.size, word => {
-    u32.of(parts.owner_count(dictionary, owners, Word(word))) else too_large()
+    parts.owner_count(dictionary, owners, Word(word), dictionary.forms[word].in_terms)
   })
 
   var sets = alike
@@ -82,13 +81,19 @@ simd fn Index.search_in(self, edit memory: Memory, text: Str) -> List<Group> {
   claim @groups.are_listed_once(result)
 
   memory.phrase.set_text(@dictionary, text)
-  @each_match(edit memory.phrase, edit memory.search, wants_all: true, id => {
-    invariant every each in memory.found { each < @size() }
+  @each_match(
+    edit memory.phrase,
+    edit memory.search,
+    wants_all: true,
+    _ => false,
+    id => {
+      invariant every each in memory.found { each < @size() }
 
-    @groups.prefetch(id)
-    memory.found.push(id)
-    true
-  })
+      @groups.prefetch(id)
+      memory.found.push(id)
+      true
+    },
+  )
 
   @groups.groups_of(memory.found)
 }
@@ -125,24 +130,53 @@ pub fn Index.outcome_of(self, id: Id, text: Str, edit trial: Trial) -> Outcome {
   :among_others
 }
 
+// What a phrase matches in an index that has only some of a project's identifiers.
+pub data Found { groups: List<Group>, is_said_in_full: Bool }
+
+// Searches as if the `hidden` groups weren't there. Unless the caller `wants_all`, it may stop once
+// it has two groups.
+pub simd fn Index.search_without(self, hidden: Set<Group>, text: Str, wants_all: Bool) -> Found {
+  claim @groups.are_listed_once(result.groups)
+  claim every group in result.groups { not hidden.has(group) }
+
+  var phrase = Phrase(), search = Search(), ids = List<Id>()
+  phrase.set_text(@dictionary, text)
+  is_said_in_full = @each_match(
+    edit phrase,
+    edit search,
+    wants_all,
+    is_hidden: id => hidden.has(@groups.group_of(id)),
+    visit: id => {
+      invariant every each in ids { each < @size() and not hidden.has(@groups.group_of(each)) }
+
+      ids.push(id)
+      wants_all or @groups.are_together(ids[0], id)
+    },
+  )
+
+  Found { groups: @groups.groups_of(ids), is_said_in_full }
+}
+
 // Passes `visit` the identifiers that a phrase matches, maybe more than once, until it returns
-// false. It may leave out those that sound like one that it has passed.
+// false. It may leave out those that sound like one that it has passed. Returns whether they were
+// said in full.
 inline fn Index.each_match(
   self,
   edit phrase: Phrase,
   edit search: Search,
   wants_all: Bool,
+  is_hidden: fn(Id) -> Bool,
   visit: fn(Id) -> Bool,
-) {
+) -> ignorable Bool {
   proved require phrase.is_set(@dictionary)
 
-  if phrase.size() == 0 { return }
+  if phrase.size() == 0 { return false }
 
   var is_said_in_full = false, goes_on = true
   phrase.prefetch(@dictionary)
   phrase.walk(@dictionary, :wholes, 0)
   for step in phrase.steps {
-    if phrase.whole_at(@dictionary, step) is some(id) {
+    if phrase.whole_at(@dictionary, step) is some(id) and not is_hidden(id) {
       is_said_in_full = true
       goes_on = goes_on and visit(id)
     }
@@ -150,6 +184,16 @@ inline fn Index.each_match(
 
   // Saying all of an identifier wins, or nothing could pick out `parse` from `parse_header`.
   if not is_said_in_full {
-    search.run(@dictionary, @owners, edit phrase, wants_all, visit)
+    search.run(@dictionary, @owners, edit phrase, wants_all, id => is_hidden(id) or visit(id))
   }
+
+  is_said_in_full
+}
+
+// Counts the identifiers that have a word, or two neighbors that are written the same.
+pub fn Index.owner_count(self, text: Str) -> u32 {
+  if @dictionary.find(text) is some(word) { return @owner_counts[word] }
+
+  terms = @dictionary.tries.terms
+  parts.owner_count(@dictionary, @owners, none, terms.follow(terms.root, text))
 }

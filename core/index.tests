@@ -33,3 +33,30 @@ test "a phrase with 2^17 spellings that are all in the project is found quickly"
   index = Index(Wording(identifiers, Lexicon()))
   expect index.groups.members_of(index.search("two ".repeat(17))).size == identifiers.size()
 }
+
+fn index_of(names: [Str]) -> Index {
+  var identifiers = Texts()
+  for name in names { identifiers.push(name) }
+  Index(Wording(identifiers, Lexicon([("db", "database")])))
+}
+
+test "with the name that's said in full hidden, a phrase finds those that it says in part" {
+  index = index_of(["parse", "parse_body", "parse_header", "parse_end"])
+  expect index.search_without(Set(), "parse", wants_all: true)
+    == Found { groups: [0], is_said_in_full: true }
+  expect index.search_without(Set.of([0, 2]), "parse", wants_all: true)
+    == Found { groups: [1, 3], is_said_in_full: false }
+  expect index.search_without(Set.of([0]), "parse", wants_all: false).groups.size == 2
+}
+
+fn owner_count(text: Str) -> u32 {
+  index_of(["file_name", "filename_file_name", "data_base", "name_name"]).owner_count(text)
+}
+
+test owner_count {
+  "name"     => 3
+  "filename" => 2
+  "database" => 1
+  "namename" => 1
+  "other"    => 0
+}

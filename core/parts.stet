@@ -3,9 +3,11 @@
 import masks
 import ./dictionary { Dictionary, Term }
 import ./lexicon { Word }
+import ./limits { too_large }
 import ./owners { Owners, Side, lane_count }
 import ./phrase { Phrase }
 import ./project { Id }
+import ./trie { Prefix }
 import ./wording { Wording, window_size }
 
 // The heard words from `start` up to `end` can be written as `term`.
@@ -88,19 +90,25 @@ internal inline fn Search.run(
   }
 }
 
-// Counts the identifiers that have a word, or two neighbors that are written the same.
-internal simd fn owner_count(dictionary: Dictionary, owners: Owners, word: Word) -> Int {
-  proved require owners.are_for(dictionary.wording) and word < dictionary.forms.size
+// Counts the identifiers that have a text as a word, or as two neighbors. `word` is its number if
+// it has one, and `in_terms` is where it leads.
+internal simd fn owner_count(
+  dictionary: Dictionary,
+  owners: Owners,
+  word: Word?,
+  in_terms: Prefix,
+) -> u32 {
+  proved require owners.are_for(dictionary.wording) and dictionary.tries.terms.has(in_terms)
+  proved require if word is some(own) { own < dictionary.forms.size }
 
-  var search = Search {}, count = owners.count(word)
-  if count == 0 { return 0 }
-
-  dictionary.each_term(dictionary.forms[word].in_terms, term => {
+  var search = Search {}
+  dictionary.each_term(in_terms, term => {
     invariant every hit in search.hits { hit.is_within(2, dictionary.wording) }
 
     if term.second is not none { search.hits.push(Hit { term, start: 0, end: 1 }) }
   })
 
+  count = u32.of(if word is some(own) { owners.count(own) } else { 0 }) else too_large()
   if search.hits.is_empty() { return count }
 
   var others = List<Id>()
@@ -109,14 +117,14 @@ internal simd fn owner_count(dictionary: Dictionary, owners: Owners, word: Word)
     invariant search.has_hits(dictionary.wording) and search.places.size == 2
 
     _ = search.try_owners(dictionary.wording, owners, hit, wants_all: true, id => {
-      if not dictionary.wording.words_in(id).has(word) { others.push(id) }
+      if not dictionary.wording.words_in(id).any(each => each == word) { others.push(id) }
       true
     })
   }
 
   others.sort()
   others.dedup()
-  count + others.size
+  u32.of(Int(count) + others.size) else too_large()
 }
 
 // Finds the hits that are part of some chain through the whole phrase, and says if there are any.
