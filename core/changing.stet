@@ -86,12 +86,18 @@ fn Vocabulary.change(edit self, file: Size, source: [u8]?) -> Change {
     left: in_byte_order(@project, turnover.left),
   }
 
-  if turnover.entered.is_empty() and turnover.left.is_empty() {
-    @usage.update(@project, file)
-  } else {
-    self = Vocabulary(replace(edit @project, Project()), @index.dictionary.wording.lexicon)
+  if not (turnover.entered.is_empty() and turnover.left.is_empty()) {
+    if should_rebuild(@overlay, @project, turnover) {
+      self = Vocabulary(replace(edit @project, Project()), @index.dictionary.wording.lexicon)
+      return change
+    }
+
+    var overlay = @overlay.take() else Overlay(@index)
+    overlay.update(@index, @project, turnover)
+    @overlay = overlay
   }
 
+  @usage.update(@project, file)
   change
 }
 

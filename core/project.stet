@@ -1,7 +1,7 @@
 // Collects the identifiers of a project's files, and where each one is used.
 
 import parallel
-import ./limits { too_large }
+import ./limits { too_large, total_size }
 import ./names { Names, Query }
 import ./scanner { Scan, Span }
 import ./texts { Texts }
@@ -16,7 +16,7 @@ pub type Id = Size
 pub type Project {
   names: Names = Names(),
   // The names whose last use has gone. They aren't the project's identifiers any more.
-  unused: Set<Id> = Set(),
+  internal readonly unused: Set<Id> = Set(),
   // How many times `files` use each name.
   use_counts: List<Size> = [],
   files: Map<Size, FileUses> = Map(),
@@ -326,6 +326,13 @@ internal inline fn Project.spelling(self, id: Id) -> Str {
 }
 
 internal inline fn Project.spellings(self) -> read Texts { @names.texts }
+
+// The room that some names take in `spellings`.
+internal fn Project.bytes_in(self, ids: Set<Id>) -> Size {
+  proved require every id in ids { id < @id_count() }
+
+  total_size(ids.map(id => @spelling(id).size + 1))
+}
 
 // How many times each name is used.
 internal inline fn Project.counts(self) -> [Size] {

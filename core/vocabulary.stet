@@ -8,6 +8,7 @@ import ./index { Index, Outcome, Trial }
 import ./lexicon { Lexicon }
 import ./limits { too_large, total_size }
 import ./names { Names }
+import ./overlay { Overlay, should_rebuild }
 import ./plain_sounds
 import ./project { Cursor, Id, Project }
 import ./texts { Texts }
@@ -20,6 +21,9 @@ pub type Vocabulary {
   internal readonly index: Index,
   usage: Usage,
   prepared: Prepared,
+  // It has one if identifiers have come or gone since the index was built. Any of them could change
+  // what a phrase matches, so `prepared` isn't used then.
+  overlay: Overlay? = none,
 }
   claim @index.size() == @project.id_count() and @usage.is_for(@project)
   // Each outcome that was prepared is what a search would find.
@@ -76,7 +80,7 @@ pub fn Vocabulary.hear(self, phrase: Str, cursor: Cursor? = none) -> Answer {
   claim result.is_in_order() and result.offered().all_distinct(identifier => identifier)
   claim never panics except [too_large, check_printable]
 
-  ids = @matches(phrase)
+  ids = if @overlay is some(overlay) { overlay.matches(@index, phrase) } else { @matches(phrase) }
   heard: Answer = match ids {
     [] => :nothing
     [only] => :one(@project.spelling(only))
@@ -122,6 +126,13 @@ pub fn Vocabulary.suggest(self, identifier: Str) -> Suggestion? {
   }
 
   id = try @project.find(identifier)
+  if @overlay is some(overlay) {
+    phrase = overlay.shorten(@index, id)
+    ids = overlay.matches(@index, phrase)
+    if not ids.has(id) { doesnt_lead_back() }
+    return Suggestion { phrase, needs_choice: ids.size > 1 }
+  }
+
   if @prepared.outcomes[id] is some(outcome) {
     return @suggestion(id, @prepared.phrases.at(id), outcome)
   }
@@ -132,9 +143,10 @@ pub fn Vocabulary.suggest(self, identifier: Str) -> Suggestion? {
 }
 
 inline fn Vocabulary.suggestion(self, id: Id, take phrase: Text, outcome: Outcome) -> Suggestion {
-  if outcome is :lost {
-    panic("a suggested phrase doesn't lead back to its identifier")
-  }
-
+  if outcome is :lost { doesnt_lead_back() }
   Suggestion { phrase, needs_choice: outcome is :among_others or not @index.groups.is_alone(id) }
+}
+
+fn doesnt_lead_back() -> never {
+  panic("a suggested phrase doesn't lead back to its identifier")
 }

@@ -49,3 +49,32 @@ test "the work of preparing grows no faster than the project" {
   parts: (Str, Str) = each(("on_", "off_"), ("_2", "_two"), ("on_", "ON_"), ("on_", "on"))
   expect effort_for(1 << 10, parts) <= 3 * effort_for(1 << 9, parts)
 }
+
+test "a small change doesn't build the index again, but many do, and a large one does" {
+  var vocabulary = vocabulary_of(List.filled_by(300, n => "name{n}"))
+  file = vocabulary.add("fresh0").file
+  expect vocabulary.overlay is not none and vocabulary.index.size() == 300
+
+  var rebuilds = 0
+  for n in 1..100 {
+    vocabulary.replace(file, "fresh{n}")
+    rebuilds += Int(vocabulary.overlay is none)
+    expect vocabulary.project.id_count() < 350
+  }
+
+  expect 1 <= rebuilds <= 3
+  vocabulary.remove(0)
+  expect vocabulary.overlay is none and vocabulary.project.id_count() == 1
+}
+
+test "an overlay that's updated again and again is built into the index" {
+  var vocabulary = vocabulary_of(List.filled_by(300, n => "name{n}"))
+  vocabulary.add(List.filled_by(20, n => "fresh{n}").join(" "))
+  file = vocabulary.add("").file
+  expect vocabulary.index.size() == 300
+  for n in 0..30 {
+    vocabulary.replace(file, if n % 2 == 0 { "on" } else { "off" })
+  }
+
+  expect vocabulary.index.size() > 320
+}
