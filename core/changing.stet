@@ -79,12 +79,9 @@ fn Vocabulary.change(edit self, file: Size, source: [u8]?) -> Change {
       == ((old @project).has_file(other) and (other != file or source is not none))
   }
 
+  spec before = @project
   turnover = if source is some(text) { @project.replace(file, text) } else { @project.remove(file) }
-  change = Change {
-    file,
-    entered: in_byte_order(@project, turnover.entered),
-    left: in_byte_order(@project, turnover.left),
-  }
+  change = change_of(file, turnover, @project, proof_only(before))
 
   if not (turnover.entered.is_empty() and turnover.left.is_empty()) {
     if should_rebuild(@overlay, @project, turnover) {
@@ -101,8 +98,45 @@ fn Vocabulary.change(edit self, file: Size, source: [u8]?) -> Change {
   change
 }
 
+fn change_of(
+  file: Size,
+  turnover: Turnover,
+  project: Project,
+  before: ProofOnly<Project>,
+) -> Change {
+  proved require project.follows(before, turnover)
+  claim result.file == file and result.is_between(before, project)
+
+  proof every_name_follows(before, project, turnover)
+  Change {
+    file,
+    entered: in_byte_order(project, turnover.entered),
+    left: in_byte_order(project, turnover.left),
+  }
+}
+
+proof fn every_name_follows(before: Project, after: Project, turnover: Turnover) {
+  require after.follows(before, turnover)
+  claim every name: [u8] {
+    (any id in turnover.entered { after.spellings().text(id) == name })
+      == (after.has_identifier(name) and not before.has_identifier(name))
+  }
+
+  claim every name: [u8] {
+    (any id in turnover.left { after.spellings().text(id) == name })
+      == (before.has_identifier(name) and not after.has_identifier(name))
+  }
+}
+
 fn in_byte_order(project: Project, ids: Set<Id>) -> List<Text> {
   proved require every id in ids { id < project.id_count() }
+  claim every i in 1..result.size { result[i - 1] < result[i] }
+  claim every name: [u8] {
+    result.any(each => each == name) == any id in ids { project.spellings().text(id) == name }
+  }
 
-  ids.map(id => copy project.spelling(id)).sorted()
+  var names = ids.keys().map(id => copy project.spelling(id))
+  prove names.all_distinct(name => name)
+  names.sort()
+  names
 }

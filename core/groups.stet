@@ -131,11 +131,16 @@ pub inline fn Groups.first_with(self, id: Id) -> Id {
 }
 
 // Whether `other` is in the same group as `id`. It isn't looked up if `id` is alone.
-pub inline fn Groups.are_together(self, id: Id, other: Id) -> Bool {
-  require id < @size()
+internal inline fn Groups.are_together(self, id: Id, other: Id) -> Bool {
+  proved require id < @size()
   claim result == (other < @size() and @group_of(other) == @group_of(id))
 
   other == id or (@labels[id] != 0 and @labels.get(other) == @labels[id])
+}
+
+// Whether an identifier is a member of one of `groups`.
+pub inline fn Groups.is_in_any(self, id: Id, groups: Set<Group>) -> Bool {
+  id < @size() and groups.has(@group_of(id))
 }
 
 pub inline fn Groups.prefetch(self, id: Id) { @labels.prefetch(id) }

@@ -145,12 +145,12 @@ pub simd fn Index.search_without(self, hidden: Set<Group>, text: Str, wants_all:
     edit phrase,
     edit search,
     wants_all,
-    is_hidden: id => hidden.has(@groups.group_of(id)),
+    is_hidden: id => @groups.is_in_any(id, hidden),
     visit: id => {
       invariant every each in ids { each < @size() and not hidden.has(@groups.group_of(each)) }
 
       ids.push(id)
-      wants_all or @groups.are_together(ids[0], id)
+      wants_all or @groups.are_together(id, ids[0])
     },
   )
 

@@ -291,8 +291,22 @@ internal inline fn Lexicon.sound_of(self, word: Word) -> Word {
 
 // The same for a text, which needn't be one of the lists' words.
 internal fn Lexicon.sound_of_text(self, text: Str) -> Str {
+  claim result == @plain_sound_of(text)
+
   word = @names.find(text) else return text
   @names.at(@entries[word].sound)
+}
+
+internal spec fn Lexicon.plain_sound_of(self, text: [u8]) -> [u8] {
+  opaque
+
+  word = range_list(0, @entries.size).find_where(each => @names.texts.text(each) == text)
+    else return text
+  @names.texts.text(@entries[word].sound)
+}
+
+internal proof fn same_plain_sound(lexicon: Lexicon, a: [u8], b: [u8]) {
+  claim if lexicon.has_same_sound(a, b) { lexicon.plain_sound_of(a) == lexicon.plain_sound_of(b) }
 }
 
 internal inline fn Lexicon.has_sound_alikes(self, word: Word) -> Bool {

@@ -10,6 +10,7 @@ import ./groups { Group }
 import ./index { Draft, Found, Index }
 import ./lexicon { Lexicon, Word }
 import ./limits { too_large, total_size }
+import ./plain_sounds { are_alike, are_alike_across }
 import ./project { Id, Project, Turnover }
 import ./sayings { Sayings }
 import ./sound_keys { SoundKeys }
@@ -34,7 +35,47 @@ type Moves {
   hidden_counts: Map<Text, Int> = Map(),
 }
 
+// Whether an identifier is in the base, and isn't hidden.
+inline fn Moves.shows(self, base: Index, id: Id) -> Bool {
+  id < base.size() and not @hidden.has(base.groups.group_of(id))
+}
+
+// Whether an identifier is in either index.
+spec fn Moves.holds(self, base: Index, id: Id) -> Bool { @shows(base, id) or @ids.has(id) }
+
+spec fn Moves.has_none_twice(self, base: Index) -> Bool {
+  every id in @ids { not @shows(base, id) }
+}
+
+// Whether no identifier that the base shows sounds like a recent one.
+spec fn Moves.keeps_apart(self, base: Index, recent: Wording) -> Bool {
+  every a in 0..base.size(), b in 0..recent.size() {
+    if are_alike_across(base.dictionary.wording, a, recent, b) { not @shows(base, a) }
+  }
+}
+
+internal spec fn Overlay.is_over(self, base: Index) -> Bool {
+  @keys.are_for(base)
+    and @sayings.are_for(base.dictionary.wording)
+    and @recent.size() == @moves.ids.size
+    and @moves.has_none_twice(base)
+    and @moves.keeps_apart(base, @recent.dictionary.wording)
+}
+
+internal spec fn Overlay.holds(self, base: Index, id: Id) -> Bool { @moves.holds(base, id) }
+
+internal spec fn Overlay.is_below(self, count: Int) -> Bool {
+  every id in @moves.ids { id < count }
+}
+
+// Whether the two indexes have just the project's identifiers.
+internal spec fn Overlay.is_for(self, base: Index, project: Project) -> Bool {
+  @is_over(base) and every id: Id { @holds(base, id) == project.has(id) }
+}
+
 pub fn Overlay.new(base: Index) -> Overlay {
+  claim result.is_over(base) and every id: Id { result.holds(base, id) == (id < base.size()) }
+
   wording = base.dictionary.wording
   (keys, sayings) = parallel.both_complete(() => SoundKeys(base), () => Sayings(wording))
   Overlay { recent: Index(Wording(Texts(), wording.lexicon)), keys, sayings }
@@ -46,6 +87,9 @@ const least_parts = 8
 // Whether to build again instead of updating an overlay, or starting one. That's so if it would be
 // too large, or has already taken about as much work as building does.
 internal fn should_rebuild(overlay: Overlay?, project: Project, turnover: Turnover) -> Bool {
+  proved require every id in turnover.entered { id < project.id_count() }
+  proved require if overlay is some(current) { current.is_below(project.id_count()) }
+
   total = project.spellings().joined.size
   var extra = Int(project.bytes_in(turnover.entered)) + project.bytes_in(project.unused)
   if overlay is some(current) {
@@ -58,18 +102,21 @@ internal fn should_rebuild(overlay: Overlay?, project: Project, turnover: Turnov
 
 // `project` is as it is after the turnover.
 internal fn Overlay.update(edit self, base: Index, project: Project, turnover: Turnover) {
-  lexicon = base.dictionary.wording.lexicon
-  for id in turnover.left {
-    if id < base.size() { @moves.hide_group_of(id, base) }
+  proved require @is_over(base)
+  proved require every id: Id {
+    turnover.entered.has(id) == (project.has(id) and not @holds(base, id))
   }
 
-  newcomers = wording_of(turnover.entered, project, lexicon)
-  for id in 0..newcomers.size() {
-    for other in @sayings.confused_with(base.dictionary, newcomers, id) {
-      @moves.hide_group_of(other, base)
-    }
+  proved require every id: Id {
+    turnover.left.has(id) == (@holds(base, id) and not project.has(id))
   }
 
+  claim @is_for(base, project)
+
+  newcomers = wording_of(turnover.entered, project, base.dictionary.wording.lexicon)
+  @moves.hide_groups_of(@sayings.confused_with(base.dictionary, newcomers), base)
+  @moves.hide_groups_of(turnover.left.keys().filter(id => id < base.size()), base)
+  @moves.ids.remove_all(turnover.left)
   @moves.ids.add_all(turnover.entered)
   @recent = Index(@moves.settle(@keys, base, project))
   @effort = @effort.saturating_add(project.bytes_in(@moves.ids))
@@ -78,30 +125,63 @@ internal fn Overlay.update(edit self, base: Index, project: Project, turnover: T
 // Moves groups until none that's left shares a key with a recent identifier, and returns the
 // wording of those. Only a clash of hashes makes it take a third round.
 fn Moves.settle(edit self, keys: SoundKeys, base: Index, project: Project) -> Wording {
-  loop {
-    @ids.retain(id => project.has(id))
-    wording = wording_of(@ids, project, base.dictionary.wording.lexicon)
-    hidden_before = @hidden.size
-    for id in 0..wording.size() {
-      for other in keys.sharing_with(wording, id) { @hide_group_of(other, base) }
-    }
+  proved require keys.are_for(base) and @has_none_twice(base)
+  proved require every id: Id { @holds(base, id) == project.has(id) }
+  claim @has_none_twice(base) and every id: Id { @holds(base, id) == project.has(id) }
+  claim result.size() == @ids.size and @keeps_apart(base, result)
 
-    if @hidden.size == hidden_before { return wording }
+  loop {
+    invariant @has_none_twice(base) and every id: Id { @holds(base, id) == project.has(id) }
+    decreases Int.max_value() - @hidden.size
+
+    wording = wording_of(@ids, project, base.dictionary.wording.lexicon)
+    linked = keys.sharing_with(base, wording).filter(id => @shows(base, id))
+    if linked.is_empty() { return wording }
+    @hide_groups_of(linked, base)
   }
 }
 
 fn wording_of(ids: Set<Id>, project: Project, lexicon: Lexicon) -> Wording {
+  proved require every id in ids { id < project.id_count() }
+  claim result.size() == ids.size and identical(result.lexicon, lexicon)
+
+  proof pigeonhole_in_range(ids.keys(), id => id, 0, project.id_count())
   var spellings = Texts()
-  for id in ids { spellings.push(project.spelling(id)) }
+  for i in 0..ids.size { spellings.push(project.spelling(ids.key_at(i))) }
   Wording(spellings, lexicon)
 }
 
-fn Moves.hide_group_of(edit self, id: Id, base: Index) {
-  group = base.groups.group_of(id)
-  if not @hidden.add(group) { return }
+fn Moves.hide_groups_of(edit self, ids: [Id], base: Index) {
+  proved require @has_none_twice(base) and every id in ids { id < base.size() }
+  claim @has_moved_on(old self, base) and every id in ids { not @shows(base, id) }
+  claim if ids.any(id => (old self).shows(base, id)) { @hidden.size > old @hidden.size }
 
-  for member in base.groups.members_of([group]) {
-    @ids.add(member)
+  for i, id in ids {
+    invariant @has_moved_on(old self, base) and every done in ids[..i] { not @shows(base, done) }
+    invariant @hidden.size > old @hidden.size or identical(@hidden, old @hidden)
+
+    if @shows(base, id) { @hide_group_of(id, base) }
+  }
+}
+
+// Whether identifiers have only gone from the base to the small index since `earlier`.
+spec fn Moves.has_moved_on(self, earlier: Moves, base: Index) -> Bool {
+  @has_none_twice(base)
+    and (every id: Id { @holds(base, id) == earlier.holds(base, id) })
+    and every id: Id {
+      if @shows(base, id) { earlier.shows(base, id) }
+    }
+}
+
+fn Moves.hide_group_of(edit self, id: Id, base: Index) {
+  proved require @has_none_twice(base) and @shows(base, id)
+  claim @has_moved_on(old self, base) and not @shows(base, id) and @hidden.size > old @hidden.size
+
+  group = base.groups.group_of(id)
+  members = base.groups.members_of([group])
+  @hidden.add(group)
+  @ids.extend(members)
+  for member in members {
     for term in terms_in(base.dictionary.wording, member) { @hidden_counts.increment(term) }
   }
 }
@@ -120,8 +200,39 @@ fn terms_in(wording: Wording, id: Id) -> Set<Text> {
   terms
 }
 
+// Whether a search for a phrase finds an identifier, or one that sounds like it.
+internal spec fn Overlay.is_match(self, base: Index, phrase: Str, id: Id) -> Bool {
+  opaque
+
+  (in_base, in_recent) = @search(base, phrase, wants_all: true)
+  (id < base.size() and in_base.has(base.groups.group_of(id)))
+    or any i in 0..min(@recent.size(), @moves.ids.size) {
+      @moves.ids.key_at(i) == id and in_recent.has(@recent.groups.group_of(i))
+    }
+}
+
+// Whether plain_sounds.stet says that two identifiers are alike, whichever indexes they're in.
+internal spec fn Overlay.sound_alike(self, base: Index, a: Id, b: Id) -> Bool {
+  opaque
+
+  (ours, theirs) = (base.dictionary.wording, @recent.dictionary.wording)
+  match (@moves.ids.position(a), @moves.ids.position(b)) {
+    (none, none) => are_alike(ours, a, b)
+    (none, some(j)) => are_alike_across(ours, a, theirs, j)
+    (some(i), none) => are_alike_across(ours, b, theirs, i)
+    (some(i), some(j)) => are_alike(theirs, i, j)
+  }
+}
+
 // Returns the identifiers that a phrase matches, and all that sound like them.
 internal fn Overlay.matches(self, base: Index, phrase: Str) -> List<Id> {
+  proved require @is_over(base)
+  claim result.all_distinct(id => id) and every id in result { @holds(base, id) }
+  claim every id: Id { result.has(id) == @is_match(base, phrase, id) }
+  claim every a in result, b: Id {
+    if @holds(base, b) and @sound_alike(base, a, b) { result.has(b) }
+  }
+
   (in_base, in_recent) = @search(base, phrase, wants_all: true)
   base.groups.members_of(in_base)
     + @recent.groups.members_of(in_recent).map(id => @moves.ids.key_at(id))
@@ -129,6 +240,9 @@ internal fn Overlay.matches(self, base: Index, phrase: Str) -> List<Id> {
 
 // Returns the groups that a phrase matches in the base, and those in the small index.
 fn Overlay.search(self, base: Index, phrase: Str, wants_all: Bool) -> (List<Group>, List<Group>) {
+  claim base.groups.are_listed_once(result.0) and @recent.groups.are_listed_once(result.1)
+  claim every group in result.0 { not @moves.hidden.has(group) }
+
   in_recent = @recent.search_without(Set(), phrase, wants_all)
   in_base = base.search_without(@moves.hidden, phrase, wants_all)
 
@@ -141,6 +255,8 @@ fn Overlay.search(self, base: Index, phrase: Str, wants_all: Bool) -> (List<Grou
 
 // Returns the phrase that a fresh index would for one of the project's identifiers.
 internal fn Overlay.shorten(self, base: Index, id: Id) -> Text {
+  proved require @is_over(base) and @holds(base, id)
+
   if @moves.ids.position(id) is some(position) {
     @shorten_to(
       ([], [@recent.groups.group_of(position)]),
@@ -163,15 +279,14 @@ fn Overlay.shorten_to(
 ) -> Text {
   require id < wording.size()
 
-  var counts = Map<Word, u32>(), draft = Draft()
+  var known = Map<Word, u32>(), draft = Draft()
+  counts = wording.words_in(id)
+    .map(word => known.get_or_insert_by(word, () => @owner_count(base, wording.names.at(word))))
   draft.shorten(
     wording,
     id,
-    owner_count: word => counts.get_or_insert_by(
-      word,
-      () => @owner_count(base, wording.names.at(word)),
-    ),
-    picks_out: spoken => @search(base, wording.phrase(spoken), wants_all: false) == own,
+    counts,
+    spoken => @search(base, wording.phrase(spoken), wants_all: false) == own,
   )
 }
 

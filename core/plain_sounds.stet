@@ -29,6 +29,28 @@ pub spec fn are_listed_as(wording: Wording, a: [Word], b: [Word], x: Word, y: Wo
     and wording.lexicon.sound_of(x) == wording.lexicon.sound_of(y)
 }
 
+// The same for identifiers of two wordings, which have one lexicon but number other words apart.
+pub spec fn are_alike_across(ours: Wording, a: Int, theirs: Wording, b: Int) -> Bool {
+  opaque
+
+  are_said_alike_across(ours, ours.written(a), theirs, theirs.written(b))
+    or are_said_alike_across(ours, ours.written(a), theirs, spoken(theirs, b))
+    or are_said_alike_across(ours, spoken(ours, a), theirs, theirs.written(b))
+    or are_said_alike_across(ours, spoken(ours, a), theirs, spoken(theirs, b))
+}
+
+pub spec fn are_said_alike_across(ours: Wording, a: [Word], theirs: Wording, b: [Word]) -> Bool {
+  opaque
+
+  letters(ours, a) == letters(theirs, b)
+    or texts(ours, sounds(ours, a)) == texts(theirs, sounds(theirs, b))
+    or ours.lexicon.has_same_sound(letters(ours, a), letters(theirs, b))
+}
+
+pub spec fn texts(wording: Wording, words: [Word]) -> [[u8]] {
+  words.map(word => wording.names.texts.text(word))
+}
+
 pub spec fn spoken(wording: Wording, id: Int) -> [Word] {
   wording.written(id).flat_map(word => wording.said_for(word))
 }

@@ -51,8 +51,14 @@ pub fn Project.add(edit self, source: [u8]) -> ignorable Size {
   @waiting.push(found)
   @file_count = Size.of(@file_count + 1) else too_large()
 
-  // A file that may bring a name back can't wait.
-  if @waiting_uses > most_waiting_uses or not @unused.is_empty() { @index_files() }
+  if not @unused.is_empty() {
+    // It may bring some names back, so it can't wait.
+    @index_files()
+    @unused.retain(id => @use_counts[id] == 0)
+  } else if @waiting_uses > most_waiting_uses {
+    @index_files()
+  }
+
   @file_count - 1
 }
 
@@ -166,10 +172,8 @@ simd fn scan_part(names: Names, source: [u8], part: Span, offset_bits: OffsetBit
 // Indexes the files that are waiting. That has to be done before a file is read or changed.
 internal fn Project.index_files(edit self) {
   claim @is_indexed() and identical(@spellings(), (old self).spellings())
-  claim @file_count == old @file_count
-  claim every id: Id {
-    if (old self).has(id) { @has(id) }
-  }
+  claim @file_count == old @file_count and identical(@unused, old @unused)
+  claim if (old self).is_indexed() { identical(@files, old @files) }
 
   @use_counts.grow_to(@names.size(), 0)
   first = @file_count - @waiting.size
@@ -178,7 +182,6 @@ internal fn Project.index_files(edit self) {
     @files[first + i] = uses
   }
 
-  @unused.retain(id => @use_counts[id] == 0)
   @waiting.clear()
   @waiting_uses = 0
 }
@@ -191,6 +194,8 @@ internal data Turnover { entered: Set<Id>, left: Set<Id> }
 // Whether this is `earlier` after just that turnover.
 internal spec fn Project.follows(self, earlier: Project, turnover: Turnover) -> Bool {
   @spellings().extends(earlier.spellings())
+    and (every id in earlier.id_count()..@id_count() { @has(id) })
+    and (if earlier.is_compact() and turnover.left.is_empty() { @is_compact() })
     and (every id: Id {
       turnover.entered.has(id) == (@has(id) and not earlier.has(id))
     })
@@ -199,8 +204,8 @@ internal spec fn Project.follows(self, earlier: Project, turnover: Turnover) -> 
 
 // Adds a file that has no text, and returns its number.
 internal fn Project.add_empty(edit self) -> Size {
-  require @is_indexed()
-  claim result == old @file_count and @file_count == result + 1
+  proved require @is_indexed()
+  claim @is_indexed() and result == old @file_count and @file_count == result + 1
   claim identical(self, Project { ..old self, files: @files, file_count: @file_count })
   claim every other: Size {
     @has_file(other) == (other == result or (old self).has_file(other))
@@ -226,8 +231,18 @@ internal fn Project.replace(edit self, file: Size, source: [u8]) -> Turnover {
   earlier.subtract_from(edit @use_counts)
 
   var entered = @unused.filter(id => @use_counts[id] > 0), left = Set<Id>()
-  for id in known..@names.size() { entered.add(id) }
+  spec revived = entered
+  for id in known..@names.size() {
+    invariant every each: Id {
+      entered.has(each) == (revived.has(each) or known <= each < id)
+    }
+
+    entered.add(id)
+  }
+
   for i in 0..earlier.size() {
+    invariant every each in left { each < known and not @unused.has(each) }
+
     (id, _) = earlier.count_at(i)
     if @use_counts[id] == 0 and not @unused.has(id) { left.add(id) }
   }
@@ -264,6 +279,21 @@ internal fn Project.drop_unused(edit self) {
 
   var names = Names(), use_counts = List<Size>(), new_ids = List<Id?>()
   for id in 0..@id_count() {
+    invariant new_ids.size == id and use_counts.size == names.size() and names.are_distinct()
+    invariant every done, new_id in new_ids {
+      if new_id is some(n) {
+        n < names.size() and names.texts.text(n) == @spellings().text(done)
+      } else {
+        not @has(done)
+      }
+    }
+
+    invariant every n in 0..names.size() {
+      any done in 0..id {
+        @has(done) and names.texts.text(n) == @spellings().text(done)
+      }
+    }
+
     if @has(id) {
       new_ids.push(names.add(@spelling(id)))
       use_counts.push(@use_counts[id])
@@ -280,7 +310,10 @@ internal fn Project.drop_unused(edit self) {
 internal spec fn Project.is_compact(self) -> Bool { @unused.is_empty() }
 
 // The number of different identifiers.
-pub fn Project.size(self) -> Size { @id_count() - @unused.size }
+pub fn Project.size(self) -> Size {
+  proof pigeonhole_in_range(@unused.keys(), id => id, 0, @id_count())
+  @id_count() - @unused.size
+}
 
 // The number of names, including those that are unused.
 internal inline fn Project.id_count(self) -> Size { @names.size() }
@@ -290,6 +323,8 @@ internal inline fn Project.has(self, id: Id) -> Bool {
 }
 
 internal spec fn Project.has_identifier(self, name: [u8]) -> Bool {
+  opaque
+
   any id in 0..@id_count() { @has(id) and @spellings().text(id) == name }
 }
 
@@ -305,10 +340,33 @@ pub fn Project.identifiers(self) -> List<Str> {
   var identifiers = List<Str>()
   identifiers.reserve_exact(@size())
   for id in 0..@id_count() {
+    invariant identifiers.size + @unused.keys().count(each => each < id) == id
+    invariant identifiers.all_distinct(name => name)
+    invariant every name in identifiers {
+      any done in 0..id { @has(done) and @spellings().text(done) == name }
+    }
+
+    invariant every done in 0..id {
+      if @has(done) { identifiers.any(name => name == @spellings().text(done)) }
+    }
+
+    invariant if @is_compact() {
+      every i, name in identifiers { name == @spellings().text(i) }
+    }
+
+    proof count_below_next(@unused.keys(), id)
     if @has(id) { identifiers.push(@spelling(id)) }
   }
 
   identifiers
+}
+
+proof fn count_below_next(ids: [Id], limit: Id) {
+  require ids.all_distinct(id => id)
+  decreases ids.size
+  claim ids.count(id => id < limit + 1) == ids.count(id => id < limit) + Int(ids.has(limit))
+
+  if ids.size > 0 { count_below_next(ids[..ids.size - 1], limit) }
 }
 
 internal fn Project.find(self, identifier: Str) -> Id? {

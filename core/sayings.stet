@@ -65,26 +65,32 @@ fn listed_in(lexicon: Lexicon) -> Trie {
 // Returns the identifiers that one of `outside`'s is heard as, and those that are heard as it. Of
 // several that have the same letters, it may return just one. It can also return some that only
 // nearly are, since reading backward ignores where words end.
-internal fn Sayings.confused_with(
-  self,
-  dictionary: Dictionary,
-  outside: Wording,
-  id: Id,
-) -> List<Id> {
-  proved require @are_for(dictionary.wording) and id < outside.size()
+internal fn Sayings.confused_with(self, dictionary: Dictionary, outside: Wording) -> List<Id> {
+  proved require @are_for(dictionary.wording)
   claim every other in result { other < dictionary.wording.size() }
 
-  var others = @heard_as(outside.letters(outside.words_in(id)), dictionary.wording)
-  var phrase = Phrase(), as_written = List<Word>(), read_out = List<Word>()
-  say(outside, id, edit as_written, edit read_out)
-  for words in [as_written, read_out] {
-    phrase.set_outside_words(dictionary, words.map(word => outside.names.at(word)))
-    if not phrase.has_several_ways() { continue }
-    phrase.walk(dictionary, :wholes, 0)
-    for step in phrase.steps { others.push(phrase.whole_at(dictionary, step) else continue) }
+  var others = List<Id>(), as_written = List<Word>(), read_out = List<Word>()
+  for id in 0..outside.size() {
+    say(outside, id, edit as_written, edit read_out)
+    others.append(heard_for(dictionary, outside, as_written))
+    others.append(heard_for(dictionary, outside, read_out))
+    others.append(@heard_as(outside.letters(outside.words_in(id)), dictionary.wording))
   }
 
   others
+}
+
+// Returns the identifiers that are all of some of `outside`'s words.
+fn heard_for(dictionary: Dictionary, outside: Wording, words: [Word]) -> List<Id> {
+  proved require are_below(words, outside.names.size())
+  claim every id in result { id < dictionary.wording.size() }
+
+  var phrase = Phrase()
+  phrase.set_outside_words(dictionary, words.map(word => outside.names.at(word)))
+  if not phrase.has_several_ways() { return [] }
+
+  phrase.walk(dictionary, :wholes, 0)
+  phrase.steps.filter_map(step => phrase.whole_at(dictionary, step))
 }
 
 // Returns the identifiers that can be written as `letters` when they're said in full.
@@ -96,15 +102,22 @@ fn Sayings.heard_as(self, letters: [u8], wording: Wording) -> List<Id> {
   var reached = List.filled(letters.size + 1, List<Prefix>())
   reached[0].push(@said.root)
   for start in 0..letters.size {
+    invariant reached.size == letters.size + 1 and every each in reached { are_in(each, @said) }
+
     prefixes = distinct(replace(edit reached[start], []))
     if prefixes.is_empty() { continue }
 
     reached[start + 1].append(follow_all(@said, prefixes, letters[start..start + 1]))
     var word = @listed.root
     for end in start + 1..letters.size + 1 {
+      invariant reached.size == letters.size + 1 and every each in reached { are_in(each, @said) }
+      invariant @listed.has(word)
+
       word = @listed.follow(word, letters[end - 1..end])
       if word == dead_end { break }
       for key in @listed.values_of(word) {
+        invariant reached.size == letters.size + 1 and every each in reached { are_in(each, @said) }
+
         reached[end].append(follow_key(@said, prefixes, wording.lexicon, Word(key)))
       }
     }

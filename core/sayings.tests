@@ -19,7 +19,7 @@ fn wording_of(identifier: Str) -> Wording {
 fn finds(outsider: Str, insider: Str) -> Bool {
   wording = wording_of(insider)
   dictionary = Dictionary(wording, Tries(wording))
-  Sayings(wording).confused_with(dictionary, wording_of(outsider), 0).has(0)
+  Sayings(wording).confused_with(dictionary, wording_of(outsider)).has(0)
 }
 
 test "two names that are confused are found from either side" {

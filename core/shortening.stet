@@ -34,40 +34,24 @@ pub fn Trial.effort(self) -> Int { @memory.phrase.effort.saturating_add(@memory.
 pub fn Index.shorten(self, id: Id, edit trial: Trial) -> Text {
   require id < @size()
 
-  trial.draft.shorten(
-    @dictionary.wording,
-    id,
-    owner_count: word => @owner_counts[word],
-    picks_out: spoken => @picks_out(id, spoken, edit trial.memory),
-  )
+  wording = @dictionary.wording
+  counts = wording.words_in(id).map(word => @owner_counts[word])
+  trial.draft.shorten(wording, id, counts, spoken => @picks_out(id, spoken, edit trial.memory))
 }
 
 // Drops one word after another, worst first, if the rest still pick out the identifier's group.
-// The best word always stays, so that parse_v2 isn't called just "two".
+// The best word always stays, so that parse_v2 isn't called just "two". `owner_counts` has an item
+// for each word.
 internal inline fn Draft.shorten(
   edit self,
   wording: Wording,
   id: Id,
-  owner_count: fn(Word) -> u32,
+  owner_counts: [u32],
   picks_out: fn([Word]) -> Bool,
 ) -> Text {
-  require id < wording.size()
-
-  words = wording.words_in(id)
-  @is_kept.clear()
-  @is_kept.grow_to(words.size, false)
-  @ranked.clear()
-  for i, word in words {
-    if not is_long_number(wording, word) { @ranked.push(i) }
-  }
-
-  @ranked.sort_by(i => (Int(wording.ease_of(words[i])) << 32) + owner_count(words[i]))
-  @ranked.truncate(most_words_tried)
-
-  prove every i in @ranked { i < words.size }
-  for i in @ranked { @is_kept[i] = true }
+  @keep_best(wording, id, owner_counts)
   @speak_kept(wording, id)
-  if @ranked.is_empty() or (@ranked.size < words.size and not picks_out(@spoken)) {
+  if @ranked.is_empty() or (@ranked.size < @is_kept.size and not picks_out(@spoken)) {
     @is_kept.fill(true)
   } else {
     for rank in reverse 1..@ranked.size {
@@ -82,10 +66,31 @@ internal inline fn Draft.shorten(
   wording.phrase(@spoken)
 }
 
+// Ranks an identifier's words, and keeps those that a phrase may be shortened from.
+fn Draft.keep_best(edit self, wording: Wording, id: Id, owner_counts: [u32]) {
+  proved require id < wording.size() and owner_counts.size == wording.written(id).size
+  claim @is_kept.size == wording.written(id).size and every i in @ranked { i < @is_kept.size }
+
+  words = wording.words_in(id)
+  @is_kept.clear()
+  @is_kept.grow_to(words.size, false)
+  @ranked.clear()
+  for i, word in words {
+    if not is_long_number(wording, word) { @ranked.push(i) }
+  }
+
+  @ranked.sort_by(i => (Int(wording.ease_of(words[i])) << 32) + owner_counts[i])
+  @ranked.truncate(most_words_tried)
+
+  prove every i in @ranked { i < words.size }
+  for i in @ranked { @is_kept[i] = true }
+}
+
 // Sets `spoken` to what's said for those of an identifier's words that are kept.
 fn Draft.speak_kept(edit self, wording: Wording, id: Id) {
   proved require id < wording.size() and @is_kept.size == wording.written(id).size
   claim are_below(@spoken, wording.names.size())
+  claim @is_kept == old @is_kept and @ranked == old @ranked
 
   @spoken.clear()
   for i, word in wording.words_in(id) {

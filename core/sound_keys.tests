@@ -10,7 +10,8 @@ fn wording_of(identifiers: [Str]) -> Wording {
 // Returns the first member of each group that shares a key with `outsider`.
 fn sharing(outsider: Str) -> List<Text> {
   inside: [Str] = ["fileName", "FILE_NAME", "right_side", "buf_size", "bufferEnd", "a_lot", "x2"]
-  owners = SoundKeys(Index(wording_of(inside))).sharing_with(wording_of(["other", outsider]), 1)
+  index = Index(wording_of(inside))
+  owners = SoundKeys(index).sharing_with(index, wording_of(["other", outsider]))
   Set.of(owners).map(id => copy inside[id])
 }
 

@@ -55,8 +55,8 @@ pub fn Usage.new(project: Project) -> Usage {
 
 // Catches up with a change to one of the project's files.
 internal fn Usage.update(edit self, project: Project, file: Size) {
-  require project.is_indexed()
-  claim if old @summaries.size <= project.id_count() { @is_for(project) }
+  proved require project.is_indexed() and @summaries.size <= project.id_count()
+  claim @is_for(project)
 
   @summaries.grow_to(project.id_count(), Summary {})
   @mark_regions(project, file)
@@ -112,14 +112,7 @@ internal fn Usage.describe(self, project: Project, ids: [Id], cursor: Cursor?) -
 
   spec unsorted = order
   numbers.sort_u64s(edit order)
-
-  // Old ranks still leave them nearly in order, which makes this sort quick.
-  if @is_stale {
-    order.sort_with(
-      (a, b) => comes_before(project, ids[Int(a % (1 << 32))], ids[Int(b % (1 << 32))])
-    )
-  }
-
+  if @is_stale { sort_by_use(edit order, project, ids) }
   matches = order.map(item => {
     i = Int(item % (1 << 32))
     Match { identifier: project.spelling(ids[i]), distance: distances[i] }
@@ -131,15 +124,23 @@ internal fn Usage.describe(self, project: Project, ids: [Id], cursor: Cursor?) -
   matches
 }
 
-inline fn comes_before(project: Project, a: Id, b: Id) -> Bool {
-  require project.is_indexed() and a < project.id_count() and b < project.id_count()
+// Sorts items that have positions in `ids` in their low halves. Old ranks leave them nearly in
+// order, which makes it quick.
+fn sort_by_use(edit order: [u64], project: Project, ids: [Id]) {
+  proved require project.is_indexed() and every id in ids { id < project.id_count() }
+  proved require every item in order { item % (1 << 32) < ids.size }
+  claim is_permutation(order, old order)
+  claim never panics
 
   counts = project.counts()
-  if counts[a] != counts[b] {
-    counts[a] > counts[b]
-  } else {
-    project.spelling(a) < project.spelling(b)
-  }
+  order.sort_with((first, second) => {
+    (a, b) = (ids[Int(first % (1 << 32))], ids[Int(second % (1 << 32))])
+    if counts[a] != counts[b] {
+      counts[a] > counts[b]
+    } else {
+      project.spelling(a) < project.spelling(b)
+    }
+  })
 }
 
 spec fn text_for(item: u64, project: Project, ids: [Id]) -> [u8] {

@@ -10,7 +10,7 @@ import ./limits { too_large, total_size }
 import ./names { Names }
 import ./overlay { Overlay, should_rebuild }
 import ./plain_sounds
-import ./project { Cursor, Id, Project }
+import ./project { Cursor, Id, Project, Turnover }
 import ./texts { Texts }
 import ./trie { check_printable }
 import ./usage { Usage }
@@ -25,7 +25,12 @@ pub type Vocabulary {
   // what a phrase matches, so `prepared` isn't used then.
   overlay: Overlay? = none,
 }
-  claim @index.size() == @project.id_count() and @usage.is_for(@project)
+  claim @usage.is_for(@project)
+  claim if @overlay is some(overlay) {
+    overlay.is_for(@index, @project)
+  } else {
+    @project.is_compact() and @index.size() == @project.id_count()
+  }
   // Each outcome that was prepared is what a search would find.
   claim @prepared.agrees_with(@index)
 
@@ -49,11 +54,18 @@ pub fn Vocabulary.new(take project: Project, take lexicon: Lexicon) -> Vocabular
 }
 
 // Whether a search for a phrase finds an identifier, or one that sounds like it.
-internal spec fn Vocabulary.is_match(self, phrase: Str, id: Int) -> Bool {
-  0 <= id < @project.id_count() and @index.search(phrase).has(@index.groups.group_of(id))
+internal spec fn Vocabulary.is_match(self, phrase: Str, id: Id) -> Bool {
+  opaque
+
+  if @overlay is some(overlay) { return overlay.is_match(@index, phrase, id) }
+  id < @index.size() and @index.search(phrase).has(@index.groups.group_of(id))
 }
 
-internal spec fn Vocabulary.sound_alike(self, a: Int, b: Int) -> Bool {
+internal spec fn Vocabulary.sound_alike(self, a: Id, b: Id) -> Bool {
+  opaque
+
+  if not (@project.has(a) and @project.has(b)) { return false }
+  if @overlay is some(overlay) { return overlay.sound_alike(@index, a, b) }
   plain_sounds.are_alike(@index.dictionary.wording, a, b)
 }
 
@@ -72,15 +84,13 @@ pub fn Vocabulary.hear(self, phrase: Str, cursor: Cursor? = none) -> Answer {
   }
 
   // All that it offers is in the project.
-  claim every identifier in result.offered() {
-    any id in 0..@project.id_count() { identifier == @project.spellings().text(id) }
-  }
+  claim every identifier in result.offered() { @project.has_identifier(identifier) }
 
   // A choice has several options, numbered from 1 with the nearest first, and none twice.
   claim result.is_in_order() and result.offered().all_distinct(identifier => identifier)
   claim never panics except [too_large, check_printable]
 
-  ids = if @overlay is some(overlay) { overlay.matches(@index, phrase) } else { @matches(phrase) }
+  ids = @matches(phrase)
   heard: Answer = match ids {
     [] => :nothing
     [only] => :one(@project.spelling(only))
@@ -98,7 +108,23 @@ pub fn Vocabulary.hear(self, phrase: Str, cursor: Cursor? = none) -> Answer {
   heard
 }
 
-simd fn Vocabulary.matches(self, phrase: Str) -> List<Id> {
+fn Vocabulary.matches(self, phrase: Str) -> List<Id> {
+  claim result.all_distinct(id => id) and every id in result { @project.has(id) }
+  claim every id: Id { result.has(id) == @is_match(phrase, id) }
+  claim every a in result, b: Id {
+    if @sound_alike(a, b) { result.has(b) }
+  }
+
+  if @overlay is some(overlay) {
+    overlay.matches(@index, phrase)
+  } else {
+    @matches_in_index(phrase)
+  }
+}
+
+simd fn Vocabulary.matches_in_index(self, phrase: Str) -> List<Id> {
+  proved require @overlay is none
+
   // It makes no difference whether the phrase was prepared.
   claim @index.search(phrase) returns _ and @index.groups.are_members(result, @index.search(phrase))
 
@@ -128,8 +154,9 @@ pub fn Vocabulary.suggest(self, identifier: Str) -> Suggestion? {
   id = try @project.find(identifier)
   if @overlay is some(overlay) {
     phrase = overlay.shorten(@index, id)
-    ids = overlay.matches(@index, phrase)
+    ids = @matches(phrase)
     if not ids.has(id) { doesnt_lead_back() }
+    prove if ids.size > 1 { ids[0] != ids[1] }
     return Suggestion { phrase, needs_choice: ids.size > 1 }
   }
 

@@ -223,9 +223,15 @@ pub inline fn Wording.speak(self, word: Word, edit spoken: List<Word>) {
 // Returns some words run together.
 internal fn Wording.letters(self, words: [Word]) -> Text {
   proved require are_below(words, @names.size())
+  claim result == words.flat_map(word => @names.texts.text(word))
 
   var letters = ""
-  for word in words { letters.add(@names.at(word)) }
+  for i, word in words {
+    invariant letters == words[..i].flat_map(each => @names.texts.text(each))
+
+    letters.add(@names.at(word))
+  }
+
   letters
 }
 
