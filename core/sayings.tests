@@ -13,7 +13,13 @@ fn wording_of(identifier: Str) -> Wording {
     ("fn", "file name"),
   ]
 
-  Wording(texts, Lexicon(abbreviations, [["right", "write"], ["base", "bass"], ["a lot", "allot"]]))
+  sound_alikes: List<List<Text>> = [
+    ["right", "write"],
+    ["base", "bass"],
+    ["a lot", "allot"],
+    ["str", "stir"],
+  ]
+  Wording(texts, Lexicon(abbreviations, sound_alikes))
 }
 
 fn finds(outsider: Str, insider: Str) -> Bool {
@@ -33,6 +39,7 @@ test "two names that are confused are found from either side" {
     ("eof_name", "endoffn"),
     ("x_4_right", "xfourwrite"),
     ("result_x", "resx"),
+    ("str_x", "stirx"),
   )
 
   expect finds(a, b) and finds(b, a)
