@@ -131,11 +131,18 @@ pub inline fn Groups.first_with(self, id: Id) -> Id {
 }
 
 // Whether `other` is in the same group as `id`. It isn't looked up if `id` is alone.
-internal inline fn Groups.are_together(self, id: Id, other: Id) -> Bool {
-  proved require id < @size()
+pub inline fn Groups.are_together(self, id: Id, other: Id) -> Bool {
+  require id < @size()
   claim result == (other < @size() and @group_of(other) == @group_of(id))
 
   other == id or (@labels[id] != 0 and @labels.get(other) == @labels[id])
+}
+
+// Whether the last of some identifiers is in the same group as the first.
+internal fn Groups.is_last_with_first(self, ids: [Id]) -> Bool {
+  proved require ids.size > 0 and every id in ids { id < @size() }
+
+  @are_together(ids[0], ids[ids.size - 1])
 }
 
 // Whether an identifier is a member of one of `groups`.

@@ -150,7 +150,7 @@ pub simd fn Index.search_without(self, hidden: Set<Group>, text: Str, wants_all:
       invariant every each in ids { each < @size() and not hidden.has(@groups.group_of(each)) }
 
       ids.push(id)
-      wants_all or @groups.are_together(id, ids[0])
+      wants_all or @groups.is_last_with_first(ids)
     },
   )
 

@@ -82,7 +82,7 @@ pub fn Overlay.new(base: Index) -> Overlay {
 }
 
 // An overlay and the names that have left may take up one part in this many of all the names.
-const least_parts = 8
+const overlay_share = 8
 
 // Whether to build again instead of updating an overlay, or starting one. That's so if it would be
 // too large, or has already taken about as much work as building does.
@@ -97,7 +97,7 @@ internal fn should_rebuild(overlay: Overlay?, project: Project, turnover: Turnov
     extra += project.bytes_in(current.moves.ids)
   }
 
-  extra > total / least_parts
+  extra > total / overlay_share
 }
 
 // `project` is as it is after the turnover.
@@ -156,8 +156,7 @@ fn Moves.hide_groups_of(edit self, ids: [Id], base: Index) {
   claim @has_moved_on(old self, base) and every id in ids { not @shows(base, id) }
   claim if ids.any(id => (old self).shows(base, id)) { @hidden.size > old @hidden.size }
 
-  for i, id in ids {
-    invariant @has_moved_on(old self, base) and every done in ids[..i] { not @shows(base, done) }
+  for id in ids {
     invariant @hidden.size > old @hidden.size or identical(@hidden, old @hidden)
 
     if @shows(base, id) { @hide_group_of(id, base) }

@@ -70,7 +70,6 @@ fn find_uses(edit names: Names, source: [u8]) -> FoundUses {
   offset_bits: OffsetBits = source.size.bit_width()
   var found = List<List<u64>>(), start: Size = 0
   while start < source.size {
-    invariant are_uses_below(found, offset_bits, names.size())
     decreases source.size - start
 
     // Most uses are of known identifiers, and any core can look those up.

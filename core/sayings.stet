@@ -102,17 +102,12 @@ fn Sayings.heard_as(self, letters: [u8], wording: Wording) -> List<Id> {
   var reached = List.filled(letters.size + 1, List<Prefix>())
   reached[0].push(@said.root)
   for start in 0..letters.size {
-    invariant reached.size == letters.size + 1 and every each in reached { are_in(each, @said) }
-
     prefixes = distinct(replace(edit reached[start], []))
     if prefixes.is_empty() { continue }
 
     reached[start + 1].append(follow_all(@said, prefixes, letters[start..start + 1]))
     var word = @listed.root
     for end in start + 1..letters.size + 1 {
-      invariant reached.size == letters.size + 1 and every each in reached { are_in(each, @said) }
-      invariant @listed.has(word)
-
       word = @listed.follow(word, letters[end - 1..end])
       if word == dead_end { break }
       for key in @listed.values_of(word) {

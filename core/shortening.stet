@@ -82,7 +82,6 @@ fn Draft.keep_best(edit self, wording: Wording, id: Id, owner_counts: [u32]) {
   @ranked.sort_by(i => (Int(wording.ease_of(words[i])) << 32) + owner_counts[i])
   @ranked.truncate(most_words_tried)
 
-  prove every i in @ranked { i < words.size }
   for i in @ranked { @is_kept[i] = true }
 }
 

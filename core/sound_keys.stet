@@ -60,7 +60,6 @@ internal fn SoundKeys.sharing_with(self, index: Index, outside: Wording) -> List
 
   var owners = List<Id>()
   for id in 0..outside.size() {
-    invariant every owner in owners { owner < index.size() }
     invariant every done in 0..id, key in plain_keys(outside, done) { @are_among(key, owners) }
 
     for key in keys_of(outside, id) { owners.append(@owners_of(key, index)) }

@@ -226,12 +226,7 @@ internal fn Wording.letters(self, words: [Word]) -> Text {
   claim result == words.flat_map(word => @names.texts.text(word))
 
   var letters = ""
-  for i, word in words {
-    invariant letters == words[..i].flat_map(each => @names.texts.text(each))
-
-    letters.add(@names.at(word))
-  }
-
+  for word in words { letters.add(@names.at(word)) }
   letters
 }
 
