@@ -49,16 +49,17 @@ internal inline fn Draft.shorten(
   owner_counts: [u32],
   picks_out: fn([Word]) -> Bool,
 ) -> Text {
+  proved require id < wording.size() and owner_counts.size == wording.written(id).size
+
   @keep_best(wording, id, owner_counts)
   @speak_kept(wording, id)
   if @ranked.is_empty() or (@ranked.size < @is_kept.size and not picks_out(@spoken)) {
     @is_kept.fill(true)
   } else {
     for rank in reverse 1..@ranked.size {
-      i = @ranked[rank]
-      @is_kept[i] = false
+      @set_kept(rank, false)
       @speak_kept(wording, id)
-      if not picks_out(@spoken) { @is_kept[i] = true }
+      if not picks_out(@spoken) { @set_kept(rank, true) }
     }
   }
 
@@ -83,6 +84,15 @@ fn Draft.keep_best(edit self, wording: Wording, id: Id, owner_counts: [u32]) {
   @ranked.truncate(most_words_tried)
 
   for i in @ranked { @is_kept[i] = true }
+}
+
+// This is a function so that its index is proved whatever `shorten` is passed, as an importer
+// needs.
+fn Draft.set_kept(edit self, rank: Size, is_kept: Bool) {
+  proved require rank < @ranked.size and @ranked[rank] < @is_kept.size
+  claim @is_kept.size == old @is_kept.size and @ranked == old @ranked
+
+  @is_kept[@ranked[rank]] = is_kept
 }
 
 // Sets `spoken` to what's said for those of an identifier's words that are kept.

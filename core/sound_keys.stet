@@ -40,9 +40,14 @@ pub fn SoundKeys.new(index: Index) -> SoundKeys {
     for key in keys[id] { items.push(item_of(key, index.groups.first_with(id))) }
   }
 
+  // These steps keep an importer's proof quick.
+  spec unsorted = items
   numbers.sort_u64s(edit items)
   items.dedup()
   items.shrink_to_fit()
+  prove every item: u64 { items.has(item) == unsorted.has(item) }
+  prove every i in 0..items.size, j in 0..i { items[j] <= items[i] }
+  prove every id in 0..index.size() { keys[id][..] == plain_keys(index.dictionary.wording, id) }
   SoundKeys { items }
 }
 
