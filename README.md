@@ -3,7 +3,8 @@ A Stet package for programming by voice. It splits a project's identifiers into 
 phrase for each, and turns a heard phrase back into an identifier or a numbered choice. You can say
 "parse header" for `parseHTTPHeader_v2`.
 
-Add it to a program with `stet add PATH/TO/speakable voice/speakable`.
+Add it to a program with `stet add PATH/TO/speakable voice/speakable`. **Your program's first
+build will be slow.** It can take three minutes, and the next takes about a second.
 
 ```stet
 import voice/speakable { Cursor, Lexicon, Project, Vocabulary }
@@ -12,7 +13,7 @@ fn main() {
   var project = Project()
   file = project.add("parseHTTPHeader_v2(read_buf); parseBody(rightIndex); writeHeader(writeIndex)")
   lexicon = Lexicon(abbreviations: [("buf", "buffer")], sound_alikes: [["right", "write"]])
-  vocabulary = Vocabulary(project, lexicon)
+  var vocabulary = Vocabulary(project, lexicon)
 
   if vocabulary.suggest("parseHTTPHeader_v2") is some(suggestion) {
     Console.print(suggestion.phrase)  // parse header
@@ -27,6 +28,10 @@ fn main() {
       }
     }
   }
+
+  change = vocabulary.replace(file, "parseBody(read_buf); parseFooter(rightIndex, writeIndex)")
+  Console.print("entered: {change.entered.join(" ")}")  // parseFooter
+  Console.print("left: {change.left.join(" ")}")  // parseHTTPHeader_v2 writeHeader
 }
 ```
 
@@ -36,9 +41,21 @@ fn main() {
 | `Scan(source)` | Scans any bytes. `identifiers()` goes through their spans, and `spelling(span)` and `pieces(span)` read one. |
 | `Lexicon(abbreviations, sound_alikes)` | Prepares your lists. It fails with `BlankEntry` if an entry has no letters or digits. |
 | `project.add(source)` | Scans a file, and returns its number for a `Cursor`. `identifiers()` lists all that were found. |
-| `Vocabulary(project, lexicon)` | Builds the vocabulary. It's a snapshot, so build another after the files change. |
+| `Vocabulary(project, lexicon)` | Builds the vocabulary. `vocabulary.project` always has its current identifiers. |
 | `vocabulary.hear(phrase, cursor)` | Returns nothing, one identifier or a choice. The cursor is a byte offset, and is optional. |
 | `vocabulary.suggest(identifier)` | Returns a phrase, and whether a number has to be picked after it. |
+| `vocabulary.add(source)` | Adds a file, which gets the next number. It returns a `Change`, whose `file` is that number. |
+| `vocabulary.replace(file, source)` | Replaces all of a file's text, and returns a `Change`. |
+| `vocabulary.remove(file)` | Removes a file, and returns a `Change`. The number is never given out again. |
+
+## Keeping it up to date
+A `Change` lists the identifiers that `entered` the project and those that `left` it, each in byte
+order. `replace` and `remove` fail with `UnknownFile`, and change nothing, if the file was never
+added or has been removed.
+
+After any changes, the answers and suggestions are those of a vocabulary that was built afresh. So
+an edit can change the suggestion for a name that's in neither list. To load many files at the
+start, add them to a `Project`, which is much quicker than adding each to a vocabulary.
 
 ## How a phrase is heard
 - Say all of an identifier's words, or some of them in order. Saying them all wins, so "parse" picks
@@ -54,6 +71,8 @@ fn main() {
   `buffer`). They also do if saying all of one finds the other (`copyWrite`, `copyright`).
 - An abbreviation with several meanings is heard as any of them. It's read out as its first, and
   only that one makes identifiers sound alike.
+- List each plural acronym that you use as an abbreviation, as in `("URLs", "urls")`. Otherwise
+  `parseURLs` splits as `parse`, `UR`, `Ls`, and its suggestion can be "ur".
 
 NOTES.md has the finer rules.
 
@@ -71,7 +90,8 @@ NOTES.md has the finer rules.
 The scanner makes masks of capitals, lowercase letters, digits and underscores for 64 bytes at a
 time, and only decodes the blocks that aren't ASCII. Adding files and building use every core, and
 the answers don't depend on how many there are. Building also works out nearly all of the
-suggestions, and searches for each once, so asking for one, or hearing one, is a lookup.
+suggestions, and searches for each once, so asking for one, or hearing one, is a lookup until an
+identifier enters or leaves.
 
 These times are from bench/main.stet, which takes folders of source. It ran on a shared Xeon with
 AVX-512, where they vary by half. The project is 7,900 C and C++ headers (114 MB, with 391,000
@@ -79,13 +99,29 @@ identifiers), and each list has about 200 entries.
 
 | Cores | Adding the files | Building | Every suggestion | Hearing 400,000 phrases | Peak memory |
 |-:|-:|-:|-:|-:|-:|
-| 4 | 0.2 s | 0.55 s | 0.07 s | 0.7 s | 143 MB |
-| 1 | 0.3 s | 1.9 s | 0.07 s | 0.7 s | 141 MB |
+| 4 | 0.2 s | 0.55 s | 0.07 s | 0.7 s | 147 MB |
+| 1 | 0.3 s | 1.9 s | 0.07 s | 0.7 s | 145 MB |
 
 A project of one line takes 0.2 ms to build. Building has a budget for suggestions, and leaves very
 long identifiers, and any that the budget doesn't reach, until they're asked for. Large sets of
 nearly identical names use it up. In a table of random hex strings, a suggestion then takes 0.1 to
 0.2 ms.
+
+**Editing.** bench/editing.stet makes 5,000 edits to 856 of the same files. Each round replaces a
+file of about 20 KB with one that gains about three names and loses two or three, hears a phrase,
+and asks for 50 suggestions.
+
+| Cores | Mean round | Median | Slowest | Rounds over 100 ms |
+|-:|-:|-:|-:|-:|
+| 4 | 7 ms | 4 ms | 0.95 s | 25 |
+| 1 | 10 ms | 4 ms | 2.7 s | 25 |
+
+New names go in a small second index (core/overlay.stet). The slow rounds are those that build the
+main one again, which happened about every 400 edits and frees the names that have left, and the
+first after each build, which makes tables to find what a new name sounds like. A rebuild briefly
+holds both the old index and the new, and the benchmark peaks at 325 MB with a second vocabulary to
+compare. Once names have changed, each suggestion is worked out when it's asked for, so asking for
+all 391,000 takes about 3 s.
 
 Source that's made to be slow can still take quadratic time:
 
@@ -108,8 +144,18 @@ all rest on the libraries that come with Stet, such as its Unicode tables.
 - `project.add` numbers the files in order, and never loses or changes an earlier identifier.
 - `Lexicon` fails just if an entry has no words. Finding its words is only tested.
 
-**Hearing.** Here a *match* is an identifier that the search (`Index.search`) finds for a phrase, or
-one in the same group of sound-alikes. That the search finds the right ones is only tested.
+**Changing files**
+- A change lists just the identifiers that the project has after it and not before, and the other
+  way round, in byte order with no repeats. That the project's identifiers are just those in its
+  current texts is only tested.
+- `replace` and `remove` fail just if the file is unknown, and then change nothing.
+- An added file gets the next number. Only `remove` makes a file unknown, and it stays so.
+- All that's below holds after any changes too. That the answers and suggestions are the same as a
+  fresh start's is only tested, and so is the memory.
+
+**Hearing.** Here a *match* is an identifier that the search (`Index.search`, or `Overlay.search`
+after a change) finds for a phrase, or one in the same group of sound-alikes. That the search finds
+the right ones is only tested.
 - `hear` offers every match and nothing else. Each comes once, and is one of the project's
   identifiers.
 - A phrase that's answered from the table of suggestions gets what the search would have given.
@@ -134,7 +180,7 @@ one in the same group of sound-alikes. That the search finds the right ones is o
   cursors are.
 - `split` and `Scan(source)` never panic, and `hear` can only do so for the first two reasons below.
 
-`stet add` doesn't run the proofs, and still counts 3 guards and 7 loops. `stet prove` leaves
+`stet add` doesn't run the proofs, and still counts 4 guards and 8 loops. `stet prove` leaves
 none, and an importer can repeat that with `stet prove deps`.
 
 ## What's checked at run time
@@ -142,9 +188,10 @@ These are the package's only panics.
 
 | It panics if | In |
 |-|-|
-| A project, a list or a phrase has about 2^31 different names, uses or words | `Lexicon`, `add`, `Vocabulary`, `hear`, `suggest` |
-| A word has a control character, which would be a bug here | `Lexicon`, `Vocabulary`, `hear`, `suggest` |
-| An index's keys weren't sorted, which would be a bug here | `Lexicon`, `Vocabulary` |
+| A project, a list or a phrase has about 2^31 different names, uses or words | `Lexicon`, `project.add`, `Vocabulary`, a change, `hear`, `suggest` |
+| A word has a control character, which would be a bug here | `Lexicon`, `Vocabulary`, a change, `hear`, `suggest` |
+| An index's keys weren't sorted, which would be a bug here | `Lexicon`, `Vocabulary`, a change |
+| A file's uses weren't counted, which would be a bug here | `Vocabulary`, a change |
 | A phrase doesn't lead back, which would be a bug here | `suggest` |
 | You made a span that's out of range, or isn't valid UTF-8 | `spelling`, `pieces` |
 
@@ -156,7 +203,11 @@ These are the package's only panics.
 - Whole answers, with their order and distances, and the exact suggestions match a plain vocabulary
   that has no indexes. That's on real C, and on random projects, lists, phrases and cursors, some
   with odd letters and control characters.
-- Every identifier gets a phrase that leads back, in those projects, with random lists, for every
+- After each of a run of random changes, the report, the identifiers, the answers and the
+  suggestions are a fresh vocabulary's, with random lists and odd letters too. bench/editing.stet,
+  which is run by hand, compares every identifier of a real project after its edits.
+- Memory stays level over 20,000 replacements with new names, and over 20,000 files that come and go.
+- Every identifier gets a phrase that leads back, in the generated projects, with random lists, for every
   Unicode character, for accented letters with a further mark, and in a project of 50,000
   identifiers.
 - Two random ways to write the same speech are offered together, if one of them shows all its words.

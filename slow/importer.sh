@@ -18,4 +18,6 @@ printed=$(stet run src/main.stet)
 test "$printed" = "parse header
 read_buf
 1. writeIndex
-2. rightIndex"
+2. rightIndex
+entered: parseFooter
+left: parseHTTPHeader_v2 writeHeader"
