@@ -42,6 +42,7 @@ pub fn Project.add(edit self, source: [u8]) -> ignorable Size {
 
   // No earlier identifier is lost or changed.
   claim @spellings().extends((old self).spellings())
+  claim if (old self).is_compact() { @is_compact() }
   claim every id: Id {
     if (old self).has(id) { @has(id) }
   }
