@@ -11,7 +11,8 @@ They hold for a new vocabulary, and after every change to one.
 3. If two identifiers sound alike, I'm never handed one of them without being offered the other.
 4. A suggested phrase leads back to its own identifier: alone, or in a choice that it warned me of.
 5. A choice is numbered from 1, has each match once, and puts those nearest my cursor first.
-6. I'm never given an identifier that isn't in my project, or that has nothing to do with what I said.
+6. I'm never given an identifier that isn't in my project, or that has nothing to do with what I
+   said.
 7. No source, phrase, list or cursor makes a call panic or run forever, short of about 2^31 names,
    uses or words.
 8. However I got to my current files, I get the same answers and suggestions as from a fresh start

@@ -169,9 +169,9 @@ the right ones is only tested.
 
 **Suggesting**
 - `suggest` returns none just for an identifier that isn't in the project.
-- Hearing a phrase that it returns offers that identifier, wherever the cursor is, and gives a choice
-  just when `needs_choice` is true. The search agrees, whether or not the phrase is in the table.
-  This holds because each phrase is checked by a search, during the build or in the call, and
+- Hearing a phrase that it returns offers that identifier, wherever the cursor is, and gives a
+  choice just when `needs_choice` is true. The search agrees, whether or not the phrase is in the
+  table. This holds because each phrase is checked by a search, during the build or in the call, and
   `suggest` panics if that misses the identifier. That it never misses is only tested.
 
 **Bad input**
@@ -196,8 +196,8 @@ These are the package's only panics.
 | You made a span that's out of range, or isn't valid UTF-8 | `spelling`, `pieces` |
 
 ## What's tested
-- The scanner's identifiers and splits match a second plain version's, on short mixes of each kind of
-  character around a block's edge, and on random bytes.
+- The scanner's identifiers and splits match a second plain version's, on short mixes of each kind
+  of character around a block's edge, and on random bytes.
 - A file that's scanned in parts has the identifiers and uses that one scan finds.
 - Hearing matches a plain version that tries every spelling, on random projects.
 - Whole answers, with their order and distances, and the exact suggestions match a plain vocabulary
@@ -206,9 +206,10 @@ These are the package's only panics.
 - After each of a run of random changes, the report, the identifiers, the answers and the
   suggestions are a fresh vocabulary's, with random lists and odd letters too. bench/editing.stet,
   which is run by hand, compares every identifier of a real project after its edits.
-- Memory stays level over 20,000 replacements with new names, and over 20,000 files that come and go.
-- Every identifier gets a phrase that leads back, in the generated projects, with random lists, for every
-  Unicode character, for accented letters with a further mark, and in a project of 50,000
+- Memory stays level over 20,000 replacements with new names, and over 20,000 files that come and
+  go.
+- Every identifier gets a phrase that leads back, in the generated projects, with random lists, for
+  every Unicode character, for accented letters with a further mark, and in a project of 50,000
   identifiers.
 - Two random ways to write the same speech are offered together, if one of them shows all its words.
 - Each number below 2,500, said one or two digits at a time, finds that number and no other.
