@@ -1,10 +1,13 @@
 # Notes
 
 ## Open questions
-None.
+- Should preferring my file drop a name that sounds like one that my file uses? The ticket says that
+  a phrase counts as matching just my file's names, but rule 3 says that sound-alikes are always
+  offered together. Rule 3 is kept. So if my file has `rightIndex` and another has `writeIndex`,
+  "index" still gives a choice of the two, with mine first.
 
 ## Rules that must always hold
-They hold for a new vocabulary, and after every change to one.
+They hold for a new vocabulary, and after every change to one, whether or not I prefer my file.
 
 1. An identifier's pieces rejoin to its exact spelling.
 2. The fast scanner finds the same identifiers and word breaks as a plain one.
@@ -18,8 +21,15 @@ They hold for a new vocabulary, and after every change to one.
 8. However I got to my current files, I get the same answers and suggestions as from a fresh start
    with the same lists, in which each removed file is empty.
 9. A change reports exactly the identifiers that came and went, and one that fails changes nothing.
+10. Preferring my file never brings in a name that I wouldn't be offered without it, and never drops
+    one that my file uses. Unless I ask for it, it has no effect.
 
 ## Other rules
+- Preferring my file narrows a phrase that only says parts of names to those of them that the
+  cursor's file uses, anywhere in its current text, and their sound-alikes. It changes nothing if
+  the phrase says all of any name, if the file uses none of them, or if there's no such file.
+- A name that's only offered as a sound-alike counts as found. If my file has `filename`, and
+  others have `file_name` and `file_size`, then "file" narrows to `filename` and `file_name`.
 - A file's number is never given out again, even by a vocabulary that's built from a changed one's
   project. A removed file can't be replaced or removed, and a cursor in it is in an unknown file.
 - An identifier leaves when its last use in any file goes. A change lists those that entered and
