@@ -53,10 +53,13 @@ pub fn Index.new(take wording: Wording) -> Index {
 // The number of identifiers.
 pub inline fn Index.size(self) -> Size { @groups.size() }
 
-// Returns the groups that a phrase matches. This is what the claims mean by a match, so it mustn't
-// depend on anything that was prepared.
-pub fn Index.search(self, text: Str) -> List<Group> {
-  claim @groups.are_listed_once(result)
+// The groups that a phrase matches, and whether it says all of an identifier's words.
+pub data Found { groups: List<Group>, is_said_in_full: Bool }
+
+// Returns what a phrase matches. This is what the claims mean by a match, so it mustn't depend on
+// anything that was prepared.
+pub fn Index.search(self, text: Str) -> Found {
+  claim @groups.are_listed_once(result.groups)
 
   var memory = Memory()
   @search_in(edit memory, text)
@@ -76,12 +79,12 @@ inline fn Memory.reset(edit self) {
   @found.clear()
 }
 
-simd fn Index.search_in(self, edit memory: Memory, text: Str) -> List<Group> {
+simd fn Index.search_in(self, edit memory: Memory, text: Str) -> Found {
   proved require memory.found.is_empty()
-  claim @groups.are_listed_once(result)
+  claim @groups.are_listed_once(result.groups)
 
   memory.phrase.set_text(@dictionary, text)
-  @each_match(
+  is_said_in_full = @each_match(
     edit memory.phrase,
     edit memory.search,
     wants_all: true,
@@ -95,7 +98,7 @@ simd fn Index.search_in(self, edit memory: Memory, text: Str) -> List<Group> {
     },
   )
 
-  @groups.groups_of(memory.found)
+  Found { groups: @groups.groups_of(memory.found), is_said_in_full }
 }
 
 // What a phrase matches: just its identifier's group, that and others, or not that one.
@@ -106,12 +109,12 @@ pub spec fn Index.has_outcome(self, id: Int, text: Str, outcome: Outcome) -> Boo
 
   0 <= id < @size()
     and @search(text) returns _
-    and (outcome is :lost) == not @search(text).has(@groups.group_of(id))
-    and (outcome is :picks_out) == (@search(text) == [@groups.group_of(id)])
+    and (outcome is :lost) == not @search(text).groups.has(@groups.group_of(id))
+    and (outcome is :picks_out) == (@search(text).groups == [@groups.group_of(id)])
     and if outcome is :among_others {
       any other in 0..@size() {
         @groups.group_of(other) != @groups.group_of(id)
-          and @search(text).has(@groups.group_of(other))
+          and @search(text).groups.has(@groups.group_of(other))
       }
     }
 }
@@ -121,17 +124,14 @@ pub fn Index.outcome_of(self, id: Id, text: Str, edit trial: Trial) -> Outcome {
   claim @has_outcome(id, text, result)
 
   trial.memory.reset()
-  groups = @search_in(edit trial.memory, text)
-  prove @search(text) returns _ and groups == @search(text)
+  groups = @search_in(edit trial.memory, text).groups
+  prove @search(text) returns _ and groups == @search(text).groups
   if not groups.has(@groups.group_of(id)) { return :lost }
   if groups.size == 1 { return :picks_out }
 
   prove groups[0] != groups[1]
   :among_others
 }
-
-// What a phrase matches in an index that has only some of a project's identifiers.
-pub data Found { groups: List<Group>, is_said_in_full: Bool }
 
 // Searches as if the `hidden` groups weren't there. Unless the caller `wants_all`, it may stop once
 // it has two groups.

@@ -31,13 +31,21 @@ test "a phrase with 2^17 spellings that are all in the project is found quickly"
   }
 
   index = Index(Wording(identifiers, Lexicon()))
-  expect index.groups.members_of(index.search("two ".repeat(17))).size == identifiers.size()
+  expect index.groups.members_of(index.search("two ".repeat(17)).groups).size == identifiers.size()
 }
 
 fn index_of(names: [Str]) -> Index {
   var identifiers = Texts()
   for name in names { identifiers.push(name) }
   Index(Wording(identifiers, Lexicon([("db", "database")])))
+}
+
+test "a search says whether the phrase has all of a name's words" {
+  index = index_of(["parse_body", "parse_header", "db"])
+  expect index.search("parse") == Found { groups: [0, 1], is_said_in_full: false }
+  expect index.search("parse body") == Found { groups: [0], is_said_in_full: true }
+  expect index.search("database") == Found { groups: [2], is_said_in_full: true }
+  expect index.search("footer") == Found { groups: [], is_said_in_full: false }
 }
 
 test "with the name that's said in full hidden, a phrase finds those that it says in part" {

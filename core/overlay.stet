@@ -203,7 +203,7 @@ fn terms_in(wording: Wording, id: Id) -> Set<Text> {
 internal spec fn Overlay.is_match(self, base: Index, phrase: Str, id: Id) -> Bool {
   opaque
 
-  (in_base, in_recent) = @search(base, phrase, wants_all: true)
+  (in_base, in_recent) = @search(base, phrase, wants_all: true).groups
   (id < base.size() and in_base.has(base.groups.group_of(id)))
     or any i in 0..min(@recent.size(), @moves.ids.size) {
       @moves.ids.key_at(i) == id and in_recent.has(@recent.groups.group_of(i))
@@ -232,24 +232,31 @@ internal fn Overlay.matches(self, base: Index, phrase: Str) -> List<Id> {
     if @holds(base, b) and @sound_alike(base, a, b) { result.has(b) }
   }
 
-  (in_base, in_recent) = @search(base, phrase, wants_all: true)
+  (in_base, in_recent) = @search(base, phrase, wants_all: true).groups
   base.groups.members_of(in_base)
     + @recent.groups.members_of(in_recent).map(id => @moves.ids.key_at(id))
 }
 
-// Returns the groups that a phrase matches in the base, and those in the small index.
-fn Overlay.search(self, base: Index, phrase: Str, wants_all: Bool) -> (List<Group>, List<Group>) {
-  claim base.groups.are_listed_once(result.0) and @recent.groups.are_listed_once(result.1)
-  claim every group in result.0 { not @moves.hidden.has(group) }
+// `groups` has those that a phrase matches in the base, and those in the small index.
+data FoundInBoth { groups: (List<Group>, List<Group>), is_said_in_full: Bool }
+
+fn Overlay.search(self, base: Index, phrase: Str, wants_all: Bool) -> FoundInBoth {
+  claim base.groups.are_listed_once(result.groups.0)
+  claim @recent.groups.are_listed_once(result.groups.1)
+  claim every group in result.groups.0 { not @moves.hidden.has(group) }
 
   in_recent = @recent.search_without(Set(), phrase, wants_all)
   in_base = base.search_without(@moves.hidden, phrase, wants_all)
 
   // Saying all of an identifier wins, whichever index has it.
-  (
-    if in_recent.is_said_in_full and not in_base.is_said_in_full { [] } else { in_base.groups },
-    if in_base.is_said_in_full and not in_recent.is_said_in_full { [] } else { in_recent.groups },
-  )
+  is_said_in_full = in_base.is_said_in_full or in_recent.is_said_in_full
+  FoundInBoth {
+    groups: (
+      if in_base.is_said_in_full == is_said_in_full { in_base.groups } else { [] },
+      if in_recent.is_said_in_full == is_said_in_full { in_recent.groups } else { [] },
+    ),
+    is_said_in_full,
+  }
 }
 
 // Returns the phrase that a fresh index would for one of the project's identifiers.
@@ -285,7 +292,7 @@ fn Overlay.shorten_to(
     wording,
     id,
     counts,
-    spoken => @search(base, wording.phrase(spoken), wants_all: false) == own,
+    spoken => @search(base, wording.phrase(spoken), wants_all: false).groups == own,
   )
 }
 

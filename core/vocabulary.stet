@@ -58,7 +58,7 @@ internal spec fn Vocabulary.is_match(self, phrase: Str, id: Id) -> Bool {
   opaque
 
   if @overlay is some(overlay) { return overlay.is_match(@index, phrase, id) }
-  id < @index.size() and @index.search(phrase).has(@index.groups.group_of(id))
+  id < @index.size() and @index.search(phrase).groups.has(@index.groups.group_of(id))
 }
 
 internal spec fn Vocabulary.sound_alike(self, a: Id, b: Id) -> Bool {
@@ -126,13 +126,14 @@ simd fn Vocabulary.matches_in_index(self, phrase: Str) -> List<Id> {
   proved require @overlay is none
 
   // It makes no difference whether the phrase was prepared.
-  claim @index.search(phrase) returns _ and @index.groups.are_members(result, @index.search(phrase))
+  claim @index.search(phrase) returns _
+    and @index.groups.are_members(result, @index.search(phrase).groups)
 
   if @prepared.picked_out_by(phrase, @index, @project) is some(id) {
     return @index.groups.members_of([@index.groups.group_of(id)])
   }
 
-  @index.groups.members_of(@index.search(phrase))
+  @index.groups.members_of(@index.search(phrase).groups)
 }
 
 pub data Suggestion {
