@@ -56,6 +56,12 @@ pub inline fn Index.size(self) -> Size { @groups.size() }
 // The groups that a phrase matches, and whether it says all of an identifier's words.
 pub data Found { groups: List<Group>, is_said_in_full: Bool }
 
+// The identifiers that a phrase matches, and all that sound like them. They're settled if it says
+// all of one, or they're all in one group. Then no preference may narrow them.
+pub data Matches { ids: List<Id>, is_settled: Bool }
+
+pub inline fn Found.is_settled(self) -> Bool { @is_said_in_full or @groups.size <= 1 }
+
 // Returns what a phrase matches. This is what the claims mean by a match, so it mustn't depend on
 // anything that was prepared.
 pub fn Index.search(self, text: Str) -> Found {

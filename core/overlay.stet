@@ -7,7 +7,7 @@
 
 import parallel
 import ./groups { Group }
-import ./index { Draft, Found, Index }
+import ./index { Draft, Found, Index, Matches }
 import ./lexicon { Lexicon, Word }
 import ./limits { too_large, total_size }
 import ./plain_sounds { are_alike, are_alike_across }
@@ -223,16 +223,32 @@ internal spec fn Overlay.sound_alike(self, base: Index, a: Id, b: Id) -> Bool {
   }
 }
 
-// Returns the identifiers that a phrase matches, and all that sound like them.
-internal fn Overlay.matches(self, base: Index, phrase: Str) -> List<Id> {
+internal fn Overlay.matches(self, base: Index, phrase: Str) -> Matches {
   proved require @is_over(base)
-  claim result.all_distinct(id => id) and every id in result { @holds(base, id) }
-  claim every id: Id { result.has(id) == @is_match(base, phrase, id) }
-  claim every a in result, b: Id {
-    if @holds(base, b) and @sound_alike(base, a, b) { result.has(b) }
+  claim result.ids.all_distinct(id => id) and every id in result.ids { @holds(base, id) }
+  claim every id: Id { result.ids.has(id) == @is_match(base, phrase, id) }
+  claim every a in result.ids, b: Id {
+    if @holds(base, b) and @sound_alike(base, a, b) { result.ids.has(b) }
   }
 
-  (in_base, in_recent) = @search(base, phrase, wants_all: true).groups
+  found = @search(base, phrase, wants_all: true)
+  (in_base, in_recent) = found.groups
+  Matches {
+    ids: @members_of(base, in_base, in_recent),
+    is_settled: found.is_said_in_full or in_base.size + in_recent.size <= 1,
+  }
+}
+
+// Returns some of the project's identifiers, and all that sound like them.
+internal fn Overlay.with_sound_alikes(self, base: Index, ids: [Id]) -> List<Id> {
+  proved require @is_over(base) and every id in ids { @holds(base, id) }
+
+  in_base = base.groups.groups_of(ids.filter(id => @moves.shows(base, id)))
+  in_recent = @recent.groups.groups_of(ids.filter_map(id => @moves.ids.position(id)))
+  @members_of(base, in_base, in_recent)
+}
+
+inline fn Overlay.members_of(self, base: Index, in_base: [Group], in_recent: [Group]) -> List<Id> {
   base.groups.members_of(in_base)
     + @recent.groups.members_of(in_recent).map(id => @moves.ids.key_at(id))
 }

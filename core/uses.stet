@@ -91,6 +91,10 @@ pub inline fn FileUses.count_at(self, i: Size) -> (Size, Size) {
   (@ids.at(i), @firsts.at(i + 1) - @firsts.at(i))
 }
 
+pub inline fn FileUses.has(self, id: Size) -> Bool {
+  @ids.size > 0 and @ids.at(@ids.last_up_to(0, @ids.size, id)) == id
+}
+
 // Adds the file's uses of each identifier to its count.
 internal fn FileUses.add_to(self, edit counts: [Size]) {
   proved require @are_below(counts.size)

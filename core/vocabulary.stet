@@ -1,10 +1,10 @@
 // Turns a heard phrase into an answer, and suggests a phrase for each identifier.
 
-part changing, preparing
+part changing, preferring, preparing
 
 import parallel
 import ./answer { Answer }
-import ./index { Index, Outcome, Trial }
+import ./index { Index, Matches, Outcome, Trial }
 import ./lexicon { Lexicon }
 import ./limits { too_large, total_size }
 import ./names { Names }
@@ -70,10 +70,19 @@ internal spec fn Vocabulary.sound_alike(self, a: Id, b: Id) -> Bool {
 }
 
 // Returns the identifier that a phrase stands for, or a numbered choice with the nearest first.
-pub fn Vocabulary.hear(self, phrase: Str, cursor: Cursor? = none) -> Answer {
-  // It offers every match, and nothing else.
-  claim every id in 0..@project.id_count() {
-    result.offers(@project.spellings().text(id)) == @is_match(phrase, id)
+// With `prefer_file`, a phrase that only says parts of names matches just those that the cursor's
+// file uses, if there are any. Their sound-alikes are still offered with them.
+pub fn Vocabulary.hear(
+  self,
+  phrase: Str,
+  cursor: Cursor? = none,
+  prefer_file: Bool = false,
+) -> Answer {
+  // Without the preference, it offers every match, and nothing else.
+  claim if not prefer_file {
+    every id in 0..@project.id_count() {
+      result.offers(@project.spellings().text(id)) == @is_match(phrase, id)
+    }
   }
 
   // It never offers just one of two identifiers that plain_sounds.stet says are alike.
@@ -90,7 +99,13 @@ pub fn Vocabulary.hear(self, phrase: Str, cursor: Cursor? = none) -> Answer {
   claim result.is_in_order() and result.offered().all_distinct(identifier => identifier)
   claim never panics except [too_large, check_printable]
 
-  ids = @matches(phrase)
+  matches = @matches(phrase)
+  ids = if prefer_file and not matches.is_settled and cursor is some(at) {
+    @narrowed(take matches.ids, at.file)
+  } else {
+    take matches.ids
+  }
+
   heard: Answer = match ids {
     [] => :nothing
     [only] => :one(@project.spelling(only))
@@ -108,11 +123,11 @@ pub fn Vocabulary.hear(self, phrase: Str, cursor: Cursor? = none) -> Answer {
   heard
 }
 
-fn Vocabulary.matches(self, phrase: Str) -> List<Id> {
-  claim result.all_distinct(id => id) and every id in result { @project.has(id) }
-  claim every id: Id { result.has(id) == @is_match(phrase, id) }
-  claim every a in result, b: Id {
-    if @sound_alike(a, b) { result.has(b) }
+fn Vocabulary.matches(self, phrase: Str) -> Matches {
+  claim result.ids.all_distinct(id => id) and every id in result.ids { @project.has(id) }
+  claim every id: Id { result.ids.has(id) == @is_match(phrase, id) }
+  claim every a in result.ids, b: Id {
+    if @sound_alike(a, b) { result.ids.has(b) }
   }
 
   if @overlay is some(overlay) {
@@ -122,18 +137,19 @@ fn Vocabulary.matches(self, phrase: Str) -> List<Id> {
   }
 }
 
-simd fn Vocabulary.matches_in_index(self, phrase: Str) -> List<Id> {
+simd fn Vocabulary.matches_in_index(self, phrase: Str) -> Matches {
   proved require @overlay is none
 
   // It makes no difference whether the phrase was prepared.
   claim @index.search(phrase) returns _
-    and @index.groups.are_members(result, @index.search(phrase).groups)
+    and @index.groups.are_members(result.ids, @index.search(phrase).groups)
 
   if @prepared.picked_out_by(phrase, @index, @project) is some(id) {
-    return @index.groups.members_of([@index.groups.group_of(id)])
+    return Matches { ids: @index.groups.members_of([@index.groups.group_of(id)]), is_settled: true }
   }
 
-  @index.groups.members_of(@index.search(phrase).groups)
+  found = @index.search(phrase)
+  Matches { ids: @index.groups.members_of(found.groups), is_settled: found.is_settled() }
 }
 
 pub data Suggestion {
@@ -155,7 +171,7 @@ pub fn Vocabulary.suggest(self, identifier: Str) -> Suggestion? {
   id = try @project.find(identifier)
   if @overlay is some(overlay) {
     phrase = overlay.shorten(@index, id)
-    ids = @matches(phrase)
+    ids = @matches(phrase).ids
     if not ids.has(id) { doesnt_lead_back() }
     prove if ids.size > 1 { ids[0] != ids[1] }
     return Suggestion { phrase, needs_choice: ids.size > 1 }

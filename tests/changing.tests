@@ -10,18 +10,18 @@ fn lexicon() -> Lexicon {
   Lexicon([("buf", "buffer")], [["right", "write"], ["sum", "some"]])
 }
 
-fn built(files: [Text]) -> Vocabulary {
+pub fn built(files: [Text]) -> Vocabulary {
   var project = Project()
   for file in files { project.add(file) }
   Vocabulary(project, lexicon())
 }
 
 // A small project is built again at each change, and one with a long name gets an overlay.
-fn padded(source: Str) -> Text { "{source} {"q".repeat(each(0, 3000))}" }
+pub fn padded(source: Str) -> Text { "{source} {"q".repeat(each(0, 3000))}" }
 
-fn start_of(file: Size) -> Cursor { Cursor { file, offset: 0 } }
+pub fn start_of(file: Size) -> Cursor { Cursor { file, offset: 0 } }
 
-fn choice(options: [(Text, Size?)]) -> Answer {
+pub fn choice(options: [(Text, Size?)]) -> Answer {
   :choice(List.filled_by(options.size, i => {
     Option { number: i + 1, identifier: options[i].0, distance: options[i].1 }
   }))
