@@ -79,7 +79,10 @@ fn Editor.expect_same_as_fresh(self, edit rng: Rng, names: [Text], words: [Str])
 
   for phrase in phrases {
     cursor = @any_cursor(edit rng)
-    expect (phrase, @vocabulary.hear(phrase, cursor)) == (phrase, fresh.hear(phrase, cursor))
+    for prefer_file in [false, true] {
+      expect (phrase, prefer_file, @vocabulary.hear(phrase, cursor, prefer_file))
+        == (phrase, prefer_file, fresh.hear(phrase, cursor, prefer_file))
+    }
   }
 }
 
@@ -89,6 +92,9 @@ fn Editor.expect_same_as_plain(self, edit rng: Rng, names: [Text]) {
     cursor = @any_cursor(edit rng)
     expect (name, @vocabulary.suggest(name)) == (name, plain.suggest(name))
     expect (name, @vocabulary.hear(name, cursor)) == (name, plain.hear(name, cursor))
+    word = plain_scanner.words(name).last() else continue
+    expect (word, @vocabulary.hear(word, cursor, prefer_file: true))
+      == (word, plain.hear(word, cursor, prefer_file: true))
   }
 }
 

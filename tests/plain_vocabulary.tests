@@ -206,12 +206,21 @@ fn says_some(writings: Writings, words: [Text]) -> Bool {
   writings.size > 0 and said[words.size].has(writings.size)
 }
 
-fn PlainVocabulary.matches(self, phrase: Str) -> List<Int> {
+fn PlainVocabulary.with_sound_alikes(self, found: [Int]) -> List<Int> {
+  List
+    .filled_by(@words.size, id => id)
+    .filter(id => found.any(other => @groups[other] == @groups[id]))
+}
+
+fn PlainVocabulary.matches(self, phrase: Str, preferred_file: Size? = none) -> List<Int> {
   writings = @writings(plain_scanner.words(phrase), @spellings)
   ids = List.filled_by(@words.size, id => id)
-  var found = ids.filter(id => says_all(writings, @words[id]))
-  if found.is_empty() { found = ids.filter(id => says_some(writings, @words[id])) }
-  ids.filter(id => found.any(other => @groups[other] == @groups[id]))
+  in_full = ids.filter(id => says_all(writings, @words[id]))
+  if not in_full.is_empty() { return @with_sound_alikes(in_full) }
+
+  in_part = @with_sound_alikes(ids.filter(id => says_some(writings, @words[id])))
+  in_file = in_part.filter(id => @uses.value_at(id).any(((file, _)) => file == preferred_file))
+  if in_file.is_empty() { in_part } else { @with_sound_alikes(in_file) }
 }
 
 fn PlainVocabulary.distance(self, id: Int, cursor: Cursor) -> Size? {
@@ -224,9 +233,14 @@ fn PlainVocabulary.distance(self, id: Int, cursor: Cursor) -> Size? {
 
 pub fn PlainVocabulary.identifiers(self) -> List<Text> { @uses.keys() }
 
-pub fn PlainVocabulary.hear(self, phrase: Str, cursor: Cursor?) -> Answer {
-  var found =
-    @matches(phrase).map(id => (id, if cursor is some(at) { @distance(id, at) } else { none }))
+pub fn PlainVocabulary.hear(
+  self,
+  phrase: Str,
+  cursor: Cursor?,
+  prefer_file: Bool = false,
+) -> Answer {
+  ids = @matches(phrase, if prefer_file { cursor?.file } else { none })
+  var found = ids.map(id => (id, if cursor is some(at) { @distance(id, at) } else { none }))
   found.sort_by(((id, distance)) => {
     (distance else Int.max_value(), -@uses.value_at(id).size, @uses.key_at(id)[..])
   })

@@ -1,7 +1,10 @@
 // Hears phrases with a preference for the cursor's file.
 
+import random
 import speakable { Answer, Cursor, Lexicon, Project, Suggestion, Vocabulary }
 import ./changing { built, choice, padded, start_of }
+import ./same_answers { any_text }
+import ./samples { offered }
 
 fn preferring(vocabulary: Vocabulary, phrase: Str, file: Size, offset: Size = 0) -> Answer {
   vocabulary.hear(phrase, Cursor { file, offset }, prefer_file: true)
@@ -90,4 +93,41 @@ test "names that are all said in full stay in their choice, though they don't so
   expect preferring(vocabulary, "directory", 0) == :one("dir")
   expect preferring(vocabulary, "direction", 0) == choice([("direction", 0), ("dir", none)])
   expect preferring(vocabulary, "direction", 1) == choice([("dir", 0), ("direction", none)])
+}
+
+// The next tests only look at the files' texts and at other answers, and not at how matches narrow.
+
+const words: [Str] = ["read", "buf", "buffer", "right", "write", "check", "sum", "some"]
+
+fn any_files(edit rng: random.Rng) -> List<Text> {
+  List.filled_by(3, _ => {
+    List.filled_by(1 + rng.below(5), _ => any_text(edit rng, words, 3, ["_", "_", ""])).join(" ")
+  })
+}
+
+test "the preference brings in no name, and drops none that the file uses" (seed: Int) {
+  var rng = random.new(seed)
+  files = any_files(edit rng)
+  vocabulary = built_or_added(files[0], files[1], files[2])
+  for file, text in files {
+    for phrase in words {
+      usual = offered(vocabulary.hear(phrase, start_of(file)))
+      preferred = offered(preferring(vocabulary, phrase, file))
+      expect preferred == usual.filter(name => preferred.has(name))
+      expect usual.all(name => preferred.has(name) or not text.words().has(name))
+    }
+  }
+}
+
+test "the preference makes no difference to a suggested phrase, in any file" (seed: Int) {
+  var rng = random.new(seed)
+  files = any_files(edit rng)
+  vocabulary = built_or_added(files[0], files[1], files[2])
+  for name in vocabulary.project.identifiers() {
+    suggestion = vocabulary.suggest(name) else panic("an identifier has no phrase")
+    for file in 0..files.size {
+      expect preferring(vocabulary, suggestion.phrase, file)
+        == vocabulary.hear(suggestion.phrase, start_of(file))
+    }
+  }
 }

@@ -25,7 +25,14 @@ fn Pair.expect_hears_same(self, phrase: Str, edit rng: Rng) {
     Cursor { file: rng.below(4), offset: rng.below(400) }
   }
 
-  expect (phrase, @fast.hear(phrase, cursor)) == (phrase, @plain.hear(phrase, cursor))
+  @expect_same_answers(phrase, cursor)
+}
+
+fn Pair.expect_same_answers(self, phrase: Str, cursor: Cursor?) {
+  for prefer_file in [false, true] {
+    expect (phrase, prefer_file, @fast.hear(phrase, cursor, prefer_file))
+      == (phrase, prefer_file, @plain.hear(phrase, cursor, prefer_file))
+  }
 }
 
 // Says each identifier as suggested, as written, and with some words left out.
@@ -192,7 +199,7 @@ type Phrase = Text where it.size <= 80
 test "any phrase and cursor get the plain vocabulary's answer" (phrase: Phrase, cursor: Cursor?) {
   pair = Pair([header], samples.abbreviations, samples.sound_alikes)
   for said in ["{phrase}", "name {phrase}", "{phrase}\u{0}length"] {
-    expect pair.fast.hear(said, cursor) == pair.plain.hear(said, cursor)
+    pair.expect_same_answers(said, cursor)
   }
 }
 
