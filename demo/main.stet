@@ -9,8 +9,9 @@ import ./lists
 
 // Lists a spoken phrase for each identifier in some files.
 data Arguments {
-  say: Text?,    // look up this phrase instead
-  at: Size = 0,  // the cursor, in bytes from the start of the first file
+  say: Text?,         // look up this phrase instead
+  at: Size = 0,       // the cursor, in bytes from the start of the first file
+  prefer_file: Bool,  // for part of a name, prefer those in the first file
   files: Files,
 }
 
@@ -43,7 +44,8 @@ fn main() -> u8 {
   vocabulary = Vocabulary(project, Lexicon(lists.abbreviations, lists.sound_alikes))
 
   if arguments.say is some(phrase) {
-    print_answer(vocabulary.hear(phrase, Cursor { file: 0, offset: arguments.at }))
+    cursor = Cursor { file: 0, offset: arguments.at }
+    print_answer(vocabulary.hear(phrase, cursor, arguments.prefer_file))
   } else {
     print_phrases(vocabulary)
   }

@@ -16,3 +16,13 @@ test "the demo lists phrases, and answers them" with scenarios {
     expect run_command("missing.c").exit_code == 1
   })
 }
+
+test "the demo prefers the first file if it's asked to" with scenarios {
+  scenarios.run(main, autostart: false, () => {
+    write_file("a.c", "parse_header(x)")
+    write_file("b.c", "parse_body(y)")
+    expect run_command("a.c b.c --say parse").stdout == "1. parse_header\n2. parse_body\n"
+    expect run_command("a.c b.c --say parse --prefer-file").stdout == "parse_header\n"
+    expect run_command("b.c a.c --say parse --prefer-file").stdout == "parse_body\n"
+  })
+}
