@@ -99,6 +99,28 @@ fn Tally.add(edit self, answer: Answer) {
   }
 }
 
+// Hears each phrase with the cursor in a random file, and returns how long that took.
+fn hear_all(
+  vocabulary: Vocabulary,
+  phrases: Lines,
+  sizes: [Size],
+  first_rng: Rng,
+  prefer_file: Bool,
+) -> Duration {
+  start = Clock.monotonic()
+  var rng = copy first_rng, tally = Tally {}
+  for i in 0..phrase_count {
+    file = rng.below(sizes.size)
+    cursor = Cursor { file, offset: rng.below(sizes[file] + 1) }
+    tally.add(vocabulary.hear(phrases.at(i), cursor, prefer_file))
+  }
+
+  time = Clock.monotonic() - start
+  Console.print("heard {tally.ones} alone, {tally.options} in {tally.choices} choices")
+  Console.print(tally.digest.hex(16))
+  time
+}
+
 fn main() {
   (project, sizes) = add_files()
   Console.print("{sizes.size} files, {sizes.sum()} bytes, {project.size()} identifiers")
@@ -126,14 +148,6 @@ fn main() {
     phrases.push(any_phrase(edit rng, i % 10, identifiers, suggested))
   }
 
-  start = Clock.monotonic()
-  var tally = Tally {}
-  for i in 0..phrase_count {
-    file = rng.below(sizes.size)
-    tally.add(vocabulary.hear(phrases.at(i), Cursor { file, offset: rng.below(sizes[file] + 1) }))
-  }
-
-  report(Clock.monotonic() - start, "hear")
-  Console.print("heard {tally.ones} alone, {tally.options} in {tally.choices} choices")
-  Console.print(tally.digest.hex(16))
+  report(hear_all(vocabulary, phrases, sizes, rng, prefer_file: false), "hear")
+  report(hear_all(vocabulary, phrases, sizes, rng, prefer_file: true), "hear, preferring the file")
 }

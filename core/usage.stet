@@ -75,6 +75,21 @@ fn Usage.mark_regions(edit self, project: Project, file: Size) {
 // Files that are added later go round the bits again.
 inline fn Usage.region_of(self, file: Size) -> u32 { u32(1) << (file / @files_per_region % 32) }
 
+// Returns those of `ids` that a file uses.
+internal fn Usage.used_in(self, project: Project, ids: [Id], file: Size) -> List<Id> {
+  proved require @is_for(project) and every id in ids { id < project.id_count() }
+
+  uses = project.uses_in(file) else return []
+  uses.prefetch()
+  for id in ids {
+    @summaries.prefetch(id)
+    project.prefetch_spelling(id)
+  }
+
+  region = @region_of(file)
+  ids.filter(id => (@summaries[id].regions & region) != 0 and uses.has(id))
+}
+
 // Returns the spelling and distance of each of `ids`, by most uses and then by spelling. Each loop
 // starts loading what the next one reads.
 internal fn Usage.describe(self, project: Project, ids: [Id], cursor: Cursor?) -> List<Match> {

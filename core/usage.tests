@@ -34,3 +34,21 @@ test "the order and the distances follow files that are added later, however man
     expect (count, described.map(found => found.distance)) == (count, [2, none])
   }
 }
+
+test "a file's own names are told from its neighbors', however many files there are" {
+  count = each(31, 32, 33, 64, 100)
+  var project = Project()
+  for file in 0..count { project.add("name{file}") }
+  project.index_files()
+  var usage = Usage(project)
+  for _ in 0..40 {
+    file = project.add_empty()
+    _ = project.replace(file, "name{file}")
+    usage.update(project, file)
+  }
+
+  ids = List<Id>.filled_by(project.size(), id => id)
+  for file in 0..=ids.size {
+    expect usage.used_in(project, ids, file) == ids.filter(id => id == file)
+  }
+}
