@@ -204,10 +204,16 @@ internal spec fn Overlay.is_match(self, base: Index, phrase: Str, id: Id) -> Boo
   opaque
 
   (in_base, in_recent) = @search(base, phrase, wants_all: true).groups
-  (id < base.size() and in_base.has(base.groups.group_of(id)))
-    or any i in 0..min(@recent.size(), @moves.ids.size) {
-      @moves.ids.key_at(i) == id and in_recent.has(@recent.groups.group_of(i))
-    }
+  @is_member(base, id, in_base, in_recent)
+}
+
+// Whether an identifier is in one of some groups of the base, or of the small index.
+spec fn Overlay.is_member(self, base: Index, id: Id, in_base: [Group], in_recent: [Group]) -> Bool {
+  if @moves.ids.position(id) is some(i) {
+    i < @recent.size() and in_recent.has(@recent.groups.group_of(i))
+  } else {
+    id < base.size() and in_base.has(base.groups.group_of(id))
+  }
 }
 
 // Whether plain_sounds.stet says that two identifiers are alike, whichever indexes they're in.
@@ -223,12 +229,37 @@ internal spec fn Overlay.sound_alike(self, base: Index, a: Id, b: Id) -> Bool {
   }
 }
 
+internal spec fn Overlay.is_said_in_full(self, base: Index, phrase: Str) -> Bool {
+  @search(base, phrase, wants_all: true).is_said_in_full
+}
+
+// Whether two identifiers are in one group, in whichever index has them.
+internal spec fn Overlay.are_together(self, base: Index, a: Id, b: Id) -> Bool {
+  opaque
+
+  match (@moves.ids.position(a), @moves.ids.position(b)) {
+    (none, none) => @moves.shows(base, a) and base.groups.are_together(a, b)
+    (some(i), some(j)) => i < @recent.size() and @recent.groups.are_together(i, j)
+    else => false
+  }
+}
+
 internal fn Overlay.matches(self, base: Index, phrase: Str) -> Matches {
   proved require @is_over(base)
   claim result.ids.all_distinct(id => id) and every id in result.ids { @holds(base, id) }
   claim every id: Id { result.ids.has(id) == @is_match(base, phrase, id) }
   claim every a in result.ids, b: Id {
     if @holds(base, b) and @sound_alike(base, a, b) { result.ids.has(b) }
+  }
+
+  claim every a in result.ids, b: Id {
+    if @are_together(base, a, b) { result.ids.has(b) }
+  }
+
+  claim if @is_said_in_full(base, phrase) {
+    result.is_settled
+  } else if result.is_settled {
+    every a in result.ids, b in result.ids { @are_together(base, a, b) }
   }
 
   found = @search(base, phrase, wants_all: true)
@@ -242,13 +273,49 @@ internal fn Overlay.matches(self, base: Index, phrase: Str) -> Matches {
 // Returns some of the project's identifiers, and all that sound like them.
 internal fn Overlay.with_sound_alikes(self, base: Index, ids: [Id]) -> List<Id> {
   proved require @is_over(base) and every id in ids { @holds(base, id) }
+  claim result.all_distinct(id => id) and every id in result { @holds(base, id) }
+  claim every id: Id {
+    result.has(id) == any own in ids { @are_together(base, own, id) }
+  }
+
+  claim every a in result, b: Id {
+    if @holds(base, b) and @sound_alike(base, a, b) { result.has(b) }
+  }
 
   in_base = base.groups.groups_of(ids.filter(id => @moves.shows(base, id)))
   in_recent = @recent.groups.groups_of(ids.filter_map(id => @moves.ids.position(id)))
+  prove every group in in_base {
+    any own in ids {
+      @moves.shows(base, own) and base.groups.group_of(own) == group
+    }
+  }
+
+  prove every group in in_recent {
+    any own in ids {
+      @moves.ids.position(own) is some(i) and @recent.groups.group_of(i) == group
+    }
+  }
+
+  prove every id: Id {
+    if @is_member(base, id, in_base, in_recent) {
+      any own in ids { @are_together(base, own, id) }
+    }
+  } by {
+    cases @moves.ids.has(id)
+  }
+
   @members_of(base, in_base, in_recent)
 }
 
-inline fn Overlay.members_of(self, base: Index, in_base: [Group], in_recent: [Group]) -> List<Id> {
+fn Overlay.members_of(self, base: Index, in_base: [Group], in_recent: [Group]) -> List<Id> {
+  proved require @is_over(base) and every group in in_base { not @moves.hidden.has(group) }
+  proved require base.groups.are_listed_once(in_base) and @recent.groups.are_listed_once(in_recent)
+  claim result.all_distinct(id => id) and every id in result { @holds(base, id) }
+  claim every id: Id { result.has(id) == @is_member(base, id, in_base, in_recent) }
+  claim every a in result, b: Id {
+    if @holds(base, b) and @sound_alike(base, a, b) { result.has(b) }
+  }
+
   base.groups.members_of(in_base)
     + @recent.groups.members_of(in_recent).map(id => @moves.ids.key_at(id))
 }

@@ -75,9 +75,24 @@ fn Usage.mark_regions(edit self, project: Project, file: Size) {
 // Files that are added later go round the bits again.
 inline fn Usage.region_of(self, file: Size) -> u32 { u32(1) << (file / @files_per_region % 32) }
 
+// Whether looking for an identifier in a file finds a use. That it finds just the right ones is
+// only tested.
+internal spec fn Usage.finds_use(self, project: Project, id: Id, file: Size) -> Bool {
+  opaque
+
+  @is_for(project)
+    and id < project.id_count()
+    and (@summaries[id].regions & @region_of(file)) != 0
+    and project.uses_in(file) is some(uses)
+    and uses.has(id)
+}
+
 // Returns those of `ids` that a file uses.
 internal fn Usage.used_in(self, project: Project, ids: [Id], file: Size) -> List<Id> {
   proved require @is_for(project) and every id in ids { id < project.id_count() }
+  claim every id: Id {
+    result.has(id) == (ids.has(id) and @finds_use(project, id, file))
+  }
 
   uses = project.uses_in(file) else return []
   uses.prefetch()

@@ -78,10 +78,16 @@ pub fn Vocabulary.hear(
   cursor: Cursor? = none,
   prefer_file: Bool = false,
 ) -> Answer {
-  // Without the preference, it offers every match, and nothing else.
-  claim if not prefer_file {
-    every id in 0..@project.id_count() {
-      result.offers(@project.spellings().text(id)) == @is_match(phrase, id)
+  // It offers every match that the preference keeps, or without it every match, and nothing else.
+  claim every id in 0..@project.id_count() {
+    result.offers(@project.spellings().text(id))
+      == (@is_match(phrase, id) and (not prefer_file or @is_preferred(id, phrase, cursor)))
+  }
+
+  // No match is dropped if the cursor's file uses it, or if the phrase is settled.
+  claim every id in 0..@project.id_count() {
+    if @is_match(phrase, id) and (@is_in_file(id, cursor) or @is_settled(phrase)) {
+      result.offers(@project.spellings().text(id))
     }
   }
 
@@ -99,11 +105,10 @@ pub fn Vocabulary.hear(
   claim result.is_in_order() and result.offered().all_distinct(identifier => identifier)
   claim never panics except [too_large, check_printable]
 
-  matches = @matches(phrase)
-  ids = if prefer_file and not matches.is_settled and cursor is some(at) {
-    @narrowed(take matches.ids, at.file)
+  ids = if prefer_file and cursor is some(at) {
+    @preferred_matches(phrase, at)
   } else {
-    take matches.ids
+    @matches(phrase).ids
   }
 
   heard: Answer = match ids {
@@ -127,8 +132,10 @@ fn Vocabulary.matches(self, phrase: Str) -> Matches {
   claim result.ids.all_distinct(id => id) and every id in result.ids { @project.has(id) }
   claim every id: Id { result.ids.has(id) == @is_match(phrase, id) }
   claim every a in result.ids, b: Id {
-    if @sound_alike(a, b) { result.ids.has(b) }
+    if @sound_alike(a, b) or @are_together(a, b) { result.ids.has(b) }
   }
+
+  claim if result.is_settled { @is_settled(phrase) } else { not @is_said_in_full(phrase) }
 
   if @overlay is some(overlay) {
     overlay.matches(@index, phrase)
@@ -143,6 +150,7 @@ simd fn Vocabulary.matches_in_index(self, phrase: Str) -> Matches {
   // It makes no difference whether the phrase was prepared.
   claim @index.search(phrase) returns _
     and @index.groups.are_members(result.ids, @index.search(phrase).groups)
+  claim result.is_settled == @index.search(phrase).is_settled()
 
   if @prepared.picked_out_by(phrase, @index, @project) is some(id) {
     return Matches { ids: @index.groups.members_of([@index.groups.group_of(id)]), is_settled: true }
