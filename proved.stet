@@ -3,13 +3,18 @@
 import ./core/project { Cursor }
 import ./core/vocabulary { Vocabulary }
 
-// Hearing a suggested phrase offers its identifier wherever the cursor is, and gives a choice just
-// when the suggestion said that it would.
-pub fn suggest_then_hear(vocabulary: Vocabulary, identifier: Str, cursor: Cursor?) -> Bool {
+// Hearing a suggested phrase offers its identifier wherever the cursor is, whether or not its file
+// is preferred, and gives a choice just when the suggestion said that it would.
+pub fn suggest_then_hear(
+  vocabulary: Vocabulary,
+  identifier: Str,
+  cursor: Cursor?,
+  prefer_file: Bool,
+) -> Bool {
   claim result
 
   suggestion = vocabulary.suggest(identifier) else return true
-  answer = vocabulary.hear(suggestion.phrase, cursor)
+  answer = vocabulary.hear(suggestion.phrase, cursor, prefer_file)
   spec offered = answer.offered()
   prove answer.offers(identifier)
   prove if not suggestion.needs_choice {

@@ -107,7 +107,8 @@ simd fn Index.search_in(self, edit memory: Memory, text: Str) -> Found {
   Found { groups: @groups.groups_of(memory.found), is_said_in_full }
 }
 
-// What a phrase matches: just its identifier's group, that and others, or not that one.
+// What a phrase matches: just its identifier's group, or that and others which are said in full.
+// Otherwise the identifier is lost, or would be if another file were preferred.
 pub type Outcome = picks_out | among_others | lost
 
 pub spec fn Index.has_outcome(self, id: Int, text: Str, outcome: Outcome) -> Bool {
@@ -115,7 +116,8 @@ pub spec fn Index.has_outcome(self, id: Int, text: Str, outcome: Outcome) -> Boo
 
   0 <= id < @size()
     and @search(text) returns _
-    and (outcome is :lost) == not @search(text).groups.has(@groups.group_of(id))
+    and (outcome is :lost)
+      == not (@search(text).groups.has(@groups.group_of(id)) and @search(text).is_settled())
     and (outcome is :picks_out) == (@search(text).groups == [@groups.group_of(id)])
     and if outcome is :among_others {
       any other in 0..@size() {
@@ -130,12 +132,12 @@ pub fn Index.outcome_of(self, id: Id, text: Str, edit trial: Trial) -> Outcome {
   claim @has_outcome(id, text, result)
 
   trial.memory.reset()
-  groups = @search_in(edit trial.memory, text).groups
-  prove @search(text) returns _ and groups == @search(text).groups
-  if not groups.has(@groups.group_of(id)) { return :lost }
-  if groups.size == 1 { return :picks_out }
+  found = @search_in(edit trial.memory, text)
+  prove @search(text) returns _ and found == @search(text)
+  if not (found.groups.has(@groups.group_of(id)) and found.is_settled()) { return :lost }
+  if found.groups.size == 1 { return :picks_out }
 
-  prove groups[0] != groups[1]
+  prove found.groups[0] != found.groups[1]
   :among_others
 }
 

@@ -48,6 +48,13 @@ test "a search says whether the phrase has all of a name's words" {
   expect index.search("footer") == Found { groups: [], is_said_in_full: false }
 }
 
+test "a phrase that a preference could narrow doesn't lead back" {
+  index = index_of(["parse_body", "parse_header"])
+  var trial = Trial()
+  expect index.outcome_of(0, "body", edit trial) is :picks_out
+  expect index.outcome_of(0, "parse", edit trial) is :lost
+}
+
 test "with the name that's said in full hidden, a phrase finds those that it says in part" {
   index = index_of(["parse", "parse_body", "parse_header", "parse_end"])
   expect index.search_without(Set(), "parse", wants_all: true)

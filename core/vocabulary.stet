@@ -176,11 +176,14 @@ pub fn Vocabulary.suggest(self, identifier: Str) -> Suggestion? {
       }
   }
 
+  // Preferring a file can't change what the phrase gives.
+  claim if result is some(suggestion) { @is_settled(suggestion.phrase) }
+
   id = try @project.find(identifier)
   if @overlay is some(overlay) {
     phrase = overlay.shorten(@index, id)
-    ids = @matches(phrase).ids
-    if not ids.has(id) { doesnt_lead_back() }
+    Matches { ids, is_settled } = @matches(phrase)
+    if not (ids.has(id) and is_settled) { doesnt_lead_back() }
     prove if ids.size > 1 { ids[0] != ids[1] }
     return Suggestion { phrase, needs_choice: ids.size > 1 }
   }
@@ -195,6 +198,11 @@ pub fn Vocabulary.suggest(self, identifier: Str) -> Suggestion? {
 }
 
 inline fn Vocabulary.suggestion(self, id: Id, take phrase: Text, outcome: Outcome) -> Suggestion {
+  proved require @overlay is none and @index.has_outcome(id, phrase, outcome)
+  claim result.phrase == phrase and @is_match(phrase, id) and @is_settled(phrase)
+  claim result.needs_choice
+    == any other in 0..@project.id_count() { other != id and @is_match(phrase, other) }
+
   if outcome is :lost { doesnt_lead_back() }
   Suggestion { phrase, needs_choice: outcome is :among_others or not @index.groups.is_alone(id) }
 }
