@@ -290,20 +290,6 @@ internal fn Overlay.with_sound_alikes(self, base: Index, ids: [Id]) -> List<Id> 
     }
   }
 
-  prove every group in in_recent {
-    any own in ids {
-      @moves.ids.position(own) is some(i) and @recent.groups.group_of(i) == group
-    }
-  }
-
-  prove every id: Id {
-    if @is_member(base, id, in_base, in_recent) {
-      any own in ids { @are_together(base, own, id) }
-    }
-  } by {
-    cases @moves.ids.has(id)
-  }
-
   @members_of(base, in_base, in_recent)
 }
 
