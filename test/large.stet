@@ -15,13 +15,17 @@ fn check_leads_back(project: Project) {
   vocabulary = Vocabulary(project, Lexicon([("ba", "banana")], [["ke", "di"]]))
   for identifier in vocabulary.project.identifiers() {
     suggestion = vocabulary.suggest(identifier) else panic("an identifier has no phrase")
-    leads_back = match vocabulary.hear(suggestion.phrase, Cursor { file: 0, offset: 1000 }) {
+    cursor = Cursor { file: 0, offset: 1000 }
+    answer = vocabulary.hear(suggestion.phrase, cursor)
+    leads_back = match answer {
       :nothing => false
       :one(heard) => heard == identifier and not suggestion.needs_choice
       :choice(options) => suggestion.needs_choice and options.any(it => it.identifier == identifier)
     }
 
     check(leads_back, "{suggestion.phrase} leads back to {identifier}")
+    preferred = vocabulary.hear(suggestion.phrase, cursor, prefer_file: true)
+    check(preferred == answer, "{suggestion.phrase} isn't narrowed")
   }
 }
 
@@ -59,6 +63,27 @@ fn check_nearly_identical_names() {
   last = vocabulary.project.identifiers()[(1 << 16) - 1]
   suggestion = vocabulary.suggest(last) else panic("an identifier has no phrase")
   check(vocabulary.hear(suggestion.phrase) == :one(last), "one that wasn't prepared leads back")
+}
+
+// Half a million names share a word, and half of them are in the cursor's file.
+fn check_large_choice() {
+  var project = Project()
+  for file in 0..2 {
+    project.add(List.filled_by(250_000, n => "item_{2 * n + file}_end").join(" "))
+  }
+
+  var vocabulary = Vocabulary(project, Lexicon())
+  answer = vocabulary.hear("item", Cursor { file: 1, offset: 0 }, prefer_file: true)
+  check(
+    answer is :choice(options)
+      and options.size == 250_000
+      and options.all(option => option.identifier == "item_{2 * option.number - 1}_end"),
+    "a large choice narrows to the file's names",
+  )
+
+  file = vocabulary.add("last_item").file
+  last = vocabulary.hear("item", Cursor { file, offset: 1 << 56 }, prefer_file: true)
+  check(last == :one("last_item"), "a large choice narrows to one new name")
 }
 
 // With this many words that begin alike, some that aren't in the project hash like one that is.
@@ -137,6 +162,7 @@ fn check_every_accent() {
 fn main() {
   check_large_project()
   check_nearly_identical_names()
+  check_large_choice()
   check_unknown_words()
   check_enormous_identifier()
   check_junk()
