@@ -43,6 +43,7 @@ fn main() {
 | `project.add(source)` | Scans a file, and returns its number for a `Cursor`. `identifiers()` lists all that were found. |
 | `Vocabulary(project, lexicon)` | Builds the vocabulary. `vocabulary.project` always has its current identifiers. |
 | `vocabulary.hear(phrase, cursor)` | Returns nothing, one identifier or a choice. The cursor is a byte offset, and is optional. |
+| `vocabulary.hear(phrase, cursor, prefer_file: true)` | The same, but for part of a name it prefers those in the cursor's file. |
 | `vocabulary.suggest(identifier)` | Returns a phrase, and whether a number has to be picked after it. |
 | `vocabulary.add(source)` | Adds a file, which gets the next number. It returns a `Change`, whose `file` is that number. |
 | `vocabulary.replace(file, source)` | Replaces all of a file's text, and returns a `Change`. |
@@ -76,6 +77,18 @@ start, add them to a `Project`, which is much quicker than adding each to a voca
 
 NOTES.md has the finer rules.
 
+## Preferring the cursor's file
+Pass `prefer_file: true` to `hear`, and a phrase that only says parts of names matches just those
+that the cursor's file uses, anywhere in its current text. So "parse" gives `parse_header` straight
+away if your file has that, and `parse_body` is only in another. If your file has several, you get a
+shorter choice, which is numbered and ordered as usual.
+- You get the usual answer if the file uses none of the names, or there's no cursor, or its file is
+  unknown or removed.
+- Saying all of a name's words still wins, whichever file has it, and gets the usual answer.
+- **Sound-alikes still come together.** If your file has `rightIndex`, and others have `writeIndex`
+  and `leftIndex`, then "index" offers `rightIndex` and then `writeIndex`.
+- Suggestions are the same, and so is what you get by saying one.
+
 ## The demo
     $ stet build demo/main.stet -o tmp/demo
     $ tmp/demo demo/sample.c
@@ -85,6 +98,12 @@ NOTES.md has the finer rules.
     $ tmp/demo demo/sample.c --say "right index" --at 100
     1. writeIndex
     2. rightIndex
+
+The cursor is in the first file, and `--prefer-file` turns on the preference for it.
+
+    $ echo 'parse_footer(x)' > tmp/mine.c
+    $ tmp/demo tmp/mine.c demo/sample.c --say parse --prefer-file
+    parse_footer
 
 ## Speed
 The scanner makes masks of capitals, lowercase letters, digits and underscores for 64 bytes at a
@@ -101,6 +120,8 @@ identifiers), and each list has about 200 entries.
 |-:|-:|-:|-:|-:|-:|
 | 4 | 0.2 s | 0.55 s | 0.07 s | 0.7 s | 147 MB |
 | 1 | 0.3 s | 1.9 s | 0.07 s | 0.7 s | 145 MB |
+
+Hearing takes about as long with the cursor's file preferred.
 
 A project of one line takes 0.2 ms to build. Building has a budget for suggestions, and leaves very
 long identifiers, and any that the budget doesn't reach, until they're asked for. Large sets of
@@ -156,23 +177,29 @@ all rest on the libraries that come with Stet, such as its Unicode tables.
 **Hearing.** Here a *match* is an identifier that the search (`Index.search`, or `Overlay.search`
 after a change) finds for a phrase, or one in the same group of sound-alikes. That the search finds
 the right ones is only tested.
-- `hear` offers every match and nothing else. Each comes once, and is one of the project's
-  identifiers.
+- Without the preference, `hear` offers every match and nothing else. With it or without, each comes
+  once, and is one of the project's identifiers.
+- With the preference, it offers only matches, and drops none that it finds in the cursor's file. It
+  keeps just those and their groups, or every match if there are none or the search says that the
+  phrase was said in full. Looking a name up in the file, and telling whether a phrase was said in
+  full, are only tested.
 - A phrase that's answered from the table of suggestions gets what the search would have given.
 - A choice has at least two options, is numbered from 1, and is in order of the distances that it
   shows. Measuring those, and the order of ties, are only tested.
 - If two identifiers have the same letters, or sound alike word for word, `hear` offers both or
-  neither. core/plain_sounds.stet says just when, given their words, and the entries of a listed
-  group are proved to get one sound. Turning an identifier or an entry into words, and reading the
-  abbreviations, are only tested. So is finding the pairs that are cut into words differently
-  (`copyWrite`, `copyright`), and that identifiers which don't sound alike are kept apart.
+  neither, with the preference too. core/plain_sounds.stet says just when, given their words, and
+  the entries of a listed group are proved to get one sound. Turning an identifier or an entry into
+  words, and reading the abbreviations, are only tested. So is finding the pairs that are cut into
+  words differently (`copyWrite`, `copyright`), and that identifiers which don't sound alike are
+  kept apart.
 
 **Suggesting**
 - `suggest` returns none just for an identifier that isn't in the project.
-- Hearing a phrase that it returns offers that identifier, wherever the cursor is, and gives a
-  choice just when `needs_choice` is true. The search agrees, whether or not the phrase is in the
-  table. This holds because each phrase is checked by a search, during the build or in the call, and
-  `suggest` panics if that misses the identifier. That it never misses is only tested.
+- Hearing a phrase that it returns offers that identifier, wherever the cursor is and whether or not
+  its file is preferred, and gives a choice just when `needs_choice` is true. The search agrees,
+  whether or not the phrase is in the table. This holds because each phrase is checked by a search,
+  during the build or in the call, and `suggest` panics if that misses the identifier, or a
+  preference could drop it. That neither happens is only tested.
 
 **Bad input**
 - Every loop in the package ends. That sets no limit on how long a call takes.
@@ -202,7 +229,10 @@ These are the package's only panics.
 - Hearing matches a plain version that tries every spelling, on random projects.
 - Whole answers, with their order and distances, and the exact suggestions match a plain vocabulary
   that has no indexes. That's on real C, and on random projects, lists, phrases and cursors, some
-  with odd letters and control characters.
+  with odd letters and control characters. Answers are compared with the preference on and off, here
+  and after changes.
+- In random projects, the preference brings in no name, drops none that's in the file's text, and
+  makes no difference to a suggested phrase. It also narrows a choice of 500,000 names.
 - After each of a run of random changes, the report, the identifiers, the answers and the
   suggestions are a fresh vocabulary's, with random lists and odd letters too. bench/editing.stet,
   which is run by hand, compares every identifier of a real project after its edits.
