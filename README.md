@@ -166,40 +166,42 @@ all rest on the libraries that come with Stet, such as its Unicode tables.
 - `Lexicon` fails just if an entry has no words. Finding its words is only tested.
 
 **Changing files**
-- A change lists just the identifiers that the project has after it and not before, and the other
-  way round, in byte order with no repeats. That the project's identifiers are just those in its
-  current texts is only tested.
-- `replace` and `remove` fail just if the file is unknown, and then change nothing.
-- An added file gets the next number. Only `remove` makes a file unknown, and it stays so.
-- All that's below holds after any changes too. That the answers and suggestions are the same as a
-  fresh start's is only tested, and so is the memory.
+- A change lists exactly the identifiers that entered the project and those that left it, in byte
+  order with no repeats. That the project's identifiers are just those in its current texts is only
+  tested.
+- `replace` and `remove` fail just if the vocabulary doesn't know the file, and then change nothing.
+  That a new vocabulary knows each file from `project.add` is only tested.
+- `vocabulary.add` gives a file the next number. A file that's known stays known until you remove
+  it, and is unknown from then on.
+- The rules below hold after any changes too. But it's only tested that a change keeps your lists,
+  that the answers and suggestions are then the same as a fresh start's, and that memory stays
+  level.
 
-**Hearing.** Here a *match* is an identifier that the search (`Index.search`, or `Overlay.search`
-after a change) finds for a phrase, or one in the same group of sound-alikes. That the search finds
-the right ones is only tested.
-- Without the preference, `hear` offers every match and nothing else. With it or without, each comes
-  once, and is one of the project's identifiers.
-- With the preference, it offers only matches, and drops none that it finds in the cursor's file. It
-  keeps just those and their groups, or every match if there are none or the search says that the
-  phrase was said in full. Looking a name up in the file, and telling whether a phrase was said in
-  full, are only tested.
-- A phrase that's answered from the table of suggestions gets what the search would have given.
+**Hearing.** A phrase's *matches* are the identifiers that the search finds for it, and their
+sound-alikes. **That the search finds the right ones is only tested,** and so is telling whether a
+phrase says all of a name.
+- `hear` offers only the project's identifiers, and each only once.
+- Without the preference, it offers every match and nothing else.
+- With the preference, it offers just the matches in the cursor's file, and their sound-alikes. It
+  offers every match if the file has none, or if the phrase says all of a name. Telling which names
+  a file has is only tested.
 - A choice has at least two options, is numbered from 1, and is in order of the distances that it
   shows. Measuring those, and the order of ties, are only tested.
-- If two identifiers have the same letters, or sound alike word for word, `hear` offers both or
-  neither, with the preference too. core/plain_sounds.stet says just when, given their words, and
-  the entries of a listed group are proved to get one sound. Turning an identifier or an entry into
-  words, and reading the abbreviations, are only tested. So is finding the pairs that are cut into
-  words differently (`copyWrite`, `copyright`), and that identifiers which don't sound alike are
-  kept apart.
+- If two identifiers have the same letters, or your list makes them sound alike word for word,
+  `hear` offers both or neither, with the preference too. core/plain_sounds.stet has the exact rule.
+  These parts are only tested:
+  - turning an identifier or a list's entry into words, and reading out abbreviations and numbers
+  - finding the pairs that are cut into words differently (`copyWrite`, `copyright`)
+  - keeping apart the identifiers that don't sound alike
 
 **Suggesting**
 - `suggest` returns none just for an identifier that isn't in the project.
-- Hearing a phrase that it returns offers that identifier, wherever the cursor is and whether or not
-  its file is preferred, and gives a choice just when `needs_choice` is true. The search agrees,
-  whether or not the phrase is in the table. This holds because each phrase is checked by a search,
-  during the build or in the call, and `suggest` panics if that misses the identifier, or a
-  preference could drop it. That neither happens is only tested.
+- Pass a suggested phrase to `hear` exactly as it's written, and it offers that identifier, with any
+  cursor and with the preference too. You get a choice just when `needs_choice` is true. This
+  doesn't cover other ways to write the same speech, such as "sixty four" for "64".
+- That rule holds because it's checked on every suggestion: `suggest` panics rather than return a
+  phrase that doesn't lead back. That it never has to is only tested.
+- A suggestion that was worked out during the build is heard just as a search would hear it.
 
 **Bad input**
 - Every loop in the package ends. That sets no limit on how long a call takes.
