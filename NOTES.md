@@ -1,11 +1,5 @@
 # Notes
 
-## Open questions
-- Should preferring my file drop a name that sounds like one that my file uses? The ticket says that
-  a phrase counts as matching just my file's names, but rule 3 says that sound-alikes are always
-  offered together. Rule 3 is kept. So if my file has `rightIndex` and another has `writeIndex`,
-  "index" still gives a choice of the two, with mine first.
-
 ## Rules that must always hold
 They hold for a new vocabulary, and after every change to one, whether or not I prefer my file.
 
