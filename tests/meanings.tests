@@ -1,0 +1,59 @@
+// Says the numbers in abbreviations' meanings in each way that a speaker might.
+
+import speakable { Cursor, Lexicon, Option, Project, Vocabulary }
+import ./samples { offered }
+
+const abbreviations: List<(Text, Text)> = [
+  ("b64", "base64"),
+  ("u16", "unsigned 16"),
+  ("u32", "unsigned thirty two"),
+  ("u128", "unsigned 128"),
+  ("nf", "error 404"),
+  ("rb", "read buf"),
+  ("buf", "buffer"),
+]
+
+fn built(source: Str, take lexicon: Lexicon) -> Vocabulary {
+  var project = Project()
+  project.add(source)
+  Vocabulary(project, lexicon)
+}
+
+// The answer has to be the same if the file is added to an empty vocabulary.
+fn heard(source: Str, phrase: Str) -> List<Text> {
+  lexicon = Lexicon(abbreviations)
+  var added = Vocabulary(Project(), lexicon)
+  added.add(source)
+  expect added.hear(phrase) == built(source, lexicon).hear(phrase)
+  offered(added.hear(phrase))
+}
+
+const codecs = "b64_encode base64_encode_url b64_decode"
+
+test heard {
+  codecs, "base 64 encode"                   => ["b64_encode"]
+  codecs, "base sixty four encode"           => ["b64_encode"]
+  codecs, "base six four encode"             => ["b64_encode"]
+  codecs, "base sixty four decode"           => ["b64_decode"]
+  codecs, "base sixty four url"              => ["base64_encode_url"]
+  codecs, "base sixty decode"                => []
+  "read_u16 read_u32", "unsigned sixteen"    => ["read_u16"]
+  "read_u16 read_u32", "unsigned one six"    => ["read_u16"]
+  "read_u16 read_u32", "read unsigned 32"    => ["read_u32"]
+  "read_u16 read_u32", "unsigned three two"  => ["read_u32"]
+  "read_u16 read_u32", "unsigned thirty two" => ["read_u32"]
+  "read_u16 read_u32", "unsigned 302"        => []
+  "show_nf rb_size", "error four zero four"  => ["show_nf"]
+  "show_nf rb_size", "error forty four"      => []
+  "show_nf rb_size", "read buf size"         => ["rb_size"]
+  "show_nf rb_size", "read buffer size"      => []
+}
+
+test "an abbreviation is offered beside a name that has its meaning's words" {
+  phrase = each("unsigned 128", "unsigned one two eight", "unsigned one twenty eight")
+  vocabulary = built("read_u128 unsigned128_max", Lexicon(abbreviations))
+  expect vocabulary.hear(phrase, Cursor { file: 0, offset: 0 }) == :choice([
+    Option { number: 1, identifier: "read_u128", distance: 0 },
+    Option { number: 2, identifier: "unsigned128_max", distance: 10 },
+  ])
+}
