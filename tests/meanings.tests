@@ -1,6 +1,8 @@
 // Says the numbers in abbreviations' meanings in each way that a speaker might.
 
+import random { Rng }
 import speakable { Cursor, Lexicon, Option, Project, Vocabulary }
+import ./numbers { ways_to_say }
 import ./samples { offered }
 
 const abbreviations: List<(Text, Text)> = [
@@ -56,4 +58,46 @@ test "an abbreviation is offered beside a name that has its meaning's words" {
     Option { number: 1, identifier: "read_u128", distance: 0 },
     Option { number: 2, identifier: "unsigned128_max", distance: 10 },
   ])
+}
+
+// A few words and numbers, with no two numbers together.
+fn any_meaning(edit rng: Rng) -> List<Text> {
+  words: [Str] = ["base", "right", "bit"]
+  first = rng.below(2)
+  List.filled_by(1 + first + rng.below(4), i => {
+    if i % 2 != first { return copy words[rng.below(words.size)] }
+    List.filled_by(1 + rng.below(5), _ => "{max(rng.below(13) - 3, 0)}").join("")
+  })
+}
+
+fn any_saying(edit rng: Rng, meaning: [Text]) -> Text {
+  said = meaning.map(word => {
+    if not word[0].is_digit() { return copy word }
+    ways = ways_to_say(word) + [word, word.chars.map(digit => "{digit}").join(" ")]
+    copy ways[rng.below(ways.size)]
+  })
+
+  said.join(" ")
+}
+
+test "a meaning is heard however its numbers are listed and said, and with no others" (seed: Int) {
+  var rng = random.new(seed)
+  meanings = List.filled_by(2, _ => any_meaning(edit rng))
+  listed = meanings.map(meaning => (copy "zq", any_saying(edit rng, meaning)))
+  vocabulary = built("get_zq_size", Lexicon(listed, [["right", "write"], ["for", "four"]]))
+  for meaning in meanings {
+    for _ in 0..10 {
+      said = any_saying(edit rng, meaning)
+      alike = said.replace("right", "write").replace("four ", "for ")
+      for phrase in [said, "get {said} size", "{alike} size"] {
+        expect (listed, phrase, vocabulary.hear(phrase)) == (listed, phrase, :one("get_zq_size"))
+      }
+
+      (digit, others) = ("{max(rng.below(13) - 3, 0)}", ["", "0", "7", "40"][rng.below(4)])
+      wrong = meaning.map(word => word.replace(digit, others)).filter(word => not word.is_empty())
+      if meanings.has(wrong) { continue }
+      phrase = any_saying(edit rng, wrong)
+      expect (listed, phrase, vocabulary.hear(phrase)) == (listed, phrase, :nothing)
+    }
+  }
 }

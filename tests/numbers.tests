@@ -4,7 +4,7 @@ import ./plain_vocabulary { number_name }
 import ./samples { offered, vocabulary_of }
 
 // Returns the ways to say some digits, one or two at a time.
-fn ways_to_say(digits: Str) -> List<Text> {
+pub fn ways_to_say(digits: Str) -> List<Text> {
   if digits.is_empty() { return [""] }
 
   var ways = List<Text>()
