@@ -17,6 +17,7 @@ They hold for a new vocabulary, and after every change to one, whether or not I 
 9. A change reports exactly the identifiers that came and went, and one that fails changes nothing.
 10. Preferring my file never brings in a name that I wouldn't be offered without it, and never drops
     one that my file uses. Unless I ask for it, it has no effect.
+11. A phrase finds an abbreviation however I say the numbers in its meaning.
 
 ## Other rules
 - Preferring my file narrows a phrase that only says parts of names to those of them that the
@@ -54,7 +55,9 @@ They hold for a new vocabulary, and after every change to one, whether or not I 
 - Numbers are said in English: up to 99 by name, and otherwise a digit at a time. "Forty four"
   can be `44` or `40_4`, but not `404`.
 - An identifier that's all underscores is said as "underscore".
-- An abbreviation's expansion isn't expanded again.
+- Another abbreviation inside a meaning isn't expanded.
+- In a meaning, "thirty two" is the one number 32, and "thirty 2" is two numbers. A suggestion says
+  a meaning as it's listed, as in "base 64 encode".
 - An abbreviation of several pieces is one word. Once `utf8` is listed, "utf" doesn't find
   `read_utf8`.
 - In a choice, identifiers that the cursor's file doesn't use come last. Ties go to the one that's

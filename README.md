@@ -66,6 +66,9 @@ start, add them to a `Project`, which is much quicker than adding each to a voca
   "user name" finds `usr_name`, and "username" doesn't.
 - The lists work inside an identifier's word too, so "string length" finds `strlen`. English numbers
   are built in.
+- Say a number in digits, by name up to 99, or one or two digits at a time. That goes for one in an
+  abbreviation's meaning too, however it's listed. So if `b64` is "base64", then "base sixty four"
+  and "base six four" both find it.
 - Identifiers that sound alike always come as a choice, even for a phrase that only matches one of
   them. They sound alike if they have the same letters (`fileName`, `filename`), differ by
   sound-alikes (`rightIndex`, `writeIndex`), or do either once abbreviations are read out (`buf`,

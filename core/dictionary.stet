@@ -3,6 +3,8 @@
 import parallel
 import sorted/numbers
 import ./lexicon { Word }
+import ./numbered
+import ./numerals { Numeral, numeral_of }
 import ./texts { Texts }
 import ./trie { Prefix, Trie, check_printable, dead_end, head_of, is_head }
 import ./wording { Wording }
@@ -19,22 +21,13 @@ pub fn Term.words(self) -> List<Word> {
   if @second is some(second) { [@first, second] } else { [@first] }
 }
 
-// A ten is 20, 30 and so on up to 90, and a unit is 1 to 9. Both are written in digits.
-pub type Numeral = ten | unit | other
-
-fn numeral_of(text: [u8]) -> Numeral {
-  match text {
-    ['2'..='9', '0'] => :ten
-    ['1'..='9'] => :unit
-    else => :other
-  }
-}
-
 // All that a search needs of a word, so that it takes one trip to memory.
 pub data Form {
   is_ascii: Bool,
   numeral: Numeral,
   has_inner_zero: Bool,
+  // Whether a meaning that has numbers may begin with it.
+  may_begin_numbered: Bool,
   // The first 16 bytes, as the tries take them.
   head: [u64; 2],
   // Where the word leads from the root of each trie.
@@ -217,6 +210,7 @@ pub fn form_for(wording: Wording, tries: Tries, word: Word, text: Str) -> Form {
     is_ascii: text.bytes.is_ascii(),
     numeral: numeral_of(text),
     has_inner_zero: text.bytes.find_or_end('0') < text.size - 1,
+    may_begin_numbered: numbered.may_begin_with(wording.lexicon, word, text),
     head: long_head_of(text),
     in_wholes: tries.wholes.follow(tries.wholes.root, text),
     in_terms: tries.terms.follow(tries.terms.root, text),

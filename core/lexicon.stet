@@ -3,6 +3,8 @@
 import graph { UnionFind }
 import ./groups { are_joined }
 import ./names { Names }
+import ./numbered
+import ./numerals { number_name }
 import ./texts { Texts }
 import ./trie { Trie }
 import ./words { words_of }
@@ -105,9 +107,13 @@ pub fn Lexicon.new(abbreviations: [(Text, Text)] = [], sound_alikes: [List<Text>
   var lists = Lists {}
   lists.add_sound_alikes(groups)
   spec with_sounds = lists
-  for (short, expansion) in abbreviations.list() + numbers {
-    lists.add_abbreviation(words_of(short), words_of(expansion))
+  for (short, expansion) in abbreviations {
+    meaning = words_of(expansion)
+    numbered_keys = numbered.keys_of(meaning, word => lists.sound_of(word))
+    lists.add_abbreviation(words_of(short), meaning, numbered_keys)
   }
+
+  for (digits, name) in numbers { lists.add_abbreviation(words_of(digits), words_of(name), []) }
 
   var digit_names = List<Word>()
   for digit in 0..10 {
@@ -233,16 +239,22 @@ spec fn are_joined_names(names: Names, sets: UnionFind, a: [u8], b: [u8]) -> Boo
   }
 }
 
+fn Lists.sound_of(self, name: Str) -> Text {
+  word = @names.find(name) else return name
+  @names.at(@entries[word].sound)
+}
+
 // Two runs of words sound alike if they share a key. One key is for runs that sound alike word by
 // word, and the other is for those that have the same letters, as "file name" and "filename" do.
-fn Lists.add_abbreviation(edit self, pieces: [Text], expansion: [Text]) {
+// An expansion that has numbers gets more, from numbered.stet.
+fn Lists.add_abbreviation(edit self, pieces: [Text], expansion: [Text], numbered_keys: [Text]) {
   claim @extends(old self)
 
   short = @add(pieces.join(""))
   reading = @add_all(expansion)
   by_sounds = reading.map(word => copy @names.at(@entries[word].sound)).join(" ")
   is_first = @entries[short].reading.is_empty()
-  for key in [@add(by_sounds), @add(expansion.join(""))] {
+  for key in @add_all([by_sounds, expansion.join("")].list() + numbered_keys) {
     sound = @entries[key].sound
     @entries[sound].spellings.push_unique(short)
     if is_first { @entries[sound].first_spellings.push_unique(short) }
@@ -266,20 +278,6 @@ fn Lists.keys(self) -> Trie {
   }
 
   Trie(keys, words)
-}
-
-const small_numbers: [Str] = [
-  "zero", "one", "two", "three", "four", "five", "six", "seven", "eight", "nine", "ten", "eleven",
-  "twelve", "thirteen", "fourteen", "fifteen", "sixteen", "seventeen", "eighteen", "nineteen",
-]
-
-const tens: [Str] = ["twenty", "thirty", "forty", "fifty", "sixty", "seventy", "eighty", "ninety"]
-
-fn number_name(n: Int) -> Text {
-  require 0 <= n < 100
-
-  if n < 20 { return small_numbers[n] }
-  if n % 10 == 0 { tens[n / 10 - 2] } else { "{tens[n / 10 - 2]} {small_numbers[n % 10]}" }
 }
 
 internal inline fn Lexicon.sound_of(self, word: Word) -> Word {

@@ -3,6 +3,7 @@
 import ./dictionary { Dictionary, Form, Lookup, form_for }
 import ./lexicon { Meanings, Word, are_below }
 import ./limits { too_large }
+import ./numbered { KeyKind }
 import ./project { Id }
 import ./trie { Prefix, Trie, dead_end }
 import ./words { words_of }
@@ -362,11 +363,92 @@ inline fn Phrase.spell_from(edit self, dictionary: Dictionary, start: Size, mean
 
     if sounds != dead_end { sounds = lexicon.keys.follow_head(sounds, u64(' ')) }
   }
+
+  if @form(dictionary, word).may_begin_numbered {
+    found = @spellings.split_off(first)
+    @spellings.append(@with_numbered(found, dictionary, start, meanings))
+  }
+}
+
+// Whether each spelling is for a run that begins at `start`.
+spec fn Phrase.are_from(self, spellings: [Spelling], dictionary: Dictionary, start: Int) -> Bool {
+  every spelling in spellings {
+    @knows(dictionary, spelling.word) and start < spelling.end <= @size()
+  }
+}
+
+// Adds to the spellings from `start` those for meanings that have numbers. A walk needs them in
+// order of their ends.
+fn Phrase.with_numbered(
+  self,
+  take spellings: List<Spelling>,
+  dictionary: Dictionary,
+  start: Size,
+  meanings: Meanings,
+) -> List<Spelling> {
+  proved require @has_words_of(dictionary) and @are_from(spellings, dictionary, start)
+  claim @are_from(result, dictionary, start)
+
+  lexicon = dictionary.wording.lexicon
+  for kind in KeyKind.all {
+    for step in @numbered_steps(dictionary, start, kind) {
+      key = lexicon.keys.first_value(step.prefix) else continue
+      for word in lexicon.spellings_of(Word(key), meanings) {
+        spellings.push_unique(Spelling { word, end: step.end })
+      }
+    }
+  }
+
+  spellings.sort_by(spelling => spelling.end)
+  spellings
+}
+
+// Returns where each run from `start` leads among the keys of such meanings.
+fn Phrase.numbered_steps(self, dictionary: Dictionary, start: Size, kind: KeyKind) -> List<Step> {
+  proved require @has_words_of(dictionary)
+  claim @are_steps(result, dictionary.wording.lexicon.keys, start)
+
+  lexicon = dictionary.wording.lexicon
+  var done = List<Step>()
+  var waiting = List<Step>()
+  var prefixes: List<Prefix> = [numbered.root_in(lexicon)]
+  for at in start..@size() {
+    invariant @are_steps(done, lexicon.keys, start) and @are_steps(waiting, lexicon.keys, start)
+    invariant every prefix in prefixes { lexicon.keys.has(prefix) }
+
+    if prefixes.is_empty() and waiting.is_empty() { break }
+    (word, next) = (@heard[at], @heard.get(at + 1))
+    for from in prefixes {
+      invariant @are_steps(waiting, lexicon.keys, start)
+
+      moves = numbered.moves_from(lexicon, from, kind, word, @text(dictionary, word), next)
+      waiting.append(moves.map(move => Step { end: at + move.count, prefix: move.prefix }))
+    }
+
+    prefixes.clear()
+    for step in replace(edit waiting, []) {
+      invariant @are_steps(done, lexicon.keys, start) and @are_steps(waiting, lexicon.keys, start)
+      invariant every prefix in prefixes { lexicon.keys.has(prefix) }
+
+      if step.end > at + 1 {
+        waiting.push(step)
+      } else if not prefixes.has(step.prefix) {
+        prefixes.push(step.prefix)
+        done.push(step)
+      }
+    }
+  }
+
+  done
 }
 
 // Whether each step ends after `start`, and has one of the trie's prefixes.
+spec fn Phrase.are_steps(self, steps: [Step], trie: Trie, start: Int) -> Bool {
+  every step in steps { start < step.end <= @size() and trie.has(step.prefix) }
+}
+
 pub spec fn Phrase.has_steps(self, trie: Trie, start: Int) -> Bool {
-  every step in @steps { start < step.end <= @size() and trie.has(step.prefix) }
+  @are_steps(@steps, trie, start)
 }
 
 // Sets the steps to the end of each run of heard words from `start`, with each prefix in a trie

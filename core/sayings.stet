@@ -6,6 +6,8 @@
 import ./confusions { say }
 import ./dictionary { Dictionary }
 import ./lexicon { Lexicon, Word, are_below }
+import ./numbered
+import ./numerals { is_digits }
 import ./phrase { Phrase }
 import ./project { Id }
 import ./texts { Texts }
@@ -53,7 +55,10 @@ fn listed_in(lexicon: Lexicon) -> Trie {
   var words = Texts(), keys = List<u64>()
   for key in 0..lexicon.names.size() {
     if lexicon.sound_of(Word(key)) != key { continue }
-    for word in lexicon.spellings_of(Word(key), :first_meaning) {
+    firsts = lexicon.spellings_of(Word(key), :first_meaning)
+    for word in lexicon.spellings_of(Word(key), :any_meaning) {
+      // Inside a meaning, a number can be said by name even if the list reads it another way.
+      if not (firsts.has(word) or is_digits(lexicon.names.at(word))) { continue }
       words.push(lexicon.names.at(word))
       keys.push(u64(key))
     }
@@ -98,14 +103,36 @@ fn Sayings.heard_as(self, letters: [u8], wording: Wording) -> List<Id> {
   proved require @are_for(wording)
   claim every id in result { id < wording.size() }
 
+  var ids = List<Id>()
+  for prefix in @follow_letters([@said.root], letters, wording.lexicon, is_meaning: false) {
+    for id in @said.values_of(prefix) { ids.push(Id(id)) }
+  }
+
+  ids
+}
+
+// Adds each way to say some letters to each prefix. They're an identifier's, or those of a meaning
+// that has numbers, which has no other such meaning inside it.
+fn Sayings.follow_letters(
+  self,
+  from: [Prefix],
+  letters: [u8],
+  lexicon: Lexicon,
+  is_meaning: Bool,
+) -> List<Prefix> {
+  proved require are_in(from, @said)
+    and every key in @listed.values() { key < lexicon.names.size() }
+  decreases Int(not is_meaning)
+  claim are_in(result, @said)
+
   // For each number of letters, what could have been said for them.
   var reached = List.filled(letters.size + 1, List<Prefix>())
-  reached[0].push(@said.root)
+  reached[0].extend(from)
   for start in 0..letters.size {
     prefixes = distinct(replace(edit reached[start], []))
     if prefixes.is_empty() { continue }
 
-    reached[start + 1].append(follow_all(@said, prefixes, letters[start..start + 1]))
+    reached[start + 1].append(@said.follow_all(prefixes, letters[start..start + 1]))
     var word = @listed.root
     for end in start + 1..letters.size + 1 {
       word = @listed.follow(word, letters[end - 1..end])
@@ -113,17 +140,17 @@ fn Sayings.heard_as(self, letters: [u8], wording: Wording) -> List<Id> {
       for key in @listed.values_of(word) {
         invariant reached.size == letters.size + 1 and every each in reached { are_in(each, @said) }
 
-        reached[end].append(follow_key(@said, prefixes, wording.lexicon, Word(key)))
+        if numbered.letters_in(lexicon.names.at(Size(key))) is some(meaning) {
+          if is_meaning { continue }
+          reached[end].append(@follow_letters(prefixes, meaning, lexicon, is_meaning: true))
+        } else {
+          reached[end].append(follow_key(@said, prefixes, lexicon, Word(key)))
+        }
       }
     }
   }
 
-  var ids = List<Id>()
-  for prefix in distinct(reached[letters.size]) {
-    for id in @said.values_of(prefix) { ids.push(Id(id)) }
-  }
-
-  ids
+  distinct(reached[letters.size])
 }
 
 // Adds each way to say a sound key to each prefix.
@@ -133,10 +160,10 @@ fn follow_key(trie: Trie, prefixes: [Prefix], lexicon: Lexicon, key: Word) -> Li
 
   var reached = prefixes.list()
   for sound in lexicon.names.at(key).split(' ') {
-    var further = follow_all(trie, reached, sound)
+    var further = trie.follow_all(reached, sound)
     if lexicon.names.find(sound) is some(word) {
       for alike in lexicon.spellings_of(Word(word), :first_meaning) {
-        further.append(follow_all(trie, reached, lexicon.names.at(alike)))
+        further.append(trie.follow_all(reached, lexicon.names.at(alike)))
       }
     }
 
@@ -144,13 +171,6 @@ fn follow_key(trie: Trie, prefixes: [Prefix], lexicon: Lexicon, key: Word) -> Li
   }
 
   reached
-}
-
-fn follow_all(trie: Trie, prefixes: [Prefix], text: [u8]) -> List<Prefix> {
-  proved require are_in(prefixes, trie)
-  claim are_in(result, trie)
-
-  prefixes.map(prefix => trie.follow(prefix, text)).filter(prefix => prefix != dead_end)
 }
 
 spec fn are_in(prefixes: [Prefix], trie: Trie) -> Bool {

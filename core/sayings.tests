@@ -11,6 +11,9 @@ fn wording_of(identifier: Str) -> Wording {
     ("db", "data base"),
     ("eof", "end of file"),
     ("fn", "file name"),
+    ("b64", "base64"),
+    ("u128", "unsigned 128"),
+    ("28", "february"),
   ]
 
   sound_alikes: List<List<Text>> = [
@@ -18,6 +21,7 @@ fn wording_of(identifier: Str) -> Wording {
     ["base", "bass"],
     ["a lot", "allot"],
     ["str", "stir"],
+    ["eight", "ate"],
   ]
   Wording(texts, Lexicon(abbreviations, sound_alikes))
 }
@@ -40,6 +44,8 @@ test "two names that are confused are found from either side" {
     ("x_4_right", "xfourwrite"),
     ("result_x", "resx"),
     ("str_x", "stirx"),
+    ("bass_six_four_x", "b64x"),
+    ("unsigned_one_twenty_ate", "u128"),
   )
 
   expect finds(a, b) and finds(b, a)

@@ -125,6 +125,14 @@ internal simd fn Trie.follow(self, prefix: Prefix, text: [u8]) -> Prefix {
   reached
 }
 
+// Adds a text to each of some prefixes, and leaves out the dead ends.
+internal fn Trie.follow_all(self, prefixes: [Prefix], text: [u8]) -> List<Prefix> {
+  proved require every prefix in prefixes { @has(prefix) }
+  claim every prefix in result { @has(prefix) }
+
+  prefixes.map(prefix => @follow(prefix, text)).filter(prefix => prefix != dead_end)
+}
+
 // Whether some key is longer than the prefix.
 internal inline fn Trie.goes_on(self, prefix: Prefix) -> Bool {
   proved require @has(prefix)

@@ -5,7 +5,7 @@ import speakable { Change, Cursor, Lexicon, Project, UnknownFile, Vocabulary }
 import ./plain_scanner
 import ./plain_vocabulary { PlainVocabulary }
 import ./samples
-import ./same_answers { any_text, odd_pieces, pieces }
+import ./same_answers { any_text, number_pieces, odd_pieces, pieces }
 
 type Editor {
   abbreviations: List<(Text, Text)>,
@@ -157,6 +157,12 @@ test "changes give a fresh start's answers" (seed: Int) {
 test "changes give a fresh start's answers with generated lists" (seed: Int) {
   var rng = random.new(seed)
   words = List.filled_by(2 + rng.below(5), _ => pieces[rng.below(pieces.size)])
+  expect_follows_changes_with_any_lists(edit rng, words)
+}
+
+test "changes give a fresh start's answers with lists that are full of numbers" (seed: Int) {
+  var rng = random.new(seed)
+  words = List.filled_by(2 + rng.below(5), _ => number_pieces[rng.below(number_pieces.size)])
   expect_follows_changes_with_any_lists(edit rng, words)
 }
 

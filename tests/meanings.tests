@@ -101,3 +101,22 @@ test "a meaning is heard however its numbers are listed and said, and with no ot
     }
   }
 }
+
+fn says(meaning: Str, phrase: Str) -> Bool {
+  built("zq", Lexicon([("zq", meaning), ("100", "hundred")])).hear(phrase) == :one("zq")
+}
+
+test says {
+  "mode 2 4", "mode twenty four"             => true
+  "mode two four", "mode 24"                 => true
+  "mode 40 4 16", "mode forty four one six"  => true
+  "mode 40 4", "mode 44"                     => false
+  "base sixtyfour", "base six four"          => true
+  "database 64", "data base sixty four"      => true
+  "per 100", "per hundred"                   => false
+  "1".repeat(300), "eleven one ".repeat(100) => true
+}
+
+test "a name sounds like an abbreviation whose meaning it says in other numbers" {
+  expect heard("b64_encode base_six_four_encode", "b 64") == ["b64_encode", "base_six_four_encode"]
+}

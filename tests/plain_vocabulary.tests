@@ -12,11 +12,15 @@ pub type PlainVocabulary {
   spellings: Map<Text, Words> = Map(),
   // The same, with only the first meaning of each abbreviation.
   first_spellings: Map<Text, Words> = Map(),
+  numbered: List<Numbered> = [],
   // The file and offset of each use of each identifier.
   uses: Map<Text, List<(Int, Int)>> = Map(),
   words: List<Words> = [],
   groups: List<Int> = [],
 }
+
+// A meaning that has numbers, with those in digits.
+data Numbered { word: Text, meaning: Words, is_first: Bool }
 
 const names = """
   zero one two three four five six seven eight nine ten eleven twelve thirteen fourteen fifteen
@@ -53,11 +57,16 @@ pub fn PlainVocabulary.new(
 
   for word, sound in copy plain.sounds { plain.spellings.get_or_insert(sound, []).push(word) }
   plain.first_spellings = plain.spellings
-  for (short, long) in copy plain.abbreviations {
-    word = short.join("")
+  for i, (short, long) in copy plain.abbreviations {
+    (word, meaning) = (short.join(""), in_digits(long))
+    is_first = plain.reading(word) == long
+    if i < abbreviations.size and meaning.any(each => is_number(each)) {
+      plain.numbered.push(Numbered { word, meaning, is_first })
+    }
+
     for key in plain.keys(long) {
       plain.spellings.get_or_insert(key, []).push(word)
-      if plain.reading(word) == long { plain.first_spellings.get_or_insert(key, []).push(word) }
+      if is_first { plain.first_spellings.get_or_insert(key, []).push(word) }
     }
   }
 
@@ -124,7 +133,7 @@ fn PlainVocabulary.find_groups(self) -> List<Int> {
     for key in @keys(words) + @keys(@spoken(words)) { alike.push(owners.get_or_insert(key, id)) }
     as_written = words.flat_map(word => if is_number(word) { @spoken([word]) } else { [word] })
     for way in [as_written, @spoken(words)] {
-      writings = @writings(way, @first_spellings)
+      writings = @writings(way, is_first_only: true)
       for other, written in @words {
         if says_all(writings, written) { alike.push(other) }
       }
@@ -147,7 +156,8 @@ data Writing { word: Text, end: Int, is_as_heard: Bool }
 // For each heard word, the writings of the runs from there.
 type Writings = List<List<Writing>>
 
-fn PlainVocabulary.writings(self, heard: [Text], spellings: Map<Text, Words>) -> Writings {
+fn PlainVocabulary.writings(self, heard: [Text], is_first_only: Bool) -> Writings {
+  spellings = if is_first_only { @first_spellings } else { @spellings }
   List.filled_by(heard.size, start => {
     var found: List<Writing> = [Writing { word: heard[start], end: start + 1, is_as_heard: true }]
     for end in start + 1..=heard.size {
@@ -158,8 +168,88 @@ fn PlainVocabulary.writings(self, heard: [Text], spellings: Map<Text, Words>) ->
       }
     }
 
+    for Numbered { word, meaning, is_first } in @numbered {
+      if is_first_only and not is_first { continue }
+      for is_by_sounds in [false, true] {
+        for end in @ends_of_meaning(heard, start, meaning, is_by_sounds) {
+          found.push_unique(Writing { word, end, is_as_heard: word == heard[start] })
+        }
+      }
+    }
+
     found
   })
+}
+
+fn in_digits(words: [Text]) -> Words {
+  if words.is_empty() { return [] }
+  for n in reverse 0..100 {
+    for name in [number_name(n), [number_name(n).join("")]] {
+      if words.starts_with(name) { return ["{n}"].list() + in_digits(words[name.size..]) }
+    }
+  }
+
+  [words[0]].list() + in_digits(words[1..])
+}
+
+// Returns the numbers that a word is or sounds like.
+fn PlainVocabulary.numbers_like(self, word: Str) -> Words {
+  var alike: Words = [word]
+  if @spellings.get(@sound(word)) is some(others) {
+    for other in others { alike.push_unique(other) }
+  }
+
+  alike.filter(other => is_number(other) and @sound(other) == @sound(word))
+}
+
+// Returns what's left of some words, if their letters begin with `text`.
+fn after(words: [Text], text: [u8]) -> Words? {
+  if text.is_empty() { return words.list() }
+  first = try words.first()
+  if text.starts_with(first) { return after(words[1..], text[first.size..]) }
+  [copy (try first.bytes.strip_prefix(text)).utf8_lossy()].list() + words[1..]
+}
+
+// Returns the end of each run of heard words from `at` that says a meaning.
+fn PlainVocabulary.ends_of_meaning(
+  self,
+  heard: [Text],
+  at: Int,
+  meaning: [Text],
+  is_by_sounds: Bool,
+) -> List<Int> {
+  if meaning.is_empty() { return [at] }
+  if at == heard.size { return [] }
+
+  // Each has where the run has got to, and what's left of the meaning.
+  var ways = List<(Int, Words?)>()
+  if not is_by_sounds {
+    ways.push((at + 1, after(meaning, heard[at])))
+  } else if not is_number(meaning[0]) and @sound(meaning[0]) == @sound(heard[at]) {
+    ways.push((at + 1, meaning[1..].list()))
+  }
+
+  next_units = heard[at + 1..].first_items(1)
+    .flat_map(next => @numbers_like(next))
+    .filter(number => units.has(number))
+  for number in @numbers_like(heard[at]) {
+    rest = after(meaning, number)
+    if tens.has(number) and not next_units.is_empty() {
+      for unit in next_units { ways.push((at + 2, after(meaning, number[..1] + unit))) }
+      if number != heard[at] and rest is some(left) and left != meaning.last_items(left.size) {
+        continue
+      }
+    }
+
+    ways.push((at + 1, rest))
+  }
+
+  var ends = List<Int>()
+  for (next, rest) in ways {
+    ends.append(@ends_of_meaning(heard, next, rest else continue, is_by_sounds))
+  }
+
+  ends
 }
 
 const tens: List<Text> = List.filled_by(8, n => "{n + 2}0")
@@ -213,7 +303,7 @@ fn PlainVocabulary.with_sound_alikes(self, found: [Int]) -> List<Int> {
 }
 
 fn PlainVocabulary.matches(self, phrase: Str, preferred_file: Size? = none) -> List<Int> {
-  writings = @writings(plain_scanner.words(phrase), @spellings)
+  writings = @writings(plain_scanner.words(phrase), is_first_only: false)
   ids = List.filled_by(@words.size, id => id)
   in_full = ids.filter(id => says_all(writings, @words[id]))
   if not in_full.is_empty() { return @with_sound_alikes(in_full) }

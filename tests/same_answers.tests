@@ -115,9 +115,7 @@ pub fn any_text(edit rng: Rng, words: [Str], most: Int, joints: [Str]) -> Text {
   text
 }
 
-test "generated projects and lists get the plain vocabulary's answers" (seed: Int) {
-  var rng = random.new(seed)
-  words = List.filled_by(2 + rng.below(8), _ => pieces[rng.below(pieces.size)])
+fn expect_same_with_any_lists(edit rng: Rng, words: [Str]) {
   names = List.filled_by(1 + rng.below(15), _ => "_" + any_text(edit rng, words, 5, ["_", "_", ""]))
   files = List.filled_by(3, _ => any_text(edit rng, names.map(name => name[..]), 12, [" ", " + "]))
   abbreviations = List.filled_by(rng.below(5), _ => {
@@ -133,6 +131,21 @@ test "generated projects and lists get the plain vocabulary's answers" (seed: In
   for _ in 0..20 {
     pair.expect_hears_same(any_text(edit rng, words, 4, [" ", " ", ""]), edit rng)
   }
+}
+
+test "generated projects and lists get the plain vocabulary's answers" (seed: Int) {
+  var rng = random.new(seed)
+  words = List.filled_by(2 + rng.below(8), _ => pieces[rng.below(pieces.size)])
+  expect_same_with_any_lists(edit rng, words)
+}
+
+// These can say the same digits in many ways.
+pub const number_pieces: [Str] = ["x", "to", "2", "two", "0", "zero", "20", "twenty", "22", "202"]
+
+test "names and lists that are full of numbers get the plain vocabulary's answers" (seed: Int) {
+  var rng = random.new(seed)
+  words = List.filled_by(2 + rng.below(5), _ => number_pieces[rng.below(number_pieces.size)])
+  expect_same_with_any_lists(edit rng, words)
 }
 
 // Letters that fold, compose or split in odd ways, and characters that can't be in a word.
