@@ -1,0 +1,32 @@
+// Counts the steps that encoded data takes, to see that they grow in proportion to its size. Unlike
+// a time, the count is the same on every run, and it covers all of the code.
+
+import random
+import runtime
+import ./samples { vocabulary_of }
+
+const base62 = "ABCDEFGHIJKLMNOPQRSTUVWXYZabcdefghijklmnopqrstuvwxyz0123456789"
+
+fn any_data(alphabet: Str, size: Size) -> Text {
+  var rng = random.new(size)
+  "x" + List.filled_by(size, _ => alphabet[rng.below(alphabet.size)]).utf8_lossy()
+}
+
+fn steps_so_far() -> Int {
+  runtime.read(:test_steps) else panic("a test counts its steps")
+}
+
+fn steps_to_build(source: Str) -> Int {
+  start = steps_so_far()
+  _ = vocabulary_of([source])
+  steps_so_far() - start
+}
+
+// The second and third are one long identifier. The last has so few letters that it repeats its
+// words as much as megabytes of base64 do.
+test "the work of building grows in proportion to encoded data" {
+  alphabet: Text =
+    each("{base62}+/", "{base62}", "0123456789abcdef", "abcdefABCDEF01abcdefABCDEF23 ")
+  (small, large) = (any_data(alphabet, 100_000), any_data(alphabet, 800_000))
+  expect steps_to_build(large) <= 10 * steps_to_build(small)
+}
