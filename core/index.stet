@@ -34,20 +34,45 @@ pub type Index {
 pub fn Index.new(take wording: Wording) -> Index {
   claim identical(result.dictionary.wording, wording)
 
-  (tries, (owners, alike)) = parallel.both_complete(
-    () => Tries(wording),
+  ((tries, owner_counts), (owners, alike)) = parallel.both_complete(
+    () => parallel.both_complete(() => Tries(wording), () => owner_counts_in(wording)),
     () => parallel.both_complete(() => Owners(wording), () => sounds.alike(wording)),
   )
 
   dictionary = Dictionary(wording, tries)
-  owner_counts = parallel.filled_by(dictionary.forms.size, word => {
-    parts.owner_count(dictionary, owners, Word(word), dictionary.forms[word].in_terms)
-  })
-
   var sets = alike
   join_confused(edit sets, dictionary)
   groups = Groups(sets, dictionary.wording.size())
   Index { dictionary, owners, owner_counts, groups }
+}
+
+// Counts the identifiers that have each word, or two neighbors that are written the same. It reads
+// each identifier once, since encoded data has too many words to search for each.
+fn owner_counts_in(wording: Wording) -> List<u32> {
+  claim result.size == wording.names.size()
+
+  var tallies = List.filled(wording.names.size(), Tally {}), joined = ""
+  for id in 0..wording.size() {
+    words = wording.words_in(id)
+    for word in words { tallies[word].add(id) }
+    for i in 1..words.size {
+      joined.clear()
+      joined.add(wording.names.at(words[i - 1]))
+      joined.add(wording.names.at(words[i]))
+      if wording.names.find(joined) is some(word) { tallies[word].add(id) }
+    }
+  }
+
+  tallies.map(tally => tally.count)
+}
+
+// Counts identifiers that come in order, once each. None from `next` on has come yet.
+data Tally { count: u32 = 0, next: u32 = 0 } where count <= next
+
+inline fn Tally.add(edit self, id: Id) {
+  require id < 1 << 31
+
+  if id >= @next { self = Tally { count: @count + 1, next: u32(id + 1) } }
 }
 
 // The number of identifiers.
@@ -203,5 +228,5 @@ pub fn Index.owner_count(self, text: Str) -> u32 {
   if @dictionary.find(text) is some(word) { return @owner_counts[word] }
 
   terms = @dictionary.tries.terms
-  parts.owner_count(@dictionary, @owners, none, terms.follow(terms.root, text))
+  parts.pair_owner_count(@dictionary, @owners, terms.follow(terms.root, text))
 }

@@ -34,7 +34,8 @@ pub type Search {
   places: List<Place> = [],
   tests: List<Test> = [],
   candidates: List<Id> = [],
-  // Roughly how much work it has done, counted in blocks of owners and hits tried on candidates.
+  // Roughly how much work it has done, counted in blocks of owners or words, and hits tried on
+  // candidates.
   pub readonly effort: Int = 0,
 }
 
@@ -90,16 +91,9 @@ internal inline fn Search.run(
   }
 }
 
-// Counts the identifiers that have a text as a word, or as two neighbors. `word` is its number if
-// it has one, and `in_terms` is where it leads.
-internal simd fn owner_count(
-  dictionary: Dictionary,
-  owners: Owners,
-  word: Word?,
-  in_terms: Prefix,
-) -> u32 {
+// Counts the identifiers that have a text as two neighbors. `in_terms` is where it leads.
+internal simd fn pair_owner_count(dictionary: Dictionary, owners: Owners, in_terms: Prefix) -> u32 {
   proved require owners.are_for(dictionary.wording) and dictionary.tries.terms.has(in_terms)
-  proved require if word is some(own) { own < dictionary.forms.size }
 
   var search = Search {}
   dictionary.each_term(in_terms, term => {
@@ -108,23 +102,22 @@ internal simd fn owner_count(
     if term.second is not none { search.hits.push(Hit { term, start: 0, end: 1 }) }
   })
 
-  count = u32.of(if word is some(own) { owners.count(own) } else { 0 }) else too_large()
-  if search.hits.is_empty() { return count }
+  if search.hits.is_empty() { return 0 }
 
-  var others = List<Id>()
+  var ids = List<Id>()
   search.places.grow_to(2, Place {})
   for hit in copy search.hits {
     invariant search.has_hits(dictionary.wording) and search.places.size == 2
 
     _ = search.try_owners(dictionary.wording, owners, hit, wants_all: true, id => {
-      if not dictionary.wording.words_in(id).any(each => each == word) { others.push(id) }
+      ids.push(id)
       true
     })
   }
 
-  others.sort()
-  others.dedup()
-  u32.of(Int(count) + others.size) else too_large()
+  ids.sort()
+  ids.dedup()
+  u32.of(ids.size) else too_large()
 }
 
 // Finds the hits that are part of some chain through the whole phrase, and says if there are any.
@@ -415,7 +408,7 @@ inline fn Search.has_chain(edit self, wording: Wording, id: Id) -> Bool {
   proved require @has_hits(wording) and id < wording.size()
 
   words = wording.words_in(id)
-  if words.size > window_size { return @has_long_chain(words) }
+  if words.size > window_size { return @has_long_chain(wording, id) }
 
   // All of the words are compared at once, so nothing branches on them.
   window = wording.window_at(id)
@@ -437,24 +430,23 @@ inline fn Search.has_chain(edit self, wording: Wording, id: Id) -> Bool {
   places[places.size - 1].free != 0
 }
 
-fn Search.has_long_chain(edit self, words: [Word]) -> Bool {
+simd fn Search.has_long_chain(edit self, wording: Wording, id: Id) -> Bool {
+  proved require id < wording.size()
   proved require @places.size > 0 and every hit in @hits { hit.start < hit.end < @places.size }
 
-  unreached = words.size + 1
+  unreached = wording.words_in(id).size + 1
   for edit place in @places { place.used = unreached }
   @places[0].used = 0
   var furthest: Size = 0
   for hit in @hits {
     if hit.start > furthest { return false }
-    for i in @places[hit.start].used..words.size {
-      if words[i] != hit.term.first { continue }
-      if hit.term.second is some(second) and words.get(i + 1) != second { continue }
+    from = @places[hit.start].used
+    used = wording.end_of(hit.term.first, hit.term.second, id, from) else unreached
+    @effort = @effort.saturating_add((used - from).ceil_div(window_size))
+    if used == unreached { continue }
 
-      used = if hit.term.second is none { i + 1 } else { i + 2 }
-      @places[hit.end].used = min(@places[hit.end].used, used)
-      furthest = max(furthest, hit.end)
-      break
-    }
+    @places[hit.end].used = min(@places[hit.end].used, used)
+    furthest = max(furthest, hit.end)
   }
 
   @places[@places.size - 1].used != unreached

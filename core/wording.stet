@@ -1,5 +1,6 @@
 // Cuts each of a project's identifiers into numbered words, and says them.
 
+import masks
 import parallel
 import ./lexicon { Lexicon, Word, are_below }
 import ./limits { total_size }
@@ -185,6 +186,24 @@ pub inline fn Wording.window_at(self, id: Id) -> [Word] {
   claim result.size == window_size
 
   @words[@firsts.at(id)..@firsts.at(id) + window_size]
+}
+
+// Returns where a word, or two neighbors, first end among an identifier's words from `from` on.
+pub inline fn Wording.end_of(self, first: Word, second: Word?, id: Id, from: Size) -> Size? {
+  require id < @size()
+
+  (start, end) = (@firsts.at(id), @firsts.at(id + 1))
+  for at in start + from..end by window_size {
+    window = @words[at..at + window_size + 1]
+    var found = masks.bitmask_x16(k => window[k] == first)
+    if second is some(next) { found &= masks.bitmask_x16(k => window[k + 1] == next) }
+    if found == 0 { continue }
+
+    after = at + found.trailing_zeros() + 1 + Int(second is not none)
+    return if after <= end { after - start } else { none }
+  }
+
+  none
 }
 
 pub inline fn Wording.ease_of(self, word: Word) -> Ease {

@@ -32,6 +32,4 @@ pub fn check_building(megabytes: Size, limit: Duration) {
   check_time(start, limit, "building from {megabytes} MB of base64")
 }
 
-fn main() {
-  check_building(16, 10s)
-}
+fn main() { check_building(16, 10s) }

@@ -27,6 +27,8 @@ fn steps_to_build(source: Str) -> Int {
 test "the work of building grows in proportion to encoded data" {
   alphabet: Text =
     each("{base62}+/", "{base62}", "0123456789abcdef", "abcdefABCDEF01abcdefABCDEF23 ")
-  (small, large) = (any_data(alphabet, 100_000), any_data(alphabet, 800_000))
-  expect steps_to_build(large) <= 10 * steps_to_build(small)
+
+  // The smaller has just enough names for all of preparing.stet's workers to have some.
+  (small, large) = (any_data(alphabet, 350_000), any_data(alphabet, 1_400_000))
+  expect steps_to_build(large) <= 5 * steps_to_build(small)
 }
