@@ -18,6 +18,7 @@ They hold for a new vocabulary, and after every change to one, whether or not I 
 10. Preferring my file never brings in a name that I wouldn't be offered without it, and never drops
     one that my file uses. Unless I ask for it, it has no effect.
 11. A phrase finds an abbreviation however I say the numbers in its meaning.
+12. No suggestion brings together two numbers that are apart in its identifier.
 
 ## Other rules
 - Preferring my file narrows a phrase that only says parts of names to those of them that the
@@ -68,4 +69,7 @@ They hold for a new vocabulary, and after every change to one, whether or not I 
 - A suggestion keeps the identifier's rarest easy word. It drops numbers first, then spelled-out
   words, and then common ones. It's short, but not always the shortest.
 - An identifier of more than 32 words is said in full, unless its best 32 pick it out. A number of
-  more than 32 digits is only said if the whole identifier is.
+  more than 32 digits is only said if the whole identifier is. It's also said in full if leaving out
+  those words or that number is what would bring two numbers together.
+- For rule 12, a number is what's said as digits or as a name up to 99. "Hundred" isn't one, and nor
+  is "to", even if it's listed with "two".

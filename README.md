@@ -80,6 +80,18 @@ start, add them to a `Project`, which is much quicker than adding each to a voca
 
 NOTES.md has the finer rules.
 
+## Numbers in a suggestion
+A recognizer may write two numbers as one, so a suggestion never puts two side by side by leaving
+out the words between them. `matrix2x4` can be "matrix two x four", but not "matrix two four". A
+number counts in digits or by name, in the identifier or in an abbreviation's meaning.
+
+**Numbers that are side by side in the identifier are still said so, and if your recognizer joins
+them, you may get nothing or another name.** "Mode 24" does find `mode_2_4`. But a joined number
+isn't found if:
+- one of its parts is written by name or is in a meaning, as in `mode_two_four`
+- joining loses a digit, as when "twenty four" for `mode_20_4` arrives as "24"
+- it has three or more parts and the phrase leaves words out, as in "mode 124" for `set_mode_1_2_4`
+
 ## Preferring the cursor's file
 Pass `prefer_file: true` to `hear`, and a phrase that only says parts of names matches just those
 that the cursor's file uses, anywhere in its current text. So "parse" gives `parse_header` straight

@@ -31,6 +31,8 @@ pub fn is_digits(word: [u8]) -> Bool { word.all(byte => byte.is_digit()) }
 const named: Map<Text, Text> =
   Map.of_pairs(List.filled_by(100, n => (number_name(n).replace(" ", ""), "{n}")))
 
+pub fn is_number(word: Str) -> Bool { is_digits(word) or named.has(word) }
+
 // Writes the numbers among some words in digits.
 pub fn in_digits(words: [Text]) -> List<Text> {
   var written = List<Text>(), at = 0

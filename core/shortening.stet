@@ -39,9 +39,8 @@ pub fn Index.shorten(self, id: Id, edit trial: Trial) -> Text {
   trial.draft.shorten(wording, id, counts, spoken => @picks_out(id, spoken, edit trial.memory))
 }
 
-// Drops one word after another, worst first, if the rest still pick out the identifier's group.
-// The best word always stays, so that parse_v2 isn't called just "two". `owner_counts` has an item
-// for each word.
+// Returns a short phrase that doesn't bring two numbers together, since a recognizer may write
+// those as one. `owner_counts` has an item for each word.
 internal inline fn Draft.shorten(
   edit self,
   wording: Wording,
@@ -51,20 +50,68 @@ internal inline fn Draft.shorten(
 ) -> Text {
   proved require id < wording.size() and owner_counts.size == wording.written(id).size
 
-  @keep_best(wording, id, owner_counts)
-  @speak_kept(wording, id)
-  if @ranked.is_empty() or (@ranked.size < @is_kept.size and not picks_out(@spoken)) {
-    @is_kept.fill(true)
-  } else {
-    for rank in reverse 1..@ranked.size {
-      @set_kept(rank, false)
-      @speak_kept(wording, id)
-      if not picks_out(@spoken) { @set_kept(rank, true) }
-    }
+  // Numbers may meet on the way to a shorter phrase that has only one, so the first try lets them.
+  @drop_words(wording, id, owner_counts, keeps_apart: false, picks_out)
+  if @joins_numbers(wording, id) {
+    @drop_words(wording, id, owner_counts, keeps_apart: true, picks_out)
   }
 
   @speak_kept(wording, id)
   wording.phrase(@spoken)
+}
+
+// Drops one word after another, worst first, if the rest still pick out the identifier's group.
+// The best word always stays, so that parse_v2 isn't called just "two".
+inline fn Draft.drop_words(
+  edit self,
+  wording: Wording,
+  id: Id,
+  owner_counts: [u32],
+  keeps_apart: Bool,
+  picks_out: fn([Word]) -> Bool,
+) {
+  proved require id < wording.size() and owner_counts.size == wording.written(id).size
+
+  @keep_best(wording, id, owner_counts)
+  @speak_kept(wording, id)
+  if @ranked.is_empty()
+      or (keeps_apart and @joins_numbers(wording, id))
+      or (@ranked.size < @is_kept.size and not picks_out(@spoken)) {
+    @is_kept.fill(true)
+    return
+  }
+
+  for rank in reverse 1..@ranked.size {
+    @set_kept(rank, false)
+    @speak_kept(wording, id)
+    if (keeps_apart and @joins_numbers(wording, id)) or not picks_out(@spoken) {
+      @set_kept(rank, true)
+    }
+  }
+}
+
+// Whether the kept words have two numbers side by side that the identifier doesn't.
+fn Draft.joins_numbers(self, wording: Wording, id: Id) -> Bool {
+  proved require id < wording.size() and @is_kept.size == wording.written(id).size
+
+  var rest = wording.words_in(id), kept = List<Word>()
+  for i, word in rest {
+    if @is_kept[i] { kept.push(word) }
+  }
+
+  // They're cut wherever two numbers don't meet, and the identifier has to have each run in turn.
+  var first = 0
+  for end in 1..kept.size + 1 {
+    if end < kept.size and wording.do_numbers_meet(kept[end - 1], kept[end]) { continue }
+    while not rest.starts_with(kept[first..end]) {
+      if rest.is_empty() { return true }
+      rest = rest[1..]
+    }
+
+    (rest, first) = (rest[end - first..], end)
+  }
+
+  false
 }
 
 // Ranks an identifier's words, and keeps those that a phrase may be shortened from.

@@ -5,6 +5,7 @@ import parallel
 import ./lexicon { Lexicon, Word, are_below }
 import ./limits { total_size }
 import ./names { Names }
+import ./numerals { is_number }
 import ./packed { Packed }
 import ./project { Id }
 import ./scanner { Scan }
@@ -237,6 +238,15 @@ pub inline fn Wording.speak(self, word: Word, edit spoken: List<Word>) {
   } else {
     spoken.push(word)
   }
+}
+
+// Whether what's said for one word ends with a number, and what's said for the next begins with
+// one.
+pub fn Wording.do_numbers_meet(self, word: Word, next: Word) -> Bool {
+  require word < @names.size() and next < @names.size()
+
+  is_number(@names.at(@lexicon.reading_of(word).last() else word))
+    and is_number(@names.at(@lexicon.reading_of(next).first() else next))
 }
 
 // Returns some words run together.

@@ -360,26 +360,50 @@ fn PlainVocabulary.phrase(self, id: Int, kept: [Int]) -> Text {
   @spoken(kept.sorted().map(i => copy @words[id][i])).join(" ")
 }
 
-fn PlainVocabulary.picks_out(self, id: Int, kept: [Int]) -> Bool {
+// Whether some words are among an identifier's in order, with none left out between two numbers.
+fn PlainVocabulary.keeps_numbers_apart(self, id: Int, kept: [Int]) -> Bool {
+  words = @words[id][..]
+  var ends: List<Int> = [0], is_after_number = false
+  for i in kept.sorted() {
+    said = in_digits(@spoken([words[i]]))
+    must_go_on = is_after_number and is_number(said[0])
+    ends = List
+      .filled_by(words.size, at => at)
+      .filter(
+        at => words[at] == words[i] and ends.any(end => end == at or (end < at and not must_go_on))
+      )
+      .map(at => at + 1)
+    is_after_number = is_number(said[said.size - 1])
+  }
+
+  not ends.is_empty()
+}
+
+fn PlainVocabulary.will_do(self, id: Int, kept: [Int], minds_numbers: Bool) -> Bool {
+  if minds_numbers and not @keeps_numbers_apart(id, kept) { return false }
   found = @matches(@phrase(id, kept))
   found.has(id) and found.all(other => @groups[other] == @groups[id])
 }
 
-pub fn PlainVocabulary.suggest(self, identifier: Str) -> Suggestion? {
-  id = try @uses.position(identifier)
+fn PlainVocabulary.words_to_keep(self, id: Int, minds_numbers: Bool) -> List<Int> {
   (words, all) = (@words[id][..], List.filled_by(@words[id].size, i => i))
   ranked = all
     .filter(i => words[i].size <= 32 or not is_number(words[i]))
     .sorted_by(i => @difficulty(words[i]))
   var kept = ranked.first_items(32).list()
-  if kept.size < all.size and not @picks_out(id, kept) {
-    kept = all
-  } else {
-    for dropped in reverse ranked[1..kept.size] {
-      fewer = kept.filter(i => i != dropped)
-      if @picks_out(id, fewer) { kept = fewer }
-    }
+  if kept.size < all.size and not @will_do(id, kept, minds_numbers) { return all }
+  for dropped in reverse ranked[1..kept.size] {
+    fewer = kept.filter(i => i != dropped)
+    if @will_do(id, fewer, minds_numbers) { kept = fewer }
   }
+
+  kept
+}
+
+pub fn PlainVocabulary.suggest(self, identifier: Str) -> Suggestion? {
+  id = try @uses.position(identifier)
+  var kept = @words_to_keep(id, minds_numbers: false)
+  if not @keeps_numbers_apart(id, kept) { kept = @words_to_keep(id, minds_numbers: true) }
 
   phrase = @phrase(id, kept)
   Suggestion { needs_choice: @matches(phrase).size > 1, phrase }

@@ -26,6 +26,15 @@ test suggested {
   "404 x"                                    => none
 }
 
+test "numbers that meet on the way to a shorter phrase don't lengthen it" {
+  expect suggested("rare_1_2_3 b_2 c_2 d_3 e_1") == "rare"
+}
+
+test "a name is said in full if leaving out a long number would bring two others together" {
+  long = "7".repeat(33)
+  expect suggested("a_1_{long}_2 a_1_3 a_2_3") == "a one {"seven ".repeat(33)}two"
+}
+
 test "an identifier that isn't in the project has no phrase" {
   expect vocabulary_of(["parse_header"]).suggest("parseHeader") is none
 }
