@@ -25,7 +25,27 @@ fn check_editing() {
   check(building < 10s and slowest < building * 2, "no change takes much longer than a build")
 }
 
+fn check_listing(megabytes: Size, string_count: Size, limit: Duration) {
+  var rng = random.new(3)
+  size = megabytes * 1_000_000 / string_count
+  source = List.filled_by(string_count, _ => any_base64(edit rng, size)).join(" ")
+  start = Clock.monotonic()
+  vocabulary = vocabulary_of([source])
+  for name in vocabulary.project.identifiers() {
+    check(vocabulary.suggest(name) is not none, "each name has a suggestion")
+  }
+
+  check_time(
+    start,
+    limit,
+    "every suggestion for {megabytes} MB in {string_count.with_noun("string", "strings")}",
+  )
+}
+
 fn main() {
+  check_listing(4, 1, 10s)
+  check_listing(8, 1, 20s)
+  check_listing(8, 80, 20s)
   check_building(64, 20s)
   check_editing()
 }
