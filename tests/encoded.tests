@@ -32,3 +32,20 @@ test "the work of building grows in proportion to encoded data" {
   (small, large) = (any_data(alphabet, 350_000), any_data(alphabet, 1_400_000))
   expect steps_to_build(large) <= 5 * steps_to_build(small)
 }
+
+// The budget for preparing suggestions runs out long before the last names.
+fn steps_to_suggest(source: Str, is_changed: Bool) -> Int {
+  var vocabulary = vocabulary_of([source])
+  if is_changed { vocabulary.add("other") }
+
+  names = vocabulary.project.identifiers()
+  start = steps_so_far()
+  for name in names.last_items(1000) { expect vocabulary.suggest(name) is not none }
+  steps_so_far() - start
+}
+
+test "a suggestion takes little more work among four times as much base64" {
+  is_changed = each(false, true)
+  (small, large) = (any_data("{base62}+/", 500_000), any_data("{base62}+/", 2_000_000))
+  expect steps_to_suggest(large, is_changed) <= steps_to_suggest(small, is_changed) * 3 / 2
+}
