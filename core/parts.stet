@@ -229,8 +229,7 @@ inline fn Search.rarest_place(edit self, wording: Wording, owners: Owners) -> Si
   claim @has_hits(wording)
 
   for hit in @hits {
-    var count = owners.count(hit.term.first)
-    if hit.term.second is some(second) { count = min(count, owners.count(second)) }
+    count = owners.count(owners.list_for(wording, hit.term.first, hit.term.second))
     @places[hit.start].owner_change = @places[hit.start].owner_change.saturating_add(count)
     @places[hit.end].owner_change = @places[hit.end].owner_change.saturating_sub(count)
   }
@@ -266,17 +265,15 @@ inline fn Search.try_owners(
     and anchor.is_within(@places.size, wording)
   claim @hits == old @hits and @places.size == old @places.size
 
-  var word = anchor.term.first, own_bits: u64 = 0
-  if anchor.term.second is some(second) {
-    if owners.count(second) < owners.count(word) {
-      (word, own_bits) = (second, owners.bits_of(word, :before))
-    } else {
-      own_bits = owners.bits_of(second, :after)
-    }
+  list = owners.list_for(wording, anchor.term.first, anchor.term.second)
+  own_bits: u64 = match anchor.term.second {
+    none => 0
+    some(second) if list == second => owners.bits_of(anchor.term.first, :before)
+    some(second) => owners.bits_of(second, :after)
   }
 
-  var at = owners.firsts[word], batch = if wants_all { largest_batch } else { 1 }
-  end = owners.firsts[word + 1]
+  var at = owners.firsts[list], batch = if wants_all { largest_batch } else { 1 }
+  end = owners.firsts[list + 1]
   for item in at..min(end + lane_count, at + lookahead) by items_per_line {
     owners.items.prefetch(item)
   }
