@@ -4,9 +4,10 @@ import masks
 import ./dictionary { Dictionary, Term }
 import ./lexicon { Word }
 import ./limits { too_large }
-import ./owners { Owners, Side, lane_count }
+import ./owners { OwnerList, Owners, Side, lane_count }
 import ./phrase { Phrase }
 import ./project { Id }
+import ./sieve { Sieve }
 import ./trie { Prefix }
 import ./wording { Wording, window_size }
 
@@ -19,6 +20,7 @@ data Place {
   is_reached: Bool = false,  // A chain of hits leads here from the first place.
   leads_on: Bool = false,  // A chain leads from here to the last.
   owner_change: Int = 0,  // How many more owners the next heard word's hits have than the last's.
+  owner_count: Int? = none,  // How many that makes, until the search has used them.
   needed: u64 = 0,  // The bits that every chain to here asks of an owner.
   lanes: u16 = 0,  // The owners in a block whose sketches allow some chain to here.
   free: u32 = 0,  // A bit for each of an identifier's words that's after some chain to here.
@@ -34,6 +36,9 @@ pub type Search {
   places: List<Place> = [],
   tests: List<Test> = [],
   candidates: List<Id> = [],
+  sieve: Sieve = Sieve(),
+  // How many candidates haven't matched since the sieve last changed.
+  misses: Int = 0,
   // Roughly how much work it has done, counted in blocks of owners or words, and hits tried on
   // candidates.
   pub readonly effort: Int = 0,
@@ -62,6 +67,8 @@ pub inline fn Search.reset(edit self) {
   @places.clear()
   @tests.clear()
   @candidates.clear()
+  @sieve.reset()
+  @misses = 0
   @effort = 0
 }
 
@@ -78,8 +85,13 @@ internal inline fn Search.run(
 
   if not @find_hits(dictionary, owners, edit phrase) { return }
 
+  @count_owners(dictionary.wording, owners)
+  @sieve.reset()
+  @misses = 0
+
   // A match has to account for every heard word, so only the rarest one's owners are tried.
-  rarest = @rarest_place(dictionary.wording, owners)
+  rarest = @rarest_place()
+  @places[rarest].owner_count = none
   for k in 0..@hits.size {
     invariant @has_hits(dictionary.wording)
 
@@ -222,9 +234,9 @@ inline fn Search.hits_from(self, start: Size) -> [Hit] {
   @hits[@places[start].first_hit..@places[start + 1].first_hit]
 }
 
-// Returns the place before the heard word whose hits have the fewest owners. Any place would give
-// the same matches, so it does no harm if a count saturates.
-inline fn Search.rarest_place(edit self, wording: Wording, owners: Owners) -> Size {
+// Counts the owners of each heard word's hits. That only guides the search, so it does no harm if
+// a count saturates.
+inline fn Search.count_owners(edit self, wording: Wording, owners: Owners) {
   proved require @has_hits(wording) and owners.are_for(wording)
   claim @has_hits(wording)
 
@@ -234,13 +246,51 @@ inline fn Search.rarest_place(edit self, wording: Wording, owners: Owners) -> Si
     @places[hit.end].owner_change = @places[hit.end].owner_change.saturating_sub(count)
   }
 
-  var rarest: Size = 0, fewest = Int.max_value(), count = 0
+  var count = 0
   for at in 0..@places.size - 1 {
     count = count.saturating_add(@places[at].owner_change)
-    if count < fewest { (rarest, fewest) = (at, count) }
+    @places[at].owner_count = count
+  }
+}
+
+// Returns the place before the heard word that has the fewest owners, of those not yet used.
+inline fn Search.rarest_place(self) -> Size {
+  claim result == 0 or result < @places.size
+
+  var rarest: Size = 0, fewest = Int.max_value()
+  for at, place in @places {
+    if place.owner_count is some(count) and count < fewest { (rarest, fewest) = (at, count) }
   }
 
   rarest
+}
+
+// Checking a candidate takes about as long as adding this many owners to a sieve, or clearing this
+// many identifiers from one.
+const owners_per_miss = 128
+const ids_per_miss = 32768
+
+// A long identifier's sketch is nearly full, so in encoded data most candidates miss. Once those
+// have cost as much as it would, this rules out all that lack the next rarest heard word.
+fn Search.sift(edit self, wording: Wording, owners: Owners) {
+  proved require @has_hits(wording) and owners.are_for(wording)
+  claim @hits == old @hits and @tests == old @tests and @places.size == old @places.size
+
+  place = @rarest_place()
+  count = @places[place].owner_count else return
+  if @misses <= count / owners_per_miss + wording.size() / ids_per_miss { return }
+
+  var lists = List<OwnerList>()
+  for Hit { term, start, end } in @hits {
+    if start <= place < end {
+      lists.push(owners.list_for(wording, term.first, term.second))
+    }
+  }
+
+  @sieve.narrow(lists, owners, wording)
+  @places[place].owner_count = none
+  @misses = 0
+  @effort = @effort.saturating_add(count / lane_count)
 }
 
 // Candidates are checked in batches, so that their cache misses overlap. The first are small,
@@ -290,9 +340,14 @@ inline fn Search.try_owners(
     at = @gather(wording, owners, at, end, needed, batch)
     for k in 0..@candidates.size {
       id = @candidates[k]
-      if (is_certain or @has_chain(wording, id)) and not visit(id) { return false }
+      if not (is_certain or @has_chain(wording, id)) {
+        @misses = @misses.saturating_add(1)
+      } else if not visit(id) {
+        return false
+      }
     }
 
+    if @misses > 0 and at < end { @sift(wording, owners) }
     batch = min(4 * batch, largest_batch)
   }
 
@@ -362,6 +417,7 @@ simd fn Search.gather(
     var lanes = masks.bitmask_x16(k => (block[k] & needed) == needed)
     if end - at < lane_count { lanes &= (u16(1) << (end - at)) - 1 }
     at += lane_count
+    if lanes != 0 { lanes &= @sieve.lanes_in(block, owners) }
     if lanes == 0 { continue }
 
     if not @tests.is_empty() { lanes = passing_lanes(block, lanes, @tests, edit @places) }
