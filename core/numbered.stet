@@ -82,14 +82,17 @@ internal fn moves_from(
       []
     }
 
-    // As in a name, "forty four" can be 44, or 40 and then 4, but not 404.
-    must_end = digits != text and not units.is_empty()
-    for prefix in follow_digits(keys, from, digits, must_end) {
-      moves.push(Move { count: 1, prefix })
+    // "Forty four" can be 44, or 40 and then 4, but not 404, even if that's listed a digit at a
+    // time.
+    alone = if digits != text and not units.is_empty() {
+      keys.follow_all([from], digits + number_end)
+    } else {
+      follow_digits(keys, from, digits)
     }
 
+    for prefix in alone { moves.push(Move { count: 1, prefix }) }
     for unit in units {
-      for prefix in follow_digits(keys, from, [digits[0], unit[0]], must_end: false) {
+      for prefix in follow_digits(keys, from, [digits[0], unit[0]]) {
         moves.push(Move { count: 2, prefix })
       }
     }
@@ -116,15 +119,14 @@ fn sound_alikes_of(lexicon: Lexicon, word: Word) -> List<Str> {
 }
 
 // Adds digits to a prefix. A number can end after any of them, so "24" is also 2 and then 4.
-fn follow_digits(keys: Trie, from: Prefix, digits: [u8], must_end: Bool) -> List<Prefix> {
+fn follow_digits(keys: Trie, from: Prefix, digits: [u8]) -> List<Prefix> {
   proved require keys.has(from)
   claim every prefix in result { keys.has(prefix) }
 
   var reached: List<Prefix> = [from]
   for i in 0..digits.size {
     inside = keys.follow_all(reached, digits[i..i + 1])
-    reached = keys.follow_all(inside, number_end)
-    if i + 1 < digits.size or not must_end { reached.append(inside) }
+    reached = keys.follow_all(inside, number_end) + inside
   }
 
   reached

@@ -3,6 +3,7 @@
 import random { Rng }
 import speakable { Cursor, Lexicon, Option, Project, Vocabulary }
 import ./numbers { ways_to_say }
+import ./plain_vocabulary { number_name }
 import ./samples { offered }
 
 const abbreviations: List<(Text, Text)> = [
@@ -80,6 +81,11 @@ fn any_saying(edit rng: Rng, meaning: [Text]) -> Text {
   said.join(" ")
 }
 
+// "Forty sixty" may be said as "forty six zero", which is also a way to say 460.
+fn has_loose_ten(meaning: Str) -> Bool {
+  List.filled_by(90, n => "ty {number_name(10 + n)[0]}").any(pair => meaning.contains(pair))
+}
+
 test "a meaning is heard however its numbers are listed and said, and with no others" (seed: Int) {
   var rng = random.new(seed)
   meanings = List.filled_by(2, _ => any_meaning(edit rng))
@@ -95,7 +101,7 @@ test "a meaning is heard however its numbers are listed and said, and with no ot
 
       (digit, others) = ("{max(rng.below(13) - 3, 0)}", ["", "0", "7", "40"][rng.below(4)])
       wrong = meaning.map(word => word.replace(digit, others)).filter(word => not word.is_empty())
-      if meanings.has(wrong) { continue }
+      if meanings.has(wrong) or listed.any(entry => has_loose_ten(entry.1)) { continue }
       phrase = any_saying(edit rng, wrong)
       expect (listed, phrase, vocabulary.hear(phrase)) == (listed, phrase, :nothing)
     }
@@ -107,14 +113,17 @@ fn says(meaning: Str, phrase: Str) -> Bool {
 }
 
 test says {
-  "mode 2 4", "mode twenty four"             => true
-  "mode two four", "mode 24"                 => true
-  "mode 40 4 16", "mode forty four one six"  => true
-  "mode 40 4", "mode 44"                     => false
-  "base sixtyfour", "base six four"          => true
-  "database 64", "data base sixty four"      => true
-  "per 100", "per hundred"                   => false
-  "1".repeat(300), "eleven one ".repeat(100) => true
+  "mode 2 4", "mode twenty four"                      => true
+  "mode two four", "mode 24"                          => true
+  "mode 40 4 16", "mode forty four one six"           => true
+  "error four zero four", "error forty four"          => false
+  "base nine zero sixty four", "base ninety six four" => false
+  "mode forty sixty", "mode forty six zero"           => true
+  "mode 40 4", "mode 44"                              => false
+  "base sixtyfour", "base six four"                   => true
+  "database 64", "data base sixty four"               => true
+  "per 100", "per hundred"                            => false
+  "1".repeat(300), "eleven one ".repeat(100)          => true
 }
 
 test "a name sounds like an abbreviation whose meaning it says in other numbers" {

@@ -236,9 +236,7 @@ fn PlainVocabulary.ends_of_meaning(
     rest = after(meaning, number)
     if tens.has(number) and not next_units.is_empty() {
       for unit in next_units { ways.push((at + 2, after(meaning, number[..1] + unit))) }
-      if number != heard[at] and rest is some(left) and left != meaning.last_items(left.size) {
-        continue
-      }
+      if number != heard[at] and meaning[0] != number { continue }
     }
 
     ways.push((at + 1, rest))
