@@ -32,4 +32,22 @@ pub fn check_building(megabytes: Size, limit: Duration) {
   check_time(start, limit, "building from {megabytes} MB of base64")
 }
 
-fn main() { check_building(16, 10s) }
+// The other names are enough for the second image to go into an overlay.
+fn check_near_twin() {
+  others = List.filled_by(200_000, n => "eb_{n}_c_d").join(" ")
+  padded = "eb3c0d{"0".repeat(131_072)}"
+  (first, second) = ("image = \"{padded}01\"", "image = \"{padded}02\"")
+  var vocabulary = vocabulary_of([others, first])
+  vocabulary.add(second)
+
+  start = Clock.monotonic()
+  suggestion = vocabulary.suggest("{padded}02") else panic("an identifier has no phrase")
+  check_time(start, 1s, "a suggestion for a padded image")
+  fresh = vocabulary_of([others, first, second])
+  check(fresh.suggest("{padded}02") == suggestion, "the suggestion is a fresh start's")
+}
+
+fn main() {
+  check_near_twin()
+  check_building(16, 10s)
+}
