@@ -49,3 +49,24 @@ test "a suggestion takes little more work among four times as much base64" {
   (small, large) = (any_data("{base62}+/", 500_000), any_data("{base62}+/", 2_000_000))
   expect steps_to_suggest(large, is_changed) <= steps_to_suggest(small, is_changed) * 3 / 2
 }
+
+// One string is there from the start, and the other comes in a change that's small for the project.
+fn steps_for_twins(start: Str, padding: Str, count: Size) -> Int {
+  twins = ["01", "02"].map(ending => start + padding.repeat(count) + ending)
+  var vocabulary = vocabulary_of([twins[0], "{start} x0 x7", "q".repeat(100_000)])
+  vocabulary.add("{twins[1]} {start}_0_7")
+
+  before = steps_so_far()
+  for name in twins {
+    suggestion = vocabulary.suggest(name) else panic("an identifier has no phrase")
+    expect vocabulary.hear(suggestion.phrase) == :one(name)
+  }
+
+  steps_so_far() - before
+}
+
+test "after a change, the work of suggesting and hearing a string grows no faster than it" {
+  start = any_data("0123456789abcdef", each(0, 1, 5, 6, 40, 100))
+  padding = each("0", "7", "f", "07", "a0")
+  expect steps_for_twins(start, padding, 2000) <= 5 * steps_for_twins(start, padding, 500)
+}
