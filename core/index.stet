@@ -97,9 +97,11 @@ pub fn Index.search(self, text: Str) -> Found {
 }
 
 // What a search works in.
-type Memory { phrase: Phrase, search: Search, found: List<Id> = [] }
+pub type Memory { phrase: Phrase, search: Search, found: List<Id> = [] }
 
-fn Memory.new() -> Memory { Memory { phrase: Phrase(), search: Search() } }
+pub fn Memory.new() -> Memory { Memory { phrase: Phrase(), search: Search() } }
+
+pub spec fn Memory.has_phrase_for(self, index: Index) -> Bool { @phrase.is_set(index.dictionary) }
 
 // Forgets the last search, but keeps the room that it took.
 inline fn Memory.reset(edit self) {
@@ -115,19 +117,13 @@ simd fn Index.search_in(self, edit memory: Memory, text: Str) -> Found {
   claim @groups.are_listed_once(result.groups)
 
   memory.phrase.set_text(@dictionary, text)
-  is_said_in_full = @each_match(
-    edit memory.phrase,
-    edit memory.search,
-    wants_all: true,
-    _ => false,
-    id => {
-      invariant every each in memory.found { each < @size() }
+  is_said_in_full = @each_match(edit memory.phrase, edit memory.search, wants_all: true, id => {
+    invariant every each in memory.found { each < @size() }
 
-      @groups.prefetch(id)
-      memory.found.push(id)
-      true
-    },
-  )
+    @groups.prefetch(id)
+    memory.found.push(id)
+    true
+  })
 
   Found { groups: @groups.groups_of(memory.found), is_said_in_full }
 }
@@ -166,28 +162,49 @@ pub fn Index.outcome_of(self, id: Id, text: Str, edit trial: Trial) -> Outcome {
   :among_others
 }
 
-// Searches as if the `hidden` groups weren't there. Unless the caller `wants_all`, it may stop once
-// it has two groups.
-pub simd fn Index.search_without(self, hidden: Set<Group>, text: Str, wants_all: Bool) -> Found {
-  claim @groups.are_listed_once(result.groups)
-  claim every group in result.groups { not hidden.has(group) }
+// The first half of a search, as if the `hidden` groups weren't there. It returns those that a
+// phrase says all of an identifier of.
+pub simd fn Index.search_wholes(
+  self,
+  hidden: Set<Group>,
+  text: Str,
+  edit memory: Memory,
+) -> List<Group> {
+  claim @groups.are_listed_once(result) and every group in result { not hidden.has(group) }
+  claim memory.has_phrase_for(self)
 
-  var phrase = Phrase(), search = Search(), ids = List<Id>()
-  phrase.set_text(@dictionary, text)
-  is_said_in_full = @each_match(
-    edit phrase,
-    edit search,
-    wants_all,
-    is_hidden: id => @groups.is_in_any(id, hidden),
-    visit: id => {
-      invariant every each in ids { each < @size() and not hidden.has(@groups.group_of(each)) }
+  var ids = List<Id>()
+  memory.phrase.set_text(@dictionary, text)
+  @each_whole(edit memory.phrase, id => {
+    invariant every each in ids { each < @size() and not hidden.has(@groups.group_of(each)) }
 
-      ids.push(id)
-      wants_all or @groups.is_last_with_first(ids)
-    },
-  )
+    if not @groups.is_in_any(id, hidden) { ids.push(id) }
+  })
 
-  Found { groups: @groups.groups_of(ids), is_said_in_full }
+  @groups.groups_of(ids)
+}
+
+// The second half, for the same phrase. Unless the caller `wants_all`, it may stop once it has two
+// groups.
+internal simd fn Index.search_parts(
+  self,
+  hidden: Set<Group>,
+  wants_all: Bool,
+  edit memory: Memory,
+) -> List<Group> {
+  proved require memory.has_phrase_for(self)
+  claim @groups.are_listed_once(result) and every group in result { not hidden.has(group) }
+
+  var ids = List<Id>()
+  memory.search.run(@dictionary, @owners, edit memory.phrase, wants_all, id => {
+    invariant every each in ids { each < @size() and not hidden.has(@groups.group_of(each)) }
+
+    if @groups.is_in_any(id, hidden) { return true }
+    ids.push(id)
+    wants_all or @groups.is_last_with_first(ids)
+  })
+
+  @groups.groups_of(ids)
 }
 
 // Passes `visit` the identifiers that a phrase matches, maybe more than once, until it returns
@@ -198,29 +215,34 @@ inline fn Index.each_match(
   edit phrase: Phrase,
   edit search: Search,
   wants_all: Bool,
-  is_hidden: fn(Id) -> Bool,
   visit: fn(Id) -> Bool,
 ) -> ignorable Bool {
   proved require phrase.is_set(@dictionary)
 
-  if phrase.size() == 0 { return false }
-
   var is_said_in_full = false, goes_on = true
-  phrase.prefetch(@dictionary)
-  phrase.walk(@dictionary, :wholes, 0)
-  for step in phrase.steps {
-    if phrase.whole_at(@dictionary, step) is some(id) and not is_hidden(id) {
-      is_said_in_full = true
-      goes_on = goes_on and visit(id)
-    }
-  }
+  @each_whole(edit phrase, id => {
+    is_said_in_full = true
+    goes_on = goes_on and visit(id)
+  })
 
   // Saying all of an identifier wins, or nothing could pick out `parse` from `parse_header`.
   if not is_said_in_full {
-    search.run(@dictionary, @owners, edit phrase, wants_all, id => is_hidden(id) or visit(id))
+    search.run(@dictionary, @owners, edit phrase, wants_all, visit)
   }
 
   is_said_in_full
+}
+
+inline fn Index.each_whole(self, edit phrase: Phrase, visit: fn(Id)) {
+  proved require phrase.is_set(@dictionary)
+
+  if phrase.size() == 0 { return }
+
+  phrase.prefetch(@dictionary)
+  phrase.walk(@dictionary, :wholes, 0)
+  for step in phrase.steps {
+    if phrase.whole_at(@dictionary, step) is some(id) { visit(id) }
+  }
 }
 
 // Counts the identifiers that have a word, or two neighbors that are written the same.

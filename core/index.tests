@@ -57,11 +57,11 @@ test "a phrase that a preference could narrow doesn't lead back" {
 
 test "with the name that's said in full hidden, a phrase finds those that it says in part" {
   index = index_of(["parse", "parse_body", "parse_header", "parse_end"])
-  expect index.search_without(Set(), "parse", wants_all: true)
-    == Found { groups: [0], is_said_in_full: true }
-  expect index.search_without(Set.of([0, 2]), "parse", wants_all: true)
-    == Found { groups: [1, 3], is_said_in_full: false }
-  expect index.search_without(Set.of([0]), "parse", wants_all: false).groups.size == 2
+  var memory = Memory()
+  expect index.search_wholes(Set(), "parse", edit memory) == [0]
+  expect index.search_wholes(Set.of([0, 2]), "parse", edit memory) == []
+  expect index.search_parts(Set.of([0, 2]), wants_all: true, edit memory) == [1, 3]
+  expect index.search_parts(Set.of([0]), wants_all: false, edit memory).size == 2
 }
 
 fn owner_count(text: Str) -> u32 {

@@ -7,7 +7,7 @@
 
 import parallel
 import ./groups { Group }
-import ./index { Draft, Found, Index, Matches }
+import ./index { Draft, Index, Matches, Memory }
 import ./lexicon { Lexicon, Word }
 import ./limits { too_large, total_size }
 import ./plain_sounds { are_alike, are_alike_across }
@@ -314,18 +314,31 @@ fn Overlay.search(self, base: Index, phrase: Str, wants_all: Bool) -> FoundInBot
   claim @recent.groups.are_listed_once(result.groups.1)
   claim every group in result.groups.0 { not @moves.hidden.has(group) }
 
-  in_recent = @recent.search_without(Set(), phrase, wants_all)
-  in_base = base.search_without(@moves.hidden, phrase, wants_all)
+  var memories = Memories {}
+  @search_in(edit memories, base, phrase, wants_all)
+}
 
-  // Saying all of an identifier wins, whichever index has it.
-  is_said_in_full = in_base.is_said_in_full or in_recent.is_said_in_full
-  FoundInBoth {
-    groups: (
-      if in_base.is_said_in_full == is_said_in_full { in_base.groups } else { [] },
-      if in_recent.is_said_in_full == is_said_in_full { in_recent.groups } else { [] },
-    ),
-    is_said_in_full,
+type Memories { base: Memory = Memory(), recent: Memory = Memory() }
+
+inline fn Overlay.search_in(
+  self,
+  edit memories: Memories,
+  base: Index,
+  phrase: Str,
+  wants_all: Bool,
+) -> FoundInBoth {
+  var in_base = base.search_wholes(@moves.hidden, phrase, edit memories.base)
+  var in_recent = @recent.search_wholes(Set(), phrase, edit memories.recent)
+
+  // Saying all of an identifier wins, whichever index has it. Then the other mustn't search for
+  // parts either, since that takes quadratic time for a long number.
+  is_said_in_full = not (in_base.is_empty() and in_recent.is_empty())
+  if not is_said_in_full {
+    in_base = base.search_parts(@moves.hidden, wants_all, edit memories.base)
+    in_recent = @recent.search_parts(Set(), wants_all, edit memories.recent)
   }
+
+  FoundInBoth { groups: (in_base, in_recent), is_said_in_full }
 }
 
 // Returns the phrase that a fresh index would for one of the project's identifiers.
@@ -354,14 +367,15 @@ fn Overlay.shorten_to(
 ) -> Text {
   require id < wording.size()
 
-  var known = Map<Word, u32>(), draft = Draft()
+  var known = Map<Word, u32>(), draft = Draft(), memories = Memories {}
   counts = wording.words_in(id)
     .map(word => known.get_or_insert_by(word, () => @owner_count(base, wording.names.at(word))))
   draft.shorten(
     wording,
     id,
     counts,
-    spoken => @search(base, wording.phrase(spoken), wants_all: false).groups == own,
+    spoken => @search_in(edit memories, base, wording.phrase(spoken), wants_all: false).groups
+      == own,
   )
 }
 

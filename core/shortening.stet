@@ -160,16 +160,10 @@ simd fn Index.picks_out(self, id: Id, spoken: [Word], edit memory: Memory) -> Bo
 
   memory.phrase.set_spoken(@dictionary, spoken)
   var is_only_own = false
-  @each_match(
-    edit memory.phrase,
-    edit memory.search,
-    wants_all: false,
-    _ => false,
-    matched => {
-      is_only_own = @groups.are_together(id, matched)
-      is_only_own
-    },
-  )
+  @each_match(edit memory.phrase, edit memory.search, wants_all: false, matched => {
+    is_only_own = @groups.are_together(id, matched)
+    is_only_own
+  })
 
   is_only_own
 }
