@@ -167,6 +167,7 @@ simd fn Search.find_hits(
 
         @hits.push(Hit { term, start, end: step.end })
         owners.firsts.prefetch(term.first)
+        owners.firsts.prefetch(term.second else term.first)
       })
 
       if phrase.has_breaks { keep_writable(edit @hits, earlier, dictionary, phrase) }
@@ -330,7 +331,10 @@ inline fn Search.try_owners(
 
   // If the anchor is one word for the whole phrase, all of its owners match.
   is_certain = anchor.term.second is none and anchor.end - anchor.start == @places.size - 1
-  needed = @plan_tests(owners, anchor, own_bits)
+
+  // For a few owners and a long phrase, planning would take longer than it saves.
+  @tests.clear()
+  needed = if end - at > @hits.size / 8 { @plan_tests(owners, anchor, own_bits) } else { own_bits }
   while at < end {
     invariant @has_hits(wording)
       and are_within(@tests, @places.size)
@@ -433,7 +437,7 @@ simd fn Search.gather(
   }
 
   @effort = @effort.saturating_add((at - start) / lane_count + @candidates.size * @hits.size)
-  for id in @candidates { wording.words_in(id).prefetch(0) }
+  for id in @candidates { wording.prefetch(id) }
   at
 }
 

@@ -189,6 +189,14 @@ pub inline fn Wording.window_at(self, id: Id) -> [Word] {
   @words[@firsts.at(id)..@firsts.at(id) + window_size]
 }
 
+// Starts loading an identifier's words, or the first few windows of a long one's.
+pub inline fn Wording.prefetch(self, id: Id) {
+  require id < @size()
+
+  words = @words_in(id)
+  for k in 0..6 { words.prefetch(min(k * window_size, words.size)) }
+}
+
 // Returns where a word, or two neighbors, first end among an identifier's words from `from` on.
 pub inline fn Wording.end_of(self, first: Word, second: Word?, id: Id, from: Size) -> Size? {
   require id < @size()
