@@ -1,6 +1,6 @@
 // Searches for the identifiers that a heard phrase stands for.
 
-part shortening
+part openings, shortening
 
 import parallel
 import ./confusions { join_confused }
@@ -196,13 +196,20 @@ internal simd fn Index.search_parts(
   claim @groups.are_listed_once(result) and every group in result { not hidden.has(group) }
 
   var ids = List<Id>()
-  memory.search.run(@dictionary, @owners, edit memory.phrase, wants_all, id => {
-    invariant every each in ids { each < @size() and not hidden.has(@groups.group_of(each)) }
+  memory.search.run(
+    @dictionary,
+    @owners,
+    edit memory.phrase,
+    memory.phrase.size(),
+    wants_all,
+    id => {
+      invariant every each in ids { each < @size() and not hidden.has(@groups.group_of(each)) }
 
-    if @groups.is_in_any(id, hidden) { return true }
-    ids.push(id)
-    wants_all or @groups.is_last_with_first(ids)
-  })
+      if @groups.is_in_any(id, hidden) { return true }
+      ids.push(id)
+      wants_all or @groups.is_last_with_first(ids)
+    },
+  )
 
   @groups.groups_of(ids)
 }
@@ -227,7 +234,7 @@ inline fn Index.each_match(
 
   // Saying all of an identifier wins, or nothing could pick out `parse` from `parse_header`.
   if not is_said_in_full {
-    search.run(@dictionary, @owners, edit phrase, wants_all, visit)
+    search.run(@dictionary, @owners, edit phrase, phrase.size(), wants_all, visit)
   }
 
   is_said_in_full

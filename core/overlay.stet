@@ -7,7 +7,7 @@
 
 import parallel
 import ./groups { Group }
-import ./index { Draft, Index, Matches, Memory }
+import ./index { Draft, Index, Matches, Memory, Verdict }
 import ./lexicon { Lexicon, Word }
 import ./limits { too_large, total_size }
 import ./plain_sounds { are_alike, are_alike_across }
@@ -370,13 +370,27 @@ fn Overlay.shorten_to(
   var known = Map<Word, u32>(), draft = Draft(), memories = Memories {}
   counts = wording.words_in(id)
     .map(word => known.get_or_insert_by(word, () => @owner_count(base, wording.names.at(word))))
-  draft.shorten(
-    wording,
-    id,
-    counts,
-    spoken => @search_in(edit memories, base, wording.phrase(spoken), wants_all: false).groups
-      == own,
-  )
+  draft.shorten(wording, id, counts, (spoken, opening) => {
+    @judge(own, base, wording.phrase(spoken), opening, edit memories)
+  })
+}
+
+fn Overlay.judge(
+  self,
+  own: (List<Group>, List<Group>),
+  base: Index,
+  phrase: Str,
+  opening: Size?,
+  edit memories: Memories,
+) -> Verdict {
+  if opening is some(size)
+      and base.try_opening_of(phrase, size, own.0, @moves.hidden, edit memories.base) is some(a)
+      and @recent.try_opening_of(phrase, size, own.1, Set(), edit memories.recent) is some(b) {
+    return :by_opening(max(a, b))
+  }
+
+  found = @search_in(edit memories, base, phrase, wants_all: false)
+  if found.groups == own { :picked_out } else { :not_picked_out }
 }
 
 fn Overlay.owner_count(self, base: Index, word: Str) -> u32 {

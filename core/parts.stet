@@ -72,18 +72,21 @@ pub inline fn Search.reset(edit self) {
   @effort = 0
 }
 
-// Passes `visit` each identifier that matches, maybe more than once, until it returns false.
+// Passes `visit` each identifier that matches, maybe more than once, until it returns false. Only
+// the first `size` heard words have to be accounted for.
 internal inline fn Search.run(
   edit self,
   dictionary: Dictionary,
   owners: Owners,
   edit phrase: Phrase,
+  size: Size,
   wants_all: Bool,
   visit: fn(Id) -> Bool,
 ) {
   proved require phrase.is_set(dictionary) and owners.are_for(dictionary.wording)
+  proved require size <= phrase.size()
 
-  if not @find_hits(dictionary, owners, edit phrase) { return }
+  if not @find_hits(dictionary, owners, edit phrase, size) { return }
 
   @count_owners(dictionary.wording, owners)
   @sieve.reset()
@@ -132,24 +135,25 @@ internal simd fn pair_owner_count(dictionary: Dictionary, owners: Owners, in_ter
   u32.of(ids.size) else too_large()
 }
 
-// Finds the hits that are part of some chain through the whole phrase, and says if there are any.
+// Finds the hits that are part of some chain through the first `size` heard words, and says if
+// there are any. A hit that goes further is cut short.
 simd fn Search.find_hits(
   edit self,
   dictionary: Dictionary,
   owners: Owners,
   edit phrase: Phrase,
+  size: Size,
 ) -> Bool {
-  proved require phrase.is_set(dictionary)
+  proved require phrase.is_set(dictionary) and size <= phrase.size()
   claim if result { @has_hits(dictionary.wording) }
 
-  size = phrase.size()
   @hits.clear()
   @hits.reserve(16)
   @places.clear()
   @places.grow_to(size + 1, Place {})
   @places[0].is_reached = true
   for start in 0..size {
-    invariant phrase.is_set(dictionary) and phrase.size() == size and @places.size == size + 1
+    invariant phrase.is_set(dictionary) and phrase.size() >= size and @places.size == size + 1
     invariant every hit in @hits { hit.is_within(size + 1, dictionary.wording) }
     invariant @has_firsts(start)
 
@@ -160,18 +164,21 @@ simd fn Search.find_hits(
       invariant @places.size == size + 1 and @has_firsts(start + 1)
       invariant every hit in @hits { hit.is_within(size + 1, dictionary.wording) }
 
-      earlier = @hits.size
+      (earlier, end) = (@hits.size, min(step.end, size))
       dictionary.each_term(step.prefix, term => {
         invariant @places.size == size + 1 and @has_firsts(start + 1)
         invariant every hit in @hits { hit.is_within(size + 1, dictionary.wording) }
 
-        @hits.push(Hit { term, start, end: step.end })
+        @hits.push(Hit { term, start, end })
         owners.firsts.prefetch(term.first)
         owners.firsts.prefetch(term.second else term.first)
       })
 
-      if phrase.has_breaks { keep_writable(edit @hits, earlier, dictionary, phrase) }
-      if @hits.size > earlier { @places[step.end].is_reached = true }
+      if phrase.has_breaks and size == phrase.size() {
+        keep_writable(edit @hits, earlier, dictionary, phrase)
+      }
+
+      if @hits.size > earlier { @places[end].is_reached = true }
     }
   }
 

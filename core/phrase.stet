@@ -27,6 +27,10 @@ pub type Phrase {
   pub readonly has_breaks: Bool = false,
   // What the last walk found, in order of their ends.
   pub readonly steps: List<Step> = [],
+  // The furthest end that any walk has come to.
+  furthest: Size = 0,
+  // The most heard words that were read to find the spellings from one start.
+  longest_run: Size = 1,
   // Roughly how much work it has done, counted in lookups.
   pub readonly effort: Int = 0,
 }
@@ -76,11 +80,15 @@ pub inline fn Phrase.reset(edit self) {
   @firsts.clear()
   @has_breaks = false
   @steps.clear()
+  (@furthest, @longest_run) = (0, 1)
   @effort = 0
 }
 
 // The number of heard words.
 pub inline fn Phrase.size(self) -> Size { @heard.size }
+
+// The walks since it was set haven't depended on any heard word after this many.
+pub inline fn Phrase.words_read(self) -> Size { min(@furthest + @longest_run, @size()) }
 
 const small_letters = ascii_set_where(c => c is 'a'..='z')
 const digits = ascii_set_where(c => c is '0'..='9')
@@ -233,6 +241,7 @@ simd fn Phrase.spell(edit self, dictionary: Dictionary, meanings: Meanings = :an
   @spellings.clear()
   @firsts.clear()
   @firsts.push(0)
+  (@furthest, @longest_run) = (0, 1)
   for start in 0..@size() {
     invariant @has_spellings(dictionary, start) and @firsts[start] == @spellings.size
 
@@ -342,6 +351,7 @@ inline fn Phrase.spell_from(edit self, dictionary: Dictionary, start: Size, mean
     invariant lexicon.keys.has(sounds) and lexicon.keys.has(letters)
 
     if sounds == dead_end and letters == dead_end { break }
+    @longest_run = max(@longest_run, at + 1 - start)
     if sounds != dead_end {
       sounds = @follow(dictionary, lexicon.keys, sounds, lexicon.sound_of(@heard[at]))
     }
@@ -365,6 +375,7 @@ inline fn Phrase.spell_from(edit self, dictionary: Dictionary, start: Size, mean
   }
 
   if @form(dictionary, word).may_begin_numbered {
+    @longest_run = @size()
     found = @spellings.split_off(first)
     @spellings.append(@with_numbered(found, dictionary, start, meanings))
   }
@@ -488,6 +499,8 @@ internal inline fn Phrase.walk(edit self, dictionary: Dictionary, lookup: Lookup
 
     if @steps.size > next + 1 { merge_steps(edit @steps, next) }
   }
+
+  if @steps.last() is some(step) { @furthest = max(@furthest, step.end) }
 }
 
 // Puts the steps from `first` on in order of their ends, with none twice.

@@ -20,7 +20,13 @@ inline fn is_long_number(wording: Wording, word: Word) -> Bool {
 pub type Trial { memory: Memory, draft: Draft = Draft {} }
 
 // A phrase that's being shortened.
-pub type Draft { ranked: List<Size> = [], is_kept: List<Bool> = [], spoken: List<Word> = [] }
+pub type Draft {
+  ranked: List<Size> = [],
+  is_kept: List<Bool> = [],
+  spoken: List<Word> = [],
+  // The last opening that was enough to pick out the identifier, or no words.
+  opening: List<Word> = [],
+}
 
 pub fn Draft.new() -> Draft { Draft {} }
 
@@ -36,7 +42,9 @@ pub fn Index.shorten(self, id: Id, edit trial: Trial) -> Text {
 
   wording = @dictionary.wording
   counts = wording.words_in(id).map(word => @owner_counts[word])
-  trial.draft.shorten(wording, id, counts, spoken => @picks_out(id, spoken, edit trial.memory))
+  trial.draft.shorten(wording, id, counts, (spoken, opening) => {
+    @judge(id, spoken, opening, edit trial.memory)
+  })
 }
 
 // Returns a short phrase that doesn't bring two numbers together, since a recognizer may write
@@ -46,14 +54,14 @@ internal inline fn Draft.shorten(
   wording: Wording,
   id: Id,
   owner_counts: [u32],
-  picks_out: fn([Word]) -> Bool,
+  judge: fn([Word], Size?) -> Verdict,
 ) -> Text {
   proved require id < wording.size() and owner_counts.size == wording.written(id).size
 
   // Numbers may meet on the way to a shorter phrase that has only one, so the first try lets them.
-  @drop_words(wording, id, owner_counts, keeps_apart: false, picks_out)
+  @drop_words(wording, id, owner_counts, keeps_apart: false, judge)
   if @joins_numbers(wording, id) {
-    @drop_words(wording, id, owner_counts, keeps_apart: true, picks_out)
+    @drop_words(wording, id, owner_counts, keeps_apart: true, judge)
   }
 
   @speak_kept(wording, id)
@@ -68,15 +76,16 @@ inline fn Draft.drop_words(
   id: Id,
   owner_counts: [u32],
   keeps_apart: Bool,
-  picks_out: fn([Word]) -> Bool,
+  judge: fn([Word], Size?) -> Verdict,
 ) {
   proved require id < wording.size() and owner_counts.size == wording.written(id).size
 
+  @opening.clear()
   @keep_best(wording, id, owner_counts)
   @speak_kept(wording, id)
   if @ranked.is_empty()
       or (keeps_apart and @joins_numbers(wording, id))
-      or (@ranked.size < @is_kept.size and not picks_out(@spoken)) {
+      or (@ranked.size < @is_kept.size and not @picks_out(wording, id, owner_counts, judge)) {
     @is_kept.fill(true)
     return
   }
@@ -84,7 +93,8 @@ inline fn Draft.drop_words(
   for rank in reverse 1..@ranked.size {
     @set_kept(rank, false)
     @speak_kept(wording, id)
-    if (keeps_apart and @joins_numbers(wording, id)) or not picks_out(@spoken) {
+    if (keeps_apart and @joins_numbers(wording, id))
+        or not @picks_out(wording, id, owner_counts, judge) {
       @set_kept(rank, true)
     }
   }
@@ -155,15 +165,21 @@ fn Draft.speak_kept(edit self, wording: Wording, id: Id) {
 }
 
 // Whether some words match the identifier's group, and no other.
-simd fn Index.picks_out(self, id: Id, spoken: [Word], edit memory: Memory) -> Bool {
+simd fn Index.judge(self, id: Id, spoken: [Word], opening: Size?, edit memory: Memory) -> Verdict {
   proved require id < @size() and are_below(spoken, @dictionary.wording.names.size())
 
   memory.phrase.set_spoken(@dictionary, spoken)
+  if opening is some(size)
+      and @try_opening(size, edit memory, other => not @groups.are_together(id, other))
+        is some(count) {
+    return :by_opening(count)
+  }
+
   var is_only_own = false
   @each_match(edit memory.phrase, edit memory.search, wants_all: false, matched => {
     is_only_own = @groups.are_together(id, matched)
     is_only_own
   })
 
-  is_only_own
+  if is_only_own { :picked_out } else { :not_picked_out }
 }

@@ -226,6 +226,33 @@ test "identifiers of around 16 or 32 words get the plain vocabulary's answers" {
   Pair([names.join(" "), names[0] + "_a"], [], []).expect_same(edit rng)
 }
 
+// Each of the others is what's left of the first if some words are dropped, and some run together
+// or abbreviated. So they're the rivals that an opening mustn't overlook.
+test "a long name among its own parts gets the plain vocabulary's suggestion" (seed: Int) {
+  var rng = random.new(seed), abbreviations = List<(Text, Text)>()
+  pool: [Str] = ["ab", "ba", "abab", "to", "two", "file", "name", "x", "2"]
+  words = List.filled_by(9 + rng.below(5), _ => copy pool[rng.below(pool.size)])
+  var names: List<Text> = ["_" + words.join("_")]
+  for short in ["p", "q"] {
+    var kept = words.filter(word => word.size > 1 and rng.below(16) > 0)
+    if kept.size > 4 and rng.below(2) == 0 {
+      meaning = kept.split_off(rng.below(5))
+      abbreviations.push((short, meaning.join(" ")))
+      kept.push(short)
+    }
+
+    names.push("_" + kept.map(word => word + ["_", "", "", ""][rng.below(4)]).join(""))
+  }
+
+  files: List<Text> = [names[..2].join(" "), "z".repeat(2000), names[2]]
+  pair = Pair(files, abbreviations, [["two", "to"]])
+  var changed = copy Pair(files[..2], abbreviations, [["two", "to"]]).fast
+  changed.add(files[2])
+
+  suggestion = pair.plain.suggest(names[0])
+  expect pair.fast.suggest(names[0]) == suggestion and changed.suggest(names[0]) == suggestion
+}
+
 test "numbers of around 32 digits get the plain vocabulary's answers" {
   var rng = random.new(1)
   n = "7".repeat(each(32, 33))

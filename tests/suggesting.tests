@@ -39,6 +39,21 @@ test "an identifier that isn't in the project has no phrase" {
   expect vocabulary_of(["parse_header"]).suggest("parseHeader") is none
 }
 
+test "a rival is noticed even if it only matches once a late word is dropped" {
+  // The 7 is dropped first. Without the h too, the rest would be heard as the rival.
+  (rival, meaning) = each(
+    ("a_ba_cadaeafagahaiaj", "other"),
+    ("x_ab_ac_ad_aeafagahaiaj", "other"),
+    ("x_ab_ac_ad_zq", "ae af ag ah ai aj"),
+  )
+
+  var project = Project()
+  project.add("ab_7_ac_ad_ae_af_ag_ah_ai_h_aj {rival}")
+  vocabulary = Vocabulary(project, Lexicon([("zq", meaning)]))
+  phrase = (try vocabulary.suggest("ab_7_ac_ad_ae_af_ag_ah_ai_h_aj")).phrase
+  expect phrase.words().has("h")
+}
+
 test "a long run of data gets a short phrase if it has a rare word" {
   blob = "a_b_".repeat(500)
   expect suggested("{blob}marker_{blob} {blob}") == "marker"
