@@ -138,15 +138,13 @@ pub inline fn Groups.are_together(self, id: Id, other: Id) -> Bool {
   other == id or (@labels[id] != 0 and @labels.get(other) == @labels[id])
 }
 
-// Whether the last of some identifiers is in the same group as the first.
-internal fn Groups.is_last_with_first(self, ids: [Id]) -> Bool {
-  proved require ids.size > 0 and every id in ids { id < @size() }
-
-  @are_together(ids[0], ids[ids.size - 1])
-}
-
 // Whether an identifier is a member of one of `groups`.
 pub inline fn Groups.is_in_any(self, id: Id, groups: Set<Group>) -> Bool {
+  id < @size() and groups.has(@group_of(id))
+}
+
+// The same for a short list.
+pub inline fn Groups.is_among(self, id: Id, groups: [Group]) -> Bool {
   id < @size() and groups.has(@group_of(id))
 }
 

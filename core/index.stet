@@ -184,12 +184,12 @@ pub simd fn Index.search_wholes(
   @groups.groups_of(ids)
 }
 
-// The second half, for the same phrase. Unless the caller `wants_all`, it may stop once it has two
-// groups.
+// The second half, for the same phrase. If the caller only needs to know whether it finds the
+// `expected` groups, it stops at any other.
 internal simd fn Index.search_parts(
   self,
   hidden: Set<Group>,
-  wants_all: Bool,
+  expected: [Group]?,
   edit memory: Memory,
 ) -> List<Group> {
   proved require memory.has_phrase_for(self)
@@ -201,13 +201,13 @@ internal simd fn Index.search_parts(
     @owners,
     edit memory.phrase,
     memory.phrase.size(),
-    wants_all,
+    wants_all: expected is none,
     id => {
       invariant every each in ids { each < @size() and not hidden.has(@groups.group_of(each)) }
 
       if @groups.is_in_any(id, hidden) { return true }
       ids.push(id)
-      wants_all or @groups.is_last_with_first(ids)
+      if expected is some(groups) { @groups.is_among(id, groups) } else { true }
     },
   )
 

@@ -60,8 +60,8 @@ test "with the name that's said in full hidden, a phrase finds those that it say
   var memory = Memory()
   expect index.search_wholes(Set(), "parse", edit memory) == [0]
   expect index.search_wholes(Set.of([0, 2]), "parse", edit memory) == []
-  expect index.search_parts(Set.of([0, 2]), wants_all: true, edit memory) == [1, 3]
-  expect index.search_parts(Set.of([0]), wants_all: false, edit memory).size == 2
+  expect index.search_parts(Set.of([0, 2]), expected: none, edit memory) == [1, 3]
+  expect index.search_parts(Set.of([0]), expected: [1], edit memory).size == 2
 }
 
 fn owner_count(text: Str) -> u32 {

@@ -83,7 +83,6 @@ pub simd fn Index.try_opening_of(
 ) -> Size? {
   memory.phrase.set_text(@dictionary, text)
   @try_opening(size, edit memory, other => {
-    is_own = other < @size() and own.has(@groups.group_of(other))
-    not (is_own or @groups.is_in_any(other, hidden))
+    not (@groups.is_among(other, own) or @groups.is_in_any(other, hidden))
   })
 }

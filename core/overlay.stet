@@ -203,7 +203,7 @@ fn terms_in(wording: Wording, id: Id) -> Set<Text> {
 internal spec fn Overlay.is_match(self, base: Index, phrase: Str, id: Id) -> Bool {
   opaque
 
-  (in_base, in_recent) = @search(base, phrase, wants_all: true).groups
+  (in_base, in_recent) = @search(base, phrase).groups
   @is_member(base, id, in_base, in_recent)
 }
 
@@ -230,7 +230,7 @@ internal spec fn Overlay.sound_alike(self, base: Index, a: Id, b: Id) -> Bool {
 }
 
 internal spec fn Overlay.is_said_in_full(self, base: Index, phrase: Str) -> Bool {
-  @search(base, phrase, wants_all: true).is_said_in_full
+  @search(base, phrase).is_said_in_full
 }
 
 // Whether two identifiers are in one group, in whichever index has them.
@@ -262,7 +262,7 @@ internal fn Overlay.matches(self, base: Index, phrase: Str) -> Matches {
     every a in result.ids, b in result.ids { @are_together(base, a, b) }
   }
 
-  found = @search(base, phrase, wants_all: true)
+  found = @search(base, phrase)
   (in_base, in_recent) = found.groups
   Matches {
     ids: @members_of(base, in_base, in_recent),
@@ -306,16 +306,18 @@ fn Overlay.members_of(self, base: Index, in_base: [Group], in_recent: [Group]) -
     + @recent.groups.members_of(in_recent).map(id => @moves.ids.key_at(id))
 }
 
-// `groups` has those that a phrase matches in the base, and those in the small index.
-data FoundInBoth { groups: (List<Group>, List<Group>), is_said_in_full: Bool }
+// Some groups of the base, and some of the small index.
+type GroupsInBoth = (List<Group>, List<Group>)
 
-fn Overlay.search(self, base: Index, phrase: Str, wants_all: Bool) -> FoundInBoth {
+data FoundInBoth { groups: GroupsInBoth, is_said_in_full: Bool }
+
+fn Overlay.search(self, base: Index, phrase: Str) -> FoundInBoth {
   claim base.groups.are_listed_once(result.groups.0)
   claim @recent.groups.are_listed_once(result.groups.1)
   claim every group in result.groups.0 { not @moves.hidden.has(group) }
 
   var memories = Memories {}
-  @search_in(edit memories, base, phrase, wants_all)
+  @search_in(edit memories, base, phrase, expected: (none, none))
 }
 
 type Memories { base: Memory = Memory(), recent: Memory = Memory() }
@@ -325,7 +327,7 @@ inline fn Overlay.search_in(
   edit memories: Memories,
   base: Index,
   phrase: Str,
-  wants_all: Bool,
+  expected: ([Group]?, [Group]?),
 ) -> FoundInBoth {
   var in_base = base.search_wholes(@moves.hidden, phrase, edit memories.base)
   var in_recent = @recent.search_wholes(Set(), phrase, edit memories.recent)
@@ -334,8 +336,8 @@ inline fn Overlay.search_in(
   // parts either, since that takes quadratic time for a long number.
   is_said_in_full = not (in_base.is_empty() and in_recent.is_empty())
   if not is_said_in_full {
-    in_base = base.search_parts(@moves.hidden, wants_all, edit memories.base)
-    in_recent = @recent.search_parts(Set(), wants_all, edit memories.recent)
+    in_base = base.search_parts(@moves.hidden, expected.0, edit memories.base)
+    in_recent = @recent.search_parts(Set(), expected.1, edit memories.recent)
   }
 
   FoundInBoth { groups: (in_base, in_recent), is_said_in_full }
@@ -358,13 +360,7 @@ internal fn Overlay.shorten(self, base: Index, id: Id) -> Text {
 }
 
 // `own` is what a search finds if a phrase picks out the identifier's group.
-fn Overlay.shorten_to(
-  self,
-  own: (List<Group>, List<Group>),
-  base: Index,
-  wording: Wording,
-  id: Id,
-) -> Text {
+fn Overlay.shorten_to(self, own: GroupsInBoth, base: Index, wording: Wording, id: Id) -> Text {
   require id < wording.size()
 
   var known = Map<Word, u32>(), draft = Draft(), memories = Memories {}
@@ -377,7 +373,7 @@ fn Overlay.shorten_to(
 
 fn Overlay.judge(
   self,
-  own: (List<Group>, List<Group>),
+  own: GroupsInBoth,
   base: Index,
   phrase: Str,
   opening: Size?,
@@ -389,7 +385,7 @@ fn Overlay.judge(
     return :by_opening(max(a, b))
   }
 
-  found = @search_in(edit memories, base, phrase, wants_all: false)
+  found = @search_in(edit memories, base, phrase, expected: (own.0[..], own.1[..]))
   if found.groups == own { :picked_out } else { :not_picked_out }
 }
 

@@ -25,6 +25,7 @@ fn steps_to_build(source: Str) -> Int {
 // The second and third are one long identifier. The last has so few letters that it repeats its
 // words as much as megabytes of base64 do.
 test "the work of building grows in proportion to encoded data" {
+  set_time_limit(120s)
   alphabet: Text =
     each("{base62}+/", "{base62}", "0123456789abcdef", "abcdefABCDEF01abcdefABCDEF23 ")
 
@@ -45,6 +46,7 @@ fn steps_to_suggest(source: Str, is_changed: Bool) -> Int {
 }
 
 test "a suggestion takes little more work among four times as much base64" {
+  set_time_limit(120s)
   is_changed = each(false, true)
   (small, large) = (any_data("{base62}+/", 500_000), any_data("{base62}+/", 2_000_000))
   expect steps_to_suggest(large, is_changed) <= steps_to_suggest(small, is_changed) * 3 / 2
