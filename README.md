@@ -133,15 +133,14 @@ identifiers), and each list has about 200 entries.
 
 | Cores | Adding the files | Building | Every suggestion | Hearing 400,000 phrases | Peak memory |
 |-:|-:|-:|-:|-:|-:|
-| 4 | 0.2 s | 0.55 s | 0.07 s | 0.7 s | 147 MB |
-| 1 | 0.3 s | 1.9 s | 0.07 s | 0.7 s | 145 MB |
+| 4 | 0.2 s | 0.75 s | 0.07 s | 0.8 s | 153 MB |
+| 1 | 0.3 s | 2.2 s | 0.07 s | 0.7 s | 149 MB |
 
 Hearing takes about as long with the cursor's file preferred.
 
 A project of one line takes 0.2 ms to build. Building has a budget for suggestions, and leaves very
 long identifiers, and any that the budget doesn't reach, until they're asked for. Large sets of
-nearly identical names use it up. In a table of random hex strings, a suggestion then takes 0.1 to
-0.2 ms.
+nearly identical names use it up. Among 50,000 random hex digests, a suggestion then takes 0.5 ms.
 
 **Editing.** bench/editing.stet makes 5,000 edits to 856 of the same files. Each round replaces a
 file of about 20 KB with one that gains about three names and loses two or three, hears a phrase,
@@ -157,7 +156,21 @@ main one again, which happened about every 400 edits and frees the names that ha
 first after each build, which makes tables to find what a new name sounds like. A rebuild briefly
 holds both the old index and the new, and the benchmark peaks at 325 MB with a second vocabulary to
 compare. Once names have changed, each suggestion is worked out when it's asked for, so asking for
-all 391,000 takes about 3 s.
+all 391,000 takes about 4 s.
+
+**Encoded data,** such as a notebook's pictures, has names like any other text. These times are for
+random base64 on 4 cores.
+
+| Base64 | Identifiers | Building | Every suggestion |
+|-:|-:|-:|-:|
+| 2 MB | 49,000 | 0.3 s | 1.3 s |
+| 4 MB | 98,000 | 0.6 s | 3.4 s |
+| 8 MB | 193,000 | 1.3 s | 10 s, or 17 s after a change |
+| 16 MB | 385,000 | 2.6 s | 29 s |
+| 64 MB | 1,524,000 | 10 s | not measured |
+
+A suggestion takes about 40% longer each time the data doubles. One reason is that a name of only
+very short words has to be told from more others.
 
 Source that's made to be slow can still take quadratic time:
 
@@ -215,7 +228,8 @@ phrase says all of a name.
   cursor and with the preference too. You get a choice just when `needs_choice` is true. This
   doesn't cover other ways to write the same speech, such as "sixty four" for "64".
 - That rule holds because it's checked on every suggestion: `suggest` panics rather than return a
-  phrase that doesn't lead back. That it never has to is only tested.
+  phrase that doesn't lead back. That it never has to is only tested, and so is keeping numbers
+  apart.
 - A suggestion that was worked out during the build is heard just as a search would hear it.
 
 **Bad input**
@@ -260,8 +274,14 @@ These are the package's only panics.
   identifiers.
 - Two random ways to write the same speech are offered together, if one of them shows all its words.
 - Each number below 2,500, said one or two digits at a time, finds that number and no other.
-- The work of a suggestion grows no faster than its identifier, for long runs of each kind of word.
-  Nor does the work of preparing them grow faster than a project of nearly identical names.
+- A random meaning is heard however its numbers are listed and said.
+- No suggestion for a random name brings two numbers together, before or after a change.
+- The work of building grows in proportion to encoded data, and that of a suggestion grows by less
+  than half from 0.5 MB of base64 to 2 MB. slow/encoded.stet, which is run by hand, times larger
+  data, and editing it.
+- The work of a suggestion grows no faster than its identifier, for long runs of each kind of word,
+  and for padded hex strings after a change. Nor does the work of preparing them grow faster than a
+  project of nearly identical names.
 - An accented letter sounds the same as one character or as several.
 - Megabytes of junk, and phrases of 200,000 words, get an answer.
 - slow/importer.sh, which is run by hand, adds the package to a new program and runs the example.
