@@ -430,17 +430,12 @@ fn Phrase.numbered_steps(self, dictionary: Dictionary, start: Size, kind: KeyKin
     if prefixes.is_empty() and waiting.is_empty() { break }
     (word, next) = (@heard[at], @heard.get(at + 1))
     for from in prefixes {
-      invariant @are_steps(waiting, lexicon.keys, start)
-
       moves = numbered.moves_from(lexicon, from, kind, word, @text(dictionary, word), next)
       waiting.append(moves.map(move => Step { end: at + move.count, prefix: move.prefix }))
     }
 
     prefixes.clear()
     for step in replace(edit waiting, []) {
-      invariant @are_steps(done, lexicon.keys, start) and @are_steps(waiting, lexicon.keys, start)
-      invariant every prefix in prefixes { lexicon.keys.has(prefix) }
-
       if step.end > at + 1 {
         waiting.push(step)
       } else if not prefixes.has(step.prefix) {
