@@ -238,7 +238,7 @@ phrase says all of a name.
   cursors are.
 - `split` and `Scan(source)` never panic, and `hear` can only do so for the first two reasons below.
 
-`stet add` doesn't run the proofs, and still counts 4 guards and 8 loops. `stet prove` leaves
+`stet add` doesn't run the proofs, and still counts 6 guards and 8 loops. `stet prove` leaves
 none, and an importer can repeat that with `stet prove deps`.
 
 ## What's checked at run time
