@@ -167,7 +167,7 @@ random base64 on 4 cores.
 | 4 MB | 98,000 | 0.6 s | 3.4 s |
 | 8 MB | 193,000 | 1.3 s | 10 s, or 17 s after a change |
 | 16 MB | 385,000 | 2.6 s | 29 s |
-| 64 MB | 1,524,000 | 10 s | not measured |
+| 64 MB | 1,524,000 | 8 s | not measured |
 
 A suggestion takes about 40% longer each time the data doubles. One reason is that a name of only
 very short words has to be told from more others.

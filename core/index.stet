@@ -7,6 +7,7 @@ import ./confusions { join_confused }
 import ./dictionary { Dictionary, Tries }
 import ./groups { Group, Groups }
 import ./lexicon { Word, are_below }
+import ./names { Query }
 import ./owners { Owners }
 import ./parts { Search }
 import ./phrase { Phrase }
@@ -51,15 +52,28 @@ pub fn Index.new(take wording: Wording) -> Index {
 fn owner_counts_in(wording: Wording) -> List<u32> {
   claim result.size == wording.names.size()
 
-  var tallies = List.filled(wording.names.size(), Tally {}), joined = ""
+  var tallies = List.filled(wording.names.size(), Tally {}), letters = "", pairs = List<Query>()
   for id in 0..wording.size() {
-    words = wording.words_in(id)
-    for word in words { tallies[word].add(id) }
-    for i in 1..words.size {
-      joined.clear()
-      joined.add(wording.names.at(words[i - 1]))
-      joined.add(wording.names.at(words[i]))
-      if wording.names.find(joined) is some(word) { tallies[word].add(id) }
+    letters.clear()
+    pairs.clear()
+    var previous: Size = 0
+    for i, word in wording.words_in(id) {
+      invariant every pair in pairs { pair.start <= pair.end <= letters.size }
+
+      tallies[word].add(id)
+      start = letters.size
+      letters.add(wording.names.at(word))
+
+      // All of the pairs start loading before any is looked up.
+      if i > 0 {
+        pairs.push(wording.names.query(letters, previous, letters.size))
+      }
+
+      previous = start
+    }
+
+    for Query { start, end, .. } in pairs {
+      if wording.names.find(letters.bytes[start..end]) is some(word) { tallies[word].add(id) }
     }
   }
 

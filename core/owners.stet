@@ -159,7 +159,12 @@ pub fn Owners.new(wording: Wording) -> Owners {
     }
 
     if id + 4 < wording.size() {
-      for word in wording.words_in(id + 4) { items.prefetch(firsts[word + 1]) }
+      later = wording.words_in(id + 4)
+      for k in 0..2 * later.size {
+        list = list_at(wording, later, k)
+        latest.prefetch(list)
+        items.prefetch(firsts[list + 1])
+      }
     }
 
     words = wording.words_in(id)
